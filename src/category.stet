@@ -1,0 +1,77 @@
+// Decides what kind of donor somebody is in one comparison.
+import ./money { Cents }
+
+// In the order of the bridge's steps.
+pub table Category | label: Str {
+  new              | "New"
+  returning        | "Returning"
+  increased        | "Gave more"
+  unchanged        | "Gave the same"
+  reduced          | "Gave less"
+  lapsed           | "Lapsed"
+  not_overdue      | "Not overdue yet"
+  refunds_only     | "Refunds only"
+  anonymous        | "Anonymous"
+  inactive         | "Nothing in either"
+}
+
+// What was known of a donor when the current period began.
+pub type History = unseen | seen | anonymous
+
+// `earlier` and `current` are the donor's gifts less refunds in the two spans, and `overdue` is the
+// part of `earlier` that should have been repeated by now.
+pub inline fn category_of(
+  earlier: Cents,
+  current: Cents,
+  overdue: Cents,
+  history: History,
+) -> Category {
+  spec is_named = history != :anonymous
+  claim (result == :new) == (is_named and earlier <= 0 < current and history == :unseen)
+  claim (result == :returning) == (is_named and earlier <= 0 < current and history == :seen)
+  claim (result == :increased) == (is_named and 0 < earlier < current)
+  claim (result == :unchanged) == (is_named and 0 < earlier == current)
+  claim (result == :reduced) == (is_named and 0 < current < earlier)
+  claim (result == :lapsed) == (is_named and current <= 0 < earlier and overdue > 0)
+  claim (result == :not_overdue) == (is_named and current <= 0 < earlier and overdue <= 0)
+  claim (result == :refunds_only)
+    == (is_named and max(earlier, current) <= 0 and earlier + current < 0)
+  claim (result == :anonymous) == (not is_named and (earlier != 0 or current != 0))
+
+  // The report has no step for the inactive, so no money may go there.
+  claim (result == :inactive) == (earlier == 0 and current == 0)
+
+  // A step never moves the opposite way from its name.
+  claim if result is :new | :returning | :increased { current > earlier }
+  claim if result is :reduced | :lapsed | :not_overdue { current < earlier }
+
+  if earlier == 0 and current == 0 {
+    :inactive
+  } else if history == :anonymous {
+    :anonymous
+  } else if earlier <= 0 {
+    if current <= 0 { :refunds_only } else if history == :seen { :returning } else { :new }
+  } else if current <= 0 {
+    if overdue > 0 { :lapsed } else { :not_overdue }
+  } else {
+    if current > earlier { :increased } else if current < earlier { :reduced } else { :unchanged }
+  }
+}
+
+test "each kind of donor" {
+  expect category_of(0, 500, 0, :unseen) == :new
+  expect category_of(0, 500, 0, :seen) == :returning
+  expect category_of(500, 501, 500, :seen) == :increased
+  expect category_of(500, 500, 500, :seen) == :unchanged
+  expect category_of(500, 499, 500, :seen) == :reduced
+  expect category_of(500, 0, 100, :seen) == :lapsed
+  expect category_of(500, 0, 0, :seen) == :not_overdue
+  expect category_of(500, 0, 500, :anonymous) == :anonymous
+  expect category_of(0, 0, 0, :seen) == :inactive
+}
+
+test "a refund of an older gift doesn't look like giving" {
+  expect category_of(500, -500, 500, :seen) == :lapsed
+  expect category_of(-500, 0, -500, :seen) == :refunds_only
+  expect category_of(-500, 100, -500, :seen) == :returning
+}
