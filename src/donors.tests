@@ -1,0 +1,65 @@
+import time { Date }
+import ./period { Period, day_of }
+
+// Returns the category in 2025 of one donor with these gifts.
+fn category_on(as_of: Str, gifts: [(Int, Int)]) -> Category {
+  var ledger = Ledger()
+  for (day, cents) in gifts { ledger.add(day, "ann", "", cents) }
+  date = Date.parse(as_of) else panic("not a date")
+  tally(ledger, compare_2025(date, 30)).categories[0]
+}
+
+fn compare_2025(as_of: Date, grace: period.Grace) -> Comparison {
+  year = Period.calendar_year(2025) else panic("a period")
+  period.compare(year, as_of, grace) else panic("not begun")
+}
+
+test "a December donor hasn't lapsed until the year is over" {
+  gifts = [(2024_12_20, 5000)]
+  expect category_on("2025-06-15", gifts) == :inactive
+  expect category_on("2025-12-30", gifts) == :not_overdue
+  expect category_on("2025-12-31", gifts) == :lapsed
+}
+
+test "a March donor has lapsed 30 days after the anniversary" {
+  gifts = [(2024_03_10, 5000)]
+  expect category_on("2025-04-08", gifts) == :not_overdue
+  expect category_on("2025-04-09", gifts) == :lapsed
+}
+
+test "only a gift before the period makes a donor a returning one, whatever the order" {
+  expect category_on("2025-06-15", [(2025_02_01, 100), (2021_05_05, 100)]) == :returning
+  expect category_on("2025-06-15", [(2025_02_01, 100), (2024_12_31, 100)]) == :returning
+  expect category_on("2025-06-15", [(2025_09_09, 100), (2025_01_01, 100)]) == :new
+  expect category_on("2025-06-15", [(2021_05_05, 0), (2025_02_01, 100)]) == :new
+}
+
+test "a gift that's refunded in the same span counts for nothing" {
+  expect category_on("2025-06-15", [(2025_02_01, 100), (2025_02_03, -100)]) == :inactive
+  expect category_on("2025-06-15", [(2024_02_01, 100), (2024_02_03, -100)]) == :inactive
+}
+
+type DayOfYear = Int where 0 <= it < 366
+
+test "a donor who repeats each gift, at worst within the grace, never lapses in mid-year" (
+  days: List<DayOfYear>,
+  grace: period.Grace,
+  lateness: u16,
+) {
+  new_year = Date { year: 2024, month: 1, day: 1 }
+  var ledger = Ledger()
+  for day in days {
+    date = new_year.plus_days(day) else panic("a date")
+    again = date.plus_months(12)?.plus_days(Int(lateness) % (grace + 1)) else panic("a date")
+    ledger.add(day_of(date), "ann", "", 100)
+    ledger.add(day_of(again), "ann", "", 100)
+  }
+
+  for as_of in Date { year: 2025, month: 1, day: 1 }.through(Date {
+    year: 2025,
+    month: 12,
+    day: 30,
+  }) {
+    expect not tally(ledger, compare_2025(as_of, grace)).categories.has(:lapsed)
+  }
+}
