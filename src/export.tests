@@ -1,0 +1,70 @@
+// Each entry as "day donor campaign cents".
+fn entries_of(text: Str) -> List<Text> {
+  ledger = read(text)
+  ledger.entries.map(entry => {
+    "{entry.day} {ledger.donors[entry.donor]} {ledger.campaigns[entry.campaign]} {entry.cents}"
+  })
+}
+
+fn complaint(text: [u8]) -> Text {
+  _ = read(text) catch e { return "{e.line}: {e.problem.message()}" }
+  "accepted"
+}
+
+test "columns are found by name, in any order and case, among others" {
+  text = "\u{feff}Amount,Note,Campaign, DONOR ,Date,Note\r\n"
+    + "12.5,\"two\r\nlines\",\"Food, \"\"now\"\"\", ann ,2025-03-01T23:30:00-08:00,\r\n"
+    + "\r\n,,,,,\r\n"
+    + "-3,,,,2025-03-02 10:00,"
+  expect entries_of(text) == ["20250301 ann Food, \"now\" 1250", "20250302   -300"]
+}
+
+test "a refund is negative however it's written" {
+  row = each("5,refund", "-5,Refund", "-5,")
+  expect entries_of("date,donor,amount,type\n2025-01-01,a,{row}") == ["20250101 a  -500"]
+}
+
+test "the case of an e-mail address doesn't matter, but an id's does" {
+  ledger = read(
+    "date,donor,amount\n2025-01-01,Ann@X.org,1\n2025-01-01,ann@x.org,1\n2025-01-01,aB,1\n2025-01-01,Ab,1"
+  )
+  expect ledger.entries.map(entry => entry.donor) == [0, 0, 1, 2]
+}
+
+test "a bad header is reported" {
+  expect complaint("") == "1: there's no column called date"
+  expect complaint("date,amount\n") == "1: there's no column called donor"
+  expect complaint("date,donor,amount,Amount\n") == "1: more than one column is called amount"
+}
+
+test "a bad row is reported with its line" {
+  start = "date,donor,amount,type,currency\n2025-01-01,\"a\nb\",5,Donation,usd\n"
+  expect complaint(start + "2025-01-01,a,5,gift,USD") == "accepted"
+  expect complaint(start + "2025-02-29,a,5,,usd") == "4: '2025-02-29' isn't a date like 2025-03-31"
+  expect complaint(start + "2025-02-011,a,5,,usd")
+    == "4: '2025-02-011' isn't a date like 2025-03-31"
+  expect complaint(start + "2025-01-01,a,,,usd")
+    == "4: '' isn't an amount like 1250.00, of at most ten trillion"
+  expect complaint(start + "2025-01-01,a,1,000,,usd")
+    == "4: the row has 6 cells, but the header has 5"
+  expect complaint(start + "2025-01-01,a,5,payout,usd")
+    == "4: the type is 'payout', and should be gift, donation or refund"
+  expect complaint(start + "2025-01-01,a,-5,gift,usd")
+    == "4: a gift can't be negative, unless its type is refund"
+  expect complaint(start + "2025-01-01,a,5,,eur")
+    == "4: the currency is 'eur', but earlier rows have 'usd'"
+  expect complaint(start + "2025-01-01,a,9999999999999,,usd")
+    == "4: the gifts and refunds so far come to more than ten trillion"
+  expect complaint(concat([start, "2025-01-01,", [0xe9], ",5,,usd"])) == "4: the text isn't UTF-8"
+  expect read(start + "2025-01-01,\"a,5,,usd\n") fails BadLine {
+    line: 4,
+    problem: :not_csv(:unclosed_quote),
+  }
+}
+
+test "damaged input is read or refused, and never causes a panic" (position: u8, new_byte: u8?) {
+  var input = copy "date,donor,amount,type\r\n2025-01-01 10:00,\"é\"\"\",5.25,refund\n".bytes
+  at = Int(position) % input.size
+  if new_byte is some(byte) { input[at] = byte } else { input.truncate(at) }
+  _ = complaint(input)
+}
