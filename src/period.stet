@@ -74,21 +74,33 @@ fn months_named(text: Str) -> (Text, Text) {
 // How many days late a yearly gift can be before its donor has lapsed.
 pub type Grace = Int where 0 <= it <= 365
 
-pub data Comparison {
-  current: Span,  // The period, as far as it has got.
-  earlier: Span,  // The same dates a year before.
-  // What's left out of the earlier period. It's empty once this one's finished.
-  earlier_rest: Span,
-  overdue_through: Day,  // An earlier gift up to this day should have been repeated by now.
-  is_finished: Bool,
+pub type Comparison {
+  pub readonly as_of: Date,
+  pub readonly grace: Grace,
+  pub readonly is_finished: Bool,
+  pub readonly current: Span,         // The period, as far as it has got.
+  pub readonly earlier: Span,         // The same dates a year before.
+  pub readonly earlier_rest: Span,    // What that leaves out of the earlier period.
+  pub readonly overdue_through: Day,  // A gift up to this day should have been repeated by now.
 }
+  // The two spans have the same dates, a year apart, and don't overlap.
+  claim @earlier.first == @current.first - one_year and @earlier.last == @current.last - one_year
+  claim @earlier.last < @current.first
+
+  // Until the period is over, no gift is overdue before its anniversary. After that, all are.
+  claim if @is_finished {
+    @overdue_through == @earlier.last
+  } else {
+    @overdue_through + one_year <= day_of(@as_of)
+  }
 
 // Compares a period, up to and including `as_of`, with the year before. Returns none if the period
 // hasn't begun.
 pub fn compare(period: Period, as_of: Date, grace: Grace) -> Comparison? {
   claim (result is none) == (day_of(as_of) < day_of(period.first.first_day()))
   claim if result is some(comparison) {
-    comparison.is_finished == (day_of(as_of) >= day_of(period.last.last_day()))
+    comparison.as_of == as_of
+      and comparison.is_finished == (day_of(as_of) >= day_of(period.last.last_day()))
   }
 
   // The current span has just the period's dates that have come.
@@ -100,18 +112,6 @@ pub fn compare(period: Period, as_of: Date, grace: Grace) -> Comparison? {
     }
   }
 
-  // The earlier span has the same dates, a year before, and shares none with it.
-  claim if result is some(comparison) {
-    comparison.earlier.first == comparison.current.first - one_year
-      and comparison.earlier.last == comparison.current.last - one_year
-      and comparison.earlier.last < comparison.current.first
-  }
-
-  // Until the period is over, no gift is overdue before its anniversary.
-  claim if result is some(comparison) and not comparison.is_finished {
-    comparison.overdue_through + one_year <= day_of(as_of)
-  }
-
   first = day_of(period.first.first_day())
   if day_of(as_of) < first { return none }
 
@@ -120,10 +120,12 @@ pub fn compare(period: Period, as_of: Date, grace: Grace) -> Comparison? {
   is_finished = last == end
   grace_start = as_of.plus_days(-grace) else panic("a period starts after the year 0")
   Comparison {
+    as_of,
+    grace,
+    is_finished,
     current: Span { first, last },
     earlier: Span { first: first - one_year, last: last - one_year },
     earlier_rest: Span { first: last - one_year + 1, last: end - one_year },
     overdue_through: (if is_finished { end } else { day_of(grace_start) }) - one_year,
-    is_finished,
   }
 }

@@ -1,0 +1,29 @@
+import ./model { Question, Row }
+import ./period { Period, compare }
+
+fn ledger_of(rows: [Row]) -> Ledger {
+  var ledger = Ledger()
+  for row in rows {
+    ledger.add(day_of(row.when.date()), row.who.id, row.appeal.title, row.sum.cents)
+  }
+
+  ledger
+}
+
+fn comparison_for(question: Question) -> Comparison {
+  months = Period.read("2025-{question.first_month.zero_pad(2)}..2025-12") else panic("a period")
+  compare(months, question.as_of(), question.grace) else panic("it has begun")
+}
+
+test "the bridge matches the plain version" (rows: List<Row>, question: Question) {
+  bridge = build(ledger_of(rows), comparison_for(question))
+  expect bridge.earlier == question.earlier(rows) and bridge.current == question.current(rows)
+  for category in Category.all {
+    members = model.by_donor(rows).filter(own => question.category(own) == category.name)
+    expect bridge.steps[Int(category)] == Step {
+      donors: members.size,
+      earlier: members.sum(own => question.earlier(own)),
+      current: members.sum(own => question.current(own)),
+    }
+  }
+}
