@@ -42,6 +42,16 @@ pub fn Ledger.add(edit self, day: Day, donor: Str, campaign: Str, cents: Cents) 
 
 pub fn Ledger.is_anonymous(self, donor: Int) -> Bool { @donors[donor].is_empty() }
 
+// Returns the day of the last entry that's before `limit`.
+pub fn Ledger.last_day_before(self, limit: Day) -> Day? {
+  var last: Day? = none
+  for entry in @entries {
+    if entry.day < limit { last = max(entry.day, last else entry.day) }
+  }
+
+  last
+}
+
 // Gifts less refunds on the days of a span.
 pub spec fn income(entries: [Entry], span: Span) -> Int {
   entries.sum(entry => if span.first <= entry.day <= span.last { entry.cents } else { 0 })

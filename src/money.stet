@@ -23,6 +23,32 @@ pub fn parse_cents(text: [u8]) -> Cents? {
   Cents.of(if is_negative { -cents } else { cents })
 }
 
+type Hundredths = Decimal(2)
+
+pub fn amount_text(cents: Int) -> Text { Hundredths.units(cents).text().with_commas() }
+
+pub fn change_text(cents: Int) -> Text { "{plus_sign(cents)}{amount_text(cents)}" }
+
+// Returns a change as a percentage of where it started, or none if that wasn't above zero.
+pub fn percent_text(change: Int, earlier: Int) -> Text? {
+  if earlier <= 0 { return none }
+  tenths = change.abs().mul_div(1000, earlier, :half_up) else panic("max_cents leaves room for it")
+  "{if change < 0 { "-" } else { plus_sign(change) }}{(tenths / 10).with_commas()}.{tenths % 10}%"
+}
+
+fn plus_sign(change: Int) -> Str {
+  if change > 0 { "+" } else { "" }
+}
+
+test "amounts and percentages are printed with their signs" {
+  expect amount_text(123_456_705) == "1,234,567.05" and amount_text(-5) == "-0.05"
+  expect change_text(100) == "+1.00" and change_text(0) == "0.00" and change_text(-100) == "-1.00"
+  expect percent_text(1, 16) == "+6.3%" and percent_text(-1, 16) == "-6.3%"
+  expect percent_text(-1, 1_000_000) == "-0.0%" and percent_text(0, 5) == "0.0%"
+  expect percent_text(max_cents - 1, 1) == "+99,999,999,999,999,900.0%"
+  expect percent_text(5, 0) is none and percent_text(5, -5) is none
+}
+
 test "amounts are read exactly" {
   expect parse_cents("25") == 2500 and parse_cents("25.5") == 2550 and parse_cents("0.29") == 29
   expect parse_cents("-0.05") == -5 and parse_cents("10000000000000.00") == max_cents
@@ -33,8 +59,6 @@ test "an amount that's unclear or too large is refused" {
   expect parse_cents(text) is none
   expect parse_cents(each("10000000000000.01", "99999999999999999999")) is none
 }
-
-type Hundredths = Decimal(2)
 
 test "every amount reads back" (cents: Cents) {
   expect parse_cents(Hundredths.units(cents).text()) == cents

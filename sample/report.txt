@@ -1,0 +1,16 @@
+Online income rose by 1,520.50 (+77.6%).
+
+Earlier: 2024-01-01 to 2024-06-15
+Current: 2025-01-01 to 2025-06-15 (unfinished)
+
+                   Donors     Change     Total
+Earlier income                        1,960.00
+  New                   2  +2,540.00  4,500.00  +++++++++++++++++++++++
+  Returning             1     +75.50  4,575.50                         +
+  Gave more             1     +60.00  4,635.50                         +
+  Gave the same         1       0.00  4,635.50
+  Gave less             2    -350.00  4,285.50                       ---
+  Lapsed                2    -700.00  3,585.50                 ------
+  Not overdue yet       1    -120.00  3,465.50                -
+  Anonymous             2     +15.00  3,480.50                +
+Current income             +1,520.50  3,480.50

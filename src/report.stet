@@ -1,0 +1,90 @@
+// Writes the bridge out for people to read.
+import unicode
+import ./bridge { Bridge }
+import ./category { Category }
+import ./money { amount_text, change_text, percent_text }
+import ./period { Comparison }
+import ./steps { Step }
+
+pub fn text(comparison: Comparison, bridge: Bridge) -> Text {
+  [headline(comparison, bridge), steps_table(bridge)].join("\n")
+}
+
+fn headline(comparison: Comparison, bridge: Bridge) -> Text {
+  """
+    Online income {movement(bridge.earlier, bridge.current)}.
+
+    Earlier: {comparison.earlier}
+    Current: {comparison.current}{if comparison.is_finished { "" } else { " (unfinished)" }}
+
+    """
+}
+
+fn movement(earlier: Int, current: Int) -> Text {
+  change = current - earlier
+  if change == 0 { return "didn't change" }
+  words = "{if change > 0 { "rose" } else { "fell" }} by {amount_text(change.abs())}"
+  if percent_text(change, earlier) is some(percent) { "{words} ({percent})" } else { words }
+}
+
+// The five main steps always appear, and the others if anyone is in them.
+fn is_shown(category: Category, step: Step) -> Bool {
+  match category {
+    :new | :returning | :increased | :reduced | :lapsed => true
+    :unchanged | :not_overdue | :refunds_only | :anonymous => step.donors > 0
+    :inactive => false
+  }
+}
+
+fn steps_table(bridge: Bridge) -> Text {
+  var rows: List<List<Text>> = [
+    ["", "Donors", "Change", "Total"],
+    ["Earlier income", "", "", amount_text(bridge.earlier)],
+  ]
+
+  scale = Scale.of(bridge)
+  var total = bridge.earlier
+  for at, category in Category.all {
+    step = bridge.steps[at]
+    if not is_shown(category, step) { continue }
+    bar = scale.bar(total, total + step.change())
+    total += step.change()
+    rows.push([
+      "  {category.label}",
+      step.donors.with_commas(),
+      change_text(step.change()),
+      amount_text(total),
+      bar,
+    ])
+  }
+
+  rows.push(["Current income", "", change_text(bridge.change()), amount_text(bridge.current)])
+  unicode.format_table(rows, [:left, :right, :right, :right])
+}
+
+const chart_width = 24
+
+// The lowest and highest running totals, which are the edges of the waterfall chart.
+type Scale { low: Int, high: Int }
+
+fn Scale.of(bridge: Bridge) -> Scale {
+  var total = bridge.earlier, scale = Scale { low: total, high: total }
+  for step in bridge.steps {
+    total += step.change()
+    scale = Scale { low: min(scale.low, total), high: max(scale.high, total) }
+  }
+
+  scale
+}
+
+// Every step that isn't zero gets at least one mark.
+fn Scale.bar(self, from: Int, to: Int) -> Text {
+  if from == to { return "" }
+  left = min(@column(min(from, to)), chart_width - 1)
+  width = max(@column(max(from, to)) - left, 1)
+  " ".repeat(left) + (if to > from { "+" } else { "-" }).repeat(width)
+}
+
+fn Scale.column(self, total: Int) -> Int {
+  (total - @low).mul_div(chart_width, @high - @low, :half_up) else panic("a step has some height")
+}
