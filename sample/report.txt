@@ -14,3 +14,16 @@ Earlier income                        1,960.00
   Not overdue yet       1    -120.00  3,465.50                -
   Anonymous             2     +15.00  3,480.50                +
 Current income             +1,520.50  3,480.50
+
+By campaign         Earlier   Current     Change
+Winter shelter     1,000.00    175.50    -824.50
+  Returning            0.00     75.50     +75.50
+  Gave less          300.00    100.00    -200.00
+  Lapsed             700.00      0.00    -700.00
+Food bank            960.00  3,305.00  +2,345.00
+  New                  0.00  2,540.00  +2,540.00
+  Gave more          200.00    260.00     +60.00
+  Gave the same      120.00    120.00       0.00
+  Gave less          500.00    350.00    -150.00
+  Not overdue yet    120.00      0.00    -120.00
+  Anonymous           20.00     35.00     +15.00

@@ -1,12 +1,20 @@
 // Explains the change between two totals as a step for each category of donor.
+import ./campaigns { Shares, counted, shares_in }
 import ./category { Category }
 import ./donors { Donors, tally }
-import ./ledger { Ledger, income }
+import ./ledger { Entry, Ledger, income, income_from }
 import ./money { Cents }
-import ./period { Comparison, day_of, one_year }
+import ./period { Comparison, Span, day_of, one_year }
 import ./steps { Step, Steps, plain_sum, sum_by_category }
 
-pub data Bridge { donors: Donors, steps: Steps, earlier: Int, current: Int }
+pub data Bridge {
+  donors: Donors,
+  steps: Steps,
+  earlier: Int,
+  current: Int,
+  earlier_by_campaign: List<Shares>,
+  current_by_campaign: List<Shares>,
+}
 
 pub fn Bridge.change(self) -> Int { @current - @earlier }
 
@@ -21,6 +29,14 @@ pub fn build(ledger: Ledger, comparison: Comparison) -> Bridge {
   claim result.steps.sum(step => step.donors) == ledger.donors.size
   claim result.steps
     == sum_by_category(result.donors.categories, result.donors.earlier, result.donors.current)
+
+  // The campaigns add up to the whole, step by step.
+  claim every category: Category {
+    result.earlier_by_campaign.sum(shares => shares[Int(category)])
+        == result.steps[Int(category)].earlier
+      and result.current_by_campaign.sum(shares => shares[Int(category)])
+        == result.steps[Int(category)].current
+  }
 
   // The report leaves this step out.
   claim result.steps[Int(Category.inactive)].earlier == 0
@@ -41,11 +57,35 @@ pub fn build(ledger: Ledger, comparison: Comparison) -> Bridge {
   steps = sum_by_category(donors.categories, donors.earlier, donors.current)
   proof sum_of_nothing(donors.categories, donors.earlier, :inactive, donors.categories.size)
   proof sum_of_nothing(donors.categories, donors.current, :inactive, donors.categories.size)
+  prove every category: Category {
+    steps[Int(category)].earlier == ledger.entries.sum(
+      entry => counted(entry, donors.categories, category, comparison.earlier)
+    )
+  } by {
+    sum_by_donor(
+      ledger.entries, comparison.earlier, donors.categories, donors.earlier, category,
+      donors.categories.size,
+    )
+  }
+
+  prove every category: Category {
+    steps[Int(category)].current == ledger.entries.sum(
+      entry => counted(entry, donors.categories, category, comparison.current)
+    )
+  } by {
+    sum_by_donor(
+      ledger.entries, comparison.current, donors.categories, donors.current, category,
+      donors.categories.size,
+    )
+  }
+
   Bridge {
     donors,
     steps,
     earlier: steps.sum(step => step.earlier),
     current: steps.sum(step => step.current),
+    earlier_by_campaign: shares_in(ledger, donors.categories, comparison.earlier),
+    current_by_campaign: shares_in(ledger, donors.categories, comparison.current),
   }
 }
 
@@ -59,4 +99,31 @@ proof fn sum_of_nothing(categories: [Category], cents: [Cents], wanted: Category
   claim plain_sum(categories, cents, wanted, 0, size) == 0
 
   if size > 0 { sum_of_nothing(categories, cents, wanted, size - 1) }
+}
+
+// Adding up a category donor by donor gives the same as adding it up entry by entry.
+proof fn sum_by_donor(
+  entries: [Entry],
+  span: Span,
+  categories: [Category],
+  cents: [Cents],
+  wanted: Category,
+  size: Int,
+) {
+  require 0 <= size <= categories.size, cents.size == categories.size
+  require every donor, total in cents {
+    total == income_from(entries, donor, span.first, span.last)
+  }
+
+  decreases size
+  claim plain_sum(categories, cents, wanted, 0, size)
+    == entries.sum(entry => if entry.donor < size {
+      counted(entry, categories, wanted, span)
+    } else {
+      0
+    })
+
+  if size > 0 {
+    sum_by_donor(entries, span, categories, cents, wanted, size - 1)
+  }
 }

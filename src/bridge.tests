@@ -27,3 +27,17 @@ test "the bridge matches the plain version" (rows: List<Row>, question: Question
     }
   }
 }
+
+test "each campaign matches the plain version" (rows: List<Row>, question: Question) {
+  ledger = ledger_of(rows)
+  bridge = build(ledger, comparison_for(question))
+  for campaign, title in ledger.campaigns {
+    for category in Category.all {
+      counted_rows = model.by_donor(rows)
+        .filter(own => question.category(own) == category.name)
+        .flat_map(own => own.filter(row => row.appeal.title == title))
+      expect bridge.earlier_by_campaign[campaign][Int(category)] == question.earlier(counted_rows)
+      expect bridge.current_by_campaign[campaign][Int(category)] == question.current(counted_rows)
+    }
+  }
+}

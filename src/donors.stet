@@ -43,6 +43,10 @@ pub fn tally(ledger: Ledger, comparison: Comparison) -> Donors {
     )
   }
 
+  claim every donor, category in result.categories {
+    if category == :inactive { result.earlier[donor] == 0 and result.current[donor] == 0 }
+  }
+
   // Whoever has lapsed made a gift in the earlier span that should have been repeated by now.
   claim every donor in 0..ledger.donors.size {
     if result.categories[donor] == :lapsed {

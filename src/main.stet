@@ -74,7 +74,7 @@ fn choose_comparison(options: Options, as_of: Date) -> Comparison {
 fn run(options: Options) {
   ledger = read_ledger(options.file)
   comparison = choose_comparison(options, choose_as_of(options.as_of, ledger, local_date()))
-  output = report.text(comparison, bridge.build(ledger, comparison))
+  output = report.text(ledger, comparison, bridge.build(ledger, comparison))
   io.with_stdout(add => add(output)) catch e {
     fail Failure { exit_code: lost_output, message: "the output is incomplete: {e}" }
   }

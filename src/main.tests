@@ -90,3 +90,24 @@ test "a reader that goes away ends the tool with 141" with scenarios {
     expect process.wait_for_exit(1m) == 141
   })
 }
+
+test "a donor who moves to another campaign is neither lapsed nor new" with scenarios {
+  with_tool(() => {
+    input = "date,donor,amount,campaign\n2020-01-01,bo,9,Old\n2024-01-05,ann,50,Roof\n2025-06-01,ann,50,\n"
+    expect run_command("", input: input).stdout.contains("""
+      By campaign      Earlier  Current  Change
+      Roof               50.00     0.00  -50.00
+        Gave the same    50.00     0.00  -50.00
+      (no campaign)       0.00    50.00  +50.00
+        Gave the same     0.00    50.00  +50.00
+      """)
+  })
+}
+
+test "text from the file can't control the terminal" with scenarios {
+  with_tool(() => {
+    report = run_command("", input: "date,donor,amount,campaign\n2025-01-01,a,5,x\u{1b}[2J").stdout
+    expect report.contains("x\u{fffd}[2J") and not report.has(0x1b)
+    expect not run_command("", input: "date,donor,amount\n\u{1b}[2J,a,5").stderr.has(0x1b)
+  })
+}

@@ -2,12 +2,18 @@
 import unicode
 import ./bridge { Bridge }
 import ./category { Category }
+import ./ledger { Ledger }
 import ./money { amount_text, change_text, percent_text }
 import ./period { Comparison }
 import ./steps { Step }
 
-pub fn text(comparison: Comparison, bridge: Bridge) -> Text {
-  [headline(comparison, bridge), steps_table(bridge)].join("\n")
+pub fn text(ledger: Ledger, comparison: Comparison, bridge: Bridge) -> Text {
+  var sections: List<Text> = [headline(comparison, bridge), steps_table(bridge)]
+  if ledger.campaigns.any(name => not name.is_empty()) {
+    sections.push(campaigns_table(ledger, bridge))
+  }
+
+  sections.join("\n")
 }
 
 fn headline(comparison: Comparison, bridge: Bridge) -> Text {
@@ -59,6 +65,43 @@ fn steps_table(bridge: Bridge) -> Text {
   }
 
   rows.push(["Current income", "", change_text(bridge.change()), amount_text(bridge.current)])
+  unicode.format_table(rows, [:left, :right, :right, :right])
+}
+
+fn amounts_row(label: Str, earlier: Int, current: Int) -> List<Text> {
+  [label, amount_text(earlier), amount_text(current), change_text(current - earlier)]
+}
+
+// The campaign that fell furthest comes first.
+fn campaigns_table(ledger: Ledger, bridge: Bridge) -> Text {
+  order = List.filled_by(ledger.campaigns.size, at => at).sorted_by(at => {
+    (
+      bridge.current_by_campaign[at].sum() - bridge.earlier_by_campaign[at].sum(),
+      ledger.campaigns[at],
+    )
+  })
+
+  var rows: List<List<Text>> = [["By campaign", "Earlier", "Current", "Change"]]
+  for campaign in order {
+    earlier = bridge.earlier_by_campaign[campaign]
+    current = bridge.current_by_campaign[campaign]
+    shown =
+      Category.all.filter(category => earlier[Int(category)] != 0 or current[Int(category)] != 0)
+    if shown.is_empty() { continue }
+
+    name = ledger.campaigns[campaign]
+    rows.push(
+      amounts_row(
+        if name.is_empty() { "(no campaign)" } else { name },
+        earlier.sum(),
+        current.sum(),
+      )
+    )
+    for category in shown {
+      rows.push(amounts_row("  {category.label}", earlier[Int(category)], current[Int(category)]))
+    }
+  }
+
   unicode.format_table(rows, [:left, :right, :right, :right])
 }
 

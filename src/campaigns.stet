@@ -1,0 +1,45 @@
+// Breaks the bridge's steps down by campaign. A donor has the same category in every campaign, so
+// somebody who moves from one appeal to another is neither lapsed nor new.
+import ./category { Category }
+import ./ledger { Entry, Ledger }
+import ./period { Span }
+import ./steps { category_count }
+
+// One campaign's gifts less refunds, for each category of donor.
+pub type Shares = [Int; category_count]
+
+// Returns the Shares of each of the ledger's campaigns in a span.
+pub fn shares_in(ledger: Ledger, categories: [Category], span: Span) -> List<Shares> {
+  claim result.size == ledger.campaigns.size
+  claim every campaign, shares in result {
+    every category: Category {
+      shares[Int(category)] == ledger.entries.sum(entry => {
+        if entry.campaign == campaign { counted(entry, categories, category, span) } else { 0 }
+      })
+    }
+  }
+
+  // The campaigns' shares of a step add up to that step.
+  claim every category: Category {
+    result.sum(shares => shares[Int(category)])
+      == ledger.entries.sum(entry => counted(entry, categories, category, span))
+  }
+
+  var campaigns = List.filled(ledger.campaigns.size, [0; category_count])
+  for entry in ledger.entries {
+    if span.has(entry.day) {
+      campaigns[entry.campaign][Int(categories[entry.donor])] += entry.cents
+    }
+  }
+
+  campaigns
+}
+
+// What an entry adds to a category's total in a span.
+pub spec fn counted(entry: Entry, categories: [Category], category: Category, span: Span) -> Int {
+  if span.first <= entry.day <= span.last and categories.get(entry.donor) == category {
+    entry.cents
+  } else {
+    0
+  }
+}
