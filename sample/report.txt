@@ -1,4 +1,6 @@
 Online income rose by 1,520.50 (+77.6%).
+Large gifts hide the broader trend.
+Without the largest donor, income fell by 979.50 (-50.0%).
 
 Earlier: 2024-01-01 to 2024-06-15
 Current: 2025-01-01 to 2025-06-15 (unfinished)
@@ -27,3 +29,7 @@ Food bank            960.00  3,305.00  +2,345.00
   Gave less          500.00    350.00    -150.00
   Not overdue yet    120.00      0.00    -120.00
   Anonymous           20.00     35.00     +15.00
+
+Large gifts     Earlier   Current     Change
+  oak-trust        0.00  2,500.00  +2,500.00  New
+Everyone else  1,960.00    980.50    -979.50

@@ -6,6 +6,7 @@ import time { Date }
 import zone
 import ./bridge
 import ./export
+import ./large_gifts
 import ./ledger { Ledger }
 import ./period { Comparison, Grace, Period, date_of, day_of }
 import ./report
@@ -16,6 +17,7 @@ data Options {
   period: Period?,  // 2025, 2025-Q4, 2025-11 or 2025-04..2026-03 (default: the year of --as-of)
   as_of: Date?,  // the last day that the file covers (default: its last date before today)
   grace: Grace = 30,  // how late a gift may be before its donor has lapsed
+  large: Size = 5,  // how many of the largest donors to set aside at most
 }
 
 Options is cli.Cli {
@@ -74,7 +76,8 @@ fn choose_comparison(options: Options, as_of: Date) -> Comparison {
 fn run(options: Options) {
   ledger = read_ledger(options.file)
   comparison = choose_comparison(options, choose_as_of(options.as_of, ledger, local_date()))
-  output = report.text(ledger, comparison, bridge.build(ledger, comparison))
+  built = bridge.build(ledger, comparison)
+  output = report.text(ledger, comparison, built, large_gifts.find(ledger, built, options.large))
   io.with_stdout(add => add(output)) catch e {
     fail Failure { exit_code: lost_output, message: "the output is incomplete: {e}" }
   }

@@ -111,3 +111,20 @@ test "text from the file can't control the terminal" with scenarios {
     expect not run_command("", input: "date,donor,amount\n\u{1b}[2J,a,5").stderr.has(0x1b)
   })
 }
+
+test "the verdict on large gifts is under the headline" with scenarios {
+  with_tool(() => {
+    small = "2024-01-01,ann,10\n2025-01-01,ann,5\n2024-01-01,bo,10\n2025-01-01,bo,5\n"
+    expect printed("", small + "2024-01-01,oak,980\n2025-01-01,oak,980").starts_with("""
+      Online income fell by 10.00 (-1.0%).
+      Large gifts distort the broader trend.
+      Without the largest donor, income fell by 10.00 (-50.0%).
+      """)
+    expect printed("", small + "2024-01-01,oak,980\n2025-01-01,,490").starts_with("""
+      Online income fell by 500.00 (-50.0%).
+      Large gifts don't change the picture.
+      Without the 2 largest donors, income fell by 10.00 (-50.0%).
+      """)
+    expect not run_command("gifts.csv --large 0").stdout.contains("Large gifts")
+  })
+}

@@ -2,28 +2,40 @@
 import unicode
 import ./bridge { Bridge }
 import ./category { Category }
+import ./large_gifts { LargeGifts }
 import ./ledger { Ledger }
 import ./money { amount_text, change_text, percent_text }
 import ./period { Comparison }
 import ./steps { Step }
 
-pub fn text(ledger: Ledger, comparison: Comparison, bridge: Bridge) -> Text {
-  var sections: List<Text> = [headline(comparison, bridge), steps_table(bridge)]
+pub fn text(ledger: Ledger, comparison: Comparison, bridge: Bridge, large: LargeGifts?) -> Text {
+  var sections: List<Text> = [headline(bridge, large), dates(comparison), steps_table(bridge)]
   if ledger.campaigns.any(name => not name.is_empty()) {
     sections.push(campaigns_table(ledger, bridge))
   }
 
+  if large is some(gifts) { sections.push(large_gifts_table(ledger, bridge, gifts)) }
   sections.join("\n")
 }
 
-fn headline(comparison: Comparison, bridge: Bridge) -> Text {
-  """
-    Online income {movement(bridge.earlier, bridge.current)}.
+fn headline(bridge: Bridge, large: LargeGifts?) -> Text {
+  whole = "Online income {movement(bridge.earlier, bridge.current)}.\n"
+  gifts = large else return whole
+  verdict = match gifts.effect {
+    :hide => "hide the broader trend"
+    :distort => "distort the broader trend"
+    :agree => "don't change the picture"
+  }
 
-    Earlier: {comparison.earlier}
-    Current: {comparison.current}{if comparison.is_finished { "" } else { " (unfinished)" }}
+  count = gifts.donors.size
+  who = if count == 1 { "the largest donor" } else { "the {count} largest donors" }
+  rest = movement(gifts.everyone_else.earlier, gifts.everyone_else.current)
+  "{whole}Large gifts {verdict}.\nWithout {who}, income {rest}.\n"
+}
 
-    """
+fn dates(comparison: Comparison) -> Text {
+  state = if comparison.is_finished { "" } else { " (unfinished)" }
+  "Earlier: {comparison.earlier}\nCurrent: {comparison.current}{state}\n"
 }
 
 fn movement(earlier: Int, current: Int) -> Text {
@@ -102,6 +114,19 @@ fn campaigns_table(ledger: Ledger, bridge: Bridge) -> Text {
     }
   }
 
+  unicode.format_table(rows, [:left, :right, :right, :right])
+}
+
+fn large_gifts_table(ledger: Ledger, bridge: Bridge, gifts: LargeGifts) -> Text {
+  var rows: List<List<Text>> = [["Large gifts", "Earlier", "Current", "Change"]]
+  for donor in gifts.donors {
+    name = if ledger.is_anonymous(donor) { "(no name)" } else { ledger.donors[donor][..] }
+    var row = amounts_row("  {name}", bridge.donors.earlier[donor], bridge.donors.current[donor])
+    row.push(bridge.donors.categories[donor].label)
+    rows.push(row)
+  }
+
+  rows.push(amounts_row("Everyone else", gifts.everyone_else.earlier, gifts.everyone_else.current))
   unicode.format_table(rows, [:left, :right, :right, :right])
 }
 

@@ -1,0 +1,69 @@
+import time { Date }
+import ./money { max_cents }
+import ./period { Period }
+
+// Twenty ordinary donors give 100 in 2024 and `usual` in 2025, beside these others.
+fn large_among(
+  usual: Int,
+  others: [(Str, Int, Int)],
+  max_donors: Size = 5,
+) -> (List<Text>, Trend, Effect)? {
+  var ledger = Ledger()
+  for n in 0..20 {
+    ledger.add(2024_05_01, "donor {n}", "", 100)
+    ledger.add(2025_05_01, "donor {n}", "", usual)
+    ledger.add(2019_05_01, "inactive {n}", "", 1_000_000)
+    ledger.add(2019_05_01, "also inactive {n}", "", 1)
+  }
+
+  for (name, earlier, current) in others {
+    ledger.add(2024_05_01, name, "", earlier)
+    ledger.add(2025_05_01, name, "", current)
+  }
+
+  year = Period.calendar_year(2025) else panic("a period")
+  comparison = period.compare(year, Date { year: 2025, month: 12, day: 31 }, 30) else panic("begun")
+  found = try find(ledger, bridge.build(ledger, comparison), max_donors)
+  (found.donors.map(donor => ledger.donors[donor]), found.everyone_else, found.effect)
+}
+
+fn trend(earlier: Int, current: Int) -> Trend { Trend { earlier, current } }
+
+test "one new gift hides a fall, and one that wasn't repeated hides a rise" {
+  expect large_among(80, [("oak", 0, 5000)]) == (["oak"], trend(2000, 1600), :hide)
+  expect large_among(120, [("oak", 5000, 0)]) == (["oak"], trend(2000, 2400), :hide)
+}
+
+test "a steady large gift waters a fall down" {
+  expect large_among(70, [("oak", 50_000, 50_000)]) == (["oak"], trend(2000, 1400), :distort)
+}
+
+test "a large donor who moves with the rest hides nothing" {
+  expect large_among(80, [("oak", 5000, 4000)]) == (["oak"], trend(2000, 1600), :agree)
+}
+
+test "a large refund or anonymous gift counts, and a refunded gift doesn't" {
+  expect large_among(120, [("oak", 0, -5000)]) == (["oak"], trend(2000, 2400), :hide)
+  expect large_among(80, [("", 0, 5000)]) == ([""], trend(2000, 1600), :hide)
+  expect large_among(80, [("oak", 0, 5000), ("oak", 0, -5000)]) is none
+}
+
+test "large means ten times the median" {
+  expect large_among(80, [("oak", 0, 999)]) is none
+  expect large_among(80, [("oak", 0, 1000)]) is not none
+}
+
+test "only the largest few are set aside, and ties go by name" {
+  others = [("elm", 0, 2000), ("oak", 3000, 0), ("ash", 2000, 0)]
+  expect large_among(100, others, 2) == (["oak", "ash"], trend(2000, 4000), :hide)
+  expect large_among(100, others, 0) is none
+}
+
+test "five points is the least that distorts" {
+  expect effect_on(trend(1000, 900), trend(10_000, 9500)) == :distort
+  expect effect_on(trend(1000, 900), trend(10_000, 9499)) == :agree
+  expect effect_on(trend(1000, 900), trend(10_000, 8500)) == :distort
+  expect effect_on(trend(0, 10), trend(1000, 1010)) == :distort
+  expect effect_on(trend(0, 10), trend(0, 1010)) == :agree
+  expect effect_on(trend(1, -max_cents), trend(max_cents, -max_cents)) == :distort
+}
