@@ -33,3 +33,7 @@ Food bank            960.00  3,305.00  +2,345.00
 Large gifts     Earlier   Current     Change
   oak-trust        0.00  2,500.00  +2,500.00  New
 Everyone else  1,960.00    980.50    -979.50
+
+- Both years stop at the same date. The rest of the earlier period brought in 400.00.
+- Not overdue yet: last year's gift hasn't been repeated, but is under 30 days late.
+- New means no earlier gift in the file, which begins on 2022-11-28.

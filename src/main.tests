@@ -128,3 +128,21 @@ test "the verdict on large gifts is under the headline" with scenarios {
     expect not run_command("gifts.csv --large 0").stdout.contains("Large gifts")
   })
 }
+
+test "the notes say what's left out, and where the file may be short" with scenarios {
+  with_tool(() => {
+    rows = "2024-03-01,ann,5\n2024-06-16,bo,7\n2025-06-15,cy,1\n2062-01-01,cy,1\n"
+    expect printed("", rows).ends_with("""
+
+      - Both years stop at the same date. The rest of the earlier period brought in 7.00.
+      - This leaves out 1 row dated after 2025-06-15.
+      - The file begins on 2024-03-01, after the earlier period does, so it may be missing gifts.
+      """)
+    expect printed("--as-of 2025-12-31", "2024-01-01,ann,5\n2025-12-30,ann,5\n").ends_with("""
+
+      - New means no earlier gift in the file, which begins on 2024-01-01.
+      - The file ends on 2025-12-30. If it's missing later gifts, donors may only seem lapsed.
+      """)
+    expect printed("--as-of 2025-01-01", "").ends_with("\n- The file has no gifts or refunds.")
+  })
+}

@@ -2,6 +2,7 @@
 import unicode
 import ./bridge { Bridge }
 import ./category { Category }
+import ./caveats
 import ./large_gifts { LargeGifts }
 import ./ledger { Ledger }
 import ./money { amount_text, change_text, percent_text }
@@ -15,6 +16,7 @@ pub fn text(ledger: Ledger, comparison: Comparison, bridge: Bridge, large: Large
   }
 
   if large is some(gifts) { sections.push(large_gifts_table(ledger, bridge, gifts)) }
+  sections.push(caveats.list(ledger, comparison, bridge).map(note => "- {note}\n").join(""))
   sections.join("\n")
 }
 

@@ -1,0 +1,59 @@
+// Says what a comparison leaves out, and where the file may not go far enough.
+import ./bridge { Bridge }
+import ./category { Category }
+import ./ledger { Ledger }
+import ./money { amount_text }
+import ./period { Comparison, Day, date_of, day_of }
+
+// What the file has around the two spans.
+type Coverage { first: Day, last: Day, earlier_rest: Int = 0, entries_after: Int = 0 }
+
+fn Coverage.of(ledger: Ledger, comparison: Comparison) -> Coverage? {
+  start = try ledger.entries.first()
+  as_of = day_of(comparison.as_of)
+  var coverage = Coverage { first: start.day, last: start.day }
+  for entry in ledger.entries {
+    coverage.first = min(coverage.first, entry.day)
+    coverage.last = max(coverage.last, entry.day)
+    coverage.earlier_rest += if comparison.earlier_rest.has(entry.day) { entry.cents } else { 0 }
+    coverage.entries_after += Int(entry.day > as_of)
+  }
+
+  coverage
+}
+
+pub fn list(ledger: Ledger, comparison: Comparison, bridge: Bridge) -> List<Text> {
+  coverage = Coverage.of(ledger, comparison) else return ["The file has no gifts or refunds."]
+  var notes = List<Text>()
+  if not comparison.is_finished {
+    rest = amount_text(coverage.earlier_rest)
+    notes.push(
+      "Both years stop at the same date. The rest of the earlier period brought in {rest}."
+    )
+    if coverage.entries_after > 0 {
+      rows = coverage.entries_after.with_noun("row", "rows")
+      notes.push("This leaves out {rows} dated after {comparison.as_of}.")
+    }
+  }
+
+  if bridge.steps[Int(Category.not_overdue)].donors > 0 {
+    grace = comparison.grace.with_noun("day", "days")
+    notes.push("Not overdue yet: last year's gift hasn't been repeated, but is under {grace} late.")
+  }
+
+  begins = date_of(coverage.first)
+  notes.push(
+    if coverage.first > comparison.earlier.first {
+      "The file begins on {begins}, after the earlier period does, so it may be missing gifts."
+    } else {
+      "New means no earlier gift in the file, which begins on {begins}."
+    }
+  )
+
+  ends = date_of(coverage.last)
+  if ends < date_of(comparison.current.last) {
+    notes.push("The file ends on {ends}. If it's missing later gifts, donors may only seem lapsed.")
+  }
+
+  notes
+}
