@@ -26,7 +26,7 @@ pub fn build(ledger: Ledger, comparison: Comparison) -> Bridge {
 
   // Each donor is counted once, in the step of their own category.
   claim result.donors == tally(ledger, comparison)
-  claim result.steps.sum(step => step.donors) == ledger.donors.size
+  claim result.steps.sum(step => step.donors) == ledger.donor_count()
   claim result.steps
     == sum_by_category(result.donors.categories, result.donors.earlier, result.donors.current)
 

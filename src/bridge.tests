@@ -1,13 +1,14 @@
 import ./model { Question, Row }
+import ./ledger { Batch }
 import ./period { Period, compare }
 
 fn ledger_of(rows: [Row]) -> Ledger {
-  var ledger = Ledger()
+  var batch = Batch()
   for row in rows {
-    ledger.add(day_of(row.when.date()), row.who.id, row.appeal.title, row.sum.cents)
+    batch.add(day_of(row.when.date()), row.who.id, row.appeal.title, row.sum.cents)
   }
 
-  ledger
+  Ledger.of(batch)
 }
 
 fn comparison_for(question: Question) -> Comparison {
@@ -31,7 +32,8 @@ test "the bridge matches the plain version" (rows: List<Row>, question: Question
 test "each campaign matches the plain version" (rows: List<Row>, question: Question) {
   ledger = ledger_of(rows)
   bridge = build(ledger, comparison_for(question))
-  for campaign, title in ledger.campaigns {
+  for campaign in 0..ledger.campaign_count() {
+    title = ledger.campaign_name(campaign)
     for category in Category.all {
       counted_rows = model.by_donor(rows)
         .filter(own => question.category(own) == category.name)

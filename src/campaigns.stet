@@ -10,7 +10,7 @@ pub type Shares = [Int; category_count]
 
 // Returns the Shares of each of the ledger's campaigns in a span.
 pub fn shares_in(ledger: Ledger, categories: [Category], span: Span) -> List<Shares> {
-  claim result.size == ledger.campaigns.size
+  claim result.size == ledger.campaign_count()
   claim every campaign, shares in result {
     every category: Category {
       shares[Int(category)] == ledger.entries.sum(entry => {
@@ -25,7 +25,7 @@ pub fn shares_in(ledger: Ledger, categories: [Category], span: Span) -> List<Sha
       == ledger.entries.sum(entry => counted(entry, categories, category, span))
   }
 
-  var campaigns = List.filled(ledger.campaigns.size, [0; category_count])
+  var campaigns = List.filled(ledger.campaign_count(), [0; category_count])
   for entry in ledger.entries {
     if span.has(entry.day) {
       campaigns[entry.campaign][Int(categories[entry.donor])] += entry.cents

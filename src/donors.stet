@@ -26,15 +26,15 @@ pub fn tally(ledger: Ledger, comparison: Comparison) -> Donors {
   spec entries = ledger.entries
   spec then = comparison.earlier
   spec now = comparison.current
-  claim result.categories.size == ledger.donors.size
+  claim result.categories.size == ledger.donor_count()
   claim result.earlier.sum() == income(entries, then)
   claim result.current.sum() == income(entries, now)
-  claim every donor in 0..ledger.donors.size {
+  claim every donor in 0..ledger.donor_count() {
     result.earlier[donor] == income_from(entries, donor, then.first, then.last)
       and result.current[donor] == income_from(entries, donor, now.first, now.last)
   }
 
-  claim every donor in 0..ledger.donors.size {
+  claim every donor in 0..ledger.donor_count() {
     result.categories[donor] == category_of(
       result.earlier[donor],
       result.current[donor],
@@ -48,7 +48,7 @@ pub fn tally(ledger: Ledger, comparison: Comparison) -> Donors {
   }
 
   // Whoever has lapsed made a gift in the earlier span that should have been repeated by now.
-  claim every donor in 0..ledger.donors.size {
+  claim every donor in 0..ledger.donor_count() {
     if result.categories[donor] == :lapsed {
       entries.any(
         gift => gift.donor == donor
@@ -59,7 +59,7 @@ pub fn tally(ledger: Ledger, comparison: Comparison) -> Donors {
     }
   }
 
-  count = ledger.donors.size
+  count = ledger.donor_count()
   var earlier = List.filled(count, Cents(0)), current = List.filled(count, Cents(0))
   var overdue = List.filled(count, Cents(0))
   var history = List.filled_by(count, donor => if ledger.is_anonymous(donor) {

@@ -1,12 +1,13 @@
 import time { Date }
+import ./ledger { Batch }
 import ./period { Period, day_of }
 
 // Returns the category in 2025 of one donor with these gifts.
 fn category_on(as_of: Str, gifts: [(Int, Int)]) -> Category {
-  var ledger = Ledger()
-  for (day, cents) in gifts { ledger.add(day, "ann", "", cents) }
+  var batch = Batch()
+  for (day, cents) in gifts { batch.add(day, "ann", "", cents) }
   date = Date.parse(as_of) else panic("not a date")
-  tally(ledger, compare_2025(date, 30)).categories[0]
+  tally(Ledger.of(batch), compare_2025(date, 30)).categories[0]
 }
 
 fn compare_2025(as_of: Date, grace: period.Grace) -> Comparison {
@@ -47,14 +48,15 @@ test "a donor who repeats each gift, at worst within the grace, never lapses in 
   lateness: u16,
 ) {
   new_year = Date { year: 2024, month: 1, day: 1 }
-  var ledger = Ledger()
+  var batch = Batch()
   for day in days {
     date = new_year.plus_days(day) else panic("a date")
     again = date.plus_months(12)?.plus_days(Int(lateness) % (grace + 1)) else panic("a date")
-    ledger.add(day_of(date), "ann", "", 100)
-    ledger.add(day_of(again), "ann", "", 100)
+    batch.add(day_of(date), "ann", "", 100)
+    batch.add(day_of(again), "ann", "", 100)
   }
 
+  ledger = Ledger.of(batch)
   for as_of in Date { year: 2025, month: 1, day: 1 }.through(Date {
     year: 2025,
     month: 12,

@@ -1,7 +1,7 @@
 // Reads a donation page's CSV export into a ledger.
 import csv
 import time
-import ./ledger { Ledger }
+import ./ledger { Batch, Ledger }
 import ./money { Cents, parse_cents }
 import ./period { Day, day_of }
 
@@ -18,7 +18,6 @@ pub type Problem =
   | bad_type(Text)
   | negative_gift
   | other_currency(found: Text, expected: Text)
-  | too_much_money
 
 pub fn Problem.message(self) -> Text {
   match self {
@@ -34,32 +33,32 @@ pub fn Problem.message(self) -> Text {
     :negative_gift => "a gift can't be negative, unless its type is refund"
     :other_currency(found, expected) =>
       "the currency is '{found}', but earlier rows have '{expected}'"
-    :too_much_money => "the gifts and refunds so far come to more than ten trillion"
   }
 }
 
 pub fn read(bytes: [u8]) -> Ledger {
   text = bytes.utf8() else fail BadLine { line: first_line_not_utf8(bytes), problem: :not_utf8 }
   var rows = csv.reader(text, ',')
-  read_rows(edit rows) catch e {
+  batch = read_rows(edit rows) catch e {
     match e {
       csv.ParseError(error) => fail BadLine { line: error.line, problem: :not_csv(error.kind) }
       Problem(problem) => fail BadLine { line: rows.line, problem }
     }
   }
+
+  Ledger.of(batch)
 }
 
 fn first_line_not_utf8(bytes: [u8]) -> Int {
-  1
-    + (bytes.split('\n').list().find_where(line => line.utf8() is none)
-      else panic("one line isn't"))
+  lines = bytes.split('\n').list()
+  1 + (lines.find_where(line => line.utf8() is none) else panic("one of them isn't"))
 }
 
-fn read_rows(edit rows: csv.Reader) -> Ledger {
+fn read_rows(edit rows: csv.Reader) -> Batch {
   if not rows.next() { fail Problem.missing_column("date") }
   var importer = Importer { columns: Columns.named(rows.row) }
-  while rows.next() { importer.add(rows.row.map(cell => cell[..])) }
-  take importer.ledger
+  while rows.next() { importer.add(rows.row) }
+  take importer.batch
 }
 
 // Where each cell is in a row.
@@ -95,9 +94,9 @@ fn find_column(names: [Text], wanted: Str) -> Size? {
   names.find_where(name => name == wanted)
 }
 
-type Importer { columns: Columns, ledger: Ledger = Ledger(), currency: Text? = none }
+type Importer { columns: Columns, batch: Batch = Batch(), currency: Text? = none }
 
-fn Importer.add(edit self, cells: [Str]) {
+fn Importer.add(edit self, cells: [Text]) {
   if cells.all(cell => cell.is_empty()) { return }  // Spreadsheets save a blank row as commas.
   if cells.size != @columns.count { fail Problem.wrong_cell_count(cells.size, @columns.count) }
 
@@ -107,14 +106,16 @@ fn Importer.add(edit self, cells: [Str]) {
 
   // People type their e-mail address in either case, but the case of an id can matter.
   donor = cell_at(cells, @columns.donor)
-  key = if donor.has('@') { donor.lower_ascii() } else { Text(donor) }
-  @ledger.add(day, key, cell_at(cells, @columns.campaign), cents) catch _ {
-    fail Problem.too_much_money
+  campaign = cell_at(cells, @columns.campaign)
+  if donor.has('@') and donor.bytes.any(byte => byte is 'A'..='Z') {
+    @batch.add(day, donor.lower_ascii(), campaign, cents)
+  } else {
+    @batch.add(day, donor, campaign, cents)
   }
 }
 
 // A column that the file doesn't have is blank in every row.
-fn cell_at(cells: [Str], column: Size?) -> Str {
+fn cell_at(cells: [Text], column: Size?) -> Str {
   if column is some(at) { cells[at].trim() } else { "" }
 }
 

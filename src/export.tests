@@ -1,13 +1,15 @@
+import ./ledger { TooMuchMoney }
+
 // Each entry as "day donor campaign cents".
 fn entries_of(text: Str) -> List<Text> {
   ledger = read(text)
   ledger.entries.map(entry => {
-    "{entry.day} {ledger.donors[entry.donor]} {ledger.campaigns[entry.campaign]} {entry.cents}"
+    "{entry.day} {ledger.donor_name(entry.donor)} {ledger.campaign_name(entry.campaign)} {entry.cents}"
   })
 }
 
 fn complaint(text: [u8]) -> Text {
-  _ = read(text) catch e { return "{e.line}: {e.problem.message()}" }
+  _ = read(text) catch BadLine(e) { return "{e.line}: {e.problem.message()}" }
   "accepted"
 }
 
@@ -53,8 +55,7 @@ test "a bad row is reported with its line" {
     == "4: a gift can't be negative, unless its type is refund"
   expect complaint(start + "2025-01-01,a,5,,eur")
     == "4: the currency is 'eur', but earlier rows have 'usd'"
-  expect complaint(start + "2025-01-01,a,9999999999999,,usd")
-    == "4: the gifts and refunds so far come to more than ten trillion"
+  expect read(start + "2025-01-01,a,9999999999999,,usd") fails TooMuchMoney {}
   expect complaint(concat([start, "2025-01-01,", [0xe9], ",5,,usd"])) == "4: the text isn't UTF-8"
   expect read(start + "2025-01-01,\"a,5,,usd\n") fails BadLine {
     line: 4,

@@ -50,7 +50,7 @@ fn largest_donors(ledger: Ledger, donors: Donors, max_donors: Size) -> List<Size
 
   // Ties are settled so that the order of the file's rows doesn't matter.
   large.sort_by(donor => {
-    (-weight(donors, donor), ledger.donors[donor][..], donors.earlier[donor], donors.current[donor])
+    (-weight(donors, donor), ledger.donor_name(donor), donors.earlier[donor], donors.current[donor])
   })
 
   large.truncate(max_donors)

@@ -1,5 +1,6 @@
 import time { Date }
 import ./money { max_cents }
+import ./ledger { Batch }
 import ./period { Period }
 
 // Twenty ordinary donors give 100 in 2024 and `usual` in 2025, beside these others.
@@ -8,23 +9,24 @@ fn large_among(
   others: [(Str, Int, Int)],
   max_donors: Size = 5,
 ) -> (List<Text>, Trend, Effect)? {
-  var ledger = Ledger()
+  var batch = Batch()
   for n in 0..20 {
-    ledger.add(2024_05_01, "donor {n}", "", 100)
-    ledger.add(2025_05_01, "donor {n}", "", usual)
-    ledger.add(2019_05_01, "inactive {n}", "", 1_000_000)
-    ledger.add(2019_05_01, "also inactive {n}", "", 1)
+    batch.add(2024_05_01, "donor {n}", "", 100)
+    batch.add(2025_05_01, "donor {n}", "", usual)
+    batch.add(2019_05_01, "inactive {n}", "", 1_000_000)
+    batch.add(2019_05_01, "also inactive {n}", "", 1)
   }
 
   for (name, earlier, current) in others {
-    ledger.add(2024_05_01, name, "", earlier)
-    ledger.add(2025_05_01, name, "", current)
+    batch.add(2024_05_01, name, "", earlier)
+    batch.add(2025_05_01, name, "", current)
   }
 
+  ledger = Ledger.of(batch)
   year = Period.calendar_year(2025) else panic("a period")
   comparison = period.compare(year, Date { year: 2025, month: 12, day: 31 }, 30) else panic("begun")
   found = try find(ledger, bridge.build(ledger, comparison), max_donors)
-  (found.donors.map(donor => ledger.donors[donor]), found.everyone_else, found.effect)
+  (found.donors.map(donor => Text(ledger.donor_name(donor))), found.everyone_else, found.effect)
 }
 
 fn trend(earlier: Int, current: Int) -> Trend { Trend { earlier, current } }

@@ -1,16 +1,40 @@
 // Holds every gift and refund, with numbers in place of the names.
-import ./money { Cents, max_cents }
+import ./money { Cents }
+import ./names { Keys, Numbering }
 import ./period { Day, Span }
 
 // A gift, or a refund if `cents` is negative. `donor` and `campaign` are positions in the ledger.
 pub data Entry { cents: Cents, day: Day, donor: u32, campaign: u32 }
 
+// Entries on their way into a ledger. Their `donor` and `campaign` only count within the batch.
+pub type Batch {
+  entries: List<Entry> = [],
+  donors: Keys = Keys(),
+  campaigns: Map<Text, u32> = Map(),
+}
+
+pub fn Batch.new() -> Batch { Batch {} }
+
+// An empty `donor` is anonymous. Nothing ties two such gifts together, so each gets its own number.
+pub fn Batch.add(edit self, day: Day, donor: Str, campaign: Str, cents: Cents) {
+  if cents == 0 { return }  // It would make a later first gift look like a return.
+  @donors.push(donor)
+  @entries.push(Entry {
+    cents,
+    day,
+    donor: u32(@entries.size),
+    campaign: number_in(edit @campaigns, campaign),
+  })
+}
+
+fn number_in(edit numbers: Map<Text, u32>, name: Str) -> u32 {
+  numbers.get_or_insert(name, u32(numbers.size))
+}
+
 pub type Ledger {
   pub readonly entries: List<Entry> = [],
-  pub readonly donors: List<Text> = [],
-  pub readonly campaigns: List<Text> = [],
-  donor_numbers: Map<Text, u32> = Map(),
-  campaign_numbers: Map<Text, u32> = Map(),
+  donors: Numbering = Numbering(),
+  campaigns: Map<Text, u32> = Map(),
   turnover: Cents = 0,  // Gifts plus refunds. No total of any of the entries can be further from 0.
 }
 
@@ -18,29 +42,39 @@ pub type TooMuchMoney {}
 
 pub fn Ledger.new() -> Ledger { Ledger {} }
 
-// An empty `donor` is anonymous. Nothing ties two such gifts together, so each gets its own number.
-pub fn Ledger.add(edit self, day: Day, donor: Str, campaign: Str, cents: Cents) {
-  if cents == 0 { return }  // It would make a later first gift look like a return.
-  if cents.abs() > max_cents - @turnover { fail TooMuchMoney {} }
-  @turnover += cents.abs()
-
-  next_donor = u32(@donors.size)
-  donor_number = if donor.is_empty() {
-    next_donor
-  } else {
-    @donor_numbers.get_or_insert(donor, next_donor)
-  }
-
-  if donor_number == next_donor { @donors.push(donor) }
-
-  next_campaign = u32(@campaigns.size)
-  campaign_number = @campaign_numbers.get_or_insert(campaign, next_campaign)
-  if campaign_number == next_campaign { @campaigns.push(campaign) }
-
-  @entries.push(Entry { cents, day, donor: donor_number, campaign: campaign_number })
+pub fn Ledger.of(batch: Batch) -> Ledger {
+  var ledger = Ledger()
+  ledger.append(batch)
+  ledger
 }
 
-pub fn Ledger.is_anonymous(self, donor: Int) -> Bool { @donors[donor].is_empty() }
+pub fn Ledger.append(edit self, batch: Batch) {
+  for entry in batch.entries {
+    @turnover = Cents.of(@turnover + entry.cents.abs()) else fail TooMuchMoney {}
+  }
+
+  donors = @donors.number_all(batch.donors)
+  campaigns = batch.campaigns.map((name, _) => number_in(edit @campaigns, name))
+  for entry in batch.entries {
+    @entries.push(Entry {
+      ..entry,
+      donor: donors[entry.donor],
+      campaign: campaigns[entry.campaign],
+    })
+  }
+}
+
+pub fn Ledger.donor_count(self) -> Size { @donors.names.count() }
+
+pub fn Ledger.donor_name(self, donor: Int) -> Str { @donors.names.at(donor) }
+
+pub fn Ledger.is_anonymous(self, donor: Int) -> Bool { @donors.names.is_blank(donor) }
+
+pub fn Ledger.has_campaigns(self) -> Bool { @campaigns.any((name, _) => not name.is_empty()) }
+
+pub fn Ledger.campaign_count(self) -> Size { @campaigns.size }
+
+pub fn Ledger.campaign_name(self, campaign: Int) -> Str { @campaigns.key_at(campaign) }
 
 // Returns the day of the last entry that's before `limit`.
 pub fn Ledger.last_day_before(self, limit: Day) -> Day? {
@@ -66,15 +100,29 @@ pub spec fn income_from(entries: [Entry], donor: Int, first: Int, last: Int) -> 
 }
 
 test "named donors keep their number, and each anonymous gift has its own" {
-  var ledger = Ledger()
-  for donor in ["ann", "", "bo", "", "ann"] { ledger.add(2025_01_01, donor, "", 100) }
+  var batch = Batch()
+  for donor in ["ann", "", "bo", "", "ann"] { batch.add(2025_01_01, donor, "", 100) }
+  ledger = Ledger.of(batch)
   expect ledger.entries.map(entry => entry.donor) == [0, 1, 2, 3, 0]
   expect ledger.is_anonymous(3) and not ledger.is_anonymous(2)
 }
 
+test "a later batch shares the numbers of an earlier one" {
+  var first = Batch(), second = Batch()
+  first.add(2025_01_01, "ann", "Food", 100)
+  second.add(2025_01_01, "bo", "Roof", 100)
+  second.add(2025_01_01, "ann", "Food", 100)
+  var ledger = Ledger.of(first)
+  ledger.append(second)
+  expect ledger.entries.map(entry => (entry.donor, entry.campaign)) == [(0, 0), (1, 1), (0, 0)]
+  expect ledger.donor_name(1) == "bo" and ledger.campaign_name(1) == "Roof"
+}
+
 test "refunds don't make room for more gifts" {
-  var ledger = Ledger()
-  ledger.add(2025_01_01, "ann", "", max_cents - 1)
-  ledger.add(2025_01_01, "ann", "", -1)
-  expect ledger.add(2025_01_01, "bo", "", 1) fails TooMuchMoney {}
+  var first = Batch(), second = Batch()
+  first.add(2025_01_01, "ann", "", money.max_cents - 1)
+  first.add(2025_01_01, "ann", "", -1)
+  second.add(2025_01_01, "bo", "", 1)
+  var ledger = Ledger.of(first)
+  expect ledger.append(second) fails TooMuchMoney {}
 }

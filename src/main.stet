@@ -7,7 +7,7 @@ import zone
 import ./bridge
 import ./export
 import ./large_gifts
-import ./ledger { Ledger }
+import ./ledger { Ledger, TooMuchMoney }
 import ./period { Comparison, Grace, Period, date_of, day_of }
 import ./report
 
@@ -36,7 +36,12 @@ fn read_ledger(file: cli.FileOrDash?) -> Ledger {
   }
 
   export.read(bytes) catch e {
-    fail Failure { exit_code: bad_data, message: "line {e.line}: {e.problem.message()}" }
+    message = match e {
+      export.BadLine(bad) => "line {bad.line}: {bad.problem.message()}"
+      TooMuchMoney(_) => "the gifts and refunds come to more than ten trillion"
+    }
+
+    fail Failure { exit_code: bad_data, message }
   }
 }
 

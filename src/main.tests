@@ -78,6 +78,8 @@ test "each refusal has a message and an exit code" with scenarios {
     expect run_command("gifts.csv --grace 366").exit_code == 2
     expect run_command("", input: "date,donor,amount\n")
       == refusal(1, "there are no gifts or refunds before today")
+    expect run_command("", input: "date,donor,amount\n" + "2025-01-01,a,9999999999999\n".repeat(2))
+      == refusal(1, "the gifts and refunds come to more than ten trillion")
     expect run_command("", input: "date,donor,amount\n1/2/25,ann,5\n")
       == refusal(1, "line 2: '1/2/25' isn't a date like 2025-03-31")
   })

@@ -11,9 +11,7 @@ import ./steps { Step }
 
 pub fn text(ledger: Ledger, comparison: Comparison, bridge: Bridge, large: LargeGifts?) -> Text {
   var sections: List<Text> = [headline(bridge, large), dates(comparison), steps_table(bridge)]
-  if ledger.campaigns.any(name => not name.is_empty()) {
-    sections.push(campaigns_table(ledger, bridge))
-  }
+  if ledger.has_campaigns() { sections.push(campaigns_table(ledger, bridge)) }
 
   if large is some(gifts) { sections.push(large_gifts_table(ledger, bridge, gifts)) }
   sections.push(caveats.list(ledger, comparison, bridge).map(note => "- {note}\n").join(""))
@@ -88,10 +86,10 @@ fn amounts_row(label: Str, earlier: Int, current: Int) -> List<Text> {
 
 // The campaign that fell furthest comes first.
 fn campaigns_table(ledger: Ledger, bridge: Bridge) -> Text {
-  order = List.filled_by(ledger.campaigns.size, at => at).sorted_by(at => {
+  order = List.filled_by(ledger.campaign_count(), at => at).sorted_by(at => {
     (
       bridge.current_by_campaign[at].sum() - bridge.earlier_by_campaign[at].sum(),
-      ledger.campaigns[at],
+      ledger.campaign_name(at),
     )
   })
 
@@ -103,7 +101,7 @@ fn campaigns_table(ledger: Ledger, bridge: Bridge) -> Text {
       Category.all.filter(category => earlier[Int(category)] != 0 or current[Int(category)] != 0)
     if shown.is_empty() { continue }
 
-    name = ledger.campaigns[campaign]
+    name = ledger.campaign_name(campaign)
     rows.push(
       amounts_row(
         if name.is_empty() { "(no campaign)" } else { name },
@@ -122,7 +120,7 @@ fn campaigns_table(ledger: Ledger, bridge: Bridge) -> Text {
 fn large_gifts_table(ledger: Ledger, bridge: Bridge, gifts: LargeGifts) -> Text {
   var rows: List<List<Text>> = [["Large gifts", "Earlier", "Current", "Change"]]
   for donor in gifts.donors {
-    name = if ledger.is_anonymous(donor) { "(no name)" } else { ledger.donors[donor][..] }
+    name = if ledger.is_anonymous(donor) { "(no name)" } else { ledger.donor_name(donor) }
     var row = amounts_row("  {name}", bridge.donors.earlier[donor], bridge.donors.current[donor])
     row.push(bridge.donors.categories[donor].label)
     rows.push(row)
