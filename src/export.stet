@@ -1,6 +1,8 @@
 // Reads a donation page's CSV export into a ledger.
+import cores
 import csv
 import time
+import csv/split
 import ./ledger { Batch, Ledger }
 import ./money { Cents, parse_cents }
 import ./period { Day, day_of }
@@ -36,17 +38,70 @@ pub fn Problem.message(self) -> Text {
   }
 }
 
-pub fn read(bytes: [u8]) -> Ledger {
+// Parses chunks of rows on all cores, and adds them to the ledger in order. If several lines are
+// bad, it reports the first, whatever `chunk_bytes` is.
+pub fn read(bytes: [u8], chunk_bytes: ChunkBytes = 1 << 19) -> Ledger {
   text = bytes.utf8() else fail BadLine { line: first_line_not_utf8(bytes), problem: :not_utf8 }
-  var rows = csv.reader(text, ',')
-  batch = read_rows(edit rows) catch e {
-    match e {
-      csv.ParseError(error) => fail BadLine { line: error.line, problem: :not_csv(error.kind) }
-      Problem(problem) => fail BadLine { line: rows.line, problem }
-    }
+  layout =
+    with_rows(text, Chunk { start: 0, end: text.size }, (edit rows) => Layout.read(edit rows))
+  cores.fold(
+    chunks_of(text, chunk_bytes),
+    :in_order,
+    Ledger(),
+    chunk => read_chunk(text, chunk, layout),
+    (edit ledger, take batch) => ledger.append(batch),
+  )
+}
+
+type ChunkBytes = Size where it > 0
+
+// Some whole rows of the text. The chunk that starts at 0 has the header.
+type Chunk { start: Size, end: Size }
+
+const line_breaks = ascii_set("\r\n")
+
+fn chunks_of(text: Str, chunk_bytes: ChunkBytes) -> List<Chunk> {
+  after_mark = text.size - text.trim_prefix("\u{feff}").size
+  header_start = text.skip(after_mark, line_breaks)
+  var chunks = List<Chunk>(), start: Size = 0
+  for end in split.split_offsets(text, chunk_bytes) {
+    if end <= header_start { continue }
+    chunks.push(Chunk { start, end })
+
+    // Starting on the line break keeps a reader from taking the next bytes for a byte-order mark.
+    start = end - 1
   }
 
-  Ledger.of(batch)
+  chunks.push(Chunk { start, end: text.size })
+  chunks
+}
+
+fn read_chunk(text: Str, chunk: Chunk, layout: Layout) -> Batch {
+  with_rows(text, chunk, (edit rows) => {
+    if chunk.start == 0 { _ = rows.next() }
+    var batch = Batch()
+    while rows.next() { layout.add_row(rows.row, edit batch) }
+    batch
+  })
+}
+
+// Gives `use` a reader of the chunk, and if that fails, works out the line in the whole text.
+fn with_rows<T>(
+  text: Str,
+  chunk: Chunk,
+  use: fn(edit csv.Reader) -> T fails csv.ParseError | Problem,
+) -> T {
+  var rows = csv.reader(text[chunk.start..chunk.end], ',')
+  use(edit rows) catch e {
+    lines_before = text.bytes[..chunk.start].count(byte => byte == '\n')
+    fail match e {
+      csv.ParseError(error) => BadLine {
+        line: lines_before + error.line,
+        problem: :not_csv(error.kind),
+      }
+      Problem(problem) => BadLine { line: lines_before + rows.line, problem }
+    }
+  }
 }
 
 fn first_line_not_utf8(bytes: [u8]) -> Int {
@@ -54,28 +109,24 @@ fn first_line_not_utf8(bytes: [u8]) -> Int {
   1 + (lines.find_where(line => line.utf8() is none) else panic("one of them isn't"))
 }
 
-fn read_rows(edit rows: csv.Reader) -> Batch {
-  if not rows.next() { fail Problem.missing_column("date") }
-  var importer = Importer { columns: Columns.named(rows.row) }
-  while rows.next() { importer.add(rows.row) }
-  take importer.batch
-}
-
-// Where each cell is in a row.
-type Columns {
-  count: Size,
+// Where each cell is in a row, and the currency that every row has to have.
+type Layout {
+  cell_count: Size,
   date: Size,
   donor: Size,
   amount: Size,
   kind: Size?,
   campaign: Size?,
   currency: Size?,
+  first_currency: Text = "",
 }
 
-fn Columns.named(header: [Text]) -> Columns {
-  names = header.map(name => name.trim().lower_ascii())
-  Columns {
-    count: names.size,
+// Reads the header and the first row that isn't blank.
+fn Layout.read(edit rows: csv.Reader) -> Layout {
+  if not rows.next() { fail Problem.missing_column("date") }
+  names = rows.row.map(name => name.trim().lower_ascii())
+  var layout = Layout {
+    cell_count: names.size,
     date: required_column(names, "date"),
     donor: required_column(names, "donor"),
     amount: required_column(names, "amount"),
@@ -83,6 +134,14 @@ fn Columns.named(header: [Text]) -> Columns {
     campaign: find_column(names, "campaign"),
     currency: find_column(names, "currency"),
   }
+
+  while rows.next() {
+    if not layout.has_entry(rows.row) { continue }
+    layout.first_currency = cell_at(rows.row, layout.currency)
+    break
+  }
+
+  layout
 }
 
 fn required_column(names: [Text], wanted: Str) -> Size {
@@ -94,38 +153,36 @@ fn find_column(names: [Text], wanted: Str) -> Size? {
   names.find_where(name => name == wanted)
 }
 
-type Importer { columns: Columns, batch: Batch = Batch(), currency: Text? = none }
+// Returns false for a blank row, which spreadsheets save as a line of commas.
+fn Layout.has_entry(self, cells: [Text]) -> Bool {
+  if cells.all(cell => cell.is_empty()) { return false }
+  if cells.size != @cell_count { fail Problem.wrong_cell_count(cells.size, @cell_count) }
+  true
+}
 
-fn Importer.add(edit self, cells: [Text]) {
-  if cells.all(cell => cell.is_empty()) { return }  // Spreadsheets save a blank row as commas.
-  if cells.size != @columns.count { fail Problem.wrong_cell_count(cells.size, @columns.count) }
+fn Layout.add_row(self, cells: [Text], edit batch: Batch) {
+  if not @has_entry(cells) { return }
 
-  day = read_day(cell_at(cells, @columns.date))
-  cents = read_signed_amount(cell_at(cells, @columns.amount), cell_at(cells, @columns.kind))
-  @check_currency(cell_at(cells, @columns.currency))
+  day = read_day(cell_at(cells, @date))
+  cents = read_signed_amount(cell_at(cells, @amount), cell_at(cells, @kind))
+  currency = cell_at(cells, @currency)
+  if not currency.equals_no_case_ascii(@first_currency) {
+    fail Problem.other_currency(currency, @first_currency)
+  }
 
   // People type their e-mail address in either case, but the case of an id can matter.
-  donor = cell_at(cells, @columns.donor)
-  campaign = cell_at(cells, @columns.campaign)
+  donor = cell_at(cells, @donor)
+  campaign = cell_at(cells, @campaign)
   if donor.has('@') and donor.bytes.any(byte => byte is 'A'..='Z') {
-    @batch.add(day, donor.lower_ascii(), campaign, cents)
+    batch.add(day, donor.lower_ascii(), campaign, cents)
   } else {
-    @batch.add(day, donor, campaign, cents)
+    batch.add(day, donor, campaign, cents)
   }
 }
 
 // A column that the file doesn't have is blank in every row.
 fn cell_at(cells: [Text], column: Size?) -> Str {
   if column is some(at) { cells[at].trim() } else { "" }
-}
-
-fn Importer.check_currency(edit self, currency: Str) {
-  expected = @currency else {
-    @currency = currency
-    return
-  }
-
-  if not currency.equals_no_case_ascii(expected) { fail Problem.other_currency(currency, expected) }
 }
 
 // The date counts as it's written. A time may follow it, and is ignored along with its zone.

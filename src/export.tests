@@ -1,8 +1,8 @@
 import ./ledger { TooMuchMoney }
 
 // Each entry as "day donor campaign cents".
-fn entries_of(text: Str) -> List<Text> {
-  ledger = read(text)
+fn entries_of(text: Str, chunk_bytes: ChunkBytes = 1000) -> List<Text> {
+  ledger = read(text, chunk_bytes)
   ledger.entries.map(entry => {
     "{entry.day} {ledger.donor_name(entry.donor)} {ledger.campaign_name(entry.campaign)} {entry.cents}"
   })
@@ -68,4 +68,38 @@ test "damaged input is read or refused, and never causes a panic" (position: u8,
   at = Int(position) % input.size
   if new_byte is some(byte) { input[at] = byte } else { input.truncate(at) }
   _ = complaint(input)
+}
+
+table Line   | text: Str {
+  gift       | "ann,2025-01-01,5,usd,Food\n"
+  other_gift | "bo,2024-01-01,7,USD,Roof\r\n"
+  anonymous  | ",2025-01-01,1,usd,\n"
+  quoted     | "\"a\n\"\"b\",2025-01-01,-2,usd,\"\n\"\n"
+  marked     | "\u{feff}ann,2025-01-01,5,usd,Food\n"
+  blank      | "\n"
+  commas     | ",,,,\n"
+}
+
+table Flaw    | text: Str {
+  euros       | "ann,2025-01-01,5,eur,Food\n"
+  short       | "ann,2025-01-01\n"
+  stray_quote | "a\"nn,2025-01-01,5,usd,Food\n"
+  open_quote  | "\"ann,2025-01-01,5,usd,Food\n"
+}
+
+fn outcome(text: Str, chunk_bytes: ChunkBytes) -> List<Text> {
+  entries_of(text, chunk_bytes) catch BadLine(e) { ["{e.line}: {e.problem.message()}"] }
+}
+
+test "the entries, or the first bad line, don't depend on where the chunks are cut" (
+  lines: List<Line>,
+  flaws: (Flaw?, Flaw?),
+  has_blank_start: Bool,
+  chunk_bytes: u8,
+) {
+  rows = lines.map(line => line.text).join("")
+  start = if has_blank_start { "\u{feff}\r\n\n\n" } else { "" }
+  text = "{start}donor,date,amount,currency,campaign\n"
+    + "{rows}{flaws.0?.text else ""}{rows}{flaws.1?.text else ""}"
+  expect outcome(text, 1 + Int(chunk_bytes)) == outcome(text, text.size)
 }
