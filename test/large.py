@@ -1,0 +1,92 @@
+#!/usr/bin/env python3
+"""Checks the built program's vector code and threads against a plain version, on 500,000 rows."""
+import collections
+import os
+import random
+import subprocess
+from datetime import date, timedelta
+
+ROWS = 500_000
+START, AS_OF = date(2025, 1, 1), date(2025, 8, 20)
+EARLIER_START, EARLIER_END, OVERDUE_THROUGH = date(2024, 1, 1), date(2024, 8, 20), date(2024, 7, 21)
+CAMPAIGNS = ["Food bank", "Roof, phase 2", "Winter shelter"]
+
+
+def money(cents, plus=""):
+    sign = "-" if cents < 0 else plus if cents > 0 else ""
+    return f"{sign}{abs(cents) // 100:,}.{abs(cents) % 100:02}"
+
+
+def write_export():
+    """Returns each donor's (day, campaign, cents), with an anonymous gift as a donor of its own."""
+    rng = random.Random(1)
+    donors = collections.defaultdict(list)
+    with open("gifts.csv", "w") as out:
+        out.write("date,donor,campaign,type,amount\n")
+        for row in range(ROWS):
+            day = date(2023, 6, 1) + timedelta(rng.randrange(900))
+            name = "" if rng.random() < 0.01 else f"donor{rng.randrange(ROWS // 3)}@example.org"
+            campaign = rng.choice(CAMPAIGNS)
+            cents = rng.choice([1000, 2500, rng.randrange(1, 50_000)])
+            kind = "refund" if rng.random() < 0.03 else "gift"
+            spelling = name.upper() if rng.random() < 0.1 else name
+            out.write(f'{day},{spelling},"{campaign}",{kind},{cents // 100}.{cents % 100:02}\n')
+            donors[name or row].append((day, campaign, -cents if kind == "refund" else cents))
+    return donors
+
+
+def total(gifts, first, last):
+    return sum(cents for day, _, cents in gifts if first <= day <= last)
+
+
+def category(name, gifts):
+    earlier, current = total(gifts, EARLIER_START, EARLIER_END), total(gifts, START, AS_OF)
+    if earlier == current == 0:
+        return None
+    if not isinstance(name, str):
+        return "Anonymous"
+    if earlier > 0 and current > 0:
+        return "Gave the same" if current == earlier else "Gave more" if current > earlier else "Gave less"
+    if current > 0:
+        return "Returning" if any(day < START for day, _, _ in gifts) else "New"
+    if earlier > 0:
+        return "Lapsed" if total(gifts, EARLIER_START, OVERDUE_THROUGH) > 0 else "Not overdue yet"
+    return "Refunds only"
+
+
+def amounts_line(label, gifts):
+    earlier, current = total(gifts, EARLIER_START, EARLIER_END), total(gifts, START, AS_OF)
+    return f"{label} {money(earlier)} {money(current)} {money(current - earlier, '+')}"
+
+
+def expect_lines(report, lines):
+    """The lines have to be in the report, one after another. The chart's bars are left out."""
+    expected = "\n" + "\n".join(lines) + "\n"
+    assert expected in report, f"expected:{expected}in:\n{report}"
+
+
+members = collections.defaultdict(list)
+for name, gifts in write_export().items():
+    members[category(name, gifts)].append(gifts)
+
+command = [os.environ["PROGRAM"], "gifts.csv", "--as-of", str(AS_OF)]
+output = subprocess.run(command, check=True, capture_output=True, text=True).stdout
+report = "\n".join(" ".join(line.rstrip("+- ").split()) for line in output.split("\n"))
+
+STEPS = ["New", "Returning", "Gave more", "Gave the same", "Gave less", "Lapsed", "Not overdue yet",
+         "Refunds only", "Anonymous"]
+gifts_in = {step: [gift for gifts in members[step] for gift in gifts] for step in members}
+everything = [gift for gifts in gifts_in.values() for gift in gifts]
+earlier, current = total(everything, EARLIER_START, EARLIER_END), total(everything, START, AS_OF)
+
+lines, running = [f"Earlier income {money(earlier)}"], earlier
+for step in STEPS:
+    change = total(gifts_in[step], START, AS_OF) - total(gifts_in[step], EARLIER_START, EARLIER_END)
+    running += change
+    lines.append(f"{step} {len(members[step]):,} {money(change, '+')} {money(running)}")
+expect_lines(report, lines + [f"Current income {money(current - earlier, '+')} {money(current)}"])
+
+for campaign in CAMPAIGNS:
+    parts = [(campaign, everything)] + [(step, gifts_in[step]) for step in STEPS]
+    expect_lines(report, [amounts_line(label, [gift for gift in gifts if gift[1] == campaign])
+                          for label, gifts in parts])
