@@ -20,3 +20,22 @@
 5. The campaigns add up to the whole bridge, step by step.
 6. A row that can't be understood stops the report. It's never skipped or guessed at.
 7. If a few large gifts hide what everyone else did, the report says so.
+
+## Other rules that a user would notice
+- A date counts as it's written. Whatever follows it after a `T` or a space is ignored, with any
+  time zone. "Today" is the machine's local date, and `--as-of` can't be later than that.
+- The as-of day is taken to be complete. For an export made partway through a past day, pass the day
+  before as `--as-of`.
+- The last day of February is compared with the last day of February, leap year or not.
+- Cells are trimmed. Column names, types, currencies and donors that contain `@` ignore the case of
+  A to Z. Other donors and campaigns have to match exactly.
+- Blank rows and amounts of zero are ignored. Two identical rows are two gifts.
+- A refund of an older gift can outweigh a donor's new gifts. They then count as not having given.
+- A donor's category comes from all their giving, and is the same under every campaign. So a
+  campaign's "Gave the same" can show a change, when somebody moved their gift to another.
+- Campaigns are listed from the largest fall to the largest rise. Those with no money in either
+  period are left out, and so is the whole table if no row has a campaign.
+- A large refund counts as a large gift does. The median leaves out donors with nothing in either
+  period, and ties for the last large place go by name.
+- A change from a total of zero or less has no percentage. If just one of the two trends has none,
+  large gifts that don't hide the trend count as distorting it.
