@@ -1,11 +1,15 @@
-// Reads a donation page's CSV export into a ledger.
+// The plain reader of a donation page's CSV export, which decides what each row means.
 import cores
 import csv
 import time
 import csv/split
-import ./ledger { Batch, Ledger }
-import ./money { Cents, parse_cents }
+import ./ledger { TooMuchMoney }
+import ./money { Cents, max_cents, parse_cents }
 import ./period { Day, day_of }
+import ./sections { first_row_end }
+
+// A gift, or a refund if `cents` is negative. An empty `donor` is anonymous.
+pub data Row { day: Day, donor: Str, campaign: Str, cents: Cents }
 
 pub data BadLine { line: Int, problem: Problem }
 
@@ -38,19 +42,24 @@ pub fn Problem.message(self) -> Text {
   }
 }
 
-// Parses chunks of rows on all cores, and adds them to the ledger in order. If several lines are
+// Reads every row, on all cores, and fails if the export can't be reported on. If several lines are
 // bad, it reports the first, whatever `chunk_bytes` is.
-pub fn read(bytes: [u8], chunk_bytes: ChunkBytes = 1 << 19) -> Ledger {
+pub fn check(bytes: [u8], chunk_bytes: ChunkBytes = 1 << 19) -> Layout {
   text = bytes.utf8() else fail BadLine { line: first_line_not_utf8(bytes), problem: :not_utf8 }
   layout =
     with_rows(text, Chunk { start: 0, end: text.size }, (edit rows) => Layout.read(edit rows))
-  cores.fold(
+  _ = cores.fold(
     chunks_of(text, chunk_bytes),
     :in_order,
-    Ledger(),
-    chunk => read_chunk(text, chunk, layout),
-    (edit ledger, take batch) => ledger.append(batch),
+    i128(0),
+    chunk => turnover_in(text, chunk, layout),
+    (edit turnover, take more) => {
+      turnover += more
+      if turnover > max_cents { fail TooMuchMoney {} }
+    },
   )
+
+  layout
 }
 
 type ChunkBytes = Size where it > 0
@@ -60,12 +69,21 @@ type Chunk { start: Size, end: Size }
 
 const line_breaks = ascii_set("\r\n")
 
+fn header_start(bytes: [u8]) -> Size {
+  mark = "\u{feff}"
+  bytes.skip(if bytes.starts_with(mark) { mark.size } else { 0 }, line_breaks)
+}
+
+pub fn header_end(bytes: [u8]) -> Size {
+  start = header_start(bytes)
+  start + (first_row_end(bytes[start..]) else (bytes.size - start))
+}
+
 fn chunks_of(text: Str, chunk_bytes: ChunkBytes) -> List<Chunk> {
-  after_mark = text.size - text.trim_prefix("\u{feff}").size
-  header_start = text.skip(after_mark, line_breaks)
+  first_row = header_start(text)
   var chunks = List<Chunk>(), start: Size = 0
   for end in split.split_offsets(text, chunk_bytes) {
-    if end <= header_start { continue }
+    if end <= first_row { continue }
     chunks.push(Chunk { start, end })
 
     // Starting on the line break keeps a reader from taking the next bytes for a byte-order mark.
@@ -76,12 +94,15 @@ fn chunks_of(text: Str, chunk_bytes: ChunkBytes) -> List<Chunk> {
   chunks
 }
 
-fn read_chunk(text: Str, chunk: Chunk, layout: Layout) -> Batch {
+fn turnover_in(text: Str, chunk: Chunk, layout: Layout) -> i128 {
   with_rows(text, chunk, (edit rows) => {
     if chunk.start == 0 { _ = rows.next() }
-    var batch = Batch()
-    while rows.next() { layout.add_row(rows.row, edit batch) }
-    batch
+    var turnover: i128 = 0
+    while rows.next() {
+      layout.read_row(rows.row, row => { turnover += row.cents.abs() })
+    }
+
+    turnover
   })
 }
 
@@ -110,7 +131,7 @@ fn first_line_not_utf8(bytes: [u8]) -> Int {
 }
 
 // Where each cell is in a row, and the currency that every row has to have.
-type Layout {
+pub data Layout {
   cell_count: Size,
   date: Size,
   donor: Size,
@@ -118,7 +139,7 @@ type Layout {
   kind: Size?,
   campaign: Size?,
   currency: Size?,
-  first_currency: Text = "",
+  first_currency: Text? = none,  // There's none if the file has no rows.
 }
 
 // Reads the header and the first row that isn't blank.
@@ -144,6 +165,14 @@ fn Layout.read(edit rows: csv.Reader) -> Layout {
   layout
 }
 
+// Returns the layout if the start of a file has a sound header and first row.
+pub fn Layout.guess(head: [u8], is_whole_file: Bool) -> Layout? {
+  whole_lines = if is_whole_file { head } else { head[..1 + try head.find_last('\n')] }
+  var rows = csv.reader(try whole_lines.utf8(), ',')
+  layout = Layout.read(edit rows) catch _ { return none }
+  if is_whole_file or layout.first_currency is not none { layout } else { none }
+}
+
 fn required_column(names: [Text], wanted: Str) -> Size {
   find_column(names, wanted) else fail Problem.missing_column(wanted)
 }
@@ -160,23 +189,35 @@ fn Layout.has_entry(self, cells: [Text]) -> Bool {
   true
 }
 
-fn Layout.add_row(self, cells: [Text], edit batch: Batch) {
+// Some rows couldn't be read. It takes `check` to say why.
+pub type Misread {}
+
+// Reads whole rows, from a line break on.
+pub fn Layout.each_row<E>(self, bytes: [u8], use: fn(Row) fails E) {
+  var rows = csv.reader(bytes.utf8() else fail Misread {}, ',')
+  while rows.next() catch _ { fail Misread {} } {
+    @read_row(rows.row, use) catch Problem(_) { fail Misread {} }
+  }
+}
+
+// Leaves out an amount of zero, which would make a later first gift look like a return.
+fn Layout.read_row<E>(self, cells: [Text], use: fn(Row) fails E) {
   if not @has_entry(cells) { return }
 
   day = read_day(cell_at(cells, @date))
   cents = read_signed_amount(cell_at(cells, @amount), cell_at(cells, @kind))
   currency = cell_at(cells, @currency)
-  if not currency.equals_no_case_ascii(@first_currency) {
-    fail Problem.other_currency(currency, @first_currency)
-  }
+  expected = @first_currency else ""
+  if not currency.equals_no_case_ascii(expected) { fail Problem.other_currency(currency, expected) }
+  if cents == 0 { return }
 
   // People type their e-mail address in either case, but the case of an id can matter.
   donor = cell_at(cells, @donor)
   campaign = cell_at(cells, @campaign)
   if donor.has('@') and donor.bytes.any(byte => byte is 'A'..='Z') {
-    batch.add(day, donor.lower_ascii(), campaign, cents)
+    use(Row { day, donor: donor.lower_ascii(), campaign, cents })
   } else {
-    batch.add(day, donor, campaign, cents)
+    use(Row { day, donor, campaign, cents })
   }
 }
 

@@ -38,7 +38,7 @@ pub type Ledger {
   turnover: Cents = 0,  // Gifts plus refunds. No total of any of the entries can be further from 0.
 }
 
-pub type TooMuchMoney {}
+pub data TooMuchMoney {}
 
 pub fn Ledger.new() -> Ledger { Ledger {} }
 

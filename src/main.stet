@@ -9,7 +9,9 @@ import ./export
 import ./large_gifts
 import ./ledger { Ledger, TooMuchMoney }
 import ./period { Comparison, Grace, Period, date_of, day_of }
+import ./reading
 import ./report
+import ./source
 
 // Explains the change in donation income since the same dates a year earlier.
 data Options {
@@ -31,17 +33,18 @@ const bad_usage: u8 = 2
 const lost_output: u8 = 3
 
 fn read_ledger(file: cli.FileOrDash?) -> Ledger {
-  bytes = io.reader_or_stdin(file?.path()).read_all() catch e {
-    fail Failure { exit_code: bad_usage, message: "{e}" }
-  }
-
-  export.read(bytes) catch e {
-    message = match e {
-      export.BadLine(bad) => "line {bad.line}: {bad.problem.message()}"
-      TooMuchMoney(_) => "the gifts and refunds come to more than ten trillion"
+  reading.read(source.open(file?.path())) catch e {
+    fail match e {
+      io.Error(error) => Failure { exit_code: bad_usage, message: "{error}" }
+      export.BadLine(bad) => Failure {
+        exit_code: bad_data,
+        message: "line {bad.line}: {bad.problem.message()}",
+      }
+      TooMuchMoney(_) => Failure {
+        exit_code: bad_data,
+        message: "the gifts and refunds come to more than ten trillion",
+      }
     }
-
-    fail Failure { exit_code: bad_data, message }
   }
 }
 

@@ -1,15 +1,20 @@
+import ./export { BadLine }
 import ./ledger { TooMuchMoney }
 
+fn read_text(text: [u8], section_bytes: SectionBytes = 1000) -> Ledger {
+  read(:memory(copy text), section_bytes)
+}
+
 // Each entry as "day donor campaign cents".
-fn entries_of(text: Str, chunk_bytes: ChunkBytes = 1000) -> List<Text> {
-  ledger = read(text, chunk_bytes)
+fn entries_of(text: Str, section_bytes: SectionBytes = 1000) -> List<Text> {
+  ledger = read_text(text, section_bytes)
   ledger.entries.map(entry => {
     "{entry.day} {ledger.donor_name(entry.donor)} {ledger.campaign_name(entry.campaign)} {entry.cents}"
   })
 }
 
 fn complaint(text: [u8]) -> Text {
-  _ = read(text) catch BadLine(e) { return "{e.line}: {e.problem.message()}" }
+  _ = read_text(text) catch BadLine(e) { return "{e.line}: {e.problem.message()}" }
   "accepted"
 }
 
@@ -27,7 +32,7 @@ test "a refund is negative however it's written" {
 }
 
 test "the case of an e-mail address doesn't matter, but an id's does" {
-  ledger = read(
+  ledger = read_text(
     "date,donor,amount\n2025-01-01,Ann@X.org,1\n2025-01-01,ann@x.org,1\n2025-01-01,aB,1\n2025-01-01,Ab,1"
   )
   expect ledger.entries.map(entry => entry.donor) == [0, 0, 1, 2]
@@ -55,9 +60,9 @@ test "a bad row is reported with its line" {
     == "4: a gift can't be negative, unless its type is refund"
   expect complaint(start + "2025-01-01,a,5,,eur")
     == "4: the currency is 'eur', but earlier rows have 'usd'"
-  expect read(start + "2025-01-01,a,9999999999999,,usd") fails TooMuchMoney {}
+  expect read_text(start + "2025-01-01,a,9999999999999,,usd") fails TooMuchMoney {}
   expect complaint(concat([start, "2025-01-01,", [0xe9], ",5,,usd"])) == "4: the text isn't UTF-8"
-  expect read(start + "2025-01-01,\"a,5,,usd\n") fails BadLine {
+  expect read_text(start + "2025-01-01,\"a,5,,usd\n") fails BadLine {
     line: 4,
     problem: :not_csv(:unclosed_quote),
   }
@@ -87,19 +92,48 @@ table Flaw    | text: Str {
   open_quote  | "\"ann,2025-01-01,5,usd,Food\n"
 }
 
-fn outcome(text: Str, chunk_bytes: ChunkBytes) -> List<Text> {
-  entries_of(text, chunk_bytes) catch BadLine(e) { ["{e.line}: {e.problem.message()}"] }
+fn outcome(text: Str, section_bytes: SectionBytes) -> List<Text> {
+  entries_of(text, section_bytes) catch BadLine(e) { ["{e.line}: {e.problem.message()}"] }
 }
 
-test "the entries, or the first bad line, don't depend on where the chunks are cut" (
+test "the entries, or the first bad line, don't depend on where the sections are cut" (
   lines: List<Line>,
   flaws: (Flaw?, Flaw?),
   has_blank_start: Bool,
-  chunk_bytes: u8,
+  section_bytes: u8,
 ) {
   rows = lines.map(line => line.text).join("")
   start = if has_blank_start { "\u{feff}\r\n\n\n" } else { "" }
   text = "{start}donor,date,amount,currency,campaign\n"
     + "{rows}{flaws.0?.text else ""}{rows}{flaws.1?.text else ""}"
-  expect outcome(text, 1 + Int(chunk_bytes)) == outcome(text, text.size)
+  expect outcome(text, 1 + Int(section_bytes)) == outcome(text, text.size)
+}
+
+test "the first bad line doesn't depend on how the check is shared out" (
+  lines: List<Line>,
+  flaws: (Flaw, Flaw?),
+  chunk_bytes: u8,
+) {
+  rows = lines.map(line => line.text).join("")
+  text = "\u{feff}\ndonor,date,amount,currency,campaign\n"
+    + "{Line.gift.text}{rows}{flaws.0.text}{rows}{flaws.1?.text else ""}"
+  _ = export.check(text, 1 + Int(chunk_bytes)) catch BadLine(bad) {
+    expect "{bad.line}: {bad.problem.message()}" == complaint(text)
+    return
+  }
+
+  expect false
+}
+
+test "a cell that looks like rows for longer than a glimpse isn't cut" {
+  note = "2025-01-01,bo,9,\n".repeat(glimpse_bytes / 8)
+  text = "date,donor,amount,note\n2025-01-02,ann,1,\n2025-01-03,ann,2,\"{note}\"\n2025-01-04,cy,3,"
+  expect entries_of(text) == ["20250102 ann  100", "20250103 ann  200", "20250104 cy  300"]
+}
+
+test "the header and the first row may be far into the file" {
+  gap = "\n".repeat(glimpse_bytes)
+  (before, after) = each((gap, ""), ("", gap))
+  expect entries_of("{before}date,donor,amount,currency\n{after}2025-01-02,ann,1,usd")
+    == ["20250102 ann  100"]
 }

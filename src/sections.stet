@@ -1,0 +1,81 @@
+// Divides an export into sections of whole rows, so that cores can read them independently.
+import cores
+import ./source { Source }
+
+// A section starts on the line break that ends the row before it, and includes its own last one.
+// That also keeps a reader from taking a row's first bytes for a byte-order mark.
+pub data Section { start: Size, end: Size } where start <= end
+
+pub type SectionBytes = Size where it > 0
+
+// How much of the file is read to place one cut.
+pub const glimpse_bytes = 4096
+
+// Cuts the rows after the header about every `section_bytes`, without reading most of them.
+//
+// A cut may fall inside a quoted cell, if that's very long. The section before it then ends with an
+// open quote. So if every section can be read, every cut was right.
+pub fn guess(source: Source, header_end: Size, section_bytes: SectionBytes) -> List<Section> {
+  offsets = List.filled_by(
+    (source.size() - header_end) / section_bytes,
+    count => header_end + (count + 1) * section_bytes,
+  )
+
+  ends = cores.map(offsets, offset => {
+    glimpse = source.bytes_at(offset, glimpse_bytes)
+    first_row_end(glimpse, seems_quoted(glimpse)).map(end => offset + end)
+  })
+
+  between(header_end, ends.filter_map(end => end), source.size())
+}
+
+// `row_ends` are where to cut. Each is just after a line break.
+pub fn between(header_end: Size, row_ends: [Size], size: Size) -> List<Section> {
+  var sections = List<Section>(), previous = header_end
+  for end in row_ends + [size] {
+    if end <= previous { continue }
+    sections.push(Section { start: previous - 1, end })
+    previous = end
+  }
+
+  sections
+}
+
+// Says whether some bytes from the middle of a file start inside quotes. A quote that has text
+// before it can only close a cell, and one with text after it can only open one. A doubled quote
+// counts as doing both. With no such quote to go by, it guesses that they don't.
+fn seems_quoted(bytes: [u8]) -> Bool {
+  var has_flipped = false
+  for at, byte in bytes {
+    if byte != '"' { continue }
+    if is_text(bytes.get(at - 1)) { return not has_flipped }
+    if is_text(bytes.get(at + 1)) { return has_flipped }
+    has_flipped = not has_flipped
+  }
+
+  false
+}
+
+fn is_text(byte: u8?) -> Bool { byte is some(known) and known is not ',' | '"' | '\r' | '\n' }
+
+// Returns the position after the first line break that isn't inside quotes.
+pub fn first_row_end(bytes: [u8], starts_quoted: Bool = false) -> Size? {
+  var is_quoted = starts_quoted
+  for at, byte in bytes {
+    if byte == '"' { is_quoted = not is_quoted }
+    if byte == '\n' and not is_quoted { return at + 1 }
+  }
+
+  none
+}
+
+test "the first telling quote says whether a glimpse starts inside a cell" {
+  expect seems_quoted(each("a\nb\",c\n", "\n\"\"b\",", "\n\",\"b\"", "\n\",\"\",a\n\"b"))
+  expect not seems_quoted(each("", "a\nb", "a,\"b\n\"", ",\"\",\"b", ",\"\nb\"\n"))
+}
+
+test "cuts that repeat or come too early make no section" {
+  expect between(5, [3, 5, 9, 9, 20], 20)
+    == [Section { start: 4, end: 9 }, Section { start: 8, end: 20 }]
+  expect between(5, [], 5).is_empty()
+}
