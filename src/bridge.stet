@@ -2,9 +2,8 @@
 import ./campaigns { Shares, counted, shares_in }
 import ./category { Category }
 import ./donors { Donors, tally }
-import ./ledger { Entry, Ledger, income, income_from }
+import ./ledger { Entry, Ledger, Side, income, income_from }
 import ./money { Cents }
-import ./period { Comparison, Span, day_of, one_year }
 import ./steps { Step, Steps, plain_sum, sum_by_category }
 
 pub data Bridge {
@@ -18,20 +17,21 @@ pub data Bridge {
 
 pub fn Bridge.change(self) -> Int { @current - @earlier }
 
-pub fn build(ledger: Ledger, comparison: Comparison) -> Bridge {
+pub fn build(ledger: Ledger) -> Bridge {
   // The totals are those of the ledger's entries, and the steps lead from one to the other.
-  claim result.earlier == income(ledger.entries, comparison.earlier)
-  claim result.current == income(ledger.entries, comparison.current)
-  claim result.earlier + result.steps.sum(step => step.current - step.earlier) == result.current
+  tested claim result.earlier == income(ledger.entries, :earlier)
+  tested claim result.current == income(ledger.entries, :current)
+  tested claim result.earlier + result.steps.sum(step => step.current - step.earlier)
+    == result.current
 
   // Each donor is counted once, in the step of their own category.
-  claim result.donors == tally(ledger, comparison)
-  claim result.steps.sum(step => step.donors) == ledger.donor_count()
-  claim result.steps
+  tested claim result.donors == tally(ledger)
+  tested claim result.steps.sum(step => step.donors) == ledger.donor_count()
+  tested claim result.steps
     == sum_by_category(result.donors.categories, result.donors.earlier, result.donors.current)
 
   // The campaigns add up to the whole, step by step.
-  claim every category: Category {
+  tested claim every category: Category {
     result.earlier_by_campaign.sum(shares => shares[Int(category)])
         == result.steps[Int(category)].earlier
       and result.current_by_campaign.sum(shares => shares[Int(category)])
@@ -39,43 +39,35 @@ pub fn build(ledger: Ledger, comparison: Comparison) -> Bridge {
   }
 
   // The report leaves this step out.
-  claim result.steps[Int(Category.inactive)].earlier == 0
-  claim result.steps[Int(Category.inactive)].current == 0
+  tested claim result.steps[Int(Category.inactive)].earlier == 0
+  tested claim result.steps[Int(Category.inactive)].current == 0
 
-  // In an unfinished period, whoever has lapsed has let the anniversary of a gift go by.
-  claim every donor, category in result.donors.categories {
-    if category == :lapsed and not comparison.is_finished {
-      ledger.entries.any(gift => {
-        gift.donor == donor
-          and gift.cents > 0
-          and comparison.current.first <= gift.day + one_year <= day_of(comparison.as_of)
-      })
+  // Whoever has lapsed made a gift that's overdue. `Calendar.of` says when a gift can be.
+  tested claim every donor, category in result.donors.categories {
+    if category == :lapsed {
+      ledger.entries.any(gift => gift.donor == donor and gift.cents > 0 and gift.when == :overdue)
     }
   }
 
-  donors = tally(ledger, comparison)
+  donors = tally(ledger)
   steps = sum_by_category(donors.categories, donors.earlier, donors.current)
   proof sum_of_nothing(donors.categories, donors.earlier, :inactive, donors.categories.size)
   proof sum_of_nothing(donors.categories, donors.current, :inactive, donors.categories.size)
   prove every category: Category {
-    steps[Int(category)].earlier == ledger.entries.sum(
-      entry => counted(entry, donors.categories, category, comparison.earlier)
-    )
+    steps[Int(category)].earlier
+      == ledger.entries.sum(entry => counted(entry, donors.categories, category, :earlier))
   } by {
     sum_by_donor(
-      ledger.entries, comparison.earlier, donors.categories, donors.earlier, category,
-      donors.categories.size,
+      ledger.entries, :earlier, donors.categories, donors.earlier, category, donors.categories.size,
     )
   }
 
   prove every category: Category {
-    steps[Int(category)].current == ledger.entries.sum(
-      entry => counted(entry, donors.categories, category, comparison.current)
-    )
+    steps[Int(category)].current
+      == ledger.entries.sum(entry => counted(entry, donors.categories, category, :current))
   } by {
     sum_by_donor(
-      ledger.entries, comparison.current, donors.categories, donors.current, category,
-      donors.categories.size,
+      ledger.entries, :current, donors.categories, donors.current, category, donors.categories.size,
     )
   }
 
@@ -84,8 +76,8 @@ pub fn build(ledger: Ledger, comparison: Comparison) -> Bridge {
     steps,
     earlier: steps.sum(step => step.earlier),
     current: steps.sum(step => step.current),
-    earlier_by_campaign: shares_in(ledger, donors.categories, comparison.earlier),
-    current_by_campaign: shares_in(ledger, donors.categories, comparison.current),
+    earlier_by_campaign: shares_in(ledger, donors.categories, :earlier),
+    current_by_campaign: shares_in(ledger, donors.categories, :current),
   }
 }
 
@@ -104,26 +96,24 @@ proof fn sum_of_nothing(categories: [Category], cents: [Cents], wanted: Category
 // Adding up a category donor by donor gives the same as adding it up entry by entry.
 proof fn sum_by_donor(
   entries: [Entry],
-  span: Span,
+  side: Side,
   categories: [Category],
   cents: [Cents],
   wanted: Category,
   size: Int,
 ) {
   require 0 <= size <= categories.size, cents.size == categories.size
-  require every donor, total in cents {
-    total == income_from(entries, donor, span.first, span.last)
-  }
+  require every donor, total in cents { total == income_from(entries, donor, side) }
 
   decreases size
   claim plain_sum(categories, cents, wanted, 0, size)
     == entries.sum(entry => if entry.donor < size {
-      counted(entry, categories, wanted, span)
+      counted(entry, categories, wanted, side)
     } else {
       0
     })
 
   if size > 0 {
-    sum_by_donor(entries, span, categories, cents, wanted, size - 1)
+    sum_by_donor(entries, side, categories, cents, wanted, size - 1)
   }
 }

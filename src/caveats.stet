@@ -1,37 +1,20 @@
 // Says what a comparison leaves out, and where the file may not go far enough.
 import ./bridge { Bridge }
 import ./category { Category }
-import ./ledger { Ledger }
+import ./coverage { Coverage }
 import ./money { amount_text }
-import ./period { Comparison, Day, date_of, day_of }
+import ./period { Comparison, date_of }
 
-// What the file has around the two spans.
-type Coverage { first: Day, last: Day, earlier_rest: Int = 0, entries_after: Int = 0 }
-
-fn Coverage.of(ledger: Ledger, comparison: Comparison) -> Coverage? {
-  start = try ledger.entries.first()
-  as_of = day_of(comparison.as_of)
-  var coverage = Coverage { first: start.day, last: start.day }
-  for entry in ledger.entries {
-    coverage.first = min(coverage.first, entry.day)
-    coverage.last = max(coverage.last, entry.day)
-    coverage.earlier_rest += if comparison.earlier_rest.has(entry.day) { entry.cents } else { 0 }
-    coverage.entries_after += Int(entry.day > as_of)
-  }
-
-  coverage
-}
-
-pub fn list(ledger: Ledger, comparison: Comparison, bridge: Bridge) -> List<Text> {
-  coverage = Coverage.of(ledger, comparison) else return ["The file has no gifts or refunds."]
+pub fn list(coverage: Coverage, comparison: Comparison, bridge: Bridge) -> List<Text> {
+  if coverage.is_empty() { return ["The file has no gifts or refunds."] }
   var notes = List<Text>()
   if not comparison.is_finished {
     rest = amount_text(coverage.earlier_rest)
     notes.push(
       "Both years stop at the same date. The rest of the earlier period brought in {rest}."
     )
-    if coverage.entries_after > 0 {
-      rows = coverage.entries_after.with_noun("row", "rows")
+    if coverage.rows_after > 0 {
+      rows = coverage.rows_after.with_noun("row", "rows")
       notes.push("This leaves out {rows} dated after {comparison.as_of}.")
     }
   }

@@ -1,18 +1,13 @@
 import time { Date }
-import ./ledger { Batch }
-import ./period { Period, day_of }
+import ./helpers { Gifts, compare_2025 }
+import ./period { day_of }
 
 // Returns the category in 2025 of one donor with these gifts.
 fn category_on(as_of: Str, gifts: [(Int, Int)]) -> Category {
-  var batch = Batch()
-  for (day, cents) in gifts { batch.add(day, "ann", "", cents) }
+  var export = Gifts()
+  for (day, cents) in gifts { export.add(day, "ann", "", cents) }
   date = Date.parse(as_of) else panic("not a date")
-  tally(Ledger.of(batch), compare_2025(date, 30)).categories[0]
-}
-
-fn compare_2025(as_of: Date, grace: period.Grace) -> Comparison {
-  year = Period.calendar_year(2025) else panic("a period")
-  period.compare(year, as_of, grace) else panic("not begun")
+  tally(export.books(compare_2025(date)).ledger).categories[0]
 }
 
 test "a December donor hasn't lapsed until the year is over" {
@@ -48,20 +43,19 @@ test "a donor who repeats each gift, at worst within the grace, never lapses in 
   lateness: u16,
 ) {
   new_year = Date { year: 2024, month: 1, day: 1 }
-  var batch = Batch()
+  var export = Gifts()
   for day in days {
     date = new_year.plus_days(day) else panic("a date")
     again = date.plus_months(12)?.plus_days(Int(lateness) % (grace + 1)) else panic("a date")
-    batch.add(day_of(date), "ann", "", 100)
-    batch.add(day_of(again), "ann", "", 100)
+    export.add(day_of(date), "ann", "", 100)
+    export.add(day_of(again), "ann", "", 100)
   }
 
-  ledger = Ledger.of(batch)
   for as_of in Date { year: 2025, month: 1, day: 1 }.through(Date {
     year: 2025,
     month: 12,
     day: 30,
   }) {
-    expect not tally(ledger, compare_2025(as_of, grace)).categories.has(:lapsed)
+    expect not tally(export.books(compare_2025(as_of, grace)).ledger).categories.has(:lapsed)
   }
 }

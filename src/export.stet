@@ -3,8 +3,7 @@ import cores
 import csv
 import time
 import csv/split
-import ./ledger { TooMuchMoney }
-import ./money { Cents, max_cents, parse_cents }
+import ./money { Cents, TooMuchMoney, max_cents, parse_cents }
 import ./period { Day, day_of }
 import ./sections { first_row_end }
 
@@ -198,6 +197,13 @@ pub fn Layout.each_row<E>(self, bytes: [u8], use: fn(Row) fails E) {
   while rows.next() catch _ { fail Misread {} } {
     @read_row(rows.row, use) catch Problem(_) { fail Misread {} }
   }
+}
+
+// Returns the dates of as many rows as can be read, from a line break on.
+pub fn Layout.days_in(self, bytes: [u8]) -> List<Day> {
+  var days = List<Day>()
+  @each_row(bytes.trim_partial_char(), row => days.push(row.day)) catch Misread(_) {}
+  days
 }
 
 // Leaves out an amount of zero, which would make a later first gift look like a return.

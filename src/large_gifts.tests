@@ -1,7 +1,5 @@
-import time { Date }
 import ./money { max_cents }
-import ./ledger { Batch }
-import ./period { Period }
+import ./helpers { Gifts, whole_2025 }
 
 // Twenty ordinary donors give 100 in 2024 and `usual` in 2025, beside these others.
 fn large_among(
@@ -9,23 +7,21 @@ fn large_among(
   others: [(Str, Int, Int)],
   max_donors: Size = 5,
 ) -> (List<Text>, Trend, Effect)? {
-  var batch = Batch()
+  var gifts = Gifts()
   for n in 0..20 {
-    batch.add(2024_05_01, "donor {n}", "", 100)
-    batch.add(2025_05_01, "donor {n}", "", usual)
-    batch.add(2019_05_01, "inactive {n}", "", 1_000_000)
-    batch.add(2019_05_01, "also inactive {n}", "", 1)
+    gifts.add(2024_05_01, "donor {n}", "", 100)
+    gifts.add(2025_05_01, "donor {n}", "", usual)
+    gifts.add(2019_05_01, "inactive {n}", "", 1_000_000)
+    gifts.add(2019_05_01, "also inactive {n}", "", 1)
   }
 
   for (name, earlier, current) in others {
-    batch.add(2024_05_01, name, "", earlier)
-    batch.add(2025_05_01, name, "", current)
+    gifts.add(2024_05_01, name, "", earlier)
+    gifts.add(2025_05_01, name, "", current)
   }
 
-  ledger = Ledger.of(batch)
-  year = Period.calendar_year(2025) else panic("a period")
-  comparison = period.compare(year, Date { year: 2025, month: 12, day: 31 }, 30) else panic("begun")
-  found = try find(ledger, bridge.build(ledger, comparison), max_donors)
+  ledger = gifts.books(whole_2025()).ledger
+  found = try find(ledger, bridge.build(ledger), max_donors)
   (found.donors.map(donor => Text(ledger.donor_name(donor))), found.everyone_else, found.effect)
 }
 

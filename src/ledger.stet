@@ -1,10 +1,11 @@
-// Holds every gift and refund, with numbers in place of the names.
+// Holds the gifts and refunds of the two spans, with numbers in place of the names.
+import ./calendar { When }
+import ./category { History }
 import ./money { Cents }
 import ./names { Keys, Numbering }
-import ./period { Day, Span }
 
 // A gift, or a refund if `cents` is negative. `donor` and `campaign` are positions in the ledger.
-pub data Entry { cents: Cents, day: Day, donor: u32, campaign: u32 }
+pub data Entry { cents: Cents, when: When, donor: u32, campaign: u32 }
 
 // Entries on their way into a ledger. Their `donor` and `campaign` only count within the batch.
 pub type Batch {
@@ -16,15 +17,11 @@ pub type Batch {
 pub fn Batch.new() -> Batch { Batch {} }
 
 // An empty `donor` is anonymous. Nothing ties two such gifts together, so each gets its own number.
-pub fn Batch.add(edit self, day: Day, donor: Str, campaign: Str, cents: Cents) {
-  if cents == 0 { return }  // It would make a later first gift look like a return.
+pub fn Batch.add(edit self, when: When?, donor: Str, campaign: Str, cents: Cents) {
+  number = number_in(edit @campaigns, campaign)
+  counted = when else return
   @donors.push(donor)
-  @entries.push(Entry {
-    cents,
-    day,
-    donor: u32(@entries.size),
-    campaign: number_in(edit @campaigns, campaign),
-  })
+  @entries.push(Entry { cents, when: counted, donor: u32(@entries.size), campaign: number })
 }
 
 fn number_in(edit numbers: Map<Text, u32>, name: Str) -> u32 {
@@ -35,10 +32,8 @@ pub type Ledger {
   pub readonly entries: List<Entry> = [],
   donors: Numbering = Numbering(),
   campaigns: Map<Text, u32> = Map(),
-  turnover: Cents = 0,  // Gifts plus refunds. No total of any of the entries can be further from 0.
+  pub readonly history: List<History> = [],  // An item for each donor.
 }
-
-pub data TooMuchMoney {}
 
 pub fn Ledger.new() -> Ledger { Ledger {} }
 
@@ -49,26 +44,26 @@ pub fn Ledger.of(batch: Batch) -> Ledger {
 }
 
 pub fn Ledger.append(edit self, batch: Batch) {
-  for entry in batch.entries {
-    @turnover = Cents.of(@turnover + entry.cents.abs()) else fail TooMuchMoney {}
-  }
-
   donors = @donors.number_all(batch.donors)
   campaigns = batch.campaigns.map((name, _) => number_in(edit @campaigns, name))
   for entry in batch.entries {
-    @entries.push(Entry {
-      ..entry,
-      donor: donors[entry.donor],
-      campaign: campaigns[entry.campaign],
-    })
+    donor = donors[entry.donor]
+    if donor == @history.size {
+      @history.push(if @donors.names.is_blank(donor) { :anonymous } else { :unseen })
+    }
+
+    if entry.when != :current and @history[donor] == :unseen { @history[donor] = :seen }
+    if entry.when != :before {
+      @entries.push(Entry { ..entry, donor, campaign: campaigns[entry.campaign] })
+    }
   }
 }
 
-pub fn Ledger.donor_count(self) -> Size { @donors.names.count() }
+pub fn Ledger.donor_count(self) -> Size { @history.size }
 
 pub fn Ledger.donor_name(self, donor: Int) -> Str { @donors.names.at(donor) }
 
-pub fn Ledger.is_anonymous(self, donor: Int) -> Bool { @donors.names.is_blank(donor) }
+pub fn Ledger.is_anonymous(self, donor: Int) -> Bool { @history[donor] == :anonymous }
 
 pub fn Ledger.has_campaigns(self) -> Bool { @campaigns.any((name, _) => not name.is_empty()) }
 
@@ -76,32 +71,29 @@ pub fn Ledger.campaign_count(self) -> Size { @campaigns.size }
 
 pub fn Ledger.campaign_name(self, campaign: Int) -> Str { @campaigns.key_at(campaign) }
 
-// Returns the day of the last entry that's before `limit`.
-pub fn Ledger.last_day_before(self, limit: Day) -> Day? {
-  var last: Day? = none
-  for entry in @entries {
-    if entry.day < limit { last = max(entry.day, last else entry.day) }
+// Which entries a total is about.
+pub type Side = earlier | current | overdue
+
+pub fn Side.has(self, when: When) -> Bool {
+  match self {
+    :earlier => when.is_earlier()
+    :current => when == :current
+    :overdue => when == :overdue
   }
-
-  last
 }
 
-// Gifts less refunds on the days of a span.
-pub spec fn income(entries: [Entry], span: Span) -> Int {
-  entries.sum(entry => if span.first <= entry.day <= span.last { entry.cents } else { 0 })
+// Gifts less refunds.
+pub spec fn income(entries: [Entry], side: Side) -> Int {
+  entries.sum(entry => if side.has(entry.when) { entry.cents } else { 0 })
 }
 
-pub spec fn income_from(entries: [Entry], donor: Int, first: Int, last: Int) -> Int {
-  entries.sum(entry => if entry.donor == donor and first <= entry.day <= last {
-    entry.cents
-  } else {
-    0
-  })
+pub spec fn income_from(entries: [Entry], donor: Int, side: Side) -> Int {
+  entries.sum(entry => if entry.donor == donor and side.has(entry.when) { entry.cents } else { 0 })
 }
 
 test "named donors keep their number, and each anonymous gift has its own" {
   var batch = Batch()
-  for donor in ["ann", "", "bo", "", "ann"] { batch.add(2025_01_01, donor, "", 100) }
+  for donor in ["ann", "", "bo", "", "ann"] { batch.add(:current, donor, "", 100) }
   ledger = Ledger.of(batch)
   expect ledger.entries.map(entry => entry.donor) == [0, 1, 2, 3, 0]
   expect ledger.is_anonymous(3) and not ledger.is_anonymous(2)
@@ -109,20 +101,11 @@ test "named donors keep their number, and each anonymous gift has its own" {
 
 test "a later batch shares the numbers of an earlier one" {
   var first = Batch(), second = Batch()
-  first.add(2025_01_01, "ann", "Food", 100)
-  second.add(2025_01_01, "bo", "Roof", 100)
-  second.add(2025_01_01, "ann", "Food", 100)
+  first.add(:current, "ann", "Food", 100)
+  second.add(:current, "bo", "Roof", 100)
+  second.add(:current, "ann", "Food", 100)
   var ledger = Ledger.of(first)
   ledger.append(second)
   expect ledger.entries.map(entry => (entry.donor, entry.campaign)) == [(0, 0), (1, 1), (0, 0)]
   expect ledger.donor_name(1) == "bo" and ledger.campaign_name(1) == "Roof"
-}
-
-test "refunds don't make room for more gifts" {
-  var first = Batch(), second = Batch()
-  first.add(2025_01_01, "ann", "", money.max_cents - 1)
-  first.add(2025_01_01, "ann", "", -1)
-  second.add(2025_01_01, "bo", "", 1)
-  var ledger = Ledger.of(first)
-  expect ledger.append(second) fails TooMuchMoney {}
 }

@@ -5,11 +5,12 @@ import system
 import time { Date }
 import zone
 import ./bridge
+import ./calendar { Calendar }
 import ./export
 import ./large_gifts
-import ./ledger { Ledger, TooMuchMoney }
-import ./period { Comparison, Grace, Period, date_of, day_of }
-import ./reading
+import ./money { TooMuchMoney }
+import ./period { Comparison, Day, Grace, Period, date_of, day_of }
+import ./reading { Books, Export }
 import ./report
 import ./source
 
@@ -32,8 +33,8 @@ const bad_data: u8 = 1
 const bad_usage: u8 = 2
 const lost_output: u8 = 3
 
-fn read_ledger(file: cli.FileOrDash?) -> Ledger {
-  reading.read(source.open(file?.path())) catch e {
+fn with_export<T>(work: fn() -> T fails io.Error | export.BadLine | TooMuchMoney) -> T {
+  work() catch e {
     fail match e {
       io.Error(error) => Failure { exit_code: bad_usage, message: "{error}" }
       export.BadLine(bad) => Failure {
@@ -58,7 +59,7 @@ fn local_date() -> Date {
 
 // By default the file decides how far the period has got, as an old export says nothing of the days
 // since. Today isn't over, and a later date is a mistake or a pledge, so neither can decide it.
-fn choose_as_of(chosen: Date?, ledger: Ledger, today: Date) -> Date {
+fn choose_as_of(chosen: Date?, last_before_today: Day?, today: Date) -> Date {
   if chosen is some(date) {
     if date > today {
       fail Failure { exit_code: bad_usage, message: "--as-of {date} is in the future" }
@@ -67,7 +68,7 @@ fn choose_as_of(chosen: Date?, ledger: Ledger, today: Date) -> Date {
     return date
   }
 
-  last = ledger.last_day_before(day_of(today))
+  last = last_before_today
     else fail Failure { exit_code: bad_data, message: "there are no gifts or refunds before today" }
   date_of(last)
 }
@@ -81,11 +82,42 @@ fn choose_comparison(options: Options, as_of: Date) -> Comparison {
   }
 }
 
+// Each row is put in its span as it's read, but the spans may depend on the file's last date. So
+// this guesses that date from a sample, and reads the file again if it turns out to be wrong.
+fn read_books(options: Options) -> (Books, Comparison) {
+  var file = with_export(() => Export.of(source.open(options.file?.path())))
+  today = local_date() catch failure {
+    _ = with_export(() => file.read(Calendar.empty(), 0))  // Bad data is reported first.
+    fail failure
+  }
+
+  likely_last = likely_last_day(with_export(() => file.sample_days()), today)
+  guess = Calendar.of(
+    choose_comparison(options, choose_as_of(options.as_of, likely_last, today))
+  ) catch _ {
+    Calendar.empty()
+  }
+
+  books = with_export(() => file.read(guess, day_of(today)))
+  as_of = choose_as_of(options.as_of, books.coverage.last_day_before_today(), today)
+  comparison = choose_comparison(options, as_of)
+  if Calendar.of(comparison) == guess { return (books, comparison) }
+
+  drop(books)
+  (with_export(() => file.read(Calendar.of(comparison), day_of(today))), comparison)
+}
+
+// A file that reaches today probably has something from yesterday.
+fn likely_last_day(sample: [Day], today: Date) -> Day? {
+  if sample.has(day_of(today)) { return day_of(try today.plus_days(-1)) }
+  sample.filter(day => day < day_of(today)).max()
+}
+
 fn run(options: Options) {
-  ledger = read_ledger(options.file)
-  comparison = choose_comparison(options, choose_as_of(options.as_of, ledger, local_date()))
-  built = bridge.build(ledger, comparison)
-  output = report.text(ledger, comparison, built, large_gifts.find(ledger, built, options.large))
+  (books, comparison) = read_books(options)
+  built = bridge.build(books.ledger)
+  large = large_gifts.find(books.ledger, built, options.large)
+  output = report.text(books, comparison, built, large)
   io.with_stdout(add => add(output)) catch e {
     fail Failure { exit_code: lost_output, message: "the output is incomplete: {e}" }
   }

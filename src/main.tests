@@ -148,3 +148,12 @@ test "the notes say what's left out, and where the file may be short" with scena
     expect printed("--as-of 2025-01-01", "").ends_with("\n- The file has no gifts or refunds.")
   })
 }
+
+test "the last date is found wherever it is in the file" with scenarios {
+  with_tool(() => {
+    filler = "2025-03-01,ann,1\n".repeat(300)
+    output = printed("", "{filler}2024-06-15,bo,7\n2025-06-15,bo,9\n{filler}")
+    expect output.contains("Current: 2025-01-01 to 2025-06-15 (unfinished)\n")
+    expect output.contains("Gave more 1 +2.00 609.00 +\n")
+  })
+}

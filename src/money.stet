@@ -5,6 +5,8 @@ pub const max_cents = 1_000_000_000_000_000
 // An amount of money in hundredths, which is negative if more was refunded than given.
 pub type Cents = Int where -max_cents <= it <= max_cents
 
+pub data TooMuchMoney {}
+
 // Reads an amount such as 25, 25.5 or -25.50. Anything else could be misread: 1,000 and 1.000 each
 // mean a thousand in some countries and one in others.
 pub fn parse_cents(text: [u8]) -> Cents? {

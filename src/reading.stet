@@ -1,46 +1,88 @@
 // Reads an export on all cores, a section at a time, so that it never has to be in memory whole.
+//
+// This assumes that the export is sound, and that the guesses about it are right. If it meets
+// anything else, the plain reader goes through the whole file, and says what's wrong with it or
+// else where its rows really end.
 import cores
 import io
 import csv/split
+import ./calendar { Calendar }
+import ./coverage { Coverage }
 import ./export { Layout }
 import ./ledger { Batch, Ledger }
+import ./period { Day }
 import ./sections { Section, SectionBytes, glimpse_bytes }
 import ./source { Source }
 
-// The quick way assumes that the export is sound, and that its guesses are right. If it meets
-// anything else, the plain reader goes through the whole file, and says what's wrong with it or
-// else where its rows really end.
-pub fn read(take source: Source, section_bytes: SectionBytes = 1 << 19) -> Ledger {
-  if read_quickly(source, section_bytes) is some(ledger) { return ledger }
+// All that a report needs from an export.
+pub data Books { ledger: Ledger, coverage: Coverage }
 
+pub type Export {
+  source: Source,
+  section_bytes: SectionBytes,
+  layout: Layout,
+  sections: List<Section>,
+}
+
+pub fn Export.of(take source: Source, section_bytes: SectionBytes = 1 << 19) -> Export {
+  head = source.bytes_at(0, glimpse_bytes)
+  if Layout.guess(head, is_whole_file: head.size == source.size()) is some(layout) {
+    guessed = sections.guess(source, export.header_end(head), section_bytes)
+    return Export { source, section_bytes, layout, sections: guessed }
+  }
+
+  (layout, exact) = check(edit source, section_bytes)
+  Export { source, section_bytes, layout, sections: exact }
+}
+
+fn check(edit source: Source, section_bytes: SectionBytes) -> (Layout, List<Section>) {
   source.load()
   :memory(bytes) = source else panic("it has been loaded")
   layout = export.check(bytes)
   row_ends = split.split_offsets(bytes, section_bytes)
-  exact = sections.between(export.header_end(bytes), row_ends, bytes.size)
-  read_sections(source, layout, exact) else panic("the export has been checked")
+  (layout, sections.between(export.header_end(bytes), row_ends, bytes.size))
 }
 
-fn read_quickly(source: Source, section_bytes: SectionBytes) -> Ledger? {
-  head = source.bytes_at(0, glimpse_bytes)
-  layout = try Layout.guess(head, is_whole_file: head.size == source.size())
-  read_sections(source, layout, sections.guess(source, export.header_end(head), section_bytes))
+// How much of each section's start is read for a sample of its dates.
+const sample_bytes = 512
+
+// Returns the dates of a few rows from all over the file, including the last ones.
+pub fn Export.sample_days(self) -> List<Day> {
+  var days = cores
+    .map(@sections, section => {
+      @layout.days_in(@source.bytes_at(section.start, sample_bytes))
+    })
+    .flatten()
+
+  tail = @source.bytes_at(max(@source.size() - glimpse_bytes, 0), glimpse_bytes)
+  if sections.likely_row_end(tail) is some(end) { days.append(@layout.days_in(tail[end - 1..])) }
+  days
 }
 
-fn read_sections(source: Source, layout: Layout, sections: [Section]) -> Ledger? {
+pub fn Export.read(edit self, calendar: Calendar, today: Day) -> Books {
+  if @try_to_read(calendar, today) is some(books) { return books }
+  (@layout, @sections) = check(edit @source, @section_bytes)
+  @try_to_read(calendar, today) else panic("the export has been checked")
+}
+
+fn Export.try_to_read(self, calendar: Calendar, today: Day) -> Books? {
   cores.fold(
-    sections,
+    @sections,
     :in_order,
-    Ledger(),
+    Books { ledger: Ledger(), coverage: Coverage {} },
     section => {
-      var batch = Batch()
-      layout.each_row(
-        source.bytes_at(section.start, section.end - section.start),
-        row => batch.add(row.day, row.donor, row.campaign, row.cents),
-      )
-      batch
+      var batch = Batch(), coverage = Coverage {}
+      @layout.each_row(@source.bytes_at(section.start, section.end - section.start), row => {
+        coverage.add(Coverage.of_row(row.day, row.cents, calendar, today))
+        batch.add(calendar.when(row.day), row.donor, row.campaign, row.cents)
+      })
+
+      (batch, coverage)
     },
-    (edit ledger, take batch) => ledger.append(batch),
+    (edit books, take part) => {
+      books.coverage.add(part.1)
+      books.ledger.append(part.0)
+    },
   ) catch e {
     if e is io.Error(error) { fail error }
     none

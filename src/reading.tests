@@ -1,16 +1,28 @@
 import ./export { BadLine }
-import ./ledger { TooMuchMoney }
+import ./helpers { today, whole_2025 }
+import ./money { TooMuchMoney }
 
 fn read_text(text: [u8], section_bytes: SectionBytes = 1000) -> Ledger {
-  read(:memory(copy text), section_bytes)
+  var file = Export.of(:memory(copy text), section_bytes)
+  file.read(Calendar.of(whole_2025()), today).ledger
 }
 
-// Each entry as "day donor campaign cents".
+// Each entry as "when donor campaign cents".
 fn entries_of(text: Str, section_bytes: SectionBytes = 1000) -> List<Text> {
   ledger = read_text(text, section_bytes)
   ledger.entries.map(entry => {
-    "{entry.day} {ledger.donor_name(entry.donor)} {ledger.campaign_name(entry.campaign)} {entry.cents}"
+    "{entry.when.name} {ledger.donor_name(entry.donor)} {ledger.campaign_name(entry.campaign)} {entry.cents}"
   })
+}
+
+// Each row as "day donor campaign cents", by the plain reader.
+fn rows_of(text: Str) -> List<Text> {
+  var rows = List<Text>()
+  export.check(text).each_row(text.bytes[export.header_end(text) - 1..], row => {
+    rows.push("{row.day} {row.donor} {row.campaign} {row.cents}")
+  })
+
+  rows
 }
 
 fn complaint(text: [u8]) -> Text {
@@ -23,12 +35,13 @@ test "columns are found by name, in any order and case, among others" {
     + "12.5,\"two\r\nlines\",\"Food, \"\"now\"\"\", ann ,2025-03-01T23:30:00-08:00,\r\n"
     + "\r\n,,,,,\r\n"
     + "-3,,,,2025-03-02 10:00,"
-  expect entries_of(text) == ["20250301 ann Food, \"now\" 1250", "20250302   -300"]
+  expect rows_of(text) == ["20250301 ann Food, \"now\" 1250", "20250302   -300"]
+  expect entries_of(text) == ["current ann Food, \"now\" 1250", "current   -300"]
 }
 
 test "a refund is negative however it's written" {
   row = each("5,refund", "-5,Refund", "-5,")
-  expect entries_of("date,donor,amount,type\n2025-01-01,a,{row}") == ["20250101 a  -500"]
+  expect entries_of("date,donor,amount,type\n2025-01-01,a,{row}") == ["current a  -500"]
 }
 
 test "the case of an e-mail address doesn't matter, but an id's does" {
@@ -128,12 +141,12 @@ test "the first bad line doesn't depend on how the check is shared out" (
 test "a cell that looks like rows for longer than a glimpse isn't cut" {
   note = "2025-01-01,bo,9,\n".repeat(glimpse_bytes / 8)
   text = "date,donor,amount,note\n2025-01-02,ann,1,\n2025-01-03,ann,2,\"{note}\"\n2025-01-04,cy,3,"
-  expect entries_of(text) == ["20250102 ann  100", "20250103 ann  200", "20250104 cy  300"]
+  expect entries_of(text) == ["current ann  100", "current ann  200", "current cy  300"]
 }
 
 test "the header and the first row may be far into the file" {
   gap = "\n".repeat(glimpse_bytes)
   (before, after) = each((gap, ""), ("", gap))
   expect entries_of("{before}date,donor,amount,currency\n{after}2025-01-02,ann,1,usd")
-    == ["20250102 ann  100"]
+    == ["current ann  100"]
 }

@@ -7,14 +7,16 @@ import ./large_gifts { LargeGifts }
 import ./ledger { Ledger }
 import ./money { amount_text, change_text, percent_text }
 import ./period { Comparison }
+import ./reading { Books }
 import ./steps { Step }
 
-pub fn text(ledger: Ledger, comparison: Comparison, bridge: Bridge, large: LargeGifts?) -> Text {
+pub fn text(books: Books, comparison: Comparison, bridge: Bridge, large: LargeGifts?) -> Text {
+  ledger = books.ledger
   var sections: List<Text> = [headline(bridge, large), dates(comparison), steps_table(bridge)]
   if ledger.has_campaigns() { sections.push(campaigns_table(ledger, bridge)) }
 
   if large is some(gifts) { sections.push(large_gifts_table(ledger, bridge, gifts)) }
-  sections.push(caveats.list(ledger, comparison, bridge).map(note => "- {note}\n").join(""))
+  sections.push(caveats.list(books.coverage, comparison, bridge).map(note => "- {note}\n").join(""))
   sections.join("\n")
 }
 

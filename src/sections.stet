@@ -22,8 +22,7 @@ pub fn guess(source: Source, header_end: Size, section_bytes: SectionBytes) -> L
   )
 
   ends = cores.map(offsets, offset => {
-    glimpse = source.bytes_at(offset, glimpse_bytes)
-    first_row_end(glimpse, seems_quoted(glimpse)).map(end => offset + end)
+    likely_row_end(source.bytes_at(offset, glimpse_bytes)).map(end => offset + end)
   })
 
   between(header_end, ends.filter_map(end => end), source.size())
@@ -40,6 +39,8 @@ pub fn between(header_end: Size, row_ends: [Size], size: Size) -> List<Section> 
 
   sections
 }
+
+pub fn likely_row_end(glimpse: [u8]) -> Size? { first_row_end(glimpse, seems_quoted(glimpse)) }
 
 // Says whether some bytes from the middle of a file start inside quotes. A quote that has text
 // before it can only close a cell, and one with text after it can only open one. A doubled quote

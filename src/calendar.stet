@@ -1,0 +1,52 @@
+// Says what a day's gifts count toward. That's all that reading needs to know of a comparison.
+import ./period { Comparison, Day, Span, day_of, one_year }
+
+pub type When =
+  | before       // Before the current span, but not in the earlier one. It only shows a history.
+  | overdue      // In the earlier span, and should have been repeated by now.
+  | not_overdue  // In the rest of the earlier span.
+  | current
+
+pub fn When.is_earlier(self) -> Bool { self is :overdue | :not_overdue }
+
+pub data Calendar { earlier: Span, earlier_rest: Span, current: Span, overdue_through: Day }
+  where earlier.last < current.first
+
+pub fn Calendar.of(comparison: Comparison) -> Calendar {
+  claim result.earlier == comparison.earlier and result.current == comparison.current
+
+  // In an unfinished period, a gift is only overdue once its anniversary has come in that period.
+  claim every day: Day {
+    if result.when(day) == :overdue and not comparison.is_finished {
+      comparison.current.first <= day + one_year <= day_of(comparison.as_of)
+    }
+  }
+
+  Calendar {
+    earlier: comparison.earlier,
+    earlier_rest: comparison.earlier_rest,
+    current: comparison.current,
+    overdue_through: comparison.overdue_through,
+  }
+}
+
+// A calendar in which no date counts, for when there's nothing to compare.
+pub fn Calendar.empty() -> Calendar {
+  no_days = Span { first: 0, last: -1 }
+  Calendar { earlier: no_days, earlier_rest: no_days, current: no_days, overdue_through: -1 }
+}
+
+// Returns none for a day after the current span.
+pub inline fn Calendar.when(self, day: Day) -> When? {
+  claim (result == :current) == @current.has(day)
+  claim (result is some(when) and when.is_earlier()) == @earlier.has(day)
+  claim (result == :overdue) == (@earlier.has(day) and day <= @overdue_through)
+  claim (result is some(when) and when != :current) == (day < @current.first)
+
+  if day >= @current.first {
+    return if day <= @current.last { :current } else { none }
+  }
+
+  if not @earlier.has(day) { return :before }
+  if day <= @overdue_through { :overdue } else { :not_overdue }
+}

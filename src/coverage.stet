@@ -1,0 +1,50 @@
+// Sums up all of an export's rows, including those that the comparison leaves out.
+import ./calendar { Calendar }
+import ./money { Cents, TooMuchMoney }
+import ./period { Day }
+
+// These are outside the range of real dates, so any date replaces them.
+pub const before_all: Day = -1
+pub const after_all: Day = 1 << 30
+
+pub data Coverage {
+  first: Day = after_all,
+  last: Day = before_all,
+  last_before_today: Day = before_all,
+  turnover: Cents = 0,  // Gifts plus refunds. No total of any of the rows can be further from 0.
+  earlier_rest: Cents = 0,
+  rows_after: Size = 0,  // How many rows come after the current span.
+}
+
+pub fn Coverage.of_row(day: Day, cents: Cents, calendar: Calendar, today: Day) -> Coverage {
+  Coverage {
+    first: day,
+    last: day,
+    last_before_today: if day < today { day } else { before_all },
+    turnover: cents.abs(),
+    earlier_rest: if calendar.earlier_rest.has(day) { cents } else { 0 },
+    rows_after: Int(day > calendar.current.last),
+  }
+}
+
+pub fn Coverage.add(edit self, more: Coverage) {
+  @turnover = Cents.of(@turnover + more.turnover) else fail TooMuchMoney {}
+  @first = min(@first, more.first)
+  @last = max(@last, more.last)
+  @last_before_today = max(@last_before_today, more.last_before_today)
+  @earlier_rest += more.earlier_rest
+  @rows_after += more.rows_after
+}
+
+pub fn Coverage.is_empty(self) -> Bool { @last == before_all }
+
+pub fn Coverage.last_day_before_today(self) -> Day? {
+  if @last_before_today == before_all { none } else { @last_before_today }
+}
+
+test "refunds don't make room for more gifts" {
+  row = Coverage.of_row(2025_01_01, -1, Calendar.empty(), 2027_03_01)
+  var coverage = Coverage.of_row(2025_01_01, money.max_cents - 1, Calendar.empty(), 2027_03_01)
+  coverage.add(row)
+  expect coverage.add(row) fails TooMuchMoney {}
+}

@@ -1,0 +1,28 @@
+// Builds an export for a test, and reads it as the program would.
+import time { Date }
+import ./calendar { Calendar }
+import ./money { amount_text }
+import ./period { Comparison, Day, Grace, Period, date_of }
+import ./reading { Books, Export }
+
+pub const today: Day = 2027_03_01
+
+pub type Gifts { text: Text = "date,donor,campaign,amount\n" }
+
+pub fn Gifts.new() -> Gifts { Gifts {} }
+
+pub fn Gifts.add(edit self, day: Day, donor: Str, campaign: Str, cents: Int) {
+  @text.add("{date_of(day)},{donor},{campaign},{amount_text(cents).replace(",", "")}\n")
+}
+
+pub fn Gifts.books(self, comparison: Comparison) -> Books {
+  var export = Export.of(:memory(copy @text.bytes))
+  export.read(Calendar.of(comparison), today)
+}
+
+pub fn compare_2025(as_of: Date, grace: Grace = 30) -> Comparison {
+  year = Period.calendar_year(2025) else panic("a period")
+  period.compare(year, as_of, grace) else panic("not begun")
+}
+
+pub fn whole_2025() -> Comparison { compare_2025(Date { year: 2025, month: 12, day: 31 }) }
