@@ -2,26 +2,49 @@
 import ./calendar { When }
 import ./category { History }
 import ./money { Cents }
-import ./names { Keys, Numbering }
+import ./hashing { hash_of }
+import ./names { Numbering, slack }
 
 // A gift, or a refund if `cents` is negative. `donor` and `campaign` are positions in the ledger.
 pub data Entry { cents: Cents, when: When, donor: u32, campaign: u32 }
 
-// Entries on their way into a ledger. Their `donor` and `campaign` only count within the batch.
+// A row on its way into a ledger. Its donor's name is in the batch.
+data Pending {
+  cents: Cents,
+  name_start: Size,
+  name_size: Size,
+  hash: u32,
+  campaign: u32,
+  when: When,
+}
+
 pub type Batch {
-  entries: List<Entry> = [],
-  donors: Keys = Keys(),
+  rows: List<Pending> = [],
+  names: List<u8> = [],
+  used: Size = 0,  // How much of `names` is taken.
   campaigns: Map<Text, u32> = Map(),
 }
 
 pub fn Batch.new() -> Batch { Batch {} }
 
-// An empty `donor` is anonymous. Nothing ties two such gifts together, so each gets its own number.
 pub fn Batch.add(edit self, when: When?, donor: Str, campaign: Str, cents: Cents) {
   number = number_in(edit @campaigns, campaign)
   counted = when else return
-  @donors.push(donor)
-  @entries.push(Entry { cents, when: counted, donor: u32(@entries.size), campaign: number })
+  if @used + donor.size + slack > @names.size {
+    @names.grow_to(2 * (@used + donor.size + slack), 0)
+  }
+
+  @names[@used..@used + donor.size].copy_from(donor)
+  @rows.push(Pending {
+    cents,
+    name_start: @used,
+    name_size: donor.size,
+    hash: hash_of(donor),
+    campaign: number,
+    when: counted,
+  })
+
+  @used += donor.size
 }
 
 fn number_in(edit numbers: Map<Text, u32>, name: Str) -> u32 {
@@ -30,9 +53,9 @@ fn number_in(edit numbers: Map<Text, u32>, name: Str) -> u32 {
 
 pub type Ledger {
   pub readonly entries: List<Entry> = [],
+  pub readonly history: List<History> = [],  // An item for each donor.
   donors: Numbering = Numbering(),
   campaigns: Map<Text, u32> = Map(),
-  pub readonly history: List<History> = [],  // An item for each donor.
 }
 
 pub fn Ledger.new() -> Ledger { Ledger {} }
@@ -43,25 +66,51 @@ pub fn Ledger.of(batch: Batch) -> Ledger {
   ledger
 }
 
-pub fn Ledger.append(edit self, batch: Batch) {
-  donors = @donors.number_all(batch.donors)
+// How many lookups it takes for a prefetch to arrive.
+const lead = 16
+
+// With a million donors, a lookup waits for memory twice. So each row's bucket and then its record
+// are fetched while the rows before it are added.
+pub simd fn Ledger.append(edit self, batch: Batch) {
   campaigns = batch.campaigns.map((name, _) => number_in(edit @campaigns, name))
-  for entry in batch.entries {
-    donor = donors[entry.donor]
-    if donor == @history.size {
-      @history.push(if @donors.names.is_blank(donor) { :anonymous } else { :unseen })
+  var places = [u32(0); 2 * lead]
+  for at in 0..batch.rows.size + 2 * lead {
+    if batch.rows.get(at) is some(row) { @donors.prefetch_bucket(row.hash) }
+    if batch.rows.get(at - lead) is some(row) {
+      places[(at + lead) % places.size] = @donors.prefetch_record(row.hash, row.name_size)
     }
 
-    if entry.when != :current and @history[donor] == :unseen { @history[donor] = :seen }
-    if entry.when != :before {
-      @entries.push(Entry { ..entry, donor, campaign: campaigns[entry.campaign] })
+    if batch.rows.get(at - 2 * lead) is some(row) {
+      name = batch.names[row.name_start..]
+      donor = @donors.number_at(places[at % places.size], name, row.name_size)
+        else @find_or_add(name, row.name_size, row.hash)
+      if (row.when != :current) & (@history[donor] == :unseen) { @history[donor] = :seen }
+      if row.when != :before {
+        @entries.push(Entry {
+          cents: row.cents,
+          when: row.when,
+          donor,
+          campaign: campaigns[row.campaign],
+        })
+      }
     }
   }
 }
 
+// An empty name is anonymous. Nothing ties two such gifts together, so each gets its own number.
+simd fn Ledger.find_or_add(edit self, text: [u8], size: Size, hash: u32) -> u32 {
+  if @donors.find(text, size, hash) is some(known) { return known }
+  number = u32(@history.size)
+  if size > 0 { @donors.add(text[..size], hash, number) }
+  @history.push(if size > 0 { :unseen } else { :anonymous })
+  number
+}
+
 pub fn Ledger.donor_count(self) -> Size { @history.size }
 
-pub fn Ledger.donor_name(self, donor: Int) -> Str { @donors.names.at(donor) }
+pub fn Ledger.donor_name(self, donor: Int) -> Str {
+  if @is_anonymous(donor) { "" } else { @donors.name_of(donor) }
+}
 
 pub fn Ledger.is_anonymous(self, donor: Int) -> Bool { @history[donor] == :anonymous }
 

@@ -1,111 +1,152 @@
-// Gives each distinct name a number, in order of appearance.
-//
-// With a million donors, a Map spends most of the run waiting for memory. This table takes a batch
-// of names at a time, so that it can fetch what a lookup needs while it does the ones before.
-import xxh
+// A hash table from names to numbers, laid out so that a lookup reads memory just twice, and so
+// that a caller with a batch of names can have both reads fetched ahead.
+import masks
 
-// A list of names, packed end to end.
-pub type Names { bytes: List<u8> = [], ends: List<Size> = [] }
+// Names are compared a vector at a time, so this many bytes have to be there after each one.
+pub const slack = 32
 
-pub fn Names.new() -> Names { Names {} }
+// A bucket fills one cache line. It's used from the front, and overflows into the next.
+const bucket_size = 8
 
-pub fn Names.count(self) -> Size { @ends.size }
+data Bucket { hashes: [u32; bucket_size], places: [Place; bucket_size] }
 
-fn Names.start(self, at: Int) -> Size {
-  if at == 0 { 0 } else { @ends[at - 1] }
+// Where a record is: its page, and then its offset in 15 bits. No record is at 0.
+type Place = u32
+
+const vacant: Place = 0
+const page_bits = 15
+const page_bytes = 1 << page_bits
+
+// A record is a number, a name, and a byte that's never in UTF-8.
+const number_bytes = 4
+const terminator: u8 = 0xff
+
+const empty_bucket = Bucket { hashes: [0; bucket_size], places: [vacant; bucket_size] }
+
+pub type Numbering {
+  buckets: List<Bucket> = [empty_bucket],  // At most three quarters full, so every search ends.
+  count: Size = 0,
+  pages: List<List<u8>> = [[]],  // Pages, unlike one long list, have no spare room to speak of.
+  used: Size = 0,                // How much of the last page is taken.
 }
-
-fn Names.bytes_at(self, at: Int) -> [u8] { @bytes[@start(at)..@ends[at]] }
-
-pub fn Names.at(self, at: Int) -> Str { @bytes_at(at).utf8() else panic("only text is pushed") }
-
-pub fn Names.is_blank(self, at: Int) -> Bool { @start(at) == @ends[at] }
-
-fn Names.push(edit self, name: [u8]) {
-  @bytes.extend(name)
-  @ends.push(@bytes.size)
-}
-
-// Names that are waiting for their numbers.
-pub type Keys { names: Names = Names(), hashes: List<u32> = [] } where hashes.size == names.count()
-
-pub fn Keys.new() -> Keys { Keys {} }
-
-pub fn Keys.push(edit self, name: Str) {
-  @names.push(name)
-  @hashes.push(u32.wrap(xxh.xxh64(name)))
-}
-
-const vacant = u32.max_value()
-
-data Slot { hash: u32 = 0, number: u32 = vacant }
-
-// An open-addressed hash table, which is kept at most half full so that every search ends.
-pub type Numbering { pub readonly names: Names = Names(), slots: List<Slot> = [Slot {}] }
 
 pub fn Numbering.new() -> Numbering { Numbering {} }
 
-// How many lookups it takes for a prefetch to arrive.
-const lead = 8
+inline fn Numbering.home(self, hash: u32) -> Int { Int(hash) & (@buckets.size - 1) }
 
-// Returns each key's number, which is its position in `names`. A blank name is never the same as
-// another, so it gets a new number each time.
-pub fn Numbering.number_all(edit self, keys: Keys) -> List<u32> {
-  @make_room(@names.count() + keys.hashes.size)
-  var numbers = List<u32>()
-  for at, hash in keys.hashes {
-    // A lookup reads a slot, then where that slot's name starts, and then the name.
-    if keys.hashes.get(at + 3 * lead) is some(coming) { @slots.prefetch(@home(coming)) }
-    if @likely_number(keys, at + 2 * lead) is some(number) { @names.ends.prefetch(number) }
-    if @likely_number(keys, at + lead) is some(number) {
-      @names.bytes.prefetch(@names.start(number))
-    }
-
-    numbers.push(@number_one(keys.names.bytes_at(at), hash))
+inline fn Bucket.matches(self, hash: u32) -> u64 {
+  var found: u32 = 0
+  for k in 0..bucket_size {
+    found |= if @hashes[k] == hash { u32(1) << k } else { 0 }
   }
 
-  numbers
+  found
 }
 
-fn Numbering.home(self, hash: u32) -> Int { Int(hash) & (@slots.size - 1) }
+inline fn Bucket.is_full(self) -> Bool { @places[bucket_size - 1] != vacant }
 
-fn Numbering.after(self, place: Int) -> Int { (place + 1) & (@slots.size - 1) }
+inline fn page_of(place: Place) -> Int { Int(place >> page_bits) }
 
-// Returns the first place from `start` on that has this hash or is vacant.
-fn Numbering.probe(self, start: Int, hash: u32) -> Int {
-  var place = start
-  while @slots[place].number != vacant and @slots[place].hash != hash { place = @after(place) }
+inline fn offset_of(place: Place) -> Int { Int(place) % page_bytes }
+
+pub inline fn Numbering.prefetch_bucket(self, hash: u32) { @buckets.prefetch(@home(hash)) }
+
+// Returns the place of the record that most likely has this hash, and starts to fetch it.
+pub inline fn Numbering.prefetch_record(self, hash: u32, size: Size) -> u32 {
+  bucket = @buckets[@home(hash)]
+  if bucket.matches(hash) == 0 { return vacant }
+  place = bucket.places[masks.first_set_bit(bucket.matches(hash))]
+  page = @pages[page_of(place)]
+  page.prefetch(offset_of(place))
+  page.prefetch(offset_of(place) + number_bytes + max(size, slack))
   place
 }
 
-fn Numbering.likely_number(self, keys: Keys, at: Int) -> u32? {
-  hash = try keys.hashes.get(at)
-  number = @slots[@probe(@home(hash), hash)].number
-  if number == vacant { none } else { number }
+// Returns the number at a place if the name there is the first `size` bytes of `text`.
+pub inline fn Numbering.number_at(self, place: u32, text: [u8], size: Size) -> u32? {
+  page = @pages[page_of(place)]
+  start = offset_of(place) + number_bytes
+  if start + size + slack > page.size or page[start + size] != terminator { return none }
+  if are_same(page[start..], text, size) { page.load_le32(offset_of(place)) } else { none }
 }
 
-fn Numbering.number_one(edit self, name: [u8], hash: u32) -> u32 {
-  var place = @probe(@home(hash), hash)
-  while @slots[place].number != vacant {
-    if @names.bytes_at(@slots[place].number) == name { return @slots[place].number }
-    place = @probe(@after(place), hash)
+// Up to 64 bytes take two compares that may overlap, and no branch on the size.
+inline fn are_same(a: [u8], b: [u8], size: Size) -> Bool {
+  require size + slack <= a.size, size + slack <= b.size
+
+  if size > 64 { return a[..size] == b[..size] }
+  last = max(size - 32, 0)
+  front = masks.bitmask_x32(k => a[k] != b[k])
+  back = masks.bitmask_x32(k => a[last + k] != b[last + k])
+  (u64(front | back) & ((u64(1) << min(size, 32)) - 1)) == 0
+}
+
+// Returns the number of the name in the first `size` bytes of `text`.
+pub inline fn Numbering.find(self, text: [u8], size: Size, hash: u32) -> u32? {
+  var at = @home(hash)
+  loop {
+    bucket = @buckets[at]
+    var matches = bucket.matches(hash)
+    while matches != 0 {
+      place = bucket.places[masks.first_set_bit(matches)]
+      if @number_at(place, text, size) is some(number) { return number }
+      matches = masks.clear_first_set_bit(matches)
+    }
+
+    if not bucket.is_full() { return none }
+    at = (at + 1) & (@buckets.size - 1)
+  }
+}
+
+// Adds a name that isn't there yet.
+pub simd fn Numbering.add(edit self, name: [u8], hash: u32, number: u32) {
+  record_size = number_bytes + name.size + 1
+  room = @pages[@pages.size - 1].size
+  if @used + record_size + slack > room or @used >= page_bytes {
+    @pages.push(List.filled(max(min(2 * room, page_bytes), record_size + slack), u8(0)))
+    @used = 0
   }
 
-  number = u32(@names.count())
-  @names.push(name)
-  if not name.is_empty() { @slots[place] = Slot { hash, number } }
-  number
+  edit record = @pages[@pages.size - 1][@used..@used + record_size]
+  record.store_le32(0, number)
+  record[number_bytes..record_size - 1].copy_from(name)
+  record[record_size - 1] = terminator
+
+  @count += 1
+  if 4 * @count > 3 * bucket_size * @buckets.size { @grow() }
+  @put(hash, u32((@pages.size - 1) * page_bytes + @used))
+  @used += record_size
 }
 
-fn Numbering.make_room(edit self, count: Size) {
-  var size = @slots.size
-  while size < 2 * count { size *= 2 }
-  if size == @slots.size { return }
+inline fn Numbering.put(edit self, hash: u32, place: Place) {
+  var at = @home(hash)
+  while @buckets[at].is_full() { at = (at + 1) & (@buckets.size - 1) }
 
-  for slot in replace(edit @slots, List.filled(size, Slot {})) {
-    if slot.number == vacant { continue }
-    var place = @home(slot.hash)
-    while @slots[place].number != vacant { place = @after(place) }
-    @slots[place] = slot
+  edit bucket = @buckets[at]
+  var taken: u32 = 0
+  for k in 0..bucket_size {
+    taken |= if bucket.places[k] != vacant { u32(1) << k } else { 0 }
+  }
+
+  bucket.hashes[taken.count_ones()] = hash
+  bucket.places[taken.count_ones()] = place
+}
+
+simd fn Numbering.grow(edit self) {
+  size = 2 * @buckets.size
+  for bucket in replace(edit @buckets, List.filled(size, empty_bucket)) {
+    for k, place in bucket.places {
+      if place != vacant { @put(bucket.hashes[k], place) }
+    }
+  }
+}
+
+// Returns the name that has a number, if the names were added in the order of their numbers.
+pub fn Numbering.name_of(self, number: Int) -> Str {
+  var rest = @pages[@pages[1..].partition_point(page => page.load_le32(0) <= number)][..]
+  loop {
+    (name, after) = rest[number_bytes..].cut(terminator)
+    if rest.load_le32(0) == number { return name.utf8() else panic("only text is added") }
+    rest = after else panic("the number has a name")
   }
 }

@@ -1,31 +1,46 @@
-// Numbers the batches, and compares the result with a search of a plain list.
-fn check_against_list(batches: [List<Text>], hash_mask: u32) {
-  var numbering = Numbering(), seen = List<Text>()
-  for batch in batches {
-    var keys = Keys(), expected = List<u32>()
-    for name in batch {
-      keys.push(name)
-      if name.is_empty() or not seen.has(name) { seen.push(name) }
-      expected.push(u32(seen.find_last_where(other => other == name) else panic("it's there")))
-    }
+import ./hashing { hash_of }
 
-    for edit hash in keys.hashes { hash |= hash_mask }
-    expect numbering.number_all(keys) == expected
+// Numbers the names, and compares the result with a search of a plain list.
+fn check_against_list(names: [Text], hash_mask: u32) {
+  var numbering = Numbering(), seen = List<Text>()
+  for name in names {
+    text = name + "?".repeat(slack)
+    hash = hash_of(name) | hash_mask
+    expected = seen.find(name).map(at => u32(at))
+    expect numbering.find(text, name.size, hash) == expected
+
+    likely = numbering.number_at(numbering.prefetch_record(hash, name.size), text, name.size)
+    expect likely is none or likely == expected
+    if expected is none {
+      numbering.add(name, hash, u32(seen.size))
+      seen.push(name)
+    }
   }
 
-  expect List.filled_by(numbering.names.count(), at => Text(numbering.names.at(at))) == seen
+  expect List.filled_by(seen.size, at => Text(numbering.name_of(at))) == seen
 }
 
 type Short = Int where 0 <= it < 12
 
 test "the numbers are those of a plain list, even if hashes collide" (
-  batches: List<List<Short>>,
+  sizes: List<Short>,
   hash_mask: u32,
 ) {
-  check_against_list(batches.map(batch => batch.map(size => "é".repeat(size))), hash_mask)
+  check_against_list(sizes.map(size => "é".repeat(size)), hash_mask)
 }
 
 test "names keep their numbers as the table grows, and when a search wraps around its end" {
-  batches = List.filled_by(8, batch => List.filled_by(100, at => "donor {(batch * 70 + at) % 450}"))
-  check_against_list(batches, each(0, 0xffff_fff0, 0xffff_ffff))
+  names = List.filled_by(800, at => "donor {(at / 100 * 70 + at % 100) % 450}")
+  check_against_list(names, each(0, 0xffff_fff0, 0xffff_ffff))
+}
+
+test "names that differ in any one byte are told apart" {
+  size = each(1, 31, 32, 33, 63, 64, 65, 100)
+  names = List.filled_by(size + 1, at => Text(("a".repeat(at) + "b" + "a".repeat(size))[..size]))
+  check_against_list(names + names, 0xffff_ffff)
+}
+
+test "a name may be longer than a page" {
+  long = "x".repeat(each(page_bytes - 40, page_bytes, 3 * page_bytes))
+  check_against_list(["a", long, "b", long + "y", "", long, "b", "a", ""], each(0, 0xffff_ffff))
 }
