@@ -1,28 +1,69 @@
 // Explains the change between two totals as a step for each category of donor.
-import ./campaigns { Shares, counted, shares_in }
+import parallel
+import ./books { Books }
+import ./campaigns { Breakdown, break_down, counted }
 import ./category { Category }
 import ./donors { Donors, tally }
 import ./ledger { Entry, Ledger, Side, income, income_from }
 import ./money { Cents }
-import ./steps { Step, Steps, plain_sum, sum_by_category }
+import ./steps { Step, Steps, category_count, plain_sum, sum_by_category }
 
 pub data Bridge {
-  donors: Donors,
+  donors: List<Donors>,  // For each ledger.
   steps: Steps,
   earlier: Int,
   current: Int,
-  earlier_by_campaign: List<Shares>,
-  current_by_campaign: List<Shares>,
+  by_campaign: Breakdown,
 }
 
 pub fn Bridge.change(self) -> Int { @current - @earlier }
 
-pub fn build(ledger: Ledger) -> Bridge {
-  // The totals are those of the ledger's entries, and the steps lead from one to the other.
-  tested claim result.earlier == income(ledger.entries, :earlier)
-  tested claim result.current == income(ledger.entries, :current)
+pub fn build(books: Books) -> Bridge {
+  // The totals are those of the ledgers' entries, and the steps lead from one to the other.
+  tested claim result.earlier == books.ledgers.sum(ledger => income(ledger.entries, :earlier))
+  tested claim result.current == books.ledgers.sum(ledger => income(ledger.entries, :current))
   tested claim result.earlier + result.steps.sum(step => step.current - step.earlier)
     == result.current
+
+  // Each donor is counted once.
+  tested claim result.donors == books.ledgers.map(ledger => tally(ledger))
+  tested claim result.steps.sum(step => step.donors)
+    == books.ledgers.sum(ledger => ledger.donor_count())
+
+  // The campaigns add up to the whole, step by step.
+  tested claim every category: Category {
+    result.by_campaign.earlier.sum(shares => shares[Int(category)])
+        == result.steps[Int(category)].earlier
+      and result.by_campaign.current.sum(shares => shares[Int(category)])
+        == result.steps[Int(category)].current
+  }
+
+  // The report leaves this step out.
+  tested claim result.steps[Int(Category.inactive)].earlier == 0
+  tested claim result.steps[Int(Category.inactive)].current == 0
+
+  var donors = List<Donors>(), steps = [Step {}; category_count]
+  for part in take parallel.map(books.ledgers, ledger => part_of(ledger)) {
+    for at, step in part.steps { steps[at] = steps[at].plus(step) }
+    donors.push(take part.donors)
+  }
+
+  by_campaign = break_down(books.ledgers, donors, books.campaigns.size)
+  Bridge {
+    donors,
+    steps,
+    earlier: steps.sum(step => step.earlier),
+    current: steps.sum(step => step.current),
+    by_campaign,
+  }
+}
+
+// What one ledger adds to the bridge.
+data Part { donors: Donors, steps: Steps }
+
+fn part_of(ledger: Ledger) -> Part {
+  tested claim result.steps.sum(step => step.earlier) == income(ledger.entries, :earlier)
+  tested claim result.steps.sum(step => step.current) == income(ledger.entries, :current)
 
   // Each donor is counted once, in the step of their own category.
   tested claim result.donors == tally(ledger)
@@ -30,15 +71,14 @@ pub fn build(ledger: Ledger) -> Bridge {
   tested claim result.steps
     == sum_by_category(result.donors.categories, result.donors.earlier, result.donors.current)
 
-  // The campaigns add up to the whole, step by step.
+  // Each step is the sum of its donors' entries, which is how the campaigns are added up.
   tested claim every category: Category {
-    result.earlier_by_campaign.sum(shares => shares[Int(category)])
-        == result.steps[Int(category)].earlier
-      and result.current_by_campaign.sum(shares => shares[Int(category)])
-        == result.steps[Int(category)].current
+    result.steps[Int(category)].earlier
+        == ledger.entries.sum(entry => counted(entry, result.donors.categories, category, :earlier))
+      and result.steps[Int(category)].current
+        == ledger.entries.sum(entry => counted(entry, result.donors.categories, category, :current))
   }
 
-  // The report leaves this step out.
   tested claim result.steps[Int(Category.inactive)].earlier == 0
   tested claim result.steps[Int(Category.inactive)].current == 0
 
@@ -71,14 +111,7 @@ pub fn build(ledger: Ledger) -> Bridge {
     )
   }
 
-  Bridge {
-    donors,
-    steps,
-    earlier: steps.sum(step => step.earlier),
-    current: steps.sum(step => step.current),
-    earlier_by_campaign: shares_in(ledger, donors.categories, :earlier),
-    current_by_campaign: shares_in(ledger, donors.categories, :current),
-  }
+  Part { donors, steps }
 }
 
 proof fn sum_of_nothing(categories: [Category], cents: [Cents], wanted: Category, size: Int) {

@@ -2,13 +2,13 @@ import ./model { Question, Row }
 import ./helpers { Gifts }
 import ./period { Comparison, Period, compare, day_of }
 
-fn ledger_of(rows: [Row], question: Question) -> Ledger {
+fn books_of(rows: [Row], question: Question) -> Books {
   var gifts = Gifts()
   for row in rows {
     gifts.add(day_of(row.when.date()), row.who.id, row.appeal.title, row.sum.cents)
   }
 
-  gifts.books(comparison_for(question)).ledger
+  gifts.books(comparison_for(question))
 }
 
 fn comparison_for(question: Question) -> Comparison {
@@ -17,7 +17,7 @@ fn comparison_for(question: Question) -> Comparison {
 }
 
 test "the bridge matches the plain version" (rows: List<Row>, question: Question) {
-  bridge = build(ledger_of(rows, question))
+  bridge = build(books_of(rows, question))
   expect bridge.earlier == question.earlier(rows) and bridge.current == question.current(rows)
   for category in Category.all {
     members = model.by_donor(rows).filter(own => question.category(own) == category.name)
@@ -33,16 +33,15 @@ test "the bridge matches the plain version" (rows: List<Row>, question: Question
 }
 
 test "each campaign matches the plain version" (rows: List<Row>, question: Question) {
-  ledger = ledger_of(rows, question)
-  bridge = build(ledger)
-  for campaign in 0..ledger.campaign_count() {
-    title = ledger.campaign_name(campaign)
+  books = books_of(rows, question)
+  bridge = build(books)
+  for campaign, title in books.campaigns {
     for category in Category.all {
       counted_rows = model.by_donor(rows)
         .filter(own => question.category(own) == category.name)
         .flat_map(own => own.filter(row => row.appeal.title == title))
-      expect bridge.earlier_by_campaign[campaign][Int(category)] == question.earlier(counted_rows)
-      expect bridge.current_by_campaign[campaign][Int(category)] == question.current(counted_rows)
+      expect bridge.by_campaign.earlier[campaign][Int(category)] == question.earlier(counted_rows)
+      expect bridge.by_campaign.current[campaign][Int(category)] == question.current(counted_rows)
     }
   }
 }

@@ -1,13 +1,17 @@
 import time { Date }
 import ./helpers { Gifts, compare_2025 }
-import ./period { day_of }
+import ./period { Comparison, day_of }
+
+fn categories_in(export: Gifts, comparison: Comparison) -> List<Category> {
+  export.books(comparison).ledgers.flat_map(ledger => tally(ledger).categories)
+}
 
 // Returns the category in 2025 of one donor with these gifts.
 fn category_on(as_of: Str, gifts: [(Int, Int)]) -> Category {
   var export = Gifts()
   for (day, cents) in gifts { export.add(day, "ann", "", cents) }
   date = Date.parse(as_of) else panic("not a date")
-  tally(export.books(compare_2025(date)).ledger).categories[0]
+  categories_in(export, compare_2025(date)).first() else :inactive
 }
 
 test "a December donor hasn't lapsed until the year is over" {
@@ -56,6 +60,6 @@ test "a donor who repeats each gift, at worst within the grace, never lapses in 
     month: 12,
     day: 30,
   }) {
-    expect not tally(export.books(compare_2025(as_of, grace)).ledger).categories.has(:lapsed)
+    expect not categories_in(export, compare_2025(as_of, grace)).has(:lapsed)
   }
 }

@@ -1,9 +1,10 @@
 // Builds an export for a test, and reads it as the program would.
 import time { Date }
+import ./books { Books }
 import ./calendar { Calendar }
 import ./money { amount_text }
 import ./period { Comparison, Day, Grace, Period, date_of }
-import ./reading { Books, Export }
+import ./reading { Export }
 
 pub const today: Day = 2027_03_01
 

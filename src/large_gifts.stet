@@ -2,6 +2,7 @@
 // everyone else did.
 import sorted/numbers
 import ./bridge { Bridge }
+import ./category { Category }
 import ./donors { Donors }
 import ./ledger { Ledger }
 
@@ -18,17 +19,20 @@ fn Trend.direction(self) -> Int { (@current - @earlier).sign() }
 // What the large gifts do to the trend that everyone else shows.
 pub type Effect = hide | distort | agree
 
-// `donors` has positions in the ledger, with the largest donor first.
-pub data LargeGifts { donors: List<Size>, everyone_else: Trend, effect: Effect }
+// An anonymous donor's name is empty.
+pub data LargeDonor { name: Text, earlier: Int, current: Int, category: Category }
+
+// The largest donor comes first.
+pub data LargeGifts { donors: List<LargeDonor>, everyone_else: Trend, effect: Effect }
 
 // Returns none if no donor stands out.
-pub fn find(ledger: Ledger, bridge: Bridge, max_donors: Size) -> LargeGifts? {
-  large = largest_donors(ledger, bridge.donors, max_donors)
+pub fn find(ledgers: [Ledger], bridge: Bridge, max_donors: Size) -> LargeGifts? {
+  large = largest_donors(ledgers, bridge.donors, max_donors)
   if large.is_empty() { return none }
 
   everyone_else = Trend {
-    earlier: bridge.earlier - large.sum(donor => bridge.donors.earlier[donor]),
-    current: bridge.current - large.sum(donor => bridge.donors.current[donor]),
+    earlier: bridge.earlier - large.sum(donor => donor.earlier),
+    current: bridge.current - large.sum(donor => donor.current),
   }
 
   whole = Trend { earlier: bridge.earlier, current: bridge.current }
@@ -41,16 +45,37 @@ fn weight(donors: Donors, donor: Int) -> Int {
   max(donors.earlier[donor].abs(), donors.current[donor].abs())
 }
 
-fn largest_donors(ledger: Ledger, donors: Donors, max_donors: Size) -> List<Size> {
-  median = median_weight(donors) else return []
-  var large = List<Size>()
-  for donor in 0..donors.categories.size {
-    if weight(donors, donor) >= large_multiple * median { large.push(donor) }
+// Where a donor is in the books.
+data Candidate { weight: Int, ledger: Size, donor: Size }
+
+fn largest_donors(ledgers: [Ledger], tallies: [Donors], max_donors: Size) -> List<LargeDonor> {
+  median = median_weight(tallies) else return []
+  var candidates = List<Candidate>()
+  for ledger, donors in tallies {
+    for donor in 0..donors.categories.size {
+      if weight(donors, donor) >= large_multiple * median {
+        candidates.push(Candidate { weight: weight(donors, donor), ledger, donor })
+      }
+    }
   }
+
+  // It takes a search to find a name, so that's only done for those who could get a place.
+  candidates.sort_by_int(candidate => -candidate.weight)
+  least = candidates.first_items(max_donors).last()?.weight else return []
+  candidates.retain(candidate => candidate.weight >= least)
+  var large = candidates.map(candidate => {
+    donors = tallies[candidate.ledger]
+    LargeDonor {
+      name: ledgers[candidate.ledger].donor_name(candidate.donor),
+      earlier: donors.earlier[candidate.donor],
+      current: donors.current[candidate.donor],
+      category: donors.categories[candidate.donor],
+    }
+  })
 
   // Ties are settled so that the order of the file's rows doesn't matter.
   large.sort_by(donor => {
-    (-weight(donors, donor), ledger.donor_name(donor), donors.earlier[donor], donors.current[donor])
+    (-max(donor.earlier.abs(), donor.current.abs()), donor.name[..], donor.earlier, donor.current)
   })
 
   large.truncate(max_donors)
@@ -58,8 +83,10 @@ fn largest_donors(ledger: Ledger, donors: Donors, max_donors: Size) -> List<Size
 }
 
 // Leaves out the inactive, and takes the lower of two middle values.
-fn median_weight(donors: Donors) -> Int? {
-  var weights = List.filled_by(donors.categories.size, donor => weight(donors, donor))
+fn median_weight(tallies: [Donors]) -> Int? {
+  var weights = tallies.flat_map(
+    donors => List.filled_by(donors.categories.size, donor => weight(donors, donor))
+  )
   weights.retain(each_weight => each_weight > 0)
   if weights.is_empty() { return none }
   numbers.sort_ints(edit weights)

@@ -20,9 +20,9 @@ fn large_among(
     gifts.add(2025_05_01, name, "", current)
   }
 
-  ledger = gifts.books(whole_2025()).ledger
-  found = try find(ledger, bridge.build(ledger), max_donors)
-  (found.donors.map(donor => Text(ledger.donor_name(donor))), found.everyone_else, found.effect)
+  books = gifts.books(whole_2025())
+  found = try find(books.ledgers, bridge.build(books), max_donors)
+  (found.donors.map(donor => donor.name), found.everyone_else, found.effect)
 }
 
 fn trend(earlier: Int, current: Int) -> Trend { Trend { earlier, current } }

@@ -1,11 +1,11 @@
-// Holds the gifts and refunds of the two spans, with numbers in place of the names.
+// Holds some donors' gifts and refunds in the two spans, with numbers in place of the names.
 import ./calendar { When }
 import ./category { History }
 import ./money { Cents }
-import ./hashing { hash_of }
 import ./names { Numbering, slack }
 
-// A gift, or a refund if `cents` is negative. `donor` and `campaign` are positions in the ledger.
+// A gift, or a refund if `cents` is negative. `donor` is a position in the ledger, and `campaign`
+// is one in the books.
 pub data Entry { cents: Cents, when: When, donor: u32, campaign: u32 }
 
 // A row on its way into a ledger. Its donor's name is in the batch.
@@ -22,49 +22,34 @@ pub type Batch {
   rows: List<Pending> = [],
   names: List<u8> = [],
   used: Size = 0,  // How much of `names` is taken.
-  campaigns: Map<Text, u32> = Map(),
 }
 
 pub fn Batch.new() -> Batch { Batch {} }
 
-pub fn Batch.add(edit self, when: When?, donor: Str, campaign: Str, cents: Cents) {
-  number = number_in(edit @campaigns, campaign)
-  counted = when else return
+pub fn Batch.size(self) -> Size { @rows.size }
+
+pub fn Batch.clear(edit self) {
+  @rows.clear()
+  @used = 0
+}
+
+pub fn Batch.add(edit self, donor: [u8], hash: u32, when: When, campaign: u32, cents: Cents) {
   if @used + donor.size + slack > @names.size {
     @names.grow_to(2 * (@used + donor.size + slack), 0)
   }
 
   @names[@used..@used + donor.size].copy_from(donor)
-  @rows.push(Pending {
-    cents,
-    name_start: @used,
-    name_size: donor.size,
-    hash: hash_of(donor),
-    campaign: number,
-    when: counted,
-  })
-
+  @rows.push(Pending { cents, name_start: @used, name_size: donor.size, hash, campaign, when })
   @used += donor.size
-}
-
-fn number_in(edit numbers: Map<Text, u32>, name: Str) -> u32 {
-  numbers.get_or_insert(name, u32(numbers.size))
 }
 
 pub type Ledger {
   pub readonly entries: List<Entry> = [],
   pub readonly history: List<History> = [],  // An item for each donor.
   donors: Numbering = Numbering(),
-  campaigns: Map<Text, u32> = Map(),
 }
 
 pub fn Ledger.new() -> Ledger { Ledger {} }
-
-pub fn Ledger.of(batch: Batch) -> Ledger {
-  var ledger = Ledger()
-  ledger.append(batch)
-  ledger
-}
 
 // How many lookups it takes for a prefetch to arrive.
 const lead = 16
@@ -72,7 +57,6 @@ const lead = 16
 // With a million donors, a lookup waits for memory twice. So each row's bucket and then its record
 // are fetched while the rows before it are added.
 pub simd fn Ledger.append(edit self, batch: Batch) {
-  campaigns = batch.campaigns.map((name, _) => number_in(edit @campaigns, name))
   var places = [u32(0); 2 * lead]
   for at in 0..batch.rows.size + 2 * lead {
     if batch.rows.get(at) is some(row) { @donors.prefetch_bucket(row.hash) }
@@ -86,12 +70,7 @@ pub simd fn Ledger.append(edit self, batch: Batch) {
         else @find_or_add(name, row.name_size, row.hash)
       if (row.when != :current) & (@history[donor] == :unseen) { @history[donor] = :seen }
       if row.when != :before {
-        @entries.push(Entry {
-          cents: row.cents,
-          when: row.when,
-          donor,
-          campaign: campaigns[row.campaign],
-        })
+        @entries.push(Entry { cents: row.cents, when: row.when, donor, campaign: row.campaign })
       }
     }
   }
@@ -114,12 +93,6 @@ pub fn Ledger.donor_name(self, donor: Int) -> Str {
 
 pub fn Ledger.is_anonymous(self, donor: Int) -> Bool { @history[donor] == :anonymous }
 
-pub fn Ledger.has_campaigns(self) -> Bool { @campaigns.any((name, _) => not name.is_empty()) }
-
-pub fn Ledger.campaign_count(self) -> Size { @campaigns.size }
-
-pub fn Ledger.campaign_name(self, campaign: Int) -> Str { @campaigns.key_at(campaign) }
-
 // Which entries a total is about.
 pub type Side = earlier | current | overdue
 
@@ -138,23 +111,4 @@ pub spec fn income(entries: [Entry], side: Side) -> Int {
 
 pub spec fn income_from(entries: [Entry], donor: Int, side: Side) -> Int {
   entries.sum(entry => if entry.donor == donor and side.has(entry.when) { entry.cents } else { 0 })
-}
-
-test "named donors keep their number, and each anonymous gift has its own" {
-  var batch = Batch()
-  for donor in ["ann", "", "bo", "", "ann"] { batch.add(:current, donor, "", 100) }
-  ledger = Ledger.of(batch)
-  expect ledger.entries.map(entry => entry.donor) == [0, 1, 2, 3, 0]
-  expect ledger.is_anonymous(3) and not ledger.is_anonymous(2)
-}
-
-test "a later batch shares the numbers of an earlier one" {
-  var first = Batch(), second = Batch()
-  first.add(:current, "ann", "Food", 100)
-  second.add(:current, "bo", "Roof", 100)
-  second.add(:current, "ann", "Food", 100)
-  var ledger = Ledger.of(first)
-  ledger.append(second)
-  expect ledger.entries.map(entry => (entry.donor, entry.campaign)) == [(0, 0), (1, 1), (0, 0)]
-  expect ledger.donor_name(1) == "bo" and ledger.campaign_name(1) == "Roof"
 }

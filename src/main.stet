@@ -4,13 +4,14 @@ import io
 import system
 import time { Date }
 import zone
+import ./books { Books }
 import ./bridge
 import ./calendar { Calendar }
 import ./export
 import ./large_gifts
 import ./money { TooMuchMoney }
 import ./period { Comparison, Day, Grace, Period, date_of, day_of }
-import ./reading { Books, Export }
+import ./reading { Export }
 import ./report
 import ./source
 
@@ -115,8 +116,8 @@ fn likely_last_day(sample: [Day], today: Date) -> Day? {
 
 fn run(options: Options) {
   (books, comparison) = read_books(options)
-  built = bridge.build(books.ledger)
-  large = large_gifts.find(books.ledger, built, options.large)
+  built = bridge.build(books)
+  large = large_gifts.find(books.ledgers, built, options.large)
   output = report.text(books, comparison, built, large)
   io.with_stdout(add => add(output)) catch e {
     fail Failure { exit_code: lost_output, message: "the output is incomplete: {e}" }

@@ -6,16 +6,15 @@
 import cores
 import io
 import csv/split
+import ./books { Books, ledger_count }
 import ./calendar { Calendar }
 import ./coverage { Coverage }
 import ./export { Layout }
-import ./ledger { Batch, Ledger }
+import ./intake { CampaignNumbers, Campaigns, Intake, Ledgers, LockedLedger }
+import ./ledger { Ledger }
 import ./period { Day }
 import ./sections { Section, SectionBytes, glimpse_bytes }
 import ./source { Source }
-
-// All that a report needs from an export.
-pub data Books { ledger: Ledger, coverage: Coverage }
 
 pub type Export {
   source: Source,
@@ -24,7 +23,7 @@ pub type Export {
   sections: List<Section>,
 }
 
-pub fn Export.of(take source: Source, section_bytes: SectionBytes = 1 << 19) -> Export {
+pub fn Export.of(take source: Source, section_bytes: SectionBytes = 1 << 22) -> Export {
   head = source.bytes_at(0, glimpse_bytes)
   if Layout.guess(head, is_whole_file: head.size == source.size()) is some(layout) {
     guessed = sections.guess(source, export.header_end(head), section_bytes)
@@ -66,25 +65,27 @@ pub fn Export.read(edit self, calendar: Calendar, today: Day) -> Books {
 }
 
 fn Export.try_to_read(self, calendar: Calendar, today: Day) -> Books? {
-  cores.fold(
-    @sections,
-    :in_order,
-    Books { ledger: Ledger(), coverage: Coverage {} },
-    section => {
-      var batch = Batch(), coverage = Coverage {}
-      @layout.each_row(@source.bytes_at(section.start, section.end - section.start), row => {
-        coverage.add(Coverage.of_row(row.day, row.cents, calendar, today))
-        batch.add(calendar.when(row.day), row.donor, row.campaign, row.cents)
-      })
-
-      (batch, coverage)
-    },
-    (edit books, take part) => {
-      books.coverage.add(part.1)
-      books.ledger.append(part.0)
-    },
-  ) catch e {
-    if e is io.Error(error) { fail error }
-    none
+  var ledgers = List.filled_by(ledger_count, _ => LockedLedger { ledger: Ledger() })
+  var campaigns = CampaignNumbers { numbers: Map() }, coverage = Coverage {}
+  with Ledgers = edit ledgers, Campaigns = edit campaigns {
+    {
+      for part in cores.map(@sections, section => @read_section(section, calendar, today)) {
+        coverage.add(part)
+      }
+    } catch e {
+      if e is io.Error(error) { fail error }
+      return none
+    }
   }
+
+  var unlocked = List<Ledger>()
+  for locked in take ledgers { unlocked.push(take locked.ledger) }
+  Books { ledgers: unlocked, campaigns: campaigns.numbers.keys(), coverage }
+}
+
+fn Export.read_section(self, section: Section, calendar: Calendar, today: Day) -> Coverage {
+  var intake = Intake(calendar, today)
+  bytes = @source.bytes_at(section.start, section.end - section.start)
+  @layout.each_row(bytes, row => intake.add_row(row))
+  intake.finish()
 }

@@ -2,17 +2,19 @@ import ./export { BadLine }
 import ./helpers { today, whole_2025 }
 import ./money { TooMuchMoney }
 
-fn read_text(text: [u8], section_bytes: SectionBytes = 1000) -> Ledger {
+fn read_text(text: [u8], section_bytes: SectionBytes = 1000) -> Books {
   var file = Export.of(:memory(copy text), section_bytes)
-  file.read(Calendar.of(whole_2025()), today).ledger
+  file.read(Calendar.of(whole_2025()), today)
 }
 
-// Each entry as "when donor campaign cents".
+// Each entry as "when donor campaign cents", sorted, since the cores add them in any order.
 fn entries_of(text: Str, section_bytes: SectionBytes = 1000) -> List<Text> {
-  ledger = read_text(text, section_bytes)
-  ledger.entries.map(entry => {
-    "{entry.when.name} {ledger.donor_name(entry.donor)} {ledger.campaign_name(entry.campaign)} {entry.cents}"
-  })
+  read = read_text(text, section_bytes)
+  read.ledgers
+    .flat_map(ledger => ledger.entries.map(entry => {
+      "{entry.when.name} {ledger.donor_name(entry.donor)} {read.campaigns[entry.campaign]} {entry.cents}"
+    }))
+    .sorted()
 }
 
 // Each row as "day donor campaign cents", by the plain reader.
@@ -36,7 +38,7 @@ test "columns are found by name, in any order and case, among others" {
     + "\r\n,,,,,\r\n"
     + "-3,,,,2025-03-02 10:00,"
   expect rows_of(text) == ["20250301 ann Food, \"now\" 1250", "20250302   -300"]
-  expect entries_of(text) == ["current ann Food, \"now\" 1250", "current   -300"]
+  expect entries_of(text) == ["current   -300", "current ann Food, \"now\" 1250"]
 }
 
 test "a refund is negative however it's written" {
@@ -45,10 +47,10 @@ test "a refund is negative however it's written" {
 }
 
 test "the case of an e-mail address doesn't matter, but an id's does" {
-  ledger = read_text(
-    "date,donor,amount\n2025-01-01,Ann@X.org,1\n2025-01-01,ann@x.org,1\n2025-01-01,aB,1\n2025-01-01,Ab,1"
-  )
-  expect ledger.entries.map(entry => entry.donor) == [0, 0, 1, 2]
+  text = "date,donor,amount\n2025-01-01,Ann@X.org,1\n2025-01-01,ann@x.org,1\n2025-01-01,aB,1\n2025-01-01,Ab,1"
+  expect entries_of(text).map(entry => Text(entry.words().list()[1]))
+    == ["Ab", "aB", "ann@x.org", "ann@x.org"]
+  expect read_text(text).ledgers.sum(ledger => ledger.donor_count()) == 3
 }
 
 test "a bad header is reported" {
@@ -149,4 +151,15 @@ test "the header and the first row may be far into the file" {
   (before, after) = each((gap, ""), ("", gap))
   expect entries_of("{before}date,donor,amount,currency\n{after}2025-01-02,ann,1,usd")
     == ["current ann  100"]
+}
+
+test "cores that meet the same donors and campaigns at once agree on their numbers" {
+  rows = List.filled_by(24, at => "2025-01-01,donor {at % 3},{at + 1},appeal {at % 4}\n").join("")
+  text = "date,donor,amount,campaign\n{rows}"
+  expected = entries_of(text, text.size)
+  simulate(() => {
+    read = read_text(text, 100)
+    expect read.ledgers.sum(ledger => ledger.donor_count()) == 3 and read.campaigns.size == 4
+    expect entries_of(text, 100) == expected
+  })
 }

@@ -1,21 +1,22 @@
 // Writes the bridge out for people to read.
 import unicode
+import ./books { Books }
 import ./bridge { Bridge }
+import ./campaigns { Breakdown }
 import ./category { Category }
 import ./caveats
 import ./large_gifts { LargeGifts }
-import ./ledger { Ledger }
 import ./money { amount_text, change_text, percent_text }
 import ./period { Comparison }
-import ./reading { Books }
 import ./steps { Step }
 
 pub fn text(books: Books, comparison: Comparison, bridge: Bridge, large: LargeGifts?) -> Text {
-  ledger = books.ledger
   var sections: List<Text> = [headline(bridge, large), dates(comparison), steps_table(bridge)]
-  if ledger.has_campaigns() { sections.push(campaigns_table(ledger, bridge)) }
+  if books.has_campaigns() {
+    sections.push(campaigns_table(books.campaigns, bridge.by_campaign))
+  }
 
-  if large is some(gifts) { sections.push(large_gifts_table(ledger, bridge, gifts)) }
+  if large is some(gifts) { sections.push(large_gifts_table(gifts)) }
   sections.push(caveats.list(books.coverage, comparison, bridge).map(note => "- {note}\n").join(""))
   sections.join("\n")
 }
@@ -87,23 +88,20 @@ fn amounts_row(label: Str, earlier: Int, current: Int) -> List<Text> {
 }
 
 // The campaign that fell furthest comes first.
-fn campaigns_table(ledger: Ledger, bridge: Bridge) -> Text {
-  order = List.filled_by(ledger.campaign_count(), at => at).sorted_by(at => {
-    (
-      bridge.current_by_campaign[at].sum() - bridge.earlier_by_campaign[at].sum(),
-      ledger.campaign_name(at),
-    )
+fn campaigns_table(names: [Text], breakdown: Breakdown) -> Text {
+  order = List.filled_by(names.size, at => at).sorted_by(at => {
+    (breakdown.current[at].sum() - breakdown.earlier[at].sum(), names[at][..])
   })
 
   var rows: List<List<Text>> = [["By campaign", "Earlier", "Current", "Change"]]
   for campaign in order {
-    earlier = bridge.earlier_by_campaign[campaign]
-    current = bridge.current_by_campaign[campaign]
+    earlier = breakdown.earlier[campaign]
+    current = breakdown.current[campaign]
     shown =
       Category.all.filter(category => earlier[Int(category)] != 0 or current[Int(category)] != 0)
     if shown.is_empty() { continue }
 
-    name = ledger.campaign_name(campaign)
+    name = names[campaign][..]
     rows.push(
       amounts_row(
         if name.is_empty() { "(no campaign)" } else { name },
@@ -119,12 +117,12 @@ fn campaigns_table(ledger: Ledger, bridge: Bridge) -> Text {
   unicode.format_table(rows, [:left, :right, :right, :right])
 }
 
-fn large_gifts_table(ledger: Ledger, bridge: Bridge, gifts: LargeGifts) -> Text {
+fn large_gifts_table(gifts: LargeGifts) -> Text {
   var rows: List<List<Text>> = [["Large gifts", "Earlier", "Current", "Change"]]
   for donor in gifts.donors {
-    name = if ledger.is_anonymous(donor) { "(no name)" } else { ledger.donor_name(donor) }
-    var row = amounts_row("  {name}", bridge.donors.earlier[donor], bridge.donors.current[donor])
-    row.push(bridge.donors.categories[donor].label)
+    name = if donor.name.is_empty() { "(no name)" } else { donor.name[..] }
+    var row = amounts_row("  {name}", donor.earlier, donor.current)
+    row.push(donor.category.label)
     rows.push(row)
   }
 

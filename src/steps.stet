@@ -7,6 +7,14 @@ pub data Step { donors: Int = 0, earlier: Int = 0, current: Int = 0 }
 
 pub fn Step.change(self) -> Int { @current - @earlier }
 
+pub fn Step.plus(self, more: Step) -> Step {
+  Step {
+    donors: @donors + more.donors,
+    earlier: @earlier + more.earlier,
+    current: @current + more.current,
+  }
+}
+
 pub const category_count = Category.all.size
 
 // A Step for each category, in their order.
