@@ -189,7 +189,7 @@ fn Layout.has_entry(self, cells: [Text]) -> Bool {
 }
 
 // Some rows couldn't be read. It takes `check` to say why.
-pub type Misread {}
+pub data Misread {}
 
 // Reads whole rows, from a line break on.
 pub fn Layout.each_row<E>(self, bytes: [u8], use: fn(Row) fails E) {

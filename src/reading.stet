@@ -15,6 +15,7 @@ import ./ledger { Ledger }
 import ./period { Day }
 import ./sections { Section, SectionBytes, glimpse_bytes }
 import ./source { Source }
+import ./window { Window, max_window_bytes }
 
 pub type Export {
   source: Source,
@@ -84,8 +85,18 @@ fn Export.try_to_read(self, calendar: Calendar, today: Day) -> Books? {
 }
 
 fn Export.read_section(self, section: Section, calendar: Calendar, today: Day) -> Coverage {
-  var intake = Intake(calendar, today)
-  bytes = @source.bytes_at(section.start, section.end - section.start)
-  @layout.each_row(bytes, row => intake.add_row(row))
+  var intake = Intake(calendar, today), window = Window(), start = section.start
+  while start + 1 < section.end {
+    window.load(@source, start, min(section.end - start, max_window_bytes))
+    if window.row_count() == 0 {
+      // The next row is longer than a window, or it's the last one and has no line break.
+      @layout.each_row(@source.bytes_at(start, section.end - start), row => intake.add_row(row))
+      break
+    }
+
+    @layout.each_row(window.text[..window.rows_end() + 1], row => intake.add_row(row))
+    start += window.rows_end()
+  }
+
   intake.finish()
 }
