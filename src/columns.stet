@@ -1,0 +1,300 @@
+// Reads a window's cells a column at a time, with a row in each lane of a vector.
+//
+// It only knows the usual ways to write a cell. It marks any other row as odd, and that's left to
+// the plain reader, so nothing here decides that a row is bad.
+import cpu/simd
+import cpu/simd512
+import ./hashing
+import ./window { Window, marks_bytes, text_bytes }
+
+const lanes = 8
+
+// The text of this many rows stays in the first-level cache while each column is read.
+pub const block_rows = 256
+
+pub type RowCount = Int where 1 <= it <= block_rows
+
+// A column has an item for each row of a block. Those after the last row mean nothing.
+pub type Column<T> = [T; block_rows]
+
+// A cell's position in the window, and then its size, in 16 bits each.
+pub type Cell = u32
+
+pub inline fn start_of(cell: Cell) -> u16 { u16.wrap(cell) }
+
+pub inline fn size_of(cell: Cell) -> u16 { u16(cell >> 16) }
+
+// The day of an odd row.
+pub const odd: u32 = 0
+
+// Finds a column's cells. The first one follows the mark `first`, and a row has `stride` marks.
+pub simd fn find_cells(
+  window: Window,
+  first: u16,
+  stride: u16,
+  count: RowCount,
+  edit cells: Column<Cell>,
+) {
+  simd512.enable()
+  simd.enable_gathers()
+  marks = window.marks[..marks_bytes]
+  last = u16(first + (count - 1) * stride)
+  for group in 0..count.ceil_div(16) {
+    var pairs = [u32(0); 16]
+    for k in 0..16 {
+      pairs[k] =
+        marks.load_le32(2 * Int(min(u32(first) + u32(16 * group + k) * u32(stride), u32(last))))
+    }
+
+    for k in 0..16 {
+      start = (pairs[k] & 0xffff) + 1
+      cells[16 * group + k] = start | (((pairs[k] >> 16) -% start) <<% 16)
+    }
+  }
+}
+
+// The last cell of a row doesn't include the CR of a CR LF.
+pub fn drop_returns(window: Window, count: RowCount, edit cells: Column<Cell>) {
+  for edit cell in cells[..count] {
+    cell -= u32(window.text[Int(start_of(cell)) + Int(size_of(cell)) - 1] == '\r') << 16
+  }
+}
+
+// The bytes of a word are in the order of the text, from its low end.
+inline fn word_at(text: [u8], cell: Cell, offset: u8) -> u64 {
+  require text.size == text_bytes
+
+  text.load_le64(Int(u32(start_of(cell)) + offset))
+}
+
+// Moves the first `size` bytes of a word to its top, and drops the rest. It takes from 1 to 8.
+inline fn first_bytes(word: u64, size: u64) -> u64 { word <<% Int(((8 -% size) <<% 3) & 63) }
+
+const zeros: u64 = 0x3030_3030_3030_3030
+
+// `digits` has had `zeros` taken out, so a digit is a byte below 10.
+inline fn non_digits(digits: u64) -> u64 {
+  ((digits +% 0x7676_7676_7676_7676) | digits) & 0x8080_8080_8080_8080
+}
+
+// Turns eight digits into four numbers below 100, in 16 bits each.
+inline fn digit_pairs(digits: u64) -> u64 {
+  ((digits <<% 3) +% (digits <<% 1) +% (digits >> 8)) & 0x00ff_00ff_00ff_00ff
+}
+
+inline fn pairs_value(pairs: u64) -> u64 {
+  fours = (((pairs <<% 6) +% (pairs <<% 5) +% (pairs <<% 2)) +% (pairs >> 16)) & 0xffff_0000_ffff
+  (fours & 0xffff_ffff) * 10_000 + (fours >> 32)
+}
+
+// Two bits for each month say how many days it has after the 28th. February's are left at 0.
+const extra_days: u64 = 0b11_10_11_10_11_11_10_11_10_11_00_11_00
+
+// Reads a date such as 2025-03-31, which a time may follow, from its first 16 bytes.
+inline fn day_from(head: u64, tail: u64, size: u64) -> u32 {
+  digits = ((head & 0xffff_ffff) | ((head >> 8) & 0xffff_0000_0000) | (tail <<% 48)) ^ zeros
+  pairs = digit_pairs(digits)
+  (year, month, day) = ((pairs >> 16) & 0xff, (pairs >> 32) & 0xff, pairs >> 48)
+  is_leap_month = (month == 2) & ((year & 3) == 0) & (year != 0)
+  length = 28
+    + ((extra_days >> Int((month << 1) & 63)) & 3)
+    + if is_leap_month { u64(1) } else { 0 }
+  next = (tail >> 16) & 0xff
+  is_usual = (non_digits(digits) == 0)
+    & ((head & 0xff00_00ff_0000_0000) == 0x2d00_002d_0000_0000)
+    & (month -% 1 < 12)
+    & (day -% 1 < length)
+    & ((size == 10) | ((size > 10) & ((next == 'T') | (next == ' '))))
+  if is_usual { u32.wrap(pairs_value(pairs)) } else { odd }
+}
+
+pub simd fn read_days(
+  window: Window,
+  cells: Column<Cell>,
+  count: RowCount,
+  edit days: Column<u32>,
+) {
+  simd512.enable()
+  simd.enable_gathers()
+  text = window.text[..text_bytes]
+  for group in 0..count.ceil_div(lanes) {
+    at = lanes * group
+    var heads = [u64(0); lanes], tails = [u64(0); lanes]
+    for k in 0..lanes { heads[k] = word_at(text, cells[at + k], 0) }
+    for k in 0..lanes { tails[k] = word_at(text, cells[at + k], 8) }
+    for k in 0..lanes {
+      days[at + k] = day_from(heads[k], tails[k], size_of(cells[at + k]))
+    }
+  }
+}
+
+const point: u64 = 0x2e ^ 0x30
+
+// Reads an amount of up to eight bytes, such as 25, 25.5 or -25.50, and says whether it was one.
+inline fn cents_from(word: u64, size: u64) -> (Int, Bool) {
+  is_negative = (word & 0xff) == '-'
+  length = if is_negative { size -% 1 } else { size }
+  digits = first_bytes((if is_negative { word >> 8 } else { word }) ^ zeros, length)
+  has_two_places = (((digits >> 40) & 0xff) == point) & (length > 3)
+  has_one_place = (((digits >> 48) & 0xff) == point) & (length > 2)
+  units = if has_two_places {
+    digits <<% 24
+  } else if has_one_place {
+    digits <<% 16
+  } else {
+    digits
+  }
+
+  places = if has_two_places { digits >> 48 } else if has_one_place { digits >> 56 } else { 0 }
+  cents = Int(
+    (pairs_value(digit_pairs(units)) & 0xffff_ffff) * 100 + (places & 0xff) * 10 + (places >> 8)
+  )
+
+  is_usual = ((non_digits(units) | non_digits(places)) == 0) & (length -% 1 < 8) & (size <= 8)
+  (if is_negative { -cents } else { cents }, is_usual)
+}
+
+pub simd fn read_amounts(
+  window: Window,
+  cells: Column<Cell>,
+  count: RowCount,
+  edit cents: Column<Int>,
+  edit days: Column<u32>,
+) {
+  simd512.enable()
+  simd.enable_gathers()
+  text = window.text[..text_bytes]
+  for group in 0..count.ceil_div(lanes) {
+    at = lanes * group
+    var words = [u64(0); lanes]
+    for k in 0..lanes { words[k] = word_at(text, cells[at + k], 0) }
+    for k in 0..lanes {
+      (amount, is_usual) = cents_from(words[k], size_of(cells[at + k]))
+      cents[at + k] = amount
+      days[at + k] = if is_usual { days[at + k] } else { odd }
+    }
+  }
+}
+
+// A text of up to eight bytes, which a cell may have in either case.
+pub data Word { size: u64, mask: u64, case_bits: u64, lower: u64 }
+
+// Returns none for a text that's too long, or that a cell can't have without quotes.
+pub fn Word.of(text: [u8]) -> Word? {
+  if text.size > 8 or text.has('"') { return none }
+  Word {
+    size: u64(text.size),
+    mask: text.map(_ => u8(0xff)).load_le64_padded(),
+    case_bits: text.map(byte => if byte.is_letter() { u8(0x20) } else { 0 }).load_le64_padded(),
+    lower: text.lower_ascii().load_le64_padded(),
+  }
+}
+
+inline fn Word.matches(self, word: u64, size: u64) -> Bool {
+  (((word & @mask) | @case_bits) == @lower) & (size == @size)
+}
+
+const gift = Word.of("gift") else panic("it's short")
+const donation = Word.of("donation") else panic("it's short")
+const refund = Word.of("refund") else panic("it's short")
+
+// Makes each refund negative.
+pub simd fn apply_types(
+  window: Window,
+  cells: Column<Cell>,
+  count: RowCount,
+  edit cents: Column<Int>,
+  edit days: Column<u32>,
+) {
+  simd512.enable()
+  simd.enable_gathers()
+  text = window.text[..text_bytes]
+  for group in 0..count.ceil_div(lanes) {
+    at = lanes * group
+    var words = [u64(0); lanes]
+    for k in 0..lanes { words[k] = word_at(text, cells[at + k], 0) }
+    for k in 0..lanes {
+      (word, size, amount) = (words[k], u64(size_of(cells[at + k])), cents[at + k])
+      is_refund = refund.matches(word, size)
+      is_gift = (gift.matches(word, size) | donation.matches(word, size)) & (amount >= 0)
+      cents[at + k] = if is_refund & (amount > 0) { -amount } else { amount }
+      days[at + k] = if is_refund | is_gift | (size == 0) { days[at + k] } else { odd }
+    }
+  }
+}
+
+pub simd fn expect_word(
+  window: Window,
+  cells: Column<Cell>,
+  count: RowCount,
+  wanted: Word,
+  edit days: Column<u32>,
+) {
+  simd512.enable()
+  simd.enable_gathers()
+  text = window.text[..text_bytes]
+  for group in 0..count.ceil_div(lanes) {
+    at = lanes * group
+    var words = [u64(0); lanes]
+    for k in 0..lanes { words[k] = word_at(text, cells[at + k], 0) }
+    for k in 0..lanes {
+      days[at + k] = if wanted.matches(words[k], size_of(cells[at + k])) {
+        days[at + k]
+      } else {
+        odd
+      }
+    }
+  }
+}
+
+// Works out `hashing.hash_of` each cell as it's written. If `wants_bare` is true, a row is odd if
+// its cell may have quotes or spaces around it.
+pub simd fn hash_cells(
+  window: Window,
+  cells: Column<Cell>,
+  count: RowCount,
+  wants_bare: Bool,
+  edit hashes: Column<u32>,
+  edit days: Column<u32>,
+) {
+  simd512.enable()
+  simd.enable_gathers()
+  text = window.text[..text_bytes]
+  least_bare_byte: u64 = if wants_bare { '"' + 1 } else { 0 }
+  for group in 0..count.ceil_div(lanes) {
+    at = lanes * group
+    var next = [u32(0); lanes], left = [0; lanes], words = [u64(0); lanes]
+    var states = [hashing.seed; lanes], firsts = [u64(0); lanes], lasts = [u64(0); lanes]
+    for k in 0..lanes {
+      next[k] = start_of(cells[at + k])
+      left[k] = size_of(cells[at + k])
+    }
+
+    for k in 0..lanes { words[k] = word_at(text, next[k], 0) }
+    for k in 0..lanes { firsts[k] = words[k] & 0xff }
+    loop {
+      var unfinished: u32 = 0
+      for k in 0..lanes {
+        word = first_bytes(words[k], u64.wrap(min(left[k], 8)))
+        states[k] = if left[k] > 0 { hashing.mix(states[k], word) } else { states[k] }
+        lasts[k] = if left[k] > 0 { word } else { lasts[k] }
+        left[k] -%= 8
+        next[k] +%= 8
+      }
+
+      for k in 0..lanes {
+        unfinished |= if left[k] > 0 { u32(1) << k } else { 0 }
+      }
+
+      if unfinished == 0 { break }
+      for k in 0..lanes { words[k] = word_at(text, next[k], 0) }
+    }
+
+    for k in 0..lanes {
+      hashes[at + k] = hashing.finish(states[k])
+      is_bare =
+        (min(firsts[k], lasts[k] >> 56) >= least_bare_byte) | (u64(size_of(cells[at + k])) == 0)
+      days[at + k] = if is_bare { days[at + k] } else { odd }
+    }
+  }
+}
