@@ -24,6 +24,9 @@ pub inline fn start_of(cell: Cell) -> u16 { u16.wrap(cell) }
 
 pub inline fn size_of(cell: Cell) -> u16 { u16(cell >> 16) }
 
+// Any amount that comes of eight bytes, even if they aren't digits.
+pub type ShortCents = Int where -(1 << 40) <= it <= 1 << 40
+
 // The day of an odd row.
 pub const odd: u32 = 0
 
@@ -131,7 +134,7 @@ pub simd fn read_days(
 const point: u64 = 0x2e ^ 0x30
 
 // Reads an amount of up to eight bytes, such as 25, 25.5 or -25.50, and says whether it was one.
-inline fn cents_from(word: u64, size: u64) -> (Int, Bool) {
+inline fn cents_from(word: u64, size: u64) -> (ShortCents, Bool) {
   is_negative = (word & 0xff) == '-'
   length = if is_negative { size -% 1 } else { size }
   digits = first_bytes((if is_negative { word >> 8 } else { word }) ^ zeros, length)
@@ -158,7 +161,7 @@ pub simd fn read_amounts(
   window: Window,
   cells: Column<Cell>,
   count: RowCount,
-  edit cents: Column<Int>,
+  edit cents: Column<ShortCents>,
   edit days: Column<u32>,
 ) {
   simd512.enable()
@@ -203,7 +206,7 @@ pub simd fn apply_types(
   window: Window,
   cells: Column<Cell>,
   count: RowCount,
-  edit cents: Column<Int>,
+  edit cents: Column<ShortCents>,
   edit days: Column<u32>,
 ) {
   simd512.enable()

@@ -21,7 +21,7 @@ fn days_of(texts: [Text]) -> List<Int?> {
 
 // `kind` is the type of every row.
 fn amounts_of(texts: [Text], kind: Str = "") -> List<Int?> {
-  var cents = [0; block_rows], days = [u32(1); block_rows]
+  var cents = [ShortCents(0); block_rows], days = [u32(1); block_rows]
   (window, cells) = column_of(texts)
   read_amounts(window, cells, texts.size, edit cents, edit days)
   (kinds_window, kinds) = column_of(texts.map(_ => Text(kind)))

@@ -206,6 +206,13 @@ pub fn Layout.days_in(self, bytes: [u8]) -> List<Day> {
   days
 }
 
+// Returns what a sound cell holds, without its quotes or the spaces around it.
+pub fn cell_text(written: [u8]) -> Text {
+  text = written.utf8() else panic("the cell is sound")
+  inside = text.strip_prefix("\"")?.strip_suffix("\"") else return text.trim()
+  inside.trim().replace("\"\"", "\"")
+}
+
 // Leaves out an amount of zero, which would make a later first gift look like a return.
 fn Layout.read_row<E>(self, cells: [Text], use: fn(Row) fails E) {
   if not @has_entry(cells) { return }

@@ -1,8 +1,9 @@
 // Holds some donors' gifts and refunds in the two spans, with numbers in place of the names.
+import masks
 import ./calendar { When }
 import ./category { History }
 import ./money { Cents }
-import ./names { Numbering, slack }
+import ./names { Numbering }
 
 // A gift, or a refund if `cents` is negative. `donor` is a position in the ledger, and `campaign`
 // is one in the books.
@@ -33,14 +34,37 @@ pub fn Batch.clear(edit self) {
   @used = 0
 }
 
-pub fn Batch.add(edit self, donor: [u8], hash: u32, when: When, campaign: u32, cents: Cents) {
-  if @used + donor.size + slack > @names.size {
-    @names.grow_to(2 * (@used + donor.size + slack), 0)
+// The donor's name is the first `size` bytes of `text`. If it's an e-mail address, it's put in
+// small letters, which takes just a few instructions if there's a whole vector to read.
+pub inline fn Batch.add(
+  edit self,
+  text: [u8],
+  size: Size,
+  hash: u32,
+  when: When,
+  campaign: u32,
+  cents: Cents,
+) {
+  room = @used + size + 64
+  if room > @names.size { @names.grow_to(2 * room, 0) }
+  if size < 64 and text.size >= 64 {
+    var name = [u8(0); 64]
+    for k in 0..64 { name[k] = text[k] }
+    is_address = masks.first_set_bit(masks.bitmask_x64(k => name[k] == '@')) < size
+    case_bit = u8(is_address) << 5
+    edit kept = @names[@used..@used + 64]
+    for k in 0..64 {
+      kept[k] = if name[k] -% 'A' < 26 { name[k] | case_bit } else { name[k] }
+    }
+  } else {
+    @names[@used..@used + size].copy_from(text[..size])
+    if text[..size].has('@') {
+      for edit byte in @names[@used..@used + size] { byte = byte.lower_ascii() }
+    }
   }
 
-  @names[@used..@used + donor.size].copy_from(donor)
-  @rows.push(Pending { cents, name_start: @used, name_size: donor.size, hash, campaign, when })
-  @used += donor.size
+  @rows.push(Pending { cents, name_start: @used, name_size: size, hash, campaign, when })
+  @used += size
 }
 
 pub type Ledger {

@@ -6,6 +6,7 @@
 import cores
 import io
 import csv/split
+import ./block { Block }
 import ./books { Books, ledger_count }
 import ./calendar { Calendar }
 import ./coverage { Coverage }
@@ -85,16 +86,17 @@ fn Export.try_to_read(self, calendar: Calendar, today: Day) -> Books? {
 }
 
 fn Export.read_section(self, section: Section, calendar: Calendar, today: Day) -> Coverage {
-  var intake = Intake(calendar, today), window = Window(), start = section.start
+  var intake = Intake(@layout, calendar, today), window = Window(), block = Block {}
+  var start = section.start
   while start + 1 < section.end {
     window.load(@source, start, min(section.end - start, max_window_bytes))
     if window.row_count() == 0 {
       // The next row is longer than a window, or it's the last one and has no line break.
-      @layout.each_row(@source.bytes_at(start, section.end - start), row => intake.add_row(row))
+      intake.add_plainly(@source.bytes_at(start, section.end - start), @layout)
       break
     }
 
-    @layout.each_row(window.text[..window.rows_end() + 1], row => intake.add_row(row))
+    intake.add_window(window, @layout, edit block)
     start += window.rows_end()
   }
 

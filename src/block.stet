@@ -1,0 +1,111 @@
+// Reads a few hundred of a window's rows into columns.
+import cpu/simd512
+import ./calendar { Calendar }
+import ./columns { Cell, Column, RowCount, ShortCents, Word, block_rows, odd }
+import ./coverage { Coverage, after_all }
+import ./export { Layout }
+import ./period { Day }
+import ./window { Window }
+
+// A row whose `cents` is 0 doesn't count. That includes the odd ones.
+pub data Block {
+  first_row: Size = 0,
+  count: RowCount = 1,
+  days: Column<u32> = [0; block_rows],
+  cents: Column<ShortCents> = [0; block_rows],
+  donors: Column<Cell> = [0; block_rows],
+  donor_hashes: Column<u32> = [0; block_rows],
+  campaigns: Column<Cell> = [0; block_rows],  // As they're written, with any quotes or spaces.
+  campaign_hashes: Column<u32> = [0; block_rows],
+  scratch: Column<Cell> = [0; block_rows],
+}
+
+// Reads all but the campaigns, of a regular window. `currency` is the layout's.
+pub fn Block.read(edit self, window: Window, layout: Layout, currency: Word, first_row: Size) {
+  @first_row = first_row
+  @count = min(window.row_count() - first_row, block_rows)
+  find(window, layout, layout.date, first_row, @count, edit @scratch)
+  columns.read_days(window, @scratch, @count, edit @days)
+  find(window, layout, layout.amount, first_row, @count, edit @scratch)
+  columns.read_amounts(window, @scratch, @count, edit @cents, edit @days)
+  if layout.kind is some(column) {
+    find(window, layout, column, first_row, @count, edit @scratch)
+    columns.apply_types(window, @scratch, @count, edit @cents, edit @days)
+  }
+
+  if layout.currency is some(column) {
+    find(window, layout, column, first_row, @count, edit @scratch)
+    columns.expect_word(window, @scratch, @count, currency, edit @days)
+  }
+
+  find(window, layout, layout.donor, first_row, @count, edit @donors)
+  columns.hash_cells(window, @donors, @count, true, edit @donor_hashes, edit @days)
+}
+
+// Without a column for them, the campaigns stay empty.
+pub fn Block.read_campaigns(edit self, window: Window, layout: Layout) {
+  column = layout.campaign else return
+  find(window, layout, column, @first_row, @count, edit @campaigns)
+  columns.hash_cells(window, @campaigns, @count, false, edit @campaign_hashes, edit @days)
+}
+
+fn find(
+  window: Window,
+  layout: Layout,
+  column: Size,
+  first_row: Size,
+  count: RowCount,
+  edit cells: Column<Cell>,
+) {
+  first = u16(first_row * layout.cell_count + column)
+  columns.find_cells(window, first, u16(layout.cell_count), count, edit cells)
+  if window.counts.has_returns and column == layout.cell_count - 1 {
+    columns.drop_returns(window, count, edit cells)
+  }
+}
+
+// Passes on each run of odd rows, from the line break before it, and leaves them out of the block.
+pub fn Block.take_odd_rows<E>(edit self, window: Window, layout: Layout, use: fn([u8]) fails E) {
+  var end: Size = 0
+  while find_odd(@days[end..@count]) is some(skipped) {
+    start = end + skipped
+    end = start + (@days[start..@count].find_where(day => day != odd) else (@count - start))
+    @cents[start..end].fill(0)
+    from = window.mark((@first_row + start) * layout.cell_count)
+    to = window.mark((@first_row + end) * layout.cell_count)
+    use(window.text[from..Int(to) + 1])
+  }
+}
+
+simd fn find_odd(days: [u32]) -> Int? {
+  for at, day in days {
+    if day == odd { return at }
+  }
+
+  none
+}
+
+// The same as adding up `Coverage.of_row` for each row that counts.
+pub simd fn Block.coverage(self, calendar: Calendar, today: Day) -> Coverage {
+  simd512.enable()
+  var first: Int = after_all, last: Int = coverage.before_all, last_before_today = last
+  var turnover = 0, earlier_rest = 0, rows_after = 0
+  for at in 0..@count {
+    (day, cents) = (Int(@days[at]), @cents[at])
+    counts = cents != 0
+    first = min(first, if counts { day } else { after_all })
+    last = max(last, if counts { day } else { coverage.before_all })
+    last_before_today =
+      max(last_before_today, if counts & (day < today) { day } else { coverage.before_all })
+    turnover += cents.abs()
+    earlier_rest += if (calendar.earlier_rest.first <= day) & (day <= calendar.earlier_rest.last) {
+      cents
+    } else {
+      0
+    }
+
+    rows_after += Int(counts & (day > calendar.current.last))
+  }
+
+  Coverage { first, last, last_before_today, turnover, earlier_rest, rows_after }
+}

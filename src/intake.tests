@@ -1,0 +1,152 @@
+// Compares the whole of reading with a plain version, on generated exports.
+import sim
+import ./books { Books }
+import ./category { History }
+import ./export { BadLine }
+import ./helpers { compare_2025, today }
+import ./period { date_of }
+import ./reading { Export }
+
+// Each column's usual cells, and then its odd ones.
+const cells: List<(Text, List<Text>, List<Text>)> = [
+  ("date", ["", "T10:00:00Z", " 10:00"], [" ", "\t"]),
+  (
+    "donor",
+    ["ann@x.org", "Ann@X.org", "bo", "Bo", "", "Zoë.{"long".repeat(20)}@X.org"],
+    [
+      " bo",
+      "bo ",
+      "\"bo\"",
+      "\"b\"\"o,\"",
+      "\"ANN@x.org\"",
+      "\"\"",
+      "zoë.{"LONG".repeat(20)}@x.org ",
+    ],
+  ),
+  ("amount", ["5", "12.5", "99999.99", "0", "0.00"], ["123456789.01", " 7", "\"8\"", "-0"]),
+  ("type", ["gift", "Donation", "REFUND", ""], [" refund", "\"gift\""]),
+  ("campaign", ["Food", "food", "", "\"Roof, 2\""], [" Food", "\"Food\"", "\"\"\"a\"\"\n\"", " "]),
+  ("currency", ["usd", "USD"], ["usd ", "\"Usd\""]),
+  ("note", ["", "é"], ["\"a,\r\n2025-01-01,b\""]),
+]
+
+const days: List<Day> = [
+  2000_02_29, 2023_12_31, 2024_01_01, 2024_05_16, 2024_05_17, 2024_06_15, 2024_06_16, 2025_01_01,
+  2025_06_15, 2025_06_16, 2027_03_01,
+]
+
+// `rarity` is about how many cells there are for each odd one.
+fn any_export(rows: Int, rarity: Int) -> Text {
+  var columns = cells[..3].list()
+  for column in cells[3..] {
+    if Sim.below(4) > 0 { columns.insert(Sim.below(columns.size + 1), column) }
+  }
+
+  var dates = List.filled_by(rows, _ => sim.one_of(days))
+  if Sim.below(2) == 0 { dates.sort() }
+  line_end = sim.one_of(["\n", "\r\n"])
+  var text = columns.map(column => column.0).join(",")
+  for day in dates {
+    if Sim.below(20 * rarity) == 1 { text.add(sim.one_of(["\n", "\r\n", "\n,,,"])) }
+    text.add(
+      line_end
+        + columns.map(((name, usual, odd)) => any_cell(name, usual, odd, day, rarity)).join(",")
+    )
+  }
+
+  text + sim.one_of(["", line_end])
+}
+
+fn any_cell(column: Str, usual: [Text], odd: [Text], day: Day, rarity: Int) -> Text {
+  cell = sim.one_of(if Sim.below(rarity) == 1 { odd } else { usual })
+  match column {
+    "date" => "{date_of(day)}{cell}"
+    "donor" if Sim.below(2) == 1 => "donor {Sim.below(200)}"
+    else => cell
+  }
+}
+
+// Each entry, with what's known of its donor's history.
+data Seen { entries: List<Text>, coverage: Coverage, has_campaigns: Bool }
+
+fn describe(donor: Str, history: History, when: When, campaign: Str, cents: Int) -> Text {
+  "{donor} {history.name} {when.name} {campaign} {cents}"
+}
+
+fn read_plainly(text: [u8], calendar: Calendar) -> Seen {
+  var rows = List<(Day, Text, Text, Cents)>()
+  export.check(text).each_row(concat(["\n", text[export.header_end(text)..]]), row => {
+    rows.push((row.day, row.donor, row.campaign, row.cents))
+  })
+
+  veterans = Set.of(rows.filter(row => row.0 < calendar.current.first).map(row => row.1))
+  var entries = List<Text>(), coverage = Coverage {}
+  for (day, donor, campaign, cents) in rows {
+    coverage.add(Coverage.of_row(day, cents, calendar, today))
+    history: History = if donor == "" {
+      :anonymous
+    } else if veterans.has(donor) {
+      :seen
+    } else {
+      :unseen
+    }
+
+    if calendar.when(day) is some(when) and when != :before {
+      entries.push(describe(donor, history, when, campaign, cents))
+    }
+  }
+
+  Seen { entries: entries.sorted(), coverage, has_campaigns: rows.any(row => row.2 != "") }
+}
+
+fn read_quickly(text: [u8], calendar: Calendar, section_bytes: Size) -> Seen {
+  var file = Export.of(:memory(copy text), section_bytes)
+  read: Books = file.read(calendar, today)
+  entries = read.ledgers.flat_map(ledger => ledger.entries.map(entry => {
+    (donor, campaign) = (ledger.donor_name(entry.donor), read.campaigns[entry.campaign])
+    describe(donor, ledger.history[entry.donor], entry.when, campaign, entry.cents)
+  }))
+
+  // No name has two numbers.
+  named = read.ledgers
+    .flat_map(ledger => {
+      List.filled_by(ledger.donor_count(), donor => Text(ledger.donor_name(donor)))
+    })
+    .filter(name => name != "")
+  expect Set.of(named).size == named.size
+
+  Seen { entries: entries.sorted(), coverage: read.coverage, has_campaigns: read.has_campaigns() }
+}
+
+fn compare_readers(text: [u8], section_bytes: Size) {
+  calendar = Calendar.of(compare_2025(date_of(2025_06_15)))
+  expected = read_plainly(text, calendar) catch BadLine(bad) {
+    _ = read_quickly(text, calendar, section_bytes) catch BadLine(same) {
+      expect same == bad
+      return
+    }
+
+    expect false
+    return
+  }
+
+  expect read_quickly(text, calendar, section_bytes) == expected
+}
+
+test "a sound export is read as the plain reader would" (rows: u8, rarity: u8, section_bytes: u8) {
+  text = any_export(Int(rows) + Sim.below(2) * block_rows, 2 + Int(rarity))
+  expect export.check(text) succeeds
+  compare_readers(text, 300 + 100 * Int(section_bytes))
+}
+
+test "an export with a byte changed is read or refused as the plain reader would" (rarity: u8) {
+  var text = any_export(12, 2 + Int(rarity)).into_bytes()
+  text[Sim.below(text.size)] = sim.one_of(concat(["\",\r\n -.0/:A", [0xff]]))
+  compare_readers(text, 200)
+}
+
+test "an export of several windows is read as the plain reader would" (rarity: u8) {
+  set_time_limit(120s)
+  text = any_export(4000, 500 + Int(rarity))
+  compare_readers(text, text.size)
+}
