@@ -1,4 +1,5 @@
 // Reads a few hundred of a window's rows into columns.
+import masks
 import cpu/simd512
 import ./calendar { Calendar }
 import ./columns { Cell, Column, RowCount, ShortCents, Word, block_rows, odd }
@@ -83,6 +84,31 @@ simd fn find_odd(days: [u32]) -> Int? {
   }
 
   none
+}
+
+// Says whether any row that counts is in one of the two spans.
+pub simd fn Block.meets(self, calendar: Calendar) -> Bool {
+  var found = 0
+  for at in 0..@count {
+    day = Int(@days[at])
+    is_earlier = (calendar.earlier.first <= day) & (day <= calendar.earlier.last)
+    is_current = (calendar.current.first <= day) & (day <= calendar.current.last)
+    found += Int((@cents[at] != 0) & (is_earlier | is_current))
+  }
+
+  found > 0
+}
+
+// Calls `visit` with the position of each row that counts.
+pub inline fn Block.each_row(self, visit: fn(Int)) {
+  for start in 0..@count by 64 {
+    var rows = masks.bitmask_x64(k => @cents[start + k] != 0)
+      & (u64.max_value() >> (64 - min(@count - start, 64)))
+    while rows != 0 {
+      visit(start + masks.first_set_bit(rows))
+      rows = masks.clear_first_set_bit(rows)
+    }
+  }
 }
 
 // The same as adding up `Coverage.of_row` for each row that counts.

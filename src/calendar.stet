@@ -36,6 +36,11 @@ pub fn Calendar.empty() -> Calendar {
   Calendar { earlier: no_days, earlier_rest: no_days, current: no_days, overdue_through: -1 }
 }
 
+// Says whether either span has any of these days.
+pub fn Calendar.meets(self, days: Span) -> Bool {
+  [@earlier, @current].any(span => span.first <= days.last and days.first <= span.last)
+}
+
 // Returns none for a day after the current span.
 pub inline fn Calendar.when(self, day: Day) -> When? {
   claim (result == :current) == @current.has(day)

@@ -8,22 +8,26 @@ import ./calendar { Calendar, When }
 import ./columns { Cell, Word, block_rows, size_of, start_of }
 import ./coverage { Coverage }
 import ./export { Layout }
+import ./filter { Filter }
 import ./hashing { hash_of }
 import ./ledger { Batch, Ledger }
 import ./money { Cents }
 import ./names { Numbering }
-import ./period { Day }
+import ./period { Day, Span }
 import ./window { Window }
 
 // Each ledger has its own lock.
 pub port Ledgers {
   append(ledger: Int, batch: Batch)
+  unseen_hashes(ledger: Int) -> List<u32>
 }
 
 pub locked type LockedLedger { pub ledger: Ledger }
 
 pub LockedLedger is Ledgers {
   fn append(edit self, _ledger: Int, batch: Batch) { @ledger.append(batch) }
+
+  fn unseen_hashes(self, _ledger: Int) -> List<u32> { @ledger.unseen_hashes() }
 }
 
 pub port Campaigns {
@@ -39,7 +43,17 @@ pub CampaignNumbers is Campaigns {
 // Enough rows to be worth a lock, and few enough that all the batches stay in the core's cache.
 const batch_rows = 256
 
+// Rows outside the two spans only matter to the ledgers if they show that a donor isn't new. So
+// once the spans have been read, a filter of the donors who still seem new can drop nearly all the
+// rest.
+pub type Pass = everything | history(Filter)
+
+// A pass that's only for history met a row in one of the spans. It has added no entry.
+pub data NotHistory {}
+
 pub type Intake {
+  layout: read Layout,
+  pass: read Pass,
   currency: Word?,  // There's none if vector code can't check it.
   calendar: Calendar,
   today: Day,
@@ -51,44 +65,61 @@ pub type Intake {
   anonymous_count: Size = 0,
 }
 
-pub fn Intake.new(layout: Layout, calendar: Calendar, today: Day) -> Intake {
-  Intake { currency: Word.of(layout.first_currency else ""), calendar, today }
+pub fn Intake.new(layout: Layout, pass: Pass, calendar: Calendar, today: Day) -> Intake {
+  Intake { layout, pass, currency: Word.of(layout.first_currency else ""), calendar, today }
 }
 
 // Adds a window's whole rows. `block` is just room to work in.
-pub fn Intake.add_window(edit self, window: Window, layout: Layout, edit block: Block) {
+pub fn Intake.add_window(edit self, window: Window, edit block: Block) {
+  layout = @layout
   (some(currency), true) = (@currency, window.is_regular(layout.cell_count))
-    else return @add_plainly(window.text[..window.rows_end() + 1], layout)
+    else return @add_plainly(window.text[..window.rows_end() + 1])
 
   for first_row in 0..window.row_count() by block_rows {
     block.read(window, layout, currency, first_row)
-    block.take_odd_rows(window, layout, rows => @add_plainly(rows, layout))
+    block.take_odd_rows(window, layout, rows => @add_plainly(rows))
     coverage = block.coverage(@calendar, @today)
     @coverage.add(coverage)
-    if coverage.first <= @calendar.current.last or not @has_campaigns {
-      block.read_campaigns(window, layout)
-      @add_block(window, block)
+    is_in_spans = @calendar.meets(Span { first: coverage.first, last: coverage.last })
+      and block.meets(@calendar)
+    if is_in_spans or not @has_campaigns { block.read_campaigns(window, layout) }
+    if not @has_campaigns { @note_campaigns(window, block) }
+    if @pass is :history(unseen) {
+      if is_in_spans { fail NotHistory {} }
+      unseen.sift(block.donor_hashes, block.count, edit block.cents)
     }
+
+    if coverage.first <= @calendar.current.last { @add_block(window, block) }
   }
 }
 
 // Adds whole rows, from a line break on.
-pub fn Intake.add_plainly(edit self, rows: [u8], layout: Layout) {
+pub fn Intake.add_plainly(edit self, rows: [u8]) {
+  layout = @layout
   layout.each_row(rows, row => {
     @coverage.add(Coverage.of_row(row.day, row.cents, @calendar, @today))
     campaign = @campaign_called(row.campaign)
-    if @calendar.when(row.day) is some(when) {
-      @add(row.donor, row.donor.size, hash_of(row.donor), when, campaign, row.cents)
+    when = @calendar.when(row.day) else return
+    hash = hash_of(row.donor)
+    if @pass is :history(unseen) {
+      if when != :before { fail NotHistory {} }
+      if not unseen.may_have(hash) { return }
     }
+
+    @add(row.donor, row.donor.size, hash, when, campaign, row.cents)
   })
 }
 
 simd fn Intake.add_block(edit self, window: Window, block: Block) {
   simd512.enable()
-  for at in 0..block.count {
-    if block.cents[at] == 0 { continue }
-    campaign = @campaign_in(window, block.campaigns[at], block.campaign_hashes[at])
-    when = @calendar.when(block.days[at]) else continue
+  block.each_row(at => {
+    when = @calendar.when(block.days[at]) else return
+    campaign = if when == :before {
+      0
+    } else {
+      @campaign_in(window, block.campaigns[at], block.campaign_hashes[at])
+    }
+
     donor = block.donors[at]
     @add(
       window.text[start_of(donor)..],
@@ -98,7 +129,17 @@ simd fn Intake.add_block(edit self, window: Window, block: Block) {
       campaign,
       block.cents[at],
     )
-  }
+  })
+}
+
+// The report has a table of campaigns if any row names one, even outside the spans.
+simd fn Intake.note_campaigns(edit self, window: Window, block: Block) {
+  if block.campaigns[..block.count].count(cell => size_of(cell) > 0) == 0 { return }
+  block.each_row(at => {
+    if not @has_campaigns {
+      _ = @campaign_in(window, block.campaigns[at], block.campaign_hashes[at])
+    }
+  })
 }
 
 inline fn Intake.campaign_in(edit self, window: Window, cell: Cell, hash: u32) -> u32 {

@@ -71,7 +71,11 @@ pub type Ledger {
   pub readonly entries: List<Entry> = [],
   pub readonly history: List<History> = [],  // An item for each donor.
   donors: Numbering = Numbering(),
+  arrivals: List<Arrival> = [],
 }
+
+// A donor who was first met in the current span.
+data Arrival { donor: u32, hash: u32 }
 
 pub fn Ledger.new() -> Ledger { Ledger {} }
 
@@ -91,7 +95,7 @@ pub simd fn Ledger.append(edit self, batch: Batch) {
     if batch.rows.get(at - 2 * lead) is some(row) {
       name = batch.names[row.name_start..]
       donor = @donors.number_at(places[at % places.size], name, row.name_size)
-        else @find_or_add(name, row.name_size, row.hash)
+        else @find_or_add(name, row.name_size, row.hash, row.when)
       if (row.when != :current) & (@history[donor] == :unseen) { @history[donor] = :seen }
       if row.when != :before {
         @entries.push(Entry { cents: row.cents, when: row.when, donor, campaign: row.campaign })
@@ -101,12 +105,22 @@ pub simd fn Ledger.append(edit self, batch: Batch) {
 }
 
 // An empty name is anonymous. Nothing ties two such gifts together, so each gets its own number.
-simd fn Ledger.find_or_add(edit self, text: [u8], size: Size, hash: u32) -> u32 {
+simd fn Ledger.find_or_add(edit self, text: [u8], size: Size, hash: u32, when: When) -> u32 {
   if @donors.find(text, size, hash) is some(known) { return known }
   number = u32(@history.size)
   if size > 0 { @donors.add(text[..size], hash, number) }
+  if size > 0 and when == :current { @arrivals.push(Arrival { donor: number, hash }) }
   @history.push(if size > 0 { :unseen } else { :anonymous })
   number
+}
+
+// Returns the hash of each donor who has no row before the current span, so far.
+pub fn Ledger.unseen_hashes(self) -> List<u32> {
+  @arrivals.filter_map(arrival => if @history[arrival.donor] == :unseen {
+    arrival.hash
+  } else {
+    none
+  })
 }
 
 pub fn Ledger.donor_count(self) -> Size { @history.size }

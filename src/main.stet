@@ -92,7 +92,7 @@ fn read_books(options: Options) -> (Books, Comparison) {
     fail failure
   }
 
-  likely_last = likely_last_day(with_export(() => file.sample_days()), today)
+  likely_last = likely_last_day(file.sample_days(), today)
   guess = Calendar.of(
     choose_comparison(options, choose_as_of(options.as_of, likely_last, today))
   ) catch _ {

@@ -11,70 +11,69 @@ import ./books { Books, ledger_count }
 import ./calendar { Calendar }
 import ./coverage { Coverage }
 import ./export { Layout }
-import ./intake { CampaignNumbers, Campaigns, Intake, Ledgers, LockedLedger }
+import ./filter { Filter }
+import ./intake { CampaignNumbers, Campaigns, Intake, Ledgers, LockedLedger, NotHistory, Pass }
 import ./ledger { Ledger }
-import ./period { Day }
+import ./period { Day, Span }
 import ./sections { Section, SectionBytes, glimpse_bytes }
 import ./source { Source }
 import ./window { Window, max_window_bytes }
 
-pub type Export {
-  source: Source,
-  section_bytes: SectionBytes,
-  layout: Layout,
-  sections: List<Section>,
-}
+pub type Export { source: Source, section_bytes: SectionBytes, plan: Plan }
+
+// `samples` has the dates of a few rows at the start of each section, and then of the last rows.
+type Plan { layout: Layout, sections: List<Section>, samples: List<List<Day>> }
+  where samples.size == sections.size + 1
 
 pub fn Export.of(take source: Source, section_bytes: SectionBytes = 1 << 22) -> Export {
   head = source.bytes_at(0, glimpse_bytes)
-  if Layout.guess(head, is_whole_file: head.size == source.size()) is some(layout) {
-    guessed = sections.guess(source, export.header_end(head), section_bytes)
-    return Export { source, section_bytes, layout, sections: guessed }
+  plan = if Layout.guess(head, is_whole_file: head.size == source.size()) is some(layout) {
+    Plan.of(source, layout, sections.guess(source, export.header_end(head), section_bytes))
+  } else {
+    Plan.exact(edit source, section_bytes)
   }
 
-  (layout, exact) = check(edit source, section_bytes)
-  Export { source, section_bytes, layout, sections: exact }
+  Export { source, section_bytes, plan }
 }
 
-fn check(edit source: Source, section_bytes: SectionBytes) -> (Layout, List<Section>) {
+const sample_bytes = 512
+
+fn Plan.of(source: Source, take layout: Layout, take parts: List<Section>) -> Plan {
+  var samples = cores.map(parts, part => layout.days_in(source.bytes_at(part.start, sample_bytes)))
+  tail = source.bytes_at(max(source.size() - glimpse_bytes, 0), glimpse_bytes)
+  samples.push(sections.likely_row_end(tail).map(end => layout.days_in(tail[end - 1..])) else [])
+  Plan { layout, sections: parts, samples }
+}
+
+fn Plan.exact(edit source: Source, section_bytes: SectionBytes) -> Plan {
   source.load()
   :memory(bytes) = source else panic("it has been loaded")
   layout = export.check(bytes)
   row_ends = split.split_offsets(bytes, section_bytes)
-  (layout, sections.between(export.header_end(bytes), row_ends, bytes.size))
+  Plan.of(source, layout, sections.between(export.header_end(bytes), row_ends, bytes.size))
 }
 
-// How much of each section's start is read for a sample of its dates.
-const sample_bytes = 512
+// Goes by the dates at both ends of a section, which is right if the file is in order either way.
+fn Plan.seems_history(self, section: Int, calendar: Calendar) -> Bool {
+  days = @samples[section] + @samples[section + 1]
+  (some(first), some(last)) = (days.min(), days.max()) else return false
+  not calendar.meets(Span { first, last })
+}
 
 // Returns the dates of a few rows from all over the file, including the last ones.
-pub fn Export.sample_days(self) -> List<Day> {
-  var days = cores
-    .map(@sections, section => {
-      @layout.days_in(@source.bytes_at(section.start, sample_bytes))
-    })
-    .flatten()
-
-  tail = @source.bytes_at(max(@source.size() - glimpse_bytes, 0), glimpse_bytes)
-  if sections.likely_row_end(tail) is some(end) { days.append(@layout.days_in(tail[end - 1..])) }
-  days
-}
+pub fn Export.sample_days(self) -> List<Day> { @plan.samples.flatten() }
 
 pub fn Export.read(edit self, calendar: Calendar, today: Day) -> Books {
   if @try_to_read(calendar, today) is some(books) { return books }
-  (@layout, @sections) = check(edit @source, @section_bytes)
+  @plan = Plan.exact(edit @source, @section_bytes)
   @try_to_read(calendar, today) else panic("the export has been checked")
 }
 
 fn Export.try_to_read(self, calendar: Calendar, today: Day) -> Books? {
   var ledgers = List.filled_by(ledger_count, _ => LockedLedger { ledger: Ledger() })
-  var campaigns = CampaignNumbers { numbers: Map() }, coverage = Coverage {}
-  with Ledgers = edit ledgers, Campaigns = edit campaigns {
-    {
-      for part in cores.map(@sections, section => @read_section(section, calendar, today)) {
-        coverage.add(part)
-      }
-    } catch e {
+  var campaigns = CampaignNumbers { numbers: Map() }
+  coverage = with Ledgers = edit ledgers, Campaigns = edit campaigns {
+    @read_sections(calendar, today) catch e {
       if e is io.Error(error) { fail error }
       return none
     }
@@ -85,18 +84,56 @@ fn Export.try_to_read(self, calendar: Calendar, today: Day) -> Books? {
   Books { ledgers: unlocked, campaigns: campaigns.numbers.keys(), coverage }
 }
 
-fn Export.read_section(self, section: Section, calendar: Calendar, today: Day) -> Coverage {
-  var intake = Intake(@layout, calendar, today), window = Window(), block = Block {}
+// Reads the sections that have the two spans, and then the rest. If some of those turn out to have
+// rows in the spans too, they may bring more donors who seem new, so it goes round again.
+fn Export.read_sections(self, calendar: Calendar, today: Day) -> Coverage {
+  var coverage = Coverage {}, recent = List<Section>(), rest = List<Section>()
+  for at, section in @plan.sections {
+    if @plan.seems_history(at, calendar) { rest.push(section) } else { recent.push(section) }
+  }
+
+  loop {
+    for part in cores.map(recent, section => @read_section(section, :everything, calendar, today)) {
+      coverage.add(part)
+    }
+
+    if rest.is_empty() { return coverage }
+    unseen = List.filled_by(ledger_count, ledger => Ledgers.unseen_hashes(ledger)).flatten()
+    pass = Pass.history(Filter.of(unseen))
+    parts: List<Coverage?> = cores.map(rest, section => {
+      @read_section(section, pass, calendar, today) catch NotHistory(_) { return none }
+    })
+
+    recent.clear()
+    for at, section in rest.take() {
+      if parts[at] is none { recent.push(section) } else { rest.push(section) }
+    }
+
+    if recent.is_empty() {
+      for part in parts.filter_map(part => part) { coverage.add(part) }
+      return coverage
+    }
+  }
+}
+
+fn Export.read_section(
+  self,
+  section: Section,
+  pass: Pass,
+  calendar: Calendar,
+  today: Day,
+) -> Coverage {
+  var intake = Intake(@plan.layout, pass, calendar, today), window = Window(), block = Block {}
   var start = section.start
   while start + 1 < section.end {
     window.load(@source, start, min(section.end - start, max_window_bytes))
     if window.row_count() == 0 {
       // The next row is longer than a window, or it's the last one and has no line break.
-      intake.add_plainly(@source.bytes_at(start, section.end - start), @layout)
+      intake.add_plainly(@source.bytes_at(start, section.end - start))
       break
     }
 
-    intake.add_window(window, @layout, edit block)
+    intake.add_window(window, edit block)
     start += window.rows_end()
   }
 

@@ -169,3 +169,15 @@ test "a row may be longer than a window" {
   text = "date,donor,amount,note\n2025-01-02,ann,1,\n2025-01-03,bo,2,{note}\n2025-01-04,cy,3,\n"
   expect entries_of(text, text.size) == ["current ann  100", "current bo  200", "current cy  300"]
 }
+
+test "a row out of order among old ones is counted once, and its donor's history is found" {
+  filler = "2020-01-01,old,1\n".repeat(200)
+  stray = each("2025-02-02,ann,5\n", "2025-02-02, ann,5\n")
+  text =
+    "date,donor,amount\n2020-01-01,ann,1\n{filler}{filler}{stray}{filler}{filler}2025-03-03,bo,7\n"
+  expect entries_of(text, 3000) == ["current ann  500", "current bo  700"]
+
+  read = read_text(text, 3000)
+  expect read.coverage.turnover == 81_300
+  expect read.ledgers.sum(ledger => ledger.unseen_hashes().size) == 1
+}
