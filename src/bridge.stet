@@ -4,7 +4,8 @@ import ./books { Books }
 import ./campaigns { Breakdown, break_down, counted }
 import ./category { Category }
 import ./donors { Donors, tally }
-import ./ledger { Entry, Ledger, Side, income, income_from }
+import ./entries { Entry }
+import ./ledger { Ledger, Side, income, income_from }
 import ./money { Cents }
 import ./steps { Step, Steps, category_count, plain_sum, sum_by_category }
 
@@ -20,8 +21,10 @@ pub fn Bridge.change(self) -> Int { @current - @earlier }
 
 pub fn build(books: Books) -> Bridge {
   // The totals are those of the ledgers' entries, and the steps lead from one to the other.
-  tested claim result.earlier == books.ledgers.sum(ledger => income(ledger.entries, :earlier))
-  tested claim result.current == books.ledgers.sum(ledger => income(ledger.entries, :current))
+  tested claim result.earlier
+    == books.ledgers.sum(ledger => income(ledger.entries.list(), :earlier))
+  tested claim result.current
+    == books.ledgers.sum(ledger => income(ledger.entries.list(), :current))
   tested claim result.earlier + result.steps.sum(step => step.current - step.earlier)
     == result.current
 
@@ -62,8 +65,8 @@ pub fn build(books: Books) -> Bridge {
 data Part { donors: Donors, steps: Steps }
 
 fn part_of(ledger: Ledger) -> Part {
-  tested claim result.steps.sum(step => step.earlier) == income(ledger.entries, :earlier)
-  tested claim result.steps.sum(step => step.current) == income(ledger.entries, :current)
+  tested claim result.steps.sum(step => step.earlier) == income(ledger.entries.list(), :earlier)
+  tested claim result.steps.sum(step => step.current) == income(ledger.entries.list(), :current)
 
   // Each donor is counted once, in the step of their own category.
   tested claim result.donors == tally(ledger)
@@ -73,10 +76,10 @@ fn part_of(ledger: Ledger) -> Part {
 
   // Each step is the sum of its donors' entries, which is how the campaigns are added up.
   tested claim every category: Category {
-    result.steps[Int(category)].earlier
-        == ledger.entries.sum(entry => counted(entry, result.donors.categories, category, :earlier))
-      and result.steps[Int(category)].current
-        == ledger.entries.sum(entry => counted(entry, result.donors.categories, category, :current))
+    result.steps[Int(category)].earlier == ledger.entries.list()
+        .sum(entry => counted(entry, result.donors.categories, category, :earlier))
+      and result.steps[Int(category)].current == ledger.entries.list()
+        .sum(entry => counted(entry, result.donors.categories, category, :current))
   }
 
   tested claim result.steps[Int(Category.inactive)].earlier == 0
@@ -85,7 +88,8 @@ fn part_of(ledger: Ledger) -> Part {
   // Whoever has lapsed made a gift that's overdue. `Calendar.of` says when a gift can be.
   tested claim every donor, category in result.donors.categories {
     if category == :lapsed {
-      ledger.entries.any(gift => gift.donor == donor and gift.cents > 0 and gift.when == :overdue)
+      ledger.entries.list()
+        .any(gift => gift.donor == donor and gift.cents > 0 and gift.when == :overdue)
     }
   }
 
@@ -95,19 +99,29 @@ fn part_of(ledger: Ledger) -> Part {
   proof sum_of_nothing(donors.categories, donors.current, :inactive, donors.categories.size)
   prove every category: Category {
     steps[Int(category)].earlier
-      == ledger.entries.sum(entry => counted(entry, donors.categories, category, :earlier))
+      == ledger.entries.list().sum(entry => counted(entry, donors.categories, category, :earlier))
   } by {
     sum_by_donor(
-      ledger.entries, :earlier, donors.categories, donors.earlier, category, donors.categories.size,
+      ledger.entries.list(),
+      :earlier,
+      donors.categories,
+      donors.earlier,
+      category,
+      donors.categories.size,
     )
   }
 
   prove every category: Category {
     steps[Int(category)].current
-      == ledger.entries.sum(entry => counted(entry, donors.categories, category, :current))
+      == ledger.entries.list().sum(entry => counted(entry, donors.categories, category, :current))
   } by {
     sum_by_donor(
-      ledger.entries, :current, donors.categories, donors.current, category, donors.categories.size,
+      ledger.entries.list(),
+      :current,
+      donors.categories,
+      donors.current,
+      category,
+      donors.categories.size,
     )
   }
 

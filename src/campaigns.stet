@@ -3,7 +3,8 @@
 import parallel
 import ./category { Category }
 import ./donors { Donors }
-import ./ledger { Entry, Ledger, Side }
+import ./entries { Entry }
+import ./ledger { Ledger, Side }
 import ./steps { category_count }
 
 // One campaign's gifts less refunds, for each category of donor.
@@ -29,7 +30,7 @@ pub fn break_down(ledgers: [Ledger], donors: [Donors], campaign_count: Size) -> 
   }
 
   nothing = List.filled(campaign_count, [0; category_count])
-  entry_count = ledgers.sum(ledger => ledger.entries.size)
+  entry_count = ledgers.sum(ledger => ledger.entries.count())
   parallel.fold(
     ledgers.size,
     1 + min(entry_count / (entries_per_campaign * campaign_count + 1), ledgers.size),
@@ -43,7 +44,8 @@ pub fn break_down(ledgers: [Ledger], donors: [Donors], campaign_count: Size) -> 
 }
 
 fn Breakdown.add_ledger(edit self, ledger: Ledger, categories: [Category]) {
-  for entry in ledger.entries {
+  for at in 0..ledger.entries.count() {
+    entry = ledger.entries.at(at)
     category = Int(categories[entry.donor])
     if entry.when == :current { @current[entry.campaign][category] += entry.cents }
     if entry.when.is_earlier() { @earlier[entry.campaign][category] += entry.cents }
@@ -66,7 +68,7 @@ spec fn share(
 ) -> Int {
   require donors.size == ledgers.size
 
-  range_list(0, ledgers.size).sum(at => ledgers[at].entries.sum(entry => {
+  range_list(0, ledgers.size).sum(at => ledgers[at].entries.list().sum(entry => {
     if entry.campaign == campaign {
       counted(entry, donors[at].categories, category, side)
     } else {

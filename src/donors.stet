@@ -8,7 +8,7 @@ pub data Donors { categories: List<Category>, earlier: List<Cents>, current: Lis
   where earlier.size == categories.size, current.size == categories.size
 
 pub fn tally(ledger: Ledger) -> Donors {
-  spec entries = ledger.entries
+  spec entries = ledger.entries.list()
   tested claim result.categories.size == ledger.donor_count()
   tested claim result.earlier.sum() == income(entries, :earlier)
   tested claim result.current.sum() == income(entries, :current)
@@ -40,7 +40,7 @@ pub fn tally(ledger: Ledger) -> Donors {
   count = ledger.donor_count()
   var earlier = List.filled(count, Cents(0)), current = List.filled(count, Cents(0))
   var overdue = List.filled(count, Cents(0))
-  for at, entry in ledger.entries {
+  for at in 0..ledger.entries.count() {
     invariant earlier.sum() == income(entries[..at], :earlier)
     invariant current.sum() == income(entries[..at], :current)
     invariant every donor in 0..count {
@@ -49,6 +49,7 @@ pub fn tally(ledger: Ledger) -> Donors {
         and overdue[donor] == income_from(entries[..at], donor, :overdue)
     }
 
+    entry = ledger.entries.at(at)
     if entry.when == :current { current[entry.donor] += entry.cents }
     if entry.when.is_earlier() { earlier[entry.donor] += entry.cents }
     if entry.when == :overdue { overdue[entry.donor] += entry.cents }

@@ -102,7 +102,7 @@ fn read_plainly(text: [u8], calendar: Calendar) -> Seen {
 fn read_quickly(text: [u8], calendar: Calendar, section_bytes: Size) -> Seen {
   var file = Export.of(:memory(copy text), section_bytes)
   read: Books = file.read(calendar, today)
-  entries = read.ledgers.flat_map(ledger => ledger.entries.map(entry => {
+  entries = read.ledgers.flat_map(ledger => ledger.entries.list().map(entry => {
     (donor, campaign) = (ledger.donor_name(entry.donor), read.campaigns[entry.campaign])
     describe(donor, ledger.history[entry.donor], entry.when, campaign, entry.cents)
   }))

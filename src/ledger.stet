@@ -2,12 +2,9 @@
 import masks
 import ./calendar { When }
 import ./category { History }
+import ./entries { Entries, Entry }
 import ./money { Cents }
 import ./names { Numbering }
-
-// A gift, or a refund if `cents` is negative. `donor` is a position in the ledger, and `campaign`
-// is one in the books.
-pub data Entry { cents: Cents, when: When, donor: u32, campaign: u32 }
 
 // A row on its way into a ledger. Its donor's name is in the batch.
 data Pending {
@@ -68,7 +65,7 @@ pub inline fn Batch.add(
 }
 
 pub type Ledger {
-  pub readonly entries: List<Entry> = [],
+  pub readonly entries: Entries = Entries(),
   pub readonly history: List<History> = [],  // An item for each donor.
   donors: Numbering = Numbering(),
   arrivals: List<Arrival> = [],

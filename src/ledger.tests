@@ -7,7 +7,7 @@ fn batch_of(donors: [Str]) -> Batch {
 test "named donors keep their number, and each anonymous gift has its own" {
   var ledger = Ledger()
   ledger.append(batch_of(["ann", "", "bo", "", "ann"]))
-  expect ledger.entries.map(entry => entry.donor) == [0, 1, 2, 3, 0]
+  expect ledger.entries.list().map(entry => entry.donor) == [0, 1, 2, 3, 0]
   expect ledger.is_anonymous(3) and not ledger.is_anonymous(2)
 }
 
@@ -15,7 +15,7 @@ test "a later batch shares the numbers of an earlier one" {
   var ledger = Ledger()
   ledger.append(batch_of(["ann"]))
   ledger.append(batch_of(["bo", "ann"]))
-  expect ledger.entries.map(entry => entry.donor) == [0, 1, 0]
+  expect ledger.entries.list().map(entry => entry.donor) == [0, 1, 0]
   expect ledger.donor_name(1) == "bo"
 }
 

@@ -11,7 +11,7 @@ fn read_text(text: [u8], section_bytes: SectionBytes = 1000) -> Books {
 fn entries_of(text: Str, section_bytes: SectionBytes = 1000) -> List<Text> {
   read = read_text(text, section_bytes)
   read.ledgers
-    .flat_map(ledger => ledger.entries.map(entry => {
+    .flat_map(ledger => ledger.entries.list().map(entry => {
       "{entry.when.name} {ledger.donor_name(entry.donor)} {read.campaigns[entry.campaign]} {entry.cents}"
     }))
     .sorted()

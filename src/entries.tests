@@ -1,0 +1,39 @@
+fn round_trip(pushed: [Entry]) -> List<Entry> {
+  var entries = Entries()
+  for entry in pushed { entries.push(entry) }
+  entries.list()
+}
+
+test "an entry comes back as it was, on either side of each limit" {
+  entry = Entry {
+    cents: each(1, -1, amount_limit - 1, amount_limit, -amount_limit, -amount_limit - 1, 1 << 40),
+    when: each(When.all),
+    donor: each(0, 1 << 16, donor_limit - 1, donor_limit),
+    campaign: each(0, campaign_limit - 1, campaign_limit),
+  }
+
+  expect round_trip([entry]) == [entry]
+}
+
+test "no entry is lost or changed" (pushed: List<Entry>) {
+  stored = round_trip(pushed)
+  expect stored.size == pushed.size
+  expect pushed.all(entry => stored.count(e => e == entry) == pushed.count(e => e == entry))
+}
+
+test "entries that are added together may cross pages" {
+  size = each(page_entries - 1, page_entries, page_entries + 1, 2 * page_entries + 5)
+  pushed = List.filled_by(size, at => {
+    Entry { cents: at - 9, when: :current, donor: u32(100 * at), campaign: 3 }
+  })
+
+  var entries = Entries()
+  for _ in 0..2 {
+    entries.extend(
+      pushed.map(entry => gift_of(entry.cents, entry.when, entry.campaign)),
+      pushed.map(entry => entry.donor),
+    )
+  }
+
+  expect entries.list() == pushed + pushed
+}
