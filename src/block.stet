@@ -4,6 +4,7 @@ import cpu/simd512
 import ./calendar { Calendar }
 import ./columns { Cell, Column, RowCount, ShortCents, Word, block_rows, odd }
 import ./coverage { Coverage, after_all }
+import ./entries { Gift, gift_of, is_small }
 import ./export { Layout }
 import ./period { Day }
 import ./window { Window }
@@ -18,6 +19,8 @@ pub data Block {
   donor_hashes: Column<u32> = [0; block_rows],
   campaigns: Column<Cell> = [0; block_rows],  // As they're written, with any quotes or spaces.
   campaign_hashes: Column<u32> = [0; block_rows],
+  campaign_numbers: Column<u32> = [0; block_rows],
+  gifts: Column<Gift> = [0; block_rows],
   scratch: Column<Cell> = [0; block_rows],
 }
 
@@ -97,6 +100,21 @@ pub simd fn Block.meets(self, calendar: Calendar) -> Bool {
   }
 
   found > 0
+}
+
+// What `gifts` has for a row that isn't a small gift from a donor with a short name.
+pub const unusual: Gift = 1
+
+// Packs each row's gift, and leaves out the rows after the current span.
+pub simd fn Block.pack_gifts(edit self, calendar: Calendar) {
+  simd512.enable()
+  for at in 0..@count {
+    (day, cents, campaign) = (Int(@days[at]), @cents[at], @campaign_numbers[at])
+    is_usual = is_small(cents, campaign) & ((@donors[at] >> 16) -% 1 < 63)
+    gift = gift_of(cents, calendar.when_so_far(day), campaign)
+    @gifts[at] = if is_usual { gift } else { unusual }
+    @cents[at] = if day > calendar.current.last { 0 } else { cents }
+  }
 }
 
 // Calls `visit` with the position of each row that counts.

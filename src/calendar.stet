@@ -48,10 +48,12 @@ pub inline fn Calendar.when(self, day: Day) -> When? {
   claim (result == :overdue) == (@earlier.has(day) and day <= @overdue_through)
   claim (result is some(when) and when != :current) == (day < @current.first)
 
-  if day >= @current.first {
-    return if day <= @current.last { :current } else { none }
-  }
+  if day > @current.last and day >= @current.first { none } else { @when_so_far(day) }
+}
 
-  if not @earlier.has(day) { return :before }
-  if day <= @overdue_through { :overdue } else { :not_overdue }
+// The same for a day that isn't after the current span, in a form that vector code can use.
+pub inline fn Calendar.when_so_far(self, day: Int) -> When {
+  is_earlier = (@earlier.first <= day) & (day <= @earlier.last)
+  earlier: When = if day <= @overdue_through { :overdue } else { :not_overdue }
+  if day >= @current.first { :current } else if is_earlier { earlier } else { :before }
 }

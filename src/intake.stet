@@ -2,16 +2,17 @@
 // share.
 import hint
 import cpu/simd512
-import ./block { Block }
+import ./batch { Batch }
+import ./block { Block, unusual }
 import ./books { ledger_count, ledger_for }
-import ./calendar { Calendar, When }
+import ./calendar { Calendar }
 import ./columns { Cell, Word, block_rows, size_of, start_of }
 import ./coverage { Coverage }
+import ./entries { Entry }
 import ./export { Layout }
 import ./filter { Filter }
 import ./hashing { hash_of }
-import ./ledger { Batch, Ledger }
-import ./money { Cents }
+import ./ledger { Ledger }
 import ./names { Numbering }
 import ./period { Day, Span }
 import ./window { Window }
@@ -40,8 +41,8 @@ pub CampaignNumbers is Campaigns {
   fn number(edit self, name: Str) -> u32 { @numbers.get_or_insert(name, u32(@numbers.size)) }
 }
 
-// Enough rows to be worth a lock, and few enough that all the batches stay in the core's cache.
-const batch_rows = 256
+// The more rows a ledger takes at once, the more of their lookups share a page of memory.
+const batch_rows = 1024
 
 // Rows outside the two spans only matter to the ledgers if they show that a donor isn't new. So
 // once the spans have been read, a filter of the donors who still seem new can drop nearly all the
@@ -58,7 +59,7 @@ pub type Intake {
   calendar: Calendar,
   today: Day,
   coverage: Coverage = Coverage {},
-  batches: List<Batch> = List.filled(ledger_count, Batch()),
+  batches: [Batch; ledger_count] = [Batch(); ledger_count],
   campaigns: Map<Text, u32> = Map(),        // The numbers that this intake has asked for.
   campaign_cells: Numbering = Numbering(),  // The same, by how a cell spells the name.
   has_campaigns: Bool = false,
@@ -82,15 +83,19 @@ pub fn Intake.add_window(edit self, window: Window, edit block: Block) {
     @coverage.add(coverage)
     is_in_spans = @calendar.meets(Span { first: coverage.first, last: coverage.last })
       and block.meets(@calendar)
-    if is_in_spans or not @has_campaigns { block.read_campaigns(window, layout) }
-    if not @has_campaigns { @note_campaigns(window, block) }
+    if is_in_spans or not @has_campaigns { @number_campaigns(window, edit block) }
     if @pass is :history(unseen) {
       if is_in_spans { fail NotHistory {} }
       unseen.sift(block.donor_hashes, block.count, edit block.cents)
     }
 
-    if coverage.first <= @calendar.current.last { @add_block(window, block) }
+    if coverage.first <= @calendar.current.last {
+      block.pack_gifts(@calendar)
+      @add_block(window, block)
+    }
   }
+
+  @send(batch_rows)
 }
 
 // Adds whole rows, from a line break on.
@@ -106,40 +111,35 @@ pub fn Intake.add_plainly(edit self, rows: [u8]) {
       if not unseen.may_have(hash) { return }
     }
 
-    @add(row.donor, row.donor.size, hash, when, campaign, row.cents)
+    @add(row.donor, hash, Entry { cents: row.cents, when, donor: 0, campaign })
   })
+
+  @send(batch_rows)
 }
 
 simd fn Intake.add_block(edit self, window: Window, block: Block) {
   simd512.enable()
   block.each_row(at => {
-    when = @calendar.when(block.days[at]) else return
-    campaign = if when == :before {
-      0
+    (hash, gift) = (block.donor_hashes[at], block.gifts[at])
+    (start, size) = (Int(start_of(block.donors[at])), Int(size_of(block.donors[at])))
+    if gift != unusual {
+      @batches[ledger_for(hash)].add_small(window.text[start..start + 64], size, hash, gift)
     } else {
-      @campaign_in(window, block.campaigns[at], block.campaign_hashes[at])
+      hint.cold_path()
+      when = @calendar.when_so_far(block.days[at])
+      entry = Entry { cents: block.cents[at], when, donor: 0, campaign: block.campaign_numbers[at] }
+      @add(window.text[start..start + size], hash, entry)
     }
-
-    donor = block.donors[at]
-    @add(
-      window.text[start_of(donor)..],
-      size_of(donor),
-      block.donor_hashes[at],
-      when,
-      campaign,
-      block.cents[at],
-    )
   })
 }
 
-// The report has a table of campaigns if any row names one, even outside the spans.
-simd fn Intake.note_campaigns(edit self, window: Window, block: Block) {
-  if block.campaigns[..block.count].count(cell => size_of(cell) > 0) == 0 { return }
-  block.each_row(at => {
-    if not @has_campaigns {
-      _ = @campaign_in(window, block.campaigns[at], block.campaign_hashes[at])
-    }
-  })
+simd fn Intake.number_campaigns(edit self, window: Window, edit block: Block) {
+  block.read_campaigns(window, @layout)
+  for at in 0..block.count {
+    if block.cents[at] == 0 { continue }
+    block.campaign_numbers[at] =
+      @campaign_in(window, block.campaigns[at], block.campaign_hashes[at])
+  }
 }
 
 inline fn Intake.campaign_in(edit self, window: Window, cell: Cell, hash: u32) -> u32 {
@@ -159,38 +159,23 @@ fn Intake.campaign_called(edit self, name: Str) -> u32 {
   @campaigns.get_or_insert_by(name, () => Campaigns.number(name))
 }
 
-// The donor's name is the first `size` bytes of `text`.
-inline fn Intake.add(
-  edit self,
-  text: [u8],
-  size: Size,
-  hash: u32,
-  when: When,
-  campaign: u32,
-  cents: Cents,
-) {
-  if size == 0 and when == :before { return }
-  ledger = if size == 0 { @next_anonymous_ledger() } else { ledger_for(hash) }
-  edit batch = @batches[ledger]
-  batch.add(text, size, hash, when, campaign, cents)
-  if batch.size() >= batch_rows { @send(ledger) }
-}
-
-fn Intake.next_anonymous_ledger(edit self) -> Int {
+// Anonymous gifts go to each ledger in turn.
+fn Intake.add(edit self, donor: [u8], hash: u32, entry: Entry) {
+  if not donor.is_empty() { return @batches[ledger_for(hash)].add(donor, hash, entry) }
+  if entry.when == :before { return }
   @anonymous_count += 1
-  @anonymous_count % ledger_count
+  @batches[@anonymous_count % ledger_count].add(donor, hash, entry)
 }
 
-fn Intake.send(edit self, ledger: Int) {
-  Ledgers.append(ledger, @batches[ledger])
-  @batches[ledger].clear()
-}
-
-// Sends what's left, and returns the coverage of all the rows.
-pub fn Intake.finish(edit self) -> Coverage {
-  for ledger in 0..ledger_count {
-    if @batches[ledger].size() > 0 { @send(ledger) }
+// Sends each batch that has at least this many rows.
+pub fn Intake.send(edit self, least_rows: Size) {
+  for ledger, edit batch in @batches {
+    if batch.rows.size >= least_rows {
+      Ledgers.append(ledger, batch)
+      batch.clear()
+    }
   }
-
-  @coverage
 }
+
+// Returns the coverage of the rows since the last call.
+pub fn Intake.take_coverage(edit self) -> Coverage { replace(edit @coverage, Coverage {}) }

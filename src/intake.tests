@@ -1,11 +1,13 @@
 // Compares the whole of reading with a plain version, on generated exports.
 import sim
 import ./books { Books }
+import ./calendar { When }
 import ./category { History }
 import ./export { BadLine }
 import ./helpers { compare_2025, today }
 import ./period { date_of }
 import ./reading { Export }
+import ./money { Cents }
 
 // Each column's usual cells, and then its odd ones.
 const cells: List<(Text, List<Text>, List<Text>)> = [

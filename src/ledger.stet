@@ -1,68 +1,10 @@
 // Holds some donors' gifts and refunds in the two spans, with numbers in place of the names.
-import masks
+import cpu/simd512
+import ./batch { Batch, Pending }
 import ./calendar { When }
 import ./category { History }
-import ./entries { Entries, Entry }
-import ./money { Cents }
+import ./entries { Entries, Entry, Gift, donor_limit, when_of }
 import ./names { Numbering }
-
-// A row on its way into a ledger. Its donor's name is in the batch.
-data Pending {
-  cents: Cents,
-  name_start: Size,
-  name_size: Size,
-  hash: u32,
-  campaign: u32,
-  when: When,
-}
-
-pub type Batch {
-  rows: List<Pending> = [],
-  names: List<u8> = [],
-  used: Size = 0,  // How much of `names` is taken.
-}
-
-pub fn Batch.new() -> Batch { Batch {} }
-
-pub fn Batch.size(self) -> Size { @rows.size }
-
-pub fn Batch.clear(edit self) {
-  @rows.clear()
-  @used = 0
-}
-
-// The donor's name is the first `size` bytes of `text`. If it's an e-mail address, it's put in
-// small letters, which takes just a few instructions if there's a whole vector to read.
-pub inline fn Batch.add(
-  edit self,
-  text: [u8],
-  size: Size,
-  hash: u32,
-  when: When,
-  campaign: u32,
-  cents: Cents,
-) {
-  room = @used + size + 64
-  if room > @names.size { @names.grow_to(2 * room, 0) }
-  if size < 64 and text.size >= 64 {
-    var name = [u8(0); 64]
-    for k in 0..64 { name[k] = text[k] }
-    is_address = masks.first_set_bit(masks.bitmask_x64(k => name[k] == '@')) < size
-    case_bit = u8(is_address) << 5
-    edit kept = @names[@used..@used + 64]
-    for k in 0..64 {
-      kept[k] = if name[k] -% 'A' < 26 { name[k] | case_bit } else { name[k] }
-    }
-  } else {
-    @names[@used..@used + size].copy_from(text[..size])
-    if text[..size].has('@') {
-      for edit byte in @names[@used..@used + size] { byte = byte.lower_ascii() }
-    }
-  }
-
-  @rows.push(Pending { cents, name_start: @used, name_size: size, hash, campaign, when })
-  @used += size
-}
 
 pub type Ledger {
   pub readonly entries: Entries = Entries(),
@@ -76,38 +18,70 @@ data Arrival { donor: u32, hash: u32 }
 
 pub fn Ledger.new() -> Ledger { Ledger {} }
 
-// How many lookups it takes for a prefetch to arrive.
-const lead = 16
+// How many rows are looked up together.
+const run_size = 128
 
-// With a million donors, a lookup waits for memory twice. So each row's bucket and then its record
-// are fetched while the rows before it are added.
+// With a million donors, each lookup waits for memory twice. So a run of rows takes each stage
+// together, which lets those waits overlap.
 pub simd fn Ledger.append(edit self, batch: Batch) {
-  var places = [u32(0); 2 * lead]
-  for at in 0..batch.rows.size + 2 * lead {
-    if batch.rows.get(at) is some(row) { @donors.prefetch_bucket(row.hash) }
-    if batch.rows.get(at - lead) is some(row) {
-      places[(at + lead) % places.size] = @donors.prefetch_record(row.hash, row.name_size)
+  simd512.enable()
+  var places = [u32(0); run_size], donors = [u32(0); run_size], gifts = [Gift(0); run_size]
+  var others = [u8(0); run_size]
+  for rows in batch.rows.chunks(run_size) {
+    for row in rows { @donors.prefetch_bucket(row.hash) }
+    for at, row in rows {
+      places[at] = @donors.prefetch_record(row.hash, row.name_size)
     }
 
-    if batch.rows.get(at - 2 * lead) is some(row) {
-      name = batch.names[row.name_start..]
-      donor = @donors.number_at(places[at % places.size], name, row.name_size)
-        else @find_or_add(name, row.name_size, row.hash, row.when)
-      if (row.when != :current) & (@history[donor] == :unseen) { @history[donor] = :seen }
-      if row.when != :before {
-        @entries.push(Entry { cents: row.cents, when: row.when, donor, campaign: row.campaign })
+    // Most rows are small gifts, from donors who are where the table would look first.
+    var usual_count: Size = 0, other_count: Size = 0
+    for at, row in rows {
+      if @donors.number_at(places[at], batch.names[row.name_start..], row.name_size) is some(donor)
+          and @is_just_an_entry(row, donor) {
+        (gifts[usual_count], donors[usual_count]) = (row.gift, donor)
+        usual_count += 1
+      } else {
+        others[other_count] = u8(at)
+        other_count += 1
       }
     }
+
+    for at in others[..other_count] {
+      row = rows[at]
+      entry = batch.entry_of(row, 0)
+      donor = @find_or_add(batch.names[row.name_start..], row.name_size, row.hash, entry.when)
+      if entry.when != :current and @history[donor] == :unseen { @history[donor] = :seen }
+      if @is_just_an_entry(row, donor) {
+        (gifts[usual_count], donors[usual_count]) = (row.gift, donor)
+        usual_count += 1
+      } else if entry.when != :before {
+        @entries.push(Entry { ..entry, donor })
+      }
+    }
+
+    @entries.extend(gifts[..usual_count], donors[..usual_count])
   }
 }
 
+// Says whether a row makes a small entry, and tells nothing new of its donor's history.
+inline fn Ledger.is_just_an_entry(self, row: Pending, donor: u32) -> Bool {
+  if not row.is_small() or donor >= donor_limit { return false }
+  when = when_of(row.gift)
+  when == :current or (when != :before and (@arrivals.is_empty() or @history[donor] != :unseen))
+}
+
 // An empty name is anonymous. Nothing ties two such gifts together, so each gets its own number.
-simd fn Ledger.find_or_add(edit self, text: [u8], size: Size, hash: u32, when: When) -> u32 {
+inline fn Ledger.find_or_add(edit self, text: [u8], size: Size, hash: u32, when: When) -> u32 {
   if @donors.find(text, size, hash) is some(known) { return known }
   number = u32(@history.size)
-  if size > 0 { @donors.add(text[..size], hash, number) }
-  if size > 0 and when == :current { @arrivals.push(Arrival { donor: number, hash }) }
-  @history.push(if size > 0 { :unseen } else { :anonymous })
+  if size == 0 {
+    @history.push(:anonymous)
+    return number
+  }
+
+  @donors.add(text[..size], hash, number)
+  @history.push(if when == :current { :unseen } else { :seen })
+  if when == :current { @arrivals.push(Arrival { donor: number, hash }) }
   number
 }
 

@@ -1,6 +1,10 @@
+import ./entries { gift_of }
+
+const gift = Entry { cents: 100, when: :current, donor: 0, campaign: 0 }
+
 fn batch_of(donors: [Str]) -> Batch {
   var batch = Batch()
-  for donor in donors { batch.add(donor, donor.size, 0, :current, 0, 100) }
+  for at, donor in donors { batch.add(donor, 0, Entry { ..gift, cents: 1 + at }) }
   batch
 }
 
@@ -15,19 +19,32 @@ test "a later batch shares the numbers of an earlier one" {
   var ledger = Ledger()
   ledger.append(batch_of(["ann"]))
   ledger.append(batch_of(["bo", "ann"]))
-  expect ledger.entries.list().map(entry => entry.donor) == [0, 1, 0]
+  expect ledger.entries.list().map(entry => (entry.donor, entry.cents)).sorted()
+    == [(0, 1), (0, 2), (1, 1)]
   expect ledger.donor_name(1) == "bo"
 }
 
 test "only an e-mail address is put in small letters, whatever its size and whatever follows it" {
   padding = "Z".repeat(each(0, 57, 58, 59, 100))
-  after = each("", "@".repeat(64))
+  is_quick = each(false, true)
   var batch = Batch(), ledger = Ledger()
   for name in ["{padding}`AZ[_@", "{padding}`AZ[_?"] {
-    batch.add(name + after, name.size, 0, :current, 0, 1)
+    if is_quick and name.size < 64 {
+      batch.add_small((name + "@".repeat(64)).bytes[..64], name.size, 0, gift_of(100, :current, 0))
+    } else {
+      batch.add(name, 0, gift)
+    }
   }
 
   ledger.append(batch)
   expect ledger.donor_name(0) == "{padding.lower_ascii()}`az[_@"
   expect ledger.donor_name(1) == "{padding}`AZ[_?"
+}
+
+test "a ledger may have more donors than a small entry can number" {
+  var ledger = Ledger()
+  ledger.history = List.filled(donor_limit - 1, History.anonymous)
+  for _ in 0..2 { ledger.append(batch_of(["ann", "bo"])) }
+  expect ledger.entries.list().map(entry => ledger.donor_name(entry.donor))
+    == ["ann", "ann", "bo", "bo"]
 }

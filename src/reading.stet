@@ -93,17 +93,13 @@ fn Export.read_sections(self, calendar: Calendar, today: Day) -> Coverage {
   }
 
   loop {
-    for part in cores.map(recent, section => @read_section(section, :everything, calendar, today)) {
-      coverage.add(part)
+    for part in @read_pass(recent, :everything, calendar, today) {
+      coverage.add(part else panic("this pass takes every row"))
     }
 
     if rest.is_empty() { return coverage }
     unseen = List.filled_by(ledger_count, ledger => Ledgers.unseen_hashes(ledger)).flatten()
-    pass = Pass.history(Filter.of(unseen))
-    parts: List<Coverage?> = cores.map(rest, section => {
-      @read_section(section, pass, calendar, today) catch NotHistory(_) { return none }
-    })
-
+    parts = @read_pass(rest, :history(Filter.of(unseen)), calendar, today)
     recent.clear()
     for at, section in rest.take() {
       if parts[at] is none { recent.push(section) } else { rest.push(section) }
@@ -116,26 +112,65 @@ fn Export.read_sections(self, calendar: Calendar, today: Day) -> Coverage {
   }
 }
 
-fn Export.read_section(
+// Deals out each number below `end`, once.
+locked port Turns = Counter { next }
+
+type Counter { end: Size, count: Size = 0 }
+
+fn Counter.next(edit self) -> Size? {
+  if @count == @end { return none }
+  @count += 1
+  @count - 1
+}
+
+// Returns the coverage of each section, or none for one that a pass for history had to give up on.
+// Each core takes the next section when it's free, and keeps its batches from one to the next.
+fn Export.read_pass(
   self,
-  section: Section,
+  parts: [Section],
   pass: Pass,
   calendar: Calendar,
   today: Day,
-) -> Coverage {
-  var intake = Intake(@plan.layout, pass, calendar, today), window = Window(), block = Block {}
+) -> List<Coverage?> {
+  by_core = with Turns = Counter { end: parts.size } {
+    cores.map(List.filled(min(cores.count(), parts.size), 0), _ => {
+      var intake = Intake(@plan.layout, pass, calendar, today), done = List<(Size, Coverage)>()
+      var window = Window(), block = Block {}
+      while Turns.next() is some(at) {
+        @read_section(parts[at], edit intake, edit window, edit block) catch NotHistory(_) {
+          _ = intake.take_coverage()
+          continue
+        }
+
+        done.push((at, intake.take_coverage()))
+      }
+
+      intake.send(1)
+      done
+    })
+  }
+
+  var coverages = List<Coverage?>.filled(parts.size, none)
+  for (at, coverage) in by_core.flatten() { coverages[at] = coverage }
+  coverages
+}
+
+fn Export.read_section(
+  self,
+  section: Section,
+  edit intake: Intake,
+  edit window: Window,
+  edit block: Block,
+) {
   var start = section.start
   while start + 1 < section.end {
     window.load(@source, start, min(section.end - start, max_window_bytes))
     if window.row_count() == 0 {
       // The next row is longer than a window, or it's the last one and has no line break.
-      intake.add_plainly(@source.bytes_at(start, section.end - start))
-      break
+      return intake.add_plainly(@source.bytes_at(start, section.end - start))
     }
 
     intake.add_window(window, edit block)
     start += window.rows_end()
   }
-
-  intake.finish()
 }
