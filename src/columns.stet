@@ -5,7 +5,8 @@
 import cpu/simd
 import cpu/simd512
 import ./hashing
-import ./window { Window, marks_bytes, text_bytes }
+import ./marks { marks_room, text_room }
+import ./window { Window }
 
 const lanes = 8
 
@@ -40,7 +41,7 @@ pub simd fn find_cells(
 ) {
   simd512.enable()
   simd.enable_gathers()
-  marks = window.marks[..marks_bytes]
+  marks = window.marks[..marks_room]
   last = u16(first + (count - 1) * stride)
   for group in 0..count.ceil_div(16) {
     var pairs = [u32(0); 16]
@@ -65,7 +66,7 @@ pub fn drop_returns(window: Window, count: RowCount, edit cells: Column<Cell>) {
 
 // The bytes of a word are in the order of the text, from its low end.
 inline fn word_at(text: [u8], cell: Cell, offset: u8) -> u64 {
-  require text.size == text_bytes
+  require text.size == text_room
 
   text.load_le64(Int(u32(start_of(cell)) + offset))
 }
@@ -119,7 +120,7 @@ pub simd fn read_days(
 ) {
   simd512.enable()
   simd.enable_gathers()
-  text = window.text[..text_bytes]
+  text = window.text[..text_room]
   for group in 0..count.ceil_div(lanes) {
     at = lanes * group
     var heads = [u64(0); lanes], tails = [u64(0); lanes]
@@ -166,7 +167,7 @@ pub simd fn read_amounts(
 ) {
   simd512.enable()
   simd.enable_gathers()
-  text = window.text[..text_bytes]
+  text = window.text[..text_room]
   for group in 0..count.ceil_div(lanes) {
     at = lanes * group
     var words = [u64(0); lanes]
@@ -211,7 +212,7 @@ pub simd fn apply_types(
 ) {
   simd512.enable()
   simd.enable_gathers()
-  text = window.text[..text_bytes]
+  text = window.text[..text_room]
   for group in 0..count.ceil_div(lanes) {
     at = lanes * group
     var words = [u64(0); lanes]
@@ -235,7 +236,7 @@ pub simd fn expect_word(
 ) {
   simd512.enable()
   simd.enable_gathers()
-  text = window.text[..text_bytes]
+  text = window.text[..text_room]
   for group in 0..count.ceil_div(lanes) {
     at = lanes * group
     var words = [u64(0); lanes]
@@ -262,7 +263,7 @@ pub simd fn hash_cells(
 ) {
   simd512.enable()
   simd.enable_gathers()
-  text = window.text[..text_bytes]
+  text = window.text[..text_room]
   least_bare_byte: u64 = if wants_bare { '"' + 1 } else { 0 }
   for group in 0..count.ceil_div(lanes) {
     at = lanes * group

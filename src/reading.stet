@@ -14,10 +14,11 @@ import ./export { Layout }
 import ./filter { Filter }
 import ./intake { CampaignNumbers, Campaigns, Intake, Ledgers, LockedLedger, NotHistory, Pass }
 import ./ledger { Ledger }
+import ./marks { max_text_bytes }
 import ./period { Day, Span }
 import ./sections { Section, SectionBytes, glimpse_bytes }
 import ./source { Source }
-import ./window { Window, max_window_bytes }
+import ./window { Window }
 
 pub type Export { source: Source, section_bytes: SectionBytes, plan: Plan }
 
@@ -164,7 +165,7 @@ fn Export.read_section(
 ) {
   var start = section.start
   while start + 1 < section.end {
-    window.load(@source, start, min(section.end - start, max_window_bytes))
+    window.load(@source, start, min(section.end - start, max_text_bytes))
     if window.row_count() == 0 {
       // The next row is longer than a window, or it's the last one and has no line break.
       return intake.add_plainly(@source.bytes_at(start, section.end - start))

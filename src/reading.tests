@@ -165,7 +165,7 @@ test "cores that meet the same donors and campaigns at once agree on their numbe
 }
 
 test "a row may be longer than a window" {
-  note = "x".repeat(max_window_bytes)
+  note = "x".repeat(max_text_bytes)
   text = "date,donor,amount,note\n2025-01-02,ann,1,\n2025-01-03,bo,2,{note}\n2025-01-04,cy,3,\n"
   expect entries_of(text, text.size) == ["current ann  100", "current bo  200", "current cy  300"]
 }

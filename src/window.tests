@@ -1,4 +1,5 @@
 import csv
+import ./marks { max_text_bytes }
 
 table Piece | text: Str {
   letter    | "a"
@@ -45,24 +46,32 @@ fn check_marks(text: Str) {
 }
 
 test "the marks are those of a plain loop, and only sound CSV has any" (
-  padding: u8,
+  lead: u8,
   pieces: List<Piece>,
 ) {
-  check_marks("\n{"x".repeat(padding)},{pieces.map(piece => piece.text).join("")}\n")
+  check_marks("\n{"x".repeat(lead)},{pieces.map(piece => piece.text).join("")}\n")
 }
 
-test "any three pieces are judged rightly at the edge of a block" {
+test "any three pieces are judged rightly at the edge of a chunk, a group or a slab" {
   pieces = [each(Piece.all).text, each(Piece.all).text, each(Piece.all).text].join("")
-  for padding in 59..64 { check_marks("\n{"x".repeat(padding)},{pieces}\n") }
+  for edge in [64, 512, 4096] {
+    for size in edge - 5..edge { check_marks("\n{"x".repeat(size)},{pieces}\n") }
+  }
 }
 
 test "a window can be all marks" {
-  check_marks("\n{each(",", "\n").repeat(max_window_bytes - 2)}\n")
+  check_marks("\n{each(",", "\n").repeat(max_text_bytes - 2)}\n")
 }
 
 test "text that isn't UTF-8 is refused, unless it's after the last line" {
   expect loaded(concat(["\na", [0xc3], "\n"])) is none
   expect loaded(concat(["\na\n", [0xc3]])) is not none
+}
+
+test "a character may cross from one chunk to the next, but may not be cut short there" {
+  lead = "\né" + "x".repeat(each(56..64) + each(0, 64, 4032))
+  expect loaded(lead + "€" + "x".repeat(200) + "é\n") is not none
+  expect loaded(concat([lead, [0xe2, 0x82], "x".repeat(each(0, 200)), "é\n"])) is none
 }
 
 test "rows are regular only if each has the right number of cells" {
