@@ -18,25 +18,38 @@ data Arrival { donor: u32, hash: u32 }
 
 pub fn Ledger.new() -> Ledger { Ledger {} }
 
-// How many rows are looked up together.
-const run_size = 128
+// How many rows are added to the entries together.
+const run_size = 256
 
-// With a million donors, each lookup waits for memory twice. So a run of rows takes each stage
-// together, which lets those waits overlap.
+// How many lookups it takes for a prefetch to arrive.
+const lead = 16
+
+// With a million donors, each lookup waits for memory twice. So a row's bucket and then its record
+// are fetched while the rows before it are compared.
 pub simd fn Ledger.append(edit self, batch: Batch) {
   simd512.enable()
-  var places = [u32(0); run_size], donors = [u32(0); run_size], gifts = [Gift(0); run_size]
+  var places = [u32(0); lead], donors = [u32(0); run_size], gifts = [Gift(0); run_size]
   var others = [u8(0); run_size]
-  for rows in batch.rows.chunks(run_size) {
-    for row in rows { @donors.prefetch_bucket(row.hash) }
-    for at, row in rows {
-      places[at] = @donors.prefetch_record(row.hash, row.name_size)
-    }
+  for row in batch.rows.first_items(2 * lead) { @donors.prefetch_bucket(row.hash) }
+  for at, row in batch.rows.first_items(lead) {
+    places[at] = @donors.prefetch_record(row.hash, row.name_size)
+  }
+
+  for start in 0..batch.rows.size by run_size {
+    ahead = batch.rows[start..]
+    rows = ahead.first_items(run_size)
 
     // Most rows are small gifts, from donors who are where the table would look first.
     var usual_count: Size = 0, other_count: Size = 0
     for at, row in rows {
-      if @donors.number_at(places[at], batch.names[row.name_start..], row.name_size) is some(donor)
+      place = places[at % lead]
+      if ahead.get(at + 2 * lead) is some(later) { @donors.prefetch_bucket(later.hash) }
+      if ahead.get(at + lead) is some(later) {
+        places[at % lead] = @donors.prefetch_record(later.hash, later.name_size)
+      }
+
+      batch.names.prefetch(Int(row.name_start) + 1024)
+      if @donors.number_at(place, batch.names[row.name_start..], row.name_size) is some(donor)
           and @is_just_an_entry(row, donor) {
         (gifts[usual_count], donors[usual_count]) = (row.gift, donor)
         usual_count += 1

@@ -54,7 +54,11 @@ pub inline fn Numbering.prefetch_bucket(self, hash: u32) { @buckets.prefetch(@ho
 // Returns the place of the record that most likely has this hash, and starts to fetch it.
 pub inline fn Numbering.prefetch_record(self, hash: u32, size: Size) -> u32 {
   bucket = @buckets[@home(hash)]
-  if bucket.matches(hash) == 0 { return vacant }
+  if bucket.matches(hash) == 0 {
+    if bucket.is_full() { @buckets.prefetch(@home(hash) + 1) }
+    return vacant
+  }
+
   place = bucket.places[masks.first_set_bit(bucket.matches(hash))]
   page = @pages[page_of(place)]
   page.prefetch(offset_of(place))
