@@ -18,7 +18,6 @@ pub data Block {
   donors: Column<Cell> = [0; block_rows],
   donor_hashes: Column<u32> = [0; block_rows],
   campaigns: Column<Cell> = [0; block_rows],  // As they're written, with any quotes or spaces.
-  campaign_hashes: Column<u32> = [0; block_rows],
   campaign_numbers: Column<u32> = [0; block_rows],
   gifts: Column<Gift> = [0; block_rows],
   scratch: Column<Cell> = [0; block_rows],
@@ -43,14 +42,13 @@ pub fn Block.read(edit self, window: Window, layout: Layout, currency: Word, fir
   }
 
   find(window, layout, layout.donor, first_row, @count, edit @donors)
-  columns.hash_cells(window, @donors, @count, true, edit @donor_hashes, edit @days)
+  columns.hash_cells(window, @donors, @count, edit @donor_hashes, edit @days)
 }
 
 // Without a column for them, the campaigns stay empty.
-pub fn Block.read_campaigns(edit self, window: Window, layout: Layout) {
+pub fn Block.find_campaigns(edit self, window: Window, layout: Layout) {
   column = layout.campaign else return
   find(window, layout, column, @first_row, @count, edit @campaigns)
-  columns.hash_cells(window, @campaigns, @count, false, edit @campaign_hashes, edit @days)
 }
 
 fn find(

@@ -251,20 +251,18 @@ pub simd fn expect_word(
   }
 }
 
-// Works out `hashing.hash_of` each cell as it's written. If `wants_bare` is true, a row is odd if
-// its cell may have quotes or spaces around it.
+// Works out `hashing.hash_of` each cell. A row is odd if its cell may have quotes or spaces around
+// it.
 pub simd fn hash_cells(
   window: Window,
   cells: Column<Cell>,
   count: RowCount,
-  wants_bare: Bool,
   edit hashes: Column<u32>,
   edit days: Column<u32>,
 ) {
   simd512.enable()
   simd.enable_gathers()
   text = window.text[..text_room]
-  least_bare_byte: u64 = if wants_bare { '"' + 1 } else { 0 }
   for group in 0..count.ceil_div(lanes) {
     at = lanes * group
     var next = [u32(0); lanes], left = [0; lanes], words = [u64(0); lanes]
@@ -296,8 +294,7 @@ pub simd fn hash_cells(
 
     for k in 0..lanes {
       hashes[at + k] = hashing.finish(states[k])
-      is_bare =
-        (min(firsts[k], lasts[k] >> 56) >= least_bare_byte) | (u64(size_of(cells[at + k])) == 0)
+      is_bare = (min(firsts[k], lasts[k] >> 56) > '"') | (u64(size_of(cells[at + k])) == 0)
       days[at + k] = if is_bare { days[at + k] } else { odd }
     }
   }

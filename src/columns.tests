@@ -92,7 +92,7 @@ test "the hashes are those of the plain function" (sizes: List<u8>) {
   texts = (sizes.first_items(40) + [0]).map(size => Text("Ann.Lee@example.org".repeat(14)[..size]))
   (window, cells) = column_of(texts)
   var hashes = [u32(0); block_rows], days = [u32(1); block_rows]
-  hash_cells(window, cells, texts.size, true, edit hashes, edit days)
+  hash_cells(window, cells, texts.size, edit hashes, edit days)
   expect hashes[..texts.size].list() == texts.map(text => hashing.hash_of(text))
   expect not days[..texts.size].has(odd)
 }
@@ -100,8 +100,6 @@ test "the hashes are those of the plain function" (sizes: List<u8>) {
 test "a cell that needs trimming or unquoting isn't bare" {
   (window, cells) = column_of([" a", "a\t", "12345678 ", "\"a\"", "\"\"", "a b", ""])
   var hashes = [u32(0); block_rows], days = [u32(1); block_rows]
-  hash_cells(window, cells, 7, false, edit hashes, edit days)
-  expect not days[..7].has(odd)
-  hash_cells(window, cells, 7, true, edit hashes, edit days)
+  hash_cells(window, cells, 7, edit hashes, edit days)
   expect days[..7].list() == [odd, odd, odd, odd, odd, 1, 1]
 }

@@ -6,15 +6,15 @@ import ./batch { Batch }
 import ./block { Block, unusual }
 import ./books { ledger_count, ledger_for }
 import ./calendar { Calendar }
-import ./columns { Cell, Word, block_rows, size_of, start_of }
+import ./columns { Word, block_rows, size_of, start_of }
 import ./coverage { Coverage }
 import ./entries { Entry }
 import ./export { Layout }
 import ./filter { Filter }
 import ./hashing { hash_of }
 import ./ledger { Ledger }
-import ./names { Numbering }
 import ./period { Day, Span }
+import ./spellings { Spellings }
 import ./window { Window }
 
 // Each ledger has its own lock.
@@ -60,8 +60,8 @@ pub type Intake {
   today: Day,
   coverage: Coverage = Coverage {},
   batches: [Batch; ledger_count] = [Batch(); ledger_count],
-  campaigns: Map<Text, u32> = Map(),        // The numbers that this intake has asked for.
-  campaign_cells: Numbering = Numbering(),  // The same, by how a cell spells the name.
+  campaigns: Map<Text, u32> = Map(),  // The numbers that the plain reader's rows have needed.
+  spellings: Spellings = Spellings(),
   has_campaigns: Bool = false,
   anonymous_count: Size = 0,
 }
@@ -134,24 +134,25 @@ simd fn Intake.add_block(edit self, window: Window, block: Block) {
 }
 
 simd fn Intake.number_campaigns(edit self, window: Window, edit block: Block) {
-  block.read_campaigns(window, @layout)
+  block.find_campaigns(window, @layout)
   for at in 0..block.count {
-    if block.cents[at] == 0 { continue }
-    block.campaign_numbers[at] =
-      @campaign_in(window, block.campaigns[at], block.campaign_hashes[at])
+    (start, size) = (Int(start_of(block.campaigns[at])), Int(size_of(block.campaigns[at])))
+    if @spellings.recall(window.text[start..start + 64], size) is some(number) {
+      block.campaign_numbers[at] = number
+    } else if block.cents[at] != 0 {
+      hint.cold_path()
+      block.campaign_numbers[at] = @campaign_spelled(window.text[start..start + size])
+    }
   }
 }
 
-inline fn Intake.campaign_in(edit self, window: Window, cell: Cell, hash: u32) -> u32 {
-  text = window.text[start_of(cell)..]
-  @campaign_cells.find(text, size_of(cell), hash) else @new_spelling(text[..size_of(cell)], hash)
-}
-
-fn Intake.new_spelling(edit self, cell: [u8], hash: u32) -> u32 {
+fn Intake.campaign_spelled(edit self, cell: [u8]) -> u32 {
   hint.no_inline()
-  number = @campaign_called(export.cell_text(cell))
-  @campaign_cells.add(cell, hash, number)
-  number
+  @spellings.learn(cell, () => {
+    name = export.cell_text(cell)
+    if not name.is_empty() { @has_campaigns = true }
+    Campaigns.number(name)
+  })
 }
 
 fn Intake.campaign_called(edit self, name: Str) -> u32 {
