@@ -1,10 +1,10 @@
 // Reads a few hundred of a window's rows into columns.
 import masks
 import cpu/simd512
-import ./calendar { Calendar }
+import ./calendar { Calendar, When }
 import ./columns { Cell, Column, RowCount, ShortCents, Word, block_rows, odd }
 import ./coverage { Coverage, after_all }
-import ./entries { Gift, gift_of, is_small }
+import ./entries { Gift, is_small, pack }
 import ./export { Layout }
 import ./period { Day }
 import ./window { Window }
@@ -89,15 +89,14 @@ simd fn find_odd(days: [u32]) -> Int? {
 
 // Says whether any row that counts is in one of the two spans.
 pub simd fn Block.meets(self, calendar: Calendar) -> Bool {
-  var found = 0
+  var found: u32 = 0
   for at in 0..@count {
-    day = Int(@days[at])
-    is_earlier = (calendar.earlier.first <= day) & (day <= calendar.earlier.last)
-    is_current = (calendar.current.first <= day) & (day <= calendar.current.last)
-    found += Int((@cents[at] != 0) & (is_earlier | is_current))
+    day = i32.wrap(@days[at])
+    is_kept = (@cents[at] != 0) & (day <= i32(calendar.current.last))
+    found |= if is_kept { calendar.when_number(day) } else { 0 }
   }
 
-  found > 0
+  found != Int(When.before)
 }
 
 // What `gifts` has for a row that isn't a small gift from a donor with a short name.
@@ -107,19 +106,19 @@ pub const unusual: Gift = 1
 pub simd fn Block.pack_gifts(edit self, calendar: Calendar) {
   simd512.enable()
   for at in 0..@count {
-    (day, cents, campaign) = (Int(@days[at]), @cents[at], @campaign_numbers[at])
+    (day, cents, campaign) = (i32.wrap(@days[at]), @cents[at], @campaign_numbers[at])
     is_usual = is_small(cents, campaign) & ((@donors[at] >> 16) -% 1 < 63)
-    gift = gift_of(cents, calendar.when_so_far(day), campaign)
+    gift = pack(cents, calendar.when_number(day), campaign)
     @gifts[at] = if is_usual { gift } else { unusual }
-    @cents[at] = if day > calendar.current.last { 0 } else { cents }
+    @cents[at] = if day > i32(calendar.current.last) { 0 } else { cents }
   }
 }
 
 // Calls `visit` with the position of each row that counts.
 pub inline fn Block.each_row(self, visit: fn(Int)) {
-  for start in 0..@count by 64 {
-    var rows = masks.bitmask_x64(k => @cents[start + k] != 0)
-      & (u64.max_value() >> (64 - min(@count - start, 64)))
+  for start in 0..@count by 16 {
+    var rows = u64(masks.bitmask_x16(k => @cents[start + k] != 0))
+      & ((u64(1) << min(@count - start, 16)) - 1)
     while rows != 0 {
       visit(start + masks.first_set_bit(rows))
       rows = masks.clear_first_set_bit(rows)
@@ -130,23 +129,20 @@ pub inline fn Block.each_row(self, visit: fn(Int)) {
 // The same as adding up `Coverage.of_row` for each row that counts.
 pub simd fn Block.coverage(self, calendar: Calendar, today: Day) -> Coverage {
   simd512.enable()
-  var first: Int = after_all, last: Int = coverage.before_all, last_before_today = last
-  var turnover = 0, earlier_rest = 0, rows_after = 0
+  (never_first, never_last) = (i32(after_all), i32(coverage.before_all))
+  rest = calendar.earlier_rest
+  var first = never_first, last = never_last, last_before_today = never_last
+  var turnover = 0, earlier_rest = 0, rows_after: i32 = 0
   for at in 0..@count {
-    (day, cents) = (Int(@days[at]), @cents[at])
-    counts = cents != 0
-    first = min(first, if counts { day } else { after_all })
-    last = max(last, if counts { day } else { coverage.before_all })
+    (day, cents) = (i32.wrap(@days[at]), @cents[at])
+    counted_day = if cents != 0 { day } else { never_last }
+    first = min(first, if cents != 0 { day } else { never_first })
+    last = max(last, counted_day)
     last_before_today =
-      max(last_before_today, if counts & (day < today) { day } else { coverage.before_all })
-    turnover += cents.abs()
-    earlier_rest += if (calendar.earlier_rest.first <= day) & (day <= calendar.earlier_rest.last) {
-      cents
-    } else {
-      0
-    }
-
-    rows_after += Int(counts & (day > calendar.current.last))
+      max(last_before_today, if day < i32(today) { counted_day } else { never_last })
+    turnover += Int(cents).abs()
+    earlier_rest += Int(if (i32(rest.first) <= day) & (day <= i32(rest.last)) { cents } else { 0 })
+    rows_after += if counted_day > i32(calendar.current.last) { 1 } else { 0 }
   }
 
   Coverage { first, last, last_before_today, turnover, earlier_rest, rows_after }

@@ -51,9 +51,20 @@ pub inline fn Calendar.when(self, day: Day) -> When? {
   if day > @current.last and day >= @current.first { none } else { @when_so_far(day) }
 }
 
-// The same for a day that isn't after the current span, in a form that vector code can use.
-pub inline fn Calendar.when_so_far(self, day: Int) -> When {
-  is_earlier = (@earlier.first <= day) & (day <= @earlier.last)
-  earlier: When = if day <= @overdue_through { :overdue } else { :not_overdue }
-  if day >= @current.first { :current } else if is_earlier { earlier } else { :before }
+// The same for a day that isn't after the current span.
+pub inline fn Calendar.when_so_far(self, day: Day) -> When { When.all[@when_number(i32(day))] }
+
+// The position of that in `When`, which vector code can work out for 16 days at once.
+pub inline fn Calendar.when_number(self, day: i32) -> u32 {
+  is_earlier = (i32(@earlier.first) <= day) & (day <= i32(@earlier.last))
+  earlier = if day <= i32(@overdue_through) { number_of(:overdue) } else { number_of(:not_overdue) }
+  if day >= i32(@current.first) {
+    number_of(:current)
+  } else if is_earlier {
+    earlier
+  } else {
+    number_of(:before)
+  }
 }
+
+inline fn number_of(when: When) -> u32 { u32(Int(when)) }

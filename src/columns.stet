@@ -25,8 +25,8 @@ pub inline fn start_of(cell: Cell) -> u16 { u16.wrap(cell) }
 
 pub inline fn size_of(cell: Cell) -> u16 { u16(cell >> 16) }
 
-// Any amount that comes of eight bytes, even if they aren't digits.
-pub type ShortCents = Int where -(1 << 40) <= it <= 1 << 40
+// An amount that's read here has at most eight digits.
+pub type ShortCents = i32
 
 // The day of an odd row.
 pub const odd: u32 = 0
@@ -121,42 +121,63 @@ pub simd fn read_days(
   simd512.enable()
   simd.enable_gathers()
   text = window.text[..text_room]
+  var last_head: u64 = 0, last_tail: u64 = 0, last_day = odd
   for group in 0..count.ceil_div(lanes) {
     at = lanes * group
     var heads = [u64(0); lanes], tails = [u64(0); lanes]
     for k in 0..lanes { heads[k] = word_at(text, cells[at + k], 0) }
     for k in 0..lanes { tails[k] = word_at(text, cells[at + k], 8) }
+
+    // In a file that's in order, nearly every row has the same date as the one before.
+    var changes: u32 = 0
+    for k in 0..lanes {
+      is_same = ((heads[k] ^ last_head) | ((tails[k] ^ last_tail) <<% 40)) == 0
+      changes |= if is_same { 0 } else { u32(1) << k }
+    }
+
+    if changes == 0 {
+      for k in 0..lanes { days[at + k] = last_day }
+      continue
+    }
+
     for k in 0..lanes {
       days[at + k] = day_from(heads[k], tails[k], size_of(cells[at + k]))
     }
+
+    last = cells[at + lanes - 1]
+    (last_head, last_tail, last_day) =
+      (word_at(text, last, 0), word_at(text, last, 8), days[at + lanes - 1])
   }
 }
 
 const point: u64 = 0x2e ^ 0x30
 
-// Reads an amount of up to eight bytes, such as 25, 25.5 or -25.50, and says whether it was one.
-inline fn cents_from(word: u64, size: u64) -> (ShortCents, Bool) {
+// Reads an amount such as 25, 25.5 or -25.50, of up to eight bytes and six digits before the point.
+// Returns `not_cents` for anything else.
+inline fn cents_from(word: u64, size: u64) -> Int {
   is_negative = (word & 0xff) == '-'
   length = if is_negative { size -% 1 } else { size }
-  digits = first_bytes((if is_negative { word >> 8 } else { word }) ^ zeros, length)
-  has_two_places = (((digits >> 40) & 0xff) == point) & (length > 3)
-  has_one_place = (((digits >> 48) & 0xff) == point) & (length > 2)
-  units = if has_two_places {
-    digits <<% 24
+  written = first_bytes((if is_negative { word >> 8 } else { word }) ^ zeros, length)
+
+  // Each form becomes eight digits, of which the last two are the cents.
+  has_two_places = (((written ^ (point << 40)) & (0xff << 40)) == 0) & (length > 3)
+  has_one_place = (((written ^ (point << 48)) & (0xff << 48)) == 0) & (length > 2)
+  digits = if has_two_places {
+    (written & 0xffff_0000_0000_0000) | ((written <<% 8) & 0xffff_ffff_ffff)
   } else if has_one_place {
-    digits <<% 16
+    (written & 0xffff_ffff_ffff) | ((written >> 8) & 0xff_0000_0000_0000)
+  } else if length <= 6 {
+    written >> 16
   } else {
-    digits
+    0xff
   }
 
-  places = if has_two_places { digits >> 48 } else if has_one_place { digits >> 56 } else { 0 }
-  cents = Int(
-    (pairs_value(digit_pairs(units)) & 0xffff_ffff) * 100 + (places & 0xff) * 10 + (places >> 8)
-  )
-
-  is_usual = ((non_digits(units) | non_digits(places)) == 0) & (length -% 1 < 8) & (size <= 8)
-  (if is_negative { -cents } else { cents }, is_usual)
+  cents = Int(pairs_value(digit_pairs(digits)))
+  is_usual = (non_digits(digits) | (((length -% 1) | (size -% 1)) >> 3)) == 0
+  if not is_usual { not_cents } else if is_negative { -cents } else { cents }
 }
+
+const not_cents = -(1 << 31)
 
 pub simd fn read_amounts(
   window: Window,
@@ -173,9 +194,11 @@ pub simd fn read_amounts(
     var words = [u64(0); lanes]
     for k in 0..lanes { words[k] = word_at(text, cells[at + k], 0) }
     for k in 0..lanes {
-      (amount, is_usual) = cents_from(words[k], size_of(cells[at + k]))
-      cents[at + k] = amount
-      days[at + k] = if is_usual { days[at + k] } else { odd }
+      cents[at + k] = i32(cents_from(words[k], size_of(cells[at + k])))
+    }
+
+    for k in 0..lanes {
+      days[at + k] = if cents[at + k] == not_cents { odd } else { days[at + k] }
     }
   }
 }
@@ -195,7 +218,7 @@ pub fn Word.of(text: [u8]) -> Word? {
 }
 
 inline fn Word.matches(self, word: u64, size: u64) -> Bool {
-  (((word & @mask) | @case_bits) == @lower) & (size == @size)
+  ((((word & @mask) | @case_bits) ^ @lower) | (size ^ @size)) == 0
 }
 
 const gift = Word.of("gift") else panic("it's short")

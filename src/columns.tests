@@ -26,7 +26,7 @@ fn amounts_of(texts: [Text], kind: Str = "") -> List<Int?> {
   read_amounts(window, cells, texts.size, edit cents, edit days)
   (kinds_window, kinds) = column_of(texts.map(_ => Text(kind)))
   apply_types(kinds_window, kinds, texts.size, edit cents, edit days)
-  List.filled_by(texts.size, at => if days[at] == odd { none } else { cents[at] })
+  List.filled_by(texts.size, at => if days[at] == odd { none } else { Int(cents[at]) })
 }
 
 // Every text that differs from this one in one byte, or stops short of it.
@@ -63,13 +63,33 @@ test "a date with any byte changed is read as the plain reader would" {
   })
 }
 
-test "an amount of up to eight bytes is read as the plain reader would" {
-  texts =
-    near(each("7", "-7", "1.5", "-0.05", "12.34", "12345678", "-1234.56", "99999.99", "123456.78"))
-  expect amounts_of(texts) == texts.map(text => if text.size > 8 {
-    none
-  } else {
-    parse_cents(text).map(cents => Int(cents))
+test "a date is read afresh if it differs from those before it" {
+  usual = each("2025-10-21T1", "2025-10-21", "2025-02-30")
+  for text in near("2025-10-21T1") {
+    texts = List.filled(2 * lanes, Text(usual)) + [text] + List.filled(2 * lanes, Text(usual))
+    expect days_of(texts) == texts.map(alone => days_of([alone])[0])
+  }
+}
+
+test "a short amount is read as the plain reader would" {
+  texts = near(
+    each(
+      "7",
+      "-7",
+      "1.5",
+      "-0.05",
+      "12.34",
+      "12345678",
+      "-999999",
+      "999999.9",
+      "-1234.56",
+      "99999.99",
+      "123456.78",
+    )
+  )
+  expect amounts_of(texts) == texts.map(text => {
+    is_short = text.size <= 8 and text.trim_prefix("-").cut('.').0.size <= 6
+    if is_short { parse_cents(text).map(cents => Int(cents)) } else { none }
   })
 }
 

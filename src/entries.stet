@@ -20,8 +20,14 @@ pub inline fn is_small(cents: Int, campaign: u32) -> Bool {
 }
 
 // The result means nothing unless `is_small`.
-pub inline fn gift_of(cents: Int, when: When, campaign: u32) -> Gift {
-  (u32.wrap(cents) <<% 12) | (campaign <<% 4) | (u32(Int(when)) << 2)
+pub inline fn pack(cents: i32, when_number: u32, campaign: u32) -> Gift {
+  (u32.wrap(cents) <<% 12) | (campaign <<% 4) | (when_number <<% 2)
+}
+
+pub fn gift_of(cents: Int, when: When, campaign: u32) -> Gift {
+  require is_small(cents, campaign)
+
+  pack(i32(cents), u32(Int(when)), campaign)
 }
 
 pub inline fn when_of(gift: Gift) -> When { When.all[Int((gift >> 2) & 3)] }

@@ -12,6 +12,6 @@ test "sifting keeps the rows that the filter may have, and few that it wasn't gi
   var column = [u32(0); block_rows], cents = [ShortCents(7); block_rows]
   column.copy_from(hashes)
   filter.sift(column, block_rows, edit cents)
-  expect cents.list() == hashes.map(hash => if filter.may_have(hash) { 7 } else { 0 })
+  expect cents.list() == hashes.map(hash => if filter.may_have(hash) { i32(7) } else { 0 })
   expect cents.count(amount => amount != 0) < 105
 }

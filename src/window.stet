@@ -34,7 +34,13 @@ pub fn Window.rows_end(self) -> Size {
 // Says whether every row has this many cells. A blank line has one.
 pub fn Window.is_regular(self, cell_count: Size) -> Bool {
   if @row_count() * cell_count >= @counts.marks { return false }
-  var stray: u8 = 0
-  for row in 1..=@row_count() { stray |= @text[@mark(row * cell_count)] ^ '\n' }
+  (text, marks) = (@text[..text_room], @marks[..marks_room])
+  step = u16(min(cell_count, @counts.marks))
+  var stray: u8 = 0, at: u16 = 0
+  for _ in 0..@row_count() {
+    at += step
+    stray |= text[marks.load_le16(2 * Int(at))] ^ '\n'
+  }
+
   stray == 0
 }
