@@ -1,10 +1,12 @@
 // Finds the few donors whose gifts are far above the usual, and says whether they hide what
 // everyone else did.
+import parallel
 import sorted/numbers
 import ./bridge { Bridge }
 import ./category { Category }
 import ./donors { Donors }
 import ./ledger { Ledger }
+import ./money { max_cents }
 
 // A large donor gave at least this many times as much as the median donor.
 const large_multiple = 10
@@ -49,15 +51,14 @@ fn weight(donors: Donors, donor: Int) -> Int {
 data Candidate { weight: Int, ledger: Size, donor: Size }
 
 fn largest_donors(ledgers: [Ledger], tallies: [Donors], max_donors: Size) -> List<LargeDonor> {
+  if max_donors == 0 { return [] }
   median = median_weight(tallies) else return []
-  var candidates = List<Candidate>()
-  for ledger, donors in tallies {
-    for donor in 0..donors.categories.size {
-      if weight(donors, donor) >= large_multiple * median {
-        candidates.push(Candidate { weight: weight(donors, donor), ledger, donor })
-      }
-    }
-  }
+  var candidates = parallel
+    .filled_by(tallies.size, ledger => {
+      donors_between(tallies[ledger], large_multiple * median, max_cents)
+        .map(donor => Candidate { weight: weight(tallies[ledger], donor), ledger, donor })
+    })
+    .flatten()
 
   // It takes a search to find a name, so that's only done for those who could get a place.
   candidates.sort_by_int(candidate => -candidate.weight)
@@ -82,15 +83,54 @@ fn largest_donors(ledgers: [Ledger], tallies: [Donors], max_donors: Size) -> Lis
   large
 }
 
+// Returns the donors whose weight is from `low` to `high`.
+simd fn donors_between(donors: Donors, low: Int, high: Int) -> List<Size> {
+  var found = List<Size>()
+  for donor in 0..donors.categories.size {
+    if (low <= weight(donors, donor)) & (weight(donors, donor) <= high) { found.push(donor) }
+  }
+
+  found
+}
+
+// Counts the donors whose weight is above zero, and at most `high`.
+simd fn count_up_to(donors: Donors, high: Int) -> Int {
+  var count = 0
+  for donor in 0..donors.categories.size {
+    count += Int((0 < weight(donors, donor)) & (weight(donors, donor) <= high))
+  }
+
+  count
+}
+
 // Leaves out the inactive, and takes the lower of two middle values.
+//
+// Each ledger has a fair sample of the donors, so the median is nearly always close to the first
+// ledger's. Then only the weights around there have to be sorted.
 fn median_weight(tallies: [Donors]) -> Int? {
-  var weights = tallies.flat_map(
-    donors => List.filled_by(donors.categories.size, donor => weight(donors, donor))
-  )
-  weights.retain(each_weight => each_weight > 0)
-  if weights.is_empty() { return none }
+  sample = sorted_weights(tallies.first_items(1), 1, max_cents)
+  (some(low), some(high)) = (sample.get(sample.size * 49 / 100), sample.get(sample.size * 51 / 100))
+    else return median_between(tallies, 1, max_cents)
+  median_between(tallies, low, high) else median_between(tallies, 1, max_cents)
+}
+
+// Returns the median if it's from `low` to `high`.
+fn median_between(tallies: [Donors], low: Int, high: Int) -> Int? {
+  counts =
+    parallel.map(tallies, donors => (count_up_to(donors, low - 1), count_up_to(donors, max_cents)))
+  middle = (counts.sum(count => count.1) - 1) / 2
+  sorted_weights(tallies, low, high).get(middle - counts.sum(count => count.0))
+}
+
+fn sorted_weights(tallies: [Donors], low: Int, high: Int) -> List<Int> {
+  var weights = parallel
+    .map(tallies, donors => {
+      donors_between(donors, low, high).map(donor => weight(donors, donor))
+    })
+    .flatten()
+
   numbers.sort_ints(edit weights)
-  weights[(weights.size - 1) / 2]
+  weights
 }
 
 fn effect_on(everyone_else: Trend, whole: Trend) -> Effect {
