@@ -60,7 +60,7 @@ pub inline fn Batch.add_small(edit self, text: [u8], size: Size, hash: u32, gift
 inline fn Batch.make_room(edit self, size: Size) {
   if @used + size + 64 > @names.size {
     hint.cold_path()
-    @names.grow_to(2 * (@used + size + 64), 0)
+    @names.grow_to((@used + size + 64) * 5 / 4, 0)
   }
 }
 

@@ -2,8 +2,8 @@
 import ./calendar { When }
 import ./money { Cents }
 
-// A gift, or a refund if `cents` is negative. `donor` is a position in the ledger, and `campaign`
-// is one in the books.
+// The sum of one or more of a donor's gifts and refunds. `donor` is a position in the ledger, and
+// `campaign` is one in the books.
 pub data Entry { cents: Cents, when: When, donor: u32, campaign: u32 }
 
 // All of an entry but its donor. From the low end, it has 2 bits that are left for the donor, 2 for
@@ -29,6 +29,16 @@ pub fn gift_of(cents: Int, when: When, campaign: u32) -> Gift {
 
   pack(i32(cents), u32(Int(when)), campaign)
 }
+
+// A Gift that stands for none.
+pub const no_gift: Gift = 0
+
+// Says whether two gifts are for the same span and campaign, and a Gift has room for their sum.
+pub inline fn can_merge(a: Gift, b: Gift) -> Bool {
+  (((a ^ b) & 0xfff) == 0) & is_small(Int(i32.wrap(a) >> 12) + Int(i32.wrap(b) >> 12), 0)
+}
+
+pub inline fn merge(a: Gift, b: Gift) -> Gift { a +% (b & 0xffff_f000) }
 
 pub inline fn when_of(gift: Gift) -> When { When.all[Int((gift >> 2) & 3)] }
 

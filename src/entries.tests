@@ -37,3 +37,18 @@ test "entries that are added together may cross pages" {
 
   expect entries.list() == pushed + pushed
 }
+
+type Small = Int where -amount_limit <= it < amount_limit
+
+test "gifts merge just if they're alike and their sum fits" (
+  a: Small,
+  b: Small,
+  is_same: (Bool, Bool),
+) {
+  first = gift_of(a, :current, 255)
+  second =
+    gift_of(b, if is_same.0 { :current } else { :overdue }, if is_same.1 { 255 } else { 127 })
+  expect can_merge(first, second) == (is_same == (true, true) and is_small(a + b, 0))
+  if can_merge(first, second) { expect merge(first, second) == gift_of(a + b, :current, 255) }
+  expect not can_merge(no_gift, first)
+}

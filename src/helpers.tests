@@ -1,7 +1,8 @@
 // Builds an export for a test, and reads it as the program would.
 import time { Date }
 import ./books { Books }
-import ./calendar { Calendar }
+import ./calendar { Calendar, When }
+import ./category { History }
 import ./money { amount_text }
 import ./period { Comparison, Day, Grace, Period, date_of }
 import ./reading { Export }
@@ -19,6 +20,22 @@ pub fn Gifts.add(edit self, day: Day, donor: Str, campaign: Str, cents: Int) {
 pub fn Gifts.books(self, comparison: Comparison) -> Books {
   var export = Export.of(:memory(copy @text.bytes))
   export.read(Calendar.of(comparison), today)
+}
+
+// A donor's total for one span and campaign, which doesn't depend on which rows were merged.
+pub data Total { donor: Text, history: History, when: When, campaign: Text, cents: Int }
+
+pub fn totals_in(books: Books) -> List<Total> {
+  books.ledgers.flat_map(ledger => {
+    groups = ledger.entries.list().group_by(entry => (entry.donor, Int(entry.when), entry.campaign))
+    groups.map((_, entries) => Total {
+      donor: ledger.donor_name(entries[0].donor),
+      history: ledger.history[entries[0].donor],
+      when: entries[0].when,
+      campaign: books.campaigns[entries[0].campaign],
+      cents: entries.sum(entry => entry.cents),
+    })
+  })
 }
 
 pub fn compare_2025(as_of: Date, grace: Grace = 30) -> Comparison {

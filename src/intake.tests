@@ -4,7 +4,7 @@ import ./books { Books }
 import ./calendar { When }
 import ./category { History }
 import ./export { BadLine }
-import ./helpers { compare_2025, today }
+import ./helpers { compare_2025, today, totals_in }
 import ./period { date_of }
 import ./reading { Export }
 import ./money { Cents }
@@ -68,11 +68,11 @@ fn any_cell(column: Str, usual: [Text], odd: [Text], day: Day, rarity: Int) -> T
   }
 }
 
-// Each entry, with what's known of its donor's history.
+// Each donor's total for each span and campaign, with what's known of its donor's history.
 data Seen { entries: List<Text>, coverage: Coverage, has_campaigns: Bool }
 
-fn describe(donor: Str, history: History, when: When, campaign: Str, cents: Int) -> Text {
-  "{donor} {history.name} {when.name} {campaign} {cents}"
+fn describe(donor: Str, history: History, when: When, campaign: Str) -> Text {
+  "{donor} {history.name} {when.name} {campaign}"
 }
 
 fn read_plainly(text: [u8], calendar: Calendar) -> Seen {
@@ -82,7 +82,7 @@ fn read_plainly(text: [u8], calendar: Calendar) -> Seen {
   })
 
   veterans = Set.of(rows.filter(row => row.0 < calendar.current.first).map(row => row.1))
-  var entries = List<Text>(), coverage = Coverage {}
+  var entries = List<Text>(), totals = Map<Text, Int>(), coverage = Coverage {}
   for (day, donor, campaign, cents) in rows {
     coverage.add(Coverage.of_row(day, cents, calendar, today))
     history: History = if donor == "" {
@@ -94,9 +94,16 @@ fn read_plainly(text: [u8], calendar: Calendar) -> Seen {
     }
 
     if calendar.when(day) is some(when) and when != :before {
-      entries.push(describe(donor, history, when, campaign, cents))
+      key = describe(donor, history, when, campaign)
+      if donor == "" {
+        entries.push("{key} {cents}")
+      } else {
+        totals.get_or_insert(key, 0) += cents
+      }
     }
   }
+
+  entries.append(totals.map((key, cents) => "{key} {cents}"))
 
   Seen { entries: entries.sorted(), coverage, has_campaigns: rows.any(row => row.2 != "") }
 }
@@ -104,10 +111,9 @@ fn read_plainly(text: [u8], calendar: Calendar) -> Seen {
 fn read_quickly(text: [u8], calendar: Calendar, section_bytes: Size) -> Seen {
   var file = Export.of(:memory(copy text), section_bytes)
   read: Books = file.read(calendar, today)
-  entries = read.ledgers.flat_map(ledger => ledger.entries.list().map(entry => {
-    (donor, campaign) = (ledger.donor_name(entry.donor), read.campaigns[entry.campaign])
-    describe(donor, ledger.history[entry.donor], entry.when, campaign, entry.cents)
-  }))
+  entries = totals_in(read).map(total => {
+    "{describe(total.donor, total.history, total.when, total.campaign)} {total.cents}"
+  })
 
   // No name has two numbers.
   named = read.ledgers

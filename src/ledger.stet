@@ -3,9 +3,11 @@ import cpu/simd512
 import ./batch { Batch, Pending }
 import ./calendar { When }
 import ./category { History }
-import ./entries { Entries, Entry, Gift, donor_limit, when_of }
-import ./names { Numbering }
+import ./entries { Entries, Entry, Gift, can_merge, donor_limit, merge, no_gift, when_of }
+import ./names { Numbering, Place }
 
+// Most donors give to the same campaign again. So a donor's latest entry is held back as the note
+// on their name, where more can be added to it, and `entries` is only complete after `close`.
 pub type Ledger {
   pub readonly entries: Entries = Entries(),
   pub readonly history: List<History> = [],  // An item for each donor.
@@ -18,8 +20,10 @@ data Arrival { donor: u32, hash: u32 }
 
 pub fn Ledger.new() -> Ledger { Ledger {} }
 
-// How many rows are added to the entries together.
+// How many entries are added together.
 const run_size = 256
+
+type Run { gifts: [Gift; run_size] = [0; run_size], donors: [u32; run_size] = [0; run_size] }
 
 // How many lookups it takes for a prefetch to arrive.
 const lead = 16
@@ -28,8 +32,7 @@ const lead = 16
 // are fetched while the rows before it are compared.
 pub simd fn Ledger.append(edit self, batch: Batch) {
   simd512.enable()
-  var places = [u32(0); lead], donors = [u32(0); run_size], gifts = [Gift(0); run_size]
-  var others = [u8(0); run_size]
+  var places = [Place(0); lead], run = Run {}, others = [u8(0); run_size]
   for row in batch.rows.first_items(2 * lead) { @donors.prefetch_bucket(row.hash) }
   for at, row in batch.rows.first_items(lead) {
     places[at] = @donors.prefetch_record(row.hash, row.name_size)
@@ -40,7 +43,7 @@ pub simd fn Ledger.append(edit self, batch: Batch) {
     rows = ahead.first_items(run_size)
 
     // Most rows are small gifts, from donors who are where the table would look first.
-    var usual_count: Size = 0, other_count: Size = 0
+    var count: Size = 0, other_count: Size = 0
     for at, row in rows {
       place = places[at % lead]
       if ahead.get(at + 2 * lead) is some(later) { @donors.prefetch_bucket(later.hash) }
@@ -49,53 +52,75 @@ pub simd fn Ledger.append(edit self, batch: Batch) {
       }
 
       batch.names.prefetch(Int(row.name_start) + 1024)
-      if @donors.number_at(place, batch.names[row.name_start..], row.name_size) is some(donor)
-          and @is_just_an_entry(row, donor) {
-        (gifts[usual_count], donors[usual_count]) = (row.gift, donor)
-        usual_count += 1
+      if @donors.is_at(place, batch.names[row.name_start..], row.name_size)
+          and @is_just_a_gift(row, @donors.number_at(place)) {
+        count += @hold(place, row.gift, edit run, count)
       } else {
         others[other_count] = u8(at)
         other_count += 1
       }
     }
 
-    for at in others[..other_count] {
-      row = rows[at]
-      entry = batch.entry_of(row, 0)
-      donor = @find_or_add(batch.names[row.name_start..], row.name_size, row.hash, entry.when)
-      if entry.when != :current and @history[donor] == :unseen { @history[donor] = :seen }
-      if @is_just_an_entry(row, donor) {
-        (gifts[usual_count], donors[usual_count]) = (row.gift, donor)
-        usual_count += 1
-      } else if entry.when != :before {
-        @entries.push(Entry { ..entry, donor })
-      }
-    }
-
-    @entries.extend(gifts[..usual_count], donors[..usual_count])
+    for at in others[..other_count] { count += @add_other(batch, rows[at], edit run, count) }
+    @entries.extend(run.gifts[..count], run.donors[..count])
   }
 }
 
-// Says whether a row makes a small entry, and tells nothing new of its donor's history.
-inline fn Ledger.is_just_an_entry(self, row: Pending, donor: u32) -> Bool {
+// Adds a gift to the one that's held for a donor, or else swaps them, and puts the old one in the
+// run at `at`. Returns how many it has put there. Which it is can't be predicted, so there's no
+// branch.
+inline fn Ledger.hold(edit self, place: Place, gift: Gift, edit run: Run, at: Size) -> Size {
+  held = @donors.note_at(place)
+  (run.gifts[at], run.donors[at]) = (held, @donors.number_at(place))
+  @donors.set_note(place, if can_merge(held, gift) { merge(held, gift) } else { gift })
+  Int((not can_merge(held, gift)) & (held != no_gift))
+}
+
+// Adds any row, and returns what `hold` does.
+inline fn Ledger.add_other(edit self, batch: Batch, row: Pending, edit run: Run, at: Size) -> Size {
+  entry = batch.entry_of(row, donor: u32(@history.size))
+  if row.name_size == 0 {
+    // Nothing ties two anonymous gifts together, so each gets its own number.
+    @history.push(:anonymous)
+    @entries.push(entry)
+    return 0
+  }
+
+  name = batch.names[row.name_start..]
+  place = @donors.find(name, row.name_size, row.hash)
+    else @add_donor(name[..row.name_size], row.hash, entry.when)
+  donor = @donors.number_at(place)
+  if entry.when != :current and @history[donor] == :unseen { @history[donor] = :seen }
+  if @is_just_a_gift(row, donor) { return @hold(place, row.gift, edit run, at) }
+  if entry.when != :before { @entries.push(Entry { ..entry, donor }) }
+  0
+}
+
+// Says whether a row would make a small entry, and tells nothing new of its donor's history.
+inline fn Ledger.is_just_a_gift(self, row: Pending, donor: u32) -> Bool {
   if not row.is_small() or donor >= donor_limit { return false }
   when = when_of(row.gift)
   when == :current or (when != :before and (@arrivals.is_empty() or @history[donor] != :unseen))
 }
 
-// An empty name is anonymous. Nothing ties two such gifts together, so each gets its own number.
-inline fn Ledger.find_or_add(edit self, text: [u8], size: Size, hash: u32, when: When) -> u32 {
-  if @donors.find(text, size, hash) is some(known) { return known }
-  number = u32(@history.size)
-  if size == 0 {
-    @history.push(:anonymous)
-    return number
-  }
-
-  @donors.add(text[..size], hash, number)
+inline fn Ledger.add_donor(edit self, name: [u8], hash: u32, when: When) -> Place {
+  donor = u32(@history.size)
   @history.push(if when == :current { :unseen } else { :seen })
-  if when == :current { @arrivals.push(Arrival { donor: number, hash }) }
-  number
+  if when == :current { @arrivals.push(Arrival { donor, hash }) }
+  @donors.add(name, hash, donor)
+}
+
+// Adds the entries that were held back, and frees what only `append` needs.
+pub simd fn Ledger.close(edit self) {
+  @arrivals = []
+  var gifts = List<Gift>(), donors = List<u32>()
+  @donors.close((donor, held) => {
+    if held == no_gift { return }
+    gifts.push(held)
+    donors.push(donor)
+  })
+
+  @entries.extend(gifts, donors)
 }
 
 // Returns the hash of each donor who has no row before the current span, so far.

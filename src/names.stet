@@ -1,5 +1,5 @@
-// A hash table from names to numbers, laid out so that a lookup reads memory just twice, and so
-// that a caller with a batch of names can have both reads fetched ahead.
+// A hash table of donors' names, laid out so that a lookup reads memory just twice, and so that a
+// caller with a batch of names can have both reads fetched ahead.
 import masks
 
 // Names are compared a vector at a time, so this many bytes have to be there after each one.
@@ -11,14 +11,14 @@ const bucket_size = 8
 data Bucket { hashes: [u32; bucket_size], places: [Place; bucket_size] }
 
 // Where a record is: its page, and then its offset in 15 bits. No record is at 0.
-type Place = u32
+pub type Place = u32
 
 const vacant: Place = 0
 const page_bits = 15
 const page_bytes = 1 << page_bits
 
-// A record is a number, a name, and a byte that's never in UTF-8.
-const number_bytes = 4
+// A record is a number, a note, a name, and a byte that's never in UTF-8. The note is the caller's.
+const header_bytes = 8
 const terminator: u8 = 0xff
 
 const empty_bucket = Bucket { hashes: [0; bucket_size], places: [vacant; bucket_size] }
@@ -52,7 +52,7 @@ inline fn offset_of(place: Place) -> Int { Int(place) % page_bytes }
 pub inline fn Numbering.prefetch_bucket(self, hash: u32) { @buckets.prefetch(@home(hash)) }
 
 // Returns the place of the record that most likely has this hash, and starts to fetch it.
-pub inline fn Numbering.prefetch_record(self, hash: u32, size: Size) -> u32 {
+pub inline fn Numbering.prefetch_record(self, hash: u32, size: Size) -> Place {
   bucket = @buckets[@home(hash)]
   if bucket.matches(hash) == 0 {
     if bucket.is_full() { @buckets.prefetch(@home(hash) + 1) }
@@ -62,16 +62,29 @@ pub inline fn Numbering.prefetch_record(self, hash: u32, size: Size) -> u32 {
   place = bucket.places[masks.first_set_bit(bucket.matches(hash))]
   page = @pages[page_of(place)]
   page.prefetch(offset_of(place))
-  page.prefetch(offset_of(place) + number_bytes + max(size, slack))
+  page.prefetch(offset_of(place) + header_bytes + max(size, slack))
   place
 }
 
-// Returns the number at a place if the name there is the first `size` bytes of `text`.
-pub inline fn Numbering.number_at(self, place: u32, text: [u8], size: Size) -> u32? {
+// Says whether the name at a place is the first `size` bytes of `text`.
+pub inline fn Numbering.is_at(self, place: Place, text: [u8], size: Size) -> Bool {
   page = @pages[page_of(place)]
-  start = offset_of(place) + number_bytes
-  if start + size + slack > page.size or page[start + size] != terminator { return none }
-  if are_same(page[start..], text, size) { page.load_le32(offset_of(place)) } else { none }
+  start = offset_of(place) + header_bytes
+  start + size + slack <= page.size
+    and page[start + size] == terminator
+    and are_same(page[start..], text, size)
+}
+
+pub inline fn Numbering.number_at(self, place: Place) -> u32 {
+  @pages[page_of(place)].load_le32(offset_of(place))
+}
+
+pub inline fn Numbering.note_at(self, place: Place) -> u32 {
+  @pages[page_of(place)].load_le32(offset_of(place) + 4)
+}
+
+pub inline fn Numbering.set_note(edit self, place: Place, note: u32) {
+  @pages[page_of(place)].store_le32(offset_of(place) + 4, note)
 }
 
 // Up to 64 bytes take two compares that may overlap, and no branch on the size.
@@ -85,15 +98,15 @@ inline fn are_same(a: [u8], b: [u8], size: Size) -> Bool {
   (u64(front | back) & ((u64(1) << min(size, 32)) - 1)) == 0
 }
 
-// Returns the number of the name in the first `size` bytes of `text`.
-pub inline fn Numbering.find(self, text: [u8], size: Size, hash: u32) -> u32? {
+// Returns the place of the name in the first `size` bytes of `text`.
+pub inline fn Numbering.find(self, text: [u8], size: Size, hash: u32) -> Place? {
   var at = @home(hash)
   loop {
     bucket = @buckets[at]
     var matches = bucket.matches(hash)
     while matches != 0 {
       place = bucket.places[masks.first_set_bit(matches)]
-      if @number_at(place, text, size) is some(number) { return number }
+      if @is_at(place, text, size) { return place }
       matches = masks.clear_first_set_bit(matches)
     }
 
@@ -102,24 +115,26 @@ pub inline fn Numbering.find(self, text: [u8], size: Size, hash: u32) -> u32? {
   }
 }
 
-// Adds a name that isn't there yet.
-pub simd fn Numbering.add(edit self, name: [u8], hash: u32, number: u32) {
-  record_size = number_bytes + name.size + 1
+// Adds a name that isn't there yet, with a note of 0.
+pub simd fn Numbering.add(edit self, name: [u8], hash: u32, number: u32) -> Place {
+  size = header_bytes + name.size + 1
   room = @pages[@pages.size - 1].size
-  if @used + record_size + slack > room or @used >= page_bytes {
-    @pages.push(List.filled(max(min(2 * room, page_bytes), record_size + slack), u8(0)))
+  if @used + size + slack > room or @used >= page_bytes {
+    @pages.push(List.filled(max(min(2 * room, page_bytes), size + slack), u8(0)))
     @used = 0
   }
 
-  edit record = @pages[@pages.size - 1][@used..@used + record_size]
+  edit record = @pages[@pages.size - 1][@used..@used + size]
   record.store_le32(0, number)
-  record[number_bytes..record_size - 1].copy_from(name)
-  record[record_size - 1] = terminator
+  record[header_bytes..size - 1].copy_from(name)
+  record[size - 1] = terminator
 
   @count += 1
   if 4 * @count > 3 * bucket_size * @buckets.size { @grow() }
-  @put(hash, u32((@pages.size - 1) * page_bytes + @used))
-  @used += record_size
+  place = Place((@pages.size - 1) * page_bytes + @used)
+  @put(hash, place)
+  @used += size
+  place
 }
 
 inline fn Numbering.put(edit self, hash: u32, place: Place) {
@@ -145,11 +160,35 @@ simd fn Numbering.grow(edit self) {
   }
 }
 
+// Calls `visit` with each record's number and note. It then frees the table, so that nothing but
+// `name_of` works.
+pub inline fn Numbering.close(edit self, visit: fn(u32, u32)) {
+  @buckets = [empty_bucket]
+  for page in @pages {
+    var at: Size = 0
+    while record_size(page, at) is some(size) {
+      visit(page.load_le32(at), page.load_le32(at + 4))
+      at += size
+    }
+  }
+}
+
+// Returns none after a page's last record, where there are only zeros.
+inline fn record_size(page: [u8], at: Size) -> Size? {
+  name = try page.slice(at + header_bytes, page.size)
+  if name.size >= 64 {
+    ends = masks.bitmask_x64(k => name[k] == terminator)
+    if ends != 0 { return header_bytes + masks.first_set_bit(ends) + 1 }
+  }
+
+  header_bytes + (try name.find(terminator)) + 1
+}
+
 // Returns the name that has a number, if the names were added in the order of their numbers.
 pub fn Numbering.name_of(self, number: Int) -> Str {
   var rest = @pages[@pages[1..].partition_point(page => page.load_le32(0) <= number)][..]
   loop {
-    (name, after) = rest[number_bytes..].cut(terminator)
+    (name, after) = rest[header_bytes..].cut(terminator)
     if rest.load_le32(0) == number { return name.utf8() else panic("only text is added") }
     rest = after else panic("the number has a name")
   }

@@ -7,16 +7,20 @@ fn check_against_list(names: [Text], hash_mask: u32) {
     text = name + "?".repeat(slack)
     hash = hash_of(name) | hash_mask
     expected = seen.find(name).map(at => u32(at))
-    expect numbering.find(text, name.size, hash) == expected
+    found = numbering.find(text, name.size, hash)
+    expect found.map(place => numbering.number_at(place)) == expected
 
-    likely = numbering.number_at(numbering.prefetch_record(hash, name.size), text, name.size)
-    expect likely is none or likely == expected
-    if expected is none {
-      numbering.add(name, hash, u32(seen.size))
-      seen.push(name)
-    }
+    likely = numbering.prefetch_record(hash, name.size)
+    expect numbering.is_at(likely, text, name.size) == (found == likely)
+    place = found else numbering.add(name, hash, u32(seen.size))
+    numbering.set_note(place, numbering.note_at(place) + 1)
+    if expected is none { seen.push(name) }
   }
 
+  // Each note has counted its name.
+  var notes = List<(Int, Int)>()
+  numbering.close((number, note) => notes.push((number, note)))
+  expect notes == List.filled_by(seen.size, at => (at, names.count(name => name == seen[at])))
   expect List.filled_by(seen.size, at => Text(numbering.name_of(at))) == seen
 }
 

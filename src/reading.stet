@@ -82,6 +82,7 @@ fn Export.try_to_read(self, calendar: Calendar, today: Day) -> Books? {
 
   var unlocked = List<Ledger>()
   for locked in take ledgers { unlocked.push(take locked.ledger) }
+  unlocked.parallel_each((_, edit ledger) => ledger.close())
   Books { ledgers: unlocked, campaigns: campaigns.numbers.keys(), coverage }
 }
 

@@ -1,5 +1,5 @@
 import ./export { BadLine }
-import ./helpers { today, whole_2025 }
+import ./helpers { today, totals_in, whole_2025 }
 import ./money { TooMuchMoney }
 
 fn read_text(text: [u8], section_bytes: SectionBytes = 1000) -> Books {
@@ -7,13 +7,10 @@ fn read_text(text: [u8], section_bytes: SectionBytes = 1000) -> Books {
   file.read(Calendar.of(whole_2025()), today)
 }
 
-// Each entry as "when donor campaign cents", sorted, since the cores add them in any order.
+// Each total as "when donor campaign cents", sorted, since the cores add rows in any order.
 fn entries_of(text: Str, section_bytes: SectionBytes = 1000) -> List<Text> {
-  read = read_text(text, section_bytes)
-  read.ledgers
-    .flat_map(ledger => ledger.entries.list().map(entry => {
-      "{entry.when.name} {ledger.donor_name(entry.donor)} {read.campaigns[entry.campaign]} {entry.cents}"
-    }))
+  totals_in(read_text(text, section_bytes))
+    .map(total => "{total.when.name} {total.donor} {total.campaign} {total.cents}")
     .sorted()
 }
 
@@ -48,8 +45,7 @@ test "a refund is negative however it's written" {
 
 test "the case of an e-mail address doesn't matter, but an id's does" {
   text = "date,donor,amount\n2025-01-01,Ann@X.org,1\n2025-01-01,ann@x.org,1\n2025-01-01,aB,1\n2025-01-01,Ab,1"
-  expect entries_of(text).map(entry => Text(entry.words().list()[1]))
-    == ["Ab", "aB", "ann@x.org", "ann@x.org"]
+  expect entries_of(text) == ["current Ab  100", "current aB  100", "current ann@x.org  200"]
   expect read_text(text).ledgers.sum(ledger => ledger.donor_count()) == 3
 }
 
@@ -142,8 +138,8 @@ test "the first bad line doesn't depend on how the check is shared out" (
 
 test "a cell that looks like rows for longer than a glimpse isn't cut" {
   note = "2025-01-01,bo,9,\n".repeat(glimpse_bytes / 8)
-  text = "date,donor,amount,note\n2025-01-02,ann,1,\n2025-01-03,ann,2,\"{note}\"\n2025-01-04,cy,3,"
-  expect entries_of(text) == ["current ann  100", "current ann  200", "current cy  300"]
+  text = "date,donor,amount,note\n2025-01-02,ann,1,\n2025-01-03,al,2,\"{note}\"\n2025-01-04,cy,3,"
+  expect entries_of(text) == ["current al  200", "current ann  100", "current cy  300"]
 }
 
 test "the header and the first row may be far into the file" {
@@ -179,5 +175,5 @@ test "a row out of order among old ones is counted once, and its donor's history
 
   read = read_text(text, 3000)
   expect read.coverage.turnover == 81_300
-  expect read.ledgers.sum(ledger => ledger.unseen_hashes().size) == 1
+  expect read.ledgers.sum(ledger => ledger.history.count(history => history == :unseen)) == 1
 }
