@@ -1,5 +1,6 @@
 // bridge [FILE] [options]: explains a change in a charity's online income.
 import cli
+import cores
 import io
 import system
 import time { Date }
@@ -87,6 +88,7 @@ fn choose_comparison(options: Options, as_of: Date) -> Comparison {
 // this guesses that date from a sample, and reads the file again if it turns out to be wrong.
 fn read_books(options: Options) -> (Books, Comparison) {
   var file = with_export(() => Export.of(source.open(options.file?.path())))
+  if file.is_small() { cores.at_most(1) }
   today = local_date() catch failure {
     _ = with_export(() => file.read(Calendar.empty(), 0))  // Bad data is reported first.
     fail failure

@@ -61,6 +61,9 @@ fn Plan.seems_history(self, section: Int, calendar: Calendar) -> Bool {
   not calendar.meets(Span { first, last })
 }
 
+// Starting threads for such a file would take longer than the work.
+pub fn Export.is_small(self) -> Bool { @source.size() < 1 << 18 }
+
 // Returns the dates of a few rows from all over the file, including the last ones.
 pub fn Export.sample_days(self) -> List<Day> { @plan.samples.flatten() }
 
