@@ -25,13 +25,12 @@ pub fn build(books: Books) -> Bridge {
     == books.ledgers.sum(ledger => income(ledger.entries.list(), :earlier))
   tested claim result.current
     == books.ledgers.sum(ledger => income(ledger.entries.list(), :current))
-  tested claim result.earlier + result.steps.sum(step => step.current - step.earlier)
-    == result.current
+  claim result.earlier + result.steps.sum(step => step.current - step.earlier) == result.current
 
   // Each donor is counted once.
-  tested claim result.donors == books.ledgers.map(ledger => tally(ledger))
-  tested claim result.steps.sum(step => step.donors)
-    == books.ledgers.sum(ledger => ledger.donor_count())
+  claim result.donors.size == books.ledgers.size
+  claim every at, ledger in books.ledgers { result.donors[at] == tally(ledger) }
+  claim result.steps.sum(step => step.donors) == books.ledgers.sum(ledger => ledger.donor_count())
 
   // The campaigns add up to the whole, step by step.
   tested claim every category: Category {
@@ -42,15 +41,13 @@ pub fn build(books: Books) -> Bridge {
   }
 
   // The report leaves this step out.
-  tested claim result.steps[Int(Category.inactive)].earlier == 0
-  tested claim result.steps[Int(Category.inactive)].current == 0
+  claim result.steps[Int(Category.inactive)].earlier == 0
+  claim result.steps[Int(Category.inactive)].current == 0
 
-  var donors = List<Donors>(), steps = [Step {}; category_count]
-  for part in take parallel.map(books.ledgers, ledger => part_of(ledger)) {
-    for at, step in part.steps { steps[at] = steps[at].plus(step) }
-    donors.push(take part.donors)
-  }
-
+  parts = parallel.filled_by(books.ledgers.size, at => part_of(books.ledgers[at]))
+  steps = total_steps(parts)
+  var donors = List<Donors>()
+  for part in take parts { donors.push(take part.donors) }
   by_campaign = break_down(books.ledgers, donors, books.campaigns.size)
   Bridge {
     donors,
@@ -61,32 +58,59 @@ pub fn build(books: Books) -> Bridge {
   }
 }
 
+fn total_steps(parts: [Part]) -> Steps {
+  claim result.sum(step => step.earlier) == parts.sum(part => part.steps.sum(step => step.earlier))
+  claim result.sum(step => step.current) == parts.sum(part => part.steps.sum(step => step.current))
+  claim result.sum(step => step.donors) == parts.sum(part => part.steps.sum(step => step.donors))
+  claim result[Int(Category.inactive)].earlier
+    == parts.sum(part => part.steps[Int(Category.inactive)].earlier)
+  claim result[Int(Category.inactive)].current
+    == parts.sum(part => part.steps[Int(Category.inactive)].current)
+
+  var steps = [Step {}; category_count]
+  for part in parts { steps = add_steps(steps, part.steps) }
+  steps
+}
+
+fn add_steps(a: Steps, b: Steps) -> Steps {
+  claim every at in 0..category_count { result[at] == a[at].plus(b[at]) }
+  claim result.sum(step => step.earlier)
+    == a.sum(step => step.earlier) + b.sum(step => step.earlier)
+  claim result.sum(step => step.current)
+    == a.sum(step => step.current) + b.sum(step => step.current)
+  claim result.sum(step => step.donors) == a.sum(step => step.donors) + b.sum(step => step.donors)
+
+  var sums = a
+  for at in 0..category_count { sums[at] = a[at].plus(b[at]) }
+  sums
+}
+
 // What one ledger adds to the bridge.
 data Part { donors: Donors, steps: Steps }
 
 fn part_of(ledger: Ledger) -> Part {
-  tested claim result.steps.sum(step => step.earlier) == income(ledger.entries.list(), :earlier)
-  tested claim result.steps.sum(step => step.current) == income(ledger.entries.list(), :current)
+  claim result.steps.sum(step => step.earlier) == income(ledger.entries.list(), :earlier)
+  claim result.steps.sum(step => step.current) == income(ledger.entries.list(), :current)
 
   // Each donor is counted once, in the step of their own category.
-  tested claim result.donors == tally(ledger)
-  tested claim result.steps.sum(step => step.donors) == ledger.donor_count()
-  tested claim result.steps
+  claim result.donors == tally(ledger)
+  claim result.steps.sum(step => step.donors) == ledger.donor_count()
+  claim result.steps
     == sum_by_category(result.donors.categories, result.donors.earlier, result.donors.current)
 
   // Each step is the sum of its donors' entries, which is how the campaigns are added up.
-  tested claim every category: Category {
+  claim every category: Category {
     result.steps[Int(category)].earlier == ledger.entries.list()
         .sum(entry => counted(entry, result.donors.categories, category, :earlier))
       and result.steps[Int(category)].current == ledger.entries.list()
         .sum(entry => counted(entry, result.donors.categories, category, :current))
   }
 
-  tested claim result.steps[Int(Category.inactive)].earlier == 0
-  tested claim result.steps[Int(Category.inactive)].current == 0
+  claim result.steps[Int(Category.inactive)].earlier == 0
+  claim result.steps[Int(Category.inactive)].current == 0
 
   // Whoever has lapsed made a gift that's overdue. `Calendar.of` says when a gift can be.
-  tested claim every donor, category in result.donors.categories {
+  claim every donor, category in result.donors.categories {
     if category == :lapsed {
       ledger.entries.list()
         .any(gift => gift.donor == donor and gift.cents > 0 and gift.when == :overdue)

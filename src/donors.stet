@@ -9,15 +9,15 @@ pub data Donors { categories: List<Category>, earlier: List<Cents>, current: Lis
 
 pub fn tally(ledger: Ledger) -> Donors {
   spec entries = ledger.entries.list()
-  tested claim result.categories.size == ledger.donor_count()
-  tested claim result.earlier.sum() == income(entries, :earlier)
-  tested claim result.current.sum() == income(entries, :current)
-  tested claim every donor in 0..ledger.donor_count() {
+  claim result.categories.size == ledger.donor_count()
+  claim result.earlier.sum() == income(entries, :earlier)
+  claim result.current.sum() == income(entries, :current)
+  claim every donor in 0..ledger.donor_count() {
     result.earlier[donor] == income_from(entries, donor, :earlier)
       and result.current[donor] == income_from(entries, donor, :current)
   }
 
-  tested claim every donor in 0..ledger.donor_count() {
+  claim every donor in 0..ledger.donor_count() {
     result.categories[donor] == category_of(
       result.earlier[donor],
       result.current[donor],
@@ -26,12 +26,12 @@ pub fn tally(ledger: Ledger) -> Donors {
     )
   }
 
-  tested claim every donor, category in result.categories {
+  claim every donor, category in result.categories {
     if category == :inactive { result.earlier[donor] == 0 and result.current[donor] == 0 }
   }
 
   // Whoever has lapsed made a gift in the earlier span that should have been repeated by now.
-  tested claim every donor in 0..ledger.donor_count() {
+  claim every donor in 0..ledger.donor_count() {
     if result.categories[donor] == :lapsed {
       entries.any(gift => gift.donor == donor and gift.cents > 0 and gift.when == :overdue)
     }

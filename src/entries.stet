@@ -57,16 +57,25 @@ pub type Entries { pages: List<Box<Page>> = [], small_count: Size = 0, large: Li
 
 pub fn Entries.new() -> Entries { Entries {} }
 
-pub fn Entries.count(self) -> Size { @small_count + @large.size }
+pub fn Entries.count(self) -> Int { @small_count + @large.size }
 
-pub inline fn Entries.at(self, at: Size) -> Entry {
+pub inline fn Entries.at(self, at: Int) -> Entry {
+  require 0 <= at < @count()
+  claim never panics
+
   if at >= @small_count { return @large[at - @small_count] }
   page = @pages[at / page_entries]
   gift = page.gifts[at % page_entries]
   entry_of(gift, ((gift & 3) << 16) | page.donors[at % page_entries])
 }
 
-pub fn Entries.list(self) -> List<Entry> { List.filled_by(@count(), at => @at(at)) }
+pub fn Entries.list(self) -> List<Entry> {
+  claim never panics
+  claim result.size == @count()
+  claim every at, entry in result { entry == @at(at) }
+
+  List.filled_by(@count(), at => @at(at))
+}
 
 pub fn Entries.push(edit self, entry: Entry) {
   if is_small(entry.cents, entry.campaign) and entry.donor < donor_limit {
