@@ -1,5 +1,4 @@
 // Collects rows on their way into one ledger.
-import hint
 import masks
 import ./entries { Entry, Gift, entry_of, gift_of, is_small }
 
@@ -24,7 +23,6 @@ pub fn Batch.clear(edit self) {
 
 // An empty name is anonymous. The entry's own `donor` is ignored.
 pub fn Batch.add(edit self, name: [u8], hash: u32, entry: Entry) {
-  hint.no_inline()
   @make_room(name.size)
   edit kept = @names[@used..@used + name.size]
   kept.copy_from(name)
@@ -58,10 +56,7 @@ pub inline fn Batch.add_small(edit self, text: [u8], size: Size, hash: u32, gift
 }
 
 inline fn Batch.make_room(edit self, size: Size) {
-  if @used + size + 64 > @names.size {
-    hint.cold_path()
-    @names.grow_to((@used + size + 64) * 5 / 4, 0)
-  }
+  if @used + size + 64 > @names.size { @names.grow_to((@used + size + 64) * 5 / 4, 0) }
 }
 
 inline fn Batch.push(edit self, name_size: Size, hash: u32, gift: Gift) {

@@ -1,6 +1,5 @@
 // Takes the rows that one core reads, and passes them in batches to the ledgers that all cores
 // share.
-import hint
 import cpu/simd512
 import ./batch { Batch }
 import ./block { Block, unusual }
@@ -125,7 +124,6 @@ simd fn Intake.add_block(edit self, window: Window, block: Block) {
     if gift != unusual {
       @batches[ledger_for(hash)].add_small(window.text[start..start + 64], size, hash, gift)
     } else {
-      hint.cold_path()
       when = @calendar.when_so_far(block.days[at])
       entry = Entry { cents: block.cents[at], when, donor: 0, campaign: block.campaign_numbers[at] }
       @add(window.text[start..start + size], hash, entry)
@@ -140,14 +138,12 @@ simd fn Intake.number_campaigns(edit self, window: Window, edit block: Block) {
     if @spellings.recall(window.text[start..start + 64], size) is some(number) {
       block.campaign_numbers[at] = number
     } else if block.cents[at] != 0 {
-      hint.cold_path()
       block.campaign_numbers[at] = @campaign_spelled(window.text[start..start + size])
     }
   }
 }
 
 fn Intake.campaign_spelled(edit self, cell: [u8]) -> u32 {
-  hint.no_inline()
   @spellings.learn(cell, () => {
     name = export.cell_text(cell)
     if not name.is_empty() { @has_campaigns = true }

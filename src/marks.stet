@@ -3,7 +3,6 @@
 //
 // A chunk of 64 bytes becomes a mask for each kind of byte that matters. Those are then worked on
 // eight chunks at a time, with one in each lane of a vector.
-import hint
 import masks { bitmask_x64, clear_first_set_bit, first_set_bit }
 import cpu/simd512
 
@@ -216,7 +215,6 @@ fn Range.is_utf8(self, text: [u8]) -> Bool { text[@start..@end].utf8() is not no
 
 // Adds a chunk to the range, or else checks the range and starts another.
 fn Range.take_in(edit self, text: [u8], at: Size) -> Bool {
-  hint.no_inline()
   if at != @end {
     if not @is_utf8(text) { return false }
     @start = at
