@@ -69,8 +69,28 @@ members = collections.defaultdict(list)
 for name, gifts in write_export().items():
     members[category(name, gifts)].append(gifts)
 
-command = [os.environ["PROGRAM"], "gifts.csv", "--as-of", str(AS_OF)]
-output = subprocess.run(command, check=True, capture_output=True, text=True).stdout
+
+def run(file):
+    command = [os.environ["PROGRAM"], file, "--as-of", str(AS_OF)]
+    return subprocess.run(command, check=True, capture_output=True, text=True).stdout
+
+
+def run_on(header, rows, line_end="\n"):
+    with open("other.csv", "w", newline=line_end) as out:
+        out.writelines([header] + rows)
+    return run("other.csv")
+
+
+# A file in date order is read another way, with its older rows last. Some strays upset that.
+output = run("gifts.csv")
+with open("gifts.csv") as export:
+    header, *rows = export
+in_order = sorted(rows)
+assert run_on(header, in_order) == output
+assert run_on(header, in_order[::-1], "\r\n") == output
+assert run_on(header, in_order[:50_000] + in_order[-ROWS // 4:-ROWS // 5] + in_order[50_000:-ROWS // 4]
+              + in_order[-ROWS // 5:]) == output
+
 report = "\n".join(" ".join(line.rstrip("+- ").split()) for line in output.split("\n"))
 
 STEPS = ["New", "Returning", "Gave more", "Gave the same", "Gave less", "Lapsed", "Not overdue yet",

@@ -9,6 +9,14 @@ diff "$sample/report.txt" out
 cat "$sample/gifts.csv" | "$PROGRAM" > out
 diff "$sample/report.txt" out
 
+"$PROGRAM" < "$sample/gifts.csv" > out
+diff "$sample/report.txt" out
+
+mkfifo pipe
+cat "$sample/gifts.csv" > pipe &
+"$PROGRAM" pipe > out
+diff "$sample/report.txt" out
+
 code=0
 "$PROGRAM" missing.csv 2> err || code=$?
 test "$code" = 2
