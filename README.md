@@ -85,26 +85,53 @@ it if the change differs by five percentage points or more.
 
 ## What's proved
 
-These hold for every set of gifts once it has been read, in any run that finishes:
-- The two totals are the gifts less the refunds on their dates, and the steps lead from one to the
-  other, to the cent.
-- The masked vector sums give the same steps as a plain sum over the donors.
+As the file is read, donors are dealt among 32 ledgers. These hold for whatever the ledgers then
+have, in any run that finishes:
+- The steps lead from one total to the other, to the cent.
+- Each ledger's steps add up to its gifts less its refunds in each period, and each step is the sum
+  of its own donors' gifts.
+- The masked vector sums give the same steps as a plain sum over a ledger's donors.
 - Each donor is counted in one category, by the table above, or has nothing in either period.
-- The two periods cover the same dates a year apart. While the current one is unfinished, whoever is
-  called lapsed made a gift whose anniversary has already come in it.
-- Each campaign's share of a step is the sum of its own rows, and the shares add up to the step.
+  Whether they have a row before the period, which tells returning from new, is only tested.
+- The two periods cover the same dates a year apart. Whoever is called lapsed made a gift that's
+  overdue, and while the current period is unfinished, a date is only overdue once its anniversary
+  has come in it. That each row is filed under its own date is only tested.
 - If everyone else's giving fell and the whole didn't, or rose and the whole didn't, the verdict on
   the large gifts is that they hide the trend.
 
-The rest is only tested: reading the file, matching a donor's rows to each other, choosing the
-as-of date, counting the days of grace, choosing the large donors and totaling everyone else, the
-five-point threshold, and printing. The tests compare the bridge with a plain version on generated
-gifts, and the built program with another on 500,000 rows. Indexes and sums that aren't proved safe
-are checked as the program runs.
+Two claims are stated in the code, but so far only tested:
+- The two totals are those of all the ledgers together.
+- Each campaign's share of a step is the sum of its own rows, and the shares add up to the step.
+
+The rest is only tested too: reading the file, matching a donor's rows to each other and storing
+them, choosing the as-of date, counting the days of grace, choosing the large donors and totaling
+everyone else, the five-point threshold, and printing. The tests compare the bridge with a plain
+version on generated gifts, the vector reader with the plain one on generated files, and the built
+program with another on 500,000 rows. Indexes and sums that aren't proved safe are checked as the
+program runs.
 
 ## Speed
 
-Five million rows (370 MB, a million donors) take about 1.1 seconds and 550 MB on four cores, and
-fifty million take 9 seconds and 4.9 GB. Most of that is reading, which is spread over the cores.
-The masked sums take about 3 ms for a million donors. They make a pass for each category, so a
-scalar loop that adds each donor to its own step is quicker still, at about 2 ms.
+    python3 bench/make_export.py > tmp/export.csv
+
+That makes five years of gifts, in date order: 20.7 million rows (1.85 GB) from two million donors.
+On four cores, with the file in the system's cache:
+
+| Report | With AVX-512 | With AVX2 | Memory |
+|-|-|-|-|
+| `--period 2025` | 0.41 s | 0.48 s | 124 MB |
+| `--as-of 2025-06-30` | 0.30 s | 0.40 s | 89 MB |
+
+About a quarter of that is the system copying the file, and up to a quarter is looking up donors.
+Memory goes by the donors and gifts of the two periods, and not by the size of the file.
+
+- All cores read the file, a section at a time (src/reading.stet). The sections with the two periods
+  come first. Older rows are all checked, but only looked up if their donor may still seem new.
+- Vector code finds the cells (src/marks.stet) and reads them a column at a time
+  (src/columns.stet). It leaves any unusual row to the plain reader (src/export.stet), which alone
+  says what's wrong with a bad file.
+- The masked sums make a pass for each category, and take about 3 ms for a million donors.
+
+Some input is slower. A pipe, or a file with a bad row, is held in memory whole. Rows with quotes or
+spaces around their date, donor, amount, type or currency take about three times as long, and so do
+those near a blank line. Without `--as-of`, a file that's out of order may be read twice.
