@@ -99,7 +99,7 @@ have, in any run that finishes:
 - If everyone else's giving fell and the whole didn't, or rose and the whole didn't, the verdict on
   the large gifts is that they hide the trend.
 
-Two claims are stated in the code, but so far only tested:
+These are claimed in the code, but so far only tested:
 - The two totals are those of all the ledgers together.
 - Each campaign's share of a step is the sum of its own rows, and the shares add up to the step.
 
@@ -123,7 +123,7 @@ On four cores, with the file in the system's cache:
 | `--as-of 2025-06-30` | 0.30 s | 0.40 s | 89 MB |
 
 About a quarter of that is the system copying the file, and up to a quarter is looking up donors.
-Memory goes by the donors and gifts of the two periods, and not by the size of the file.
+For a file in date order, memory goes by the donors and gifts of the two periods, and not by its size.
 
 - All cores read the file, a section at a time (src/reading.stet). The sections with the two periods
   come first. Older rows are all checked, but only looked up if their donor may still seem new.
