@@ -8,6 +8,7 @@ import ./entries { Entry }
 import ./ledger { Ledger, Side, income, income_from }
 import ./money { Cents }
 import ./steps { Step, Steps, category_count, plain_sum, sum_by_category }
+import ./sums { same_terms }
 
 pub data Bridge {
   donors: List<Donors>,  // For each ledger.
@@ -21,16 +22,23 @@ pub fn Bridge.change(self) -> Int { @current - @earlier }
 
 pub fn build(books: Books) -> Bridge {
   // The totals are those of the ledgers' entries, and the steps lead from one to the other.
-  tested claim result.earlier
-    == books.ledgers.sum(ledger => income(ledger.entries.list(), :earlier))
-  tested claim result.current
-    == books.ledgers.sum(ledger => income(ledger.entries.list(), :current))
+  claim result.earlier == books.ledgers.sum(ledger => income(ledger.entries.items(), :earlier))
+  claim result.current == books.ledgers.sum(ledger => income(ledger.entries.items(), :current))
   claim result.earlier + result.steps.sum(step => step.current - step.earlier) == result.current
 
   // Each donor is counted once.
   claim result.donors.size == books.ledgers.size
   claim every at, ledger in books.ledgers { result.donors[at] == tally(ledger) }
   claim result.steps.sum(step => step.donors) == books.ledgers.sum(ledger => ledger.donor_count())
+
+  // Each step is the plain sum over its own donors.
+  claim every category: Category {
+    result.steps[Int(category)].donors == result.donors.sum(donors => donors.count_in(category))
+      and result.steps[Int(category)].earlier
+        == result.donors.sum(donors => donors.earlier_in(category))
+      and result.steps[Int(category)].current
+        == result.donors.sum(donors => donors.current_in(category))
+  }
 
   // The campaigns add up to the whole, step by step.
   tested claim every category: Category {
@@ -45,9 +53,55 @@ pub fn build(books: Books) -> Bridge {
   claim result.steps[Int(Category.inactive)].current == 0
 
   parts = parallel.filled_by(books.ledgers.size, at => part_of(books.ledgers[at]))
+  prove every at in 0..parts.size {
+    parts[at].steps.sum(step => step.earlier) == income(books.ledgers[at].entries.items(), :earlier)
+  }
+
+  prove every at in 0..parts.size {
+    parts[at].steps.sum(step => step.current) == income(books.ledgers[at].entries.items(), :current)
+  }
+
   steps = total_steps(parts)
+  proof same_terms(
+    parts,
+    books.ledgers,
+    part => part.steps.sum(step => step.earlier),
+    ledger => income(ledger.entries.items(), :earlier),
+  )
+  proof same_terms(
+    parts,
+    books.ledgers,
+    part => part.steps.sum(step => step.current),
+    ledger => income(ledger.entries.items(), :current),
+  )
+  spec all_parts = parts
   var donors = List<Donors>()
   for part in take parts { donors.push(take part.donors) }
+  prove every category: Category {
+    steps[Int(category)].donors == donors.sum(each => each.count_in(category))
+      and steps[Int(category)].earlier == donors.sum(each => each.earlier_in(category))
+      and steps[Int(category)].current == donors.sum(each => each.current_in(category))
+  } by {
+    same_terms(
+      all_parts,
+      donors,
+      part => part.steps[Int(category)].donors,
+      each => each.count_in(category),
+    )
+    same_terms(
+      all_parts,
+      donors,
+      part => part.steps[Int(category)].earlier,
+      each => each.earlier_in(category),
+    )
+    same_terms(
+      all_parts,
+      donors,
+      part => part.steps[Int(category)].current,
+      each => each.current_in(category),
+    )
+  }
+
   by_campaign = break_down(books.ledgers, donors, books.campaigns.size)
   Bridge {
     donors,
@@ -62,13 +116,23 @@ fn total_steps(parts: [Part]) -> Steps {
   claim result.sum(step => step.earlier) == parts.sum(part => part.steps.sum(step => step.earlier))
   claim result.sum(step => step.current) == parts.sum(part => part.steps.sum(step => step.current))
   claim result.sum(step => step.donors) == parts.sum(part => part.steps.sum(step => step.donors))
-  claim result[Int(Category.inactive)].earlier
-    == parts.sum(part => part.steps[Int(Category.inactive)].earlier)
-  claim result[Int(Category.inactive)].current
-    == parts.sum(part => part.steps[Int(Category.inactive)].current)
+  claim every at in 0..category_count {
+    result[at].donors == parts.sum(part => part.steps[at].donors)
+      and result[at].earlier == parts.sum(part => part.steps[at].earlier)
+      and result[at].current == parts.sum(part => part.steps[at].current)
+  }
 
   var steps = [Step {}; category_count]
-  for part in parts { steps = add_steps(steps, part.steps) }
+  for done, part in parts {
+    invariant every at in 0..category_count {
+      steps[at].donors == parts[..done].sum(each => each.steps[at].donors)
+        and steps[at].earlier == parts[..done].sum(each => each.steps[at].earlier)
+        and steps[at].current == parts[..done].sum(each => each.steps[at].current)
+    }
+
+    steps = add_steps(steps, part.steps)
+  }
+
   steps
 }
 
@@ -89,8 +153,8 @@ fn add_steps(a: Steps, b: Steps) -> Steps {
 data Part { donors: Donors, steps: Steps }
 
 fn part_of(ledger: Ledger) -> Part {
-  claim result.steps.sum(step => step.earlier) == income(ledger.entries.list(), :earlier)
-  claim result.steps.sum(step => step.current) == income(ledger.entries.list(), :current)
+  claim result.steps.sum(step => step.earlier) == income(ledger.entries.items(), :earlier)
+  claim result.steps.sum(step => step.current) == income(ledger.entries.items(), :current)
 
   // Each donor is counted once, in the step of their own category.
   claim result.donors == tally(ledger)
@@ -100,9 +164,9 @@ fn part_of(ledger: Ledger) -> Part {
 
   // Each step is the sum of its donors' entries, which is how the campaigns are added up.
   claim every category: Category {
-    result.steps[Int(category)].earlier == ledger.entries.list()
+    result.steps[Int(category)].earlier == ledger.entries.items()
         .sum(entry => counted(entry, result.donors.categories, category, :earlier))
-      and result.steps[Int(category)].current == ledger.entries.list()
+      and result.steps[Int(category)].current == ledger.entries.items()
         .sum(entry => counted(entry, result.donors.categories, category, :current))
   }
 
@@ -112,7 +176,7 @@ fn part_of(ledger: Ledger) -> Part {
   // Whoever has lapsed made a gift that's overdue. `Calendar.of` says when a gift can be.
   claim every donor, category in result.donors.categories {
     if category == :lapsed {
-      ledger.entries.list()
+      ledger.entries.items()
         .any(gift => gift.donor == donor and gift.cents > 0 and gift.when == :overdue)
     }
   }
@@ -123,10 +187,10 @@ fn part_of(ledger: Ledger) -> Part {
   proof sum_of_nothing(donors.categories, donors.current, :inactive, donors.categories.size)
   prove every category: Category {
     steps[Int(category)].earlier
-      == ledger.entries.list().sum(entry => counted(entry, donors.categories, category, :earlier))
+      == ledger.entries.items().sum(entry => counted(entry, donors.categories, category, :earlier))
   } by {
     sum_by_donor(
-      ledger.entries.list(),
+      ledger.entries.items(),
       :earlier,
       donors.categories,
       donors.earlier,
@@ -137,10 +201,10 @@ fn part_of(ledger: Ledger) -> Part {
 
   prove every category: Category {
     steps[Int(category)].current
-      == ledger.entries.list().sum(entry => counted(entry, donors.categories, category, :current))
+      == ledger.entries.items().sum(entry => counted(entry, donors.categories, category, :current))
   } by {
     sum_by_donor(
-      ledger.entries.list(),
+      ledger.entries.items(),
       :current,
       donors.categories,
       donors.current,

@@ -68,7 +68,7 @@ spec fn share(
 ) -> Int {
   require donors.size == ledgers.size
 
-  range_list(0, ledgers.size).sum(at => ledgers[at].entries.list().sum(entry => {
+  range_list(0, ledgers.size).sum(at => ledgers[at].entries.items().sum(entry => {
     if entry.campaign == campaign {
       counted(entry, donors[at].categories, category, side)
     } else {

@@ -2,13 +2,27 @@
 import ./category { Category, History, category_of }
 import ./ledger { Ledger, income, income_from }
 import ./money { Cents }
+import ./steps { plain_sum }
 
 // Columns for vector code, with an item for each of the ledger's donors.
 pub data Donors { categories: List<Category>, earlier: List<Cents>, current: List<Cents> }
   where earlier.size == categories.size, current.size == categories.size
 
+// A category's step, worked out one donor at a time.
+pub spec fn Donors.count_in(self, wanted: Category) -> Int {
+  @categories.count(category => category == wanted)
+}
+
+pub spec fn Donors.earlier_in(self, wanted: Category) -> Int {
+  plain_sum(@categories, @earlier, wanted, 0, @categories.size)
+}
+
+pub spec fn Donors.current_in(self, wanted: Category) -> Int {
+  plain_sum(@categories, @current, wanted, 0, @categories.size)
+}
+
 pub fn tally(ledger: Ledger) -> Donors {
-  spec entries = ledger.entries.list()
+  spec entries = ledger.entries.items()
   claim result.categories.size == ledger.donor_count()
   claim result.earlier.sum() == income(entries, :earlier)
   claim result.current.sum() == income(entries, :current)

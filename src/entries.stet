@@ -69,6 +69,16 @@ pub inline fn Entries.at(self, at: Int) -> Entry {
   entry_of(gift, ((gift & 3) << 16) | page.donors[at % page_entries])
 }
 
+// The same as `list`, for proofs, which can't count on code having the memory to make a list.
+pub spec fn Entries.items(self) -> [Entry] {
+  opaque
+
+  claim result.size == @count()
+  claim every at, entry in result { entry == @at(at) }
+
+  range_list(0, @count()).map(at => @at(at))
+}
+
 pub fn Entries.list(self) -> List<Entry> {
   claim never panics
   claim result.size == @count()
