@@ -1,7 +1,7 @@
 // Explains the change between two totals as a step for each category of donor.
 import parallel
 import ./books { Books }
-import ./campaigns { Breakdown, break_down, counted }
+import ./campaigns { Breakdown, break_down, counted, given }
 import ./category { Category }
 import ./donors { Donors, tally }
 import ./entries { Entry }
@@ -41,7 +41,7 @@ pub fn build(books: Books) -> Bridge {
   }
 
   // The campaigns add up to the whole, step by step.
-  tested claim every category: Category {
+  claim every category: Category {
     result.by_campaign.earlier.sum(shares => shares[Int(category)])
         == result.steps[Int(category)].earlier
       and result.by_campaign.current.sum(shares => shares[Int(category)])
@@ -53,53 +53,15 @@ pub fn build(books: Books) -> Bridge {
   claim result.steps[Int(Category.inactive)].current == 0
 
   parts = parallel.filled_by(books.ledgers.size, at => part_of(books.ledgers[at]))
-  prove every at in 0..parts.size {
-    parts[at].steps.sum(step => step.earlier) == income(books.ledgers[at].entries.items(), :earlier)
-  }
-
-  prove every at in 0..parts.size {
-    parts[at].steps.sum(step => step.current) == income(books.ledgers[at].entries.items(), :current)
-  }
-
   steps = total_steps(parts)
-  proof same_terms(
-    parts,
-    books.ledgers,
-    part => part.steps.sum(step => step.earlier),
-    ledger => income(ledger.entries.items(), :earlier),
-  )
-  proof same_terms(
-    parts,
-    books.ledgers,
-    part => part.steps.sum(step => step.current),
-    ledger => income(ledger.entries.items(), :current),
-  )
   spec all_parts = parts
   var donors = List<Donors>()
   for part in take parts { donors.push(take part.donors) }
+  proof totals_add_up(all_parts, books.ledgers)
   prove every category: Category {
-    steps[Int(category)].donors == donors.sum(each => each.count_in(category))
-      and steps[Int(category)].earlier == donors.sum(each => each.earlier_in(category))
-      and steps[Int(category)].current == donors.sum(each => each.current_in(category))
+    is_step(steps[Int(category)], category, books.ledgers, donors)
   } by {
-    same_terms(
-      all_parts,
-      donors,
-      part => part.steps[Int(category)].donors,
-      each => each.count_in(category),
-    )
-    same_terms(
-      all_parts,
-      donors,
-      part => part.steps[Int(category)].earlier,
-      each => each.earlier_in(category),
-    )
-    same_terms(
-      all_parts,
-      donors,
-      part => part.steps[Int(category)].current,
-      each => each.current_in(category),
-    )
+    step_adds_up(steps[Int(category)], category, all_parts, books.ledgers, donors)
   }
 
   by_campaign = break_down(books.ledgers, donors, books.campaigns.size)
@@ -152,26 +114,45 @@ fn add_steps(a: Steps, b: Steps) -> Steps {
 // What one ledger adds to the bridge.
 data Part { donors: Donors, steps: Steps }
 
+spec fn Part.is_of(self, ledger: Ledger) -> Bool {
+  opaque
+
+  @steps.sum(step => step.earlier) == income(ledger.entries.items(), :earlier)
+    and @steps.sum(step => step.current) == income(ledger.entries.items(), :current)
+    and @steps.sum(step => step.donors) == ledger.donor_count()
+    and every category: Category {
+      is_ledger_step(@steps[Int(category)], category, ledger, @donors)
+    }
+}
+
+// A step is the sum of its donors' totals, and also of their entries, as the campaigns are.
+spec fn is_ledger_step(step: Step, category: Category, ledger: Ledger, donors: Donors) -> Bool {
+  step.donors == donors.count_in(category)
+    and step.earlier == donors.earlier_in(category) == given(ledger, donors, category, :earlier)
+    and step.current == donors.current_in(category) == given(ledger, donors, category, :current)
+    and (category != :inactive or step.earlier == step.current == 0)
+}
+
+// The same for all the ledgers together.
+spec fn is_step(step: Step, category: Category, ledgers: [Ledger], tallies: [Donors]) -> Bool {
+  ledgers.size == tallies.size
+    and step.donors == tallies.sum(donors => donors.count_in(category))
+    and step.earlier == tallies.sum(donors => donors.earlier_in(category))
+    and step.current == tallies.sum(donors => donors.current_in(category))
+    and step.earlier
+      == range_list(0, ledgers.size).sum(at => given(ledgers[at], tallies[at], category, :earlier))
+    and step.current
+      == range_list(0, ledgers.size).sum(at => given(ledgers[at], tallies[at], category, :current))
+    and (category != :inactive or step.earlier == step.current == 0)
+}
+
 fn part_of(ledger: Ledger) -> Part {
-  claim result.steps.sum(step => step.earlier) == income(ledger.entries.items(), :earlier)
-  claim result.steps.sum(step => step.current) == income(ledger.entries.items(), :current)
+  claim result.is_of(ledger)
 
   // Each donor is counted once, in the step of their own category.
   claim result.donors == tally(ledger)
-  claim result.steps.sum(step => step.donors) == ledger.donor_count()
   claim result.steps
     == sum_by_category(result.donors.categories, result.donors.earlier, result.donors.current)
-
-  // Each step is the sum of its donors' entries, which is how the campaigns are added up.
-  claim every category: Category {
-    result.steps[Int(category)].earlier == ledger.entries.items()
-        .sum(entry => counted(entry, result.donors.categories, category, :earlier))
-      and result.steps[Int(category)].current == ledger.entries.items()
-        .sum(entry => counted(entry, result.donors.categories, category, :current))
-  }
-
-  claim result.steps[Int(Category.inactive)].earlier == 0
-  claim result.steps[Int(Category.inactive)].current == 0
 
   // Whoever has lapsed made a gift that's overdue. `Calendar.of` says when a gift can be.
   claim every donor, category in result.donors.categories {
@@ -214,6 +195,78 @@ fn part_of(ledger: Ledger) -> Part {
   }
 
   Part { donors, steps }
+}
+
+proof fn totals_add_up(parts: [Part], ledgers: [Ledger]) {
+  require parts.size == ledgers.size, every at, part in parts { part.is_of(ledgers[at]) }
+  claim parts.sum(part => part.steps.sum(step => step.earlier))
+    == ledgers.sum(ledger => income(ledger.entries.items(), :earlier))
+  claim parts.sum(part => part.steps.sum(step => step.current))
+    == ledgers.sum(ledger => income(ledger.entries.items(), :current))
+  claim parts.sum(part => part.steps.sum(step => step.donors))
+    == ledgers.sum(ledger => ledger.donor_count())
+
+  same_terms(
+    parts,
+    ledgers,
+    part => part.steps.sum(step => step.earlier),
+    ledger => income(ledger.entries.items(), :earlier),
+  )
+  same_terms(
+    parts,
+    ledgers,
+    part => part.steps.sum(step => step.current),
+    ledger => income(ledger.entries.items(), :current),
+  )
+  same_terms(
+    parts,
+    ledgers,
+    part => part.steps.sum(step => step.donors),
+    ledger => ledger.donor_count(),
+  )
+}
+
+proof fn step_adds_up(
+  step: Step,
+  category: Category,
+  parts: [Part],
+  ledgers: [Ledger],
+  tallies: [Donors],
+) {
+  require parts.size == ledgers.size == tallies.size
+  require every at, part in parts { part.is_of(ledgers[at]) and part.donors == tallies[at] }
+  require step.donors == parts.sum(part => part.steps[Int(category)].donors)
+  require step.earlier == parts.sum(part => part.steps[Int(category)].earlier)
+  require step.current == parts.sum(part => part.steps[Int(category)].current)
+  claim is_step(step, category, ledgers, tallies)
+
+  positions = range_list(0, ledgers.size)
+  prove every at, part in parts {
+    is_ledger_step(part.steps[Int(category)], category, ledgers[at], tallies[at])
+  }
+
+  same_terms(
+    parts,
+    tallies,
+    part => part.steps[Int(category)].donors,
+    donors => donors.count_in(category),
+  )
+  same_terms(
+    parts,
+    tallies,
+    part => part.steps[Int(category)].earlier,
+    donors => donors.earlier_in(category),
+  )
+  same_terms(
+    parts,
+    tallies,
+    part => part.steps[Int(category)].current,
+    donors => donors.current_in(category),
+  )
+  prove parts.map(part => part.steps[Int(category)].earlier)
+    == positions.map(at => given(ledgers[at], tallies[at], category, :earlier))
+  prove parts.map(part => part.steps[Int(category)].current)
+    == positions.map(at => given(ledgers[at], tallies[at], category, :current))
 }
 
 proof fn sum_of_nothing(categories: [Category], cents: [Cents], wanted: Category, size: Int) {
