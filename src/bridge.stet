@@ -10,21 +10,29 @@ import ./money { Cents }
 import ./steps { Step, Steps, category_count, plain_sum, sum_by_category }
 import ./sums { same_terms }
 
-pub data Bridge {
-  donors: List<Donors>,  // For each ledger.
-  steps: Steps,
-  earlier: Int,
-  current: Int,
-  by_campaign: Breakdown,
+pub type Bridge {
+  pub readonly donors: List<Donors>,  // For each ledger.
+  pub readonly steps: Steps,
+  pub readonly earlier: Int,
+  pub readonly current: Int,
+  pub readonly by_campaign: Breakdown,
+}
+  // The steps lead from one total to the other.
+  claim @earlier + @steps.sum(step => step.current - step.earlier) == @current
+
+  // The report may leave out the inactive, and any step that nobody is in, so those have no money.
+  claim every category: Category { has_no_stray_money(@steps[Int(category)], category) }
+
+spec fn has_no_stray_money(step: Step, category: Category) -> Bool {
+  if category == :inactive or step.donors <= 0 { step.earlier == 0 and step.current == 0 }
 }
 
 pub fn Bridge.change(self) -> Int { @current - @earlier }
 
 pub fn build(books: Books) -> Bridge {
-  // The totals are those of the ledgers' entries, and the steps lead from one to the other.
+  // The totals are those of the ledgers' entries.
   claim result.earlier == books.ledgers.sum(ledger => income(ledger.entries.items(), :earlier))
   claim result.current == books.ledgers.sum(ledger => income(ledger.entries.items(), :current))
-  claim result.earlier + result.steps.sum(step => step.current - step.earlier) == result.current
 
   // Each donor is counted once.
   claim result.donors.size == books.ledgers.size
@@ -47,10 +55,6 @@ pub fn build(books: Books) -> Bridge {
       and result.by_campaign.current.sum(shares => shares[Int(category)])
         == result.steps[Int(category)].current
   }
-
-  // The report leaves this step out.
-  claim result.steps[Int(Category.inactive)].earlier == 0
-  claim result.steps[Int(Category.inactive)].current == 0
 
   parts = parallel.filled_by(books.ledgers.size, at => part_of(books.ledgers[at]))
   steps = total_steps(parts)
@@ -130,7 +134,7 @@ spec fn is_ledger_step(step: Step, category: Category, ledger: Ledger, donors: D
   step.donors == donors.count_in(category)
     and step.earlier == donors.earlier_in(category) == given(ledger, donors, category, :earlier)
     and step.current == donors.current_in(category) == given(ledger, donors, category, :current)
-    and (category != :inactive or step.earlier == step.current == 0)
+    and has_no_stray_money(step, category)
 }
 
 // The same for all the ledgers together.
@@ -143,7 +147,7 @@ spec fn is_step(step: Step, category: Category, ledgers: [Ledger], tallies: [Don
       == range_list(0, ledgers.size).sum(at => given(ledgers[at], tallies[at], category, :earlier))
     and step.current
       == range_list(0, ledgers.size).sum(at => given(ledgers[at], tallies[at], category, :current))
-    and (category != :inactive or step.earlier == step.current == 0)
+    and has_no_stray_money(step, category)
 }
 
 fn part_of(ledger: Ledger) -> Part {
@@ -164,8 +168,15 @@ fn part_of(ledger: Ledger) -> Part {
 
   donors = tally(ledger)
   steps = sum_by_category(donors.categories, donors.earlier, donors.current)
-  proof sum_of_nothing(donors.categories, donors.earlier, :inactive, donors.categories.size)
-  proof sum_of_nothing(donors.categories, donors.current, :inactive, donors.categories.size)
+  prove every category: Category {
+    if category == :inactive or not donors.categories.has(category) {
+      donors.earlier_in(category) == 0 and donors.current_in(category) == 0
+    }
+  } by {
+    sum_of_nothing(donors.categories, donors.earlier, category, donors.categories.size)
+    sum_of_nothing(donors.categories, donors.current, category, donors.categories.size)
+  }
+
   prove every category: Category {
     steps[Int(category)].earlier
       == ledger.entries.items().sum(entry => counted(entry, donors.categories, category, :earlier))

@@ -1,5 +1,6 @@
 // These tests run the real main on a simulated machine, where today is 2027-03-01.
 import server/scenarios { CommandResult, run_command, start_command }
+import ./model { Question, Row }
 
 const sample: [u8] = embed "../sample/gifts.csv"
 const sample_report: [u8] = embed "../sample/report.txt"
@@ -155,5 +156,28 @@ test "the last date is found wherever it is in the file" with scenarios {
     output = printed("", "{filler}2024-06-15,bo,7\n2025-06-15,bo,9\n{filler}")
     expect output.contains("Current: 2025-01-01 to 2025-06-15 (unfinished)\n")
     expect output.contains("Gave more 1 +2.00 609.00 +\n")
+  })
+}
+
+// Returns the report's paragraphs, with single spaces between the columns, and without the chart.
+fn paragraphs_for(rows: [Row], question: Question, more_options: Str = "") -> List<List<Text>> {
+  result = run_command("{question.options()} {more_options}", input: model.export_of(rows))
+  expect result.exit_code == 0 and result.stderr == ""
+  result.stdout.split_text("\n\n").map(paragraph => {
+    paragraph.lines().map(line => line.words().filter(word => not is_bar(word)).join(" "))
+  })
+}
+
+fn is_bar(word: Str) -> Bool { word.bytes.all(byte => byte is '+' | '-') }
+
+test "the printed steps and campaigns are those of the plain version" (
+  rows: List<Row>,
+  question: Question,
+) with scenarios {
+  with_tool(() => {
+    paragraphs = paragraphs_for(rows, question)
+    expect paragraphs[2] == question.steps_table(rows)
+    expect paragraphs.first_where(lines => lines[0].starts_with("By campaign"))
+      == question.campaigns_table(rows)
   })
 }

@@ -99,3 +99,78 @@ pub fn Question.category(self, own: [Row]) -> Str {
     (false, false) => "refunds_only"
   }
 }
+
+pub fn export_of(rows: [Row]) -> Text {
+  lines = rows.map(row => {
+    "{row.when.date()},{row.who.id},{row.appeal.title},{amount(row.sum.cents).replace(",", "")}\n"
+  })
+
+  "date,donor,campaign,amount\n" + lines.join("")
+}
+
+pub fn Question.options(self) -> Text {
+  "--period 2025-{@first_month.zero_pad(2)}..2025-12 --as-of {@as_of()} --grace {@grace}"
+}
+
+fn amount(cents: Int, plus: Str = "") -> Text {
+  sign = if cents < 0 { "-" } else if cents > 0 { plus } else { "" }
+  "{sign}{(cents.abs() / 100).with_commas()}.{(cents.abs() % 100).zero_pad(2)}"
+}
+
+table Kind     | label: Str          | is_always_shown: Bool {
+  new          | "New"               | true
+  returning    | "Returning"         | true
+  increased    | "Gave more"         | true
+  unchanged    | "Gave the same"     | false
+  reduced      | "Gave less"         | true
+  lapsed       | "Lapsed"            | true
+  not_overdue  | "Not overdue yet"   | false
+  refunds_only | "Refunds only"      | false
+  anonymous    | "Anonymous"         | false
+  inactive     | "Nothing in either" | false
+}
+
+fn Question.members(self, rows: [Row], kind: Kind) -> List<List<Row>> {
+  by_donor(rows).filter(own => @category(own) == kind.name)
+}
+
+fn Question.change(self, rows: [Row]) -> Int { @current(rows) - @earlier(rows) }
+
+fn Question.amounts(self, rows: [Row]) -> Text {
+  "{amount(@earlier(rows))} {amount(@current(rows))} {amount(@change(rows), "+")}"
+}
+
+pub fn Question.steps_table(self, rows: [Row]) -> List<Text> {
+  var total = @earlier(rows)
+  var lines: List<Text> = ["Donors Change Total", "Earlier income {amount(total)}"]
+  for kind in Kind.all {
+    members = @members(rows, kind)
+    if kind == :inactive or (members.is_empty() and not kind.is_always_shown) { continue }
+    change = @change(members.flatten())
+    total += change
+    lines.push("{kind.label} {members.size.with_commas()} {amount(change, "+")} {amount(total)}")
+  }
+
+  lines.push("Current income {amount(@change(rows), "+")} {amount(@current(rows))}")
+  lines
+}
+
+pub fn Question.campaigns_table(self, rows: [Row]) -> List<Text>? {
+  if rows.all(row => row.appeal == :general) { return none }
+  var lines: List<Text> = ["By campaign Earlier Current Change"]
+  for appeal in Appeal.all.sorted_by(appeal => (@change(given_to(appeal, rows)), appeal.title)) {
+    shares = Kind.all.filter_map(kind => {
+      own = given_to(appeal, @members(rows, kind).flatten())
+      if @earlier(own) == 0 and @current(own) == 0 { none } else { "{kind.label} {@amounts(own)}" }
+    })
+
+    if shares.is_empty() { continue }
+    title = if appeal == :general { "(no campaign)" } else { appeal.title }
+    lines.push("{title} {@amounts(given_to(appeal, rows))}")
+    lines.append(shares)
+  }
+
+  lines
+}
+
+fn given_to(appeal: Appeal, rows: [Row]) -> List<Row> { rows.filter(row => row.appeal == appeal) }

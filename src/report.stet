@@ -8,7 +8,7 @@ import ./caveats
 import ./large_gifts { LargeGifts }
 import ./money { amount_text, change_text, percent_text }
 import ./period { Comparison }
-import ./steps { Step }
+import ./waterfall
 
 pub fn text(books: Books, comparison: Comparison, bridge: Bridge, large: LargeGifts?) -> Text {
   var sections: List<Text> = [headline(bridge, large), dates(comparison), steps_table(bridge)]
@@ -48,15 +48,6 @@ fn movement(earlier: Int, current: Int) -> Text {
   if percent_text(change, earlier) is some(percent) { "{words} ({percent})" } else { words }
 }
 
-// The five main steps always appear, and the others if anyone is in them.
-fn is_shown(category: Category, step: Step) -> Bool {
-  match category {
-    :new | :returning | :increased | :reduced | :lapsed => true
-    :unchanged | :not_overdue | :refunds_only | :anonymous => step.donors > 0
-    :inactive => false
-  }
-}
-
 fn steps_table(bridge: Bridge) -> Text {
   var rows: List<List<Text>> = [
     ["", "Donors", "Change", "Total"],
@@ -64,18 +55,13 @@ fn steps_table(bridge: Bridge) -> Text {
   ]
 
   scale = Scale.of(bridge)
-  var total = bridge.earlier
-  for at, category in Category.all {
-    step = bridge.steps[at]
-    if not is_shown(category, step) { continue }
-    bar = scale.bar(total, total + step.change())
-    total += step.change()
+  for line in waterfall.lines(bridge) {
     rows.push([
-      "  {category.label}",
-      step.donors.with_commas(),
-      change_text(step.change()),
-      amount_text(total),
-      bar,
+      "  {line.category.label}",
+      line.donors.with_commas(),
+      change_text(line.change),
+      amount_text(line.total),
+      scale.bar(line.total - line.change, line.total),
     ])
   }
 
