@@ -56,6 +56,9 @@ pub fn build(books: Books) -> Bridge {
         == result.steps[Int(category)].current
   }
 
+  // Whoever has lapsed made a gift that's overdue. `Calendar.of` says when a gift can be.
+  claim every at, ledger in books.ledgers { has_no_early_lapse(result.donors[at], ledger) }
+
   parts = parallel.filled_by(books.ledgers.size, at => part_of(books.ledgers[at]))
   steps = total_steps(parts)
   spec all_parts = parts
@@ -75,6 +78,15 @@ pub fn build(books: Books) -> Bridge {
     earlier: steps.sum(step => step.earlier),
     current: steps.sum(step => step.current),
     by_campaign,
+  }
+}
+
+spec fn has_no_early_lapse(donors: Donors, ledger: Ledger) -> Bool {
+  every donor, category in donors.categories {
+    if category == :lapsed {
+      ledger.entries.items()
+        .any(gift => gift.donor == donor and gift.cents > 0 and gift.when == :overdue)
+    }
   }
 }
 
@@ -158,13 +170,7 @@ fn part_of(ledger: Ledger) -> Part {
   claim result.steps
     == sum_by_category(result.donors.categories, result.donors.earlier, result.donors.current)
 
-  // Whoever has lapsed made a gift that's overdue. `Calendar.of` says when a gift can be.
-  claim every donor, category in result.donors.categories {
-    if category == :lapsed {
-      ledger.entries.items()
-        .any(gift => gift.donor == donor and gift.cents > 0 and gift.when == :overdue)
-    }
-  }
+  claim has_no_early_lapse(result.donors, ledger)
 
   donors = tally(ledger)
   steps = sum_by_category(donors.categories, donors.earlier, donors.current)

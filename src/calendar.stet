@@ -1,4 +1,5 @@
 // Says what a day's gifts count toward. That's all that reading needs to know of a comparison.
+import time { Date }
 import ./period { Comparison, Day, Span, day_of, one_year }
 
 pub type When =
@@ -14,11 +15,30 @@ pub data Calendar { earlier: Span, earlier_rest: Span, current: Span, overdue_th
 
 pub fn Calendar.of(comparison: Comparison) -> Calendar {
   claim result.earlier == comparison.earlier and result.current == comparison.current
+  claim result.overdue_through == comparison.overdue_through
 
   // In an unfinished period, a gift is only overdue once its anniversary has come in that period.
   claim every day: Day {
     if result.when(day) == :overdue and not comparison.is_finished {
       comparison.current.first <= day + one_year <= day_of(comparison.as_of)
+    }
+  }
+
+  // It's then overdue just if the days of grace have passed too. Once the period is over, all are.
+  claim every anniversary: Date {
+    if comparison.current.has(day_of(anniversary)) {
+      (result.when(day_of(anniversary) - one_year) == :overdue)
+        == (comparison.is_finished
+          or time.days_between(anniversary, comparison.as_of) >= comparison.grace)
+    }
+  }
+
+  proof if comparison.as_of.plus_days(-comparison.grace) is some(last) {
+    time.date_round_trip_from_day(comparison.as_of.day_number() - comparison.grace)
+    prove every date: Date {
+      (day_of(date) <= day_of(last)) == (time.days_between(date, last) >= 0)
+    } by {
+      period.days_order_as_dates(date, last)
     }
   }
 

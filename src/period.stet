@@ -9,6 +9,13 @@ pub const one_year = 10_000
 
 pub fn day_of(date: Date) -> Day { date.year * one_year + date.month * 100 + date.day }
 
+// The claims that compare Days rest on this.
+pub proof fn days_order_as_dates(a: Date, b: Date) {
+  claim (day_of(a) <= day_of(b)) == (time.days_between(a, b) >= 0)
+
+  time.epoch_day_is_monotonic(b, a)
+}
+
 // Returns the date of a Day, or the last of its month if the month is too short to have it.
 pub fn date_of(day: Day) -> Date {
   first = Date.of(day / one_year, day / 100 % 100, 1) else panic("a Day is made from a Date")
@@ -94,12 +101,19 @@ pub type Comparison {
     @overdue_through + one_year <= day_of(@as_of)
   }
 
+  // The last anniversary that's overdue by then was just `grace` days ago.
+  claim if not @is_finished {
+    @as_of.plus_days(-@grace) is some(anniversary)
+      and @overdue_through + one_year == day_of(anniversary)
+  }
+
 // Compares a period, up to and including `as_of`, with the year before. Returns none if the period
 // hasn't begun.
 pub fn compare(period: Period, as_of: Date, grace: Grace) -> Comparison? {
   claim (result is none) == (day_of(as_of) < day_of(period.first.first_day()))
   claim if result is some(comparison) {
     comparison.as_of == as_of
+      and comparison.grace == grace
       and comparison.is_finished == (day_of(as_of) >= day_of(period.last.last_day()))
   }
 
