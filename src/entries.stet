@@ -19,13 +19,26 @@ pub inline fn is_small(cents: Int, campaign: u32) -> Bool {
   (-amount_limit <= cents) & (cents < amount_limit) & (campaign < campaign_limit)
 }
 
+// A Gift with these contents, whose bits for the donor are clear.
+pub spec fn is_gift_of(gift: Gift, cents: Int, when: When, campaign: u32) -> Bool {
+  (gift & 3) == 0
+    and cents_of(gift) == cents
+    and when_of(gift) == when
+    and campaign_of(gift) == campaign
+}
+
 // The result means nothing unless `is_small`.
 pub inline fn pack(cents: i32, when_number: u32, campaign: u32) -> Gift {
+  claim if is_small(cents, campaign) and When.all.get(when_number) is some(when) {
+    is_gift_of(result, cents, when, campaign)
+  }
+
   (u32.wrap(cents) <<% 12) | (campaign <<% 4) | (when_number <<% 2)
 }
 
 pub fn gift_of(cents: Int, when: When, campaign: u32) -> Gift {
   require is_small(cents, campaign)
+  claim is_gift_of(result, cents, when, campaign)
 
   pack(i32(cents), u32(Int(when)), campaign)
 }
@@ -35,21 +48,51 @@ pub const no_gift: Gift = 0
 
 // Says whether two gifts are for the same span and campaign, and a Gift has room for their sum.
 pub inline fn can_merge(a: Gift, b: Gift) -> Bool {
-  (((a ^ b) & 0xfff) == 0) & is_small(Int(i32.wrap(a) >> 12) + Int(i32.wrap(b) >> 12), 0)
+  claim if result {
+    when_of(a) == when_of(b) and campaign_of(a) == campaign_of(b)
+  }
+
+  (((a ^ b) & 0xfff) == 0) & is_small(Int(cents_of(a)) + Int(cents_of(b)), 0)
 }
 
-pub inline fn merge(a: Gift, b: Gift) -> Gift { a +% (b & 0xffff_f000) }
+pub inline fn merge(a: Gift, b: Gift) -> Gift {
+  claim if can_merge(a, b) and (b & 3) == 0 {
+    is_gift_of(result, cents_of(a) + cents_of(b), when_of(b), campaign_of(b))
+  }
+
+  a +% (b & 0xffff_f000)
+}
+
+inline fn cents_of(gift: Gift) -> i32 { i32.wrap(gift) >> 12 }
 
 pub inline fn when_of(gift: Gift) -> When { When.all[Int((gift >> 2) & 3)] }
 
+inline fn campaign_of(gift: Gift) -> u32 { (gift >> 4) & 0xff }
+
 pub inline fn entry_of(gift: Gift, donor: u32) -> Entry {
-  Entry { cents: i32.wrap(gift) >> 12, when: when_of(gift), donor, campaign: (gift >> 4) & 0xff }
+  Entry { cents: cents_of(gift), when: when_of(gift), donor, campaign: campaign_of(gift) }
 }
 
 const page_entries = 1024
 
 // A donor's low 16 bits are in `donors`, and the other two are in the gift.
 data Page { gifts: [Gift; page_entries], donors: [u16; page_entries] }
+
+inline fn Page.at(self, at: Int) -> Entry {
+  require 0 <= at < page_entries
+
+  stored_entry(@gifts[at], @donors[at])
+}
+
+inline fn stored_entry(gift: Gift, donor: u16) -> Entry {
+  entry_of(gift, ((gift & 3) << 16) | donor)
+}
+
+proof fn comes_back(gift: Gift, donor: u32) {
+  claim if fits(gift, donor) {
+    stored_entry(gift | (donor >> 16), u16.wrap(donor)) == entry_of(gift, donor)
+  }
+}
 
 // The small entries come first. Pages, unlike one long list, are never copied as they grow.
 pub type Entries { pages: List<Box<Page>> = [], small_count: Size = 0, large: List<Entry> = [] }
@@ -64,9 +107,7 @@ pub inline fn Entries.at(self, at: Int) -> Entry {
   claim never panics
 
   if at >= @small_count { return @large[at - @small_count] }
-  page = @pages[at / page_entries]
-  gift = page.gifts[at % page_entries]
-  entry_of(gift, ((gift & 3) << 16) | page.donors[at % page_entries])
+  @pages[at / page_entries].at(at % page_entries)
 }
 
 // The same as `list`, for proofs, which can't count on code having the memory to make a list.
@@ -88,6 +129,8 @@ pub fn Entries.list(self) -> List<Entry> {
 }
 
 pub fn Entries.push(edit self, entry: Entry) {
+  claim is_permutation(@items(), (old self).items() + [entry])
+
   if is_small(entry.cents, entry.campaign) and entry.donor < donor_limit {
     @extend([gift_of(entry.cents, entry.when, entry.campaign)], [entry.donor])
   } else {
@@ -95,12 +138,40 @@ pub fn Entries.push(edit self, entry: Entry) {
   }
 }
 
-// Adds an entry for each gift. Each donor has to be below `donor_limit`.
+// Says whether a page has room for both a gift and its donor.
+pub spec fn fits(gift: Gift, donor: u32) -> Bool { (gift & 3) == 0 and donor < donor_limit }
+
+pub spec fn can_store(gifts: [Gift], donors: [u32]) -> Bool {
+  donors.size == gifts.size and every at, gift in gifts { fits(gift, donors[at]) }
+}
+
+pub spec fn entries_of(gifts: [Gift], donors: [u32]) -> [Entry] {
+  opaque
+
+  claim result.size == gifts.size
+  claim every at, entry in result { entry == entry_of(gifts[at], donors.get(at) else 0) }
+
+  range_list(0, gifts.size).map(at => entry_of(gifts[at], donors.get(at) else 0))
+}
+
+// Adds an entry for each gift.
 pub simd fn Entries.extend(edit self, gifts: [Gift], donors: [u32]) {
   require donors.size == gifts.size
+  claim if can_store(gifts, donors) {
+    is_permutation(@items(), (old self).items() + entries_of(gifts, donors))
+  }
 
+  spec before = self
+  spec wanted = @items()[..@small_count] + entries_of(gifts, donors)
   var done: Size = 0
   while done < gifts.size {
+    invariant done <= gifts.size and @small_count == before.small_count + done
+    invariant if can_store(gifts, donors) {
+      every at in 0..@small_count {
+        @pages[at / page_entries].at(at % page_entries) == wanted[at]
+      }
+    }
+
     used = @small_count % page_entries
     count = min(gifts.size - done, page_entries - used)
     if used == 0 {
@@ -110,11 +181,34 @@ pub simd fn Entries.extend(edit self, gifts: [Gift], donors: [u32]) {
     @small_count += count
 
     edit page = @pages[@pages.size - 1]
-    for k in 0..count {
-      page.gifts[used + k] = gifts[done + k] | (donors[done + k] >> 16)
-      page.donors[used + k] = u16.wrap(donors[done + k])
+    page.write(used, gifts[done..done + count], donors[done..done + count])
+    done += count
+  }
+
+  prove if can_store(gifts, donors) { @items() == wanted + @large }
+  prove before.items() == before.items()[..before.small_count] + @large
+}
+
+inline fn Page.write(edit self, start: Size, gifts: [Gift], donors: [u32]) {
+  require donors.size == gifts.size, start + gifts.size <= page_entries
+  claim every at in 0..start { @at(at) == (old self).at(at) }
+  claim if can_store(gifts, donors) {
+    every at in start..start + gifts.size {
+      @at(at) == entry_of(gifts[at - start], donors[at - start])
+    }
+  }
+
+  for k in 0..gifts.size {
+    invariant every at in 0..start {
+      @gifts[at] == (old @gifts)[at] and @donors[at] == (old @donors)[at]
     }
 
-    done += count
+    invariant if can_store(gifts, donors) {
+      every at in start..start + k { @at(at) == entry_of(gifts[at - start], donors[at - start]) }
+    }
+
+    proof comes_back(gifts[k], donors[k])
+    @gifts[start + k] = gifts[k] | (donors[k] >> 16)
+    @donors[start + k] = u16.wrap(donors[k])
   }
 }
