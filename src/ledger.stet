@@ -4,7 +4,8 @@ import ./batch { Batch, Pending }
 import ./calendar { When }
 import ./category { History }
 import ./entries { Entries, Entry, Gift, can_merge, donor_limit, merge, no_gift, when_of }
-import ./names { Numbering, Place }
+import ./names { Numbering }
+import ./records { Place }
 
 // Most donors give to the same campaign again. So a donor's latest entry is held back as the note
 // on their name, where more can be added to it, and `entries` is only complete after `close`.
@@ -52,8 +53,8 @@ pub simd fn Ledger.append(edit self, batch: Batch) {
       }
 
       batch.names.prefetch(Int(row.name_start) + 1024)
-      if @donors.is_at(place, batch.names[row.name_start..], row.name_size)
-          and @is_just_a_gift(row, @donors.number_at(place)) {
+      if @donors.records.is_at(place, batch.names[row.name_start..], row.name_size)
+          and @is_just_a_gift(row, @donors.records.number_at(place)) {
         count += @hold(place, row.gift, edit run, count)
       } else {
         others[other_count] = u8(at)
@@ -70,8 +71,8 @@ pub simd fn Ledger.append(edit self, batch: Batch) {
 // run at `at`. Returns how many it has put there. Which it is can't be predicted, so there's no
 // branch.
 inline fn Ledger.hold(edit self, place: Place, gift: Gift, edit run: Run, at: Size) -> Size {
-  held = @donors.note_at(place)
-  (run.gifts[at], run.donors[at]) = (held, @donors.number_at(place))
+  held = @donors.records.note_at(place)
+  (run.gifts[at], run.donors[at]) = (held, @donors.records.number_at(place))
   @donors.set_note(place, if can_merge(held, gift) { merge(held, gift) } else { gift })
   Int((not can_merge(held, gift)) & (held != no_gift))
 }
@@ -89,7 +90,7 @@ inline fn Ledger.add_other(edit self, batch: Batch, row: Pending, edit run: Run,
   name = batch.names[row.name_start..]
   place = @donors.find(name, row.name_size, row.hash)
     else @add_donor(name[..row.name_size], row.hash, entry.when)
-  donor = @donors.number_at(place)
+  donor = @donors.records.number_at(place)
   if entry.when != :current and @history[donor] == :unseen { @history[donor] = :seen }
   if @is_just_a_gift(row, donor) { return @hold(place, row.gift, edit run, at) }
   if entry.when != :before { @entries.push(Entry { ..entry, donor }) }
@@ -111,15 +112,10 @@ inline fn Ledger.add_donor(edit self, name: [u8], hash: u32, when: When) -> Plac
 }
 
 // Adds the entries that were held back, and frees what only `append` needs.
-pub simd fn Ledger.close(edit self) {
+pub fn Ledger.close(edit self) {
   @arrivals = []
-  var gifts = List<Gift>(), donors = List<u32>()
-  @donors.close((donor, held) => {
-    if held == no_gift { return }
-    gifts.push(held)
-    donors.push(donor)
-  })
-
+  @donors.close()
+  (gifts, donors) = @donors.records.notes()
   @entries.extend(gifts, donors)
 }
 
@@ -135,7 +131,7 @@ pub fn Ledger.unseen_hashes(self) -> List<u32> {
 pub fn Ledger.donor_count(self) -> Size { @history.size }
 
 pub fn Ledger.donor_name(self, donor: Int) -> Str {
-  if @is_anonymous(donor) { "" } else { @donors.name_of(donor) }
+  if @is_anonymous(donor) { "" } else { @donors.records.name_of(donor) }
 }
 
 pub fn Ledger.is_anonymous(self, donor: Int) -> Bool { @history[donor] == :anonymous }

@@ -1,4 +1,5 @@
 import ./hashing { hash_of }
+import ./records { page_bytes, slack }
 
 // Numbers the names, and compares the result with a search of a plain list.
 fn check_against_list(names: [Text], hash_mask: u32) {
@@ -8,20 +9,21 @@ fn check_against_list(names: [Text], hash_mask: u32) {
     hash = hash_of(name) | hash_mask
     expected = seen.find(name).map(at => u32(at))
     found = numbering.find(text, name.size, hash)
-    expect found.map(place => numbering.number_at(place)) == expected
+    expect found.map(place => numbering.records.number_at(place)) == expected
 
     likely = numbering.prefetch_record(hash, name.size)
-    expect numbering.is_at(likely, text, name.size) == (found == likely)
+    expect numbering.records.is_at(likely, text, name.size) == (found == likely)
     place = found else numbering.add(name, hash, u32(seen.size))
-    numbering.set_note(place, numbering.note_at(place) + 1)
+    numbering.set_note(place, numbering.records.note_at(place) + 1)
     if expected is none { seen.push(name) }
   }
 
   // Each note has counted its name.
-  var notes = List<(Int, Int)>()
-  numbering.close((number, note) => notes.push((number, note)))
-  expect notes == List.filled_by(seen.size, at => (at, names.count(name => name == seen[at])))
-  expect List.filled_by(seen.size, at => Text(numbering.name_of(at))) == seen
+  numbering.close()
+  (notes, numbers) = numbering.records.notes()
+  expect notes == seen.map(wanted => u32(names.count(name => name == wanted)))
+  expect numbers == List.filled_by(seen.size, at => u32(at))
+  expect List.filled_by(seen.size, at => Text(numbering.records.name_of(at))) == seen
 }
 
 type Short = Int where 0 <= it < 12
