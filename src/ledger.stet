@@ -5,7 +5,7 @@ import ./calendar { When }
 import ./category { History }
 import ./entries { Entries, Entry, Gift, can_merge, donor_limit, merge, no_gift, when_of }
 import ./names { Numbering }
-import ./records { Place }
+import ./records { Place, vacant }
 
 // Most donors give to the same campaign again. So a donor's latest entry is held back as the note
 // on their name, where more can be added to it, and `entries` is only complete after `close`.
@@ -36,16 +36,22 @@ pub simd fn Ledger.append(edit self, batch: Batch) {
   var places = [Place(0); lead], run = Run {}, others = [u8(0); run_size]
   for row in batch.rows.first_items(2 * lead) { @donors.prefetch_bucket(row.hash) }
   for at, row in batch.rows.first_items(lead) {
+    invariant every place in places { place == vacant or @donors.records.has(place) }
+
     places[at] = @donors.prefetch_record(row.hash, row.name_size)
   }
 
   for start in 0..batch.rows.size by run_size {
+    invariant every place in places { place == vacant or @donors.records.has(place) }
+
     ahead = batch.rows[start..]
     rows = ahead.first_items(run_size)
 
     // Most rows are small gifts, from donors who are where the table would look first.
     var count: Size = 0, other_count: Size = 0
     for at, row in rows {
+      invariant every place in places { place == vacant or @donors.records.has(place) }
+
       place = places[at % lead]
       if ahead.get(at + 2 * lead) is some(later) { @donors.prefetch_bucket(later.hash) }
       if ahead.get(at + lead) is some(later) {
@@ -62,7 +68,12 @@ pub simd fn Ledger.append(edit self, batch: Batch) {
       }
     }
 
-    for at in others[..other_count] { count += @add_other(batch, rows[at], edit run, count) }
+    for at in others[..other_count] {
+      invariant every place in places { place == vacant or @donors.records.has(place) }
+
+      count += @add_other(batch, rows[at], edit run, count)
+    }
+
     @entries.extend(run.gifts[..count], run.donors[..count])
   }
 }
@@ -71,6 +82,9 @@ pub simd fn Ledger.append(edit self, batch: Batch) {
 // run at `at`. Returns how many it has put there. Which it is can't be predicted, so there's no
 // branch.
 inline fn Ledger.hold(edit self, place: Place, gift: Gift, edit run: Run, at: Size) -> Size {
+  proved require @donors.records.has(place)
+  claim @donors.records.has_places_of(old @donors.records)
+
   held = @donors.records.note_at(place)
   (run.gifts[at], run.donors[at]) = (held, @donors.records.number_at(place))
   @donors.set_note(place, if can_merge(held, gift) { merge(held, gift) } else { gift })
@@ -79,6 +93,8 @@ inline fn Ledger.hold(edit self, place: Place, gift: Gift, edit run: Run, at: Si
 
 // Adds any row, and returns what `hold` does.
 inline fn Ledger.add_other(edit self, batch: Batch, row: Pending, edit run: Run, at: Size) -> Size {
+  claim @donors.records.has_places_of(old @donors.records)
+
   entry = batch.entry_of(row, donor: u32(@history.size))
   if row.name_size == 0 {
     // Nothing ties two anonymous gifts together, so each gets its own number.
