@@ -38,10 +38,7 @@ spec fn Pending.has_figures(self, large: [Entry], payment: Payment) -> Bool {
     and if @is_small() {
       is_gift_of(@gift, payment.cents, payment.when, payment.campaign)
     } else {
-      large.get(@gift >> 1) is some(entry)
-        and entry.cents == payment.cents
-        and entry.when == payment.when
-        and entry.campaign == payment.campaign
+      large.get(@gift >> 1) is some(entry) and payment.has_figures_of(entry)
     }
 }
 
@@ -142,4 +139,24 @@ pub inline fn Pending.is_small(self) -> Bool { (@gift & 1) == 0 }
 
 pub fn Batch.entry_of(self, row: Pending, donor: u32) -> Entry {
   if row.is_small() { entry_of(row.gift, donor) } else { Entry { ..@large[row.gift >> 1], donor } }
+}
+
+pub spec fn Payment.has_figures_of(self, entry: Entry) -> Bool {
+  @cents == entry.cents and @when == entry.when and @campaign == entry.campaign
+}
+
+// What a reader of one row finds.
+pub proof fn Batch.has_row(self, at: Int) {
+  spec row = @rows[at]
+  spec payment = @payments[at]
+
+  require 0 <= at < @rows.size
+
+  claim row.has_name(@names, payment.name) and not payment.name.has(terminator)
+  claim @names[row.name_start..][..row.name_size] == payment.name and row.hash == payment.hash
+  claim if row.is_small() {
+    is_gift_of(row.gift, payment.cents, payment.when, payment.campaign)
+  }
+
+  claim every donor: u32 { payment.has_figures_of(@entry_of(row, donor)) }
 }
