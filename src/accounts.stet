@@ -41,3 +41,7 @@ pub spec fn Account.stored(self, entries: [Entry], donors: [Donor]) -> Int {
 pub spec fn Account.held(self, records: [Record]) -> Int {
   records.sum(record => @part_of_entry(record.name, entry_of(record.note, record.number)))
 }
+
+pub spec fn show_history(payments: [Payment], name: [u8]) -> Bool {
+  payments.count(payment => payment.is_history_of(name)) > 0
+}

@@ -160,3 +160,8 @@ pub proof fn Batch.has_row(self, at: Int) {
 
   claim every donor: u32 { payment.has_figures_of(@entry_of(row, donor)) }
 }
+
+// A row before the current span shows that its donor isn't new.
+pub spec fn Payment.is_history_of(self, name: [u8]) -> Bool {
+  @name == name and not name.is_empty() and @when != :current
+}

@@ -2,14 +2,41 @@
 // about one hash in 200.
 import cpu/simd
 import cpu/simd512
-import ./columns { Column, RowCount, ShortCents }
+import ./columns { Column, RowCount, ShortCents, block_rows }
 
 pub type Filter { words: List<u32> } where 1 <= words.size <= 1 << 32
 
 pub fn Filter.of(hashes: [u32]) -> Filter {
+  claim every hash in hashes { result.may_have(hash) }
+
   var filter = Filter { words: List.filled(hashes.size + 1, 0) }
-  for hash in hashes { filter.words[filter.word_for(hash)] |= bits_for(hash) }
+  for at, hash in hashes {
+    invariant every done in hashes[..at] { filter.may_have(done) }
+
+    filter.add(hash)
+  }
+
   filter
+}
+
+inline fn Filter.add(edit self, hash: u32) {
+  claim @may_have(hash)
+  claim every other: u32 {
+    if (old self).may_have(other) { @may_have(other) }
+  }
+
+  spec word = @words[@word_for(hash)]
+  prove every other: u32 {
+    if (bits_for(other) & ~word) == 0 { (bits_for(other) & ~(word | bits_for(hash))) == 0 }
+  } by {
+    bits_stay_set(bits_for(other), word, bits_for(hash))
+  }
+
+  @words[@word_for(hash)] |= bits_for(hash)
+}
+
+proof fn bits_stay_set(bits: u32, word: u32, more: u32) {
+  claim if (bits & ~word) == 0 { (bits & ~(word | more)) == 0 }
 }
 
 inline fn Filter.word_for(self, hash: u32) -> Int { Int((u64(hash) * u64(@words.size)) >> 32) }
@@ -31,9 +58,17 @@ pub simd fn Filter.sift(
   count: RowCount,
   edit cents: Column<ShortCents>,
 ) {
+  claim every at in 0..count {
+    cents[at] == if @may_have(hashes[at]) { (old cents)[at] } else { 0 }
+  }
+
   simd512.enable()
   simd.enable_gathers()
   for group in 0..count.ceil_div(16) {
+    invariant every row in 0..block_rows {
+      cents[row] == if row >= 16 * group or @may_have(hashes[row]) { (old cents)[row] } else { 0 }
+    }
+
     at = 16 * group
     var found = [u32(0); 16]
     for k in 0..16 { found[k] = @words[@word_for(hashes[at + k])] }

@@ -1,6 +1,6 @@
 // Holds some donors' gifts and refunds in the two spans, with numbers in place of the names.
 import cpu/simd512
-import ./accounts { Account, Donor }
+import ./accounts { Account, Donor, show_history }
 import ./batch { Batch, Payment, Pending }
 import ./calendar { When }
 import ./category { History }
@@ -28,6 +28,25 @@ pub type Ledger {
       and (record.note == no_gift or fits(record.note, record.number))
   }
 
+  // A named donor has just one number.
+  claim every at, donor in @known { (@history[at] == :anonymous) == donor.name.is_empty() }
+  claim every donor in @known { donor.name.is_empty() or @donors.has(donor.name, donor.hash) }
+  claim every j in 0..@known.size {
+    every i in 0..j { @known[i].name.is_empty() or @known[i] != @known[j] }
+  }
+
+  // Whoever still seems new is among the arrivals.
+  claim every at, donor in @known {
+    if @donors.is_open and @history[at] == :unseen {
+      any arrival in @arrivals { arrival.donor == at and arrival.hash == donor.hash }
+    }
+  }
+
+// Says whether a donor of this name would be returning, and not new.
+pub spec fn Ledger.has_history(self, name: [u8]) -> Bool {
+  any at, donor in @known { donor.name == name and @history[at] == :seen }
+}
+
 pub spec fn Ledger.is_open(self) -> Bool { @donors.is_open }
 
 // All that the ledger has been given for an account.
@@ -41,6 +60,7 @@ data Arrival { donor: u32, hash: u32 }
 
 pub fn Ledger.new() -> Ledger {
   claim every account: Account { result.balance(account) == 0 }
+  claim result.known.is_empty()
 
   Ledger {}
 }
@@ -83,6 +103,11 @@ pub simd fn Ledger.append(edit self, batch: Batch) {
     @balance(account) == (old self).balance(account) + account.paid(batch.payments)
   }
 
+  // A donor isn't new just if one of their rows came before the current span.
+  claim every name: List<u8> {
+    @has_history(name) == ((old self).has_history(name) or show_history(batch.payments, name))
+  }
+
   simd512.enable()
   var places = [Place(0); lead], run = Run {}, others = [u8(0); run_size]
   for row in batch.rows.first_items(2 * lead) { @donors.prefetch_bucket(row.hash) }
@@ -97,6 +122,12 @@ pub simd fn Ledger.append(edit self, batch: Batch) {
     invariant every account: Account {
       @balance(account)
         == (old self).balance(account) + account.paid(batch.payments[..min(start, batch.rows.size)])
+    }
+
+    invariant every name: List<u8> {
+      @has_history(name)
+        == ((old self).has_history(name)
+          or show_history(batch.payments[..min(start, batch.rows.size)], name))
     }
 
     @add_run(batch, start, edit places, edit run, edit others)
@@ -124,6 +155,10 @@ inline fn Ledger.add_run(
     @balance(account) == (old self).balance(account) + account.paid(payments)
   }
 
+  claim every name: List<u8> {
+    @has_history(name) == ((old self).has_history(name) or show_history(payments, name))
+  }
+
   ahead = batch.rows[start..]
   rows = ahead.first_items(run_size)
 
@@ -137,6 +172,11 @@ inline fn Ledger.add_run(
     invariant every account: Account {
       @balance_with(run, count, account) + account.paid(waiting)
         == (old self).balance(account) + account.paid(payments[..at])
+    }
+
+    invariant every name: List<u8> {
+      (@has_history(name) or show_history(waiting, name))
+        == ((old self).has_history(name) or show_history(payments[..at], name))
     }
 
     place = places[at % lead]
@@ -162,6 +202,11 @@ inline fn Ledger.add_run(
     invariant every account: Account {
       @balance_with(run, count, account) + account.paid(waiting) - account.paid(waiting[..k])
         == (old self).balance(account) + account.paid(payments)
+    }
+
+    invariant every name: List<u8> {
+      (@has_history(name) or show_history(waiting[k..], name))
+        == ((old self).has_history(name) or show_history(payments, name))
     }
 
     prove batch.payments[start + at] == waiting[k]
@@ -226,6 +271,10 @@ inline fn Ledger.add_other(
   claim run.is_sound(at + result, @known.size) and every account: Account {
     @balance_with(run, at + result, account)
       == (old self).balance_with(old run, at, account) + account.part_of(payment)
+  }
+
+  claim every name: List<u8> {
+    @has_history(name) == ((old self).has_history(name) or payment.is_history_of(name))
   }
 
   row = batch.rows[position]
@@ -303,13 +352,16 @@ inline fn Ledger.is_just_a_gift(self, row: Pending, donor: u32) -> Bool {
 inline fn Ledger.add_anonymous(edit self) {
   claim @has_just_added_donors(old self)
   claim @known == old @known + [Donor { name: [], hash: 0 }]
+  claim @history == old @history + [History.anonymous]
 
   @history.push(:anonymous)
   @known = proof_only(@known + [Donor { name: [], hash: 0 }])
 }
 
 inline fn Ledger.add_donor(edit self, name: [u8], hash: u32, when: When) -> Place {
-  proved require not @donors.has(name, hash)
+  proved require not name.is_empty() and not @donors.has(name, hash)
+  claim @known == old @known + [Donor { name, hash }]
+  claim @history == old @history + [if when == :current { History.unseen } else { History.seen }]
   claim @has_just_added_donors(old self)
   claim @donors.records.has(result)
     and @donors.records.list[@donors.records.position(result)].name == name
@@ -346,6 +398,11 @@ pub fn Ledger.close(edit self) {
 
 // Returns the hash of each donor who has no row before the current span, so far.
 pub fn Ledger.unseen_hashes(self) -> List<u32> {
+  require @donors.is_open
+  claim every at, donor in @known {
+    if @history[at] == :unseen { result.has(donor.hash) }
+  }
+
   @arrivals.filter_map(arrival => if @history[arrival.donor] == :unseen {
     arrival.hash
   } else {
