@@ -3,8 +3,8 @@ import cores
 import csv
 import time
 import csv/split
-import ./money { Cents, TooMuchMoney, max_cents, parse_cents }
-import ./period { Day, day_of }
+import ./money { Cents, TooMuchMoney, max_cents, parse_cents, signed_cents, written_cents }
+import ./period { Day, day_of, written_day }
 import ./sections { first_row_end }
 
 // A gift, or a refund if `cents` is negative. An empty `donor` is anonymous.
@@ -239,15 +239,25 @@ fn cell_at(cells: [Text], column: Size?) -> Str {
   if column is some(at) { cells[at].trim() } else { "" }
 }
 
-// The date counts as it's written. A time may follow it, and is ignored along with its zone.
 fn read_day(cell: Str) -> Day {
+  claim if written_day(cell) is some(day) { succeeds and result == day } else { fails }
+
   date = time.Date.parse(cell.bytes.first_items(10)) else fail Problem.bad_date(cell)
   if cell.size > 10 and cell[10] is not 'T' | ' ' { fail Problem.bad_date(cell) }
   day_of(date)
 }
 
-// Exports differ on whether a refund has a minus sign, so its type decides if it has one.
 fn read_signed_amount(amount: Str, kind: Str) -> Cents {
+  claim if succeeds {
+    written_cents(amount) is some(cents) and signed_cents(cents, kind) == result
+  }
+
+  claim if written_cents(amount) is some(cents)
+      and cents.abs() <= max_cents
+      and signed_cents(cents, kind) is not none {
+    succeeds
+  }
+
   cents = parse_cents(amount) else fail Problem.bad_amount(amount)
   if kind.is_empty() { return cents }
   if kind.equals_no_case_ascii("refund") { return -cents.abs() }

@@ -7,9 +7,51 @@ pub type Cents = Int where -max_cents <= it <= max_cents
 
 pub data TooMuchMoney {}
 
+// What an amount means: perhaps a minus sign, some digits, and perhaps a point and one or two more.
+pub spec fn written_cents(text: [u8]) -> Int? {
+  opaque
+
+  if text.get(0) == '-' { -(try unsigned_cents(text[1..])) } else { unsigned_cents(text) }
+}
+
+pub spec fn unsigned_cents(text: [u8]) -> Int? {
+  opaque
+
+  if text.get(text.size - 3) == '.' {
+    100 * (try number(text[..text.size - 3])) + try number(text[text.size - 2..])
+  } else if text.get(text.size - 2) == '.' {
+    100 * (try number(text[..text.size - 2])) + 10 * try number(text[text.size - 1..])
+  } else {
+    100 * try number(text)
+  }
+}
+
+pub spec fn number(digits: [u8]) -> Int? {
+  if digits.size > 0 and every byte in digits { '0' <= byte <= '9' } {
+    value_of_digits(digits, 10)
+  } else {
+    none
+  }
+}
+
+// Exports differ on whether a refund has a minus sign, so its type decides if it has one.
+pub spec fn signed_cents(cents: Int, kind: [u8]) -> Int? {
+  if kind.size == 0 { return cents }
+  if spells(kind, "refund") { return -cents.abs() }
+  if (spells(kind, "gift") or spells(kind, "donation")) and cents >= 0 { cents } else { none }
+}
+
+// The case of A to Z is ignored.
+pub spec fn spells(text: [u8], word: [u8]) -> Bool {
+  text.size == word.size and every at, byte in text { byte.lower_ascii() == word[at].lower_ascii() }
+}
+
 // Reads an amount such as 25, 25.5 or -25.50. Anything else could be misread: 1,000 and 1.000 each
 // mean a thousand in some countries and one in others.
 pub fn parse_cents(text: [u8]) -> Cents? {
+  claim if result is some(cents) { written_cents(text) == cents }
+  claim if written_cents(text) is some(cents) and cents.abs() <= max_cents { result is not none }
+
   is_negative = text.starts_with("-")
   (whole, fraction) = text[Int(is_negative)..].cut('.')
   units = try whole.parse_digits(10)

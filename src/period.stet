@@ -9,6 +9,14 @@ pub const one_year = 10_000
 
 pub fn day_of(date: Date) -> Day { date.year * one_year + date.month * 100 + date.day }
 
+// The date counts as it's written. A time may follow it, and is ignored along with its zone.
+pub spec fn written_day(cell: [u8]) -> Day? {
+  opaque
+
+  if cell.size < 10 or (cell.size > 10 and cell[10] != 'T' and cell[10] != ' ') { return none }
+  day_of(try time.parsed_date(cell[..10]))
+}
+
 // The claims that compare Days rest on this.
 pub proof fn days_order_as_dates(a: Date, b: Date) {
   claim (day_of(a) <= day_of(b)) == (time.days_between(a, b) >= 0)
