@@ -6,7 +6,10 @@ import cpu/simd
 import cpu/simd512
 import ./hashing
 import ./marks { marks_room, text_room }
+import ./money { signed_cents, spells, unsigned_cents, written_cents }
 import ./window { Window }
+
+part proofs/columns
 
 const lanes = 8
 
@@ -24,6 +27,10 @@ pub type Cell = u32
 pub inline fn start_of(cell: Cell) -> u16 { u16.wrap(cell) }
 
 pub inline fn size_of(cell: Cell) -> u16 { u16(cell >> 16) }
+
+pub spec fn text_of(window: Window, cell: Cell) -> [u8] {
+  window.text[start_of(cell)..min(Int(start_of(cell)) + size_of(cell), text_room)]
+}
 
 // An amount that's read here has at most eight digits.
 pub type ShortCents = i32
@@ -78,6 +85,8 @@ const zeros: u64 = 0x3030_3030_3030_3030
 
 // `digits` has had `zeros` taken out, so a digit is a byte below 10.
 inline fn non_digits(digits: u64) -> u64 {
+  claim (result == 0) == every k in 0..8 { byte_of(digits, k) < 10 }
+
   ((digits +% 0x7676_7676_7676_7676) | digits) & 0x8080_8080_8080_8080
 }
 
@@ -86,8 +95,13 @@ inline fn digit_pairs(digits: u64) -> u64 {
   ((digits <<% 3) +% (digits <<% 1) +% (digits >> 8)) & 0x00ff_00ff_00ff_00ff
 }
 
+// Turns those into two numbers below 10,000, in 32 bits each.
+inline fn digit_fours(pairs: u64) -> u64 {
+  (((pairs <<% 6) +% (pairs <<% 5) +% (pairs <<% 2)) +% (pairs >> 16)) & 0xffff_0000_ffff
+}
+
 inline fn pairs_value(pairs: u64) -> u64 {
-  fours = (((pairs <<% 6) +% (pairs <<% 5) +% (pairs <<% 2)) +% (pairs >> 16)) & 0xffff_0000_ffff
+  fours = digit_fours(pairs)
   (fours & 0xffff_ffff) * 10_000 + (fours >> 32)
 }
 
@@ -157,12 +171,21 @@ const point: u64 = 0x2e ^ 0x30
 inline fn cents_from(word: u64, size: u64) -> Int {
   is_negative = (word & 0xff) == '-'
   length = if is_negative { size -% 1 } else { size }
-  written = first_bytes((if is_negative { word >> 8 } else { word }) ^ zeros, length)
+  digits = eight_digits(if is_negative { word >> 8 } else { word }, length)
+  cents = Int(pairs_value(digit_pairs(digits)))
+  is_usual = (non_digits(digits) | (((length -% 1) | (size -% 1)) >> 3)) == 0
+  if not is_usual { not_cents } else if is_negative { -cents } else { cents }
+}
 
-  // Each form becomes eight digits, of which the last two are the cents.
+// Each form of an amount with no sign becomes eight digits, of which the last two are the cents.
+inline fn eight_digits(word: u64, length: u64) -> u64 {
+  without_point(first_bytes(word ^ zeros, length), length)
+}
+
+inline fn without_point(written: u64, length: u64) -> u64 {
   has_two_places = (((written ^ (point << 40)) & (0xff << 40)) == 0) & (length > 3)
   has_one_place = (((written ^ (point << 48)) & (0xff << 48)) == 0) & (length > 2)
-  digits = if has_two_places {
+  if has_two_places {
     (written & 0xffff_0000_0000_0000) | ((written <<% 8) & 0xffff_ffff_ffff)
   } else if has_one_place {
     (written & 0xffff_ffff_ffff) | ((written >> 8) & 0xff_0000_0000_0000)
@@ -171,10 +194,6 @@ inline fn cents_from(word: u64, size: u64) -> Int {
   } else {
     0xff
   }
-
-  cents = Int(pairs_value(digit_pairs(digits)))
-  is_usual = (non_digits(digits) | (((length -% 1) | (size -% 1)) >> 3)) == 0
-  if not is_usual { not_cents } else if is_negative { -cents } else { cents }
 }
 
 const not_cents = -(1 << 31)
@@ -186,14 +205,32 @@ pub simd fn read_amounts(
   edit cents: Column<ShortCents>,
   edit days: Column<u32>,
 ) {
+  claim every row in 0..count {
+    days[row] == odd
+      or (days[row] == (old days)[row] and written_cents(text_of(window, cells[row])) == cents[row])
+  }
+
   simd512.enable()
   simd.enable_gathers()
   text = window.text[..text_room]
   for group in 0..count.ceil_div(lanes) {
+    invariant every row in 0..block_rows { days[row] == odd or days[row] == (old days)[row] }
+    invariant every row in 0..lanes * group {
+      days[row] == odd or written_cents(text_of(window, cells[row])) == cents[row]
+    }
+
     at = lanes * group
     var words = [u64(0); lanes]
     for k in 0..lanes { words[k] = word_at(text, cells[at + k], 0) }
+    spec before = cents
     for k in 0..lanes {
+      invariant every row in 0..at { cents[row] == before[row] }
+      invariant every row in at..at + k {
+        cents[row] == not_cents or written_cents(text_of(window, cells[row])) == cents[row]
+      }
+
+      proof has_first_word(window, cells[at + k])
+      proof amount_is_as_written(words[k], size_of(cells[at + k]), text_of(window, cells[at + k]))
       cents[at + k] = i32(cents_from(words[k], size_of(cells[at + k])))
     }
 
@@ -208,6 +245,8 @@ pub data Word { size: u64, mask: u64, case_bits: u64, lower: u64 }
 
 // Returns none for a text that's too long, or that a cell can't have without quotes.
 pub fn Word.of(text: [u8]) -> Word? {
+  claim if result is some(word) { word.is_of(text) }
+
   if text.size > 8 or text.has('"') { return none }
   Word {
     size: u64(text.size),
@@ -218,7 +257,13 @@ pub fn Word.of(text: [u8]) -> Word? {
 }
 
 inline fn Word.matches(self, word: u64, size: u64) -> Bool {
+  claim result == (size == @size and ((word & @mask) | @case_bits) == @lower)
+
   ((((word & @mask) | @case_bits) ^ @lower) | (size ^ @size)) == 0
+}
+
+pub spec fn Word.is_in(self, window: Window, cell: Cell) -> Bool {
+  @matches(word_at(window.text, cell, 0), size_of(cell))
 }
 
 const gift = Word.of("gift") else panic("it's short")
@@ -233,14 +278,41 @@ pub simd fn apply_types(
   edit cents: Column<ShortCents>,
   edit days: Column<u32>,
 ) {
+  claim every row in 0..count {
+    days[row] == odd
+      or (days[row] == (old days)[row]
+        and signed_cents((old cents)[row], text_of(window, cells[row])) == cents[row])
+  }
+
   simd512.enable()
   simd.enable_gathers()
   text = window.text[..text_room]
   for group in 0..count.ceil_div(lanes) {
+    invariant every row in lanes * group..block_rows {
+      cents[row] == (old cents)[row] and days[row] == (old days)[row]
+    }
+
+    invariant every row in 0..lanes * group {
+      days[row] == odd
+        or (days[row] == (old days)[row]
+          and signed_cents((old cents)[row], text_of(window, cells[row])) == cents[row])
+    }
+
     at = lanes * group
     var words = [u64(0); lanes]
     for k in 0..lanes { words[k] = word_at(text, cells[at + k], 0) }
     for k in 0..lanes {
+      invariant every row in at + k..block_rows {
+        cents[row] == (old cents)[row] and days[row] == (old days)[row]
+      }
+
+      invariant every row in 0..at + k {
+        days[row] == odd
+          or (days[row] == (old days)[row]
+            and signed_cents((old cents)[row], text_of(window, cells[row])) == cents[row])
+      }
+
+      proof type_is_as_written(window, cells[at + k])
       (word, size, amount) = (words[k], u64(size_of(cells[at + k])), cents[at + k])
       is_refund = refund.matches(word, size)
       is_gift = (gift.matches(word, size) | donation.matches(word, size)) & (amount >= 0)
@@ -257,10 +329,20 @@ pub simd fn expect_word(
   wanted: Word,
   edit days: Column<u32>,
 ) {
+  claim every row in 0..count {
+    days[row] == odd or (days[row] == (old days)[row] and wanted.is_in(window, cells[row]))
+  }
+
   simd512.enable()
   simd.enable_gathers()
   text = window.text[..text_room]
   for group in 0..count.ceil_div(lanes) {
+    invariant every row in 0..block_rows {
+      days[row] == odd
+        or (days[row] == (old days)[row]
+          and (row >= lanes * group or wanted.is_in(window, cells[row])))
+    }
+
     at = lanes * group
     var words = [u64(0); lanes]
     for k in 0..lanes { words[k] = word_at(text, cells[at + k], 0) }

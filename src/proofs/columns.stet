@@ -1,0 +1,251 @@
+// Why the arithmetic on a cell's words gives what the cell says.
+part of columns
+
+// A word has the first eight bytes of a text of this size, or as many as there are.
+spec fn is_start_of(word: u64, size: u64, text: [u8]) -> Bool {
+  min(size, 16) == min(text.size, 16)
+    and every k in 0..8 { k >= size or byte_of(word, k) == text[k] }
+}
+
+proof fn has_first_word(window: Window, cell: Cell) {
+  claim is_start_of(word_at(window.text, cell, 0), size_of(cell), text_of(window, cell))
+
+  loaded_word_has_bytes(window.text, start_of(cell))
+}
+
+spec fn pair_at(digits: u64, k: Int) -> Int {
+  require 0 <= k < 4
+
+  10 * Int(byte_of(digits, 2 * k)) + byte_of(digits, 2 * k + 1)
+}
+
+proof fn has_value(digits: u64) {
+  spec pairs = digit_pairs(digits)
+
+  require non_digits(digits) == 0
+
+  claim every k in 0..4 { ((pairs >> (16 * k)) & 0xffff) == pair_at(digits, k) }
+  claim pairs_value(pairs)
+    == 1_000_000 * pair_at(digits, 0)
+      + 10_000 * pair_at(digits, 1)
+      + 100 * pair_at(digits, 2)
+      + pair_at(digits, 3)
+
+  prove every k in 0..4 { ((pairs >> (16 * k)) & 0xffff) == pair_at(digits, k) } by bits
+  pairs_have_value(pairs)
+}
+
+proof fn pairs_have_value(pairs: u64) {
+  require every k in 0..4 { ((pairs >> (16 * k)) & 0xffff) < 100 }
+  claim pairs_value(pairs)
+    == 1_000_000 * (pairs & 0xffff)
+      + 10_000 * ((pairs >> 16) & 0xffff)
+      + 100 * ((pairs >> 32) & 0xffff)
+      + ((pairs >> 48) & 0xffff)
+
+  prove (digit_fours(pairs) & 0xffff_ffff)
+    == 100 * (pairs & 0xffff) + ((pairs >> 16) & 0xffff) by bits
+  prove (digit_fours(pairs) >> 32)
+    == 100 * ((pairs >> 32) & 0xffff) + ((pairs >> 48) & 0xffff) by bits
+}
+
+proof fn amount_is_as_written(word: u64, size: u64, text: [u8]) {
+  require is_start_of(word, size, text)
+  claim cents_from(word, size) == not_cents or written_cents(text) == cents_from(word, size)
+
+  if cents_from(word, size) == not_cents { return }
+  if (word & 0xff) == '-' {
+    prove 2 <= size <= 8 and non_digits(eight_digits(word >> 8, size - 1)) == 0
+    prove every k in 0..7 { byte_of(word >> 8, k) == byte_of(word, k + 1) } by bits
+    digits_are_as_written(word >> 8, size - 1, text[1..])
+  } else {
+    prove 1 <= size <= 8 and non_digits(eight_digits(word, size)) == 0
+    digits_are_as_written(word, size, text)
+  }
+}
+
+proof fn digits_are_as_written(word: u64, length: u64, text: [u8]) {
+  spec digits = eight_digits(word, length)
+
+  require 1 <= length <= 8,
+    is_start_of(word, length, text),
+    non_digits(eight_digits(word, length)) == 0
+
+  claim unsigned_cents(text) == pairs_value(digit_pairs(digits))
+
+  has_value(digits)
+  lines_up(word, length)
+  whole = whole_size(word, length)
+  reads_as(digits, 6 - whole, text[..whole])
+  if whole < length { reads_as(digits, 6, text[whole + 1..]) }
+  prove pairs_value(digit_pairs(digits))
+      == 100 * value_between(digits, 0, 6) + value_between(digits, 6, 8) by {
+    unfold value_between(digits, 0, 6) 7
+    unfold value_between(digits, 6, 8) 3
+  }
+
+  prove value_between(digits, 6, 8) == 10 * value_between(digits, 6, 7) + byte_of(digits, 7)
+  prove value_between(digits, 6, 7) == byte_of(digits, 6)
+  prove money.number(text[..whole]) == value_between(digits, 0, 6)
+  prove (text.get(text.size - 3) == '.') == (whole == length - 3)
+  prove if whole != length - 3 {
+    (text.get(text.size - 2) == '.') == (whole == length - 2) and byte_of(digits, 7) == 0
+  }
+
+  prove if whole == length { byte_of(digits, 6) == 0 }
+  unfold unsigned_cents(text)
+}
+
+// How many bytes come before the point.
+spec fn whole_size(word: u64, length: Int) -> Int {
+  require 1 <= length <= 8
+
+  if length > 3 and byte_of(word, length - 3) == '.' { return length - 3 }
+  if length > 2 and byte_of(word, length - 2) == '.' { length - 2 } else { length }
+}
+
+// The written digits are on either side of the sixth place, and the others are 0.
+spec fn is_lined_up(digits: u64, word: u64, length: Int) -> Bool {
+  require 1 <= length <= 8
+
+  whole = whole_size(word, length)
+  whole <= 6 and every k in 0..8 {
+    from = whole - 6 + k + Int(k >= 6)
+    byte_of(digits, k) == if 0 <= from < length { byte_of(word, from) - '0' } else { 0 }
+  }
+}
+
+proof fn lines_up(word: u64, length: u64) {
+  spec digits = eight_digits(word, length)
+
+  require 1 <= length <= 8, non_digits(eight_digits(word, length)) == 0
+
+  claim is_lined_up(digits, word, length)
+
+  written = first_bytes(word ^ zeros, length)
+  moves_bytes(word ^ zeros, length)
+  prove every k in 0..8 { byte_of(word ^ zeros, k) == (byte_of(word, k) ^ 0x30) } by bits
+  prove every k in 0..8 {
+    (byte_of(word ^ zeros, k) == point) == (byte_of(word, k) == '.')
+      and (byte_of(word ^ zeros, k) >= 10 or byte_of(word ^ zeros, k) == byte_of(word, k) - '0')
+  }
+
+  drops_point(written, length)
+  prove every k in 0..8 { byte_of(digits, k) < 10 }
+  cases length
+}
+
+proof fn moves_bytes(word: u64, size: u64) {
+  require 1 <= size <= 8
+  claim every k in 0..8 {
+    byte_of(first_bytes(word, size), k)
+      == if k + size >= 8 { byte_of(word, k + size - 8) } else { 0 }
+  }
+
+  cases size
+}
+
+proof fn drops_point(written: u64, length: u64) {
+  spec digits = without_point(written, length)
+  claim if length > 3 and byte_of(written, 5) == point {
+    every k in 0..8 {
+      byte_of(digits, k)
+        == if k == 0 { 0 } else if k < 6 { byte_of(written, k - 1) } else { byte_of(written, k) }
+    }
+  } else if length > 2 and byte_of(written, 6) == point {
+    every k in 0..8 {
+      byte_of(digits, k)
+        == if k < 6 { byte_of(written, k) } else if k == 6 { byte_of(written, 7) } else { 0 }
+    }
+  } else if length <= 6 {
+    every k in 0..8 {
+      byte_of(digits, k) == if k < 6 { byte_of(written, k + 2) } else { 0 }
+    }
+  } else {
+    byte_of(digits, 0) >= 10
+  }
+
+  prove (((written ^ (point << 40)) & (0xff << 40)) == 0) == (byte_of(written, 5) == point) by bits
+  prove (((written ^ (point << 48)) & (0xff << 48)) == 0) == (byte_of(written, 6) == point) by bits
+  tenths: u64 = (written & 0xffff_ffff_ffff) | ((written >> 8) & 0xff_0000_0000_0000)
+  prove every k in 0..6 { byte_of(tenths, k) == byte_of(written, k) } by bits
+  prove byte_of(tenths, 6) == byte_of(written, 7) and byte_of(tenths, 7) == 0 by bits
+  prove every k in 0..6 { byte_of(written >> 16, k) == byte_of(written, k + 2) } by { cases k }
+  prove every k in 6..8 { byte_of(written >> 16, k) == 0 } by bits
+  moved: u64 = (written & 0xffff_0000_0000_0000) | ((written <<% 8) & 0xffff_ffff_ffff)
+  prove if length > 3 and byte_of(written, 5) == point { digits == moved }
+  prove byte_of(moved, 0) == 0 by bits
+  prove every k in 1..6 { byte_of(moved, k) == byte_of(written, k - 1) } by bits
+  prove every k in 6..8 { byte_of(moved, k) == byte_of(written, k) } by bits
+}
+
+spec fn value_between(digits: u64, start: Int, end: Int) -> Int {
+  if 0 <= start < end <= 8 {
+    10 * value_between(digits, start, end - 1) + byte_of(digits, end - 1)
+  } else {
+    0
+  }
+}
+
+proof fn reads_as(digits: u64, start: Int, text: [u8]) {
+  require 0 <= start, start + text.size <= 8, every k in 0..8 { byte_of(digits, k) < 10 }
+  require every at, byte in text { byte == '0' + byte_of(digits, start + at) }
+  decreases text.size
+  claim value_of_digits(text, 10) == value_between(digits, start, start + text.size)
+  claim every byte in text { '0' <= byte <= '9' }
+
+  if text.size > 0 { reads_as(digits, start, text[..text.size - 1]) }
+}
+
+spec fn Word.is_of(self, text: [u8]) -> Bool {
+  @size == text.size <= 8 and every k in 0..8 {
+    byte_of(@mask, k) == (if k < text.size { 0xff } else { 0 })
+      and byte_of(@case_bits, k) == (if k < text.size and text[k].is_letter() { 0x20 } else { 0 })
+      and byte_of(@lower, k) == (if k < text.size { text[k].lower_ascii() } else { 0 })
+  }
+}
+
+proof fn matches_only_its_text(wanted: Word, text: [u8], window: Window, cell: Cell) {
+  spec word = word_at(window.text, cell, 0)
+  claim if wanted.is_of(text) and wanted.matches(word, size_of(cell)) {
+    spells(text_of(window, cell), text)
+  }
+
+  if not (wanted.is_of(text) and wanted.matches(word, size_of(cell))) { return }
+  has_first_word(window, cell)
+  prove size_of(cell) == wanted.size and ((word & wanted.mask) | wanted.case_bits) == wanted.lower
+  prove every k in 0..8 {
+    k >= text.size or byte_of(word, k).lower_ascii() == text[k].lower_ascii()
+  } by {
+    if k < text.size {
+      masks_each_byte(word, wanted.mask, wanted.case_bits, k)
+      differs_by_case(byte_of(word, k), text[k])
+    }
+  }
+}
+
+proof fn masks_each_byte(word: u64, mask: u64, bits: u64, k: Int) {
+  require 0 <= k < 8
+  claim byte_of((word & mask) | bits, k)
+    == ((byte_of(word, k) & byte_of(mask, k)) | byte_of(bits, k))
+
+  cases k
+}
+
+proof fn differs_by_case(byte: u8, wanted: u8) {
+  claim if ((byte & 0xff) | if wanted.is_letter() { 0x20 } else { 0 }) == wanted.lower_ascii() {
+    byte.lower_ascii() == wanted.lower_ascii()
+  }
+}
+
+proof fn type_is_as_written(window: Window, cell: Cell) {
+  spec word = word_at(window.text, cell, 0)
+  claim if refund.matches(word, size_of(cell)) { spells(text_of(window, cell), "refund") }
+  claim if gift.matches(word, size_of(cell)) { spells(text_of(window, cell), "gift") }
+  claim if donation.matches(word, size_of(cell)) { spells(text_of(window, cell), "donation") }
+
+  prove refund.is_of("refund") and gift.is_of("gift") and donation.is_of("donation")
+  matches_only_its_text(refund, "refund", window, cell)
+  matches_only_its_text(gift, "gift", window, cell)
+  matches_only_its_text(donation, "donation", window, cell)
+}
