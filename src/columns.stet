@@ -2,11 +2,13 @@
 //
 // It only knows the usual ways to write a cell. It marks any other row as odd, and that's left to
 // the plain reader, so nothing here decides that a row is bad.
+import time
 import cpu/simd
 import cpu/simd512
 import ./hashing
 import ./marks { marks_room, text_room }
 import ./money { signed_cents, spells, unsigned_cents, written_cents }
+import ./period { written_day }
 import ./window { Window }
 
 part proofs/columns
@@ -108,20 +110,29 @@ inline fn pairs_value(pairs: u64) -> u64 {
 // Two bits for each month say how many days it has after the 28th. February's are left at 0.
 const extra_days: u64 = 0b11_10_11_10_11_11_10_11_10_11_00_11_00
 
+// `year` is the last two digits, so February 29 is left out in the first year of a century.
+inline fn days_in(year: u64, month: u64) -> u64 {
+  is_leap_month = (month == 2) & ((year & 3) == 0) & (year != 0)
+  28 + ((extra_days >> Int((month << 1) & 63)) & 3) + if is_leap_month { u64(1) } else { 0 }
+}
+
+inline fn without_dashes(head: u64, tail: u64) -> u64 {
+  (head & 0xffff_ffff) | ((head >> 8) & 0xffff_0000_0000) | (tail <<% 48)
+}
+
+// All that `day_from` looks at in its last two arguments.
+inline fn ending(tail: u64, size: u64) -> u64 { (tail <<% 40) | min(size, 11) }
+
 // Reads a date such as 2025-03-31, which a time may follow, from its first 16 bytes.
 inline fn day_from(head: u64, tail: u64, size: u64) -> u32 {
-  digits = ((head & 0xffff_ffff) | ((head >> 8) & 0xffff_0000_0000) | (tail <<% 48)) ^ zeros
+  digits = without_dashes(head, tail) ^ zeros
   pairs = digit_pairs(digits)
   (year, month, day) = ((pairs >> 16) & 0xff, (pairs >> 32) & 0xff, pairs >> 48)
-  is_leap_month = (month == 2) & ((year & 3) == 0) & (year != 0)
-  length = 28
-    + ((extra_days >> Int((month << 1) & 63)) & 3)
-    + if is_leap_month { u64(1) } else { 0 }
   next = (tail >> 16) & 0xff
   is_usual = (non_digits(digits) == 0)
     & ((head & 0xff00_00ff_0000_0000) == 0x2d00_002d_0000_0000)
     & (month -% 1 < 12)
-    & (day -% 1 < length)
+    & (day -% 1 < days_in(year, month))
     & ((size == 10) | ((size > 10) & ((next == 'T') | (next == ' '))))
   if is_usual { u32.wrap(pairs_value(pairs)) } else { odd }
 }
@@ -132,20 +143,50 @@ pub simd fn read_days(
   count: RowCount,
   edit days: Column<u32>,
 ) {
+  claim every row in 0..count {
+    days[row] == odd or written_day(text_of(window, cells[row])) == days[row]
+  }
+
   simd512.enable()
   simd.enable_gathers()
   text = window.text[..text_room]
-  var last_head: u64 = 0, last_tail: u64 = 0, last_day = odd
+  prove text == window.text
+  var last_head: u64 = 0, last_ending: u64 = 0, last_day = odd
+  spec var last_cell: Cell = 0
   for group in 0..count.ceil_div(lanes) {
+    invariant every row in 0..lanes * group {
+      days[row] == odd or days[row] == day_in(window, cells[row])
+    }
+
+    invariant last_day == odd
+      or (last_day == day_in(window, last_cell)
+        and (last_head, last_ending) == date_key(window, last_cell))
+
     at = lanes * group
     var heads = [u64(0); lanes], tails = [u64(0); lanes]
-    for k in 0..lanes { heads[k] = word_at(text, cells[at + k], 0) }
-    for k in 0..lanes { tails[k] = word_at(text, cells[at + k], 8) }
+    for k in 0..lanes {
+      invariant every lane in 0..k { heads[lane] == word_at(window.text, cells[at + lane], 0) }
+
+      heads[k] = word_at(text, cells[at + k], 0)
+    }
+
+    for k in 0..lanes {
+      invariant every lane in 0..k { tails[lane] == word_at(window.text, cells[at + lane], 8) }
+
+      tails[k] = word_at(text, cells[at + k], 8)
+    }
 
     // In a file that's in order, nearly every row has the same date as the one before.
     var changes: u32 = 0
     for k in 0..lanes {
-      is_same = ((heads[k] ^ last_head) | ((tails[k] ^ last_tail) <<% 40)) == 0
+      invariant if changes == 0 and last_day != odd {
+        every row in at..at + k { day_in(window, cells[row]) == last_day }
+      }
+
+      proof same_key_same_day(window, cells[at + k], last_cell)
+      is_same =
+        ((heads[k] ^ last_head) | (ending(tails[k], size_of(cells[at + k])) ^ last_ending)) == 0
+      prove is_same == ((last_head, last_ending) == date_key(window, cells[at + k]))
       changes |= if is_same { 0 } else { u32(1) << k }
     }
 
@@ -155,12 +196,23 @@ pub simd fn read_days(
     }
 
     for k in 0..lanes {
+      invariant every row in 0..at { days[row] == odd or days[row] == day_in(window, cells[row]) }
+      invariant every row in at..at + k { days[row] == day_in(window, cells[row]) }
+
       days[at + k] = day_from(heads[k], tails[k], size_of(cells[at + k]))
     }
 
     last = cells[at + lanes - 1]
-    (last_head, last_tail, last_day) =
-      (word_at(text, last, 0), word_at(text, last, 8), days[at + lanes - 1])
+    spec last_cell = last
+    last_head = word_at(text, last, 0)
+    last_ending = ending(word_at(text, last, 8), size_of(last))
+    last_day = days[at + lanes - 1]
+  }
+
+  prove every cell in cells {
+    day_in(window, cell) == odd or written_day(text_of(window, cell)) == day_in(window, cell)
+  } by {
+    day_is_as_written(window, cell)
   }
 }
 

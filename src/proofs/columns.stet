@@ -249,3 +249,107 @@ proof fn type_is_as_written(window: Window, cell: Cell) {
   matches_only_its_text(gift, "gift", window, cell)
   matches_only_its_text(donation, "donation", window, cell)
 }
+
+spec fn day_in(window: Window, cell: Cell) -> u32 {
+  day_from(word_at(window.text, cell, 0), word_at(window.text, cell, 8), size_of(cell))
+}
+
+spec fn date_key(window: Window, cell: Cell) -> (u64, u64) {
+  (word_at(window.text, cell, 0), ending(word_at(window.text, cell, 8), size_of(cell)))
+}
+
+proof fn same_key_same_day(window: Window, a: Cell, b: Cell) {
+  claim if date_key(window, a) == date_key(window, b) { day_in(window, a) == day_in(window, b) }
+
+  same_ending_same_day(
+    word_at(window.text, a, 0),
+    word_at(window.text, a, 8),
+    size_of(a),
+    word_at(window.text, b, 8),
+    size_of(b),
+  )
+}
+
+proof fn same_ending_same_day(head: u64, a: u64, a_size: u64, b: u64, b_size: u64) {
+  claim if ending(a, a_size) == ending(b, b_size) {
+    day_from(head, a, a_size) == day_from(head, b, b_size)
+  }
+
+  if ending(a, a_size) != ending(b, b_size) { return }
+  prove (a & 0xff_ffff) == (b & 0xff_ffff) and min(a_size, 11) == min(b_size, 11)
+  prove without_dashes(head, a) == without_dashes(head, b)
+  prove ((a >> 16) & 0xff) == ((b >> 16) & 0xff)
+}
+
+proof fn day_is_as_written(window: Window, cell: Cell) {
+  claim day_in(window, cell) == odd or written_day(text_of(window, cell)) == day_in(window, cell)
+
+  if day_in(window, cell) == odd { return }
+  (head, tail) = (word_at(window.text, cell, 0), word_at(window.text, cell, 8))
+  loaded_word_has_bytes(window.text, start_of(cell))
+  loaded_word_has_bytes(window.text, Int(start_of(cell)) + 8)
+  day_has_digits(head, tail, size_of(cell))
+  drops_dashes(head, tail)
+  is_date_of_digits(text_of(window, cell)[..10], without_dashes(head, tail) ^ zeros)
+  unfold written_day(text_of(window, cell))
+}
+
+spec fn is_real_date(digits: u64) -> Bool {
+  (year, month) = (100 * pair_at(digits, 0) + pair_at(digits, 1), pair_at(digits, 2))
+  (every k in 0..8 { byte_of(digits, k) < 10 })
+    and 1 <= month <= 12
+    and 1 <= pair_at(digits, 3) <= time.month_length(year, month)
+}
+
+proof fn day_has_digits(head: u64, tail: u64, size: u64) {
+  spec digits = without_dashes(head, tail) ^ zeros
+
+  require day_from(head, tail, size) != odd
+
+  claim is_real_date(digits) and byte_of(head, 4) == '-' and byte_of(head, 7) == '-'
+  claim size == 10 or (size > 10 and byte_of(tail, 2) is 'T' | ' ')
+  claim day_from(head, tail, size)
+    == 1_000_000 * pair_at(digits, 0)
+      + 10_000 * pair_at(digits, 1)
+      + 100 * pair_at(digits, 2)
+      + pair_at(digits, 3)
+
+  has_value(digits)
+  pairs = digit_pairs(digits)
+  prove ((pairs >> 16) & 0xff) == pair_at(digits, 1)
+  prove ((pairs >> 32) & 0xff) == pair_at(digits, 2)
+  prove (pairs >> 48) == pair_at(digits, 3)
+  month_is_long_enough(pair_at(digits, 0), (pairs >> 16) & 0xff, (pairs >> 32) & 0xff)
+  prove if (head & 0xff00_00ff_0000_0000) == 0x2d00_002d_0000_0000 {
+    byte_of(head, 4) == '-' and byte_of(head, 7) == '-'
+  } by bits
+}
+
+proof fn month_is_long_enough(century: Int, year: u64, month: u64) {
+  require 0 <= century < 100, year < 100, 1 <= month <= 12
+  claim days_in(year, month) <= time.month_length(100 * century + year, month)
+
+  cases month
+}
+
+proof fn drops_dashes(head: u64, tail: u64) {
+  spec joined = without_dashes(head, tail)
+  claim every k in 0..4 { byte_of(joined, k) == byte_of(head, k) }
+  claim byte_of(joined, 4) == byte_of(head, 5) and byte_of(joined, 5) == byte_of(head, 6)
+  claim byte_of(joined, 6) == byte_of(tail, 0) and byte_of(joined, 7) == byte_of(tail, 1)
+  claim every k in 0..8 {
+    byte_of(joined ^ zeros, k) >= 10 or byte_of(joined, k) == '0' + byte_of(joined ^ zeros, k)
+  }
+}
+
+proof fn is_date_of_digits(text: [u8], digits: u64) {
+  require is_real_date(digits), text.size == 10, text[4] == '-', text[7] == '-'
+  require every k in 0..8 {
+    text[k + Int(k >= 4) + Int(k >= 6)] == '0' + byte_of(digits, k)
+  }
+
+  claim time.parsed_date(text) is some(date)
+    and date.year == 100 * pair_at(digits, 0) + pair_at(digits, 1)
+    and date.month == pair_at(digits, 2)
+    and date.day == pair_at(digits, 3)
+}
