@@ -5,7 +5,7 @@
 import time
 import cpu/simd
 import cpu/simd512
-import ./hashing
+import ./hashing { first_bytes, hashed, mixes_in, moves_bytes, state_after }
 import ./marks { marks_room, text_room }
 import ./money { signed_cents, spells, unsigned_cents, written_cents }
 import ./period { written_day }
@@ -29,6 +29,9 @@ pub type Cell = u32
 pub inline fn start_of(cell: Cell) -> u16 { u16.wrap(cell) }
 
 pub inline fn size_of(cell: Cell) -> u16 { u16(cell >> 16) }
+
+// Every real cell is, but the proofs assume nothing about the marks.
+inline fn is_in_window(cell: Cell) -> Bool { (cell & 0xffff) + (cell >> 16) <= 1 << 16 }
 
 pub spec fn text_of(window: Window, cell: Cell) -> [u8] {
   window.text[start_of(cell)..min(Int(start_of(cell)) + size_of(cell), text_room)]
@@ -79,9 +82,6 @@ inline fn word_at(text: [u8], cell: Cell, offset: u8) -> u64 {
 
   text.load_le64(Int(u32(start_of(cell)) + offset))
 }
-
-// Moves the first `size` bytes of a word to its top, and drops the rest. It takes from 1 to 8.
-inline fn first_bytes(word: u64, size: u64) -> u64 { word <<% Int(((8 -% size) <<% 3) & 63) }
 
 const zeros: u64 = 0x3030_3030_3030_3030
 
@@ -417,10 +417,21 @@ pub simd fn hash_cells(
   edit hashes: Column<u32>,
   edit days: Column<u32>,
 ) {
+  claim every row in 0..count {
+    days[row] == odd
+      or (days[row] == (old days)[row] and hashes[row] == hashed(text_of(window, cells[row])))
+  }
+
   simd512.enable()
   simd.enable_gathers()
   text = window.text[..text_room]
+  prove text == window.text
   for group in 0..count.ceil_div(lanes) {
+    invariant every row in 0..block_rows { days[row] == odd or days[row] == (old days)[row] }
+    invariant every row in 0..lanes * group {
+      days[row] == odd or hashes[row] == hashed(text_of(window, cells[row]))
+    }
+
     at = lanes * group
     var next = [u32(0); lanes], left = [0; lanes], words = [u64(0); lanes]
     var states = [hashing.seed; lanes], firsts = [u64(0); lanes], lasts = [u64(0); lanes]
@@ -431,9 +442,32 @@ pub simd fn hash_cells(
 
     for k in 0..lanes { words[k] = word_at(text, next[k], 0) }
     for k in 0..lanes { firsts[k] = words[k] & 0xff }
+    spec var done = 0
     loop {
+      invariant done >= 0
+      invariant every k in 0..lanes {
+        has_hashed(window, cells[at + k], done, states[k], left[k], next[k])
+      }
+
+      invariant every k in 0..lanes { words[k] == word_at(window.text, next[k], 0) }
+      invariant done < 1 << 13
+
       var unfinished: u32 = 0
       for k in 0..lanes {
+        invariant every lane in 0..lanes {
+          has_hashed(
+            window,
+            cells[at + lane],
+            done + Int(lane < k),
+            states[lane],
+            left[lane],
+            next[lane],
+          )
+        }
+
+        invariant every lane in k..lanes { words[lane] == word_at(window.text, next[lane], 0) }
+
+        proof hashes_next_word(window, cells[at + k], done, states[k], left[k], next[k])
         word = first_bytes(words[k], u64.wrap(min(left[k], 8)))
         states[k] = if left[k] > 0 { hashing.mix(states[k], word) } else { states[k] }
         lasts[k] = if left[k] > 0 { word } else { lasts[k] }
@@ -442,17 +476,26 @@ pub simd fn hash_cells(
       }
 
       for k in 0..lanes {
+        invariant (unfinished == 0) == every lane in 0..k { left[lane] <= 0 }
+
         unfinished |= if left[k] > 0 { u32(1) << k } else { 0 }
       }
 
+      spec done += 1
       if unfinished == 0 { break }
       for k in 0..lanes { words[k] = word_at(text, next[k], 0) }
     }
 
     for k in 0..lanes {
+      invariant every row in 0..block_rows { days[row] == odd or days[row] == (old days)[row] }
+      invariant every row in 0..at + k {
+        days[row] == odd or hashes[row] == hashed(text_of(window, cells[row]))
+      }
+
+      proof has_hash(window, cells[at + k], done, states[k], left[k], next[k])
       hashes[at + k] = hashing.finish(states[k])
       is_bare = (min(firsts[k], lasts[k] >> 56) > '"') | (u64(size_of(cells[at + k])) == 0)
-      days[at + k] = if is_bare { days[at + k] } else { odd }
+      days[at + k] = if is_bare & is_in_window(cells[at + k]) { days[at + k] } else { odd }
     }
   }
 }

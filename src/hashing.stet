@@ -15,12 +15,113 @@ inline fn scramble(bits: u64) -> u64 {
 }
 
 pub fn hash_of(name: [u8]) -> u32 {
+  claim result == hashed(name)
+
   var state = seed
-  for word in name.chunks(8) {
-    state = mix(state, word.load_le64_padded() <<% (64 - 8 * word.size))
+  for count in 0..name.size.ceil_div(8) {
+    invariant state == state_after(name, count)
+
+    bytes = name[8 * count..].first_items(8)
+    proof mixes_in(name, count, bytes.load_le64_padded())
+    state = mix(state, first_bytes(bytes.load_le64_padded(), u64(bytes.size)))
   }
 
   finish(state)
+}
+
+// Moves the first `size` bytes of a word to its top, and drops the rest. It takes from 1 to 8.
+pub inline fn first_bytes(word: u64, size: u64) -> u64 { word <<% Int(((8 -% size) <<% 3) & 63) }
+
+// The hash that both readers have to give a name, or its donor would be split in two.
+pub spec fn hashed(name: [u8]) -> u32 {
+  opaque
+
+  finish(state_after(name, (name.size + 7) / 8))
+}
+
+pub spec fn state_after(name: [u8], words: Int) -> u64 {
+  opaque
+
+  if words <= 0 {
+    seed
+  } else {
+    scramble(state_after(name, words - 1) ^ word_from(name, 8 * (words - 1)))
+  }
+}
+
+spec fn word_from(name: [u8], start: Int) -> u64 {
+  opaque
+
+  claim every k in 0..8 { byte_of(result, k) == byte_from(name, start, k) }
+
+  bytes = range_list(0, 8).map(k => byte_from(name, start, k))
+  loaded_word_has_bytes(bytes, 0)
+  bytes.load_le64(0)
+}
+
+spec fn byte_from(name: [u8], start: Int, k: Int) -> u8 {
+  gap = max(start + 8 - name.size, 0)
+  if k < gap { 0x20 } else { (name.get(start + k - gap) else 0) | 0x20 }
+}
+
+// `word` has the name's next bytes, after `count` whole words.
+pub proof fn mixes_in(name: [u8], count: Int, word: u64) {
+  spec size = min(name.size - 8 * count, 8)
+
+  require 0 <= 8 * count < name.size
+  require every k in 0..8 {
+    8 * count + k >= name.size or byte_of(word, k) == name[8 * count + k]
+  }
+
+  claim mix(state_after(name, count), first_bytes(word, u64(size))) == state_after(name, count + 1)
+
+  moved = first_bytes(word, u64(size))
+  moves_bytes(word, u64(size))
+  ignores_case(moved)
+  same_bytes(moved | 0x2020_2020_2020_2020, word_from(name, 8 * count))
+  unfold state_after(name, count + 1)
+}
+
+pub proof fn case_is_ignored(name: [u8]) {
+  spec lower = name.map(byte => byte.lower_ascii())
+  claim hashed(lower) == hashed(name)
+
+  prove every at, byte in name { (lower[at] | 0x20) == (byte | 0x20) }
+  same_states(lower, name, (name.size + 7) / 8)
+}
+
+proof fn same_states(a: [u8], b: [u8], words: Int) {
+  require a.size == b.size, every at, byte in b { (a[at] | 0x20) == (byte | 0x20) }
+  claim state_after(a, words) == state_after(b, words)
+
+  if words > 0 {
+    same_states(a, b, words - 1)
+    same_bytes(word_from(a, 8 * (words - 1)), word_from(b, 8 * (words - 1)))
+  }
+
+  unfold state_after(a, words)
+  unfold state_after(b, words)
+}
+
+proof fn ignores_case(word: u64) {
+  claim every k in 0..8 {
+    byte_of(word | 0x2020_2020_2020_2020, k) == (byte_of(word, k) | 0x20)
+  }
+}
+
+proof fn same_bytes(a: u64, b: u64) {
+  require every k in 0..8 { byte_of(a, k) == byte_of(b, k) }
+  claim a == b
+}
+
+pub proof fn moves_bytes(word: u64, size: u64) {
+  require 1 <= size <= 8
+  claim every k in 0..8 {
+    byte_of(first_bytes(word, size), k)
+      == if k + size >= 8 { byte_of(word, k + size - 8) } else { 0 }
+  }
+
+  cases size
 }
 
 test "the case of a name doesn't change its hash" (name: List<u8>) {

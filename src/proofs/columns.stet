@@ -135,16 +135,6 @@ proof fn lines_up(word: u64, length: u64) {
   cases length
 }
 
-proof fn moves_bytes(word: u64, size: u64) {
-  require 1 <= size <= 8
-  claim every k in 0..8 {
-    byte_of(first_bytes(word, size), k)
-      == if k + size >= 8 { byte_of(word, k + size - 8) } else { 0 }
-  }
-
-  cases size
-}
-
 proof fn drops_point(written: u64, length: u64) {
   spec digits = without_point(written, length)
   claim if length > 3 and byte_of(written, 5) == point {
@@ -352,4 +342,46 @@ proof fn is_date_of_digits(text: [u8], digits: u64) {
     and date.year == 100 * pair_at(digits, 0) + pair_at(digits, 1)
     and date.month == pair_at(digits, 2)
     and date.day == pair_at(digits, 3)
+}
+
+// What a lane of `hash_cells` holds after some words.
+spec fn has_hashed(
+  window: Window,
+  cell: Cell,
+  words: Int,
+  state: u64,
+  left: Int,
+  next: u32,
+) -> Bool {
+  left == size_of(cell) - 8 * words
+    and next == start_of(cell) + 8 * words
+    and if is_in_window(cell) {
+      state == state_after(text_of(window, cell), min(words, (Int(size_of(cell)) + 7) / 8))
+    }
+}
+
+proof fn hashes_next_word(
+  window: Window,
+  cell: Cell,
+  words: Int,
+  state: u64,
+  left: Int,
+  next: u32,
+) {
+  require words >= 0, has_hashed(window, cell, words, state, left, next)
+  claim if left > 0 and is_in_window(cell) {
+    hashing.mix(state, first_bytes(word_at(window.text, next, 0), u64.wrap(min(left, 8))))
+      == state_after(text_of(window, cell), words + 1)
+  }
+
+  if left > 0 and is_in_window(cell) {
+    prove start_of(next) == next
+    loaded_word_has_bytes(window.text, next)
+    mixes_in(text_of(window, cell), words, word_at(window.text, next, 0))
+  }
+}
+
+proof fn has_hash(window: Window, cell: Cell, words: Int, state: u64, left: Int, next: u32) {
+  require left <= 0, has_hashed(window, cell, words, state, left, next)
+  claim if is_in_window(cell) { hashing.finish(state) == hashed(text_of(window, cell)) }
 }
