@@ -2,11 +2,13 @@
 import masks
 import cpu/simd512
 import ./calendar { Calendar, When }
-import ./columns { Cell, Column, RowCount, ShortCents, Word, block_rows, odd }
+import ./columns { Cell, Column, RowCount, ShortCents, Word, block_rows, odd, text_of }
 import ./coverage { Coverage, after_all }
-import ./entries { Gift, is_small, pack }
+import ./entries { Gift, is_gift_of, is_small, pack }
 import ./export { Layout }
-import ./period { Day }
+import ./hashing { hashed }
+import ./money { signed_cents, written_cents }
+import ./period { Day, written_day }
 import ./window { Window }
 
 // A row whose `cents` is 0 doesn't count. That includes the odd ones.
@@ -23,8 +25,43 @@ pub data Block {
   scratch: Column<Cell> = [0; block_rows],
 }
 
+// Where the marks say that one of a window's cells is.
+spec fn cell_at(window: Window, layout: Layout, row: Int, column: Int) -> Cell {
+  opaque
+
+  cell = columns.cell_after(window, row * layout.cell_count + column)
+  is_last = column == layout.cell_count - 1
+  if is_last and window.counts.has_returns { columns.without_return(window, cell) } else { cell }
+}
+
+// A row's amount, with the sign that its type gives it.
+spec fn cents_at(window: Window, layout: Layout, row: Int) -> Int? {
+  cents = try written_cents(text_of(window, cell_at(window, layout, row, layout.amount)))
+  column = layout.kind else return cents
+  signed_cents(cents, text_of(window, cell_at(window, layout, row, column)))
+}
+
+// The date, amount and donor at a position are those that are written in one and the same row.
+pub spec fn Block.has_row(self, window: Window, layout: Layout, at: Int) -> Bool {
+  require 0 <= at < block_rows
+
+  row = @first_row + at
+  written_day(text_of(window, cell_at(window, layout, row, layout.date))) == @days[at]
+    and cents_at(window, layout, row) == @cents[at]
+    and cell_at(window, layout, row, layout.donor) == @donors[at]
+    and hashed(text_of(window, @donors[at])) == @donor_hashes[at]
+}
+
 // Reads all but the campaigns, of a regular window. `currency` is the layout's.
 pub fn Block.read(edit self, window: Window, layout: Layout, currency: Word, first_row: Size) {
+  claim @first_row == first_row
+  claim every at in 0..@count { @days[at] == odd or @has_row(window, layout, at) }
+  claim if layout.currency is some(column) {
+    every at in 0..@count {
+      @days[at] == odd or currency.is_in(window, cell_at(window, layout, first_row + at, column))
+    }
+  }
+
   @first_row = first_row
   @count = min(window.row_count() - first_row, block_rows)
   find(window, layout, layout.date, first_row, @count, edit @scratch)
@@ -59,6 +96,8 @@ fn find(
   count: RowCount,
   edit cells: Column<Cell>,
 ) {
+  claim every at in 0..count { cells[at] == cell_at(window, layout, first_row + at, column) }
+
   first = u16(first_row * layout.cell_count + column)
   columns.find_cells(window, first, u16(layout.cell_count), count, edit cells)
   if window.counts.has_returns and column == layout.cell_count - 1 {
@@ -68,8 +107,19 @@ fn find(
 
 // Passes on each run of odd rows, from the line break before it, and leaves them out of the block.
 pub fn Block.take_odd_rows<E>(edit self, window: Window, layout: Layout, use: fn([u8]) fails E) {
+  claim if succeeds {
+    every at in 0..@count {
+      @cents[at] == if @days[at] == odd { 0 } else { (old @cents)[at] }
+    }
+  }
+
   var end: Size = 0
   while find_odd(@days[end..@count]) is some(skipped) {
+    invariant end <= @count
+    invariant every at in 0..@count {
+      @cents[at] == if at < end and @days[at] == odd { 0 } else { (old @cents)[at] }
+    }
+
     start = end + skipped
     end = start + (@days[start..@count].find_where(day => day != odd) else (@count - start))
     @cents[start..end].fill(0)
@@ -89,8 +139,13 @@ simd fn find_odd(days: [u32]) -> Int? {
 
 // Says whether any row that counts is in one of the two spans.
 pub simd fn Block.meets(self, calendar: Calendar) -> Bool {
+  claim result or every at in 0..@count { @cents[at] == 0 or not is_in_spans(calendar, @days[at]) }
+
   var found: u32 = 0
   for at in 0..@count {
+    invariant found != 0
+      or every row in 0..at { @cents[row] == 0 or not is_in_spans(calendar, @days[row]) }
+
     day = i32.wrap(@days[at])
     is_kept = (@cents[at] != 0) & (day <= i32(calendar.current.last))
     found |= if is_kept { calendar.when_number(day) } else { 0 }
@@ -99,18 +154,51 @@ pub simd fn Block.meets(self, calendar: Calendar) -> Bool {
   found != Int(When.before)
 }
 
+pub spec fn is_in_spans(calendar: Calendar, day: Int) -> Bool {
+  calendar.earlier.first <= day <= calendar.earlier.last
+    or calendar.current.first <= day <= calendar.current.last
+}
+
 // What `gifts` has for a row that isn't a small gift from a donor with a short name.
 pub const unusual: Gift = 1
 
+// A row's gift has its own amount and campaign, and is filed under its own date.
+pub spec fn Block.is_packed(self, calendar: Calendar, at: Int) -> Bool {
+  require 0 <= at < block_rows
+
+  day = Day.of(@days[at]) else return false
+  when = calendar.when(day) else return false
+  is_named = columns.size_of(@donors[at]) > 0
+  @gifts[at] == unusual
+    or (is_named and is_gift_of(@gifts[at], @cents[at], when, @campaign_numbers[at]))
+}
+
 // Packs each row's gift, and leaves out the rows after the current span.
 pub simd fn Block.pack_gifts(edit self, calendar: Calendar) {
+  claim every at in 0..@count { @has_packed(calendar, at, (old @cents)[at]) }
+
   simd512.enable()
   for at in 0..@count {
+    invariant every row in 0..at { @has_packed(calendar, row, (old @cents)[row]) }
+    invariant every row in at..@count { @cents[row] == (old @cents)[row] }
+
+    proof if @days[at] <= 1 << 30 { calendar.number_is_when(@days[at]) }
     (day, cents, campaign) = (i32.wrap(@days[at]), @cents[at], @campaign_numbers[at])
     is_usual = is_small(cents, campaign) & ((@donors[at] >> 16) -% 1 < 63)
     gift = pack(cents, calendar.when_number(day), campaign)
     @gifts[at] = if is_usual { gift } else { unusual }
     @cents[at] = if day > i32(calendar.current.last) { 0 } else { cents }
+  }
+}
+
+spec fn Block.has_packed(self, calendar: Calendar, at: Int, cents: Int) -> Bool {
+  require 0 <= at < block_rows
+
+  day = Day.of(@days[at]) else return cents != 0 or @cents[at] == 0
+  if calendar.when(day) is none {
+    @cents[at] == 0
+  } else {
+    @cents[at] == cents and @is_packed(calendar, at)
   }
 }
 

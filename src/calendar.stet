@@ -11,7 +11,7 @@ pub type When =
 pub fn When.is_earlier(self) -> Bool { self is :overdue | :not_overdue }
 
 pub data Calendar { earlier: Span, earlier_rest: Span, current: Span, overdue_through: Day }
-  where earlier.last < current.first
+  where earlier.last < current.first <= current.last + 1
 
 pub fn Calendar.of(comparison: Comparison) -> Calendar {
   claim result.earlier == comparison.earlier and result.current == comparison.current
@@ -88,3 +88,12 @@ pub inline fn Calendar.when_number(self, day: i32) -> u32 {
 }
 
 inline fn number_of(when: When) -> u32 { u32(Int(when)) }
+
+// The vector reader leaves out the days after the current span, and files the rest by their number.
+pub proof fn Calendar.number_is_when(self, day: Day) {
+  claim if day <= @current.last {
+    @when(day) == @when_so_far(day) and Int(@when_so_far(day)) == @when_number(i32(day))
+  } else {
+    @when(day) is none
+  }
+}

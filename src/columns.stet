@@ -43,6 +43,24 @@ pub type ShortCents = i32
 // The day of an odd row.
 pub const odd: u32 = 0
 
+// The cell between a mark and the next one.
+pub spec fn cell_after(window: Window, mark: Int) -> Cell {
+  opaque
+
+  if 0 <= mark < 1 << 16 { cell_between(window.marks.load_le32(2 * mark)) } else { 0 }
+}
+
+inline fn cell_between(two_marks: u32) -> Cell {
+  spec from = two_marks & 0xffff
+  spec to = two_marks >> 16
+  claim if from < to {
+    start_of(result) == from + 1 and size_of(result) == to - from - 1
+  }
+
+  start = (two_marks & 0xffff) + 1
+  start | (((two_marks >> 16) -% start) <<% 16)
+}
+
 // Finds a column's cells. The first one follows the mark `first`, and a row has `stride` marks.
 pub simd fn find_cells(
   window: Window,
@@ -51,26 +69,49 @@ pub simd fn find_cells(
   count: RowCount,
   edit cells: Column<Cell>,
 ) {
+  claim every row in 0..count { cells[row] == cell_after(window, first + row * stride) }
+
   simd512.enable()
   simd.enable_gathers()
   marks = window.marks[..marks_room]
+  prove marks == window.marks
   last = u16(first + (count - 1) * stride)
   for group in 0..count.ceil_div(16) {
+    invariant every row in 0..min(16 * group, count) {
+      cells[row] == cell_after(window, first + row * stride)
+    }
+
     var pairs = [u32(0); 16]
     for k in 0..16 {
+      invariant every row in 16 * group..min(16 * group + k, count) {
+        cell_between(pairs[row - 16 * group]) == cell_after(window, first + row * stride)
+      }
+
+      prove 16 * group + k >= count or first + (16 * group + k) * stride <= last
       pairs[k] =
         marks.load_le32(2 * Int(min(u32(first) + u32(16 * group + k) * u32(stride), u32(last))))
     }
 
     for k in 0..16 {
-      start = (pairs[k] & 0xffff) + 1
-      cells[16 * group + k] = start | (((pairs[k] >> 16) -% start) <<% 16)
+      invariant every row in 0..min(16 * group + k, count) {
+        cells[row] == cell_after(window, first + row * stride)
+      }
+
+      cells[16 * group + k] = cell_between(pairs[k])
     }
   }
 }
 
 // The last cell of a row doesn't include the CR of a CR LF.
+pub spec fn without_return(window: Window, cell: Cell) -> Cell {
+  has_return =
+    size_of(cell) > 0 and window.text.get(Int(start_of(cell)) + size_of(cell) - 1) == '\r'
+  if has_return { cell - (1 << 16) } else { cell }
+}
+
 pub fn drop_returns(window: Window, count: RowCount, edit cells: Column<Cell>) {
+  claim every row in 0..count { cells[row] == without_return(window, (old cells)[row]) }
+
   for edit cell in cells[..count] {
     cell -= u32(window.text[Int(start_of(cell)) + Int(size_of(cell)) - 1] == '\r') << 16
   }

@@ -100,7 +100,7 @@ pub type Comparison {
 }
   // The two spans have the same dates, a year apart, and don't overlap.
   claim @earlier.first == @current.first - one_year and @earlier.last == @current.last - one_year
-  claim @earlier.last < @current.first
+  claim @earlier.last < @current.first <= @current.last
 
   // Until the period is over, no gift is overdue before its anniversary. After that, all are.
   claim if @is_finished {
