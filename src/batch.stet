@@ -2,6 +2,7 @@
 import masks
 import ./calendar { When }
 import ./entries { Entry, Gift, entry_of, gift_of, is_gift_of, is_small }
+import ./hashing { hashed }
 import ./records { terminator }
 
 // What a row of a batch means, for proofs. An empty name is anonymous.
@@ -28,6 +29,7 @@ pub type Batch {
   claim every at, row in @rows { row.has_name(@names[..@used], @payments[at].name) }
   claim every at, row in @rows { row.has_figures(@large, @payments[at]) }
   claim every payment in @payments { not payment.name.has(terminator) }
+  claim every payment in @payments { payment.hash == hashed(payment.name) }
 
 spec fn Pending.has_name(self, names: [u8], name: [u8]) -> Bool {
   @name_start + @name_size <= names.size and names[@name_start..@name_start + @name_size] == name
@@ -57,6 +59,7 @@ pub fn Batch.clear(edit self) {
 pub fn Batch.add(edit self, name: [u8], hash: u32, entry: Entry) {
   spec payment = payment_of(name, hash, entry)
   require not name.has(terminator)
+  proved require hash == hashed(name)
   claim @payments == old @payments + [payment]
 
   make_room(edit @names, @used + name.size)
@@ -67,6 +70,7 @@ pub fn Batch.add(edit self, name: [u8], hash: u32, entry: Entry) {
   }
 
   prove kept == payment.name
+  proof hashing.case_is_ignored(name)
   gift = if is_small(entry.cents, entry.campaign) {
     gift_of(entry.cents, entry.when, entry.campaign)
   } else {
@@ -81,11 +85,13 @@ pub fn Batch.add(edit self, name: [u8], hash: u32, entry: Entry) {
 pub inline fn Batch.add_small(edit self, text: [u8], size: Size, hash: u32, gift: Gift) {
   spec payment = payment_of(text[..size], hash, entry_of(gift, 0))
   require size < 64, text.size == 64, (gift & 3) == 0
+  proved require hash == hashed(text[..size])
   claim @payments == old @payments + [payment]
 
   make_room(edit @names, @used + 64)
   copy_name(text, size, edit @names[@used..@used + 64])
   prove @names[@used..@used + size] == payment.name
+  proof hashing.case_is_ignored(text[..size])
   @push(size, hash, gift, proof_only(payment))
 }
 
@@ -126,7 +132,7 @@ inline fn Batch.push(
 ) {
   proved require @used + name_size <= @names.size
     and @names[@used..@used + name_size] == payment.name
-  proved require not payment.name.has(terminator)
+  proved require not payment.name.has(terminator) and hash == hashed(payment.name)
   proved require Pending { hash, gift, name_start: 0, name_size: 0 }.has_figures(@large, payment)
   claim @payments == old @payments + [payment]
 
@@ -153,7 +159,8 @@ pub proof fn Batch.has_row(self, at: Int) {
   require 0 <= at < @rows.size
 
   claim row.has_name(@names, payment.name) and not payment.name.has(terminator)
-  claim @names[row.name_start..][..row.name_size] == payment.name and row.hash == payment.hash
+  claim @names[row.name_start..][..row.name_size] == payment.name
+    and row.hash == hashed(payment.name)
   claim if row.is_small() {
     is_gift_of(row.gift, payment.cents, payment.when, payment.campaign)
   }

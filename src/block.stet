@@ -139,12 +139,12 @@ simd fn find_odd(days: [u32]) -> Int? {
 
 // Says whether any row that counts is in one of the two spans.
 pub simd fn Block.meets(self, calendar: Calendar) -> Bool {
-  claim result or every at in 0..@count { @cents[at] == 0 or not is_in_spans(calendar, @days[at]) }
+  claim result or every at in 0..@count { @cents[at] == 0 or not calendar.is_in_spans(@days[at]) }
 
   var found: u32 = 0
   for at in 0..@count {
     invariant found != 0
-      or every row in 0..at { @cents[row] == 0 or not is_in_spans(calendar, @days[row]) }
+      or every row in 0..at { @cents[row] == 0 or not calendar.is_in_spans(@days[row]) }
 
     day = i32.wrap(@days[at])
     is_kept = (@cents[at] != 0) & (day <= i32(calendar.current.last))
@@ -152,11 +152,6 @@ pub simd fn Block.meets(self, calendar: Calendar) -> Bool {
   }
 
   found != Int(When.before)
-}
-
-pub spec fn is_in_spans(calendar: Calendar, day: Int) -> Bool {
-  calendar.earlier.first <= day <= calendar.earlier.last
-    or calendar.current.first <= day <= calendar.current.last
 }
 
 // What `gifts` has for a row that isn't a small gift from a donor with a short name.
@@ -168,9 +163,9 @@ pub spec fn Block.is_packed(self, calendar: Calendar, at: Int) -> Bool {
 
   day = Day.of(@days[at]) else return false
   when = calendar.when(day) else return false
-  is_named = columns.size_of(@donors[at]) > 0
+  has_short_name = 0 < columns.size_of(@donors[at]) < 64
   @gifts[at] == unusual
-    or (is_named and is_gift_of(@gifts[at], @cents[at], when, @campaign_numbers[at]))
+    or (has_short_name and is_gift_of(@gifts[at], @cents[at], when, @campaign_numbers[at]))
 }
 
 // Packs each row's gift, and leaves out the rows after the current span.
@@ -202,26 +197,30 @@ spec fn Block.has_packed(self, calendar: Calendar, at: Int, cents: Int) -> Bool 
   }
 }
 
-// Calls `visit` with the position of each row that counts.
-pub inline fn Block.each_row(self, visit: fn(Int)) {
-  for start in 0..@count by 16 {
-    var rows = u64(masks.bitmask_x16(k => @cents[start + k] != 0))
-      & ((u64(1) << min(@count - start, 16)) - 1)
-    while rows != 0 {
-      visit(start + masks.first_set_bit(rows))
-      rows = masks.clear_first_set_bit(rows)
-    }
+// Returns a bit for each of the 16 rows from `start` that counts.
+pub inline fn Block.rows_that_count(self, start: Size) -> u64 {
+  require start < @count
+  claim every k in 0..64 {
+    has_bit(result, k) == (k < 16 and start + k < @count and @cents[start + k] != 0)
   }
+
+  u64(masks.bitmask_x16(k => @cents[start + k] != 0)) & ((u64(1) << min(@count - start, 16)) - 1)
 }
 
 // The same as adding up `Coverage.of_row` for each row that counts.
 pub simd fn Block.coverage(self, calendar: Calendar, today: Day) -> Coverage {
+  claim every at in 0..@count {
+    @cents[at] == 0 or result.first <= i32.wrap(@days[at]) <= result.last
+  }
+
   simd512.enable()
   (never_first, never_last) = (i32(after_all), i32(coverage.before_all))
   rest = calendar.earlier_rest
   var first = never_first, last = never_last, last_before_today = never_last
   var turnover = 0, earlier_rest = 0, rows_after: i32 = 0
   for at in 0..@count {
+    invariant every row in 0..at { @cents[row] == 0 or first <= i32.wrap(@days[row]) <= last }
+
     (day, cents) = (i32.wrap(@days[at]), @cents[at])
     counted_day = if cents != 0 { day } else { never_last }
     first = min(first, if cents != 0 { day } else { never_first })

@@ -56,6 +56,10 @@ pub fn Calendar.empty() -> Calendar {
   Calendar { earlier: no_days, earlier_rest: no_days, current: no_days, overdue_through: -1 }
 }
 
+pub spec fn Calendar.is_in_spans(self, day: Int) -> Bool {
+  @earlier.first <= day <= @earlier.last or @current.first <= day <= @current.last
+}
+
 // Says whether either span has any of these days.
 pub fn Calendar.meets(self, days: Span) -> Bool {
   [@earlier, @current].any(span => span.first <= days.last and days.first <= span.last)

@@ -8,6 +8,7 @@ import ./entries {
   Entries, Entry, Gift, can_merge, can_store, donor_limit, entries_of, entry_of, fits, is_gift_of,
   merge, no_gift, when_of,
 }
+import ./hashing { hashed }
 import ./names { Numbering }
 import ./records { Place, vacant }
 
@@ -30,9 +31,14 @@ pub type Ledger {
 
   // A named donor has just one number.
   claim every at, donor in @known { (@history[at] == :anonymous) == donor.name.is_empty() }
-  claim every donor in @known { donor.name.is_empty() or @donors.has(donor.name, donor.hash) }
+  claim every donor in @known {
+    donor.name.is_empty()
+      or (donor.hash == hashed(donor.name) and @donors.has(donor.name, donor.hash))
+  }
   claim every j in 0..@known.size {
-    every i in 0..j { @known[i].name.is_empty() or @known[i] != @known[j] }
+    every i in 0..j {
+      @known[i].name.is_empty() or @known[i].name != @known[j].name
+    }
   }
 
   // Whoever still seems new is among the arrivals.
@@ -359,7 +365,7 @@ inline fn Ledger.add_anonymous(edit self) {
 }
 
 inline fn Ledger.add_donor(edit self, name: [u8], hash: u32, when: When) -> Place {
-  proved require not name.is_empty() and not @donors.has(name, hash)
+  proved require not name.is_empty() and hash == hashed(name) and not @donors.has(name, hash)
   claim @known == old @known + [Donor { name, hash }]
   claim @history == old @history + [if when == :current { History.unseen } else { History.seen }]
   claim @has_just_added_donors(old self)
