@@ -1,12 +1,12 @@
 // Finds the few donors whose gifts are far above the usual, and says whether they hide what
 // everyone else did.
 import parallel
-import sorted/numbers
 import ./bridge { Bridge }
 import ./category { Category }
 import ./donors { Donors }
 import ./ledger { Ledger }
 import ./money { max_cents }
+import ./weights { donors_between, median_weight, weight }
 
 // A large donor gave at least this many times as much as the median donor.
 const large_multiple = 10
@@ -39,12 +39,6 @@ pub fn find(ledgers: [Ledger], bridge: Bridge, max_donors: Size) -> LargeGifts? 
 
   whole = Trend { earlier: bridge.earlier, current: bridge.current }
   LargeGifts { donors: large, everyone_else, effect: effect_on(everyone_else, whole) }
-}
-
-// This goes by the larger of the two totals and not by the change, since a large gift that's the
-// same in both years still waters down everyone else's rise or fall. A large refund counts too.
-fn weight(donors: Donors, donor: Int) -> Int {
-  max(donors.earlier[donor].abs(), donors.current[donor].abs())
 }
 
 // Where a donor is in the books.
@@ -81,56 +75,6 @@ fn largest_donors(ledgers: [Ledger], tallies: [Donors], max_donors: Size) -> Lis
 
   large.truncate(max_donors)
   large
-}
-
-// Returns the donors whose weight is from `low` to `high`.
-simd fn donors_between(donors: Donors, low: Int, high: Int) -> List<Size> {
-  var found = List<Size>()
-  for donor in 0..donors.categories.size {
-    if (low <= weight(donors, donor)) & (weight(donors, donor) <= high) { found.push(donor) }
-  }
-
-  found
-}
-
-// Counts the donors whose weight is above zero, and at most `high`.
-simd fn count_up_to(donors: Donors, high: Int) -> Int {
-  var count = 0
-  for donor in 0..donors.categories.size {
-    count += Int((0 < weight(donors, donor)) & (weight(donors, donor) <= high))
-  }
-
-  count
-}
-
-// Leaves out the inactive, and takes the lower of two middle values.
-//
-// Each ledger has a fair sample of the donors, so the median is nearly always close to the first
-// ledger's. Then only the weights around there have to be sorted.
-fn median_weight(tallies: [Donors]) -> Int? {
-  sample = sorted_weights(tallies.first_items(1), 1, max_cents)
-  (some(low), some(high)) = (sample.get(sample.size * 49 / 100), sample.get(sample.size * 51 / 100))
-    else return median_between(tallies, 1, max_cents)
-  median_between(tallies, low, high) else median_between(tallies, 1, max_cents)
-}
-
-// Returns the median if it's from `low` to `high`.
-fn median_between(tallies: [Donors], low: Int, high: Int) -> Int? {
-  counts =
-    parallel.map(tallies, donors => (count_up_to(donors, low - 1), count_up_to(donors, max_cents)))
-  middle = (counts.sum(count => count.1) - 1) / 2
-  sorted_weights(tallies, low, high).get(middle - counts.sum(count => count.0))
-}
-
-fn sorted_weights(tallies: [Donors], low: Int, high: Int) -> List<Int> {
-  var weights = parallel
-    .map(tallies, donors => {
-      donors_between(donors, low, high).map(donor => weight(donors, donor))
-    })
-    .flatten()
-
-  numbers.sort_ints(edit weights)
-  weights
 }
 
 fn effect_on(everyone_else: Trend, whole: Trend) -> Effect {

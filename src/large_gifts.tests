@@ -1,4 +1,3 @@
-import ./money { Cents }
 import ./helpers { Gifts, whole_2025 }
 
 // Twenty ordinary donors give 100 in 2024 and `usual` in 2025, beside these others.
@@ -64,20 +63,4 @@ test "five points is the least that distorts" {
   expect effect_on(trend(0, 10), trend(1000, 1010)) == :distort
   expect effect_on(trend(0, 10), trend(0, 1010)) == :agree
   expect effect_on(trend(1, -max_cents), trend(max_cents, -max_cents)) == :distort
-}
-
-test "the median is that of one sorted list, however the donors are dealt" (
-  ledgers: List<List<(i8, i8)>>,
-) {
-  tallies = ledgers.map(totals => Donors {
-    categories: totals.map(_ => Category.inactive),
-    earlier: totals.map(total => Cents(total.0)),
-    current: totals.map(total => Cents(total.1)),
-  })
-
-  weights = ledgers.flatten()
-    .map(total => max(Int(total.0).abs(), Int(total.1).abs()))
-    .filter(each_weight => each_weight > 0)
-    .sorted()
-  expect median_weight(tallies) == weights.get((weights.size - 1) / 2)
 }
