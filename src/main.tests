@@ -181,3 +181,23 @@ test "the printed steps and campaigns are those of the plain version" (
       == question.campaigns_table(rows)
   })
 }
+
+type Few = Int where 0 <= it <= 3
+
+// A crowd of small anonymous gifts brings the median down, so that several donors can be large.
+test "the printed large gifts are those of the plain version" (
+  gifts: List<Row>,
+  question: Question,
+  crowd: Few,
+  most: Few,
+) with scenarios {
+  start = model.When { year: 2025, month: question.first_month, day: :first }
+  rows =
+    gifts + List.filled(2 * crowd, Row { who: :nobody, appeal: :general, sum: :small, when: start })
+  with_tool(() => {
+    paragraphs = paragraphs_for(rows, question, "--large {most}")
+    expected = question.large_gifts(rows, most)
+    expect paragraphs[0].get(1) == expected?.0
+    expect paragraphs.first_where(lines => lines[0].starts_with("Large gifts")) == expected?.1
+  })
+}

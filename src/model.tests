@@ -26,10 +26,10 @@ pub table Sum | cents: Int {
 type Year = Int where 2023 <= it <= 2025
 type Month = Int where 1 <= it <= 12
 
-table MonthDay | number: Int {
-  first        | 1
-  middle       | 15
-  last         | 31
+pub table MonthDay | number: Int {
+  first            | 1
+  middle           | 15
+  last             | 31
 }
 
 pub data When { year: Year, month: Month, day: MonthDay }
@@ -174,3 +174,41 @@ pub fn Question.campaigns_table(self, rows: [Row]) -> List<Text>? {
 }
 
 fn given_to(appeal: Appeal, rows: [Row]) -> List<Row> { rows.filter(row => row.appeal == appeal) }
+
+fn Question.weight(self, own: [Row]) -> Int { max(@earlier(own).abs(), @current(own).abs()) }
+
+// Returns the verdict on the large gifts and their table, if any donor is large.
+pub fn Question.large_gifts(self, rows: [Row], most: Int) -> (Text, List<Text>)? {
+  donors = by_donor(rows)
+    .filter(own => @weight(own) > 0)
+    .sorted_by(own => (-@weight(own), own[0].who.id, @earlier(own), @current(own)))
+  median = @weight(try donors.get(donors.size / 2))
+  count = min(donors.count(own => @weight(own) >= 10 * median), most)
+  if count == 0 { return none }
+
+  var lines: List<Text> = ["Large gifts Earlier Current Change"]
+  for own in donors[..count] {
+    name = if own[0].who == :nobody { "(no name)" } else { own[0].who.id }
+    kind = Kind.from_name(@category(own)) else panic("a category")
+    lines.push("{name} {@amounts(own)} {kind.label}")
+  }
+
+  rest = donors[count..].flatten()
+  lines.push("Everyone else {@amounts(rest)}")
+  ("Large gifts {@verdict(rows, rest)}.", lines)
+}
+
+fn Question.verdict(self, rows: [Row], rest: [Row]) -> Str {
+  if @change(rows).sign() != @change(rest).sign() { return "hide the broader trend" }
+  is_distorted = match (@percent(rows), @percent(rest)) {
+    (some(a), some(b)) => (a - b).abs() > 5.0 - 1e-11
+    (none, none) => false
+    else => true
+  }
+
+  if is_distorted { "distort the broader trend" } else { "don't change the picture" }
+}
+
+fn Question.percent(self, rows: [Row]) -> F64? {
+  if @earlier(rows) > 0 { 100.0 * F64(@change(rows)) / F64(@earlier(rows)) } else { none }
+}
