@@ -23,6 +23,7 @@ pub spec fn Donors.current_in(self, wanted: Category) -> Int {
 
 pub fn tally(ledger: Ledger) -> Donors {
   spec entries = ledger.entries.items()
+  require not ledger.is_open()
   claim result.categories.size == ledger.donor_count()
   claim result.earlier.sum() == income(entries, :earlier)
   claim result.current.sum() == income(entries, :current)
@@ -42,6 +43,13 @@ pub fn tally(ledger: Ledger) -> Donors {
 
   claim every donor, category in result.categories {
     if category == :inactive { result.earlier[donor] == 0 and result.current[donor] == 0 }
+  }
+
+  // A donor is returning, and not new, just if the ledger was given an earlier row with their name.
+  claim every donor, category in result.categories {
+    if category is :new | :returning {
+      (category == :returning) == ledger.has_history(ledger.known[donor].name)
+    }
   }
 
   // Whoever has lapsed made a gift in the earlier span that should have been repeated by now.

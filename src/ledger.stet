@@ -53,7 +53,7 @@ pub spec fn Ledger.has_history(self, name: [u8]) -> Bool {
   any at, donor in @known { donor.name == name and @history[at] == :seen }
 }
 
-pub spec fn Ledger.is_open(self) -> Bool { @donors.is_open }
+pub fn Ledger.is_open(self) -> Bool { @donors.is_open }
 
 // All that the ledger has been given for an account.
 pub spec fn Ledger.balance(self, account: Account) -> Int {
@@ -102,7 +102,7 @@ const lead = 16
 // With a million donors, each lookup waits for memory twice. So a row's bucket and then its record
 // are fetched while the rows before it are compared.
 pub simd fn Ledger.append(edit self, batch: Batch) {
-  require @donors.is_open
+  require @is_open()
 
   // Each row's amount is counted once, under its own donor, span and campaign.
   claim every account: Account {
@@ -381,10 +381,10 @@ inline fn Ledger.add_donor(edit self, name: [u8], hash: u32, when: When) -> Plac
 
 // Adds the entries that were held back, and frees what only `append` needs.
 pub fn Ledger.close(edit self) {
-  require @donors.is_open
+  require @is_open()
 
   // Each gift that was held is stored once, so the entries now have every balance.
-  claim not @is_open()
+  claim not @is_open() and @known == old @known and @history == old @history
   claim every account: Account {
     account.stored(@entries.items(), @known) == (old self).balance(account)
   }
@@ -404,7 +404,7 @@ pub fn Ledger.close(edit self) {
 
 // Returns the hash of each donor who has no row before the current span, so far.
 pub fn Ledger.unseen_hashes(self) -> List<u32> {
-  require @donors.is_open
+  require @is_open()
   claim every at, donor in @known {
     if @history[at] == :unseen { result.has(donor.hash) }
   }
@@ -442,4 +442,15 @@ pub spec fn income(entries: [Entry], side: Side) -> Int {
 
 pub spec fn income_from(entries: [Entry], donor: Int, side: Side) -> Int {
   entries.sum(entry => if entry.donor == donor and side.has(entry.when) { entry.cents } else { 0 })
+}
+
+// The bridge adds up entries by a donor's number, which gives what was paid in under their name.
+pub proof fn Ledger.number_has_balance(self, donor: Int, account: Account) {
+  require not @is_open(), 0 <= donor < @known.size, @history[donor] != :anonymous
+  require @known[donor].name == account.name
+  claim @balance(account) == @entries.items().sum(entry => {
+    if entry.donor == donor { account.part_of_entry(account.name, entry) } else { 0 }
+  })
+
+  prove every other in 0..@known.size { (@known[other].name == account.name) == (other == donor) }
 }
