@@ -33,8 +33,8 @@ const cells: List<(Text, List<Text>, List<Text>)> = [
 ]
 
 const days: List<Day> = [
-  2000_02_29, 2023_12_31, 2024_01_01, 2024_05_16, 2024_05_17, 2024_06_15, 2024_06_16, 2025_01_01,
-  2025_06_15, 2025_06_16, 2027_03_01,
+  2000_02_29, 2023_12_31, 2024_01_01, 2024_05_16, 2024_05_17, 2024_06_15, 2024_06_16, 2024_12_31,
+  2025_01_01, 2025_06_15, 2025_06_16, 2027_03_01,
 ]
 
 // `rarity` is about how many cells there are for each odd one.

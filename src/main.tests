@@ -1,5 +1,5 @@
 // These tests run the real main on a simulated machine, where today is 2027-03-01.
-import server/scenarios { CommandResult, run_command, start_command }
+import server/scenarios { CommandResult, run_command, start_command, write_file }
 import ./model { Question, Row }
 
 const sample: [u8] = embed "../sample/gifts.csv"
@@ -199,5 +199,15 @@ test "the printed large gifts are those of the plain version" (
     expected = question.large_gifts(rows, most)
     expect paragraphs[0].get(1) == expected?.0
     expect paragraphs.first_where(lines => lines[0].starts_with("Large gifts")) == expected?.1
+  })
+}
+
+test "a bad row far into a file stops the report, whatever its date" with scenarios {
+  date = each("2020-01-01", "2025-01-01", "2062-01-01")
+  with_tool(() => {
+    filler = "{date},ann,1\n".repeat(300)
+    write_file("gifts.csv", "date,donor,amount\n{filler}{date},bo,1.000\n{filler}")
+    expect run_command("gifts.csv --as-of 2025-06-15")
+      == refusal(1, "line 302: '1.000' isn't an amount like 1250.00, of at most ten trillion")
   })
 }

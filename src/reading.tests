@@ -1,3 +1,4 @@
+import system { FakeDisk }
 import ./export { BadLine }
 import ./helpers { today, totals_in, whole_2025 }
 import ./money { TooMuchMoney }
@@ -176,4 +177,34 @@ test "a row out of order among old ones is counted once, and its donor's history
   read = read_text(text, 3000)
   expect read.coverage.turnover == 81_300
   expect read.ledgers.sum(ledger => ledger.history.count(history => history == :unseen)) == 1
+}
+
+test "a currency that's too long for vector code is compared in full" {
+  start = "date,donor,amount,currency\n2025-01-01,a,5,US Dollar\n"
+  other = each("US Dolla", "US Dollars", "US Dollaz")
+  expect complaint("{start}2025-01-01,a,5,us dollar\n") == "accepted"
+  expect complaint("{start}2025-01-01,a,5,{other}\n")
+    == "3: the currency is '{other}', but earlier rows have 'US Dollar'"
+}
+
+test "both readers accept just ten trillion, and not a cent more" {
+  text = "date,donor,amount\n2025-01-01,a,9999999999999.99\n2025-01-01,a,0.01\n"
+  expect export.check(text) succeeds
+  expect entries_of(text) == ["current a  1000000000000000"]
+  expect read_text(text + "2020-01-01,b,-0.01\n") fails TooMuchMoney {}
+}
+
+test "there may be more campaigns than a packed gift or the cache of spellings can number" {
+  rows = List.filled_by(1100, at => "2025-01-01,ann,{at + 1},appeal {at}\n").join("")
+  expect entries_of("date,donor,amount,campaign\n{rows}{rows}", 30_000)
+    == List.filled_by(1100, at => "current ann appeal {at} {200 * (at + 1)}").sorted()
+}
+
+test "a file that's cut short while it's open is refused"
+    with Fs, Disk, FileInfo, FileControl = FakeDisk.new() {
+  start = "date,donor,amount\n2025-01-01,ann,5\n"
+  io.save("gifts.csv", start + "2025-01-02,bo,7\n")
+  var file = Export.of(source.open("gifts.csv"))
+  io.open_to_write("gifts.csv").resize(start.size)
+  expect file.read(Calendar.of(whole_2025()), today) fails io.Error { reason: :busy, .. }
 }
