@@ -69,7 +69,6 @@ pub fn Batch.add(edit self, name: [u8], hash: u32, entry: Entry) {
     for edit byte in kept { byte = byte.lower_ascii() }
   }
 
-  prove kept == payment.name
   proof hashing.case_is_ignored(name)
   gift = if is_small(entry.cents, entry.campaign) {
     gift_of(entry.cents, entry.when, entry.campaign)
@@ -90,7 +89,6 @@ pub inline fn Batch.add_small(edit self, text: [u8], size: Size, hash: u32, gift
 
   make_room(edit @names, @used + 64)
   copy_name(text, size, edit @names[@used..@used + 64])
-  prove @names[@used..@used + size] == payment.name
   proof hashing.case_is_ignored(text[..size])
   @push(size, hash, gift, proof_only(payment))
 }

@@ -115,7 +115,6 @@ pub fn Block.take_odd_rows<E>(edit self, window: Window, layout: Layout, use: fn
 
   var end: Size = 0
   while find_odd(@days[end..@count]) is some(skipped) {
-    invariant end <= @count
     invariant every at in 0..@count {
       @cents[at] == if at < end and @days[at] == odd { 0 } else { (old @cents)[at] }
     }
@@ -143,9 +142,6 @@ pub simd fn Block.meets(self, calendar: Calendar) -> Bool {
 
   var found: u32 = 0
   for at in 0..@count {
-    invariant found != 0
-      or every row in 0..at { @cents[row] == 0 or not calendar.is_in_spans(@days[row]) }
-
     day = i32.wrap(@days[at])
     is_kept = (@cents[at] != 0) & (day <= i32(calendar.current.last))
     found |= if is_kept { calendar.when_number(day) } else { 0 }
@@ -174,10 +170,6 @@ pub simd fn Block.pack_gifts(edit self, calendar: Calendar) {
 
   simd512.enable()
   for at in 0..@count {
-    invariant every row in 0..at { @has_packed(calendar, row, (old @cents)[row]) }
-    invariant every row in at..@count { @cents[row] == (old @cents)[row] }
-
-    proof if @days[at] <= 1 << 30 { calendar.number_is_when(@days[at]) }
     (day, cents, campaign) = (i32.wrap(@days[at]), @cents[at], @campaign_numbers[at])
     is_usual = is_small(cents, campaign) & ((@donors[at] >> 16) -% 1 < 63)
     gift = pack(cents, calendar.when_number(day), campaign)
@@ -219,8 +211,6 @@ pub simd fn Block.coverage(self, calendar: Calendar, today: Day) -> Coverage {
   var first = never_first, last = never_last, last_before_today = never_last
   var turnover = 0, earlier_rest = 0, rows_after: i32 = 0
   for at in 0..@count {
-    invariant every row in 0..at { @cents[row] == 0 or first <= i32.wrap(@days[row]) <= last }
-
     (day, cents) = (i32.wrap(@days[at]), @cents[at])
     counted_day = if cents != 0 { day } else { never_last }
     first = min(first, if cents != 0 { day } else { never_first })

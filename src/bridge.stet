@@ -235,12 +235,6 @@ proof fn totals_add_up(parts: [Part], ledgers: [Ledger]) {
     part => part.steps.sum(step => step.current),
     ledger => income(ledger.entries.items(), :current),
   )
-  same_terms(
-    parts,
-    ledgers,
-    part => part.steps.sum(step => step.donors),
-    ledger => ledger.donor_count(),
-  )
 }
 
 proof fn step_adds_up(

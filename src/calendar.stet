@@ -33,15 +33,6 @@ pub fn Calendar.of(comparison: Comparison) -> Calendar {
     }
   }
 
-  proof if comparison.as_of.plus_days(-comparison.grace) is some(last) {
-    time.date_round_trip_from_day(comparison.as_of.day_number() - comparison.grace)
-    prove every date: Date {
-      (day_of(date) <= day_of(last)) == (time.days_between(date, last) >= 0)
-    } by {
-      period.days_order_as_dates(date, last)
-    }
-  }
-
   Calendar {
     earlier: comparison.earlier,
     earlier_rest: comparison.earlier_rest,

@@ -74,31 +74,15 @@ pub simd fn find_cells(
   simd512.enable()
   simd.enable_gathers()
   marks = window.marks[..marks_room]
-  prove marks == window.marks
   last = u16(first + (count - 1) * stride)
   for group in 0..count.ceil_div(16) {
-    invariant every row in 0..min(16 * group, count) {
-      cells[row] == cell_after(window, first + row * stride)
-    }
-
     var pairs = [u32(0); 16]
     for k in 0..16 {
-      invariant every row in 16 * group..min(16 * group + k, count) {
-        cell_between(pairs[row - 16 * group]) == cell_after(window, first + row * stride)
-      }
-
-      prove 16 * group + k >= count or first + (16 * group + k) * stride <= last
       pairs[k] =
         marks.load_le32(2 * Int(min(u32(first) + u32(16 * group + k) * u32(stride), u32(last))))
     }
 
-    for k in 0..16 {
-      invariant every row in 0..min(16 * group + k, count) {
-        cells[row] == cell_after(window, first + row * stride)
-      }
-
-      cells[16 * group + k] = cell_between(pairs[k])
-    }
+    for k in 0..16 { cells[16 * group + k] = cell_between(pairs[k]) }
   }
 }
 
@@ -237,7 +221,6 @@ pub simd fn read_days(
     }
 
     for k in 0..lanes {
-      invariant every row in 0..at { days[row] == odd or days[row] == day_in(window, cells[row]) }
       invariant every row in at..at + k { days[row] == day_in(window, cells[row]) }
 
       days[at + k] = day_from(heads[k], tails[k], size_of(cells[at + k]))
@@ -308,9 +291,6 @@ pub simd fn read_amounts(
   text = window.text[..text_room]
   for group in 0..count.ceil_div(lanes) {
     invariant every row in 0..block_rows { days[row] == odd or days[row] == (old days)[row] }
-    invariant every row in 0..lanes * group {
-      days[row] == odd or written_cents(text_of(window, cells[row])) == cents[row]
-    }
 
     at = lanes * group
     var words = [u64(0); lanes]
@@ -381,30 +361,10 @@ pub simd fn apply_types(
   simd.enable_gathers()
   text = window.text[..text_room]
   for group in 0..count.ceil_div(lanes) {
-    invariant every row in lanes * group..block_rows {
-      cents[row] == (old cents)[row] and days[row] == (old days)[row]
-    }
-
-    invariant every row in 0..lanes * group {
-      days[row] == odd
-        or (days[row] == (old days)[row]
-          and signed_cents((old cents)[row], text_of(window, cells[row])) == cents[row])
-    }
-
     at = lanes * group
     var words = [u64(0); lanes]
     for k in 0..lanes { words[k] = word_at(text, cells[at + k], 0) }
     for k in 0..lanes {
-      invariant every row in at + k..block_rows {
-        cents[row] == (old cents)[row] and days[row] == (old days)[row]
-      }
-
-      invariant every row in 0..at + k {
-        days[row] == odd
-          or (days[row] == (old days)[row]
-            and signed_cents((old cents)[row], text_of(window, cells[row])) == cents[row])
-      }
-
       proof type_is_as_written(window, cells[at + k])
       (word, size, amount) = (words[k], u64(size_of(cells[at + k])), cents[at + k])
       is_refund = refund.matches(word, size)
@@ -430,12 +390,6 @@ pub simd fn expect_word(
   simd.enable_gathers()
   text = window.text[..text_room]
   for group in 0..count.ceil_div(lanes) {
-    invariant every row in 0..block_rows {
-      days[row] == odd
-        or (days[row] == (old days)[row]
-          and (row >= lanes * group or wanted.is_in(window, cells[row])))
-    }
-
     at = lanes * group
     var words = [u64(0); lanes]
     for k in 0..lanes { words[k] = word_at(text, cells[at + k], 0) }
@@ -466,13 +420,7 @@ pub simd fn hash_cells(
   simd512.enable()
   simd.enable_gathers()
   text = window.text[..text_room]
-  prove text == window.text
   for group in 0..count.ceil_div(lanes) {
-    invariant every row in 0..block_rows { days[row] == odd or days[row] == (old days)[row] }
-    invariant every row in 0..lanes * group {
-      days[row] == odd or hashes[row] == hashed(text_of(window, cells[row]))
-    }
-
     at = lanes * group
     var next = [u32(0); lanes], left = [0; lanes], words = [u64(0); lanes]
     var states = [hashing.seed; lanes], firsts = [u64(0); lanes], lasts = [u64(0); lanes]
@@ -485,11 +433,6 @@ pub simd fn hash_cells(
     for k in 0..lanes { firsts[k] = words[k] & 0xff }
     spec var done = 0
     loop {
-      invariant done >= 0
-      invariant every k in 0..lanes {
-        has_hashed(window, cells[at + k], done, states[k], left[k], next[k])
-      }
-
       invariant every k in 0..lanes { words[k] == word_at(window.text, next[k], 0) }
       invariant done < 1 << 13
 
@@ -505,8 +448,6 @@ pub simd fn hash_cells(
             next[lane],
           )
         }
-
-        invariant every lane in k..lanes { words[lane] == word_at(window.text, next[lane], 0) }
 
         proof hashes_next_word(window, cells[at + k], done, states[k], left[k], next[k])
         word = first_bytes(words[k], u64.wrap(min(left[k], 8)))
@@ -528,12 +469,6 @@ pub simd fn hash_cells(
     }
 
     for k in 0..lanes {
-      invariant every row in 0..block_rows { days[row] == odd or days[row] == (old days)[row] }
-      invariant every row in 0..at + k {
-        days[row] == odd or hashes[row] == hashed(text_of(window, cells[row]))
-      }
-
-      proof has_hash(window, cells[at + k], done, states[k], left[k], next[k])
       hashes[at + k] = hashing.finish(states[k])
       is_bare = (min(firsts[k], lasts[k] >> 56) > '"') | (u64(size_of(cells[at + k])) == 0)
       days[at + k] = if is_bare & is_in_window(cells[at + k]) { days[at + k] } else { odd }

@@ -88,12 +88,6 @@ inline fn stored_entry(gift: Gift, donor: u16) -> Entry {
   entry_of(gift, ((gift & 3) << 16) | donor)
 }
 
-proof fn comes_back(gift: Gift, donor: u32) {
-  claim if fits(gift, donor) {
-    stored_entry(gift | (donor >> 16), u16.wrap(donor)) == entry_of(gift, donor)
-  }
-}
-
 // The small entries come first. Pages, unlike one long list, are never copied as they grow.
 pub type Entries { pages: List<Box<Page>> = [], small_count: Size = 0, large: List<Entry> = [] }
   where pages.size == (small_count + page_entries - 1) / page_entries
@@ -199,15 +193,10 @@ inline fn Page.write(edit self, start: Size, gifts: [Gift], donors: [u32]) {
   }
 
   for k in 0..gifts.size {
-    invariant every at in 0..start {
-      @gifts[at] == (old @gifts)[at] and @donors[at] == (old @donors)[at]
-    }
-
     invariant if can_store(gifts, donors) {
       every at in start..start + k { @at(at) == entry_of(gifts[at - start], donors[at - start]) }
     }
 
-    proof comes_back(gifts[k], donors[k])
     @gifts[start + k] = gifts[k] | (donors[k] >> 16)
     @donors[start + k] = u16.wrap(donors[k])
   }

@@ -10,12 +10,7 @@ pub fn Filter.of(hashes: [u32]) -> Filter {
   claim every hash in hashes { result.may_have(hash) }
 
   var filter = Filter { words: List.filled(hashes.size + 1, 0) }
-  for at, hash in hashes {
-    invariant every done in hashes[..at] { filter.may_have(done) }
-
-    filter.add(hash)
-  }
-
+  for hash in hashes { filter.add(hash) }
   filter
 }
 
@@ -28,15 +23,9 @@ inline fn Filter.add(edit self, hash: u32) {
   spec word = @words[@word_for(hash)]
   prove every other: u32 {
     if (bits_for(other) & ~word) == 0 { (bits_for(other) & ~(word | bits_for(hash))) == 0 }
-  } by {
-    bits_stay_set(bits_for(other), word, bits_for(hash))
   }
 
   @words[@word_for(hash)] |= bits_for(hash)
-}
-
-proof fn bits_stay_set(bits: u32, word: u32, more: u32) {
-  claim if (bits & ~word) == 0 { (bits & ~(word | more)) == 0 }
 }
 
 inline fn Filter.word_for(self, hash: u32) -> Int { Int((u64(hash) * u64(@words.size)) >> 32) }
@@ -65,10 +54,6 @@ pub simd fn Filter.sift(
   simd512.enable()
   simd.enable_gathers()
   for group in 0..count.ceil_div(16) {
-    invariant every row in 0..block_rows {
-      cents[row] == if row >= 16 * group or @may_have(hashes[row]) { (old cents)[row] } else { 0 }
-    }
-
     at = 16 * group
     var found = [u32(0); 16]
     for k in 0..16 { found[k] = @words[@word_for(hashes[at + k])] }

@@ -79,14 +79,12 @@ pub proof fn mixes_in(name: [u8], count: Int, word: u64) {
   moves_bytes(word, u64(size))
   ignores_case(moved)
   same_bytes(moved | 0x2020_2020_2020_2020, word_from(name, 8 * count))
-  unfold state_after(name, count + 1)
 }
 
 pub proof fn case_is_ignored(name: [u8]) {
   spec lower = name.map(byte => byte.lower_ascii())
   claim hashed(lower) == hashed(name)
 
-  prove every at, byte in name { (lower[at] | 0x20) == (byte | 0x20) }
   same_states(lower, name, (name.size + 7) / 8)
 }
 
@@ -98,9 +96,6 @@ proof fn same_states(a: [u8], b: [u8], words: Int) {
     same_states(a, b, words - 1)
     same_bytes(word_from(a, 8 * (words - 1)), word_from(b, 8 * (words - 1)))
   }
-
-  unfold state_after(a, words)
-  unfold state_after(b, words)
 }
 
 proof fn ignores_case(word: u64) {
@@ -120,8 +115,6 @@ pub proof fn moves_bytes(word: u64, size: u64) {
     byte_of(first_bytes(word, size), k)
       == if k + size >= 8 { byte_of(word, k + size - 8) } else { 0 }
   }
-
-  cases size
 }
 
 test "the case of a name doesn't change its hash" (name: List<u8>) {

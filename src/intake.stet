@@ -137,9 +137,6 @@ inline fn Intake.add_usual_rows(edit self, window: Window, edit block: Block) {
   @coverage.add(coverage)
   is_in_spans =
     @calendar.meets(Span { first: coverage.first, last: coverage.last }) and block.meets(@calendar)
-  prove is_in_spans or every at in 0..block.count {
-    block.cents[at] == 0 or not @calendar.is_in_spans(block.days[at])
-  }
 
   if is_in_spans or not @has_campaigns { @number_campaigns(window, edit block) }
   if @pass is :history(unseen) {
@@ -237,7 +234,6 @@ simd fn Intake.add_block(edit self, window: Window, block: Block) {
       invariant @has_added(old self, payments_in(window, block, @calendar, done))
 
       at = start + masks.first_set_bit(rows)
-      prove every row in done..at { not has_bit(rows, row - start) }
       proof skips_nothing(window, block, @calendar, done, at)
       @add_block_row(window, block, at)
       proof { unfold payments_in(window, block, @calendar, at + 1) }
@@ -245,7 +241,6 @@ simd fn Intake.add_block(edit self, window: Window, block: Block) {
       rows = masks.clear_first_set_bit(rows)
     }
 
-    prove every row in done..min(start + 16, block.count) { not has_bit(rows, row - start) }
     proof skips_nothing(window, block, @calendar, done, min(start + 16, block.count))
   }
 }
@@ -266,7 +261,6 @@ inline fn Intake.add_block_row(edit self, window: Window, block: Block, at: Int)
 
   (hash, gift) = (block.donor_hashes[at], block.gifts[at])
   (start, size) = (Int(start_of(block.donors[at])), Int(size_of(block.donors[at])))
-  proof @calendar.number_is_when(block.days[at])
   if gift != unusual {
     prove window.text[start..start + 64][..size] == text_of(window, block.donors[at])
     @batches[ledger_for(hash)].add_small(window.text[start..start + 64], size, hash, gift)
@@ -323,12 +317,6 @@ pub fn Intake.send(edit self, least_rows: Size) {
   claim every batch in @batches { batch.rows.size < max(least_rows, 1) }
 
   for ledger in 0..ledger_count {
-    invariant every account: Account {
-      @waiting(account) + sent(Ledgers.append.calls, account) == (old self).waiting(account)
-    }
-
-    invariant every at in 0..ledger { @batches[at].rows.size < max(least_rows, 1) }
-
     edit batch = @batches[ledger]
     if batch.rows.size >= least_rows {
       Ledgers.append(ledger, batch)

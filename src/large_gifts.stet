@@ -168,7 +168,6 @@ fn candidates_from(tallies: [Donors], least: Int) -> List<Candidate> {
           }
       }
 
-      prove donors.count_of(donor) > 0
       candidates.push(Candidate { weight: weight(tallies[ledger], donor), ledger, donor })
     }
   }

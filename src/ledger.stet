@@ -125,16 +125,6 @@ pub simd fn Ledger.append(edit self, batch: Batch) {
 
   for start in 0..batch.rows.size by run_size {
     invariant @has_places(places) and @is_open()
-    invariant every account: Account {
-      @balance(account)
-        == (old self).balance(account) + account.paid(batch.payments[..min(start, batch.rows.size)])
-    }
-
-    invariant every name: List<u8> {
-      @has_history(name)
-        == ((old self).has_history(name)
-          or show_history(batch.payments[..min(start, batch.rows.size)], name))
-    }
 
     @add_run(batch, start, edit places, edit run, edit others)
   }
@@ -395,9 +385,6 @@ pub fn Ledger.close(edit self) {
   spec holders = @donors.records.list.filter(record => record.note != 0)
   prove can_store(gifts, donors)
   prove entries_of(gifts, donors) == holders.map(record => entry_of(record.note, record.number))
-  prove every account: Account {
-    account.stored(entries_of(gifts, donors), @known) == account.held(@donors.records.list)
-  }
 
   @entries.extend(gifts, donors)
 }
@@ -451,6 +438,4 @@ pub proof fn Ledger.number_has_balance(self, donor: Int, account: Account) {
   claim @balance(account) == @entries.items().sum(entry => {
     if entry.donor == donor { account.part_of_entry(account.name, entry) } else { 0 }
   })
-
-  prove every other in 0..@known.size { (@known[other].name == account.name) == (other == donor) }
 }

@@ -144,7 +144,6 @@ pub inline fn Numbering.find(self, text: [u8], size: Size, hash: u32) -> Place? 
 
   var at = home(@buckets.size, hash)
   loop {
-    invariant 0 <= at < @buckets.size
     invariant every passed, bucket in @buckets {
       if is_text and is_between(home(@buckets.size, hash), passed, at) {
         bucket.lacks(@records, text[..size], hash, bucket_size)
@@ -210,7 +209,6 @@ inline fn put(edit buckets: [Bucket], hash: u32, place: Place) {
 
   var at = home(buckets.size, hash)
   while buckets[at].is_full() {
-    invariant 0 <= at < buckets.size
     invariant every passed in 0..buckets.size {
       if is_between(home(buckets.size, hash), passed, at) { buckets[passed].is_full() }
     }
@@ -222,7 +220,6 @@ inline fn put(edit buckets: [Bucket], hash: u32, place: Place) {
   free = bucket.first_free()
   bucket.hashes[free] = hash
   bucket.places[free] = place
-  prove buckets[at].has_slot(hash, place)
 }
 
 inline fn Bucket.first_free(self) -> Int {
@@ -249,15 +246,7 @@ simd fn doubled(buckets: [Bucket]) -> List<Bucket> {
 
   var larger = List.filled(2 * buckets.size, empty_bucket)
   for at, bucket in buckets {
-    invariant is_table(larger)
-    invariant every hash: u32 {
-      every place: Place {
-        has_slot(larger, hash, place) == has_slot(buckets[..at], hash, place)
-      }
-    }
-
     for k, place in bucket.places {
-      invariant is_table(larger)
       invariant every hash: u32 {
         every other: Place {
           has_slot(larger, hash, other)

@@ -20,8 +20,6 @@ pub spec fn written_day(cell: [u8]) -> Day? {
 // The claims that compare Days rest on this.
 pub proof fn days_order_as_dates(a: Date, b: Date) {
   claim (day_of(a) <= day_of(b)) == (time.days_between(a, b) >= 0)
-
-  time.epoch_day_is_monotonic(b, a)
 }
 
 // Returns the date of a Day, or the last of its month if the month is too short to have it.

@@ -196,7 +196,6 @@ pub simd fn Records.notes(self) -> (List<u32>, List<u32>) {
   var notes = List<u32>(), numbers = List<u32>()
   spec var done = 0
   for page_number, page in @pages {
-    invariant 0 <= done <= @list.size
     invariant notes == @list[..done].filter(record => record.note != 0).map(record => record.note)
     invariant numbers
       == @list[..done].filter(record => record.note != 0).map(record => record.number)
@@ -205,7 +204,6 @@ pub simd fn Records.notes(self) -> (List<u32>, List<u32>) {
 
     var at: Size = 0
     while record_size(page, at) is some(size) {
-      invariant 0 <= done <= @list.size
       invariant notes == @list[..done].filter(record => record.note != 0).map(record => record.note)
       invariant numbers
         == @list[..done].filter(record => record.note != 0).map(record => record.number)

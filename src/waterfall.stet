@@ -28,11 +28,7 @@ pub fn lines(bridge: Bridge) -> List<Line> {
     invariant total == bridge.earlier + bridge.steps[..at].sum(step => step.current - step.earlier)
     invariant total == bridge.earlier + shown.sum(line => line.change)
     invariant total == (shown.last()?.total else bridge.earlier) and (at == 0 or shown.size > 0)
-    invariant every k, line in shown {
-      line.total == line.change + if k == 0 { bridge.earlier } else { shown[k - 1].total }
-    }
 
-    invariant every line in shown { line.is_from(bridge) }
     invariant every other: Category {
       shown.count(line => line.category == other)
         == Int(Int(other) < at and is_shown(other, bridge.steps[Int(other)]))

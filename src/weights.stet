@@ -38,9 +38,6 @@ pub simd fn donors_between(donors: Donors, low: Int, high: Int) -> List<Size> {
       found.count_of(other) == Int(other < donor and low <= weights[other] <= high)
     }
 
-    invariant found.map(other => weights.get(other) else 0)
-      == weights[..donor].filter(own => low <= own <= high)
-
     if (low <= weight(donors, donor)) & (weight(donors, donor) <= high) { found.push(donor) }
   }
 
@@ -53,8 +50,6 @@ simd fn count_up_to(donors: Donors, high: Int) -> Int {
 
   var count = 0
   for donor in 0..donors.categories.size {
-    invariant count == weights_of(donors)[..donor].count(own => 0 < own <= high)
-
     count += Int((0 < weight(donors, donor)) & (weight(donors, donor) <= high))
   }
 
@@ -94,34 +89,14 @@ fn median_between(tallies: [Donors], low: Int, high: Int) -> Int? {
 
   counts =
     parallel.map(tallies, donors => (count_up_to(donors, low - 1), count_up_to(donors, max_cents)))
-  proof same_terms(
-    counts,
-    tallies,
-    count => count.0,
-    donors => weights_of(donors).count(own => 0 < own <= low - 1),
-  )
-  proof same_terms(
-    counts,
-    tallies,
-    count => count.1,
-    donors => weights_of(donors).count(own => 0 < own <= max_cents),
-  )
   (below, active) = (counts.sum(count => count.0), counts.sum(count => count.1))
   prove below == rank(tallies, low - 1) and active == rank(tallies, max_cents)
-  prove active >= 0 and rank(tallies, 0) == 0
   if active == 0 { return none }
 
   weights = sorted_weights(tallies, low, high)
-  prove if low <= high {
-    weights.count(own => own <= high) == rank(tallies, high) - below
-  }
-
-  prove weights.count(own => own <= high) == weights.size
   at = (active - 1) / 2 - below
   median = try weights.get(at)
   proof ranks_in_sorted(weights, at)
-  prove weights.count(own => own <= median) == rank(tallies, median) - below
-  prove weights.count(own => own <= median - 1) == rank(tallies, median - 1) - below
   median
 }
 
@@ -131,11 +106,6 @@ proof fn ranks_in_sorted(weights: [Int], at: Int) {
   require 0 <= at < weights.size, every i in 1..weights.size { weights[i - 1] <= weights[i] }
 
   claim weights.count(own => own <= middle - 1) <= at < weights.count(own => own <= middle)
-
-  prove every own in weights[at..] { own >= middle }
-  prove every own in weights[..at + 1] { own <= middle }
-  prove weights[at..].count(own => own <= middle - 1) == 0
-  prove weights[..at + 1].count(own => own <= middle) == at + 1
 }
 
 fn sorted_weights(tallies: [Donors], low: Int, high: Int) -> List<Int> {
@@ -176,9 +146,6 @@ proof fn counts_add_up(tallies: [Donors], parts: [List<Int>], low: Int, high: In
 
   if parts.size > 0 {
     last = parts.size - 1
-    weights = weights_of(tallies[last])
     counts_add_up(tallies[..last], parts[..last], low, high, limit)
-    prove parts[last].count(own => own <= limit)
-      == weights.count(own => 0 < own <= limit) - weights.count(own => 0 < own <= low - 1)
   }
 }

@@ -9,8 +9,6 @@ spec fn is_start_of(word: u64, size: u64, text: [u8]) -> Bool {
 
 proof fn has_first_word(window: Window, cell: Cell) {
   claim is_start_of(word_at(window.text, cell, 0), size_of(cell), text_of(window, cell))
-
-  loaded_word_has_bytes(window.text, start_of(cell))
 }
 
 spec fn pair_at(digits: u64, k: Int) -> Int {
@@ -30,23 +28,6 @@ proof fn has_value(digits: u64) {
       + 10_000 * pair_at(digits, 1)
       + 100 * pair_at(digits, 2)
       + pair_at(digits, 3)
-
-  prove every k in 0..4 { ((pairs >> (16 * k)) & 0xffff) == pair_at(digits, k) } by bits
-  pairs_have_value(pairs)
-}
-
-proof fn pairs_have_value(pairs: u64) {
-  require every k in 0..4 { ((pairs >> (16 * k)) & 0xffff) < 100 }
-  claim pairs_value(pairs)
-    == 1_000_000 * (pairs & 0xffff)
-      + 10_000 * ((pairs >> 16) & 0xffff)
-      + 100 * ((pairs >> 32) & 0xffff)
-      + ((pairs >> 48) & 0xffff)
-
-  prove (digit_fours(pairs) & 0xffff_ffff)
-    == 100 * (pairs & 0xffff) + ((pairs >> 16) & 0xffff) by bits
-  prove (digit_fours(pairs) >> 32)
-    == 100 * ((pairs >> 32) & 0xffff) + ((pairs >> 48) & 0xffff) by bits
 }
 
 proof fn amount_is_as_written(word: u64, size: u64, text: [u8]) {
@@ -56,10 +37,8 @@ proof fn amount_is_as_written(word: u64, size: u64, text: [u8]) {
   if cents_from(word, size) == not_cents { return }
   if (word & 0xff) == '-' {
     prove 2 <= size <= 8 and non_digits(eight_digits(word >> 8, size - 1)) == 0
-    prove every k in 0..7 { byte_of(word >> 8, k) == byte_of(word, k + 1) } by bits
     digits_are_as_written(word >> 8, size - 1, text[1..])
   } else {
-    prove 1 <= size <= 8 and non_digits(eight_digits(word, size)) == 0
     digits_are_as_written(word, size, text)
   }
 }
@@ -79,10 +58,7 @@ proof fn digits_are_as_written(word: u64, length: u64, text: [u8]) {
   reads_as(digits, 6 - whole, text[..whole])
   if whole < length { reads_as(digits, 6, text[whole + 1..]) }
   prove pairs_value(digit_pairs(digits))
-      == 100 * value_between(digits, 0, 6) + value_between(digits, 6, 8) by {
-    unfold value_between(digits, 0, 6) 7
-    unfold value_between(digits, 6, 8) 3
-  }
+    == 100 * value_between(digits, 0, 6) + value_between(digits, 6, 8)
 
   prove value_between(digits, 6, 8) == 10 * value_between(digits, 6, 7) + byte_of(digits, 7)
   prove value_between(digits, 6, 7) == byte_of(digits, 6)
@@ -93,7 +69,6 @@ proof fn digits_are_as_written(word: u64, length: u64, text: [u8]) {
   }
 
   prove if whole == length { byte_of(digits, 6) == 0 }
-  unfold unsigned_cents(text)
 }
 
 // How many bytes come before the point.
@@ -124,15 +99,12 @@ proof fn lines_up(word: u64, length: u64) {
 
   written = first_bytes(word ^ zeros, length)
   moves_bytes(word ^ zeros, length)
-  prove every k in 0..8 { byte_of(word ^ zeros, k) == (byte_of(word, k) ^ 0x30) } by bits
   prove every k in 0..8 {
     (byte_of(word ^ zeros, k) == point) == (byte_of(word, k) == '.')
       and (byte_of(word ^ zeros, k) >= 10 or byte_of(word ^ zeros, k) == byte_of(word, k) - '0')
   }
 
   drops_point(written, length)
-  prove every k in 0..8 { byte_of(digits, k) < 10 }
-  cases length
 }
 
 proof fn drops_point(written: u64, length: u64) {
@@ -160,13 +132,10 @@ proof fn drops_point(written: u64, length: u64) {
   tenths: u64 = (written & 0xffff_ffff_ffff) | ((written >> 8) & 0xff_0000_0000_0000)
   prove every k in 0..6 { byte_of(tenths, k) == byte_of(written, k) } by bits
   prove byte_of(tenths, 6) == byte_of(written, 7) and byte_of(tenths, 7) == 0 by bits
-  prove every k in 0..6 { byte_of(written >> 16, k) == byte_of(written, k + 2) } by { cases k }
   prove every k in 6..8 { byte_of(written >> 16, k) == 0 } by bits
   moved: u64 = (written & 0xffff_0000_0000_0000) | ((written <<% 8) & 0xffff_ffff_ffff)
-  prove if length > 3 and byte_of(written, 5) == point { digits == moved }
   prove byte_of(moved, 0) == 0 by bits
   prove every k in 1..6 { byte_of(moved, k) == byte_of(written, k - 1) } by bits
-  prove every k in 6..8 { byte_of(moved, k) == byte_of(written, k) } by bits
 }
 
 spec fn value_between(digits: u64, start: Int, end: Int) -> Int {
@@ -203,14 +172,10 @@ proof fn matches_only_its_text(wanted: Word, text: [u8], window: Window, cell: C
 
   if not (wanted.is_of(text) and wanted.matches(word, size_of(cell))) { return }
   has_first_word(window, cell)
-  prove size_of(cell) == wanted.size and ((word & wanted.mask) | wanted.case_bits) == wanted.lower
   prove every k in 0..8 {
     k >= text.size or byte_of(word, k).lower_ascii() == text[k].lower_ascii()
   } by {
-    if k < text.size {
-      masks_each_byte(word, wanted.mask, wanted.case_bits, k)
-      differs_by_case(byte_of(word, k), text[k])
-    }
+    if k < text.size { masks_each_byte(word, wanted.mask, wanted.case_bits, k) }
   }
 }
 
@@ -218,14 +183,6 @@ proof fn masks_each_byte(word: u64, mask: u64, bits: u64, k: Int) {
   require 0 <= k < 8
   claim byte_of((word & mask) | bits, k)
     == ((byte_of(word, k) & byte_of(mask, k)) | byte_of(bits, k))
-
-  cases k
-}
-
-proof fn differs_by_case(byte: u8, wanted: u8) {
-  claim if ((byte & 0xff) | if wanted.is_letter() { 0x20 } else { 0 }) == wanted.lower_ascii() {
-    byte.lower_ascii() == wanted.lower_ascii()
-  }
 }
 
 proof fn type_is_as_written(window: Window, cell: Cell) {
@@ -234,7 +191,6 @@ proof fn type_is_as_written(window: Window, cell: Cell) {
   claim if gift.matches(word, size_of(cell)) { spells(text_of(window, cell), "gift") }
   claim if donation.matches(word, size_of(cell)) { spells(text_of(window, cell), "donation") }
 
-  prove refund.is_of("refund") and gift.is_of("gift") and donation.is_of("donation")
   matches_only_its_text(refund, "refund", window, cell)
   matches_only_its_text(gift, "gift", window, cell)
   matches_only_its_text(donation, "donation", window, cell)
@@ -281,7 +237,6 @@ proof fn day_is_as_written(window: Window, cell: Cell) {
   day_has_digits(head, tail, size_of(cell))
   drops_dashes(head, tail)
   is_date_of_digits(text_of(window, cell)[..10], without_dashes(head, tail) ^ zeros)
-  unfold written_day(text_of(window, cell))
 }
 
 spec fn is_real_date(digits: u64) -> Bool {
@@ -308,7 +263,6 @@ proof fn day_has_digits(head: u64, tail: u64, size: u64) {
   pairs = digit_pairs(digits)
   prove ((pairs >> 16) & 0xff) == pair_at(digits, 1)
   prove ((pairs >> 32) & 0xff) == pair_at(digits, 2)
-  prove (pairs >> 48) == pair_at(digits, 3)
   month_is_long_enough(pair_at(digits, 0), (pairs >> 16) & 0xff, (pairs >> 32) & 0xff)
   prove if (head & 0xff00_00ff_0000_0000) == 0x2d00_002d_0000_0000 {
     byte_of(head, 4) == '-' and byte_of(head, 7) == '-'
@@ -318,8 +272,6 @@ proof fn day_has_digits(head: u64, tail: u64, size: u64) {
 proof fn month_is_long_enough(century: Int, year: u64, month: u64) {
   require 0 <= century < 100, year < 100, 1 <= month <= 12
   claim days_in(year, month) <= time.month_length(100 * century + year, month)
-
-  cases month
 }
 
 proof fn drops_dashes(head: u64, tail: u64) {
@@ -375,13 +327,6 @@ proof fn hashes_next_word(
   }
 
   if left > 0 and is_in_window(cell) {
-    prove start_of(next) == next
-    loaded_word_has_bytes(window.text, next)
     mixes_in(text_of(window, cell), words, word_at(window.text, next, 0))
   }
-}
-
-proof fn has_hash(window: Window, cell: Cell, words: Int, state: u64, left: Int, next: u32) {
-  require left <= 0, has_hashed(window, cell, words, state, left, next)
-  claim if is_in_window(cell) { hashing.finish(state) == hashed(text_of(window, cell)) }
 }
