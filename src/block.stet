@@ -54,7 +54,7 @@ pub spec fn Block.has_row(self, window: Window, layout: Layout, at: Int) -> Bool
 
 // Reads all but the campaigns, of a regular window. `currency` is the layout's.
 pub fn Block.read(edit self, window: Window, layout: Layout, currency: Word, first_row: Size) {
-  claim @first_row == first_row
+  claim @first_row == first_row and @count == min(window.row_count() - first_row, block_rows)
   claim every at in 0..@count { @days[at] == odd or @has_row(window, layout, at) }
   claim if layout.currency is some(column) {
     every at in 0..@count {

@@ -314,6 +314,10 @@ pub fn Intake.send(edit self, least_rows: Size) {
     @waiting(account) + sent(Ledgers.append.calls, account) == (old self).waiting(account)
   }
 
+  claim every name: List<u8> {
+    @history_rows(name) + history_sent(Ledgers.append.calls, name) == (old self).history_rows(name)
+  }
+
   claim every batch in @batches { batch.rows.size < max(least_rows, 1) }
 
   for ledger in 0..ledger_count {
@@ -327,6 +331,10 @@ pub fn Intake.send(edit self, least_rows: Size) {
 
 spec fn sent(calls: [CallOf<Ledgers.append>], account: Account) -> Int {
   calls.sum(call => account.paid(call.args.batch.payments))
+}
+
+spec fn history_sent(calls: [CallOf<Ledgers.append>], name: [u8]) -> Int {
+  calls.sum(call => call.args.batch.payments.count(payment => payment.is_history_of(name)))
 }
 
 // Returns the coverage of the rows since the last call.
