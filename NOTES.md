@@ -7,6 +7,10 @@
 - **When has a donor lapsed in an unfinished period?** Only when the date on which they gave last
   year has come round again, and 30 more days have passed (`--grace`). Until then, what's missing
   from them has a step of its own, "Not overdue yet".
+- **Should a refund cancel an overdue gift?** The file doesn't say which gift a refund is for, so it
+  only does if its own date is overdue too. Somebody who gave on May 10, was refunded on May 20 and
+  gave again on June 10 has lapsed by the next June 15, though the gift that stands is only five days
+  late. On June 19 they become "Not overdue yet".
 - **Which periods are comparable?** The same dates a year apart, since giving is seasonal. A month
   is never compared with the month before it.
 - **What is "a few large gifts"?** Gifts are judged by donor, after refunds, so that a gift paid in

@@ -85,30 +85,52 @@ it if the change differs by five percentage points or more.
 
 ## What's proved
 
-As the file is read, donors are dealt among 32 ledgers. These hold for whatever the ledgers then
-have, in any run that finishes:
-- The steps lead from one total to the other, to the cent.
-- Each ledger's steps add up to its gifts less its refunds in each period, and each step is the sum
-  of its own donors' gifts.
-- The masked vector sums give the same steps as a plain sum over a ledger's donors.
+These hold in any run that finishes. Rows are read, batched and dealt among 32 ledgers, and the
+report is worked out from those.
+
+**From the ledgers to the report's figures**
+- The two totals are the gifts less the refunds of all the ledgers.
+- Each step is what a plain sum over its own donors gives.
+- The steps that are chosen for printing add up to the change, to the cent, and their running totals
+  lead from one income to the other. A step that's left out has no money.
 - Each donor is counted in one category, by the table above, or has nothing in either period.
-  Whether they have a row before the period, which tells returning from new, is only tested.
 - The two periods cover the same dates a year apart. Whoever is called lapsed made a gift that's
-  overdue, and while the current period is unfinished, a date is only overdue once its anniversary
-  has come in it. That each row is filed under its own date is only tested.
-- If everyone else's giving fell and the whole didn't, or rose and the whole didn't, the verdict on
-  the large gifts is that they hide the trend.
+  overdue. While the period is unfinished, a date is overdue just if its anniversary has come in that
+  period, and the days of grace have passed.
+- Each campaign's share of a step is the sum of its own gifts, and the shares add up to the step.
+- The donors who are set aside are the largest of those with at least ten times the median, as many
+  as `--large` allows, and each once. Everyone else is the whole less theirs. The verdict is *hide*
+  just if the two moved in different directions, and *distort* just as it's defined above.
 
-These are claimed in the code, but so far only tested:
-- The two totals are those of all the ledgers together.
-- Each campaign's share of a step is the sum of its own rows, and the shares add up to the step.
+**From a row's cells to the ledgers**
+- Both readers take a date, an amount and its sign as they're written. The plain one refuses any
+  other, and the vector one marks it as a row for the plain one.
+- A row that has been read is filed under its own date. It's only dropped if it's after the period,
+  or if it's outside both periods and the filter doesn't have its donor. A ledger lists everyone who
+  still seems new, and a filter has everyone that it was made from.
+- Both readers send a name to the same ledger, in whichever case an e-mail address is written, and a
+  ledger has just one donor for each name.
+- Batching, packing, merging and storing count each amount once, for its own donor, period and
+  campaign number.
+- A donor is returning, and not new, just if their ledger was given a row of theirs from before the
+  period.
 
-The rest is only tested too: reading the file, matching a donor's rows to each other and storing
-them, choosing the as-of date, counting the days of grace, choosing the large donors and totaling
-everyone else, the five-point threshold, and printing. The tests compare the bridge with a plain
-version on generated gifts, the vector reader with the plain one on generated files, and the built
-program with another on 500,000 rows. Indexes and sums that aren't proved safe are checked as the
-program runs.
+**Where the proofs stop.** Each stage of that second list is proved by itself, and no claim goes from
+the file's bytes to the report. These are only tested:
+- Dividing the file into sections, rows and cells, finding the columns, and trimming and unquoting.
+- The code that drives the stages on all cores: that every row goes through them once, that the
+  plain reader passes on what it read and gets each row that's marked for it, that a bad row stops the
+  run, and that the filter is only made once both periods have been read.
+- Numbering the campaigns, checking the currency, and making each anonymous row a donor of its own.
+- Reading the options, and choosing the as-of date.
+- Turning the figures into text, the order of the campaigns, the large donors' names and ties between
+  them, and the notes.
+
+The tests compare the printed steps, campaigns and large gifts with a plain version's on generated
+gifts, the vector reader with the plain one on generated files, and the built program with another on
+500,000 rows. Indexes and sums that aren't proved safe are checked as the program runs. So is the
+limit of ten trillion, that a name hasn't the byte that ends a stored one, and that a ledger is
+closed once, before it's added up.
 
 ## Speed
 
