@@ -106,8 +106,8 @@ report is worked out from those.
 - Both readers take a date, an amount and its sign as they're written. The plain one refuses any
   other, and the vector one marks it as a row for the plain one.
 - A row that has been read is filed under its own date. It's only dropped if it's after the period,
-  or if it's outside both periods and the filter doesn't have its donor. A ledger lists everyone who
-  still seems new, and a filter has everyone that it was made from.
+  or if it's outside both periods and is anonymous or from a donor who isn't in the filter. A ledger
+  lists everyone who still seems new, and a filter has everyone that it was made from.
 - Both readers send a name to the same ledger, in whichever case an e-mail address is written, and a
   ledger has just one donor for each name.
 - Batching, packing, merging and storing count each amount once, for its own donor, period and
