@@ -39,6 +39,12 @@ test "a gift that's refunded in the same span counts for nothing" {
   expect category_on("2025-06-15", [(2024_02_01, 100), (2024_02_03, -100)]) == :inactive
 }
 
+test "an overdue gift that was refunded doesn't make its donor lapse" {
+  gifts = [(2024_05_10, 5000), (2024_05_20, -5000), (2024_06_10, 5000)]
+  expect category_on(each("2025-06-15", "2025-06-19", "2025-07-09"), gifts) == :not_overdue
+  expect category_on("2025-07-10", gifts) == :lapsed
+}
+
 type DayOfYear = Int where 0 <= it < 366
 
 test "a donor who repeats each gift, at worst within the grace, never lapses in mid-year" (
