@@ -69,3 +69,28 @@ test "a donor who repeats each gift, at worst within the grace, never lapses in 
     expect not categories_in(export, compare_2025(as_of, grace)).has(:lapsed)
   }
 }
+
+type DaysAgo = Int where 0 <= it <= 60
+
+// The days count back from the end of the earlier span, and a refund is never before its gift.
+data PastGift { made: DaysAgo, refunded: DaysAgo?, cents: u8 }
+
+test "whoever has lapsed in mid-year has an overdue gift that wasn't given back" (
+  gifts: List<PastGift>,
+) {
+  var rows = List<(Int, Int)>()
+  for gift in gifts {
+    rows.push((before_mid_june(gift.made), Int(gift.cents)))
+    if gift.refunded is some(days) {
+      rows.push((before_mid_june(min(days, gift.made)), -Int(gift.cents)))
+    }
+  }
+
+  if category_on("2025-06-15", rows) == :lapsed {
+    expect gifts.any(gift => gift.made >= 30 and gift.cents > 0 and gift.refunded is none)
+  }
+}
+
+fn before_mid_june(days: DaysAgo) -> Int {
+  day_of(Date { year: 2024, month: 6, day: 15 }.plus_days(-days) else panic("a date"))
+}
