@@ -7,10 +7,12 @@
 - **When has a donor lapsed in an unfinished period?** Only when the date on which they gave last
   year has come round again, and 30 more days have passed (`--grace`). Until then, what's missing
   from them has a step of its own, "Not overdue yet".
-- **Should a refund cancel an overdue gift?** The file doesn't say which gift a refund is for, so it
-  only does if its own date is overdue too. Somebody who gave on May 10, was refunded on May 20 and
-  gave again on June 10 has lapsed by the next June 15, though the gift that stands is only five days
-  late. On June 19 they become "Not overdue yet".
+- **Which gift does a refund cancel?** The file doesn't say, so the donor gets the benefit of the
+  doubt: every refund in the earlier period counts against their overdue gifts. If it was really for
+  a recent gift, they show as "Not overdue yet" until that one is overdue too.
+- **Should a refund after the earlier period's last date cancel a gift in it?** It doesn't, since it's
+  in neither total. Somebody who gave on May 10 and was refunded on June 20 has lapsed as of the next
+  June 15, and is in no step from June 20. To avoid that, they'd need a step of their own.
 - **Which periods are comparable?** The same dates a year apart, since giving is seasonal. A month
   is never compared with the month before it.
 - **What is "a few large gifts"?** Gifts are judged by donor, after refunds, so that a gift paid in

@@ -74,7 +74,7 @@ means that the total is above zero.
 | New | Gave now, and has no row before this period |
 | Returning | Gave now and not in the earlier period, but has a row before this period |
 | Gave more, the same, less | Gave in both |
-| Lapsed | Gave in the earlier period and not now, and either the period is over or that gift is overdue by the grace |
+| Lapsed | Gave in the earlier period and not now, and either the period is over, or their gifts that are overdue by the grace come to more than their refunds in the earlier period |
 | Not overdue yet | The same, but not overdue. It only appears in an unfinished period |
 | Refunds only | Gave in neither, but was refunded more than they gave |
 | Anonymous | Rows with no donor. Each counts as one donor |
@@ -95,8 +95,9 @@ report is worked out from those.
   lead from one income to the other. A step that's left out has no money.
 - Each donor is counted in one category, by the table above, or has nothing in either period.
 - The two periods cover the same dates a year apart. Whoever is called lapsed made a gift that's
-  overdue. While the period is unfinished, a date is overdue just if its anniversary has come in that
-  period, and the days of grace have passed.
+  overdue, and every refund in the earlier period counts against such gifts. While the period is
+  unfinished, a gift is overdue just if its anniversary has come in that period, and the days of grace
+  have passed.
 - Each campaign's share of a step is the sum of its own gifts, and the shares add up to the step.
 - The donors who are set aside are the largest of those with at least ten times the median, as many
   as `--large` allows, and each once. Everyone else is the whole less theirs. The verdict is *hide*

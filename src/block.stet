@@ -144,7 +144,7 @@ pub simd fn Block.meets(self, calendar: Calendar) -> Bool {
   for at in 0..@count {
     day = i32.wrap(@days[at])
     is_kept = (@cents[at] != 0) & (day <= i32(calendar.current.last))
-    found |= if is_kept { calendar.when_number(day) } else { 0 }
+    found |= if is_kept { calendar.when_number(day, @cents[at] < 0) } else { 0 }
   }
 
   found != Int(When.before)
@@ -158,7 +158,7 @@ pub spec fn Block.is_packed(self, calendar: Calendar, at: Int) -> Bool {
   require 0 <= at < block_rows
 
   day = Day.of(@days[at]) else return false
-  when = calendar.when(day) else return false
+  when = calendar.when(day, @cents[at]) else return false
   has_short_name = 0 < columns.size_of(@donors[at]) < 64
   @gifts[at] == unusual
     or (has_short_name and is_gift_of(@gifts[at], @cents[at], when, @campaign_numbers[at]))
@@ -172,7 +172,7 @@ pub simd fn Block.pack_gifts(edit self, calendar: Calendar) {
   for at in 0..@count {
     (day, cents, campaign) = (i32.wrap(@days[at]), @cents[at], @campaign_numbers[at])
     is_usual = is_small(cents, campaign) & ((@donors[at] >> 16) -% 1 < 63)
-    gift = pack(cents, calendar.when_number(day), campaign)
+    gift = pack(cents, calendar.when_number(day, cents < 0), campaign)
     @gifts[at] = if is_usual { gift } else { unusual }
     @cents[at] = if day > i32(calendar.current.last) { 0 } else { cents }
   }
@@ -182,7 +182,7 @@ spec fn Block.has_packed(self, calendar: Calendar, at: Int, cents: Int) -> Bool 
   require 0 <= at < block_rows
 
   day = Day.of(@days[at]) else return cents != 0 or @cents[at] == 0
-  if calendar.when(day) is none {
+  if calendar.when(day, cents) is none {
     @cents[at] == 0
   } else {
     @cents[at] == cents and @is_packed(calendar, at)

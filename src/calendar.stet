@@ -1,11 +1,11 @@
-// Says what a day's gifts count toward. That's all that reading needs to know of a comparison.
+// Says what a gift or refund counts toward. That's all that reading needs to know of a comparison.
 import time { Date }
 import ./period { Comparison, Day, Span, day_of, one_year }
 
 pub type When =
   | before       // Before the current span, but not in the earlier one. It only shows a history.
-  | overdue      // In the earlier span, and should have been repeated by now.
-  | not_overdue  // In the rest of the earlier span.
+  | overdue      // A gift in the earlier span that should have been repeated, or any refund there.
+  | not_overdue  // Any other gift in the earlier span.
   | current
 
 pub fn When.is_earlier(self) -> Bool { self is :overdue | :not_overdue }
@@ -19,17 +19,21 @@ pub fn Calendar.of(comparison: Comparison) -> Calendar {
 
   // In an unfinished period, a gift is only overdue once its anniversary has come in that period.
   claim every day: Day {
-    if result.when(day) == :overdue and not comparison.is_finished {
-      comparison.current.first <= day + one_year <= day_of(comparison.as_of)
+    every cents: Int {
+      if cents > 0 and result.when(day, cents) == :overdue and not comparison.is_finished {
+        comparison.current.first <= day + one_year <= day_of(comparison.as_of)
+      }
     }
   }
 
   // It's then overdue just if the days of grace have passed too. Once the period is over, all are.
   claim every anniversary: Date {
-    if comparison.current.has(day_of(anniversary)) {
-      (result.when(day_of(anniversary) - one_year) == :overdue)
-        == (comparison.is_finished
-          or time.days_between(anniversary, comparison.as_of) >= comparison.grace)
+    every cents: Int {
+      if cents > 0 and comparison.current.has(day_of(anniversary)) {
+        (result.when(day_of(anniversary) - one_year, cents) == :overdue)
+          == (comparison.is_finished
+            or time.days_between(anniversary, comparison.as_of) >= comparison.grace)
+      }
     }
   }
 
@@ -57,22 +61,27 @@ pub fn Calendar.meets(self, days: Span) -> Bool {
 }
 
 // Returns none for a day after the current span.
-pub inline fn Calendar.when(self, day: Day) -> When? {
+pub inline fn Calendar.when(self, day: Day, cents: Int) -> When? {
   claim (result == :current) == @current.has(day)
   claim (result is some(when) and when.is_earlier()) == @earlier.has(day)
-  claim (result == :overdue) == (@earlier.has(day) and day <= @overdue_through)
   claim (result is some(when) and when != :current) == (day < @current.first)
 
-  if day > @current.last and day >= @current.first { none } else { @when_so_far(day) }
+  // The file doesn't say which gift a refund is for, so even a recent one may undo an overdue gift.
+  claim (result == :overdue) == (@earlier.has(day) and (day <= @overdue_through or cents < 0))
+
+  if day > @current.last and day >= @current.first { none } else { @when_so_far(day, cents) }
 }
 
 // The same for a day that isn't after the current span.
-pub inline fn Calendar.when_so_far(self, day: Day) -> When { When.all[@when_number(i32(day))] }
+pub inline fn Calendar.when_so_far(self, day: Day, cents: Int) -> When {
+  When.all[@when_number(i32(day), cents < 0)]
+}
 
 // The position of that in `When`, which vector code can work out for 16 days at once.
-pub inline fn Calendar.when_number(self, day: i32) -> u32 {
+pub inline fn Calendar.when_number(self, day: i32, is_refund: Bool) -> u32 {
   is_earlier = (i32(@earlier.first) <= day) & (day <= i32(@earlier.last))
-  earlier = if day <= i32(@overdue_through) { number_of(:overdue) } else { number_of(:not_overdue) }
+  is_overdue = (day <= i32(@overdue_through)) | is_refund
+  earlier = if is_overdue { number_of(:overdue) } else { number_of(:not_overdue) }
   if day >= i32(@current.first) {
     number_of(:current)
   } else if is_earlier {
@@ -85,10 +94,11 @@ pub inline fn Calendar.when_number(self, day: i32) -> u32 {
 inline fn number_of(when: When) -> u32 { u32(Int(when)) }
 
 // The vector reader leaves out the days after the current span, and files the rest by their number.
-pub proof fn Calendar.number_is_when(self, day: Day) {
+pub proof fn Calendar.number_is_when(self, day: Day, cents: Int) {
   claim if day <= @current.last {
-    @when(day) == @when_so_far(day) and Int(@when_so_far(day)) == @when_number(i32(day))
+    @when(day, cents) == @when_so_far(day, cents)
+      and Int(@when_so_far(day, cents)) == @when_number(i32(day), cents < 0)
   } else {
-    @when(day) is none
+    @when(day, cents) is none
   }
 }

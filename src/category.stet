@@ -19,7 +19,7 @@ pub table Category | label: Str {
 pub type History = unseen | seen | anonymous
 
 // `earlier` and `current` are the donor's gifts less refunds in the two spans, and `overdue` is the
-// part of `earlier` that should have been repeated by now.
+// part of `earlier` that should surely have been repeated by now, whichever gifts were refunded.
 pub inline fn category_of(
   earlier: Cents,
   current: Cents,

@@ -168,7 +168,7 @@ pub fn Intake.add_plainly(edit self, rows: [u8]) {
 fn Intake.add_plain_row(edit self, row: Row, campaign: u32) {
   // A row that's needed is filed under its own date.
   claim if succeeds
-      and @calendar.when(row.day) is some(when)
+      and @calendar.when(row.day, row.cents) is some(when)
       and @needs(row.day, hashed(row.donor)) {
     @has_added(old self, [
       payment_of(row.donor, hashed(row.donor), Entry {
@@ -183,7 +183,7 @@ fn Intake.add_plain_row(edit self, row: Row, campaign: u32) {
   }
 
   @coverage.add(Coverage.of_row(row.day, row.cents, @calendar, @today))
-  when = @calendar.when(row.day) else return
+  when = @calendar.when(row.day, row.cents) else return
   hash = hash_of(row.donor)
   if @pass is :history(unseen) {
     if when != :before { fail NotHistory {} }
@@ -206,7 +206,7 @@ spec fn payment_at(window: Window, block: Block, calendar: Calendar, at: Int) ->
 
   if block.cents[at] == 0 { return [] }
   day = Day.of(block.days[at]) else return []
-  when = calendar.when(day) else return []
+  when = calendar.when(day, block.cents[at]) else return []
   entry = Entry { cents: block.cents[at], when, donor: 0, campaign: block.campaign_numbers[at] }
   [payment_of(text_of(window, block.donors[at]), block.donor_hashes[at], entry)]
 }
@@ -265,7 +265,7 @@ inline fn Intake.add_block_row(edit self, window: Window, block: Block, at: Int)
     prove window.text[start..start + 64][..size] == text_of(window, block.donors[at])
     @batches[ledger_for(hash)].add_small(window.text[start..start + 64], size, hash, gift)
   } else {
-    when = @calendar.when_so_far(block.days[at])
+    when = @calendar.when_so_far(block.days[at], block.cents[at])
     entry = Entry { cents: block.cents[at], when, donor: 0, campaign: block.campaign_numbers[at] }
     @add(window.text[start..start + size], hash, entry)
   }

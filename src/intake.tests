@@ -93,7 +93,7 @@ fn read_plainly(text: [u8], calendar: Calendar) -> Seen {
       :unseen
     }
 
-    if calendar.when(day) is some(when) and when != :before {
+    if calendar.when(day, cents) is some(when) and when != :before {
       key = describe(donor, history, when, campaign)
       if donor == "" {
         entries.push("{key} {cents}")

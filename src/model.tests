@@ -91,7 +91,7 @@ pub fn Question.category(self, own: [Row]) -> Str {
     (true, true) if now == then => "unchanged"
     (true, true) => if now > then { "increased" } else { "reduced" }
     (false, true) => if own.any(row => row.when.date() < @start()) { "returning" } else { "new" }
-    (true, false) => if @earlier(own.filter(row => @is_overdue(row))) > 0 {
+    (true, false) => if @earlier(own.filter(row => @is_overdue(row) or row.sum == :refund)) > 0 {
       "lapsed"
     } else {
       "not_overdue"

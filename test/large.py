@@ -50,7 +50,8 @@ def category(name, gifts):
     if current > 0:
         return "Returning" if any(day < START for day, _, _ in gifts) else "New"
     if earlier > 0:
-        return "Lapsed" if total(gifts, EARLIER_START, OVERDUE_THROUGH) > 0 else "Not overdue yet"
+        recent = sum(cents for day, _, cents in gifts if OVERDUE_THROUGH < day <= EARLIER_END and cents > 0)
+        return "Lapsed" if earlier > recent else "Not overdue yet"
     return "Refunds only"
 
 
