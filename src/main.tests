@@ -49,6 +49,17 @@ test "today is the local date" with scenarios {
   })
 }
 
+test "a period isn't finished while its last day is still going on" with scenarios {
+  with_tool(() => {
+    rows = "2026-02-28,ann,50\n2027-02-28,bo,10\n"
+    options = "--period 2027-02 --as-of 2027-02-28 --grace {each(0, 30)}"
+    that_day = printed("TZ=HST10 {options}", rows)
+    expect that_day.contains("Lapsed 0 0.00 60.00\n")
+    expect that_day.contains("Current: 2027-02-01 to 2027-02-28 (unfinished)\n")
+    expect printed("TZ=UTC {options}", rows).contains("Lapsed 1 -50.00 10.00")
+  })
+}
+
 test "the grace can be changed" with scenarios {
   with_tool(() => {
     rows = "2024-06-10,ann,50\n2025-06-15,bo,10\n"
