@@ -1,6 +1,6 @@
 import ./model { Question, Row }
-import ./helpers { Gifts }
-import ./period { Comparison, Period, compare, day_of }
+import ./helpers { Gifts, today }
+import ./period { Comparison, Period, compare, date_of, day_of }
 
 fn books_of(rows: [Row], question: Question) -> Books {
   var gifts = Gifts()
@@ -13,7 +13,7 @@ fn books_of(rows: [Row], question: Question) -> Books {
 
 fn comparison_for(question: Question) -> Comparison {
   months = Period.read("2025-{question.first_month.zero_pad(2)}..2025-12") else panic("a period")
-  compare(months, question.as_of(), question.grace) else panic("it has begun")
+  compare(months, question.as_of(), date_of(today), question.grace) else panic("it has begun")
 }
 
 test "the bridge matches the plain version" (rows: List<Row>, question: Question) {

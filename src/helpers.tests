@@ -40,7 +40,7 @@ pub fn totals_in(books: Books) -> List<Total> {
 
 pub fn compare_2025(as_of: Date, grace: Grace = 30) -> Comparison {
   year = Period.calendar_year(2025) else panic("a period")
-  period.compare(year, as_of, grace) else panic("not begun")
+  period.compare(year, as_of, date_of(today), grace) else panic("not begun")
 }
 
 pub fn whole_2025() -> Comparison { compare_2025(Date { year: 2025, month: 12, day: 31 }) }

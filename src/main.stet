@@ -75,10 +75,11 @@ fn choose_as_of(chosen: Date?, last_before_today: Day?, today: Date) -> Date {
   date_of(last)
 }
 
-fn choose_comparison(options: Options, as_of: Date) -> Comparison {
+fn choose_comparison(options: Options, last_before_today: Day?, today: Date) -> Comparison {
+  as_of = choose_as_of(options.as_of, last_before_today, today)
   months = (options.period else Period.calendar_year(as_of.year))
     else fail Failure { exit_code: bad_usage, message: "there's no year before {as_of}" }
-  period.compare(months, as_of, options.grace) else fail Failure {
+  period.compare(months, as_of, today, options.grace) else fail Failure {
     exit_code: bad_usage,
     message: "the period {months} hadn't begun by {as_of}",
   }
@@ -95,15 +96,10 @@ fn read_books(options: Options) -> (Books, Comparison) {
   }
 
   likely_last = likely_last_day(file.sample_days(), today)
-  guess = Calendar.of(
-    choose_comparison(options, choose_as_of(options.as_of, likely_last, today))
-  ) catch _ {
-    Calendar.empty()
-  }
+  guess = Calendar.of(choose_comparison(options, likely_last, today)) catch _ { Calendar.empty() }
 
   books = with_export(() => file.read(guess, day_of(today)))
-  as_of = choose_as_of(options.as_of, books.coverage.last_day_before_today(), today)
-  comparison = choose_comparison(options, as_of)
+  comparison = choose_comparison(options, books.coverage.last_day_before_today(), today)
   if Calendar.of(comparison) == guess { return (books, comparison) }
 
   drop(books)

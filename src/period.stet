@@ -89,6 +89,7 @@ pub type Grace = Int where 0 <= it <= 365
 
 pub type Comparison {
   pub readonly as_of: Date,
+  pub readonly today: Date,
   pub readonly grace: Grace,
   pub readonly is_finished: Bool,
   pub readonly current: Span,         // The period, as far as it has got.
@@ -99,6 +100,11 @@ pub type Comparison {
   // The two spans have the same dates, a year apart, and don't overlap.
   claim @earlier.first == @current.first - one_year and @earlier.last == @current.last - one_year
   claim @earlier.last < @current.first <= @current.last
+
+  // No gift is overdue while there's still time to repeat it on its anniversary.
+  claim every anniversary: Date {
+    if day_of(anniversary) <= @overdue_through + one_year { day_of(anniversary) < day_of(@today) }
+  }
 
   // Until the period is over, no gift is overdue before its anniversary. After that, all are.
   claim if @is_finished {
@@ -115,10 +121,12 @@ pub type Comparison {
 
 // Compares a period, up to and including `as_of`, with the year before. Returns none if the period
 // hasn't begun.
-pub fn compare(period: Period, as_of: Date, grace: Grace) -> Comparison? {
+pub fn compare(period: Period, as_of: Date, today: Date, grace: Grace) -> Comparison? {
+  require as_of <= today
   claim (result is none) == (day_of(as_of) < day_of(period.first.first_day()))
   claim if result is some(comparison) {
     comparison.as_of == as_of
+      and comparison.today == today
       and comparison.grace == grace
       and comparison.is_finished == (day_of(as_of) >= day_of(period.last.last_day()))
   }
@@ -141,6 +149,7 @@ pub fn compare(period: Period, as_of: Date, grace: Grace) -> Comparison? {
   grace_start = as_of.plus_days(-grace) else panic("a period starts after the year 0")
   Comparison {
     as_of,
+    today,
     grace,
     is_finished,
     current: Span { first, last },

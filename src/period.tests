@@ -1,8 +1,10 @@
+const today = Date { year: 2027, month: 3, day: 1 }
+
 fn date(text: Str) -> Date { Date.parse(text) else panic("not a date") }
 
 fn compared(period: Str, as_of: Str, grace: Grace = 30) -> Comparison {
   months = Period.read(period) else panic("not a period")
-  compare(months, date(as_of), grace) else panic("not begun")
+  compare(months, date(as_of), today, grace) else panic("not begun")
 }
 
 fn spelled_out(text: Str) -> Text? { "{try Period.read(text)}" }
@@ -38,7 +40,7 @@ test "an unfinished period is compared with the same part of the year before" {
 }
 
 test "a period that hasn't begun can't be compared" {
-  expect compare(Period.read("2025") else panic("a period"), date("2024-12-31"), 30) is none
+  expect compare(Period.read("2025") else panic("a period"), date("2024-12-31"), today, 30) is none
 }
 
 test "a leap day is counted with its February, but isn't overdue until March" {
