@@ -30,8 +30,9 @@
 ## Other rules that a user would notice
 - A date counts as it's written. Whatever follows it after a `T` or a space is ignored, with any
   time zone. "Today" is the machine's local date, and `--as-of` can't be later than that.
-- The as-of day is taken to be complete. For an export made partway through a past day, pass the day
-  before as `--as-of`.
+- A past as-of day is taken to be complete. For an export made partway through one, pass the day
+  before as `--as-of`. If it's today, its rows count, but it can't finish the period or make a gift
+  overdue.
 - The last day of February is compared with the last day of February, leap year or not.
 - Cells are trimmed. Column names, types, currencies and donors that contain `@` ignore the case of
   A to Z. Other donors and campaigns have to match exactly.

@@ -97,7 +97,7 @@ report is worked out from those.
 - The two periods cover the same dates a year apart. Whoever is called lapsed made a gift that's
   overdue, and every refund in the earlier period counts against such gifts. While the period is
   unfinished, a gift is overdue just if its anniversary has come in that period, and the days of grace
-  have passed.
+  have passed. No gift is overdue until the day of its anniversary is over.
 - Each campaign's share of a step is the sum of its own gifts, and the shares add up to the step.
 - The donors who are set aside are the largest of those with at least ten times the median, as many
   as `--large` allows, and each once. Everyone else is the whole less theirs. The verdict is *hide*

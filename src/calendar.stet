@@ -21,7 +21,7 @@ pub fn Calendar.of(comparison: Comparison) -> Calendar {
   claim every day: Day {
     every cents: Int {
       if cents > 0 and result.when(day, cents) == :overdue and not comparison.is_finished {
-        comparison.current.first <= day + one_year <= day_of(comparison.as_of)
+        comparison.current.first <= day + one_year <= day_of(comparison.last_whole_day)
       }
     }
   }
@@ -32,7 +32,7 @@ pub fn Calendar.of(comparison: Comparison) -> Calendar {
       if cents > 0 and comparison.current.has(day_of(anniversary)) {
         (result.when(day_of(anniversary) - one_year, cents) == :overdue)
           == (comparison.is_finished
-            or time.days_between(anniversary, comparison.as_of) >= comparison.grace)
+            or time.days_between(anniversary, comparison.last_whole_day) >= comparison.grace)
       }
     }
   }

@@ -90,6 +90,7 @@ pub type Grace = Int where 0 <= it <= 365
 pub type Comparison {
   pub readonly as_of: Date,
   pub readonly today: Date,
+  pub readonly last_whole_day: Date,
   pub readonly grace: Grace,
   pub readonly is_finished: Bool,
   pub readonly current: Span,         // The period, as far as it has got.
@@ -101,6 +102,13 @@ pub type Comparison {
   claim @earlier.first == @current.first - one_year and @earlier.last == @current.last - one_year
   claim @earlier.last < @current.first <= @current.last
 
+  // Today's rows may count, but the day isn't over.
+  claim if @as_of == @today {
+    @today.plus_days(-1) == @last_whole_day
+  } else {
+    @last_whole_day == @as_of
+  }
+
   // No gift is overdue while there's still time to repeat it on its anniversary.
   claim every anniversary: Date {
     if day_of(anniversary) <= @overdue_through + one_year { day_of(anniversary) < day_of(@today) }
@@ -110,12 +118,12 @@ pub type Comparison {
   claim if @is_finished {
     @overdue_through == @earlier.last
   } else {
-    @overdue_through + one_year <= day_of(@as_of)
+    @overdue_through + one_year <= day_of(@last_whole_day)
   }
 
   // The last anniversary that's overdue by then was just `grace` days ago.
   claim if not @is_finished {
-    @as_of.plus_days(-@grace) is some(anniversary)
+    @last_whole_day.plus_days(-@grace) is some(anniversary)
       and @overdue_through + one_year == day_of(anniversary)
   }
 
@@ -128,7 +136,8 @@ pub fn compare(period: Period, as_of: Date, today: Date, grace: Grace) -> Compar
     comparison.as_of == as_of
       and comparison.today == today
       and comparison.grace == grace
-      and comparison.is_finished == (day_of(as_of) >= day_of(period.last.last_day()))
+      and comparison.is_finished
+        == (day_of(comparison.last_whole_day) >= day_of(period.last.last_day()))
   }
 
   // The current span has just the period's dates that have come.
@@ -145,11 +154,13 @@ pub fn compare(period: Period, as_of: Date, today: Date, grace: Grace) -> Compar
 
   end = day_or_month_end(period.last.last_day())
   last = min(day_or_month_end(as_of), end)
-  is_finished = last == end
-  grace_start = as_of.plus_days(-grace) else panic("a period starts after the year 0")
+  last_whole_day = if as_of == today { days_before(today, 1) } else { as_of }
+  is_finished = day_or_month_end(last_whole_day) >= end
+  grace_start = days_before(last_whole_day, grace)
   Comparison {
     as_of,
     today,
+    last_whole_day,
     grace,
     is_finished,
     current: Span { first, last },
@@ -157,4 +168,8 @@ pub fn compare(period: Period, as_of: Date, today: Date, grace: Grace) -> Compar
     earlier_rest: Span { first: last - one_year + 1, last: end - one_year },
     overdue_through: (if is_finished { end } else { day_of(grace_start) }) - one_year,
   }
+}
+
+fn days_before(date: Date, days: Size) -> Date {
+  date.plus_days(-days) else panic("a period starts after the year 0")
 }
