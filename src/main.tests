@@ -161,6 +161,14 @@ test "the notes say what's left out, and where the file may be short" with scena
   })
 }
 
+test "a date that's still to come doesn't hide that the file ends early" with scenarios {
+  with_tool(() => {
+    rows = "2024-11-10,ann,50\n2025-06-15,bo,1\n2062-01-01,cy,1\n"
+    expect printed("--as-of 2025-12-31", rows).contains("The file ends on 2025-06-15.")
+    expect not printed("--as-of 2025-12-31", rows + "2027-03-01,bo,1\n").contains("The file ends")
+  })
+}
+
 test "the last date is found wherever it is in the file" with scenarios {
   with_tool(() => {
     filler = "2025-03-01,ann,1\n".repeat(300)
