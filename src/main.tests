@@ -221,6 +221,27 @@ test "the printed large gifts are those of the plain version" (
   })
 }
 
+test "a row that's dated after today changes nothing but the count of rows left out" (
+  first: Row,
+  more: List<Row>,
+  question: Question,
+  who: model.Who,
+) with scenarios {
+  input = model.export_of([first] + more)
+
+  // Quotes send a row to the plain reader.
+  future = "{each("2027-03-02", "\"2062-01-01\"")},{who.id},,5\n"
+  with_tool(() => {
+    reports = [input, input + future].map(text => {
+      result = run_command(question.options(), input: text)
+      expect result.exit_code == 0
+      result.stdout.lines().filter(line => not line.starts_with("- This leaves out")).join("\n")
+    })
+
+    expect reports[0] == reports[1]
+  })
+}
+
 test "a bad row far into a file stops the report, whatever its date" with scenarios {
   date = each("2020-01-01", "2025-01-01", "2062-01-01")
   with_tool(() => {
