@@ -33,7 +33,9 @@ pub fn list(coverage: Coverage, comparison: Comparison, bridge: Bridge) -> List<
     }
   )
 
-  ends = date_of(coverage.last)
+  // A date after today is a mistake or a pledge, and says nothing of how far the file goes.
+  if begins > comparison.today { return notes }
+  ends = date_of(coverage.last_so_far)
   if ends < date_of(comparison.current.last) {
     notes.push("The file ends on {ends}. If it's missing later gifts, donors may only seem lapsed.")
   }

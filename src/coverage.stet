@@ -10,6 +10,7 @@ pub const after_all: Day = 1 << 30
 pub data Coverage {
   first: Day = after_all,
   last: Day = before_all,
+  last_so_far: Day = before_all,  // The last date that isn't after today.
   last_before_today: Day = before_all,
   turnover: Cents = 0,  // Gifts plus refunds. No total of any of the rows can be further from 0.
   earlier_rest: Cents = 0,
@@ -20,6 +21,7 @@ pub fn Coverage.of_row(day: Day, cents: Cents, calendar: Calendar, today: Day) -
   Coverage {
     first: day,
     last: day,
+    last_so_far: if day <= today { day } else { before_all },
     last_before_today: if day < today { day } else { before_all },
     turnover: cents.abs(),
     earlier_rest: if calendar.earlier_rest.has(day) { cents } else { 0 },
@@ -31,6 +33,7 @@ pub fn Coverage.add(edit self, more: Coverage) {
   @turnover = Cents.of(@turnover + more.turnover) else fail TooMuchMoney {}
   @first = min(@first, more.first)
   @last = max(@last, more.last)
+  @last_so_far = max(@last_so_far, more.last_so_far)
   @last_before_today = max(@last_before_today, more.last_before_today)
   @earlier_rest += more.earlier_rest
   @rows_after += more.rows_after
