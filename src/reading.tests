@@ -39,6 +39,13 @@ test "columns are found by name, in any order and case, among others" {
   expect entries_of(text) == ["current   -300", "current ann Food, \"now\" 1250"]
 }
 
+test "a row is blank if its cells are, once they're trimmed" {
+  blank = each(" ", "\t", " , , ", "\" \",,")
+  text = "date,donor,amount\n{blank}\n2025-01-01,ann,5\n{blank}"
+  expect entries_of(text + each("", "\n")) == ["current ann  500"]
+  expect complaint("{text}\n ,bo, \n") == "5: '' isn't a date like 2025-03-31"
+}
+
 test "a refund is negative however it's written" {
   row = each("5,refund", "-5,Refund", "-5,")
   expect entries_of("date,donor,amount,type\n2025-01-01,a,{row}") == ["current a  -500"]
