@@ -183,7 +183,7 @@ fn find_column(names: [Text], wanted: Str) -> Size? {
 
 // Returns false for a blank row, which spreadsheets save as a line of commas.
 fn Layout.has_entry(self, cells: [Text]) -> Bool {
-  if cells.all(cell => cell.is_empty()) { return false }
+  if cells.all(cell => cell.is_blank()) { return false }
   if cells.size != @cell_count { fail Problem.wrong_cell_count(cells.size, @cell_count) }
   true
 }
