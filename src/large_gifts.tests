@@ -56,6 +56,11 @@ test "only the largest few are set aside, and ties go by name" {
   expect large_among(100, others, 0) is none
 }
 
+test "steady large donors don't crowd out the gift that hides a fall" {
+  others = [("ash", 10_000, 10_000), ("elm", 10_000, 10_000), ("oak", 0, 1000)]
+  expect large_among(80, others, 2) == (["oak"], trend(22_000, 21_600), :hide)
+}
+
 test "five points is the least that distorts" {
   expect effect_on(trend(1000, 900), trend(10_000, 9500)) == :distort
   expect effect_on(trend(1000, 900), trend(10_000, 9499)) == :agree
