@@ -61,6 +61,40 @@ test "steady large donors don't crowd out the gift that hides a fall" {
   expect large_among(80, others, 2) == (["oak"], trend(22_000, 21_600), :hide)
 }
 
+// Each of these but the first is large, whatever is usual.
+table Sum | cents: Int {
+  nothing | 0
+  least   | 2000
+  more    | 2500
+  most    | 9000
+  refund  | -3000
+}
+
+type Usual = Int where 0 <= it <= 200
+type Few = Int where 1 <= it <= 3
+
+test "if any few large donors hide which way the ordinary ones moved, the verdict says so" (
+  usual: Usual,
+  sums: [(Sum, Sum); 5],
+  max_donors: Few,
+) {
+  names = ["ash", "elm", "fir", "oak", "yew"]
+  others = List.filled_by(5, at => (names[at], sums[at].0.cents, sums[at].1.cents))
+  ordinary = 20 * (usual - 100)
+  whole = ordinary + others.sum(other => other.2 - other.1)
+  if whole.sign() == ordinary.sign() { return }
+
+  // For each way to set some donors aside, how many that is, and the change without them.
+  var choices: List<(Int, Int)> = [(0, whole)]
+  for (_, earlier, current) in others {
+    choices += choices.map(((count, change)) => (count + 1, change - (current - earlier)))
+  }
+
+  if choices.any(((count, change)) => count <= max_donors and change.sign() == ordinary.sign()) {
+    expect large_among(usual, others, max_donors)?.2 == :hide
+  }
+}
+
 test "five points is the least that distorts" {
   expect effect_on(trend(1000, 900), trend(10_000, 9500)) == :distort
   expect effect_on(trend(1000, 900), trend(10_000, 9499)) == :agree
