@@ -17,6 +17,14 @@
   is never compared with the month before it.
 - **What is "a few large gifts"?** Gifts are judged by donor, after refunds, so that a gift paid in
   parts counts and a refunded one doesn't. README.md has the thresholds, which are our choice.
+  Anonymous rows can't be matched, so a large anonymous gift and its refund are two large donors.
+- **What if there are more large donors than `--large`?** The rest count as "Everyone else", so one of
+  them can decide which way that moved. Other donors than the largest are only tried for hiding the
+  trend, and not for distorting it. Judging against all who aren't large would avoid both, but in a
+  big charity the large donors are thousands, and not a few.
+- **Can one stray date finish a period?** Yes, if it's before today, as the file's last date is taken
+  on trust. An export from June 2025 with a row mistyped as 2026 makes December's donors lapse in
+  2025, with no warning, unless `--as-of` is given. A warning would need a limit on gaps in a file.
 
 ## Rules that must always hold
 1. The steps add up to the change in income, to the cent.
@@ -36,7 +44,7 @@
 - The last day of February is compared with the last day of February, leap year or not.
 - Cells are trimmed. Column names, types, currencies and donors that contain `@` ignore the case of
   A to Z. Other donors and campaigns have to match exactly.
-- Blank rows and amounts of zero are ignored. Two identical rows are two gifts.
+- Blank rows below the header, and amounts of zero, are ignored. Two identical rows are two gifts.
 - A refund of an older gift can outweigh a donor's new gifts. They then count as not having given.
 - A donor's category comes from all their giving, and is the same under every campaign. So a
   campaign's "Gave the same" can show a change, when somebody moved their gift to another.

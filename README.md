@@ -83,6 +83,10 @@ A donor is *large* if their total in either period is at least ten times the med
 gifts *hide* the trend if income moves in another direction without the largest few, and *distort*
 it if the change differs by five percentage points or more.
 
+The largest may be steady, or cancel out. So if they hide nothing, but the donors who aren't large
+moved in another direction than income did, the report looks for the fewest large donors without whom
+its direction changes. If `--large` allows that many, they're set aside instead, and hide the trend.
+
 ## What's proved
 
 These hold in any run that finishes. Rows are read, batched and dealt among 32 ledgers, and the
@@ -99,9 +103,10 @@ report is worked out from those.
   unfinished, a gift is overdue just if its anniversary has come in that period, and the days of grace
   have passed. No gift is overdue until the day of its anniversary is over.
 - Each campaign's share of a step is the sum of its own gifts, and the shares add up to the step.
-- The donors who are set aside are the largest of those with at least ten times the median, as many
-  as `--large` allows, and each once. Everyone else is the whole less theirs. The verdict is *hide*
-  just if the two moved in different directions, and *distort* just as it's defined above.
+- The donors who are set aside have at least ten times the median, and each is there once. They're
+  the largest, as many as `--large` allows, or else up to that many who rose most or who fell most.
+  Everyone else is the whole less theirs. The verdict is *hide* just if the two moved in different
+  directions, and *distort* just as it's defined above.
 
 **From a row's cells to the ledgers**
 - Both readers take a date, an amount and its sign as they're written. The plain one refuses any
@@ -123,6 +128,7 @@ the file's bytes to the report. These are only tested:
   plain reader passes on what it read and gets each row that's marked for it, that a bad row stops the
   run, and that the filter is only made once both periods have been read.
 - Numbering the campaigns, checking the currency, and making each anonymous row a donor of its own.
+- That the fewest large donors who hide the trend are found, when they aren't the largest.
 - Reading the options, and choosing the as-of date.
 - Turning the figures into text, the order of the campaigns, the large donors' names and ties between
   them, and the notes.
@@ -130,8 +136,9 @@ the file's bytes to the report. These are only tested:
 The tests compare the printed steps, campaigns and large gifts with a plain version's on generated
 gifts, the vector reader with the plain one on generated files, and the built program with another on
 500,000 rows. Indexes and sums that aren't proved safe are checked as the program runs. So is the
-limit of ten trillion, that a name hasn't the byte that ends a stored one, and that a ledger is
-closed once, before it's added up.
+limit of ten trillion, that a name hasn't the byte that ends a stored one, that a ledger is closed
+once, before it's added up, and that the largest donors are only passed over for some who hide the
+trend.
 
 ## Speed
 

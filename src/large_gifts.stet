@@ -21,8 +21,22 @@ fn Trend.direction(self) -> Int { (@current - @earlier).sign() }
 // What the large gifts do to the trend that everyone else shows.
 pub type Effect = hide | distort | agree
 
+// What the large donors are ranked by.
+pub type Measure = size | rise | fall
+
+fn Measure.score(self, donors: Donors, donor: Int) -> Int {
+  match self {
+    :size => weight(donors, donor)
+    :rise => donors.current[donor] - donors.earlier[donor]
+    :fall => donors.earlier[donor] - donors.current[donor]
+  }
+}
+
+// Ranks the donors whose weight is at least `least`, and whose score is above zero.
+data Ranking { least: Int, measure: Measure }
+
 // Where a donor is in the books.
-pub data Candidate { weight: Int, ledger: Size, donor: Size }
+pub data Candidate { score: Int, ledger: Size, donor: Size }
 
 // An anonymous donor's name is empty.
 pub data LargeDonor {
@@ -33,65 +47,134 @@ pub data LargeDonor {
   candidate: Candidate,
 }
 
-// The largest donor comes first.
-pub data LargeGifts { donors: List<LargeDonor>, everyone_else: Trend, effect: Effect }
+// The highest score comes first.
+pub data LargeGifts {
+  measure: Measure,
+  donors: List<LargeDonor>,
+  everyone_else: Trend,
+  effect: Effect,
+}
 
 // Returns none if no donor stands out.
 pub fn find(ledgers: [Ledger], bridge: Bridge, max_donors: Size) -> LargeGifts? {
   claim if median_weight(bridge.donors) is some(median) {
     if result is some(gifts) {
-      are_largest(gifts.donors, bridge.donors, 10 * median, max_donors)
+      ranking = Ranking { least: 10 * median, measure: gifts.measure }
+      places = if gifts.measure == :size { max_donors } else { min(gifts.donors.size, max_donors) }
+      are_largest(gifts.donors, bridge.donors, ranking, places)
     } else {
-      are_largest([], bridge.donors, 10 * median, max_donors)
+      are_largest([], bridge.donors, Ranking { least: 10 * median, measure: :size }, max_donors)
     }
   } else {
     result is none
   }
 
-  claim if result is some(gifts) {
-    gifts.everyone_else.earlier + gifts.donors.sum(donor => donor.earlier) == bridge.earlier
-      and gifts.everyone_else.current + gifts.donors.sum(donor => donor.current) == bridge.current
-      and gifts.effect == effect_on(gifts.everyone_else, Trend {
-        earlier: bridge.earlier,
-        current: bridge.current,
-      })
-  }
+  claim if result is some(gifts) { gifts.adds_up_to(bridge) }
+
+  // The largest are only passed over for others who hide the trend.
+  claim if result is some(gifts) { gifts.measure == :size or gifts.effect == :hide }
 
   if max_donors == 0 { return none }
   least = large_multiple * try median_weight(bridge.donors)
-  large = largest_donors(ledgers, bridge.donors, least, max_donors)
-  if large.is_empty() { return none }
+  largest = set_aside(ledgers, bridge, Ranking { least, measure: :size }, max_donors)
+  if largest.donors.is_empty() { return none }
 
+  // The largest may be steady, or cancel out, while others hide the trend.
+  if largest.effect != :hide
+      and fewest_that_hide(bridge, least) is some((measure, count))
+      and count <= max_donors {
+    movers = set_aside(ledgers, bridge, Ranking { least, measure }, count)
+    if movers.effect != :hide { panic("that many were found to hide the trend") }
+    return movers
+  }
+
+  largest
+}
+
+// If the ordinary donors didn't move as income did, returns which way the large ones pulled it, and
+// how few of them have to go to change its direction.
+fn fewest_that_hide(bridge: Bridge, least: Int) -> (Measure, Size)? {
+  rises = scores_in(bridge.donors, Ranking { least, measure: :rise })
+  falls = scores_in(bridge.donors, Ranking { least, measure: :fall })
+  ordinary_change = bridge.change() - rises.sum() + falls.sum()
+  if ordinary_change.sign() == bridge.change().sign() { return none }
+
+  (measure, scores) = if bridge.change() > ordinary_change {
+    (Measure.rise, rises)
+  } else {
+    (Measure.fall, falls)
+  }
+
+  var pull = 0
+  for at, score in scores.sorted().reversed() {
+    pull += score
+    if pull >= bridge.change().abs() { return (measure, at + 1) }
+  }
+
+  panic("everyone else pulled the other way, so these make up the whole change")
+}
+
+fn scores_in(tallies: [Donors], ranking: Ranking) -> List<Int> {
+  candidates_from(tallies, ranking).map(candidate => candidate.score)
+}
+
+fn set_aside(ledgers: [Ledger], bridge: Bridge, ranking: Ranking, max_donors: Size) -> LargeGifts {
+  require max_donors > 0
+  claim are_largest(result.donors, bridge.donors, ranking, max_donors)
+  claim result.measure == ranking.measure and result.adds_up_to(bridge)
+
+  donors = largest_donors(ledgers, bridge.donors, ranking, max_donors)
   everyone_else = Trend {
-    earlier: bridge.earlier - large.sum(donor => donor.earlier),
-    current: bridge.current - large.sum(donor => donor.current),
+    earlier: bridge.earlier - donors.sum(donor => donor.earlier),
+    current: bridge.current - donors.sum(donor => donor.current),
   }
 
   whole = Trend { earlier: bridge.earlier, current: bridge.current }
-  LargeGifts { donors: large, everyone_else, effect: effect_on(everyone_else, whole) }
+  LargeGifts {
+    measure: ranking.measure,
+    donors,
+    everyone_else,
+    effect: effect_on(everyone_else, whole),
+  }
+}
+
+spec fn LargeGifts.adds_up_to(self, bridge: Bridge) -> Bool {
+  @everyone_else.earlier + @donors.sum(donor => donor.earlier) == bridge.earlier
+    and @everyone_else.current + @donors.sum(donor => donor.current) == bridge.current
+    and @effect
+      == effect_on(@everyone_else, Trend { earlier: bridge.earlier, current: bridge.current })
 }
 
 // Each of these donors is large, and is there once, with their own figures. A large donor is only
-// left out if there's no room, and all of these are at least as large.
-spec fn are_largest(chosen: [LargeDonor], tallies: [Donors], least: Int, max_donors: Int) -> Bool {
+// left out if there's no room, and all of these score at least as much.
+spec fn are_largest(
+  chosen: [LargeDonor],
+  tallies: [Donors],
+  ranking: Ranking,
+  max_donors: Int,
+) -> Bool {
   chosen.size <= max_donors
     and (every donor in chosen {
-      donor.candidate.is_large(tallies, least) and donor.has_own_figures(tallies)
+      donor.candidate.is_large(tallies, ranking) and donor.has_own_figures(tallies)
     })
     and every candidate: Candidate {
       times = chosen.count(donor => donor.candidate == candidate)
       times <= 1
-        and if times == 0 and candidate.is_large(tallies, least) {
+        and if times == 0 and candidate.is_large(tallies, ranking) {
           chosen.size == max_donors
-            and every donor in chosen { donor.candidate.weight >= candidate.weight }
+            and every donor in chosen { donor.candidate.score >= candidate.score }
         }
     }
 }
 
-spec fn Candidate.is_large(self, tallies: [Donors], least: Int) -> Bool {
-  tallies.get(@ledger) is some(donors)
-    and weights_of(donors).get(@donor) == @weight
-    and @weight >= least
+spec fn Candidate.is_large(self, tallies: [Donors], ranking: Ranking) -> Bool {
+  donors = tallies.get(@ledger) else return false
+  own = weights_of(donors).get(@donor) else return false
+  own >= ranking.least and @score > 0 and match ranking.measure {
+    :size => @score == own
+    :rise => donors.earlier[@donor] + @score == donors.current[@donor]
+    :fall => donors.earlier[@donor] - @score == donors.current[@donor]
+  }
 }
 
 spec fn LargeDonor.has_own_figures(self, tallies: [Donors]) -> Bool {
@@ -106,60 +189,59 @@ spec fn LargeDonor.has_own_figures(self, tallies: [Donors]) -> Bool {
 fn largest_donors(
   ledgers: [Ledger],
   tallies: [Donors],
-  least: Int,
+  ranking: Ranking,
   max_donors: Size,
 ) -> List<LargeDonor> {
   require max_donors > 0
-  claim are_largest(result, tallies, least, max_donors)
+  claim are_largest(result, tallies, ranking, max_donors)
 
   // It takes a search to find a name, so that's only done for those who could get a place.
-  var candidates = candidates_from(tallies, least)
-  candidates.sort_by_int(candidate => -candidate.weight)
-  cutoff = candidates.first_items(max_donors).last()?.weight else return []
-  prove every candidate in candidates.first_items(max_donors) { candidate.weight >= cutoff }
-  prove candidates.first_items(max_donors).count(candidate => candidate.weight >= cutoff)
+  var candidates = candidates_from(tallies, ranking)
+  candidates.sort_by_int(candidate => -candidate.score)
+  cutoff = candidates.first_items(max_donors).last()?.score else return []
+  prove every candidate in candidates.first_items(max_donors) { candidate.score >= cutoff }
+  prove candidates.first_items(max_donors).count(candidate => candidate.score >= cutoff)
     == min(max_donors, candidates.size)
-  finalists = candidates.filter(candidate => candidate.weight >= cutoff)
+  finalists = candidates.filter(candidate => candidate.score >= cutoff)
   var large = ranked(finalists, ledgers, tallies)
   spec all = large
   large.truncate(max_donors)
   prove every candidate: Candidate {
     all.count(donor => donor.candidate == candidate)
-      == Int(candidate.is_large(tallies, least) and candidate.weight >= cutoff)
+      == Int(candidate.is_large(tallies, ranking) and candidate.score >= cutoff)
   }
 
   prove every donor in all {
-    donor.candidate.is_large(tallies, least) and donor.candidate.weight >= cutoff
+    donor.candidate.is_large(tallies, ranking) and donor.candidate.score >= cutoff
   }
 
   prove every candidate: Candidate {
     if large.count(donor => donor.candidate == candidate)
         < all.count(donor => donor.candidate == candidate) {
-      large.size == max_donors
-        and every donor in large { donor.candidate.weight >= candidate.weight }
+      large.size == max_donors and every donor in large { donor.candidate.score >= candidate.score }
     }
   }
 
   large
 }
 
-fn candidates_from(tallies: [Donors], least: Int) -> List<Candidate> {
+fn candidates_from(tallies: [Donors], ranking: Ranking) -> List<Candidate> {
   claim every candidate: Candidate {
-    result.count_of(candidate) == Int(candidate.is_large(tallies, least))
+    result.count_of(candidate) == Int(candidate.is_large(tallies, ranking))
   }
 
-  found = parallel.map(tallies, donors => donors_between(donors, least, max_cents))
+  found = parallel.map(tallies, donors => donors_between(donors, ranking.least, max_cents))
   var candidates = List<Candidate>()
   for ledger, donors in found {
     invariant every candidate: Candidate {
       candidates.count_of(candidate)
-        == Int(candidate.ledger < ledger and candidate.is_large(tallies, least))
+        == Int(candidate.ledger < ledger and candidate.is_large(tallies, ranking))
     }
 
     for at, donor in donors {
       invariant every candidate: Candidate {
         candidates.count_of(candidate)
-          == if not candidate.is_large(tallies, least) or candidate.ledger > ledger {
+          == if not candidate.is_large(tallies, ranking) or candidate.ledger > ledger {
             0
           } else if candidate.ledger < ledger {
             1
@@ -168,7 +250,8 @@ fn candidates_from(tallies: [Donors], least: Int) -> List<Candidate> {
           }
       }
 
-      candidates.push(Candidate { weight: weight(tallies[ledger], donor), ledger, donor })
+      score = ranking.measure.score(tallies[ledger], donor)
+      if score > 0 { candidates.push(Candidate { score, ledger, donor }) }
     }
   }
 
@@ -183,7 +266,7 @@ fn ranked(candidates: [Candidate], ledgers: [Ledger], tallies: [Donors]) -> List
   }
 
   claim every j in 0..result.size {
-    every i in 0..j { result[i].candidate.weight >= result[j].candidate.weight }
+    every i in 0..j { result[i].candidate.score >= result[j].candidate.score }
   }
 
   var large = candidates.map(candidate => {
@@ -198,7 +281,7 @@ fn ranked(candidates: [Candidate], ledgers: [Ledger], tallies: [Donors]) -> List
   })
 
   prove large.map(donor => donor.candidate) == candidates
-  large.sort_by(donor => (-donor.candidate.weight, donor.name[..], donor.earlier, donor.current))
+  large.sort_by(donor => (-donor.candidate.score, donor.name[..], donor.earlier, donor.current))
   large
 }
 

@@ -61,6 +61,17 @@ test "steady large donors don't crowd out the gift that hides a fall" {
   expect large_among(80, others, 2) == (["oak"], trend(22_000, 21_600), :hide)
 }
 
+test "if the largest cancel out, the fewest that hide a rise are set aside" {
+  others = [
+    ("ash", 0, 9000),
+    ("elm", 0, 9000),
+    ("fir", 8000, 0),
+    ("oak", 7000, 0),
+    ("yew", 6000, 0),
+  ]
+  expect large_among(120, others, 3) == (["fir"], trend(15_000, 20_400), :hide)
+}
+
 // Each of these but the first is large, whatever is usual.
 table Sum | cents: Int {
   nothing | 0

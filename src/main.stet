@@ -22,7 +22,7 @@ data Options {
   period: Period?,  // 2025, 2025-Q4, 2025-11 or 2025-04..2026-03 (default: the year of --as-of)
   as_of: Date?,  // the last day that the file covers (default: its last date before today)
   grace: Grace = 30,  // how late a gift may be before its donor has lapsed
-  large: Size = 5,  // how many of the largest donors to set aside at most
+  large: Size = 5,  // how many large donors to set aside at most
 }
 
 Options is cli.Cli {

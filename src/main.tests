@@ -139,6 +139,15 @@ test "the verdict on large gifts is under the headline" with scenarios {
       Large gifts don't change the picture.
       Without the 2 largest donors, income fell by 10.00 (-50.0%).
       """)
+    expect printed(
+      "--large 1",
+      small + "2024-01-01,oak,980\n2025-01-01,oak,980\n2025-01-01,elm,100",
+    )
+      .starts_with("""
+        Online income rose by 90.00 (+9.0%).
+        Large gifts hide the broader trend.
+        Without 1 large donor, income fell by 10.00 (-1.0%).
+        """)
     expect not run_command("gifts.csv --large 0").stdout.contains("Large gifts")
   })
 }

@@ -183,19 +183,49 @@ pub fn Question.large_gifts(self, rows: [Row], most: Int) -> (Text, List<Text>)?
     .filter(own => @weight(own) > 0)
     .sorted_by(own => (-@weight(own), own[0].who.id, @earlier(own), @current(own)))
   median = @weight(try donors.get(donors.size / 2))
-  count = min(donors.count(own => @weight(own) >= 10 * median), most)
-  if count == 0 { return none }
+  chosen = @set_aside(donors, donors.count(own => @weight(own) >= 10 * median), most)
+  if chosen.is_empty() { return none }
 
   var lines: List<Text> = ["Large gifts Earlier Current Change"]
-  for own in donors[..count] {
+  for at in chosen {
+    own = donors[at]
     name = if own[0].who == :nobody { "(no name)" } else { own[0].who.id }
     kind = Kind.from_name(@category(own)) else panic("a category")
     lines.push("{name} {@amounts(own)} {kind.label}")
   }
 
-  rest = donors[count..].flatten()
+  rest = without(donors, chosen)
   lines.push("Everyone else {@amounts(rest)}")
   ("Large gifts {@verdict(rows, rest)}.", lines)
+}
+
+// Returns positions in `donors`, of which the first `large_count` are large.
+fn Question.set_aside(self, donors: [List<Row>], large_count: Int, most: Int) -> List<Int> {
+  large = List.filled_by(large_count, at => at)
+  largest = large.first_items(most).list()
+  whole = @change(donors.flatten()).sign()
+  ordinary = @change(without(donors, large)).sign()
+  if ordinary == whole or @change(without(donors, largest)).sign() != whole { return largest }
+
+  movers = large.sorted_by(at => {
+    own = donors[at]
+    ((ordinary - whole) * @change(own), own[0].who.id, @earlier(own), @current(own))
+  })
+
+  for count in 1..=largest.size {
+    if @change(without(donors, movers[..count])).sign() != whole { return movers[..count] }
+  }
+
+  largest
+}
+
+fn without(donors: [List<Row>], positions: [Int]) -> List<Row> {
+  var rows = List<Row>()
+  for at, own in donors {
+    if not positions.has(at) { rows.extend(own) }
+  }
+
+  rows
 }
 
 fn Question.verdict(self, rows: [Row], rest: [Row]) -> Str {

@@ -31,7 +31,14 @@ fn headline(bridge: Bridge, large: LargeGifts?) -> Text {
   }
 
   count = gifts.donors.size
-  who = if count == 1 { "the largest donor" } else { "the {count} largest donors" }
+  who = if gifts.measure != :size {
+    count.with_noun("large donor", "large donors")
+  } else if count == 1 {
+    "the largest donor"
+  } else {
+    "the {count} largest donors"
+  }
+
   rest = movement(gifts.everyone_else.earlier, gifts.everyone_else.current)
   "{whole}Large gifts {verdict}.\nWithout {who}, income {rest}.\n"
 }
