@@ -44,7 +44,7 @@ who sees it.
 | `--large` | How many large donors to set aside at most | 5 |
 
 It exits with 1 for bad data, 2 for a bad option or a file that can't be read, and 3 if output was
-lost.
+lost. A closed pipe ends it quietly with 141.
 
 ## The file
 
@@ -165,3 +165,5 @@ For a file in date order, memory goes by the donors and gifts of the two periods
 Some input is slower. A pipe, or a file with a bad row, is held in memory whole. Rows with quotes or
 spaces around their date, donor, amount, type or currency take about three times as long, and so do
 those near a blank line. Without `--as-of`, a file that's out of order may be read twice.
+Ids that differ only in case share a hash, so 130,000 spellings of one id take 20 s. Names are never
+shortened, so one very long campaign name widens every line of its table.

@@ -1,7 +1,7 @@
 // A hash of names that's made of 32-bit products, so that vector code can work out eight at once.
 //
 // It ignores the bit that tells a capital from a small letter, so that an e-mail address needn't be
-// put in small letters first. Names are always compared in full, so that only costs a little time.
+// put in small letters first. Names are always compared in full, so that only costs time.
 
 pub const seed: u64 = 0x243f_6a88_85a3_08d3
 
