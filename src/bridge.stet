@@ -20,6 +20,10 @@ pub type Bridge {
   // The steps lead from one total to the other.
   claim @earlier + @steps.sum(step => step.current - step.earlier) == @current
 
+  // The totals are those of the donors.
+  claim @earlier == @donors.sum(donors => donors.earlier.sum())
+  claim @current == @donors.sum(donors => donors.current.sum())
+
   // The report may leave out the inactive, and any step that nobody is in, so those have no money.
   claim every category: Category { has_no_stray_money(@steps[Int(category)], category) }
 
@@ -64,7 +68,7 @@ pub fn build(books: Books) -> Bridge {
   spec all_parts = parts
   var donors = List<Donors>()
   for part in take parts { donors.push(take part.donors) }
-  proof totals_add_up(all_parts, books.ledgers)
+  proof totals_add_up(all_parts, books.ledgers, donors)
   prove every category: Category {
     is_step(steps[Int(category)], category, books.ledgers, donors)
   } by {
@@ -135,6 +139,8 @@ spec fn Part.is_of(self, ledger: Ledger) -> Bool {
 
   @steps.sum(step => step.earlier) == income(ledger.entries.items(), :earlier)
     and @steps.sum(step => step.current) == income(ledger.entries.items(), :current)
+    and @steps.sum(step => step.earlier) == @donors.earlier.sum()
+    and @steps.sum(step => step.current) == @donors.current.sum()
     and @steps.sum(step => step.donors) == ledger.donor_count()
     and every category: Category {
       is_ledger_step(@steps[Int(category)], category, ledger, @donors)
@@ -214,8 +220,13 @@ fn part_of(ledger: Ledger) -> Part {
   Part { donors, steps }
 }
 
-proof fn totals_add_up(parts: [Part], ledgers: [Ledger]) {
-  require parts.size == ledgers.size, every at, part in parts { part.is_of(ledgers[at]) }
+proof fn totals_add_up(parts: [Part], ledgers: [Ledger], tallies: [Donors]) {
+  require parts.size == ledgers.size == tallies.size
+  require every at, part in parts { part.is_of(ledgers[at]) and part.donors == tallies[at] }
+  claim parts.sum(part => part.steps.sum(step => step.earlier))
+    == tallies.sum(donors => donors.earlier.sum())
+  claim parts.sum(part => part.steps.sum(step => step.current))
+    == tallies.sum(donors => donors.current.sum())
   claim parts.sum(part => part.steps.sum(step => step.earlier))
     == ledgers.sum(ledger => income(ledger.entries.items(), :earlier))
   claim parts.sum(part => part.steps.sum(step => step.current))
@@ -235,6 +246,10 @@ proof fn totals_add_up(parts: [Part], ledgers: [Ledger]) {
     part => part.steps.sum(step => step.current),
     ledger => income(ledger.entries.items(), :current),
   )
+  prove parts.map(part => part.steps.sum(step => step.earlier))
+    == tallies.map(donors => donors.earlier.sum())
+  prove parts.map(part => part.steps.sum(step => step.current))
+    == tallies.map(donors => donors.current.sum())
 }
 
 proof fn step_adds_up(

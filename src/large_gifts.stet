@@ -6,7 +6,7 @@ import ./category { Category }
 import ./donors { Donors }
 import ./ledger { Ledger }
 import ./money { max_cents }
-import ./weights { donors_between, median_weight, weight, weights_of }
+import ./weights { current_below, donors_between, earlier_below, median_weight, weight, weights_of }
 
 // A large donor gave at least this many times as much as the median donor.
 const large_multiple = 10
@@ -57,6 +57,16 @@ pub data LargeGifts {
 
 // Returns none if no donor stands out.
 pub fn find(ledgers: [Ledger], bridge: Bridge, max_donors: Size) -> LargeGifts? {
+  // Whoever is set aside, large gifts are said to hide the trend just if the donors who aren't
+  // large moved in another direction than income did.
+  claim if max_donors > 0 and median_weight(bridge.donors) is some(median) {
+    earlier = earlier_below(bridge.donors, 10 * median)
+    current = current_below(bridge.donors, 10 * median)
+    (result?.effect != :hide)
+      == ((current < earlier) == (bridge.current < bridge.earlier)
+        and (current > earlier) == (bridge.current > bridge.earlier))
+  }
+
   claim if median_weight(bridge.donors) is some(median) {
     if result is some(gifts) {
       ranking = Ranking { least: 10 * median, measure: gifts.measure }

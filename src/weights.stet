@@ -2,7 +2,7 @@
 import parallel
 import sorted/numbers
 import ./donors { Donors }
-import ./money { max_cents }
+import ./money { Cents, max_cents }
 import ./sums { same_terms }
 
 // This goes by the larger of the two totals and not by the change, since a large gift that's the
@@ -42,6 +42,27 @@ pub simd fn donors_between(donors: Donors, low: Int, high: Int) -> List<Size> {
   }
 
   found
+}
+
+// What the donors whose weight is below `limit` gave in each span, less refunds.
+pub spec fn earlier_below(tallies: [Donors], limit: Int) -> Int {
+  tallies.sum(donors => sum_below(donors, donors.earlier, limit))
+}
+
+pub spec fn current_below(tallies: [Donors], limit: Int) -> Int {
+  tallies.sum(donors => sum_below(donors, donors.current, limit))
+}
+
+spec fn sum_below(donors: Donors, cents: [Cents], limit: Int) -> Int {
+  range_list(0, cents.size).sum(donor => part_below(donors, cents, limit, donor))
+}
+
+spec fn part_below(donors: Donors, cents: [Cents], limit: Int, donor: Int) -> Int {
+  if weights_of(donors).get(donor) is some(own) and own < limit {
+    cents.get(donor) else 0
+  } else {
+    0
+  }
 }
 
 // Counts the donors whose weight is above zero, and at most `high`.
