@@ -18,10 +18,6 @@
 - **What is "a few large gifts"?** Gifts are judged by donor, after refunds, so that a gift paid in
   parts counts and a refunded one doesn't. README.md has the thresholds, which are our choice.
   Anonymous rows can't be matched, so a large anonymous gift and its refund are two large donors.
-- **What if there are more large donors than `--large`?** The rest count as "Everyone else", so one of
-  them can decide which way that moved. Other donors than the largest are only tried for hiding the
-  trend, and not for distorting it. Judging against all who aren't large would avoid both, but in a
-  big charity the large donors are thousands, and not a few.
 - **Can one stray date finish a period?** Yes, if it's before today, as the file's last date is taken
   on trust. An export from June 2025 with a row mistyped as 2026 makes December's donors lapse in
   2025, with no warning, unless `--as-of` is given. A warning would need a limit on gaps in a file.
@@ -33,7 +29,8 @@
 4. Nobody is called lapsed merely because the current period is unfinished.
 5. The campaigns add up to the whole bridge, step by step.
 6. A row that can't be understood stops the report. It's never skipped or guessed at.
-7. If a few large gifts hide what everyone else did, the report says so.
+7. Unless `--large` is 0, the report says "hide" just when the donors who aren't large moved in
+   another direction than income.
 
 ## Other rules that a user would notice
 - A date counts as it's written. Whatever follows it after a `T` or a space is ignored, with any
@@ -52,5 +49,5 @@
   period are left out, and so is the whole table if no row has a campaign.
 - A large refund counts as a large gift does. The median leaves out donors with nothing in either
   period, and ties for the last large place go by name.
-- A change from a total of zero or less has no percentage. If just one of the two trends has none,
-  large gifts that don't hide the trend count as distorting it.
+- A change from a total of zero or less has no percentage. If income has one and a "Without" line
+  doesn't, or the reverse, large gifts that don't hide the trend count as distorting it.

@@ -79,13 +79,18 @@ means that the total is above zero.
 | Refunds only | Gave in neither, but was refunded more than they gave |
 | Anonymous | Rows with no donor. Each counts as one donor |
 
-A donor is *large* if their total in either period is at least ten times the median donor's. Large
-gifts *hide* the trend if income moves in another direction without the largest few, and *distort*
-it if the change differs by five percentage points or more.
+A donor is *large* if their total in either period is at least ten times the median donor's. The
+report sets the largest few aside, and says how income moved without them. If there are other large
+donors, they share a row, and another line says how it moved without them all. "Everyone else" has
+only the donors who aren't large.
 
-The largest may be steady, or cancel out. So if they hide nothing, but the donors who aren't large
-moved in another direction than income did, the report looks for the fewest large donors without whom
-its direction changes. If `--large` allows that many, they're set aside instead, and hide the trend.
+Large gifts *hide* the trend if everyone else moved in another direction than income did. Otherwise
+they *distort* it if either "Without" line differs from income in its direction, or by five percentage
+points or more.
+
+The largest may be steady, or cancel out. So if the trend is hidden, but income keeps its direction
+without them, the report looks for the fewest large donors without whom that changes. If `--large`
+allows that many, they're set aside instead.
 
 ## What's proved
 
@@ -105,8 +110,10 @@ report is worked out from those.
 - Each campaign's share of a step is the sum of its own gifts, and the shares add up to the step.
 - The donors who are set aside have at least ten times the median, and each is there once. They're
   the largest, as many as `--large` allows, or else up to that many who rose most or who fell most.
-  Everyone else is the whole less theirs. The verdict is *hide* just if the two moved in different
-  directions, and *distort* just as it's defined above.
+  Income without them is the whole less theirs.
+- Every large donor is counted, and everyone else is the plain sum over those who aren't large. Unless
+  `--large` is 0, the verdict is *hide* just if that moved in another direction than income, and
+  *distort* just as it's defined above.
 
 **From a row's cells to the ledgers**
 - Both readers take a date, an amount and its sign as they're written. The plain one refuses any
@@ -130,6 +137,7 @@ the file's bytes to the report. These are only tested:
 - Numbering the campaigns, checking the currency, and making each anonymous row a donor of its own.
 - That the fewest large donors who hide the trend are found, when they aren't the largest.
 - Reading the options, and choosing the as-of date.
+- The row for the other large donors, and when it and the fourth line are shown.
 - Turning the figures into text, the order of the campaigns, the large donors' names and ties between
   them, and the notes.
 

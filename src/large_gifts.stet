@@ -6,7 +6,10 @@ import ./category { Category }
 import ./donors { Donors }
 import ./ledger { Ledger }
 import ./money { max_cents }
-import ./weights { current_below, donors_between, earlier_below, median_weight, weight, weights_of }
+import ./weights {
+  count_from, current_below, donors_between, earlier_below, median_weight, split_at, weight,
+  weights_of,
+}
 
 // A large donor gave at least this many times as much as the median donor.
 const large_multiple = 10
@@ -16,7 +19,9 @@ const distorting_points = 5
 
 pub data Trend { earlier: Int, current: Int }
 
-fn Trend.direction(self) -> Int { (@current - @earlier).sign() }
+fn Trend.change(self) -> Int { @current - @earlier }
+
+fn Trend.direction(self) -> Int { @change().sign() }
 
 // What the large gifts do to the trend that everyone else shows.
 pub type Effect = hide | distort | agree
@@ -47,16 +52,29 @@ pub data LargeDonor {
   candidate: Candidate,
 }
 
-// The highest score comes first.
+// The few large donors that the report names, from the highest score down, and income without them.
+pub data SetAside { measure: Measure, donors: List<LargeDonor>, remainder: Trend }
+
 pub data LargeGifts {
-  measure: Measure,
-  donors: List<LargeDonor>,
-  everyone_else: Trend,
+  few: SetAside,
+  large_count: Int,      // This includes those who aren't set aside.
+  everyone_else: Trend,  // The donors who aren't large.
   effect: Effect,
+}
+
+// Returns what the large donors who aren't set aside gave, if there are any.
+pub fn LargeGifts.other_large(self) -> Trend? {
+  if @large_count == @few.donors.size { return none }
+  Trend {
+    earlier: @few.remainder.earlier - @everyone_else.earlier,
+    current: @few.remainder.current - @everyone_else.current,
+  }
 }
 
 // Returns none if no donor stands out.
 pub fn find(ledgers: [Ledger], bridge: Bridge, max_donors: Size) -> LargeGifts? {
+  spec income = Trend { earlier: bridge.earlier, current: bridge.current }
+
   // Whoever is set aside, large gifts are said to hide the trend just if the donors who aren't
   // large moved in another direction than income did.
   claim if max_donors > 0 and median_weight(bridge.donors) is some(median) {
@@ -69,9 +87,17 @@ pub fn find(ledgers: [Ledger], bridge: Bridge, max_donors: Size) -> LargeGifts? 
 
   claim if median_weight(bridge.donors) is some(median) {
     if result is some(gifts) {
-      ranking = Ranking { least: 10 * median, measure: gifts.measure }
-      places = if gifts.measure == :size { max_donors } else { min(gifts.donors.size, max_donors) }
-      are_largest(gifts.donors, bridge.donors, ranking, places)
+      few = gifts.few
+      places = if few.measure == :size { max_donors } else { min(few.donors.size, max_donors) }
+      are_largest(
+        few.donors,
+        bridge.donors,
+        Ranking { least: 10 * median, measure: few.measure },
+        places,
+      )
+        and gifts.large_count == count_from(bridge.donors, 10 * median)
+        and gifts.everyone_else.earlier == earlier_below(bridge.donors, 10 * median)
+        and gifts.everyone_else.current == current_below(bridge.donors, 10 * median)
     } else {
       are_largest([], bridge.donors, Ranking { least: 10 * median, measure: :size }, max_donors)
     }
@@ -79,80 +105,107 @@ pub fn find(ledgers: [Ledger], bridge: Bridge, max_donors: Size) -> LargeGifts? 
     result is none
   }
 
-  claim if result is some(gifts) { gifts.adds_up_to(bridge) }
+  claim if result is some(gifts) { gifts.few.adds_up_to(bridge) }
 
   // The largest are only passed over for others who hide the trend.
-  claim if result is some(gifts) { gifts.measure == :size or gifts.effect == :hide }
+  claim if result is some(gifts) and gifts.few.measure != :size {
+    gifts.effect == :hide and effect_on(gifts.few.remainder, income) == :hide
+  }
+
+  // The picture is only said to be the same if it's so without the few, and without them all.
+  claim if result is some(gifts) {
+    (gifts.effect == :agree)
+      == (effect_on(gifts.few.remainder, income) == :agree
+        and effect_on(gifts.everyone_else, income) == :agree)
+  }
 
   if max_donors == 0 { return none }
   least = large_multiple * try median_weight(bridge.donors)
-  largest = set_aside(ledgers, bridge, Ranking { least, measure: :size }, max_donors)
-  if largest.donors.is_empty() { return none }
+  var few = set_aside(ledgers, bridge, Ranking { least, measure: :size }, max_donors)
+  if few.donors.is_empty() {
+    proof nobody_is_large(bridge.donors, least)
+    proof weights.all_are_below(bridge.donors, least)
+    return none
+  }
+
+  split = split_at(bridge.donors, least)
+  everyone_else = Trend { earlier: split.earlier, current: split.current }
+  whole = Trend { earlier: bridge.earlier, current: bridge.current }
 
   // The largest may be steady, or cancel out, while others hide the trend.
-  if largest.effect != :hide
-      and fewest_that_hide(bridge, least) is some((measure, count))
-      and count <= max_donors {
-    movers = set_aside(ledgers, bridge, Ranking { least, measure }, count)
-    if movers.effect != :hide { panic("that many were found to hide the trend") }
-    return movers
+  if everyone_else.direction() != whole.direction()
+      and few.remainder.direction() == whole.direction() {
+    ranking = Ranking {
+      least,
+      measure: if whole.change() > everyone_else.change() { :rise } else { :fall },
+    }
+
+    count = fewest_that_hide(bridge, ranking)
+    if count <= max_donors {
+      few = set_aside(ledgers, bridge, ranking, count)
+      if few.remainder.direction() == whole.direction() {
+        panic("that many were found to hide the trend")
+      }
+    }
   }
 
-  largest
+  effect = verdict(effect_on(everyone_else, whole), effect_on(few.remainder, whole))
+  LargeGifts { few, large_count: split.large_count, everyone_else, effect }
 }
 
-// If the ordinary donors didn't move as income did, returns which way the large ones pulled it, and
-// how few of them have to go to change its direction.
-fn fewest_that_hide(bridge: Bridge, least: Int) -> (Measure, Size)? {
-  rises = scores_in(bridge.donors, Ranking { least, measure: :rise })
-  falls = scores_in(bridge.donors, Ranking { least, measure: :fall })
-  ordinary_change = bridge.change() - rises.sum() + falls.sum()
-  if ordinary_change.sign() == bridge.change().sign() { return none }
-
-  (measure, scores) = if bridge.change() > ordinary_change {
-    (Measure.rise, rises)
-  } else {
-    (Measure.fall, falls)
+proof fn nobody_is_large(tallies: [Donors], least: Int) {
+  require least > 0, are_largest([], tallies, Ranking { least, measure: :size }, 1)
+  claim every donors in tallies {
+    every own in weights_of(donors) { own < least }
   }
 
+  prove every ledger in 0..tallies.size {
+    every donor in 0..weights_of(tallies[ledger]).size {
+      weights_of(tallies[ledger])[donor] < least
+    }
+  } by {
+    candidate = Candidate { score: weights_of(tallies[ledger])[donor], ledger, donor }
+    prove not candidate.is_large(tallies, Ranking { least, measure: :size })
+  }
+}
+
+// What's left without a few may turn on the other large donors, so it can't show a hidden trend.
+table verdict(of_all: Effect, of_few: Effect) -> Effect {
+  :hide  | _      => :hide
+  :agree | :agree => :agree
+  _      | _      => :distort
+}
+
+// Returns how few of the large donors who pulled income away from everyone else's direction have to
+// go to change it.
+fn fewest_that_hide(bridge: Bridge, ranking: Ranking) -> Size {
+  scores = candidates_from(bridge.donors, ranking).map(candidate => candidate.score)
   var pull = 0
   for at, score in scores.sorted().reversed() {
     pull += score
-    if pull >= bridge.change().abs() { return (measure, at + 1) }
+    if pull >= bridge.change().abs() { return at + 1 }
   }
 
   panic("everyone else pulled the other way, so these make up the whole change")
 }
 
-fn scores_in(tallies: [Donors], ranking: Ranking) -> List<Int> {
-  candidates_from(tallies, ranking).map(candidate => candidate.score)
-}
-
-fn set_aside(ledgers: [Ledger], bridge: Bridge, ranking: Ranking, max_donors: Size) -> LargeGifts {
+fn set_aside(ledgers: [Ledger], bridge: Bridge, ranking: Ranking, max_donors: Size) -> SetAside {
   require max_donors > 0
   claim are_largest(result.donors, bridge.donors, ranking, max_donors)
   claim result.measure == ranking.measure and result.adds_up_to(bridge)
 
   donors = largest_donors(ledgers, bridge.donors, ranking, max_donors)
-  everyone_else = Trend {
+  remainder = Trend {
     earlier: bridge.earlier - donors.sum(donor => donor.earlier),
     current: bridge.current - donors.sum(donor => donor.current),
   }
 
-  whole = Trend { earlier: bridge.earlier, current: bridge.current }
-  LargeGifts {
-    measure: ranking.measure,
-    donors,
-    everyone_else,
-    effect: effect_on(everyone_else, whole),
-  }
+  SetAside { measure: ranking.measure, donors, remainder }
 }
 
-spec fn LargeGifts.adds_up_to(self, bridge: Bridge) -> Bool {
-  @everyone_else.earlier + @donors.sum(donor => donor.earlier) == bridge.earlier
-    and @everyone_else.current + @donors.sum(donor => donor.current) == bridge.current
-    and @effect
-      == effect_on(@everyone_else, Trend { earlier: bridge.earlier, current: bridge.current })
+spec fn SetAside.adds_up_to(self, bridge: Bridge) -> Bool {
+  @remainder.earlier + @donors.sum(donor => donor.earlier) == bridge.earlier
+    and @remainder.current + @donors.sum(donor => donor.current) == bridge.current
 }
 
 // Each of these donors is large, and is there once, with their own figures. A large donor is only
@@ -295,11 +348,11 @@ fn ranked(candidates: [Candidate], ledgers: [Ledger], tallies: [Donors]) -> List
   large
 }
 
-fn effect_on(everyone_else: Trend, whole: Trend) -> Effect {
-  spec rest_change = everyone_else.current - everyone_else.earlier
+fn effect_on(rest: Trend, whole: Trend) -> Effect {
+  spec rest_change = rest.current - rest.earlier
   spec whole_change = whole.current - whole.earlier
 
-  // A fall among everyone else is never passed off as a rise or as no change, nor a rise as a fall.
+  // A fall among the rest is never passed off as a rise or as no change, nor a rise as a fall.
   // Nor are large gifts blamed when both moved the same way.
   claim (result != :hide)
     == ((rest_change < 0) == (whole_change < 0) and (rest_change > 0) == (whole_change > 0))
@@ -307,16 +360,16 @@ fn effect_on(everyone_else: Trend, whole: Trend) -> Effect {
   // They then distort it if the percentages are five points apart, or if there's only one.
   claim if result != :hide {
     (result == :distort)
-      == if everyone_else.earlier > 0 and whole.earlier > 0 {
-        100 * (rest_change * whole.earlier - whole_change * everyone_else.earlier).abs()
-          >= 5 * everyone_else.earlier * whole.earlier
+      == if rest.earlier > 0 and whole.earlier > 0 {
+        100 * (rest_change * whole.earlier - whole_change * rest.earlier).abs()
+          >= 5 * rest.earlier * whole.earlier
       } else {
-        (everyone_else.earlier > 0) != (whole.earlier > 0)
+        (rest.earlier > 0) != (whole.earlier > 0)
       }
   }
 
-  if everyone_else.direction() != whole.direction() { return :hide }
-  if are_far_apart(everyone_else, whole) { :distort } else { :agree }
+  if rest.direction() != whole.direction() { return :hide }
+  if are_far_apart(rest, whole) { :distort } else { :agree }
 }
 
 // Compares the two percentages exactly. If only one trend has a percentage, they're far apart.

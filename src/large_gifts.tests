@@ -1,6 +1,7 @@
 import ./helpers { Gifts, whole_2025 }
 
-// Twenty ordinary donors give 100 in 2024 and `usual` in 2025, beside these others.
+// Twenty ordinary donors give 100 in 2024 and `usual` in 2025, beside these others. Returns who is
+// set aside, income without them, and the verdict.
 fn large_among(
   usual: Int,
   others: [(Str, Int, Int)],
@@ -21,7 +22,7 @@ fn large_among(
 
   books = gifts.books(whole_2025())
   found = try find(books.ledgers, bridge.build(books), max_donors)
-  (found.donors.map(donor => donor.name), found.everyone_else, found.effect)
+  (found.few.donors.map(donor => donor.name), found.few.remainder, found.effect)
 }
 
 fn trend(earlier: Int, current: Int) -> Trend { Trend { earlier, current } }

@@ -225,8 +225,9 @@ test "the printed large gifts are those of the plain version" (
   with_tool(() => {
     paragraphs = paragraphs_for(rows, question, "--large {most}")
     expected = question.large_gifts(rows, most)
-    expect paragraphs[0].get(1) == expected?.0
-    expect paragraphs.first_where(lines => lines[0].starts_with("Large gifts")) == expected?.1
+    expect paragraphs[0].get(1) == expected?.verdict
+    expect paragraphs[0].get(3) == expected?.without_all
+    expect paragraphs.first_where(lines => lines[0].starts_with("Large gifts")) == expected?.lines
   })
 }
 
@@ -421,5 +422,19 @@ test "large gifts don't change the picture if both lines agree with income" with
 
       - New means no earlier gift in the file, which begins on 2024-01-01.
       """)
+  })
+}
+
+test "the large donors are counted with separators, even if they're steady" with scenarios {
+  var rows = ""
+  for n in 0..2001 {
+    amount = if n < 1000 { 10 } else { 1 }
+    rows.add("2024-01-01,d{n},{amount}\n2025-01-01,d{n},{amount}\n")
+  }
+
+  with_tool(() => {
+    output = printed("", rows)
+    expect output.contains("\nWithout all 1,000 large donors, income didn't change.\n")
+    expect output.contains("\nOther large donors 9,950.00 9,950.00 0.00\nEveryone else 1,001.00 ")
   })
 }

@@ -177,13 +177,17 @@ fn given_to(appeal: Appeal, rows: [Row]) -> List<Row> { rows.filter(row => row.a
 
 fn Question.weight(self, own: [Row]) -> Int { max(@earlier(own).abs(), @current(own).abs()) }
 
-// Returns the verdict on the large gifts and their table, if any donor is large.
-pub fn Question.large_gifts(self, rows: [Row], most: Int) -> (Text, List<Text>)? {
+// `without_all` is the report's fourth line.
+pub data LargeGifts { verdict: Text, without_all: Text?, lines: List<Text> }
+
+// Returns none if no donor is large.
+pub fn Question.large_gifts(self, rows: [Row], most: Int) -> LargeGifts? {
   donors = by_donor(rows)
     .filter(own => @weight(own) > 0)
     .sorted_by(own => (-@weight(own), own[0].who.id, @earlier(own), @current(own)))
   median = @weight(try donors.get(donors.size / 2))
-  chosen = @set_aside(donors, donors.count(own => @weight(own) >= 10 * median), most)
+  large_count = donors.count(own => @weight(own) >= 10 * median)
+  chosen = @set_aside(donors, large_count, most)
   if chosen.is_empty() { return none }
 
   var lines: List<Text> = ["Large gifts Earlier Current Change"]
@@ -194,9 +198,25 @@ pub fn Question.large_gifts(self, rows: [Row], most: Int) -> (Text, List<Text>)?
     lines.push("{name} {@amounts(own)} {kind.label}")
   }
 
-  rest = without(donors, chosen)
-  lines.push("Everyone else {@amounts(rest)}")
-  ("Large gifts {@verdict(rows, rest)}.", lines)
+  ordinary = donors[large_count..].flatten()
+  var without_all: Text? = none
+  if chosen.size < large_count {
+    without_all = "Without all {large_count} large donors, income {@movement(ordinary)}."
+    lines.push("Other large donors {@amounts(without(donors[..large_count], chosen))}")
+  }
+
+  lines.push("Everyone else {@amounts(ordinary)}")
+  verdict = "Large gifts {@verdict(rows, without(donors, chosen), ordinary)}."
+  LargeGifts { verdict, without_all, lines }
+}
+
+fn Question.movement(self, rows: [Row]) -> Text {
+  (earlier, change) = (@earlier(rows), @change(rows))
+  if change == 0 { return "didn't change" }
+  (verb, sign) = if change > 0 { ("rose", "+") } else { ("fell", "-") }
+  if earlier <= 0 { return "{verb} by {amount(change.abs())}" }
+  tenths = (2000 * change.abs() + earlier) / (2 * earlier)
+  "{verb} by {amount(change.abs())} ({sign}{(tenths / 10).with_commas()}.{tenths % 10}%)"
 }
 
 // Returns positions in `donors`, of which the first `large_count` are large.
@@ -228,15 +248,19 @@ fn without(donors: [List<Row>], positions: [Int]) -> List<Row> {
   rows
 }
 
-fn Question.verdict(self, rows: [Row], rest: [Row]) -> Str {
-  if @change(rows).sign() != @change(rest).sign() { return "hide the broader trend" }
-  is_distorted = match (@percent(rows), @percent(rest)) {
+fn Question.verdict(self, rows: [Row], rest: [Row], ordinary: [Row]) -> Str {
+  if @change(rows).sign() != @change(ordinary).sign() { return "hide the broader trend" }
+  is_distorted = @differ(rows, rest) or @differ(rows, ordinary)
+  if is_distorted { "distort the broader trend" } else { "don't change the picture" }
+}
+
+fn Question.differ(self, rows: [Row], rest: [Row]) -> Bool {
+  if @change(rows).sign() != @change(rest).sign() { return true }
+  match (@percent(rows), @percent(rest)) {
     (some(a), some(b)) => (a - b).abs() > 5.0 - 1e-11
     (none, none) => false
     else => true
   }
-
-  if is_distorted { "distort the broader trend" } else { "don't change the picture" }
 }
 
 fn Question.percent(self, rows: [Row]) -> F64? {

@@ -5,7 +5,7 @@ import ./bridge { Bridge }
 import ./campaigns { Breakdown }
 import ./category { Category }
 import ./caveats
-import ./large_gifts { LargeGifts }
+import ./large_gifts { LargeGifts, Trend }
 import ./money { amount_text, change_text, percent_text }
 import ./period { Comparison }
 import ./waterfall
@@ -30,8 +30,8 @@ fn headline(bridge: Bridge, large: LargeGifts?) -> Text {
     :agree => "don't change the picture"
   }
 
-  count = gifts.donors.size
-  who = if gifts.measure != :size {
+  count = gifts.few.donors.size
+  who = if gifts.few.measure != :size {
     count.with_noun("large donor", "large donors")
   } else if count == 1 {
     "the largest donor"
@@ -39,8 +39,16 @@ fn headline(bridge: Bridge, large: LargeGifts?) -> Text {
     "the {count} largest donors"
   }
 
-  rest = movement(gifts.everyone_else.earlier, gifts.everyone_else.current)
-  "{whole}Large gifts {verdict}.\nWithout {who}, income {rest}.\n"
+  var lines = "{whole}Large gifts {verdict}.\n{without(who, gifts.few.remainder)}"
+  if gifts.other_large() is not none {
+    lines.add(without("all {gifts.large_count.with_commas()} large donors", gifts.everyone_else))
+  }
+
+  lines
+}
+
+fn without(who: Str, rest: Trend) -> Text {
+  "Without {who}, income {movement(rest.earlier, rest.current)}.\n"
 }
 
 fn dates(comparison: Comparison) -> Text {
@@ -112,11 +120,15 @@ fn campaigns_table(names: [Text], breakdown: Breakdown) -> Text {
 
 fn large_gifts_table(gifts: LargeGifts) -> Text {
   var rows: List<List<Text>> = [["Large gifts", "Earlier", "Current", "Change"]]
-  for donor in gifts.donors {
+  for donor in gifts.few.donors {
     name = if donor.name.is_empty() { "(no name)" } else { donor.name[..] }
     var row = amounts_row("  {name}", donor.earlier, donor.current)
     row.push(donor.category.label)
     rows.push(row)
+  }
+
+  if gifts.other_large() is some(others) {
+    rows.push(amounts_row("Other large donors", others.earlier, others.current))
   }
 
   rows.push(amounts_row("Everyone else", gifts.everyone_else.earlier, gifts.everyone_else.current))

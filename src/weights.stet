@@ -1,4 +1,4 @@
-// Says how large each donor is, and finds the median.
+// Says how large each donor is, finds the median, and adds up the donors who aren't large.
 import parallel
 import sorted/numbers
 import ./donors { Donors }
@@ -44,6 +44,10 @@ pub simd fn donors_between(donors: Donors, low: Int, high: Int) -> List<Size> {
   found
 }
 
+pub spec fn count_from(tallies: [Donors], limit: Int) -> Int {
+  tallies.sum(donors => weights_of(donors).count(own => own >= limit))
+}
+
 // What the donors whose weight is below `limit` gave in each span, less refunds.
 pub spec fn earlier_below(tallies: [Donors], limit: Int) -> Int {
   tallies.sum(donors => sum_below(donors, donors.earlier, limit))
@@ -63,6 +67,57 @@ spec fn part_below(donors: Donors, cents: [Cents], limit: Int, donor: Int) -> In
   } else {
     0
   }
+}
+
+pub proof fn all_are_below(tallies: [Donors], limit: Int) {
+  require every donors in tallies {
+    every own in weights_of(donors) { own < limit }
+  }
+
+  decreases tallies.size
+  claim earlier_below(tallies, limit) == tallies.sum(donors => donors.earlier.sum())
+  claim current_below(tallies, limit) == tallies.sum(donors => donors.current.sum())
+
+  if tallies.last() is some(last) {
+    all_are_below(tallies[..tallies.size - 1], limit)
+    prove sum_below(last, last.earlier, limit) == last.earlier.sum()
+    prove sum_below(last, last.current, limit) == last.current.sum()
+  }
+}
+
+// How many donors are large, and what all the others gave.
+pub data Split { large_count: Int = 0, earlier: Int = 0, current: Int = 0 }
+
+// A donor is large if their weight is at least `limit`.
+pub fn split_at(tallies: [Donors], limit: Int) -> Split {
+  claim result.large_count == count_from(tallies, limit)
+  claim result.earlier == earlier_below(tallies, limit)
+  claim result.current == current_below(tallies, limit)
+
+  parts = parallel.map(tallies, donors => split_ledger(donors, limit))
+  Split {
+    large_count: parts.sum(part => part.large_count),
+    earlier: parts.sum(part => part.earlier),
+    current: parts.sum(part => part.current),
+  }
+}
+
+fn split_ledger(donors: Donors, limit: Int) -> Split {
+  claim result.large_count == weights_of(donors).count(own => own >= limit)
+  claim result.earlier == sum_below(donors, donors.earlier, limit)
+  claim result.current == sum_below(donors, donors.current, limit)
+
+  var split = Split {}
+  for donor in 0..donors.categories.size {
+    if weight(donors, donor) >= limit {
+      split.large_count += 1
+    } else {
+      split.earlier += donors.earlier[donor]
+      split.current += donors.current[donor]
+    }
+  }
+
+  split
 }
 
 // Counts the donors whose weight is above zero, and at most `high`.
