@@ -438,3 +438,52 @@ test "the large donors are counted with separators, even if they're steady" with
     expect output.contains("\nOther large donors 9,950.00 9,950.00 0.00\nEveryone else 1,001.00 ")
   })
 }
+
+test "a gift that was paid back after the cut-off doesn't make its donor lapse" with scenarios {
+  file = """
+    date,donor,amount,campaign
+    2024-01-01,bo,50,Food
+    2024-04-01,cy,80,Food
+    2024-04-02,di,60,Roof
+    2024-05-10,ann,100,Roof
+    2024-06-10,ed,40,Food
+    2024-06-16,ed,-40,Food
+    2024-06-20,ann,-100,Roof
+    2024-07-01,cy,-79.99,Food
+    2024-11-01,di,60,Roof
+    2024-11-05,di,-60,Roof
+    2025-06-15,bo,50,Food
+    """
+  with_tool(() => {
+    expect_report("--as-of 2025-06-15", file, """
+      Online income fell by 280.00 (-84.8%).
+
+      Earlier: 2024-01-01 to 2024-06-15
+      Current: 2025-01-01 to 2025-06-15 (unfinished)
+
+                        Donors   Change   Total
+      Earlier income                     330.00
+        New                  0     0.00  330.00
+        Returning            0     0.00  330.00
+        Gave more            0     0.00  330.00
+        Gave the same        1     0.00  330.00
+        Gave less            0     0.00  330.00
+        Lapsed               2  -140.00  190.00              ------------
+        Refunded later       2  -140.00   50.00  ------------
+      Current income            -280.00   50.00
+
+      By campaign       Earlier  Current   Change
+      Roof               160.00     0.00  -160.00
+        Lapsed            60.00     0.00   -60.00
+        Refunded later   100.00     0.00  -100.00
+      Food               170.00    50.00  -120.00
+        Gave the same     50.00    50.00     0.00
+        Lapsed            80.00     0.00   -80.00
+        Refunded later    40.00     0.00   -40.00
+
+      - Both years stop at the same date. The rest of the earlier period brought in -219.99.
+      - Refunded later: last year's gift was paid back in the rest of the earlier period.
+      - New means no earlier gift in the file, which begins on 2024-01-01.
+      """)
+  })
+}
