@@ -1,5 +1,5 @@
 import time { Date }
-import ./helpers { Gifts, compare_2025 }
+import ./helpers { Gifts, compare_2025, whole_2025 }
 import ./period { Comparison, day_of }
 
 fn categories_in(export: Gifts, comparison: Comparison) -> List<Category> {
@@ -93,4 +93,22 @@ test "whoever has lapsed in mid-year has an overdue gift that wasn't given back"
 
 fn before_mid_june(days: DaysAgo) -> Int {
   day_of(Date { year: 2024, month: 6, day: 15 }.plus_days(-days) else panic("a date"))
+}
+
+// Few amounts, so that refunds often cancel gifts exactly.
+type Amount = Int where -2 <= it <= 2
+type MidYear = Int where 1 <= it <= 11
+
+// `last_year` has a gift, a refund or nothing for each month.
+test "whoever has lapsed in mid-year still has at its end, if they have no more rows" (
+  last_year: [Amount; 12],
+  this_year: Amount,
+  month: MidYear,
+) {
+  var export = Gifts()
+  for at, cents in last_year { export.add(2024_01_10 + 100 * at, "ann", "", cents) }
+  export.add(2025_01_01, "ann", "", this_year)
+  if categories_in(export, compare_2025(Date { year: 2025, month, day: 15 })).has(:lapsed) {
+    expect categories_in(export, whole_2025()) == [:lapsed]
+  }
 }
