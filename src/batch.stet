@@ -83,7 +83,7 @@ pub fn Batch.add(edit self, name: [u8], hash: u32, entry: Entry) {
 // Does the same as `add` for a small gift, whose donor is the first `size` bytes of `text`.
 pub inline fn Batch.add_small(edit self, text: [u8], size: Size, hash: u32, gift: Gift) {
   spec payment = payment_of(text[..size], hash, entry_of(gift, 0))
-  require size < 64, text.size == 64, (gift & 3) == 0
+  require size < 64, text.size == 64, (gift & 1) == 0
   proved require hash == hashed(text[..size])
   claim @payments == old @payments + [payment]
 

@@ -136,7 +136,7 @@ simd fn find_odd(days: [u32]) -> Int? {
   none
 }
 
-// Says whether any row that counts is in one of the two spans.
+// Says whether any row that counts is in one of the calendar's spans.
 pub simd fn Block.meets(self, calendar: Calendar) -> Bool {
   claim result or every at in 0..@count { @cents[at] == 0 or not calendar.is_in_spans(@days[at]) }
 

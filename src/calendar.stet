@@ -3,18 +3,21 @@ import time { Date }
 import ./period { Comparison, Day, Span, day_of, one_year }
 
 pub type When =
-  | before       // Before the current span, but not in the earlier one. It only shows a history.
-  | overdue      // A gift in the earlier span that should have been repeated, or any refund there.
-  | not_overdue  // Any other gift in the earlier span.
+  | before        // Before the current period, but not in the earlier one. It only shows a history.
+  | overdue       // A gift in the earlier span that should have been repeated, or any refund there.
+  | not_overdue   // Any other gift in the earlier span.
+  | earlier_rest  // In the earlier period, but after its span. It's in neither total.
   | current
 
 pub fn When.is_earlier(self) -> Bool { self is :overdue | :not_overdue }
 
 pub data Calendar { earlier: Span, earlier_rest: Span, current: Span, overdue_through: Day }
-  where earlier.last < current.first <= current.last + 1
+  where earlier.last < current.first <= current.last + 1,
+    earlier.last < earlier_rest.first and earlier_rest.last < current.first
 
 pub fn Calendar.of(comparison: Comparison) -> Calendar {
   claim result.earlier == comparison.earlier and result.current == comparison.current
+  claim result.earlier_rest == comparison.earlier_rest
   claim result.overdue_through == comparison.overdue_through
 
   // In an unfinished period, a gift is only overdue once its anniversary has come in that period.
@@ -52,18 +55,23 @@ pub fn Calendar.empty() -> Calendar {
 }
 
 pub spec fn Calendar.is_in_spans(self, day: Int) -> Bool {
-  @earlier.first <= day <= @earlier.last or @current.first <= day <= @current.last
+  @earlier.first <= day <= @earlier.last
+    or @earlier_rest.first <= day <= @earlier_rest.last
+    or @current.first <= day <= @current.last
 }
 
-// Says whether either span has any of these days.
+// Says whether any of the three spans has any of these days.
 pub fn Calendar.meets(self, days: Span) -> Bool {
-  [@earlier, @current].any(span => span.first <= days.last and days.first <= span.last)
+  [@earlier, @earlier_rest, @current].any(
+    span => span.first <= days.last and days.first <= span.last
+  )
 }
 
 // Returns none for a day after the current span.
 pub inline fn Calendar.when(self, day: Day, cents: Int) -> When? {
   claim (result == :current) == @current.has(day)
   claim (result is some(when) and when.is_earlier()) == @earlier.has(day)
+  claim (result == :earlier_rest) == @earlier_rest.has(day)
   claim (result is some(when) and when != :current) == (day < @current.first)
 
   // The file doesn't say which gift a refund is for, so even a recent one may undo an overdue gift.
@@ -80,12 +88,15 @@ pub inline fn Calendar.when_so_far(self, day: Day, cents: Int) -> When {
 // The position of that in `When`, which vector code can work out for 16 days at once.
 pub inline fn Calendar.when_number(self, day: i32, is_refund: Bool) -> u32 {
   is_earlier = (i32(@earlier.first) <= day) & (day <= i32(@earlier.last))
+  is_rest = (i32(@earlier_rest.first) <= day) & (day <= i32(@earlier_rest.last))
   is_overdue = (day <= i32(@overdue_through)) | is_refund
   earlier = if is_overdue { number_of(:overdue) } else { number_of(:not_overdue) }
   if day >= i32(@current.first) {
     number_of(:current)
   } else if is_earlier {
     earlier
+  } else if is_rest {
+    number_of(:earlier_rest)
   } else {
     number_of(:before)
   }

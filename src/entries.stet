@@ -6,9 +6,13 @@ import ./money { Cents }
 // `campaign` is one in the books.
 pub data Entry { cents: Cents, when: When, donor: u32, campaign: u32 }
 
-// All of an entry but its donor. From the low end, it has 2 bits that are left for the donor, 2 for
-// `when`, 8 for the campaign and 20 for the amount.
+// All of an entry but its donor. From the low end, it has a bit that's clear, 3 for `when`, 8 for
+// the campaign and 20 for the amount.
 pub type Gift = u32
+
+// The first bit of `when` is set unless that's `before`, and the other two then say which it is. A
+// page never has a gift from before, so it can use the two low bits for the donor.
+const kept_bit: Gift = 2
 
 const amount_limit = 1 << 19
 const campaign_limit = 1 << 8
@@ -19,9 +23,9 @@ pub inline fn is_small(cents: Int, campaign: u32) -> Bool {
   (-amount_limit <= cents) & (cents < amount_limit) & (campaign < campaign_limit)
 }
 
-// A Gift with these contents, whose bits for the donor are clear.
+// A Gift with these contents, and no bits of a donor's.
 pub spec fn is_gift_of(gift: Gift, cents: Int, when: When, campaign: u32) -> Bool {
-  (gift & 3) == 0
+  (gift & 1) == 0
     and cents_of(gift) == cents
     and when_of(gift) == when
     and campaign_of(gift) == campaign
@@ -33,7 +37,8 @@ pub inline fn pack(cents: i32, when_number: u32, campaign: u32) -> Gift {
     is_gift_of(result, cents, when, campaign)
   }
 
-  (u32.wrap(cents) <<% 12) | (campaign <<% 4) | (when_number <<% 2)
+  when_bits = if when_number == Int(When.before) { 0 } else { ((when_number - 1) <<% 2) | kept_bit }
+  (u32.wrap(cents) <<% 12) | (campaign <<% 4) | when_bits
 }
 
 pub fn gift_of(cents: Int, when: When, campaign: u32) -> Gift {
@@ -56,7 +61,7 @@ pub inline fn can_merge(a: Gift, b: Gift) -> Bool {
 }
 
 pub inline fn merge(a: Gift, b: Gift) -> Gift {
-  claim if can_merge(a, b) and (b & 3) == 0 {
+  claim if can_merge(a, b) and (b & 1) == 0 {
     is_gift_of(result, cents_of(a) + cents_of(b), when_of(b), campaign_of(b))
   }
 
@@ -65,7 +70,9 @@ pub inline fn merge(a: Gift, b: Gift) -> Gift {
 
 inline fn cents_of(gift: Gift) -> i32 { i32.wrap(gift) >> 12 }
 
-pub inline fn when_of(gift: Gift) -> When { When.all[Int((gift >> 2) & 3)] }
+pub inline fn when_of(gift: Gift) -> When {
+  if (gift & kept_bit) == 0 { :before } else { When.all[1 + Int((gift >> 2) & 3)] }
+}
 
 inline fn campaign_of(gift: Gift) -> u32 { (gift >> 4) & 0xff }
 
@@ -85,7 +92,7 @@ inline fn Page.at(self, at: Int) -> Entry {
 }
 
 inline fn stored_entry(gift: Gift, donor: u16) -> Entry {
-  entry_of(gift, ((gift & 3) << 16) | donor)
+  entry_of(gift | kept_bit, ((gift & 3) << 16) | donor)
 }
 
 // The small entries come first. Pages, unlike one long list, are never copied as they grow.
@@ -125,7 +132,7 @@ pub fn Entries.list(self) -> List<Entry> {
 pub fn Entries.push(edit self, entry: Entry) {
   claim is_permutation(@items(), (old self).items() + [entry])
 
-  if is_small(entry.cents, entry.campaign) and entry.donor < donor_limit {
+  if is_small(entry.cents, entry.campaign) and entry.donor < donor_limit and entry.when != :before {
     @extend([gift_of(entry.cents, entry.when, entry.campaign)], [entry.donor])
   } else {
     @large.push(entry)
@@ -133,7 +140,7 @@ pub fn Entries.push(edit self, entry: Entry) {
 }
 
 // Says whether a page has room for both a gift and its donor.
-pub spec fn fits(gift: Gift, donor: u32) -> Bool { (gift & 3) == 0 and donor < donor_limit }
+pub spec fn fits(gift: Gift, donor: u32) -> Bool { (gift & 3) == kept_bit and donor < donor_limit }
 
 pub spec fn can_store(gifts: [Gift], donors: [u32]) -> Bool {
   donors.size == gifts.size and every at, gift in gifts { fits(gift, donors[at]) }
@@ -197,7 +204,7 @@ inline fn Page.write(edit self, start: Size, gifts: [Gift], donors: [u32]) {
       every at in start..start + k { @at(at) == entry_of(gifts[at - start], donors[at - start]) }
     }
 
-    @gifts[start + k] = gifts[k] | (donors[k] >> 16)
+    @gifts[start + k] = (gifts[k] & ~kept_bit) | (donors[k] >> 16)
     @donors[start + k] = u16.wrap(donors[k])
   }
 }

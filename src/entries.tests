@@ -52,3 +52,9 @@ test "gifts merge just if they're alike and their sum fits" (
   if can_merge(first, second) { expect merge(first, second) == gift_of(a + b, :current, 255) }
   expect not can_merge(no_gift, first)
 }
+
+test "a gift keeps each kind of date, beside any amount and campaign" (cents: Small, campaign: u8) {
+  when = each(When.all)
+  expect entry_of(gift_of(cents, when, campaign), 7) == Entry { cents, when, donor: 7, campaign }
+  expect when == :before or not can_merge(no_gift, gift_of(cents, when, campaign))
+}

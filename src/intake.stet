@@ -54,9 +54,9 @@ pub CampaignNumbers is Campaigns {
 // The more rows a ledger takes at once, the more of their lookups share a page of memory.
 const batch_rows = 960
 
-// Rows outside the two spans only matter to the ledgers if they show that a donor isn't new. So
-// once the spans have been read, a filter of the donors who still seem new can drop nearly all the
-// rest.
+// Rows outside the calendar's spans only matter to the ledgers if they show that a donor isn't new.
+// So once the spans have been read, a filter of the donors who still seem new can drop nearly all
+// the rest.
 pub type Pass = everything | history(Filter)
 
 // A pass that's only for history met a row in one of the spans. It has added no entry.

@@ -1,4 +1,4 @@
-// Holds some donors' gifts and refunds in the two spans, with numbers in place of the names.
+// Holds some donors' gifts and refunds in the two periods, with numbers in place of the names.
 import cpu/simd512
 import ./accounts { Account, Donor, show_history }
 import ./batch { Batch, Payment, Pending }
@@ -238,6 +238,7 @@ inline fn Ledger.hold(
     and record.name == payment.name
     and record.number < donor_limit
   proved require is_gift_of(gift, payment.cents, payment.when, payment.campaign)
+  proved require payment.when != :before
   claim @donors.records.has_places_of(old @donors.records), @is_open()
   claim run.is_sound(at + result, @known.size) and every account: Account {
     @balance_with(run, at + result, account)

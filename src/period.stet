@@ -102,6 +102,10 @@ pub type Comparison {
   claim @earlier.first == @current.first - one_year and @earlier.last == @current.last - one_year
   claim @earlier.last < @current.first <= @current.last
 
+  // The rest of the earlier period comes straight after its span, and before the current one.
+  claim @earlier_rest.first == @earlier.last + 1
+  claim @earlier.last <= @earlier_rest.last < @current.first
+
   // Today's rows may count, but the day isn't over.
   claim if @as_of == @today {
     @today.plus_days(-1) == @last_whole_day

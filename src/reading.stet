@@ -89,8 +89,8 @@ fn Export.try_to_read(self, calendar: Calendar, today: Day) -> Books? {
   Books { ledgers: unlocked, campaigns: campaigns.numbers.keys(), coverage }
 }
 
-// Reads the sections that have the two spans, and then the rest. If some of those turn out to have
-// rows in the spans too, they may bring more donors who seem new, so it goes round again.
+// Reads the sections that have the two periods, and then the rest. If some of those turn out to
+// have rows in the periods too, they may bring more donors who seem new, so it goes round again.
 fn Export.read_sections(self, calendar: Calendar, today: Day) -> Coverage {
   var coverage = Coverage {}, recent = List<Section>(), rest = List<Section>()
   for at, section in @plan.sections {

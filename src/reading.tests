@@ -1,6 +1,6 @@
 import system { FakeDisk }
 import ./export { BadLine }
-import ./helpers { today, totals_in, whole_2025 }
+import ./helpers { compare_2025, today, totals_in, whole_2025 }
 import ./money { TooMuchMoney }
 
 fn read_text(text: [u8], section_bytes: SectionBytes = 1000) -> Books {
@@ -214,4 +214,14 @@ test "a file that's cut short while it's open is refused"
   var file = Export.of(source.open("gifts.csv"))
   io.open_to_write("gifts.csv").resize(start.size)
   expect file.read(Calendar.of(whole_2025()), today) fails io.Error { reason: :busy, .. }
+}
+
+test "the rest of the earlier period is kept, even in a section of its own" {
+  filler = "2024-09-01,bo,1\n".repeat(400)
+  refund = each("2024-12-31,ann,-5\n", "2024-12-31, ann,-5\n")
+  text = "date,donor,amount\n2024-05-01,ann,5\n{filler}{refund}{filler}2025-03-03,cy,7\n"
+  var file = Export.of(:memory(copy text.bytes), 3000)
+  read = file.read(Calendar.of(compare_2025(period.date_of(2025_06_15))), today)
+  rest = totals_in(read).filter(total => total.when == :earlier_rest)
+  expect rest.map(total => "{total.donor} {total.cents}").sorted() == ["ann -500", "bo 80000"]
 }
