@@ -10,9 +10,6 @@
 - **Which gift does a refund cancel?** The file doesn't say, so the donor gets the benefit of the
   doubt: every refund in the earlier period counts against their overdue gifts. If it was really for
   a recent gift, they show as "Not overdue yet" until that one is overdue too.
-- **Should a refund after the earlier period's last date cancel a gift in it?** It doesn't, since it's
-  in neither total. Somebody who gave on May 10 and was refunded on June 20 has lapsed as of the next
-  June 15, and is in no step from June 20. To avoid that, they'd need a step of their own.
 - **Which periods are comparable?** The same dates a year apart, since giving is seasonal. A month
   is never compared with the month before it.
 - **What is "a few large gifts"?** Gifts are judged by donor, after refunds, so that a gift paid in
@@ -26,7 +23,8 @@
 1. The steps add up to the change in income, to the cent.
 2. Each step is what a plain, one-donor-at-a-time sum would give.
 3. Each donor is in exactly one category in a comparison, whichever campaigns they gave to.
-4. Nobody is called lapsed merely because the current period is unfinished.
+4. Nobody is called lapsed merely because the current period is unfinished. Whoever is Lapsed in an
+   unfinished period would still be Lapsed at its end, if they had no more rows.
 5. The campaigns add up to the whole bridge, step by step.
 6. A row that can't be understood stops the report. It's never skipped or guessed at.
 7. Unless `--large` is 0, the report says "hide" just when the donors who aren't large moved in

@@ -76,6 +76,7 @@ means that the total is above zero.
 | Gave more, the same, less | Gave in both |
 | Lapsed | Gave in the earlier period and not now, and either the period is over, or their gifts that are overdue by the grace come to more than their refunds in the earlier period |
 | Not overdue yet | The same, but not overdue. It only appears in an unfinished period |
+| Refunded later | Would be in one of those two, but their gifts less refunds come to zero or less over the whole earlier period, including the part after the cut-off. Their figures still stop at the cut-off |
 | Refunds only | Gave in neither, but was refunded more than they gave |
 | Anonymous | Rows with no donor. Each counts as one donor |
 
@@ -107,6 +108,9 @@ report is worked out from those.
   overdue, and every refund in the earlier period counts against such gifts. While the period is
   unfinished, a gift is overdue just if its anniversary has come in that period, and the days of grace
   have passed. No gift is overdue until the day of its anniversary is over.
+- A donor who has lapsed so far has totals that would still be a lapse at the period's end, if they had
+  no more rows. Separately, the rows that those totals count are the ones that the finished period
+  would. That two runs on one file agree in this is only tested.
 - Each campaign's share of a step is the sum of its own gifts, and the shares add up to the step.
 - The donors who are set aside have at least ten times the median, and each is there once. They're
   the largest, as many as `--large` allows, or else up to that many who rose most or who fell most.

@@ -1,6 +1,6 @@
 // Says what a gift or refund counts toward. That's all that reading needs to know of a comparison.
 import time { Date }
-import ./period { Comparison, Day, Span, day_of, one_year }
+import ./period { Comparison, Day, Grace, Period, Span, compare, day_of, one_year }
 
 pub type When =
   | before        // Before the current period, but not in the earlier one. It only shows a history.
@@ -111,5 +111,29 @@ pub proof fn Calendar.number_is_when(self, day: Day, cents: Int) {
       and Int(@when_so_far(day, cents)) == @when_number(i32(day), cents < 0)
   } else {
     @when(day, cents) is none
+  }
+}
+
+// Once a period is over, the rows that are overdue are just those that an earlier report on it had
+// in the earlier span or its rest. That report's current rows are still current.
+pub proof fn all_falls_due(
+  months: Period,
+  as_of: Date,
+  later: Date,
+  today: Date,
+  grace: Grace,
+  day: Day,
+  cents: Int,
+) {
+  require as_of <= today, later <= today
+  claim if compare(months, as_of, today, grace) is some(so_far)
+      and compare(months, later, today, grace) is some(whole)
+      and whole.is_finished {
+    now = Calendar.of(so_far).when(day, cents)
+    then = Calendar.of(whole).when(day, cents)
+    (then == :overdue) == (now is some(:overdue | :not_overdue | :earlier_rest))
+      and then != :not_overdue
+      and then != :earlier_rest
+      and if now is not none { (then == :current) == (now == :current) }
   }
 }

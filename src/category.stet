@@ -10,6 +10,7 @@ pub table Category | label: Str {
   reduced          | "Gave less"
   lapsed           | "Lapsed"
   not_overdue      | "Not overdue yet"
+  refunded_later   | "Refunded later"
   refunds_only     | "Refunds only"
   anonymous        | "Anonymous"
   inactive         | "Nothing in either"
@@ -20,20 +21,24 @@ pub type History = unseen | seen | anonymous
 
 // `earlier` and `current` are the donor's gifts less refunds in the two spans, and `overdue` is the
 // part of `earlier` that should surely have been repeated by now, whichever gifts were refunded.
+// `earlier_rest` is their gifts less refunds in the rest of the earlier period.
 pub inline fn category_of(
   earlier: Cents,
   current: Cents,
   overdue: Cents,
+  earlier_rest: Cents,
   history: History,
 ) -> Category {
   spec is_named = history != :anonymous
+  spec is_missing = is_named and current <= 0 < earlier
   claim (result == :new) == (is_named and earlier <= 0 < current and history == :unseen)
   claim (result == :returning) == (is_named and earlier <= 0 < current and history == :seen)
   claim (result == :increased) == (is_named and 0 < earlier < current)
   claim (result == :unchanged) == (is_named and 0 < earlier == current)
   claim (result == :reduced) == (is_named and 0 < current < earlier)
-  claim (result == :lapsed) == (is_named and current <= 0 < earlier and overdue > 0)
-  claim (result == :not_overdue) == (is_named and current <= 0 < earlier and overdue <= 0)
+  claim (result == :lapsed) == (is_missing and earlier + earlier_rest > 0 and overdue > 0)
+  claim (result == :not_overdue) == (is_missing and earlier + earlier_rest > 0 and overdue <= 0)
+  claim (result == :refunded_later) == (is_missing and earlier + earlier_rest <= 0)
   claim (result == :refunds_only)
     == (is_named and max(earlier, current) <= 0 and earlier + current < 0)
   claim (result == :anonymous) == (not is_named and (earlier != 0 or current != 0))
@@ -43,7 +48,7 @@ pub inline fn category_of(
 
   // A step never moves the opposite way from its name.
   claim if result is :new | :returning | :increased { current > earlier }
-  claim if result is :reduced | :lapsed | :not_overdue { current < earlier }
+  claim if result is :reduced | :lapsed | :not_overdue | :refunded_later { current < earlier }
 
   if earlier == 0 and current == 0 {
     :inactive
@@ -52,26 +57,55 @@ pub inline fn category_of(
   } else if earlier <= 0 {
     if current <= 0 { :refunds_only } else if history == :seen { :returning } else { :new }
   } else if current <= 0 {
-    if overdue > 0 { :lapsed } else { :not_overdue }
+    if earlier + earlier_rest <= 0 {
+      :refunded_later
+    } else if overdue > 0 {
+      :lapsed
+    } else {
+      :not_overdue
+    }
   } else {
     if current > earlier { :increased } else if current < earlier { :reduced } else { :unchanged }
   }
 }
 
+// Whoever has lapsed so far still has once the period is over, if they have no more rows. All of
+// the earlier period is then in its span, and overdue, as `calendar.all_falls_due` says.
+pub proof fn lapse_lasts(
+  earlier: Cents,
+  current: Cents,
+  overdue: Cents,
+  earlier_rest: Cents,
+  history: History,
+) {
+  require category_of(earlier, current, overdue, earlier_rest, history) == :lapsed
+  claim if Cents.of(earlier + earlier_rest) is some(whole) {
+    category_of(whole, current, whole, 0, history) == :lapsed
+  }
+}
+
 test "each kind of donor" {
-  expect category_of(0, 500, 0, :unseen) == :new
-  expect category_of(0, 500, 0, :seen) == :returning
-  expect category_of(500, 501, 500, :seen) == :increased
-  expect category_of(500, 500, 500, :seen) == :unchanged
-  expect category_of(500, 499, 500, :seen) == :reduced
-  expect category_of(500, 0, 100, :seen) == :lapsed
-  expect category_of(500, 0, 0, :seen) == :not_overdue
-  expect category_of(500, 0, 500, :anonymous) == :anonymous
-  expect category_of(0, 0, 0, :seen) == :inactive
+  expect category_of(0, 500, 0, 0, :unseen) == :new
+  expect category_of(0, 500, 0, 0, :seen) == :returning
+  expect category_of(500, 501, 500, 0, :seen) == :increased
+  expect category_of(500, 500, 500, 0, :seen) == :unchanged
+  expect category_of(500, 499, 500, 0, :seen) == :reduced
+  expect category_of(500, 0, 100, 0, :seen) == :lapsed
+  expect category_of(500, 0, 0, 0, :seen) == :not_overdue
+  expect category_of(500, 0, 500, 0, :anonymous) == :anonymous
+  expect category_of(0, 0, 0, 0, :seen) == :inactive
 }
 
 test "a refund of an older gift doesn't look like giving" {
-  expect category_of(500, -500, 500, :seen) == :lapsed
-  expect category_of(-500, 0, -500, :seen) == :refunds_only
-  expect category_of(-500, 100, -500, :seen) == :returning
+  expect category_of(500, -500, 500, 0, :seen) == :lapsed
+  expect category_of(-500, 0, -500, 0, :seen) == :refunds_only
+  expect category_of(-500, 100, -500, 0, :seen) == :returning
+}
+
+test "a later refund only matters if it leaves nothing, and the donor hasn't given again" {
+  expect category_of(500, each(0, -1), each(0, 500), each(-500, -501), :seen) == :refunded_later
+  expect category_of(500, 0, 500, -499, :seen) == :lapsed
+  expect category_of(500, 0, 0, -499, :seen) == :not_overdue
+  expect category_of(500, 500, 500, -500, :seen) == :unchanged
+  expect category_of(0, 0, 0, -500, :seen) == :inactive
 }

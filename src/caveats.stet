@@ -24,6 +24,10 @@ pub fn list(coverage: Coverage, comparison: Comparison, bridge: Bridge) -> List<
     notes.push("Not overdue yet: last year's gift hasn't been repeated, but is under {grace} late.")
   }
 
+  if bridge.steps[Int(Category.refunded_later)].donors > 0 {
+    notes.push("Refunded later: last year's gift was paid back in the rest of the earlier period.")
+  }
+
   begins = date_of(coverage.first)
   notes.push(
     if coverage.first > comparison.earlier.first {

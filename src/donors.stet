@@ -37,6 +37,7 @@ pub fn tally(ledger: Ledger) -> Donors {
       result.earlier[donor],
       result.current[donor],
       income_from(entries, donor, :overdue),
+      income_from(entries, donor, :earlier_rest),
       ledger.history[donor],
     )
   }
@@ -61,7 +62,7 @@ pub fn tally(ledger: Ledger) -> Donors {
 
   count = ledger.donor_count()
   var earlier = List.filled(count, Cents(0)), current = List.filled(count, Cents(0))
-  var overdue = List.filled(count, Cents(0))
+  var overdue = List.filled(count, Cents(0)), earlier_rest = List.filled(count, Cents(0))
   for at in 0..ledger.entries.count() {
     invariant earlier.sum() == income(entries[..at], :earlier)
     invariant current.sum() == income(entries[..at], :current)
@@ -69,28 +70,33 @@ pub fn tally(ledger: Ledger) -> Donors {
       earlier[donor] == income_from(entries[..at], donor, :earlier)
         and current[donor] == income_from(entries[..at], donor, :current)
         and overdue[donor] == income_from(entries[..at], donor, :overdue)
+        and earlier_rest[donor] == income_from(entries[..at], donor, :earlier_rest)
     }
 
     entry = ledger.entries.at(at)
     if entry.when == :current { current[entry.donor] += entry.cents }
     if entry.when.is_earlier() { earlier[entry.donor] += entry.cents }
     if entry.when == :overdue { overdue[entry.donor] += entry.cents }
+    if entry.when == :earlier_rest { earlier_rest[entry.donor] += entry.cents }
   }
 
-  Donors { categories: categorize(earlier, current, overdue, ledger.history), earlier, current }
+  categories = categorize(earlier, current, overdue, earlier_rest, ledger.history)
+  Donors { categories, earlier, current }
 }
 
 simd fn categorize(
   earlier: [Cents],
   current: [Cents],
   overdue: [Cents],
+  earlier_rest: [Cents],
   history: [History],
 ) -> List<Category> {
-  require current.size == earlier.size, overdue.size == earlier.size, history.size == earlier.size
+  require current.size == earlier.size, overdue.size == earlier.size
+  require earlier_rest.size == earlier.size, history.size == earlier.size
 
   var categories = List.filled(earlier.size, Category.inactive)
   for i in 0..earlier.size {
-    categories[i] = category_of(earlier[i], current[i], overdue[i], history[i])
+    categories[i] = category_of(earlier[i], current[i], overdue[i], earlier_rest[i], history[i])
   }
 
   categories

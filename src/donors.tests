@@ -1,6 +1,6 @@
 import time { Date }
 import ./helpers { Gifts, compare_2025, whole_2025 }
-import ./period { Comparison, day_of }
+import ./period { Comparison, date_of, day_of }
 
 fn categories_in(export: Gifts, comparison: Comparison) -> List<Category> {
   export.books(comparison).ledgers.flat_map(ledger => tally(ledger).categories)
@@ -43,6 +43,18 @@ test "an overdue gift that was refunded doesn't make its donor lapse" {
   gifts = [(2024_05_10, 5000), (2024_05_20, -5000), (2024_06_10, 5000)]
   expect category_on(each("2025-06-15", "2025-06-19", "2025-07-09"), gifts) == :not_overdue
   expect category_on("2025-07-10", gifts) == :lapsed
+}
+
+test "only a refund within the earlier period counts as later" {
+  refund = each(2024_06_30, 2024_07_01)
+  var export = Gifts()
+  export.add(2024_04_10, "ann", "", 5000)
+  export.add(refund, "ann", "", -5000)
+  quarter = period.Period.read("2025-Q2") else panic("a period")
+  comparison = period.compare(quarter, date_of(2025_06_15), date_of(helpers.today), 30)
+    else panic("it has begun")
+  expect categories_in(export, comparison)
+    == [if refund < 2024_07_01 { :refunded_later } else { :lapsed }]
 }
 
 type DayOfYear = Int where 0 <= it < 366

@@ -413,13 +413,14 @@ pub fn Ledger.donor_name(self, donor: Int) -> Str {
 pub fn Ledger.is_anonymous(self, donor: Int) -> Bool { @history[donor] == :anonymous }
 
 // Which entries a total is about.
-pub type Side = earlier | current | overdue
+pub type Side = earlier | current | overdue | earlier_rest
 
 pub fn Side.has(self, when: When) -> Bool {
   match self {
     :earlier => when.is_earlier()
     :current => when == :current
     :overdue => when == :overdue
+    :earlier_rest => when == :earlier_rest
   }
 }
 

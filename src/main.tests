@@ -487,3 +487,18 @@ test "a gift that was paid back after the cut-off doesn't make its donor lapse" 
       """)
   })
 }
+
+test "a large gift that was refunded later has its label, and its place among the steps and notes"
+    with scenarios {
+  rows = "2024-01-01,oak,900\n2024-12-31,oak,-900\n2024-06-10,ann,5\n2025-06-15,bo,-1\n"
+  with_tool(() => {
+    output = printed("--as-of 2025-06-15", rows)
+    expect output.contains("\noak 900.00 0.00 -900.00 Refunded later\n")
+    expect output.contains("""
+      Not overdue yet 1 -5.00 900.00 -
+      Refunded later 1 -900.00 0.00 ------------------------
+      Refunds only 1 -1.00 -1.00 -
+      """)
+    expect output.contains("is under 30 days late.\n- Refunded later: ")
+  })
+}

@@ -71,6 +71,12 @@ pub fn Question.current(self, rows: [Row]) -> Int {
   rows.filter(row => @is_current(row)).sum(row => row.sum.cents)
 }
 
+fn Question.whole_earlier_period(self, rows: [Row]) -> Int {
+  rows
+    .filter(row => row.when.year == 2024 and row.when.month >= @first_month)
+    .sum(row => row.sum.cents)
+}
+
 // Returns each donor's rows.
 pub fn by_donor(rows: [Row]) -> List<List<Row>> {
   var donors = rows.filter(row => row.who == :nobody).map(row => List.filled(1, row))
@@ -91,6 +97,7 @@ pub fn Question.category(self, own: [Row]) -> Str {
     (true, true) if now == then => "unchanged"
     (true, true) => if now > then { "increased" } else { "reduced" }
     (false, true) => if own.any(row => row.when.date() < @start()) { "returning" } else { "new" }
+    (true, false) if @whole_earlier_period(own) <= 0 => "refunded_later"
     (true, false) => if @earlier(own.filter(row => @is_overdue(row) or row.sum == :refund)) > 0 {
       "lapsed"
     } else {
@@ -117,17 +124,18 @@ fn amount(cents: Int, plus: Str = "") -> Text {
   "{sign}{(cents.abs() / 100).with_commas()}.{(cents.abs() % 100).zero_pad(2)}"
 }
 
-table Kind     | label: Str          | is_always_shown: Bool {
-  new          | "New"               | true
-  returning    | "Returning"         | true
-  increased    | "Gave more"         | true
-  unchanged    | "Gave the same"     | false
-  reduced      | "Gave less"         | true
-  lapsed       | "Lapsed"            | true
-  not_overdue  | "Not overdue yet"   | false
-  refunds_only | "Refunds only"      | false
-  anonymous    | "Anonymous"         | false
-  inactive     | "Nothing in either" | false
+table Kind       | label: Str          | is_always_shown: Bool {
+  new            | "New"               | true
+  returning      | "Returning"         | true
+  increased      | "Gave more"         | true
+  unchanged      | "Gave the same"     | false
+  reduced        | "Gave less"         | true
+  lapsed         | "Lapsed"            | true
+  not_overdue    | "Not overdue yet"   | false
+  refunded_later | "Refunded later"    | false
+  refunds_only   | "Refunds only"      | false
+  anonymous      | "Anonymous"         | false
+  inactive       | "Nothing in either" | false
 }
 
 fn Question.members(self, rows: [Row], kind: Kind) -> List<List<Row>> {

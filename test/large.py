@@ -50,6 +50,8 @@ def category(name, gifts):
     if current > 0:
         return "Returning" if any(day < START for day, _, _ in gifts) else "New"
     if earlier > 0:
+        if total(gifts, EARLIER_START, date(2024, 12, 31)) <= 0:
+            return "Refunded later"
         recent = sum(cents for day, _, cents in gifts if OVERDUE_THROUGH < day <= EARLIER_END and cents > 0)
         return "Lapsed" if earlier > recent else "Not overdue yet"
     return "Refunds only"
@@ -95,7 +97,7 @@ assert run_on(header, in_order[:50_000] + in_order[-ROWS // 4:-ROWS // 5] + in_o
 report = "\n".join(" ".join(line.rstrip("+- ").split()) for line in output.split("\n"))
 
 STEPS = ["New", "Returning", "Gave more", "Gave the same", "Gave less", "Lapsed", "Not overdue yet",
-         "Refunds only", "Anonymous"]
+         "Refunded later", "Refunds only", "Anonymous"]
 gifts_in = {step: [gift for gifts in members[step] for gift in gifts] for step in members}
 everything = [gift for gifts in gifts_in.values() for gift in gifts]
 earlier, current = total(everything, EARLIER_START, EARLIER_END), total(everything, START, AS_OF)
