@@ -502,3 +502,88 @@ test "a large gift that was refunded later has its label, and its place among th
     expect output.contains("is under 30 days late.\n- Refunded later: ")
   })
 }
+
+const up_to_mid_june =
+  "date,donor,amount\n2024-01-01,ann,50\n2024-12-20,bo,200\n2025-06-15,ann,60\n"
+
+test "one stray date doesn't finish the year in silence" with scenarios {
+  with_tool(() => {
+    expect_report(
+      "--period 2025",
+      "{up_to_mid_june}2026-03-04,cy,10\n",
+      """
+        Online income fell by 190.00 (-76.0%).
+
+        Earlier: 2024-01-01 to 2024-12-31
+        Current: 2025-01-01 to 2025-12-31
+
+                        Donors   Change   Total
+        Earlier income                   250.00
+          New                0     0.00  250.00
+          Returning          0     0.00  250.00
+          Gave more          1   +10.00  260.00                         +
+          Gave less          0     0.00  260.00
+          Lapsed             1  -200.00   60.00  ------------------------
+        Current income          -190.00   60.00
+
+        - New means no earlier gift in the file, which begins on 2024-01-01.
+        - The file has nothing between 2025-06-15 and 2026-03-04. If the later date is a mistake, give --as-of.
+        """,
+    )
+  })
+}
+
+test "30 days before the last date are no gap" with scenarios {
+  with_tool(() => {
+    expect_report(
+      "",
+      "{up_to_mid_june}2025-07-15,cy,10\n",
+      """
+        Online income rose by 20.00 (+40.0%).
+
+        Earlier: 2024-01-01 to 2024-07-15
+        Current: 2025-01-01 to 2025-07-15 (unfinished)
+
+                        Donors  Change  Total
+        Earlier income                  50.00
+          New                1  +10.00  60.00  ++++++++++++
+          Returning          0    0.00  60.00
+          Gave more          1  +10.00  70.00              ++++++++++++
+          Gave less          0    0.00  70.00
+          Lapsed             0    0.00  70.00
+        Current income          +20.00  70.00
+
+        - Both years stop at the same date. The rest of the earlier period brought in 200.00.
+        - New means no earlier gift in the file, which begins on 2024-01-01.
+        """,
+    )
+  })
+}
+
+test "31 days are a gap, however many rows have the last date" with scenarios {
+  with_tool(() => {
+    expect_report(
+      "",
+      "{up_to_mid_june}2025-07-16,cy,10\n2025-07-16,di,20\n",
+      """
+        Online income rose by 40.00 (+80.0%).
+
+        Earlier: 2024-01-01 to 2024-07-16
+        Current: 2025-01-01 to 2025-07-16 (unfinished)
+
+                        Donors  Change  Total
+        Earlier income                  50.00
+          New                2  +30.00  80.00  ++++++++++++++++++
+          Returning          0    0.00  80.00
+          Gave more          1  +10.00  90.00                    ++++++
+          Gave less          0    0.00  90.00
+          Lapsed             0    0.00  90.00
+        Current income          +40.00  90.00
+
+        - Both years stop at the same date. The rest of the earlier period brought in 200.00.
+        - New means no earlier gift in the file, which begins on 2024-01-01.
+        - The file has nothing between 2025-06-15 and 2025-07-16. If the later date is a mistake, give --as-of.
+        """,
+    )
+  })
+}
