@@ -1,4 +1,5 @@
 // These tests run the real main on a simulated machine, where today is 2027-03-01.
+import time { Date }
 import server/scenarios { CommandResult, run_command, start_command, write_file }
 import ./model { Question, Row }
 
@@ -585,5 +586,60 @@ test "31 days are a gap, however many rows have the last date" with scenarios {
         - The file has nothing between 2025-06-15 and 2025-07-16. If the later date is a mistake, give --as-of.
         """,
     )
+  })
+}
+
+// Days after the end of June 2025. Several pairs are just 30 or 31 apart.
+table Offset   | days: Int {
+  month_before | -31
+  eve          | -1
+  quarter_end  | 0
+  next         | 1
+  thirty       | 30
+  month_after  | 31
+  next_year    | 247
+  today        | 609
+  future       | 700
+}
+
+fn Offset.date(self) -> Date {
+  Date { year: 2025, month: 6, day: 30 }.plus_days(@days) else panic("a date")
+}
+
+// Quotes send a row to the plain reader.
+data DatedRow { offset: Offset, amount: Sign, is_quoted: Bool }
+type Sign = Int where -1 <= it <= 1
+
+test "the notes end with a warning just if the date that was chosen comes after a gap" (
+  rows: [DatedRow; 4],
+  grace: u8,
+) with scenarios {
+  dates = rows
+    .filter(row => row.amount != 0 and row.offset.days < Offset.today.days)
+    .map(row => row.offset.date())
+  chosen = dates.max() else return
+  options = "--grace {grace} {each("", "--period 2025-Q2", "--period 2025")}"
+  input = rows
+    .map(row => {
+      quote = if row.is_quoted { "\"" } else { "" }
+      "{quote}{row.offset.date()}{quote},ann,{row.amount}\n"
+    })
+    .join("")
+
+  with_tool(() => {
+    trusting = printed("{options} --as-of {chosen}", input)
+    expect not trusting.contains("nothing between")
+    current =
+      trusting.lines().first_where(line => line.starts_with("Current:")) else panic("a line")
+    end = Date.parse(current.words().list()[3]) else panic("a date")
+    warning = if dates.filter(date => date < chosen).max() is some(before)
+        and time.days_between(before, chosen) > 30
+        and before < end {
+      "\n- The file has nothing between {before} and {chosen}. If the later date is a mistake, give --as-of."
+    } else {
+      ""
+    }
+
+    expect printed(options, input) == trusting + warning
   })
 }
