@@ -15,9 +15,6 @@
 - **What is "a few large gifts"?** Gifts are judged by donor, after refunds, so that a gift paid in
   parts counts and a refunded one doesn't. README.md has the thresholds, which are our choice.
   Anonymous rows can't be matched, so a large anonymous gift and its refund are two large donors.
-- **Can one stray date finish a period?** Yes, if it's before today, as the file's last date is taken
-  on trust. An export from June 2025 with a row mistyped as 2026 makes December's donors lapse in
-  2025, with no warning, unless `--as-of` is given. A warning would need a limit on gaps in a file.
 
 ## Rules that must always hold
 1. The steps add up to the change in income, to the cent.

@@ -64,6 +64,11 @@ have, since that's what tells a returning donor from a new one.
 A row that can't be understood stops the run, with its line number. Gifts and refunds together may
 come to at most ten trillion.
 
+Without `--as-of`, the file's last date before today is taken on trust, so one that's mistyped can
+finish the period. The last note warns of that if the file's latest date before it is over 30 days
+earlier, and is before the last date on the `Current:` line. Two stray dates close together go
+unnoticed.
+
 ## The steps
 
 A donor's total is their gifts less their refunds, each on the day that it was paid. Here, "gave"
@@ -140,7 +145,7 @@ the file's bytes to the report. These are only tested:
   run, and that the filter is only made once both periods have been read.
 - Numbering the campaigns, checking the currency, and making each anonymous row a donor of its own.
 - That the fewest large donors who hide the trend are found, when they aren't the largest.
-- Reading the options, and choosing the as-of date.
+- Reading the options, choosing the as-of date, and warning of a gap before it.
 - The row for the other large donors, and when it and the fourth line are shown.
 - Turning the figures into text, the order of the campaigns, the large donors' names and ties between
   them, and the notes.

@@ -205,6 +205,10 @@ pub simd fn Block.coverage(self, calendar: Calendar, today: Day) -> Coverage {
     @cents[at] == 0 or result.first <= i32.wrap(@days[at]) <= result.last
   }
 
+  claim every at in 0..@count {
+    @cents[at] == 0 or not result.previous < i32.wrap(@days[at]) < result.last_before_today
+  }
+
   simd512.enable()
   (never_first, never_last) = (i32(after_all), i32(coverage.before_all))
   rest = calendar.earlier_rest
@@ -224,5 +228,21 @@ pub simd fn Block.coverage(self, calendar: Calendar, today: Day) -> Coverage {
     rows_after += if counted_day > i32(calendar.current.last) { 1 } else { 0 }
   }
 
-  Coverage { first, last, last_so_far, last_before_today, turnover, earlier_rest, rows_after }
+  var previous = never_last
+  for at in 0..@count {
+    day = i32.wrap(@days[at])
+    previous =
+      max(previous, if (@cents[at] != 0) & (day < last_before_today) { day } else { never_last })
+  }
+
+  Coverage {
+    first,
+    last,
+    last_so_far,
+    last_before_today,
+    previous,
+    turnover,
+    earlier_rest,
+    rows_after,
+  }
 }

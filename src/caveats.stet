@@ -1,11 +1,20 @@
 // Says what a comparison leaves out, and where the file may not go far enough.
+import time { Date }
 import ./bridge { Bridge }
 import ./category { Category }
-import ./coverage { Coverage }
+import ./coverage { Coverage, before_all }
 import ./money { amount_text }
 import ./period { Comparison, date_of }
 
-pub fn list(coverage: Coverage, comparison: Comparison, bridge: Bridge) -> List<Text> {
+// A last date that's more days than this after all the others may have been mistyped.
+const max_gap_days = 30
+
+pub fn list(
+  coverage: Coverage,
+  comparison: Comparison,
+  bridge: Bridge,
+  is_as_of_given: Bool,
+) -> List<Text> {
   if coverage.is_empty() { return ["The file has no gifts or refunds."] }
   var notes = List<Text>()
   if not comparison.is_finished {
@@ -44,5 +53,21 @@ pub fn list(coverage: Coverage, comparison: Comparison, bridge: Bridge) -> List<
     notes.push("The file ends on {ends}. If it's missing later gifts, donors may only seem lapsed.")
   }
 
+  if not is_as_of_given and gap_start(coverage, comparison) is some(start) {
+    notes.push(
+      "The file has nothing between {start} and {comparison.as_of}. "
+        + "If the later date is a mistake, give --as-of."
+    )
+  }
+
   notes
+}
+
+// For an as-of date that the file chose, returns the date before it, if there's a gap between them
+// and the current span reaches into that.
+fn gap_start(coverage: Coverage, comparison: Comparison) -> Date? {
+  if coverage.previous == before_all { return none }
+  previous = date_of(coverage.previous)
+  is_gap = time.days_between(previous, comparison.as_of) > max_gap_days
+  if is_gap and previous < date_of(comparison.current.last) { previous } else { none }
 }

@@ -116,7 +116,7 @@ fn run(options: Options) {
   (books, comparison) = read_books(options)
   built = bridge.build(books)
   large = large_gifts.find(books.ledgers, built, options.large)
-  output = report.text(books, comparison, built, large)
+  output = report.text(books, comparison, built, large, is_as_of_given: options.as_of is not none)
   io.with_stdout(add => add(output)) catch e {
     fail Failure { exit_code: lost_output, message: "the output is incomplete: {e}" }
   }

@@ -161,6 +161,7 @@ test "the notes say what's left out, and where the file may be short" with scena
       - Both years stop at the same date. The rest of the earlier period brought in 7.00.
       - This leaves out 1 row dated after 2025-06-15.
       - The file begins on 2024-03-01, after the earlier period does, so it may be missing gifts.
+      - The file has nothing between 2024-06-16 and 2025-06-15. If the later date is a mistake, give --as-of.
       """)
     expect printed("--as-of 2025-12-31", "2024-01-01,ann,5\n2025-12-30,ann,5\n").ends_with("""
 
@@ -586,6 +587,15 @@ test "31 days are a gap, however many rows have the last date" with scenarios {
         - The file has nothing between 2025-06-15 and 2025-07-16. If the later date is a mistake, give --as-of.
         """,
     )
+  })
+}
+
+test "a gap that starts on the period's last day doesn't matter, even in a short month"
+    with scenarios {
+  with_tool(() => {
+    expect not printed("--period 2025-Q2", "2025-06-30,ann,5\n2026-03-04,bo,5\n")
+      .contains("between")
+    expect printed("--period 2025-Q2", "2025-06-29,ann,5\n2026-03-04,bo,5\n").contains("between")
   })
 }
 

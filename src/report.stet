@@ -10,14 +10,21 @@ import ./money { amount_text, change_text, percent_text }
 import ./period { Comparison }
 import ./waterfall
 
-pub fn text(books: Books, comparison: Comparison, bridge: Bridge, large: LargeGifts?) -> Text {
+pub fn text(
+  books: Books,
+  comparison: Comparison,
+  bridge: Bridge,
+  large: LargeGifts?,
+  is_as_of_given: Bool,
+) -> Text {
   var sections: List<Text> = [headline(bridge, large), dates(comparison), steps_table(bridge)]
   if books.has_campaigns() {
     sections.push(campaigns_table(books.campaigns, bridge.by_campaign))
   }
 
   if large is some(gifts) { sections.push(large_gifts_table(gifts)) }
-  sections.push(caveats.list(books.coverage, comparison, bridge).map(note => "- {note}\n").join(""))
+  notes = caveats.list(books.coverage, comparison, bridge, is_as_of_given)
+  sections.push(notes.map(note => "- {note}\n").join(""))
   sections.join("\n")
 }
 
