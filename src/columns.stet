@@ -189,11 +189,7 @@ pub simd fn read_days(
 
     at = lanes * group
     var heads = [u64(0); lanes], tails = [u64(0); lanes]
-    for k in 0..lanes {
-      invariant every lane in 0..k { heads[lane] == word_at(window.text, cells[at + lane], 0) }
-
-      heads[k] = word_at(text, cells[at + k], 0)
-    }
+    for k in 0..lanes { heads[k] = word_at(text, cells[at + k], 0) }
 
     for k in 0..lanes {
       invariant every lane in 0..k { tails[lane] == word_at(window.text, cells[at + lane], 8) }

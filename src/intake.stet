@@ -262,7 +262,6 @@ inline fn Intake.add_block_row(edit self, window: Window, block: Block, at: Int)
   (hash, gift) = (block.donor_hashes[at], block.gifts[at])
   (start, size) = (Int(start_of(block.donors[at])), Int(size_of(block.donors[at])))
   if gift != unusual {
-    prove window.text[start..start + 64][..size] == text_of(window, block.donors[at])
     @batches[ledger_for(hash)].add_small(window.text[start..start + 64], size, hash, gift)
   } else {
     when = @calendar.when_so_far(block.days[at], block.cents[at])

@@ -296,6 +296,7 @@ fn candidates_from(tallies: [Donors], ranking: Ranking) -> List<Candidate> {
   found = parallel.map(tallies, donors => donors_between(donors, ranking.least, max_cents))
   var candidates = List<Candidate>()
   for ledger, donors in found {
+    // Each large donor of the ledgers so far is there once.
     invariant every candidate: Candidate {
       candidates.count_of(candidate)
         == Int(candidate.ledger < ledger and candidate.is_large(tallies, ranking))

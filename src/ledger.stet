@@ -118,14 +118,10 @@ pub simd fn Ledger.append(edit self, batch: Batch) {
   var places = [Place(0); lead], run = Run {}, others = [u8(0); run_size]
   for row in batch.rows.first_items(2 * lead) { @donors.prefetch_bucket(row.hash) }
   for at, row in batch.rows.first_items(lead) {
-    invariant @has_places(places)
-
     places[at] = @donors.prefetch_record(row.hash, row.name_size)
   }
 
   for start in 0..batch.rows.size by run_size {
-    invariant @has_places(places) and @is_open()
-
     @add_run(batch, start, edit places, edit run, edit others)
   }
 }
@@ -326,11 +322,6 @@ proof fn more_donors_change_nothing(before: Ledger, after: Ledger, run: Run, cou
   require after.has_just_added_donors(before), run.is_sound(count, before.known.size)
   claim every account: Account {
     after.balance_with(run, count, account) == before.balance_with(run, count, account)
-  }
-
-  prove every account: Account {
-    account.stored(before.entries.items(), after.known)
-      == account.stored(before.entries.items(), before.known)
   }
 
   prove every account: Account {

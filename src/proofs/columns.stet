@@ -63,7 +63,6 @@ proof fn digits_are_as_written(word: u64, length: u64, text: [u8]) {
   prove value_between(digits, 6, 8) == 10 * value_between(digits, 6, 7) + byte_of(digits, 7)
   prove value_between(digits, 6, 7) == byte_of(digits, 6)
   prove money.number(text[..whole]) == value_between(digits, 0, 6)
-  prove (text.get(text.size - 3) == '.') == (whole == length - 3)
   prove if whole != length - 3 {
     (text.get(text.size - 2) == '.') == (whole == length - 2) and byte_of(digits, 7) == 0
   }
@@ -132,7 +131,6 @@ proof fn drops_point(written: u64, length: u64) {
   tenths: u64 = (written & 0xffff_ffff_ffff) | ((written >> 8) & 0xff_0000_0000_0000)
   prove every k in 0..6 { byte_of(tenths, k) == byte_of(written, k) } by bits
   prove byte_of(tenths, 6) == byte_of(written, 7) and byte_of(tenths, 7) == 0 by bits
-  prove every k in 6..8 { byte_of(written >> 16, k) == 0 } by bits
   moved: u64 = (written & 0xffff_0000_0000_0000) | ((written <<% 8) & 0xffff_ffff_ffff)
   prove byte_of(moved, 0) == 0 by bits
   prove every k in 1..6 { byte_of(moved, k) == byte_of(written, k - 1) } by bits
