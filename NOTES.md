@@ -1,20 +1,16 @@
 # Notes
 
 ## Open questions about the spec
-- **Which period does a refund belong to?** The one in which it was paid, so that both totals
-  match the bank. It isn't moved back to its gift. A donor with nothing but refunds fits none of
-  the spec's five kinds, so those have a step of their own.
-- **When has a donor lapsed in an unfinished period?** Only when the date on which they gave last
-  year has come round again, and 30 more days have passed (`--grace`). Until then, what's missing
-  from them has a step of its own, "Not overdue yet".
-- **Which gift does a refund cancel?** The file doesn't say, so the donor gets the benefit of the
-  doubt: every refund in the earlier period counts against their overdue gifts. If it was really for
-  a recent gift, they show as "Not overdue yet" until that one is overdue too.
-- **Which periods are comparable?** The same dates a year apart, since giving is seasonal. A month
-  is never compared with the month before it.
-- **What is "a few large gifts"?** Gifts are judged by donor, after refunds, so that a gift paid in
-  parts counts and a refunded one doesn't. README.md has the thresholds, which are our choice.
-  Anonymous rows can't be matched, so a large anonymous gift and its refund are two large donors.
+There are none. The owner has settled these:
+- **A refund counts on the day that it was paid,** so that both totals match the bank. It isn't moved
+  back to its gift.
+- **Refunds count against overdue gifts.** The file doesn't say which gift a refund cancels, so every
+  refund in the earlier period, up to the cut-off, does. If it was really for a recent gift, the donor
+  shows as "Not overdue yet" until that one is overdue too.
+- **The grace is 30 days,** unless `--grace` says otherwise.
+- **Comparisons are year on year only,** since giving is seasonal.
+- **The thresholds for large gifts** are those in README.md. Gifts are judged by donor, after refunds.
+- **Each anonymous row is a donor.** So a large anonymous gift and its refund are two large donors.
 
 ## Rules that must always hold
 1. The steps add up to the change in income, to the cent.
@@ -33,6 +29,8 @@
 - A past as-of day is taken to be complete. For an export made partway through one, pass the day
   before as `--as-of`. If it's today, its rows count, but it can't finish the period or make a gift
   overdue.
+- Rows dated today or later play no part in the warning of a gap, and a file with just one earlier
+  date gets none.
 - The last day of February is compared with the last day of February, leap year or not.
 - Cells are trimmed. Column names, types, currencies and donors that contain `@` ignore the case of
   A to Z. Other donors and campaigns have to match exactly.

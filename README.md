@@ -72,14 +72,15 @@ unnoticed.
 ## The steps
 
 A donor's total is their gifts less their refunds, each on the day that it was paid. Here, "gave"
-means that the total is above zero.
+means that the total is above zero. If the period is unfinished, the earlier one stops at the same
+date, which is its *cut-off*.
 
 | Step | Who is in it |
 |-|-|
 | New | Gave now, and has no row before this period |
 | Returning | Gave now and not in the earlier period, but has a row before this period |
 | Gave more, the same, less | Gave in both |
-| Lapsed | Gave in the earlier period and not now, and either the period is over, or their gifts that are overdue by the grace come to more than their refunds in the earlier period |
+| Lapsed | Gave in the earlier period and not now, and either the period is over, or their gifts that are overdue by the grace come to more than their refunds in the earlier period, up to the cut-off |
 | Not overdue yet | The same, but not overdue. It only appears in an unfinished period |
 | Refunded later | Would be in one of those two, but their gifts less refunds come to zero or less over the whole earlier period, including the part after the cut-off. Their figures still stop at the cut-off |
 | Refunds only | Gave in neither, but was refunded more than they gave |
@@ -110,9 +111,9 @@ report is worked out from those.
   lead from one income to the other. A step that's left out has no money.
 - Each donor is counted in one category, by the table above, or has nothing in either period.
 - The two periods cover the same dates a year apart. Whoever is called lapsed made a gift that's
-  overdue, and every refund in the earlier period counts against such gifts. While the period is
-  unfinished, a gift is overdue just if its anniversary has come in that period, and the days of grace
-  have passed. No gift is overdue until the day of its anniversary is over.
+  overdue, and every refund in the earlier period, up to the cut-off, counts against such gifts. While
+  the period is unfinished, a gift is overdue just if its anniversary has come in that period, and the
+  days of grace have passed. No gift is overdue until the day of its anniversary is over.
 - A donor who has lapsed so far has totals that would still be a lapse at the period's end, if they had
   no more rows. Separately, the rows that those totals count are the ones that the finished period
   would. That two runs on one file agree in this is only tested.
@@ -166,11 +167,12 @@ On four cores, with the file in the system's cache:
 
 | Report | With AVX-512 | With AVX2 | Memory |
 |-|-|-|-|
-| `--period 2025` | 0.41 s | 0.48 s | 124 MB |
-| `--as-of 2025-06-30` | 0.30 s | 0.40 s | 89 MB |
+| `--period 2025` | 0.24 s | 0.31 s | 124 MB |
+| `--as-of 2025-06-30` | 0.21 s | 0.28 s | 105 MB |
 
 About a quarter of that is the system copying the file, and up to a quarter is looking up donors.
 For a file in date order, memory goes by the donors and gifts of the two periods, and not by its size.
+That includes the earlier period after its cut-off.
 
 - All cores read the file, a section at a time (src/reading.stet). The sections with the two periods
   come first. Older rows are all checked, but only looked up if their donor may still seem new.
