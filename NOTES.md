@@ -22,6 +22,8 @@ There are none. The owner has settled these:
 6. A row that can't be understood stops the report. It's never skipped or guessed at.
 7. Unless `--large` is 0, the report says "hide" just when the donors who aren't large moved in
    another direction than income.
+8. For each step that `--donors` chooses, the list has exactly the donors whom the report counts
+   there, once each, and their changes add up to that step, to the cent.
 
 ## Other rules that a user would notice
 - A date counts as it's written. Whatever follows it after a `T` or a space is ignored, with any
@@ -44,3 +46,10 @@ There are none. The owner has settled these:
   period, and ties for the last large place go by name.
 - A change from a total of zero or less has no percentage. If income has one and a "Without" line
   doesn't, or the reverse, large gifts that don't hide the trend count as distorting it.
+- The words of `--donors` have to match exactly, in case and spaces too. `all` has to stand alone.
+- With `--donors`, the dates and notes are written before the list, so a closed pipe can't lose them.
+- A tie between a donor's latest gifts goes by the campaign's own name, before any `'` or quotes are
+  added, so no campaign comes first. A tie between the list's rows goes by all that's printed,
+  including the line feed.
+- The list takes a second reading of the file. If that meets a bad row or misses one of the list's
+  donors, the file has been rewritten meanwhile, and counts as one that can't be read.
