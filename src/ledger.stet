@@ -401,6 +401,9 @@ pub fn Ledger.donor_name(self, donor: Int) -> Str {
   if @is_anonymous(donor) { "" } else { @donors.records.name_of(donor) }
 }
 
+// The same for all the donors, without a search for each.
+pub fn Ledger.donor_names(self) -> List<Str> { @donors.records.names(@donor_count()) }
+
 pub fn Ledger.is_anonymous(self, donor: Int) -> Bool { @history[donor] == :anonymous }
 
 // Which entries a total is about.

@@ -24,6 +24,7 @@ fn check_against_list(names: [Text], hash_mask: u32) {
   expect notes == seen.map(wanted => u32(names.count(name => name == wanted)))
   expect numbers == List.filled_by(seen.size, at => u32(at))
   expect List.filled_by(seen.size, at => Text(numbering.records.name_of(at))) == seen
+  expect numbering.records.names(seen.size).map(name => Text(name)) == seen
 }
 
 type Short = Int where 0 <= it < 12

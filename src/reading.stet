@@ -10,7 +10,7 @@ import ./block { Block }
 import ./books { Books, ledger_count }
 import ./calendar { Calendar }
 import ./coverage { Coverage }
-import ./export { Layout }
+import ./export { Layout, Misread, Row }
 import ./filter { Filter }
 import ./intake { CampaignNumbers, Campaigns, Intake, Ledgers, LockedLedger, NotHistory, Pass }
 import ./ledger { Ledger }
@@ -178,4 +178,19 @@ fn Export.read_section(
     intake.add_window(window, edit block)
     start += window.rows_end()
   }
+}
+
+// These are only sure to be cut between rows once `read` has succeeded.
+pub fn Export.sections(self) -> [Section] { @plan.sections }
+
+// Goes through a section again, for what the books don't keep.
+pub fn Export.reread(self, section: Section, use: fn(Row)) {
+  bytes = @source.bytes_at(section.start, section.end - section.start)
+  @plan.layout.each_row(bytes, use) catch Misread(_) { fail @changed() }
+}
+
+// The failure for when a second reading doesn't match the first.
+pub fn Export.changed(self) -> io.Error {
+  :file(file, _) = @source else panic("bytes in memory are read the same way each time")
+  file.error(:changed)
 }

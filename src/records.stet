@@ -256,3 +256,18 @@ pub fn Records.name_of(self, number: Int) -> Str {
     rest = after else panic("the number has a name")
   }
 }
+
+// Returns the name that has each number below `count`, or an empty one if there's none.
+pub fn Records.names(self, count: Size) -> List<Str> {
+  var names = List<Str>.filled(count, "")
+  for page in @pages {
+    var at: Size = 0
+    while record_size(page, at) is some(size) {
+      name = page[at + header_bytes..at + size - 1]
+      names[page.load_le32(at)] = name.utf8() else panic("only text is added")
+      at += size
+    }
+  }
+
+  names
+}

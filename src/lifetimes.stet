@@ -1,0 +1,108 @@
+// Reads an export a second time, for the lifetime giving of the donors in some steps.
+//
+// The books have no dates, and few rows from outside the two periods. They do say who's wanted, so
+// nothing has to be kept here for anyone else, however long the history is.
+import cores
+import parallel
+import ./books { Books, ledger_count, ledger_for }
+import ./bridge { Bridge }
+import ./category { Category }
+import ./export { Row }
+import ./hashing { hash_of }
+import ./lifetime { Lifetime }
+import ./money { Cents }
+import ./period { Comparison, day_of }
+import ./reading { Export }
+import ./register { Register, RowBatch }
+import ./sections { Section }
+
+// Returns a list for each ledger, with an item for each donor. It's empty for those in other steps.
+pub fn find(
+  file: Export,
+  books: Books,
+  bridge: Bridge,
+  comparison: Comparison,
+  steps: [Category],
+) -> List<List<Lifetime>> {
+  var registers = parallel.filled_by(ledger_count, ledger => {
+    names = books.ledgers[ledger].donor_names()
+    categories = bridge.donors[ledger].categories
+    LockedRegister { register: Register.of(names, donor => steps.has(categories[donor])) }
+  })
+
+  var anonymous = with Registers = edit registers {
+    cores.fold(
+      file.sections(),
+      :any_order,
+      Map<Totals, List<Lifetime>>(),
+      section => read_section(file, section, comparison, steps.has(:anonymous)),
+      (edit by_totals, take rows) => {
+        for (totals, lifetime) in take rows { by_totals.get_or_insert(totals, []).push(lifetime) }
+      },
+    )
+  }
+
+  var lifetimes = List<List<Lifetime>>()
+  for locked in take registers { lifetimes.push((take locked.register).into_lifetimes()) }
+  for ledger, donors in bridge.donors {
+    for donor, category in donors.categories {
+      if not steps.has(category) { continue }
+      edit lifetime = lifetimes[ledger][donor]
+      if category == :anonymous {
+        totals = (donors.earlier[donor], donors.current[donor])
+        edit rows = anonymous.get(totals) else fail file.changed()
+        lifetime = rows.pop() else fail file.changed()
+      }
+
+      if lifetime.is_empty() { fail file.changed() }
+    }
+  }
+
+  lifetimes
+}
+
+// The earlier and current totals. They're all that tells one anonymous donor from another in the
+// bridge, so each takes any of the rows that have theirs.
+type Totals = (Cents, Cents)
+
+// There's a register for each ledger, with its own lock.
+port Registers {
+  add(ledger: Int, batch: RowBatch)
+}
+
+locked type LockedRegister { register: Register }
+
+LockedRegister is Registers {
+  fn add(edit self, _ledger: Int, batch: RowBatch) { @register.add(batch) }
+}
+
+// Sends the named rows to the registers, and returns the anonymous ones that are wanted.
+fn read_section(
+  file: Export,
+  section: Section,
+  comparison: Comparison,
+  wants_anonymous: Bool,
+) -> List<(Totals, Lifetime)> {
+  as_of = day_of(comparison.as_of)
+  var batches = [RowBatch(); ledger_count], anonymous = List<(Totals, Lifetime)>()
+  file.reread(section, row => {
+    if row.day > as_of { return }
+    if not row.donor.is_empty() {
+      hash = hash_of(row.donor)
+      batches[ledger_for(hash)].add(row, hash)
+    } else if wants_anonymous and totals_of(row, comparison) is some(totals) {
+      var lifetime = Lifetime()
+      lifetime.add(row.day, row.cents, row.campaign)
+      anonymous.push((totals, lifetime))
+    }
+  })
+
+  for ledger, batch in batches { Registers.add(ledger, batch) }
+  anonymous
+}
+
+// Returns none for a row that's in neither total.
+fn totals_of(row: Row, comparison: Comparison) -> Totals? {
+  if comparison.earlier.has(row.day) { return (row.cents, 0) }
+  if comparison.current.has(row.day) { (0, row.cents) } else { none }
+}

@@ -1,0 +1,69 @@
+// Keeps the lifetime giving of some of one ledger's donors, and looks them up a batch at a time.
+import ./export { Row }
+import ./hashing { hash_of }
+import ./lifetime { Lifetime }
+import ./money { Cents }
+import ./names { Numbering }
+import ./period { Day }
+import ./records { slack }
+
+// A row's donor and then its campaign are in the batch's text, from `start` to `end`.
+data HeldRow { hash: u32, day: Day, cents: Cents, start: Size, name_size: Size, end: Size }
+
+pub type RowBatch { rows: List<HeldRow> = [], text: List<u8> = [] }
+
+pub fn RowBatch.new() -> RowBatch { RowBatch {} }
+
+pub fn RowBatch.add(edit self, row: Row, hash: u32) {
+  start = @rows.last()?.end else 0
+  @text.truncate(start)
+  @text.extend(row.donor)
+  @text.extend(row.campaign)
+  (name_size, end) = (row.donor.size, @text.size)
+  @rows.push(HeldRow { hash, day: row.day, cents: row.cents, start, name_size, end })
+  @text.grow_by(slack, 0)
+}
+
+pub type Register { wanted: Numbering, lifetimes: List<Lifetime> }
+
+// `names` has an item for each of the ledger's donors.
+pub fn Register.of(names: [Str], is_wanted: fn(Int) -> Bool) -> Register {
+  var wanted = Numbering(), text = List<u8>()
+  for donor, name in names {
+    if name.is_empty() or not is_wanted(donor) { continue }
+    hash = hash_of(name)
+    text.clear()
+    text.extend(name)
+    text.grow_by(slack, 0)
+    if wanted.find(text, name.size, hash) is not none { panic("a ledger has each name once") }
+    _ = wanted.add(name, hash, u32(donor))
+  }
+
+  Register { wanted, lifetimes: List.filled(names.size, Lifetime()) }
+}
+
+// A lookup waits for memory three times, so each of its stages is done for this many rows at once.
+const run_size = 32
+
+// Rows of other donors are ignored.
+pub simd fn Register.add(edit self, batch: RowBatch) {
+  for run in batch.rows.chunks(run_size) {
+    for row in run { @wanted.prefetch_bucket(row.hash) }
+    for row in run { _ = @wanted.prefetch_record(row.hash, row.name_size) }
+
+    var donors: [u32?; run_size] = [none; run_size]
+    for at, row in run {
+      place = @wanted.find(batch.text[row.start..], row.name_size, row.hash) else continue
+      donor = @wanted.records.number_at(place)
+      @lifetimes.prefetch(donor)
+      donors[at] = donor
+    }
+
+    for at, row in run {
+      donor = donors[at] else continue
+      @lifetimes[donor].add(row.day, row.cents, batch.text[row.start + row.name_size..row.end])
+    }
+  }
+}
+
+pub fn Register.into_lifetimes(take self) -> List<Lifetime> { take @lifetimes }
