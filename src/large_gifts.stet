@@ -12,7 +12,7 @@ import ./weights {
 }
 
 // A large donor gave at least this many times as much as the median donor.
-const large_multiple = 10
+pub const large_multiple = 10
 
 // Two changes that are this many percentage points apart tell different stories.
 const distorting_points = 5

@@ -8,8 +8,12 @@ import zone
 import ./books { Books }
 import ./bridge
 import ./calendar { Calendar }
+import ./category { Category }
 import ./export
 import ./large_gifts
+import ./lifetimes
+import ./listing
+import ./members { steps_named }
 import ./money { TooMuchMoney }
 import ./period { Comparison, Day, Grace, Period, date_of, day_of }
 import ./reading { Export }
@@ -23,10 +27,18 @@ data Options {
   as_of: Date?,  // the last day that the file covers (default: its last date before today)
   grace: Grace = 30,  // how late a gift may be before its donor has lapsed
   large: Size = 5,  // how many large donors to set aside at most
+  // list these steps' donors as CSV, in place of the report: all, or some of new,
+  // returning, gave-more, gave-the-same, gave-less, lapsed, not-overdue-yet,
+  // refunded-later, refunds-only and anonymous, joined by commas
+  donors: Text?,
 }
 
 Options is cli.Cli {
-  file as "FILE", period as "--period PERIOD", as_of as "--as-of DATE", grace as "--grace DAYS"
+  file as "FILE",
+  period as "--period PERIOD",
+  as_of as "--as-of DATE",
+  grace as "--grace DAYS",
+  donors as "--donors STEPS"
 }
 
 data Failure { exit_code: u8, message: Text }
@@ -87,7 +99,7 @@ fn choose_comparison(options: Options, last_before_today: Day?, today: Date) -> 
 
 // Each row is put in its span as it's read, but the spans may depend on the file's last date. So
 // this guesses that date from a sample, and reads the file again if it turns out to be wrong.
-fn read_books(options: Options) -> (Books, Comparison) {
+fn read_books(options: Options) -> (Export, Books, Comparison) {
   var file = with_export(() => Export.of(source.open(options.file?.path())))
   if file.is_small() { cores.at_most(1) }
   today = local_date() catch failure {
@@ -100,10 +112,11 @@ fn read_books(options: Options) -> (Books, Comparison) {
 
   books = with_export(() => file.read(guess, day_of(today)))
   comparison = choose_comparison(options, books.coverage.last_day_before_today(), today)
-  if Calendar.of(comparison) == guess { return (books, comparison) }
+  if Calendar.of(comparison) == guess { return (file, books, comparison) }
 
   drop(books)
-  (with_export(() => file.read(Calendar.of(comparison), day_of(today))), comparison)
+  corrected = with_export(() => file.read(Calendar.of(comparison), day_of(today)))
+  (file, corrected, comparison)
 }
 
 // A file that reaches today probably has something from yesterday.
@@ -113,13 +126,46 @@ fn likely_last_day(sample: [Day], today: Date) -> Day? {
 }
 
 fn run(options: Options) {
-  (books, comparison) = read_books(options)
+  words = options.donors else return print_report(options)
+  steps = steps_named(words) catch unknown {
+    fail Failure {
+      exit_code: bad_usage,
+      message: "--donors has no step called '{unknown.word}' (see --help)",
+    }
+  }
+
+  print_donors(options, steps)
+}
+
+fn print_report(options: Options) {
+  (file, books, comparison) = read_books(options)
+  drop(file)  // It may hold all that came through a pipe.
   built = bridge.build(books)
   large = large_gifts.find(books.ledgers, built, options.large)
   output = report.text(books, comparison, built, large, is_as_of_given: options.as_of is not none)
-  io.with_stdout(add => add(output)) catch e {
-    fail Failure { exit_code: lost_output, message: "the output is incomplete: {e}" }
+  io.with_stdout(add => add(output)) catch e { fail incomplete(e) }
+}
+
+fn print_donors(options: Options, steps: [Category]) {
+  (file, books, comparison) = read_books(options)
+  built = bridge.build(books)
+  found = with_export(() => lifetimes.find(file, books, built, comparison, steps))
+  drop(file)
+  lines = listing.lines(books, built, steps, found)
+
+  // The notes go first, so that they aren't lost if the list's reader stops early.
+  notes = report.notes(books, comparison, built, is_as_of_given: options.as_of is not none)
+  io.print_error((report.dates(comparison) + notes).trim_suffix("\n"))
+  io.with_stdout(add => {
+    add(listing.header)
+    for line in lines { add(line.text) }
+  }) catch e {
+    fail incomplete(e)
   }
+}
+
+fn incomplete(error: io.Error) -> Failure {
+  Failure { exit_code: lost_output, message: "the output is incomplete: {error}" }
 }
 
 fn main() -> u8 {

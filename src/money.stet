@@ -69,7 +69,9 @@ pub fn parse_cents(text: [u8]) -> Cents? {
 
 type Hundredths = Decimal(2)
 
-pub fn amount_text(cents: Int) -> Text { Hundredths.units(cents).text().with_commas() }
+pub fn plain_amount_text(cents: Int) -> Text { Hundredths.units(cents).text() }
+
+pub fn amount_text(cents: Int) -> Text { plain_amount_text(cents).with_commas() }
 
 pub fn change_text(cents: Int) -> Text { "{plus_sign(cents)}{amount_text(cents)}" }
 

@@ -23,9 +23,13 @@ pub fn text(
   }
 
   if large is some(gifts) { sections.push(large_gifts_table(gifts)) }
-  notes = caveats.list(books.coverage, comparison, bridge, is_as_of_given)
-  sections.push(notes.map(note => "- {note}\n").join(""))
+  sections.push(notes(books, comparison, bridge, is_as_of_given))
   sections.join("\n")
+}
+
+pub fn notes(books: Books, comparison: Comparison, bridge: Bridge, is_as_of_given: Bool) -> Text {
+  sentences = caveats.list(books.coverage, comparison, bridge, is_as_of_given)
+  sentences.map(note => "- {note}\n").join("")
 }
 
 fn headline(bridge: Bridge, large: LargeGifts?) -> Text {
@@ -58,7 +62,7 @@ fn without(who: Str, rest: Trend) -> Text {
   "Without {who}, income {movement(rest.earlier, rest.current)}.\n"
 }
 
-fn dates(comparison: Comparison) -> Text {
+pub fn dates(comparison: Comparison) -> Text {
   state = if comparison.is_finished { "" } else { " (unfinished)" }
   "Earlier: {comparison.earlier}\nCurrent: {comparison.current}{state}\n"
 }
