@@ -831,3 +831,41 @@ test "bad data gives no list, and no header" with scenarios {
       == refusal(1, "line 5: '1/2/25' isn't a date like 2025-03-31")
   })
 }
+
+// As above, the crowd lets some donors be large.
+test "the printed list is that of the plain version" (
+  gifts: List<Row>,
+  question: Question,
+  crowd: Few,
+  steps: List<Category>,
+) with scenarios {
+  start = model.When { year: 2025, month: question.first_month, day: :first }
+  rows =
+    gifts + List.filled(2 * crowd, Row { who: :nobody, appeal: :general, sum: :small, when: start })
+  labels = steps.filter(step => step != :inactive).map(step => Text(step.label))
+  words = labels.join(",").lower_ascii().replace(" ", "-")
+  everyone = question.donor_list(rows)
+  with_tool(() => {
+    expect listed_for(rows, question, "all") == everyone
+    if labels.is_empty() { return }
+    expect listed_for(rows, question, words)
+      == everyone.filter(line => labels.any(label => line.contains(",{label},")))
+  })
+}
+
+fn listed_for(rows: [Row], question: Question, steps: Str) -> List<Text> {
+  result = run_command("{question.options()} --donors {steps}", input: model.export_of(rows))
+  expect result.exit_code == 0 and result.stdout.starts_with(list_header)
+  result.stdout.lines()[1..].map(line => Text(line))
+}
+
+test "a listed donor is large from just ten times the median of all the steps" with scenarios {
+  file = ten_donors_and(100, [("oak", 0, 1000), ("elm", 0, 999), ("ash", 0, -1000)])
+  with_tool(() => {
+    expect_list("--donors new,refunds-only", file, """
+      oak,New,0.00,1000.00,1000.00,yes,1000.00,2025-12-31,2025-12-31,1000.00,
+      elm,New,0.00,999.00,999.00,no,999.00,2025-12-31,2025-12-31,999.00,
+      ash,Refunds only,0.00,-1000.00,-1000.00,yes,-1000.00,,,,
+      """)
+  })
+}

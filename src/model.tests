@@ -274,3 +274,35 @@ fn Question.differ(self, rows: [Row], rest: [Row]) -> Bool {
 fn Question.percent(self, rows: [Row]) -> F64? {
   if @earlier(rows) > 0 { 100.0 * F64(@change(rows)) / F64(@earlier(rows)) } else { none }
 }
+
+// The rows of `--donors all`, without the header.
+pub fn Question.donor_list(self, rows: [Row]) -> List<Text> {
+  weights = by_donor(rows).map(own => @weight(own)).filter(weight => weight > 0).sorted()
+  var lines = List<Text>()
+  for kind in Kind.all {
+    if kind == :inactive { continue }
+    ranked = @members(rows, kind).map(own => {
+      large = if @weight(own) >= 10 * weights[(weights.size - 1) / 2] { "yes" } else { "no" }
+      part = @amounts(own).replace(",", "").replace("+", "").replace(" ", ",")
+      line = "{own[0].who.id},{kind.label},{part},{large},{@history(own)}"
+      (-@change(own).abs(), -@current(own), line)
+    })
+
+    for (_, _, line) in ranked.sorted() { lines.push(line) }
+  }
+
+  lines
+}
+
+fn Question.history(self, own: [Row]) -> Text {
+  so_far = own.filter(row => row.when.date() <= @as_of())
+  lifetime = amount(so_far.sum(row => row.sum.cents)).replace(",", "")
+  gifts = so_far.filter(row => row.sum != :refund)
+  dates = gifts.map(row => row.when.date())
+  (some(first), some(last)) = (dates.min(), dates.max()) else return "{lifetime},,,,"
+  latest = gifts
+    .filter(row => row.when.date() == last)
+    .sorted_by(row => (-row.sum.cents, row.appeal.title))
+  last_amount = amount(latest[0].sum.cents).replace(",", "")
+  "{lifetime},{first},{last},{last_amount},{latest[0].appeal.title}"
+}

@@ -3,6 +3,7 @@
 import collections
 import os
 import random
+import statistics
 import subprocess
 from datetime import date, timedelta
 
@@ -68,14 +69,17 @@ def expect_lines(report, lines):
     assert expected in report, f"expected:{expected}in:\n{report}"
 
 
+donors = write_export()
 members = collections.defaultdict(list)
-for name, gifts in write_export().items():
+for name, gifts in donors.items():
     members[category(name, gifts)].append(gifts)
 
 
 def run(file):
+    """Returns the report and the list of donors."""
     command = [os.environ["PROGRAM"], file, "--as-of", str(AS_OF)]
-    return subprocess.run(command, check=True, capture_output=True, text=True).stdout
+    return [subprocess.run(command + more, check=True, capture_output=True, text=True).stdout
+            for more in [[], ["--donors", "all"]]]
 
 
 def run_on(header, rows, line_end="\n"):
@@ -94,7 +98,8 @@ assert run_on(header, in_order[::-1], "\r\n") == output
 assert run_on(header, in_order[:50_000] + in_order[-ROWS // 4:-ROWS // 5] + in_order[50_000:-ROWS // 4]
               + in_order[-ROWS // 5:]) == output
 
-report = "\n".join(" ".join(line.rstrip("+- ").split()) for line in output.split("\n"))
+printed, donor_list = output
+report = "\n".join(" ".join(line.rstrip("+- ").split()) for line in printed.split("\n"))
 
 STEPS = ["New", "Returning", "Gave more", "Gave the same", "Gave less", "Lapsed", "Not overdue yet",
          "Refunded later", "Refunds only", "Anonymous"]
@@ -113,3 +118,33 @@ for campaign in CAMPAIGNS:
     parts = [(campaign, everything)] + [(step, gifts_in[step]) for step in STEPS]
     expect_lines(report, [amounts_line(label, [gift for gift in gifts if gift[1] == campaign])
                           for label, gifts in parts])
+
+
+def plain(cents):
+    return money(cents).replace(",", "")
+
+
+def history(gifts):
+    so_far = [gift for gift in gifts if gift[0] <= AS_OF]
+    lifetime = plain(sum(cents for _, _, cents in so_far))
+    given = [gift for gift in so_far if gift[2] > 0]
+    if not given:
+        return f"{lifetime},,,,"
+    day, campaign, cents = min(given, key=lambda gift: (AS_OF - gift[0], -gift[2], gift[1]))
+    cell = f'"{campaign}"' if "," in campaign else campaign
+    return f"{lifetime},{min(given)[0]},{day},{plain(cents)},{cell}"
+
+
+def donor_rows():
+    totals = {name: (total(gifts, EARLIER_START, EARLIER_END), total(gifts, START, AS_OF))
+              for name, gifts in donors.items()}
+    weights = {name: max(map(abs, both)) for name, both in totals.items() if any(both)}
+    median = statistics.median_low(weights.values())
+    for name, weight in weights.items():
+        step, (then, now) = category(name, donors[name]), totals[name]
+        cells = [name if isinstance(name, str) else "", step, plain(then), plain(now), plain(now - then),
+                 "yes" if weight >= 10 * median else "no", history(donors[name])]
+        yield STEPS.index(step), -abs(now - then), -now, ",".join(cells)
+
+
+assert donor_list.splitlines()[1:] == [row[-1] for row in sorted(donor_rows())]
