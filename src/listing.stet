@@ -10,49 +10,88 @@ import ./money { plain_amount_text }
 import ./period { date_of }
 import ./weights { median_weight, weight }
 
-pub const header = "donor,step,earlier,current,change,large,lifetime,first_gift,last_gift,last_amount,last_campaign\n"
+const header = "donor,step,earlier,current,change,large,lifetime,first_gift,last_gift,last_amount,last_campaign\n"
 
-pub data Line { member: Member, text: Text }
+// A row's text is from `start` to `end` in its ledger's.
+data Line { ledger: Size, member: Member, start: Size, end: Size }
+
+pub type Listing { lines: List<Line>, texts: List<Text> }
 
 // `lifetimes` has a list for each ledger, with an item for each of its donors.
-pub fn lines(
+pub fn Listing.of(
   books: Books,
   bridge: Bridge,
   steps: [Category],
-  lifetimes: [List<Lifetime>],
-) -> List<Line> {
+  take lifetimes: List<List<Lifetime>>,
+) -> Listing {
   median = median_weight(bridge.donors)
-  names = parallel.map(books.ledgers, ledger => ledger.donor_names())
-  var listed = parallel.map(members_of(bridge, steps), member => {
-    (ledger, donor) = (member.ledger, member.donor)
-    large = is_large(weight(bridge.donors[ledger], donor), median)
-    Line { member, text: row_text(member, names[ledger][donor], large, lifetimes[ledger][donor]) }
+  sheets = parallel.filled_by(bridge.donors.size, ledger => {
+    (donors, names) = (bridge.donors[ledger], books.ledgers[ledger].donor_names())
+    sheet_of(ledger, members_of(donors, steps), (edit text, member) => {
+      large = is_large(weight(donors, member.donor), median)
+      add_row(edit text, names[member.donor], member, large, lifetimes[ledger][member.donor])
+    })
   })
 
-  parallel.sort_owned(edit listed, (a, b) => a.place() < b.place())
-  listed
+  drop(lifetimes)
+  var lines = List<Line>(), texts = List<Text>()
+  for sheet in take sheets {
+    lines.extend(sheet.lines)
+    texts.push(take sheet.text)
+  }
+
+  parallel.sort_with(edit lines, (a, b) => a.place(texts[a.ledger]) < b.place(texts[b.ledger]))
+  Listing { lines, texts }
+}
+
+pub fn Listing.write<E>(self, add: fn([u8]) fails E) {
+  add(header)
+  for line in @lines { add(@texts[line.ledger].bytes[line.start..line.end]) }
 }
 
 fn is_large(own: Int, median: Int?) -> Bool {
   median is some(usual) and own >= large_multiple * usual
 }
 
-fn Line.place(self) -> (Int, Int, Int, Str) {
-  (Int(@member.category), -@member.change().abs(), -@member.current, @text)
+// One ledger's rows.
+data Sheet { lines: List<Line>, text: Text }
+
+// Many rows tie on their figures, so sorting reads their text. That's put in order here, while it's
+// in this core's cache, so that merging the sheets reads each from front to back.
+fn sheet_of(ledger: Size, members: [Member], write_row: fn(edit Text, Member)) -> Sheet {
+  var draft = "", lines = List<Line>()
+  for member in members {
+    start = draft.size
+    write_row(edit draft, member)
+    lines.push(Line { ledger, member, start, end: draft.size })
+  }
+
+  lines.sort_with((a, b) => a.place(draft) < b.place(draft))
+  var text = ""
+  text.reserve(draft.size)
+  for edit line in lines {
+    start = text.size
+    text.add(draft[line.start..line.end])
+    (line.start, line.end) = (start, text.size)
+  }
+
+  Sheet { lines, text }
 }
 
-fn row_text(member: Member, name: Str, large: Bool, lifetime: Lifetime) -> Text {
-  (earlier, current) = (plain_amount_text(member.earlier), plain_amount_text(member.current))
-  part = "{member.category.label},{earlier},{current},{plain_amount_text(member.change())}"
-  "{name_cell(name)},{part},{if large { "yes" } else { "no" }},{lifetime_cells(lifetime)}\n"
+inline fn Line.place(self, text: [u8]) -> (Int, Int, Int, [u8]) {
+  (Int(@member.category), -@member.change().abs(), -@member.current, text[@start..@end])
 }
 
-fn lifetime_cells(lifetime: Lifetime) -> Text {
-  total = plain_amount_text(lifetime.cents)
-  giving = lifetime.giving else return "{total},,,,"
-  dates = "{date_of(giving.first_day)},{date_of(giving.last_day)}"
+fn add_row(edit text: Text, name: Str, member: Member, large: Bool, lifetime: Lifetime) {
+  text.add("{name_cell(name)},{member.category.label},")
+  text.add(
+    "{plain_amount_text(member.earlier)},{plain_amount_text(member.current)},{plain_amount_text(member.change())},"
+  )
+  text.add("{if large { "yes" } else { "no" }},{plain_amount_text(lifetime.cents)},")
+  giving = lifetime.giving else return text.add(",,,\n")
   campaign = giving.last_campaign.utf8() else panic("a campaign is text")
-  "{total},{dates},{plain_amount_text(giving.last_cents)},{name_cell(campaign)}"
+  text.add("{date_of(giving.first_day)},{date_of(giving.last_day)},")
+  text.add("{plain_amount_text(giving.last_cents)},{name_cell(campaign)}\n")
 }
 
 // A name that has its own `'` gets another, so that two donors never look the same.

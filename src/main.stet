@@ -12,7 +12,7 @@ import ./category { Category }
 import ./export
 import ./large_gifts
 import ./lifetimes
-import ./listing
+import ./listing { Listing }
 import ./members { steps_named }
 import ./money { TooMuchMoney }
 import ./period { Comparison, Day, Grace, Period, date_of, day_of }
@@ -151,17 +151,12 @@ fn print_donors(options: Options, steps: [Category]) {
   built = bridge.build(books)
   found = with_export(() => lifetimes.find(file, books, built, comparison, steps))
   drop(file)
-  lines = listing.lines(books, built, steps, found)
+  list = Listing.of(books, built, steps, found)
 
   // The notes go first, so that they aren't lost if the list's reader stops early.
   notes = report.notes(books, comparison, built, is_as_of_given: options.as_of is not none)
   io.print_error((report.dates(comparison) + notes).trim_suffix("\n"))
-  io.with_stdout(add => {
-    add(listing.header)
-    for line in lines { add(line.text) }
-  }) catch e {
-    fail incomplete(e)
-  }
+  io.with_stdout(add => list.write(add)) catch e { fail incomplete(e) }
 }
 
 fn incomplete(error: io.Error) -> Failure {

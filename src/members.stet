@@ -1,6 +1,6 @@
 // Picks out the donors behind the steps that `--donors` names.
-import ./bridge { Bridge }
 import ./category { Category }
+import ./donors { Donors }
 import ./money { Cents }
 
 pub data UnknownStep { word: Text }
@@ -28,19 +28,17 @@ table step_called(word: Str) -> Category? {
   else              => none
 }
 
-// Where a donor is in the books, and their part of their step.
-pub data Member { ledger: Size, donor: Size, category: Category, earlier: Cents, current: Cents }
+// A donor's number in their ledger, and their part of their step.
+pub data Member { donor: u32, category: Category, earlier: Cents, current: Cents }
 
 pub fn Member.change(self) -> Int { @current - @earlier }
 
-pub fn members_of(bridge: Bridge, steps: [Category]) -> List<Member> {
+pub fn members_of(donors: Donors, steps: [Category]) -> List<Member> {
   var members = List<Member>()
-  for ledger, donors in bridge.donors {
-    for donor, category in donors.categories {
-      if not steps.has(category) { continue }
-      (earlier, current) = (donors.earlier[donor], donors.current[donor])
-      members.push(Member { ledger, donor, category, earlier, current })
-    }
+  for donor, category in donors.categories {
+    if not steps.has(category) { continue }
+    (earlier, current) = (donors.earlier[donor], donors.current[donor])
+    members.push(Member { donor: u32(donor), category, earlier, current })
   }
 
   members

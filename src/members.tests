@@ -1,5 +1,3 @@
-import ./helpers { Gifts, whole_2025 }
-
 test "a step's word is its label, and all is every step that the report has" {
   steps = steps_named("all")
   expect steps.size == 10 and not steps.has(:inactive)
@@ -18,12 +16,12 @@ test "the first word that isn't a step is refused" {
 }
 
 test "a step's donors are picked once, however often it's named" {
-  var gifts = Gifts()
-  gifts.add(2024_03_01, "ann", "", 500)
-  gifts.add(2025_03_01, "ann", "", -100)
-  gifts.add(2025_03_01, "bo", "", 700)
-  books = gifts.books(whole_2025())
-  [member] = members_of(bridge.build(books), [:lapsed, :reduced, :lapsed]) else panic("just one")
-  expect books.ledgers[member.ledger].donor_name(member.donor) == "ann"
-  expect member.category == :lapsed and member.earlier == 500 and member.change() == -600
+  three = Donors {
+    categories: [:new, :lapsed, :inactive],
+    earlier: [0, 500, 0],
+    current: [700, -100, 0],
+  }
+
+  expect members_of(three, [:lapsed, :reduced, :lapsed])
+    == [Member { donor: 1, category: :lapsed, earlier: 500, current: -100 }]
 }
