@@ -75,12 +75,17 @@ fn describe(donor: Str, history: History, when: When, campaign: Str) -> Text {
   "{donor} {history.name} {when.name} {campaign}"
 }
 
-fn read_plainly(text: [u8], calendar: Calendar) -> Seen {
+fn plain_rows(text: [u8]) -> List<(Day, Text, Text, Cents)> {
   var rows = List<(Day, Text, Text, Cents)>()
   export.check(text).each_row(concat(["\n", text[export.header_end(text)..]]), row => {
     rows.push((row.day, row.donor, row.campaign, row.cents))
   })
 
+  rows
+}
+
+fn read_plainly(text: [u8], calendar: Calendar) -> Seen {
+  rows = plain_rows(text)
   veterans = Set.of(rows.filter(row => row.0 < calendar.current.first).map(row => row.1))
   var entries = List<Text>(), totals = Map<Text, Int>(), coverage = Coverage {}
   for (day, donor, campaign, cents) in rows {
@@ -139,6 +144,22 @@ fn compare_readers(text: [u8], section_bytes: Size) {
   }
 
   expect read_quickly(text, calendar, section_bytes) == expected
+  expect reread(text, calendar, section_bytes).sorted() == plain_rows(text).sorted()
+}
+
+fn reread(text: [u8], calendar: Calendar, section_bytes: Size) -> List<(Day, Text, Text, Cents)> {
+  var file = Export.of(:memory(copy text), section_bytes), rows = List<(Day, Text, Text, Cents)>()
+  _ = file.read(calendar, today)
+  for section in file.sections() {
+    file.reread(section, row => {
+      written = row.donor.utf8_lossy()
+      donor = if written.has('@') { written.lower_ascii() } else { written }
+      expect row.hash == hash_of(donor)
+      rows.push((row.day, donor, row.campaign.utf8_lossy(), row.cents))
+    })
+  }
+
+  rows
 }
 
 test "a sound export is read as the plain reader would" (rows: u8, rarity: u8, section_bytes: u8) {

@@ -7,13 +7,12 @@ import parallel
 import ./books { Books, ledger_count, ledger_for }
 import ./bridge { Bridge }
 import ./category { Category }
-import ./export { Row }
-import ./hashing { hash_of }
 import ./lifetime { Lifetime }
 import ./money { Cents }
 import ./period { Comparison, day_of }
 import ./reading { Export }
 import ./register { Register, RowBatch }
+import ./rows { HashedRow }
 import ./sections { Section }
 
 // Returns a list for each ledger, with an item for each donor. It's empty for those in other steps.
@@ -88,8 +87,7 @@ fn read_section(
   file.reread(section, row => {
     if row.day > as_of { return }
     if not row.donor.is_empty() {
-      hash = hash_of(row.donor)
-      batches[ledger_for(hash)].add(row, hash)
+      batches[ledger_for(row.hash)].add(row)
     } else if wants_anonymous and totals_of(row, comparison) is some(totals) {
       var lifetime = Lifetime()
       lifetime.add(row.day, row.cents, row.campaign)
@@ -102,7 +100,7 @@ fn read_section(
 }
 
 // Returns none for a row that's in neither total.
-fn totals_of(row: Row, comparison: Comparison) -> Totals? {
+fn totals_of(row: HashedRow, comparison: Comparison) -> Totals? {
   if comparison.earlier.has(row.day) { return (row.cents, 0) }
   if comparison.current.has(row.day) { (0, row.cents) } else { none }
 }

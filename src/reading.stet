@@ -10,12 +10,13 @@ import ./block { Block }
 import ./books { Books, ledger_count }
 import ./calendar { Calendar }
 import ./coverage { Coverage }
-import ./export { Layout, Misread, Row }
+import ./export { Layout, Misread }
 import ./filter { Filter }
 import ./intake { CampaignNumbers, Campaigns, Intake, Ledgers, LockedLedger, NotHistory, Pass }
 import ./ledger { Ledger }
 import ./marks { max_text_bytes }
 import ./period { Day, Span }
+import ./rows { HashedRow }
 import ./sections { Section, SectionBytes, glimpse_bytes }
 import ./source { Source }
 import ./window { Window }
@@ -167,26 +168,47 @@ fn Export.read_section(
   edit window: Window,
   edit block: Block,
 ) {
+  rest = @each_window(section, edit window, loaded => intake.add_window(loaded, edit block))
+  if rest is some(bytes) { intake.add_plainly(bytes) }
+}
+
+// Returns any rows at the section's end that have to be left to the plain reader.
+fn Export.each_window<E>(
+  self,
+  section: Section,
+  edit window: Window,
+  use: fn(Window) fails E | Misread,
+) -> List<u8>? {
   var start = section.start
   while start + 1 < section.end {
     window.load(@source, start, min(section.end - start, max_text_bytes))
     if window.row_count() == 0 {
       // The next row is longer than a window, or it's the last one and has no line break.
-      return intake.add_plainly(@source.bytes_at(start, section.end - start))
+      return @source.bytes_at(start, section.end - start)
     }
 
-    intake.add_window(window, edit block)
+    use(window)
     start += window.rows_end()
   }
+
+  none
 }
 
 // These are only sure to be cut between rows once `read` has succeeded.
 pub fn Export.sections(self) -> [Section] { @plan.sections }
 
 // Goes through a section again, for what the books don't keep.
-pub fn Export.reread(self, section: Section, use: fn(Row)) {
-  bytes = @source.bytes_at(section.start, section.end - section.start)
-  @plan.layout.each_row(bytes, use) catch Misread(_) { fail @changed() }
+pub fn Export.reread(self, section: Section, use: fn(HashedRow)) {
+  var window = Window(), block = Block {}
+  {
+    rest = @each_window(section, edit window, loaded => {
+      rows.each_in(loaded, @plan.layout, edit block, use)
+    })
+
+    if rest is some(bytes) { rows.each_plainly(bytes, @plan.layout, use) }
+  } catch Misread(_) {
+    fail @changed()
+  }
 }
 
 // The failure for when a second reading doesn't match the first.

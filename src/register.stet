@@ -1,11 +1,11 @@
 // Keeps the lifetime giving of some of one ledger's donors, and looks them up a batch at a time.
-import ./export { Row }
 import ./hashing { hash_of }
 import ./lifetime { Lifetime }
 import ./money { Cents }
 import ./names { Numbering }
 import ./period { Day }
 import ./records { slack }
+import ./rows { HashedRow }
 
 // A row's donor and then its campaign are in the batch's text, from `start` to `end`.
 data HeldRow { hash: u32, day: Day, cents: Cents, start: Size, name_size: Size, end: Size }
@@ -14,14 +14,18 @@ pub type RowBatch { rows: List<HeldRow> = [], text: List<u8> = [] }
 
 pub fn RowBatch.new() -> RowBatch { RowBatch {} }
 
-pub fn RowBatch.add(edit self, row: Row, hash: u32) {
-  start = @rows.last()?.end else 0
-  @text.truncate(start)
-  @text.extend(row.donor)
-  @text.extend(row.campaign)
-  (name_size, end) = (row.donor.size, @text.size)
-  @rows.push(HeldRow { hash, day: row.day, cents: row.cents, start, name_size, end })
-  @text.grow_by(slack, 0)
+pub inline fn RowBatch.add(edit self, row: HashedRow) {
+  (start, name_size) = (@rows.last()?.end else 0, row.donor.size)
+  end = start + name_size + row.campaign.size
+  if end + slack > @text.size { @text.grow_to(2 * end + slack, 0) }
+  edit name = @text[start..start + name_size]
+  name.copy_from(row.donor)
+  if row.donor.has('@') {
+    for edit byte in name { byte = byte.lower_ascii() }
+  }
+
+  @text[start + name_size..end].copy_from(row.campaign)
+  @rows.push(HeldRow { hash: row.hash, day: row.day, cents: row.cents, start, name_size, end })
 }
 
 pub type Register { wanted: Numbering, lifetimes: List<Lifetime> }
