@@ -24,6 +24,13 @@ pub type Bridge {
   claim @earlier == @donors.sum(donors => donors.earlier.sum())
   claim @current == @donors.sum(donors => donors.current.sum())
 
+  // Each step is the plain sum over its own donors.
+  claim every category: Category {
+    @steps[Int(category)].donors == @donors.sum(donors => donors.count_in(category))
+      and @steps[Int(category)].earlier == @donors.sum(donors => donors.earlier_in(category))
+      and @steps[Int(category)].current == @donors.sum(donors => donors.current_in(category))
+  }
+
   // The report may leave out the inactive, and any step that nobody is in, so those have no money.
   claim every category: Category { has_no_stray_money(@steps[Int(category)], category) }
 
@@ -42,15 +49,6 @@ pub fn build(books: Books) -> Bridge {
   claim result.donors.size == books.ledgers.size
   claim every at, ledger in books.ledgers { result.donors[at] == tally(ledger) }
   claim result.steps.sum(step => step.donors) == books.ledgers.sum(ledger => ledger.donor_count())
-
-  // Each step is the plain sum over its own donors.
-  claim every category: Category {
-    result.steps[Int(category)].donors == result.donors.sum(donors => donors.count_in(category))
-      and result.steps[Int(category)].earlier
-        == result.donors.sum(donors => donors.earlier_in(category))
-      and result.steps[Int(category)].current
-        == result.donors.sum(donors => donors.current_in(category))
-  }
 
   // The campaigns add up to the whole, step by step.
   claim every category: Category {

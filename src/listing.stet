@@ -3,6 +3,7 @@ import parallel
 import ./books { Books }
 import ./bridge { Bridge }
 import ./category { Category }
+import ./donors { Donors }
 import ./large_gifts { large_multiple }
 import ./lifetime { Lifetime }
 import ./members { Member, members_of }
@@ -24,18 +25,58 @@ pub fn Listing.of(
   steps: [Category],
   take lifetimes: List<List<Lifetime>>,
 ) -> Listing {
+  // Each donor in a chosen step has one row, with their own figures, and nobody else has any.
+  claim every line in result.lines {
+    line.ledger < bridge.donors.size
+      and line.member.is_from(bridge.donors[line.ledger])
+      and steps.has(line.member.category)
+  }
+
+  claim every ledger, donors in bridge.donors {
+    every donor, category in donors.categories {
+      result.lines.count(line => line.ledger == ledger and line.member.donor == donor)
+        == Int(steps.has(category))
+    }
+  }
+
+  // Whoever counts a step's rows, or adds up their changes, gets the report's figure.
+  claim every step in steps {
+    result.lines.count(line => line.member.category == step) == bridge.steps[Int(step)].donors
+      and result.lines.sum(line => line.member.change_in(step))
+        == bridge.steps[Int(step)].current - bridge.steps[Int(step)].earlier
+  }
+
   median = median_weight(bridge.donors)
   sheets = parallel.filled_by(bridge.donors.size, ledger => {
-    (donors, names) = (bridge.donors[ledger], books.ledgers[ledger].donor_names())
-    sheet_of(ledger, members_of(donors, steps), (edit text, member) => {
-      large = is_large(weight(donors, member.donor), median)
-      add_row(edit text, names[member.donor], member, large, lifetimes[ledger][member.donor])
-    })
+    names = books.ledgers[ledger].donor_names()
+    sheet_of(ledger, bridge.donors[ledger], steps, names, lifetimes[ledger], median)
   })
 
   drop(lifetimes)
   var lines = List<Line>(), texts = List<Text>()
-  for sheet in take sheets {
+  for done, sheet in take sheets {
+    invariant every line in lines {
+      line.ledger < done
+        and line.member.is_from(bridge.donors[line.ledger])
+        and steps.has(line.member.category)
+    }
+
+    invariant every ledger, donors in bridge.donors {
+      every donor, category in donors.categories {
+        lines.count(line => line.ledger == ledger and line.member.donor == donor)
+          == Int(ledger < done and steps.has(category))
+      }
+    }
+
+    invariant every step in steps {
+      lines.count(line => line.member.category == step)
+          == bridge.donors[..done].sum(donors => donors.count_in(step))
+        and lines.sum(line => line.member.change_in(step))
+          == bridge.donors[..done].sum(donors => donors.current_in(step))
+            - bridge.donors[..done].sum(donors => donors.earlier_in(step))
+    }
+
+    prove sheet.is_of(done, bridge.donors[done], steps)
     lines.extend(sheet.lines)
     texts.push(take sheet.text)
   }
@@ -56,13 +97,37 @@ fn is_large(own: Int, median: Int?) -> Bool {
 // One ledger's rows.
 data Sheet { lines: List<Line>, text: Text }
 
+spec fn Sheet.is_of(self, ledger: Int, donors: Donors, steps: [Category]) -> Bool {
+  (every line in @lines {
+    line.ledger == ledger and line.member.is_from(donors) and steps.has(line.member.category)
+  })
+    and (every donor, category in donors.categories {
+      @lines.count(line => line.member.donor == donor) == Int(steps.has(category))
+    })
+    and every step in steps {
+      @lines.count(line => line.member.category == step) == donors.count_in(step)
+        and @lines.sum(line => line.member.change_in(step))
+          == donors.current_in(step) - donors.earlier_in(step)
+    }
+}
+
 // Many rows tie on their figures, so sorting reads their text. That's put in order here, while it's
 // in this core's cache, so that merging the sheets reads each from front to back.
-fn sheet_of(ledger: Size, members: [Member], write_row: fn(edit Text, Member)) -> Sheet {
+fn sheet_of(
+  ledger: Size,
+  donors: Donors,
+  steps: [Category],
+  names: [Str],
+  lifetimes: [Lifetime],
+  median: Int?,
+) -> Sheet {
+  claim result.is_of(ledger, donors, steps)
+
+  chosen = members_of(donors, steps)
   var draft = "", lines = List<Line>()
-  for member in members {
-    start = draft.size
-    write_row(edit draft, member)
+  for member in chosen {
+    (start, large) = (draft.size, is_large(weight(donors, member.donor), median))
+    add_row(edit draft, names[member.donor], member, large, lifetimes[member.donor])
     lines.push(Line { ledger, member, start, end: draft.size })
   }
 
@@ -75,7 +140,40 @@ fn sheet_of(ledger: Size, members: [Member], write_row: fn(edit Text, Member)) -
     (line.start, line.end) = (start, text.size)
   }
 
+  proof same_members(lines, chosen)
   Sheet { lines, text }
+}
+
+proof fn same_members(lines: [Line], chosen: [Member]) {
+  require is_permutation(lines.map(line => line.member), chosen)
+  claim every line in lines { chosen.has(line.member) }
+  claim every donor: Int {
+    lines.count(line => line.member.donor == donor) == chosen.count(member => member.donor == donor)
+  }
+
+  claim every step: Category {
+    lines.count(line => line.member.category == step)
+        == chosen.count(member => member.category == step)
+      and lines.sum(line => line.member.change_in(step))
+        == chosen.sum(member => member.change_in(step))
+  }
+
+  listed = lines.map(line => line.member)
+  prove every donor: Int {
+    listed.count(member => member.donor == donor) == chosen.count(member => member.donor == donor)
+  } by {
+    permutation_sum(listed, chosen, member => Int(member.donor == donor))
+  }
+
+  prove every step: Category {
+    listed.count(member => member.category == step)
+        == chosen.count(member => member.category == step)
+      and listed.sum(member => member.change_in(step))
+        == chosen.sum(member => member.change_in(step))
+  } by {
+    permutation_sum(listed, chosen, member => Int(member.category == step))
+    permutation_sum(listed, chosen, member => member.change_in(step))
+  }
 }
 
 inline fn Line.place(self, text: [u8]) -> (Int, Int, Int, [u8]) {
@@ -96,6 +194,9 @@ fn add_row(edit text: Text, name: Str, member: Member, large: Bool, lifetime: Li
 
 // A name that has its own `'` gets another, so that two donors never look the same.
 fn name_cell(name: Str) -> Text {
+  // A spreadsheet never finds a formula's sign at the start, even once it has taken off the quotes.
+  claim result.get(Int(result.get(0) == '"')) is not some('=' | '+' | '-' | '@')
+
   guard = if name.get(0) is some('=' | '+' | '-' | '@' | '\'') { "'" } else { "" }
   if name.bytes.any(byte => byte is ',' | '"' | '\r' | '\n') {
     "\"{guard}{name.replace("\"", "\"\"")}\""
