@@ -161,8 +161,6 @@ proof fn same_members(lines: [Line], chosen: [Member]) {
   listed = lines.map(line => line.member)
   prove every donor: Int {
     listed.count(member => member.donor == donor) == chosen.count(member => member.donor == donor)
-  } by {
-    permutation_sum(listed, chosen, member => Int(member.donor == donor))
   }
 
   prove every step: Category {
@@ -170,9 +168,6 @@ proof fn same_members(lines: [Line], chosen: [Member]) {
         == chosen.count(member => member.category == step)
       and listed.sum(member => member.change_in(step))
         == chosen.sum(member => member.change_in(step))
-  } by {
-    permutation_sum(listed, chosen, member => Int(member.category == step))
-    permutation_sum(listed, chosen, member => member.change_in(step))
   }
 }
 
