@@ -42,6 +42,7 @@ who sees it.
 | `--as-of` | The last day that the file covers. If the period isn't over by then, both years stop at that date | The file's last date before today |
 | `--grace` | How many days late last year's gift may be before its donor has lapsed | 30 |
 | `--large` | How many large donors to set aside at most | 5 |
+| `--donors` | [List the donors](#the-list-of-donors) behind these steps, in place of the report | |
 
 It exits with 1 for bad data, 2 for a bad option or a file that can't be read, and 3 if output was
 lost. A closed pipe ends it quietly with 141.
@@ -99,6 +100,43 @@ The largest may be steady, or cancel out. So if the trend is hidden, but income 
 without them, the report looks for the fewest large donors without whom that changes. If `--large`
 allows that many, they're set aside instead.
 
+## The list of donors
+
+    tmp/bridge sample/gifts.csv --donors lapsed,not-overdue-yet > tmp/donors.csv
+
+```
+donor,step,earlier,current,change,large,lifetime,first_gift,last_gift,last_amount,last_campaign
+cyrus@example.org,Lapsed,450.00,0.00,-450.00,no,450.00,2024-01-22,2024-01-22,450.00,Winter shelter
+emil@example.org,Lapsed,250.00,0.00,-250.00,no,250.00,2024-02-17,2024-02-17,250.00,Winter shelter
+ines@example.org,Not overdue yet,120.00,0.00,-120.00,no,120.00,2024-06-08,2024-06-08,120.00,Food bank
+```
+
+**The list names people, and says what each of them gave.** Keep it as safe as the export itself.
+
+`--donors` takes `all`, or some of `new`, `returning`, `gave-more`, `gave-the-same`, `gave-less`,
+`lapsed`, `not-overdue-yet`, `refunded-later`, `refunds-only` and `anonymous`, joined by commas. The
+report's `Earlier:` and `Current:` lines and its notes go to standard error.
+
+| Column | Holds |
+|-|-|
+| `donor` | The whole name, with an e-mail address's A to Z in lower case. It's empty for each anonymous row |
+| `step`, `earlier`, `current`, `change` | Their step, and their part of it |
+| `large` | `yes` or `no`, by the median of all the steps, whatever `--large` is |
+| `lifetime` | Gifts less refunds |
+| `first_gift`, `last_gift` | The dates of their earliest and latest gift, even if it was refunded |
+| `last_amount`, `last_campaign` | Those of that latest gift. Of several on one date, it's the largest, and then the campaign that's first by its bytes |
+
+The last five go by all of the donor's rows up to the as-of date, even after a finished period. So
+look at `last_gift` before you write to someone who has lapsed. A donor who has only refunds has the
+last four empty.
+
+Rows go by step, then from the largest change down, whatever its sign, then from the highest
+`current` down, and then by their bytes.
+
+A donor or campaign that begins with `=`, `+`, `-`, `@` or `'` gets a `'` before it, so that a
+spreadsheet won't run it. Apart from CSV's quotes, nothing else in a name is changed. Unlike the
+report, the list keeps any control characters, so send it to a file and not to a terminal.
+
 ## What's proved
 
 These hold in any run that finishes. Rows are read, batched and dealt among 32 ledgers, and the
@@ -138,6 +176,14 @@ report is worked out from those.
 - A donor is returning, and not new, just if their ledger was given a row of theirs from before the
   period.
 
+**The list of donors**
+- Each donor whom the report counts in a chosen step is picked for just one row, with their own step
+  and totals, and nobody else is. Once they're sorted, a step's rows are as many as the report counts,
+  and their changes add up to that step, to the cent.
+- Of the rows that are found for a donor, in any order, the lifetime is the sum, and the first and last
+  gift are real gifts, chosen as above.
+- The cell that's made of a name never begins with `=`, `+`, `-` or `@`, even inside its quotes.
+
 **Where the proofs stop.** Each stage of that second list is proved by itself, and no claim goes from
 the file's bytes to the report. These are only tested:
 - Dividing the file into sections, rows and cells, finding the columns, and trimming and unquoting.
@@ -150,8 +196,10 @@ the file's bytes to the report. These are only tested:
 - The row for the other large donors, and when it and the fourth line are shown.
 - Turning the figures into text, the order of the campaigns, the large donors' names and ties between
   them, and the notes.
+- For the list: finding each donor's name and rows, the `large` column, the order of the rows, and
+  writing them out.
 
-The tests compare the printed steps, campaigns and large gifts with a plain version's on generated
+The tests compare the printed steps, campaigns, large gifts and list with a plain version's on generated
 gifts, the vector reader with the plain one on generated files, and the built program with another on
 500,000 rows. Indexes and sums that aren't proved safe are checked as the program runs. So is the
 limit of ten trillion, that a name hasn't the byte that ends a stored one, that a ledger is closed
@@ -186,3 +234,15 @@ spaces around their date, donor, amount, type or currency take about three times
 those near a blank line. Without `--as-of`, a file that's out of order may be read twice.
 Ids that differ only in case share a hash, so 130,000 spellings of one id take 20 s. Names are never
 shortened, so one very long campaign name widens every line of its table.
+
+`--donors` reads the file once more, and only keeps a summary for each donor on the list
+(src/lifetimes.stet). So memory still goes by the two periods, and not by the history. These times are
+from a slower machine, where the first report above takes 0.53 s:
+
+| List | Rows | Time | Memory |
+|-|-|-|-|
+| `--period 2025 --donors lapsed` | 310,074 | 1.8 s | 262 MB |
+| `--period 2025 --donors all` | 1,284,115 | 2.8 s | 491 MB |
+
+The list is sorted in memory, so a very long one costs more. If each of 20 million rows is a donor on
+it, that takes 16 s and 5.6 GB.

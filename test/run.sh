@@ -21,3 +21,8 @@ code=0
 "$PROGRAM" missing.csv 2> err || code=$?
 test "$code" = 2
 grep -q 'no such file or folder' err
+
+# README.md's example of the list.
+cat "$sample/gifts.csv" | "$PROGRAM" --donors lapsed,not-overdue-yet > out 2> err
+grep -A 3 '^donor,step,' "$sample/../README.md" | diff - out
+grep -E '^(Earlier:|Current:|- )' "$sample/report.txt" | diff - err
