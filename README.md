@@ -236,8 +236,8 @@ Ids that differ only in case share a hash, so 130,000 spellings of one id take 2
 shortened, so one very long campaign name widens every line of its table.
 
 `--donors` reads the file once more, and only keeps a summary for each donor on the list
-(src/lifetimes.stet). So memory still goes by the two periods, and not by the history. These times are
-from a slower machine, where the first report above takes 0.53 s:
+(src/lifetimes.stet). So for a file on disk in date order, memory still goes by the two periods, and
+not by the history. These times are from a slower machine, where the first report above takes 0.53 s:
 
 | List | Rows | Time | Memory |
 |-|-|-|-|
