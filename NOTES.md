@@ -1,7 +1,13 @@
 # Notes
 
 ## Open questions about the spec
-There are none. The owner has settled these:
+- **With `--campaign`, should a donor's step still come from all their giving?** The ticket narrows the
+  amounts, and doesn't name rule 3, so it does. The steps then match the campaign's lines in the whole
+  report, but somebody who left it for another campaign isn't Lapsed, and a first gift to it isn't New.
+- **Should `--donors` have a word for "Nothing in either"?** A campaign's report needs that step to add
+  up, when a donor's money in it is offset in other campaigns. For now only `all` lists those donors.
+
+The owner has settled these:
 - **A refund counts on the day that it was paid,** so that both totals match the bank. It isn't moved
   back to its gift.
 - **Refunds count against overdue gifts.** The file doesn't say which gift a refund cancels, so every
@@ -11,6 +17,8 @@ There are none. The owner has settled these:
 - **Comparisons are year on year only,** since giving is seasonal.
 - **The thresholds for large gifts** are those in README.md. Gifts are judged by donor, after refunds.
 - **Each anonymous row is a donor.** So a large anonymous gift and its refund are two large donors.
+- **The list's time and memory** with 20 million donors on it are acceptable.
+- **The list keeps control characters** in names.
 
 ## Rules that must always hold
 1. The steps add up to the change in income, to the cent.
@@ -24,6 +32,8 @@ There are none. The owner has settled these:
    another direction than income.
 8. For each step that `--donors` chooses, the list has exactly the donors whom the report counts
    there, once each, and their changes add up to that step, to the cent.
+9. With `--campaign`, the two incomes are exactly that campaign's Earlier and Current in the whole
+   report.
 
 ## Other rules that a user would notice
 - A date counts as it's written. Whatever follows it after a `T` or a space is ignored, with any
@@ -42,6 +52,12 @@ There are none. The owner has settled these:
   campaign's "Gave the same" can show a change, when somebody moved their gift to another.
 - Campaigns are listed from the largest fall to the largest rise. Those with no money in either
   period are left out, and so is the whole table if no row has a campaign.
+- `--campaign` takes a name as the file has it, once its cell is trimmed, and not as the table shows
+  it. It's refused just if the table wouldn't list it. So an empty one is refused if no row has a
+  campaign, and so is one whose gifts and refunds cancel out within every step. Bad data is reported
+  first.
+- With `--campaign`, the note on the rest of the earlier period has all of the campaign's rows there,
+  even from donors who aren't counted. The other notes on dates go by the whole file.
 - A large refund counts as a large gift does. The median leaves out donors with nothing in either
   period, and ties for the last large place go by name.
 - A change from a total of zero or less has no percentage. If income has one and a "Without" line
