@@ -1,21 +1,25 @@
 // Explains the change between two totals as a step for each category of donor.
 import parallel
 import ./books { Books }
-import ./campaigns { Breakdown, break_down, counted, given }
+import ./campaigns { Breakdown, break_down, counted, earlier_rest_of, given }
 import ./category { Category }
-import ./donors { Donors, tally }
+import ./donors { Donors, tally, tally_campaign }
 import ./entries { Entry }
 import ./ledger { Ledger, Side, income, income_from }
 import ./money { Cents }
 import ./steps { Step, Steps, category_count, plain_sum, sum_by_category }
 import ./sums { same_terms }
 
+// The one campaign that a bridge is for, and its income in the rest of the earlier period.
+pub data Campaign { name: Text, earlier_rest: Int }
+
 pub type Bridge {
   pub readonly donors: List<Donors>,  // For each ledger.
   pub readonly steps: Steps,
   pub readonly earlier: Int,
   pub readonly current: Int,
-  pub readonly by_campaign: Breakdown,
+  pub readonly by_campaign: Breakdown,  // That of all the giving, even if there's a `campaign`.
+  pub readonly campaign: Campaign? = none,
 }
   // The steps lead from one total to the other.
   claim @earlier + @steps.sum(step => step.current - step.earlier) == @current
@@ -80,6 +84,32 @@ pub fn build(books: Books) -> Bridge {
     earlier: steps.sum(step => step.earlier),
     current: steps.sum(step => step.current),
     by_campaign,
+  }
+}
+
+// Returns none unless the whole report's table of campaigns would list this one.
+pub fn build_for_campaign(books: Books, name: Str) -> Bridge? {
+  if not books.has_campaigns() { return none }
+  number = try books.campaigns.find_where(own => own == name)
+  whole = build(books)
+  if whole.by_campaign.categories_in(number).is_empty() { return none }
+
+  parts = parallel.filled_by(books.ledgers.size, at => {
+    donors = tally_campaign(books.ledgers[at], whole.donors[at].categories, number)
+    Part { donors, steps: sum_by_category(donors.categories, donors.earlier, donors.current) }
+  })
+
+  steps = total_steps(parts)
+  var donors = List<Donors>()
+  for part in take parts { donors.push(take part.donors) }
+  earlier_rest = parallel.map(books.ledgers, ledger => earlier_rest_of(ledger, number)).sum()
+  Bridge {
+    donors,
+    steps,
+    earlier: steps.sum(step => step.earlier),
+    current: steps.sum(step => step.current),
+    by_campaign: whole.by_campaign,
+    campaign: Campaign { name, earlier_rest },
   }
 }
 

@@ -45,3 +45,35 @@ test "each campaign matches the plain version" (rows: List<Row>, question: Quest
     }
   }
 }
+
+test "one campaign's bridge matches the plain version" (rows: List<Row>, question: Question) {
+  appeal = each(model.Appeal.all)
+  found = build_for_campaign(books_of(rows, question), appeal.title)
+  expect (found is not none) == question.lists(rows, appeal)
+  bridge = found else return
+  own_rows = model.given_to(appeal, rows)
+  expect bridge.earlier == question.earlier(own_rows)
+    and bridge.current == question.current(own_rows)
+  expect bridge.campaign?.earlier_rest == question.whole_earlier_period(own_rows) - bridge.earlier
+  for category in Category.all.filter(category => category != :inactive) {
+    overall = if category == :offset { "inactive" } else { category.name }
+    members = model.by_donor(rows)
+      .filter(own => question.category(own) == overall)
+      .map(own => model.given_to(appeal, own))
+      .filter(own => question.earlier(own) != 0 or question.current(own) != 0)
+    expect bridge.steps[Int(category)] == Step {
+      donors: members.size,
+      earlier: members.sum(own => question.earlier(own)),
+      current: members.sum(own => question.current(own)),
+    }
+  }
+}
+
+test "a gift that's refunded under another campaign has a step in both" {
+  var gifts = Gifts()
+  gifts.add(2025_03_01, "ann", "Food", 500)
+  gifts.add(2025_03_02, "ann", "", -500)
+  (name, cents) = each(("Food", 500), ("", -500))
+  bridge = build_for_campaign(gifts.books(helpers.whole_2025()), name) else panic("it's listed")
+  expect bridge.steps[Int(Category.offset)] == Step { donors: 1, current: cents }
+}

@@ -14,6 +14,24 @@ pub type Shares = [Int; category_count]
 pub data Breakdown { earlier: List<Shares>, current: List<Shares> }
   where earlier.size == current.size
 
+// Returns the categories that have money in a campaign. The report only lists it if there are some.
+pub fn Breakdown.categories_in(self, campaign: Int) -> List<Category> {
+  Category.all.filter(category => {
+    @earlier[campaign][Int(category)] != 0 or @current[campaign][Int(category)] != 0
+  })
+}
+
+// What a campaign brought in during the rest of the earlier period, less refunds.
+pub fn earlier_rest_of(ledger: Ledger, campaign: Int) -> Int {
+  var cents = 0
+  for at in 0..ledger.entries.count() {
+    entry = ledger.entries.at(at)
+    if entry.campaign == campaign and entry.when == :earlier_rest { cents += entry.cents }
+  }
+
+  cents
+}
+
 // A group of ledgers gets a Breakdown of its own if it has this many entries for each campaign.
 const entries_per_campaign = 100
 

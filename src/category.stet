@@ -13,6 +13,7 @@ pub table Category | label: Str {
   refunded_later   | "Refunded later"
   refunds_only     | "Refunds only"
   anonymous        | "Anonymous"
+  offset           | "Nothing in either"  // Inactive on the whole, but not in the chosen campaign.
   inactive         | "Nothing in either"
 }
 
@@ -67,6 +68,14 @@ pub inline fn category_of(
   } else {
     if current > earlier { :increased } else if current < earlier { :reduced } else { :unchanged }
   }
+}
+
+// Where a report on one campaign counts a donor, given their two totals for that campaign.
+pub fn category_in_campaign(overall: Category, earlier: Cents, current: Cents) -> Category {
+  if earlier == 0 and current == 0 { return :inactive }
+
+  // A gift to one campaign may be refunded under another, and the campaign's steps have to add up.
+  if overall == :inactive { :offset } else { overall }
 }
 
 // Whoever has lapsed so far still has once the period is over, if they have no more rows. All of

@@ -1,5 +1,5 @@
 // Adds up each donor's gifts and refunds in the two spans, and puts each donor in a category.
-import ./category { Category, History, category_of }
+import ./category { Category, History, category_in_campaign, category_of }
 import ./ledger { Ledger, income, income_from }
 import ./money { Cents }
 import ./steps { plain_sum }
@@ -100,4 +100,24 @@ simd fn categorize(
   }
 
   categories
+}
+
+// Adds up just what was given to one campaign. `overall` has the categories from `tally`.
+pub fn tally_campaign(ledger: Ledger, overall: [Category], campaign: Int) -> Donors {
+  require not ledger.is_open(), overall.size == ledger.donor_count()
+
+  count = ledger.donor_count()
+  var earlier = List.filled(count, Cents(0)), current = List.filled(count, Cents(0))
+  for at in 0..ledger.entries.count() {
+    entry = ledger.entries.at(at)
+    if entry.campaign != campaign { continue }
+    if entry.when == :current { current[entry.donor] += entry.cents }
+    if entry.when.is_earlier() { earlier[entry.donor] += entry.cents }
+  }
+
+  categories = List.filled_by(
+    count,
+    donor => category_in_campaign(overall[donor], earlier[donor], current[donor]),
+  )
+  Donors { categories, earlier, current }
 }

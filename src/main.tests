@@ -842,7 +842,7 @@ test "the printed list is that of the plain version" (
   start = model.When { year: 2025, month: question.first_month, day: :first }
   rows =
     gifts + List.filled(2 * crowd, Row { who: :nobody, appeal: :general, sum: :small, when: start })
-  labels = steps.filter(step => step != :inactive).map(step => Text(step.label))
+  labels = steps.filter(step => step is not :inactive | :offset).map(step => Text(step.label))
   words = labels.join(",").lower_ascii().replace(" ", "-")
   everyone = question.donor_list(rows)
   with_tool(() => {

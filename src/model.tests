@@ -71,7 +71,7 @@ pub fn Question.current(self, rows: [Row]) -> Int {
   rows.filter(row => @is_current(row)).sum(row => row.sum.cents)
 }
 
-fn Question.whole_earlier_period(self, rows: [Row]) -> Int {
+pub fn Question.whole_earlier_period(self, rows: [Row]) -> Int {
   rows
     .filter(row => row.when.year == 2024 and row.when.month >= @first_month)
     .sum(row => row.sum.cents)
@@ -173,15 +173,26 @@ pub fn Question.campaigns_table(self, rows: [Row]) -> List<Text>? {
     })
 
     if shares.is_empty() { continue }
-    title = if appeal == :general { "(no campaign)" } else { appeal.title }
-    lines.push("{title} {@amounts(given_to(appeal, rows))}")
+    lines.push("{appeal.shown()} {@amounts(given_to(appeal, rows))}")
     lines.append(shares)
   }
 
   lines
 }
 
-fn given_to(appeal: Appeal, rows: [Row]) -> List<Row> { rows.filter(row => row.appeal == appeal) }
+pub fn given_to(appeal: Appeal, rows: [Row]) -> List<Row> {
+  rows.filter(row => row.appeal == appeal)
+}
+
+// Says whether the whole report's table has a line for this campaign.
+pub fn Question.lists(self, rows: [Row], appeal: Appeal) -> Bool {
+  lines = @campaigns_table(rows) else return false
+  lines.any(line => line.starts_with(appeal.shown()))
+}
+
+pub fn Appeal.shown(self) -> Str {
+  if self == :general { "(no campaign)" } else { @title }
+}
 
 fn Question.weight(self, own: [Row]) -> Int { max(@earlier(own).abs(), @current(own).abs()) }
 

@@ -3,7 +3,6 @@ import unicode
 import ./books { Books }
 import ./bridge { Bridge }
 import ./campaigns { Breakdown }
-import ./category { Category }
 import ./caveats
 import ./large_gifts { LargeGifts, Trend }
 import ./money { amount_text, change_text, percent_text }
@@ -109,8 +108,7 @@ fn campaigns_table(names: [Text], breakdown: Breakdown) -> Text {
   for campaign in order {
     earlier = breakdown.earlier[campaign]
     current = breakdown.current[campaign]
-    shown =
-      Category.all.filter(category => earlier[Int(category)] != 0 or current[Int(category)] != 0)
+    shown = breakdown.categories_in(campaign)
     if shown.is_empty() { continue }
 
     name = names[campaign][..]
