@@ -18,7 +18,7 @@ pub fn list(
   if coverage.is_empty() { return ["The file has no gifts or refunds."] }
   var notes = List<Text>()
   if not comparison.is_finished {
-    rest = amount_text(coverage.earlier_rest)
+    rest = amount_text(bridge.campaign?.earlier_rest else coverage.earlier_rest)
     notes.push(
       "Both years stop at the same date. The rest of the earlier period brought in {rest}."
     )

@@ -6,7 +6,7 @@ import system
 import time { Date }
 import zone
 import ./books { Books }
-import ./bridge
+import ./bridge { Bridge }
 import ./calendar { Calendar }
 import ./category { Category }
 import ./export
@@ -27,6 +27,7 @@ data Options {
   as_of: Date?,  // the last day that the file covers (default: its last date before today)
   grace: Grace = 30,  // how late a gift may be before its donor has lapsed
   large: Size = 5,  // how many large donors to set aside at most
+  campaign: Text?,  // report on just this campaign ('' for the rows that have none)
   // list these steps' donors as CSV, in place of the report: all, or some of new,
   // returning, gave-more, gave-the-same, gave-less, lapsed, not-overdue-yet,
   // refunded-later, refunds-only and anonymous, joined by commas
@@ -38,6 +39,7 @@ Options is cli.Cli {
   period as "--period PERIOD",
   as_of as "--as-of DATE",
   grace as "--grace DAYS",
+  campaign as "--campaign NAME",
   donors as "--donors STEPS"
 }
 
@@ -125,6 +127,14 @@ fn likely_last_day(sample: [Day], today: Date) -> Day? {
   sample.filter(day => day < day_of(today)).max()
 }
 
+fn build_bridge(books: Books, campaign: Text?) -> Bridge {
+  name = campaign else return bridge.build(books)
+  bridge.build_for_campaign(books, name) else fail Failure {
+    exit_code: bad_usage,
+    message: "the report's table of campaigns doesn't list '{name}'",
+  }
+}
+
 fn run(options: Options) {
   words = options.donors else return print_report(options)
   steps = steps_named(words) catch unknown {
@@ -140,7 +150,7 @@ fn run(options: Options) {
 fn print_report(options: Options) {
   (file, books, comparison) = read_books(options)
   drop(file)  // It may hold all that came through a pipe.
-  built = bridge.build(books)
+  built = build_bridge(books, options.campaign)
   large = large_gifts.find(books.ledgers, built, options.large)
   output = report.text(books, comparison, built, large, is_as_of_given: options.as_of is not none)
   io.with_stdout(add => add(output)) catch e { fail incomplete(e) }
@@ -155,7 +165,7 @@ fn print_donors(options: Options, steps: [Category]) {
 
   // The notes go first, so that they aren't lost if the list's reader stops early.
   notes = report.notes(books, comparison, built, is_as_of_given: options.as_of is not none)
-  io.print_error((report.dates(comparison) + notes).trim_suffix("\n"))
+  io.print_error((report.scope(comparison, built) + notes).trim_suffix("\n"))
   io.with_stdout(add => list.write(add)) catch e { fail incomplete(e) }
 }
 

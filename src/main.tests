@@ -869,3 +869,231 @@ test "a listed donor is large from just ten times the median of all the steps" w
       """)
   })
 }
+
+const two_appeals = """
+  date,donor,amount,campaign
+  2022-11-30,zed,15,Roof
+  2023-05-01,bo,15,Food
+  2024-01-10,cy,20,Food
+  2024-02-01,di,30,Food
+  2024-03-01,ed,90,Roof
+  2024-03-05,flo,40,Food
+  2024-04-01,gus,55,Roof
+  2024-04-09,kit,8,
+  2024-06-10,hal,25,Food
+  2024-09-09,ivy,70,Food
+  2024-12-30,jo,45,Roof
+  2025-01-10,cy,32.5,Food
+  2025-02-01,di,12,Food
+  2025-03-01,ed,60,Roof
+  2025-04-04,bo,18,Food
+  2025-04-09,kit,11,
+  2025-05-05,,7,Food
+  2025-05-06,,9,Roof
+  2025-05-20,ann,50,Food
+  2025-06-15,lou,35,Roof
+  """
+
+test "a campaign has a report of its own" with scenarios {
+  with_tool(() => {
+    expect_report("--campaign Food", two_appeals, """
+      Online income rose by 4.50 (+3.9%).
+
+      Campaign: Food
+      Earlier: 2024-01-01 to 2024-06-15
+      Current: 2025-01-01 to 2025-06-15 (unfinished)
+
+                         Donors  Change   Total
+      Earlier income                     115.00
+        New                   1  +50.00  165.00   ++++++++++++++
+        Returning             1  +18.00  183.00                 +++++
+        Gave more             1  +12.50  195.50                      ++++
+        Gave less             1  -18.00  177.50                     -----
+        Lapsed                1  -40.00  137.50         ------------
+        Not overdue yet       1  -25.00  112.50  -------
+        Anonymous             1   +7.00  119.50  ++
+      Current income              +4.50  119.50
+
+      - Both years stop at the same date. The rest of the earlier period brought in 70.00.
+      - Not overdue yet: last year's gift hasn't been repeated, but is under 30 days late.
+      - New means no earlier gift in the file, which begins on 2022-11-30.
+      """)
+  })
+}
+
+test "a campaign's report takes a pipe, and counts every campaign's rows after the as-of date"
+    with scenarios {
+  report = """
+    Online income fell by 41.00 (-28.3%).
+
+    Campaign: Roof
+    Earlier: 2024-01-01 to 2024-06-15
+    Current: 2025-01-01 to 2025-06-15 (unfinished)
+
+                    Donors  Change   Total
+    Earlier income                  145.00
+      New                1  +35.00  180.00                ++++++++++
+      Returning          0    0.00  180.00
+      Gave more          0    0.00  180.00
+      Gave less          1  -30.00  150.00                  --------
+      Lapsed             1  -55.00   95.00  ----------------
+      Anonymous          1   +9.00  104.00  +++
+    Current income          -41.00  104.00
+
+    - Both years stop at the same date. The rest of the earlier period brought in 45.00.
+    - This leaves out 1 row dated after 2025-06-15.
+    - New means no earlier gift in the file, which begins on 2022-11-30.
+    """
+  with_tool(() => {
+    expect run_command(
+      "--as-of 2025-06-15 --campaign Roof",
+      input: "{two_appeals}\n2025-06-20,max,5,Food\n",
+    ) == CommandResult { stdout: "{report}\n" }
+  })
+}
+
+test "an empty name means the rows with no campaign" with scenarios {
+  with_tool(() => {
+    expect_report("--period 2025-04 --campaign ''", two_appeals, """
+      Online income rose by 3.00 (+37.5%).
+
+      Campaign: (no campaign)
+      Earlier: 2024-04-01 to 2024-04-30
+      Current: 2025-04-01 to 2025-04-30
+
+                      Donors  Change  Total
+      Earlier income                   8.00
+        New                0    0.00   8.00
+        Returning          0    0.00   8.00
+        Gave more          1   +3.00  11.00  ++++++++++++++++++++++++
+        Gave less          0    0.00  11.00
+        Lapsed             0    0.00  11.00
+      Current income           +3.00  11.00
+
+      - New means no earlier gift in the file, which begins on 2022-11-30.
+      """)
+  })
+}
+
+test "a campaign's large donors go by its own median" with scenarios {
+  file = """
+    date,donor,amount,campaign
+    2024-03-01,al,10,\"Run, walk\"
+    2024-03-02,bo,10,\"Run, walk\"
+    2024-03-03,cy,10,\"Run, walk\"
+    2025-03-01,al,5,\"Run, walk\"
+    2025-03-02,bo,10,\"Run, walk\"
+    2025-03-04,di,150,\"Run, walk\"
+    2025-03-09,di,-30,\"Run, walk\"
+    2024-01-01,trust0,900,Gala
+    2024-01-01,trust1,900,Gala
+    2024-01-01,trust2,900,Gala
+    2024-01-01,trust3,900,Gala
+    2024-01-01,trust4,900,Gala
+    """
+  with_tool(() => {
+    expect_report("--as-of 2025-12-31 --campaign 'Run, walk'", file, """
+      Online income rose by 105.00 (+350.0%).
+      Large gifts hide the broader trend.
+      Without the largest donor, income fell by 15.00 (-50.0%).
+
+      Campaign: Run, walk
+      Earlier: 2024-01-01 to 2024-12-31
+      Current: 2025-01-01 to 2025-12-31
+
+                       Donors   Change   Total
+      Earlier income                     30.00
+        New                 1  +120.00  150.00  ++++++++++++++++++++++++
+        Returning           0     0.00  150.00
+        Gave more           0     0.00  150.00
+        Gave the same       1     0.00  150.00
+        Gave less           1    -5.00  145.00                         -
+        Lapsed              1   -10.00  135.00                       --
+      Current income           +105.00  135.00
+
+      Large gifts    Earlier  Current   Change
+        di              0.00   120.00  +120.00  New
+      Everyone else    30.00    15.00   -15.00
+
+      - New means no earlier gift in the file, which begins on 2024-01-01.
+      - The file ends on 2025-03-09. If it's missing later gifts, donors may only seem lapsed.
+      """)
+  })
+}
+
+fn unlisted(name: Str) -> CommandResult {
+  refusal(2, "the report's table of campaigns doesn't list '{name}'")
+}
+
+test "a campaign that the table wouldn't list is a bad option" with scenarios {
+  name = each("food", " Food", "Foo", "(no campaign)", "Flood", "Autumn", "Even")
+  input = """
+    {two_appeals}
+    2022-12-01,ned,30,Flood
+    2024-10-01,ned,30,Autumn
+    2025-03-01,,30,Even
+    2025-03-02,,-30,Even
+    """
+  with_tool(() => {
+    expect run_command("--campaign '{name}'", input: input) == unlisted(name)
+    expect run_command("--campaign ''", input: up_to_mid_june) == unlisted("")
+    expect run_command("--campaign '{name}'", input: "{up_to_mid_june}1/2/25,ann,5\n").exit_code
+      == 1
+  })
+}
+
+test "a campaign's name is shown as its table shows it" with scenarios {
+  name = each("x\u{1b}[2J", "a\nb\tc", "a\u{200f}b\u{202e}c", "-5 off", "(no campaign)")
+  input = "date,donor,amount,campaign\n2025-01-01,a,5,\" {name} \"\n"
+  with_tool(() => {
+    table = run_command("", input: input).stdout.split_text("\n\n").list()[3]
+    shown = table.lines()[1].cut_text("  ").0
+    expect run_command("--campaign '{name}'", input: input).stdout
+      .contains("\n\nCampaign: {shown}\nEarlier: ")
+  })
+}
+
+// Ann moves to Roof, Bo comes from it, Cy's refund is under it, and Di and Ed only gave to it.
+const crossing_donors = """
+  date,donor,amount,campaign
+  2024-01-01,ann,50,Food
+  2025-01-05,ann,50,Roof
+  2023-01-01,bo,10,Roof
+  2025-02-01,bo,20,Food
+  2025-03-01,cy,40,Food
+  2025-03-02,cy,-40,Roof
+  2024-06-10,di,30,Roof
+  2024-02-01,ed,15,Roof
+  2024-09-01,ed,-15,Roof
+  2024-09-01,,6,Food
+  2025-06-15,flo,5,Roof
+  """
+
+test "a campaign's donors keep the steps of all their giving, and only its steps have notes"
+    with scenarios {
+  with_tool(() => {
+    expect_report("--as-of 2025-06-15 --campaign Food", crossing_donors, """
+      Online income rose by 10.00 (+20.0%).
+
+      Campaign: Food
+      Earlier: 2024-01-01 to 2024-06-15
+      Current: 2025-01-01 to 2025-06-15 (unfinished)
+
+                           Donors  Change  Total
+      Earlier income                       50.00
+        New                     0    0.00  50.00
+        Returning               1  +20.00  70.00                ++++++++++
+        Gave more               0    0.00  70.00
+        Gave the same           1  -50.00  20.00  ------------------------
+        Gave less               0    0.00  20.00
+        Lapsed                  0    0.00  20.00
+        Nothing in either       1  +40.00  60.00  +++++++++++++++++++
+      Current income               +10.00  60.00
+
+      - Both years stop at the same date. The rest of the earlier period brought in 6.00.
+      - New means no earlier gift in the file, which begins on 2023-01-01.
+      """)
+    roof = run_command("gifts.csv --campaign Roof").stdout
+    expect roof.contains("\n- Not overdue yet: ") and roof.contains("\n- Refunded later: ")
+  })
+}

@@ -16,8 +16,12 @@ pub fn text(
   large: LargeGifts?,
   is_as_of_given: Bool,
 ) -> Text {
-  var sections: List<Text> = [headline(bridge, large), dates(comparison), steps_table(bridge)]
-  if books.has_campaigns() {
+  var sections: List<Text> = [
+    headline(bridge, large),
+    scope(comparison, bridge),
+    steps_table(bridge),
+  ]
+  if books.has_campaigns() and bridge.campaign is none {
     sections.push(campaigns_table(books.campaigns, bridge.by_campaign))
   }
 
@@ -61,9 +65,18 @@ fn without(who: Str, rest: Trend) -> Text {
   "Without {who}, income {movement(rest.earlier, rest.current)}.\n"
 }
 
-pub fn dates(comparison: Comparison) -> Text {
+// The lines that say which campaign and dates the figures are for.
+pub fn scope(comparison: Comparison, bridge: Bridge) -> Text {
   state = if comparison.is_finished { "" } else { " (unfinished)" }
-  "Earlier: {comparison.earlier}\nCurrent: {comparison.current}{state}\n"
+  dates = "Earlier: {comparison.earlier}\nCurrent: {comparison.current}{state}\n"
+  campaign = bridge.campaign else return dates
+
+  // A table makes the name safe to print, in the same way as in the table of campaigns.
+  unicode.format_table([["Campaign: {campaign_label(campaign.name)}"]], []) + dates
+}
+
+fn campaign_label(name: Str) -> Str {
+  if name.is_empty() { "(no campaign)" } else { name }
 }
 
 fn movement(earlier: Int, current: Int) -> Text {
@@ -111,14 +124,7 @@ fn campaigns_table(names: [Text], breakdown: Breakdown) -> Text {
     shown = breakdown.categories_in(campaign)
     if shown.is_empty() { continue }
 
-    name = names[campaign][..]
-    rows.push(
-      amounts_row(
-        if name.is_empty() { "(no campaign)" } else { name },
-        earlier.sum(),
-        current.sum(),
-      )
-    )
+    rows.push(amounts_row(campaign_label(names[campaign]), earlier.sum(), current.sum()))
     for category in shown {
       rows.push(amounts_row("  {category.label}", earlier[Int(category)], current[Int(category)]))
     }
