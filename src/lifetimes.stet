@@ -34,7 +34,7 @@ pub fn find(
       file.sections(),
       :any_order,
       Map<Totals, List<Lifetime>>(),
-      section => read_section(file, section, comparison, steps.has(:anonymous)),
+      section => read_section(file, section, bridge, comparison, steps.has(:anonymous)),
       (edit by_totals, take rows) => {
         for (totals, lifetime) in take rows { by_totals.get_or_insert(totals, []).push(lifetime) }
       },
@@ -79,6 +79,7 @@ LockedRegister is Registers {
 fn read_section(
   file: Export,
   section: Section,
+  bridge: Bridge,
   comparison: Comparison,
   wants_anonymous: Bool,
 ) -> List<(Totals, Lifetime)> {
@@ -88,7 +89,7 @@ fn read_section(
     if row.day > as_of { return }
     if not row.donor.is_empty() {
       batches[ledger_for(row.hash)].add(row)
-    } else if wants_anonymous and totals_of(row, comparison) is some(totals) {
+    } else if wants_anonymous and totals_of(row, bridge, comparison) is some(totals) {
       var lifetime = Lifetime()
       lifetime.add(row.day, row.cents, row.campaign)
       anonymous.push((totals, lifetime))
@@ -99,8 +100,9 @@ fn read_section(
   anonymous
 }
 
-// Returns none for a row that's in neither total.
-fn totals_of(row: HashedRow, comparison: Comparison) -> Totals? {
+// Returns none for a row that's in neither of the bridge's totals.
+fn totals_of(row: HashedRow, bridge: Bridge, comparison: Comparison) -> Totals? {
+  if bridge.campaign is some(campaign) and row.campaign != campaign.name.bytes { return none }
   if comparison.earlier.has(row.day) { return (row.cents, 0) }
   if comparison.current.has(row.day) { (0, row.cents) } else { none }
 }

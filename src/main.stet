@@ -158,7 +158,7 @@ fn print_report(options: Options) {
 
 fn print_donors(options: Options, steps: [Category]) {
   (file, books, comparison) = read_books(options)
-  built = bridge.build(books)
+  built = build_bridge(books, options.campaign)
   found = with_export(() => lifetimes.find(file, books, built, comparison, steps))
   drop(file)
   list = Listing.of(books, built, steps, found)

@@ -1097,3 +1097,49 @@ test "a campaign's donors keep the steps of all their giving, and only its steps
     expect roof.contains("\n- Not overdue yet: ") and roof.contains("\n- Refunded later: ")
   })
 }
+
+test "a campaign's list has its own amounts, and all of each donor's history" with scenarios {
+  with_tool(() => {
+    expect_list(
+      "--period 2025-Q1 --campaign Food --donors all",
+      "{two_appeals}\n2025-04-20,flo,60,Roof\n",
+      """
+        cy,Gave more,20.00,32.50,12.50,no,52.50,2024-01-10,2025-01-10,32.50,Food
+        di,Gave less,30.00,12.00,-18.00,no,42.00,2024-02-01,2025-02-01,12.00,Food
+        flo,Lapsed,40.00,0.00,-40.00,no,100.00,2024-03-05,2025-04-20,60.00,Roof
+        """,
+    )
+    expect run_command("gifts.csv --campaign Food --donors all").stderr
+      .starts_with("Campaign: Food\nEarlier: ")
+    expect run_command("gifts.csv --campaign food --donors all") == unlisted("food")
+  })
+}
+
+test "a campaign's list has everyone whom its report counts, under the same step" with scenarios {
+  with_tool(() => {
+    expect_list("--campaign Food --donors all", crossing_donors, """
+      bo,Returning,0.00,20.00,20.00,no,30.00,2023-01-01,2025-02-01,20.00,Food
+      ann,Gave the same,50.00,0.00,-50.00,no,100.00,2024-01-01,2025-01-05,50.00,Roof
+      cy,Nothing in either,0.00,40.00,40.00,no,0.00,2025-03-01,2025-03-01,40.00,Food
+      """)
+    expect_list("--campaign Food --donors new,lapsed", crossing_donors, "")
+  })
+}
+
+test "a campaign's anonymous gift isn't taken for another's of the same amount" with scenarios {
+  file = """
+    date,donor,amount,campaign
+    2025-03-01,,10,Roof
+    2025-03-02,,10," Food "
+    2025-03-03,,10,
+    2025-03-04,,10,Roof
+    """
+  with_tool(() => {
+    expect_list("--campaign Food --donors anonymous", file, """
+      ,Anonymous,0.00,10.00,10.00,no,10.00,2025-03-02,2025-03-02,10.00,Food
+      """)
+    expect_list("--campaign '' --donors anonymous", file, """
+      ,Anonymous,0.00,10.00,10.00,no,10.00,2025-03-03,2025-03-03,10.00,
+      """)
+  })
+}
