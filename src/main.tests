@@ -853,8 +853,11 @@ test "the printed list is that of the plain version" (
   })
 }
 
-fn listed_for(rows: [Row], question: Question, steps: Str) -> List<Text> {
-  result = run_command("{question.options()} --donors {steps}", input: model.export_of(rows))
+fn listed_for(rows: [Row], question: Question, steps: Str, more_options: Str = "") -> List<Text> {
+  result = run_command(
+    "{question.options()} {more_options} --donors {steps}",
+    input: model.export_of(rows),
+  )
   expect result.exit_code == 0 and result.stdout.starts_with(list_header)
   result.stdout.lines()[1..].map(line => Text(line))
 }
@@ -1141,5 +1144,34 @@ test "a campaign's anonymous gift isn't taken for another's of the same amount" 
     expect_list("--campaign '' --donors anonymous", file, """
       ,Anonymous,0.00,10.00,10.00,no,10.00,2025-03-03,2025-03-03,10.00,
       """)
+  })
+}
+
+// As above, the crowd lets some donors be large.
+test "a campaign's printed report and list are those of the plain version" (
+  gifts: List<Row>,
+  question: Question,
+  appeal: model.Appeal,
+  crowd: Few,
+  most: Few,
+) with scenarios {
+  start = model.When { year: 2025, month: question.first_month, day: :first }
+  rows = gifts + List.filled(2 * crowd, Row { who: :nobody, appeal, sum: :small, when: start })
+  option = "--campaign '{appeal.title}'"
+  with_tool(() => {
+    if not question.lists(rows, appeal) {
+      expect run_command("{question.options()} {option}", input: model.export_of(rows))
+        == unlisted(appeal.title)
+      return
+    }
+
+    paragraphs = paragraphs_for(rows, question, "{option} --large {most}")
+    large = question.large_gifts(rows, most, appeal)
+    expect paragraphs[0].get(1) == large?.verdict and paragraphs[0].get(3) == large?.without_all
+    expect paragraphs[1] == ["Campaign: {appeal.shown()}"] + paragraphs_for(rows, question)[1]
+    expect paragraphs[2] == question.steps_table(rows, appeal)
+    expect paragraphs[3..paragraphs.size - 1].first() == large?.lines
+    expect paragraphs.size == 4 + Int(large is not none)
+    expect listed_for(rows, question, "all", option) == question.donor_list(rows, appeal)
   })
 }

@@ -148,12 +148,19 @@ fn Question.amounts(self, rows: [Row]) -> Text {
   "{amount(@earlier(rows))} {amount(@current(rows))} {amount(@change(rows), "+")}"
 }
 
-pub fn Question.steps_table(self, rows: [Row]) -> List<Text> {
+// Returns the rows that count in the amounts, when `only` is the value of --campaign.
+fn counted(rows: [Row], only: Appeal?) -> List<Row> {
+  rows.filter(row => only is none or only == row.appeal)
+}
+
+pub fn Question.steps_table(self, all_rows: [Row], only: Appeal? = none) -> List<Text> {
+  rows = counted(all_rows, only)
   var total = @earlier(rows)
   var lines: List<Text> = ["Donors Change Total", "Earlier income {amount(total)}"]
   for kind in Kind.all {
-    members = @members(rows, kind)
-    if kind == :inactive or (members.is_empty() and not kind.is_always_shown) { continue }
+    members =
+      @members(all_rows, kind).map(own => counted(own, only)).filter(own => @weight(own) > 0)
+    if members.is_empty() and not kind.is_always_shown { continue }
     change = @change(members.flatten())
     total += change
     lines.push("{kind.label} {members.size.with_commas()} {amount(change, "+")} {amount(total)}")
@@ -200,7 +207,8 @@ fn Question.weight(self, own: [Row]) -> Int { max(@earlier(own).abs(), @current(
 pub data LargeGifts { verdict: Text, without_all: Text?, lines: List<Text> }
 
 // Returns none if no donor is large.
-pub fn Question.large_gifts(self, rows: [Row], most: Int) -> LargeGifts? {
+pub fn Question.large_gifts(self, all_rows: [Row], most: Int, only: Appeal? = none) -> LargeGifts? {
+  rows = counted(all_rows, only)
   donors = by_donor(rows)
     .filter(own => @weight(own) > 0)
     .sorted_by(own => (-@weight(own), own[0].who.id, @earlier(own), @current(own)))
@@ -213,7 +221,13 @@ pub fn Question.large_gifts(self, rows: [Row], most: Int) -> LargeGifts? {
   for at in chosen {
     own = donors[at]
     name = if own[0].who == :nobody { "(no name)" } else { own[0].who.id }
-    kind = Kind.from_name(@category(own)) else panic("a category")
+    everything = if own[0].who == :nobody {
+      own
+    } else {
+      all_rows.filter(row => row.who == own[0].who)
+    }
+
+    kind = Kind.from_name(@category(everything)) else panic("a category")
     lines.push("{name} {@amounts(own)} {kind.label}")
   }
 
@@ -287,15 +301,17 @@ fn Question.percent(self, rows: [Row]) -> F64? {
 }
 
 // The rows of `--donors all`, without the header.
-pub fn Question.donor_list(self, rows: [Row]) -> List<Text> {
-  weights = by_donor(rows).map(own => @weight(own)).filter(weight => weight > 0).sorted()
+pub fn Question.donor_list(self, rows: [Row], only: Appeal? = none) -> List<Text> {
+  weights =
+    by_donor(counted(rows, only)).map(own => @weight(own)).filter(weight => weight > 0).sorted()
   var lines = List<Text>()
   for kind in Kind.all {
-    if kind == :inactive { continue }
-    ranked = @members(rows, kind).map(own => {
+    members = @members(rows, kind).filter(everything => @weight(counted(everything, only)) > 0)
+    ranked = members.map(everything => {
+      own = counted(everything, only)
       large = if @weight(own) >= 10 * weights[(weights.size - 1) / 2] { "yes" } else { "no" }
       part = @amounts(own).replace(",", "").replace("+", "").replace(" ", ",")
-      line = "{own[0].who.id},{kind.label},{part},{large},{@history(own)}"
+      line = "{own[0].who.id},{kind.label},{part},{large},{@history(everything)}"
       (-@change(own).abs(), -@current(own), line)
     })
 

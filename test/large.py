@@ -43,7 +43,7 @@ def total(gifts, first, last):
 def category(name, gifts):
     earlier, current = total(gifts, EARLIER_START, EARLIER_END), total(gifts, START, AS_OF)
     if earlier == current == 0:
-        return None
+        return "Nothing in either"
     if not isinstance(name, str):
         return "Anonymous"
     if earlier > 0 and current > 0:
@@ -63,6 +63,10 @@ def amounts_line(label, gifts):
     return f"{label} {money(earlier)} {money(current)} {money(current - earlier, '+')}"
 
 
+def without_padding(printed):
+    return "\n".join(" ".join(line.rstrip("+- ").split()) for line in printed.split("\n"))
+
+
 def expect_lines(report, lines):
     """The lines have to be in the report, one after another. The chart's bars are left out."""
     expected = "\n" + "\n".join(lines) + "\n"
@@ -75,9 +79,9 @@ for name, gifts in donors.items():
     members[category(name, gifts)].append(gifts)
 
 
-def run(file):
+def run(file, *options):
     """Returns the report and the list of donors."""
-    command = [os.environ["PROGRAM"], file, "--as-of", str(AS_OF)]
+    command = [os.environ["PROGRAM"], file, "--as-of", str(AS_OF), *options]
     return [subprocess.run(command + more, check=True, capture_output=True, text=True).stdout
             for more in [[], ["--donors", "all"]]]
 
@@ -99,10 +103,11 @@ assert run_on(header, in_order[:50_000] + in_order[-ROWS // 4:-ROWS // 5] + in_o
               + in_order[-ROWS // 5:]) == output
 
 printed, donor_list = output
-report = "\n".join(" ".join(line.rstrip("+- ").split()) for line in printed.split("\n"))
+report = without_padding(printed)
 
 STEPS = ["New", "Returning", "Gave more", "Gave the same", "Gave less", "Lapsed", "Not overdue yet",
          "Refunded later", "Refunds only", "Anonymous"]
+CAMPAIGN_STEPS = STEPS + ["Nothing in either"]
 gifts_in = {step: [gift for gifts in members[step] for gift in gifts] for step in members}
 everything = [gift for gifts in gifts_in.values() for gift in gifts]
 earlier, current = total(everything, EARLIER_START, EARLIER_END), total(everything, START, AS_OF)
@@ -135,16 +140,36 @@ def history(gifts):
     return f"{lifetime},{min(given)[0]},{day},{plain(cents)},{cell}"
 
 
-def donor_rows():
+def donor_rows(counted):
+    """`counted` has those of each donor's gifts that count in the amounts."""
     totals = {name: (total(gifts, EARLIER_START, EARLIER_END), total(gifts, START, AS_OF))
-              for name, gifts in donors.items()}
+              for name, gifts in counted.items()}
     weights = {name: max(map(abs, both)) for name, both in totals.items() if any(both)}
     median = statistics.median_low(weights.values())
     for name, weight in weights.items():
         step, (then, now) = category(name, donors[name]), totals[name]
         cells = [name if isinstance(name, str) else "", step, plain(then), plain(now), plain(now - then),
                  "yes" if weight >= 10 * median else "no", history(donors[name])]
-        yield STEPS.index(step), -abs(now - then), -now, ",".join(cells)
+        yield CAMPAIGN_STEPS.index(step), -abs(now - then), -now, ",".join(cells)
 
 
-assert donor_list.splitlines()[1:] == [row[-1] for row in sorted(donor_rows())]
+assert donor_list.splitlines()[1:] == [row[-1] for row in sorted(donor_rows(donors))]
+
+# One campaign's report and list. Its donors keep the steps of all their giving.
+campaign = CAMPAIGNS[1]
+counted = {name: [gift for gift in gifts if gift[1] == campaign] for name, gifts in donors.items()}
+printed, donor_list = run("gifts.csv", "--campaign", campaign)
+assert run("other.csv", "--campaign", campaign) == [printed, donor_list]
+expected = sorted(donor_rows(counted))
+assert donor_list.splitlines()[1:] == [row[-1] for row in expected]
+
+own = {step: [gift for gift in gifts if gift[1] == campaign] for step, gifts in gifts_in.items()}
+running = sum(total(gifts, EARLIER_START, EARLIER_END) for gifts in own.values())
+lines = [f"Earlier income {money(running)}"]
+for at, step in enumerate(CAMPAIGN_STEPS):
+    change = total(own[step], START, AS_OF) - total(own[step], EARLIER_START, EARLIER_END)
+    running += change
+    lines.append(f"{step} {sum(row[0] == at for row in expected):,} {money(change, '+')} {money(running)}")
+expect_lines(without_padding(printed), lines)
+rest = sum(total(gifts, EARLIER_END + timedelta(1), date(2024, 12, 31)) for gifts in own.values())
+assert f"The rest of the earlier period brought in {money(rest)}.\n" in printed
