@@ -1,11 +1,11 @@
 // Explains the change between two totals as a step for each category of donor.
 import parallel
 import ./books { Books }
-import ./campaigns { Breakdown, break_down, counted, earlier_rest_of, given }
-import ./category { Category }
+import ./campaigns { Breakdown, Shares, break_down, counted, earlier_rest_of, given, share_of }
+import ./category { Category, category_in_campaign }
 import ./donors { Donors, tally, tally_campaign }
 import ./entries { Entry }
-import ./ledger { Ledger, Side, income, income_from }
+import ./ledger { Ledger, Side, in_campaign, income, income_from }
 import ./money { Cents }
 import ./steps { Step, Steps, category_count, plain_sum, sum_by_category }
 import ./sums { same_terms }
@@ -62,6 +62,10 @@ pub fn build(books: Books) -> Bridge {
         == result.steps[Int(category)].current
   }
 
+  // Each campaign's share of a step is the sum of its own entries.
+  claim result.by_campaign.earlier.size == books.campaigns.size
+  claim result.by_campaign.has_shares(books.ledgers, result.donors, 0, books.ledgers.size)
+
   // Whoever has lapsed made a gift that's overdue. `Calendar.of` says when a gift can be.
   claim every at, ledger in books.ledgers { has_no_early_lapse(result.donors[at], ledger) }
 
@@ -70,10 +74,13 @@ pub fn build(books: Books) -> Bridge {
   spec all_parts = parts
   var donors = List<Donors>()
   for part in take parts { donors.push(take part.donors) }
-  proof totals_add_up(all_parts, books.ledgers, donors)
+  proof totals_match(all_parts, donors)
+  proof totals_add_up(all_parts, books.ledgers)
   prove every category: Category {
-    is_step(steps[Int(category)], category, books.ledgers, donors)
+    is_plain_step(steps[Int(category)], category, donors)
+      and is_step(steps[Int(category)], category, books.ledgers, donors)
   } by {
+    step_matches(steps[Int(category)], category, all_parts, donors)
     step_adds_up(steps[Int(category)], category, all_parts, books.ledgers, donors)
   }
 
@@ -89,20 +96,78 @@ pub fn build(books: Books) -> Bridge {
 
 // Returns none unless the whole report's table of campaigns would list this one.
 pub fn build_for_campaign(books: Books, name: Str) -> Bridge? {
+  spec overall = build(books)
+  spec found = books.campaigns.find_where(own => own == name)
+  claim (result is not none)
+    == (books.has_campaigns() and found is some(at) and any category: Category {
+      overall.by_campaign.earlier[at][Int(category)] != 0
+        or overall.by_campaign.current[at][Int(category)] != 0
+    })
+
+  // The incomes, and each step, are those of the campaign's lines in the whole report.
+  claim if result is some(bridge) and found is some(at) {
+    (earlier, current) = (overall.by_campaign.earlier[at], overall.by_campaign.current[at])
+    bridge.earlier == earlier.sum()
+      and bridge.current == current.sum()
+      and every category: Category {
+        is_share(bridge.steps[Int(category)], category, earlier, current)
+      }
+  }
+
+  // Each donor has their totals for the campaign, and their category from the whole report.
+  claim if result is some(bridge) and found is some(at) {
+    bridge.donors.size == books.ledgers.size and every i, ledger in books.ledgers {
+      bridge.donors[i] == tally_campaign(ledger, overall.donors[i].categories, at)
+    }
+  }
+
+  claim if result is some(bridge) and found is some(at) {
+    bridge.campaign is some(campaign)
+      and campaign.name == name
+      and campaign.earlier_rest == books.ledgers.sum(
+        ledger => income(in_campaign(ledger.entries.items(), at), :earlier_rest)
+      )
+  }
+
   if not books.has_campaigns() { return none }
   number = try books.campaigns.find_where(own => own == name)
   whole = build(books)
   if whole.by_campaign.categories_in(number).is_empty() { return none }
 
   parts = parallel.filled_by(books.ledgers.size, at => {
-    donors = tally_campaign(books.ledgers[at], whole.donors[at].categories, number)
-    Part { donors, steps: sum_by_category(donors.categories, donors.earlier, donors.current) }
+    campaign_part_of(books.ledgers[at], whole.donors[at].categories, number)
   })
 
   steps = total_steps(parts)
+  spec all_parts = parts
   var donors = List<Donors>()
   for part in take parts { donors.push(take part.donors) }
-  earlier_rest = parallel.map(books.ledgers, ledger => earlier_rest_of(ledger, number)).sum()
+  proof totals_match(all_parts, donors)
+  prove every category: Category { is_plain_step(steps[Int(category)], category, donors) } by {
+    step_matches(steps[Int(category)], category, all_parts, donors)
+  }
+
+  prove every category: Category {
+    is_share(
+      steps[Int(category)],
+      category,
+      whole.by_campaign.earlier[number],
+      whole.by_campaign.current[number],
+    )
+  } by {
+    step_is_share(
+      steps[Int(category)],
+      category,
+      all_parts,
+      books.ledgers,
+      whole.donors,
+      whole.by_campaign,
+      number,
+    )
+  }
+
+  proof lines_add_up(steps, whole.by_campaign.earlier[number], whole.by_campaign.current[number])
+  earlier_rest = earlier_rest_of(books.ledgers, number)
   Bridge {
     donors,
     steps,
@@ -110,6 +175,20 @@ pub fn build_for_campaign(books: Books, name: Str) -> Bridge? {
     current: steps.sum(step => step.current),
     by_campaign: whole.by_campaign,
     campaign: Campaign { name, earlier_rest },
+  }
+}
+
+// The whole report has one line for those who have nothing on the whole, which is `offset` here.
+spec fn is_share(step: Step, category: Category, earlier: Shares, current: Shares) -> Bool {
+  step.earlier == line_for(category, own => earlier[Int(own)])
+    and step.current == line_for(category, own => current[Int(own)])
+}
+
+spec fn line_for(category: Category, share: fn(Category) -> Int) -> Int {
+  match category {
+    :inactive => 0
+    :offset => share(:offset) + share(:inactive)
+    else => share(category)
   }
 }
 
@@ -162,51 +241,29 @@ fn add_steps(a: Steps, b: Steps) -> Steps {
 // What one ledger adds to the bridge.
 data Part { donors: Donors, steps: Steps }
 
-spec fn Part.is_of(self, ledger: Ledger) -> Bool {
+// The steps are those of the part's own donors.
+spec fn Part.adds_up(self) -> Bool {
   opaque
 
-  @steps.sum(step => step.earlier) == income(ledger.entries.items(), :earlier)
-    and @steps.sum(step => step.current) == income(ledger.entries.items(), :current)
-    and @steps.sum(step => step.earlier) == @donors.earlier.sum()
+  @steps.sum(step => step.earlier) == @donors.earlier.sum()
     and @steps.sum(step => step.current) == @donors.current.sum()
-    and @steps.sum(step => step.donors) == ledger.donor_count()
     and every category: Category {
-      is_ledger_step(@steps[Int(category)], category, ledger, @donors)
+      step = @steps[Int(category)]
+      step.donors == @donors.count_in(category)
+        and step.earlier == @donors.earlier_in(category)
+        and step.current == @donors.current_in(category)
+        and has_no_stray_money(step, category)
     }
 }
 
-// A step is the sum of its donors' totals, and also of their entries, as the campaigns are.
-spec fn is_ledger_step(step: Step, category: Category, ledger: Ledger, donors: Donors) -> Bool {
-  step.donors == donors.count_in(category)
-    and step.earlier == donors.earlier_in(category) == given(ledger, donors, category, :earlier)
-    and step.current == donors.current_in(category) == given(ledger, donors, category, :current)
-    and has_no_stray_money(step, category)
-}
+fn Part.of(take donors: Donors) -> Part {
+  proved require every donor, category in donors.categories {
+    if category == :inactive { donors.earlier[donor] == 0 and donors.current[donor] == 0 }
+  }
 
-// The same for all the ledgers together.
-spec fn is_step(step: Step, category: Category, ledgers: [Ledger], tallies: [Donors]) -> Bool {
-  ledgers.size == tallies.size
-    and step.donors == tallies.sum(donors => donors.count_in(category))
-    and step.earlier == tallies.sum(donors => donors.earlier_in(category))
-    and step.current == tallies.sum(donors => donors.current_in(category))
-    and step.earlier
-      == range_list(0, ledgers.size).sum(at => given(ledgers[at], tallies[at], category, :earlier))
-    and step.current
-      == range_list(0, ledgers.size).sum(at => given(ledgers[at], tallies[at], category, :current))
-    and has_no_stray_money(step, category)
-}
+  claim result.adds_up() and result.donors == donors
+  claim result.steps == sum_by_category(donors.categories, donors.earlier, donors.current)
 
-fn part_of(ledger: Ledger) -> Part {
-  claim result.is_of(ledger)
-
-  // Each donor is counted once, in the step of their own category.
-  claim result.donors == tally(ledger)
-  claim result.steps
-    == sum_by_category(result.donors.categories, result.donors.earlier, result.donors.current)
-
-  claim has_no_early_lapse(result.donors, ledger)
-
-  donors = tally(ledger)
   steps = sum_by_category(donors.categories, donors.earlier, donors.current)
   prove every category: Category {
     if category == :inactive or not donors.categories.has(category) {
@@ -217,6 +274,55 @@ fn part_of(ledger: Ledger) -> Part {
     sum_of_nothing(donors.categories, donors.current, category, donors.categories.size)
   }
 
+  Part { donors, steps }
+}
+
+spec fn Part.is_of(self, ledger: Ledger) -> Bool {
+  opaque
+
+  @steps.sum(step => step.earlier) == income(ledger.entries.items(), :earlier)
+    and @steps.sum(step => step.current) == income(ledger.entries.items(), :current)
+    and @steps.sum(step => step.donors) == ledger.donor_count()
+    and every category: Category {
+      is_ledger_step(@steps[Int(category)], category, ledger, @donors)
+    }
+}
+
+// A step is also the sum of its donors' entries, as the campaigns are.
+spec fn is_ledger_step(step: Step, category: Category, ledger: Ledger, donors: Donors) -> Bool {
+  step.earlier == given(ledger, donors, category, :earlier)
+    and step.current == given(ledger, donors, category, :current)
+}
+
+// The same for all the ledgers together.
+spec fn is_step(step: Step, category: Category, ledgers: [Ledger], tallies: [Donors]) -> Bool {
+  ledgers.size == tallies.size
+    and step.earlier
+      == range_list(0, ledgers.size).sum(at => given(ledgers[at], tallies[at], category, :earlier))
+    and step.current
+      == range_list(0, ledgers.size).sum(at => given(ledgers[at], tallies[at], category, :current))
+}
+
+spec fn is_plain_step(step: Step, category: Category, tallies: [Donors]) -> Bool {
+  step.donors == tallies.sum(donors => donors.count_in(category))
+    and step.earlier == tallies.sum(donors => donors.earlier_in(category))
+    and step.current == tallies.sum(donors => donors.current_in(category))
+    and has_no_stray_money(step, category)
+}
+
+fn part_of(ledger: Ledger) -> Part {
+  claim result.adds_up() and result.is_of(ledger)
+
+  // Each donor is counted once, in the step of their own category.
+  claim result.donors == tally(ledger)
+  claim result.steps
+    == sum_by_category(result.donors.categories, result.donors.earlier, result.donors.current)
+
+  claim has_no_early_lapse(result.donors, ledger)
+
+  part = Part.of(tally(ledger))
+  spec donors = part.donors
+  spec steps = part.steps
   prove every category: Category {
     steps[Int(category)].earlier
       == ledger.entries.items().sum(entry => counted(entry, donors.categories, category, :earlier))
@@ -245,16 +351,170 @@ fn part_of(ledger: Ledger) -> Part {
     )
   }
 
-  Part { donors, steps }
+  part
 }
 
-proof fn totals_add_up(parts: [Part], ledgers: [Ledger], tallies: [Donors]) {
-  require parts.size == ledgers.size == tallies.size
-  require every at, part in parts { part.is_of(ledgers[at]) and part.donors == tallies[at] }
+// Each step has what the ledger's donors in that line of the whole report gave to the campaign.
+spec fn Part.is_share_of(self, ledger: Ledger, overall: [Category], campaign: Int) -> Bool {
+  opaque
+
+  entries = ledger.entries.items()
+  every category: Category {
+    @steps[Int(category)].earlier
+        == line_for(category, own => share_of(entries, overall, campaign, own, :earlier))
+      and @steps[Int(category)].current
+        == line_for(category, own => share_of(entries, overall, campaign, own, :current))
+  }
+}
+
+fn campaign_part_of(ledger: Ledger, overall: [Category], campaign: Int) -> Part {
+  claim result.adds_up() and result.is_share_of(ledger, overall, campaign)
+  claim result.donors == tally_campaign(ledger, overall, campaign)
+
+  part = Part.of(tally_campaign(ledger, overall, campaign))
+  spec entries = ledger.entries.items()
+  spec donors = part.donors
+  prove every category: Category {
+    part.steps[Int(category)].earlier
+        == line_for(category, own => share_of(entries, overall, campaign, own, :earlier))
+      and part.steps[Int(category)].current
+        == line_for(category, own => share_of(entries, overall, campaign, own, :current))
+  } by {
+    sum_is_share(entries, :earlier, campaign, overall, donors.categories, donors.earlier, category)
+    sum_is_share(entries, :current, campaign, overall, donors.categories, donors.current, category)
+  }
+
+  part
+}
+
+// A donor is only in another category than `overall` says if they have no money, or are offset.
+spec fn keeps_categories(overall: [Category], categories: [Category], cents: [Cents]) -> Bool {
+  overall.size == categories.size == cents.size and every donor, category in categories {
+    if category == :inactive {
+      cents[donor] == 0
+    } else {
+      category == if overall[donor] == :inactive { Category.offset } else { overall[donor] }
+    }
+  }
+}
+
+proof fn sum_is_share(
+  entries: [Entry],
+  side: Side,
+  campaign: Int,
+  overall: [Category],
+  categories: [Category],
+  cents: [Cents],
+  wanted: Category,
+) {
+  require keeps_categories(overall, categories, cents)
+  require every donor, total in cents {
+    total == income_from(in_campaign(entries, campaign), donor, side)
+  }
+
+  claim plain_sum(categories, cents, wanted, 0, cents.size)
+    == line_for(wanted, own => share_of(entries, overall, campaign, own, side))
+
+  same_lines(overall, categories, cents, wanted, cents.size)
+  prove every own: Category {
+    plain_sum(overall, cents, own, 0, cents.size) == share_of(entries, overall, campaign, own, side)
+  } by {
+    sum_by_donor(in_campaign(entries, campaign), side, overall, cents, own, cents.size)
+    prove plain_sum(overall, cents, own, 0, cents.size)
+      == in_campaign(entries, campaign).sum(entry => counted(entry, overall, own, side))
+  }
+}
+
+proof fn same_lines(
+  overall: [Category],
+  categories: [Category],
+  cents: [Cents],
+  wanted: Category,
+  size: Int,
+) {
+  require keeps_categories(overall, categories, cents), 0 <= size <= cents.size
+  decreases size
+  claim plain_sum(categories, cents, wanted, 0, size)
+    == line_for(wanted, own => plain_sum(overall, cents, own, 0, size))
+
+  if size > 0 { same_lines(overall, categories, cents, wanted, size - 1) }
+}
+
+proof fn step_is_share(
+  step: Step,
+  category: Category,
+  parts: [Part],
+  ledgers: [Ledger],
+  overall: [Donors],
+  breakdown: Breakdown,
+  campaign: Int,
+) {
+  require parts.size == ledgers.size == overall.size, 0 <= campaign < breakdown.earlier.size
+  require every at, part in parts {
+    part.is_share_of(ledgers[at], overall[at].categories, campaign)
+  }
+
+  require breakdown.has_shares(ledgers, overall, 0, ledgers.size)
+  require step.earlier == parts.sum(part => part.steps[Int(category)].earlier)
+  require step.current == parts.sum(part => part.steps[Int(category)].current)
+  claim is_share(step, category, breakdown.earlier[campaign], breakdown.current[campaign])
+
+  shares_add_up(category, parts, ledgers, overall, campaign, parts.size)
+}
+
+proof fn shares_add_up(
+  category: Category,
+  parts: [Part],
+  ledgers: [Ledger],
+  overall: [Donors],
+  campaign: Int,
+  size: Int,
+) {
+  require 0 <= size <= parts.size, parts.size == ledgers.size == overall.size
+  require every at, part in parts {
+    part.is_share_of(ledgers[at], overall[at].categories, campaign)
+  }
+
+  decreases size
+  claim parts[..size].sum(part => part.steps[Int(category)].earlier) == line_for(category, own => {
+    range_list(0, size).sum(
+      at => share_of(ledgers[at].entries.items(), overall[at].categories, campaign, own, :earlier)
+    )
+  })
+
+  claim parts[..size].sum(part => part.steps[Int(category)].current) == line_for(category, own => {
+    range_list(0, size).sum(
+      at => share_of(ledgers[at].entries.items(), overall[at].categories, campaign, own, :current)
+    )
+  })
+
+  if size > 0 {
+    shares_add_up(category, parts, ledgers, overall, campaign, size - 1)
+  }
+}
+
+proof fn lines_add_up(steps: Steps, earlier: Shares, current: Shares) {
+  require every category: Category { is_share(steps[Int(category)], category, earlier, current) }
+  claim steps.sum(step => step.earlier) == earlier.sum()
+  claim steps.sum(step => step.current) == current.sum()
+}
+
+proof fn totals_match(parts: [Part], tallies: [Donors]) {
+  require parts.size == tallies.size
+  require every at, part in parts { part.adds_up() and part.donors == tallies[at] }
   claim parts.sum(part => part.steps.sum(step => step.earlier))
     == tallies.sum(donors => donors.earlier.sum())
   claim parts.sum(part => part.steps.sum(step => step.current))
     == tallies.sum(donors => donors.current.sum())
+
+  prove parts.map(part => part.steps.sum(step => step.earlier))
+    == tallies.map(donors => donors.earlier.sum())
+  prove parts.map(part => part.steps.sum(step => step.current))
+    == tallies.map(donors => donors.current.sum())
+}
+
+proof fn totals_add_up(parts: [Part], ledgers: [Ledger]) {
+  require parts.size == ledgers.size, every at, part in parts { part.is_of(ledgers[at]) }
   claim parts.sum(part => part.steps.sum(step => step.earlier))
     == ledgers.sum(ledger => income(ledger.entries.items(), :earlier))
   claim parts.sum(part => part.steps.sum(step => step.current))
@@ -274,29 +534,22 @@ proof fn totals_add_up(parts: [Part], ledgers: [Ledger], tallies: [Donors]) {
     part => part.steps.sum(step => step.current),
     ledger => income(ledger.entries.items(), :current),
   )
-  prove parts.map(part => part.steps.sum(step => step.earlier))
-    == tallies.map(donors => donors.earlier.sum())
-  prove parts.map(part => part.steps.sum(step => step.current))
-    == tallies.map(donors => donors.current.sum())
 }
 
-proof fn step_adds_up(
-  step: Step,
-  category: Category,
-  parts: [Part],
-  ledgers: [Ledger],
-  tallies: [Donors],
-) {
-  require parts.size == ledgers.size == tallies.size
-  require every at, part in parts { part.is_of(ledgers[at]) and part.donors == tallies[at] }
+proof fn step_matches(step: Step, category: Category, parts: [Part], tallies: [Donors]) {
+  require parts.size == tallies.size
+  require every at, part in parts { part.adds_up() and part.donors == tallies[at] }
   require step.donors == parts.sum(part => part.steps[Int(category)].donors)
   require step.earlier == parts.sum(part => part.steps[Int(category)].earlier)
   require step.current == parts.sum(part => part.steps[Int(category)].current)
-  claim is_step(step, category, ledgers, tallies)
+  claim is_plain_step(step, category, tallies)
 
-  positions = range_list(0, ledgers.size)
   prove every at, part in parts {
-    is_ledger_step(part.steps[Int(category)], category, ledgers[at], tallies[at])
+    own = part.steps[Int(category)]
+    own.donors == tallies[at].count_in(category)
+      and own.earlier == tallies[at].earlier_in(category)
+      and own.current == tallies[at].current_in(category)
+      and has_no_stray_money(own, category)
   }
 
   same_terms(
@@ -317,6 +570,26 @@ proof fn step_adds_up(
     part => part.steps[Int(category)].current,
     donors => donors.current_in(category),
   )
+}
+
+proof fn step_adds_up(
+  step: Step,
+  category: Category,
+  parts: [Part],
+  ledgers: [Ledger],
+  tallies: [Donors],
+) {
+  require parts.size == ledgers.size == tallies.size
+  require every at, part in parts { part.is_of(ledgers[at]) and part.donors == tallies[at] }
+  require step.earlier == parts.sum(part => part.steps[Int(category)].earlier)
+  require step.current == parts.sum(part => part.steps[Int(category)].current)
+  claim is_step(step, category, ledgers, tallies)
+
+  positions = range_list(0, ledgers.size)
+  prove every at, part in parts {
+    is_ledger_step(part.steps[Int(category)], category, ledgers[at], tallies[at])
+  }
+
   prove parts.map(part => part.steps[Int(category)].earlier)
     == positions.map(at => given(ledgers[at], tallies[at], category, :earlier))
   prove parts.map(part => part.steps[Int(category)].current)

@@ -4,7 +4,7 @@ import parallel
 import ./category { Category }
 import ./donors { Donors }
 import ./entries { Entry }
-import ./ledger { Ledger, Side }
+import ./ledger { Ledger, Side, in_campaign, income }
 import ./steps { category_count }
 
 // One campaign's gifts less refunds, for each category of donor.
@@ -22,9 +22,21 @@ pub fn Breakdown.categories_in(self, campaign: Int) -> List<Category> {
 }
 
 // What a campaign brought in during the rest of the earlier period, less refunds.
-pub fn earlier_rest_of(ledger: Ledger, campaign: Int) -> Int {
+pub fn earlier_rest_of(ledgers: [Ledger], campaign: Int) -> Int {
+  claim result
+    == ledgers.sum(ledger => income(in_campaign(ledger.entries.items(), campaign), :earlier_rest))
+
+  parallel.map(ledgers, ledger => earlier_rest_in(ledger, campaign)).sum()
+}
+
+fn earlier_rest_in(ledger: Ledger, campaign: Int) -> Int {
+  spec entries = ledger.entries.items()
+  claim result == income(in_campaign(entries, campaign), :earlier_rest)
+
   var cents = 0
   for at in 0..ledger.entries.count() {
+    invariant cents == income(in_campaign(entries[..at], campaign), :earlier_rest)
+
     entry = ledger.entries.at(at)
     if entry.campaign == campaign and entry.when == :earlier_rest { cents += entry.cents }
   }
@@ -146,7 +158,7 @@ spec fn has_gained(
 }
 
 // Each share is the sum of its own entries in the ledgers in `from..to`.
-spec fn Breakdown.has_shares(
+pub spec fn Breakdown.has_shares(
   self,
   ledgers: [Ledger],
   donors: [Donors],
@@ -203,7 +215,7 @@ pub spec fn given(ledger: Ledger, donors: Donors, category: Category, side: Side
 }
 
 // What one category of donor gave to one campaign.
-spec fn share_of(
+pub spec fn share_of(
   entries: [Entry],
   categories: [Category],
   campaign: Int,

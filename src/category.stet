@@ -72,6 +72,10 @@ pub inline fn category_of(
 
 // Where a report on one campaign counts a donor, given their two totals for that campaign.
 pub fn category_in_campaign(overall: Category, earlier: Cents, current: Cents) -> Category {
+  // Just those with money in the campaign are counted, each under the label that they have overall.
+  claim (result == :inactive) == (earlier == 0 and current == 0)
+  claim result == :inactive or result.label == overall.label
+
   if earlier == 0 and current == 0 { return :inactive }
 
   // A gift to one campaign may be refunded under another, and the campaign's steps have to add up.

@@ -1,6 +1,6 @@
 // Adds up each donor's gifts and refunds in the two spans, and puts each donor in a category.
 import ./category { Category, History, category_in_campaign, category_of }
-import ./ledger { Ledger, income, income_from }
+import ./ledger { Ledger, in_campaign, income, income_from }
 import ./money { Cents }
 import ./steps { plain_sum }
 
@@ -104,11 +104,26 @@ simd fn categorize(
 
 // Adds up just what was given to one campaign. `overall` has the categories from `tally`.
 pub fn tally_campaign(ledger: Ledger, overall: [Category], campaign: Int) -> Donors {
+  spec entries = ledger.entries.items()
   require not ledger.is_open(), overall.size == ledger.donor_count()
+  claim result.categories.size == ledger.donor_count()
+  claim every donor in 0..ledger.donor_count() {
+    result.earlier[donor] == income_from(in_campaign(entries, campaign), donor, :earlier)
+      and result.current[donor] == income_from(in_campaign(entries, campaign), donor, :current)
+  }
+
+  claim every donor, category in result.categories {
+    category == category_in_campaign(overall[donor], result.earlier[donor], result.current[donor])
+  }
 
   count = ledger.donor_count()
   var earlier = List.filled(count, Cents(0)), current = List.filled(count, Cents(0))
   for at in 0..ledger.entries.count() {
+    invariant every donor in 0..count {
+      earlier[donor] == income_from(in_campaign(entries[..at], campaign), donor, :earlier)
+        and current[donor] == income_from(in_campaign(entries[..at], campaign), donor, :current)
+    }
+
     entry = ledger.entries.at(at)
     if entry.campaign != campaign { continue }
     if entry.when == :current { current[entry.donor] += entry.cents }

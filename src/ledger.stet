@@ -427,6 +427,10 @@ pub spec fn income_from(entries: [Entry], donor: Int, side: Side) -> Int {
   entries.sum(entry => if entry.donor == donor and side.has(entry.when) { entry.cents } else { 0 })
 }
 
+pub spec fn in_campaign(entries: [Entry], campaign: Int) -> [Entry] {
+  entries.filter(entry => entry.campaign == campaign)
+}
+
 // The bridge adds up entries by a donor's number, which gives what was paid in under their name.
 pub proof fn Ledger.number_has_balance(self, donor: Int, account: Account) {
   require not @is_open(), 0 <= donor < @known.size, @history[donor] != :anonymous
