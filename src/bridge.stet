@@ -271,6 +271,8 @@ fn Part.of(take donors: Donors) -> Part {
     }
   } by {
     sum_of_nothing(donors.categories, donors.earlier, category, donors.categories.size)
+
+    // The same goes for the current totals.
     sum_of_nothing(donors.categories, donors.current, category, donors.categories.size)
   }
 
@@ -420,8 +422,6 @@ proof fn sum_is_share(
     plain_sum(overall, cents, own, 0, cents.size) == share_of(entries, overall, campaign, own, side)
   } by {
     sum_by_donor(in_campaign(entries, campaign), side, overall, cents, own, cents.size)
-    prove plain_sum(overall, cents, own, 0, cents.size)
-      == in_campaign(entries, campaign).sum(entry => counted(entry, overall, own, side))
   }
 }
 
@@ -506,11 +506,6 @@ proof fn totals_match(parts: [Part], tallies: [Donors]) {
     == tallies.sum(donors => donors.earlier.sum())
   claim parts.sum(part => part.steps.sum(step => step.current))
     == tallies.sum(donors => donors.current.sum())
-
-  prove parts.map(part => part.steps.sum(step => step.earlier))
-    == tallies.map(donors => donors.earlier.sum())
-  prove parts.map(part => part.steps.sum(step => step.current))
-    == tallies.map(donors => donors.current.sum())
 }
 
 proof fn totals_add_up(parts: [Part], ledgers: [Ledger]) {
