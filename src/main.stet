@@ -27,7 +27,7 @@ data Options {
   as_of: Date?,  // the last day that the file covers (default: its last date before today)
   grace: Grace = 30,  // how late a gift may be before its donor has lapsed
   large: Size = 5,  // how many large donors to set aside at most
-  campaign: Text?,  // report on just this campaign ('' for the rows that have none)
+  campaign: cli.AnyText?,  // report on just this campaign ('' for the rows that have none)
   // list these steps' donors as CSV, in place of the report: all, or some of new,
   // returning, gave-more, gave-the-same, gave-less, lapsed, not-overdue-yet,
   // refunded-later, refunds-only and anonymous, joined by commas
@@ -127,8 +127,8 @@ fn likely_last_day(sample: [Day], today: Date) -> Day? {
   sample.filter(day => day < day_of(today)).max()
 }
 
-fn build_bridge(books: Books, campaign: Text?) -> Bridge {
-  name = campaign else return bridge.build(books)
+fn build_bridge(books: Books, campaign: cli.AnyText?) -> Bridge {
+  name = campaign?.text() else return bridge.build(books)
   bridge.build_for_campaign(books, name) else fail Failure {
     exit_code: bad_usage,
     message: "the report's table of campaigns doesn't list '{name}'",

@@ -1046,7 +1046,15 @@ test "a campaign that the table wouldn't list is a bad option" with scenarios {
 }
 
 test "a campaign's name is shown as its table shows it" with scenarios {
-  name = each("x\u{1b}[2J", "a\nb\tc", "a\u{200f}b\u{202e}c", "-5 off", "(no campaign)")
+  name = each(
+    "x\u{1b}[2J",
+    "a\nb\tc",
+    "a\u{200f}b\u{202e}c",
+    "-5 off",
+    "-north",
+    "--large",
+    "(no campaign)",
+  )
   input = "date,donor,amount,campaign\n2025-01-01,a,5,\" {name} \"\n"
   with_tool(() => {
     table = run_command("", input: input).stdout.split_text("\n\n").list()[3]
