@@ -55,7 +55,7 @@ The owner has settled these:
 - `--campaign` takes a name as the file has it, once its cell is trimmed, and not as the table shows
   it. It's refused just if the table wouldn't list it. So an empty one is refused if no row has a
   campaign, and so is one whose gifts and refunds cancel out within every step. Bad data is reported
-  first.
+  first. The name is always the next argument, even if that starts with a dash.
 - With `--campaign`, the note on the rest of the earlier period has all of the campaign's rows there,
   even from donors who aren't counted. The other notes on dates go by the whole file.
 - A large refund counts as a large gift does. The median leaves out donors with nothing in either

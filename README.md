@@ -42,6 +42,7 @@ who sees it.
 | `--as-of` | The last day that the file covers. If the period isn't over by then, both years stop at that date | The file's last date before today |
 | `--grace` | How many days late last year's gift may be before its donor has lapsed | 30 |
 | `--large` | How many large donors to set aside at most | 5 |
+| `--campaign` | Report on just [one campaign](#one-campaign) | All the giving |
 | `--donors` | [List the donors](#the-list-of-donors) behind these steps, in place of the report | |
 
 It exits with 1 for bad data, 2 for a bad option or a file that can't be read, and 3 if output was
@@ -100,6 +101,42 @@ The largest may be steady, or cancel out. So if the trend is hidden, but income 
 without them, the report looks for the fewest large donors without whom that changes. If `--large`
 allows that many, they're set aside instead.
 
+## One campaign
+
+    tmp/bridge sample/gifts.csv --campaign 'Winter shelter'
+
+```
+Online income fell by 824.50 (-82.5%).
+
+Campaign: Winter shelter
+Earlier: 2024-01-01 to 2024-06-15
+Current: 2025-01-01 to 2025-06-15 (unfinished)
+
+                Donors   Change     Total
+Earlier income                   1,000.00
+  New                0     0.00  1,000.00
+  Returning          1   +75.50  1,075.50                        ++
+  Gave more          0     0.00  1,075.50
+  Gave less          1  -200.00    875.50                     -----
+  Lapsed             2  -700.00    175.50  -------------------
+Current income          -824.50    175.50
+
+- Both years stop at the same date. The rest of the earlier period brought in 400.00.
+- New means no earlier gift in the file, which begins on 2022-11-28.
+```
+
+The name has to match exactly, and `--campaign ''` means the rows with no campaign. It's a bad option
+if the whole report's table of campaigns wouldn't list it.
+
+Only the campaign's gifts and refunds count in the amounts, and a donor whose total for it is zero in
+both periods isn't counted. Large donors and the median go by those totals too. The dates, and the
+notes on them, are still the whole file's.
+
+**A donor's step still comes from all their giving,** as in the table of campaigns. So somebody who
+moved their gift to another campaign isn't Lapsed, and "Gave the same" can show a change. If a gift to
+one campaign was refunded under another, its donor may have nothing on the whole in either period.
+They're then in one more step, *Nothing in either*, so that the campaign's steps add up.
+
 ## The list of donors
 
     tmp/bridge sample/gifts.csv --donors lapsed,not-overdue-yet > tmp/donors.csv
@@ -129,6 +166,10 @@ report's `Earlier:` and `Current:` lines and its notes go to standard error.
 The last five go by all of the donor's rows up to the as-of date, even after a finished period. So
 look at `last_gift` before you write to someone who has lapsed. A donor who has only refunds has the
 last four empty.
+
+With `--campaign`, the list has the donors of that report, and its `Campaign:` line goes to standard
+error too. `earlier`, `current`, `change` and `large` are for the campaign, while the last five still
+cover all of the donor's giving. Only `all` includes those in Nothing in either.
 
 Rows go by step, then from the largest change down, whatever its sign, then from the highest
 `current` down, and then by their bytes.
@@ -176,6 +217,15 @@ report is worked out from those.
 - A donor is returning, and not new, just if their ledger was given a row of theirs from before the
   period.
 
+**One campaign**
+- It has a report just if the books have that name, some campaign has a name, and one of its lines in the
+  whole report has money.
+- Its two incomes, and each step's amounts, are those of its lines in the whole report. The steps add up
+  to its change, and its rest of the earlier period is the sum of its own gifts less refunds there.
+- A donor is counted just if one of their totals for it isn't zero, with those totals, and in the step
+  that all their giving puts them in.
+- What's proved of the printed steps, the large donors and the list holds for these totals too.
+
 **The list of donors**
 - Each donor whom the report counts in a chosen step is picked for just one row, with their own step
   and totals, and nobody else is. Once they're sorted, a step's rows are as many as the report counts,
@@ -196,15 +246,17 @@ the file's bytes to the report. These are only tested:
 - The row for the other large donors, and when it and the fourth line are shown.
 - Turning the figures into text, the order of the campaigns, the large donors' names and ties between
   them, and the notes.
+- For one campaign: that the report and the list are given its figures, which rest the note shows, and
+  leaving out the table.
 - For the list: finding each donor's name and rows, the `large` column, the order of the rows, and
   writing them out.
 
 The tests compare the printed steps, campaigns, large gifts and list with a plain version's on generated
 gifts, the vector reader with the plain one on generated files, and the built program with another on
-500,000 rows. Indexes and sums that aren't proved safe are checked as the program runs. So is the
-limit of ten trillion, that a name hasn't the byte that ends a stored one, that a ledger is closed
-once, before it's added up, and that the largest donors are only passed over for some who hide the
-trend.
+500,000 rows. One campaign's report and list are compared with both plain versions too. Indexes and sums
+that aren't proved safe are checked as the program runs. So is the limit of ten trillion, that a name
+hasn't the byte that ends a stored one, that a ledger is closed once, before it's added up, and that the
+largest donors are only passed over for some who hide the trend.
 
 ## Speed
 
@@ -246,3 +298,6 @@ not by the history. These times are from a slower machine, where the first repor
 
 The list is sorted in memory, so a very long one costs more. If each of 20 million rows is a donor on
 it, that takes 16 s and 5.6 GB.
+
+`--campaign` works out the whole bridge first, and then goes through the ledgers for the campaign's
+part. For the benchmark's largest campaign, that adds about 0.05 s and 13 MB to the report.

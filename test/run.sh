@@ -26,3 +26,7 @@ grep -q 'no such file or folder' err
 cat "$sample/gifts.csv" | "$PROGRAM" --donors lapsed,not-overdue-yet > out 2> err
 grep -A 3 '^donor,step,' "$sample/../README.md" | diff - out
 grep -E '^(Earlier:|Current:|- )' "$sample/report.txt" | diff - err
+
+# README.md's example of one campaign.
+cat "$sample/gifts.csv" | "$PROGRAM" --campaign 'Winter shelter' > out
+grep -B 2 -A 14 '^Campaign: ' "$sample/../README.md" | diff - out
