@@ -180,8 +180,8 @@ report, the list keeps any control characters, so send it to a file and not to a
 
 ## What's proved
 
-These hold in any run that finishes. Rows are read, batched and dealt among 32 ledgers, and the
-report is worked out from those.
+These hold in any run that finishes. The program first files the rows in *ledgers*, each of which holds
+some of the donors and their gifts, and then works out the report from those.
 
 **From the ledgers to the report's figures**
 - The two totals are the gifts less the refunds of all the ledgers.
@@ -189,10 +189,11 @@ report is worked out from those.
 - The steps that are chosen for printing add up to the change, to the cent, and their running totals
   lead from one income to the other. A step that's left out has no money.
 - Each donor is counted in one category, by the table above, or has nothing in either period.
-- The two periods cover the same dates a year apart. Whoever is called lapsed made a gift that's
-  overdue, and every refund in the earlier period, up to the cut-off, counts against such gifts. While
-  the period is unfinished, a gift is overdue just if its anniversary has come in that period, and the
-  days of grace have passed. No gift is overdue until the day of its anniversary is over.
+- The two periods cover the same dates a year apart.
+- Whoever is called lapsed made a gift that's overdue. Every refund in the earlier period, up to the
+  cut-off, counts against such gifts.
+- While the period is unfinished, a gift is overdue just if its anniversary has come in that period, and
+  the days of grace have passed. No gift is overdue until the day of its anniversary is over.
 - A donor who has lapsed so far has totals that would still be a lapse at the period's end, if they had
   no more rows. Separately, the rows that those totals count are the ones that the finished period
   would. That two runs on one file agree in this is only tested.
@@ -205,26 +206,31 @@ report is worked out from those.
   *distort* just as it's defined above.
 
 **From a row's cells to the ledgers**
-- Both readers take a date, an amount and its sign as they're written. The plain one refuses any
-  other, and the vector one marks it as a row for the plain one.
+- A date, an amount and its sign are taken as they're written. There are two readers: the fast vector
+  one marks any that it can't read for the plain one, and the plain one refuses any that isn't valid.
 - A row that has been read is filed under its own date. It's only dropped if it's after the period,
-  or if it's outside both periods and is anonymous or from a donor who isn't in the filter. A ledger
-  lists everyone who still seems new, and a filter has everyone that it was made from.
+  or if it's outside both periods and is anonymous or is filtered out.
+- That filter keeps the rows of every donor that it's given, and a ledger can list all of its donors who
+  still seem new.
 - Both readers send a name to the same ledger, in whichever case an e-mail address is written, and a
   ledger has just one donor for each name.
-- Batching, packing, merging and storing count each amount once, for its own donor, period and
-  campaign number.
+- At each stage on its way into a ledger, an amount is counted once, and keeps its donor, period and
+  campaign.
 - A donor is returning, and not new, just if their ledger was given a row of theirs from before the
   period.
 
 **One campaign**
-- It has a report just if the books have that name, some campaign has a name, and one of its lines in the
-  whole report has money.
+- A campaign has a report just if one of its lines in the whole report has money. The rows with no
+  campaign only have one if some other row names a campaign.
 - Its two incomes, and each step's amounts, are those of its lines in the whole report. The steps add up
   to its change, and its rest of the earlier period is the sum of its own gifts less refunds there.
 - A donor is counted just if one of their totals for it isn't zero, with those totals, and in the step
   that all their giving puts them in.
 - What's proved of the printed steps, the large donors and the list holds for these totals too.
+
+The rules on lapsing are proved of all of a donor's giving, and not of their gifts to one campaign. So a
+campaign can show someone as Lapsed whose gift to it isn't overdue yet, or was refunded later. In that
+last case, they can be gone from its report once the period is over.
 
 **The list of donors**
 - Each donor whom the report counts in a chosen step is picked for just one row, with their own step
@@ -234,20 +240,21 @@ report is worked out from those.
   gift are real gifts, chosen as above.
 - The cell that's made of a name never begins with `=`, `+`, `-` or `@`, even inside its quotes.
 
-**Where the proofs stop.** Each stage of that second list is proved by itself, and no claim goes from
-the file's bytes to the report. These are only tested:
+**Where the proofs stop.** Each stage from a row's cells to the ledgers is proved by itself, and no
+claim goes from the file's bytes to the report. These are only tested:
 - Dividing the file into sections, rows and cells, finding the columns, and trimming and unquoting.
 - The code that drives the stages on all cores: that every row goes through them once, that the
   plain reader passes on what it read and gets each row that's marked for it, that a bad row stops the
-  run, and that the filter is only made once both periods have been read.
-- Numbering the campaigns, checking the currency, and making each anonymous row a donor of its own.
+  run, and that the filter is given everyone who still seems new once both periods have been read.
+- Matching each row to its campaign by name, checking the currency, and making each anonymous row a
+  donor of its own.
 - That the fewest large donors who hide the trend are found, when they aren't the largest.
 - Reading the options, choosing the as-of date, and warning of a gap before it.
 - The row for the other large donors, and when it and the fourth line are shown.
-- Turning the figures into text, the order of the campaigns, the large donors' names and ties between
-  them, and the notes.
-- For one campaign: that the report and the list are given its figures, which rest the note shows, and
-  leaving out the table.
+- Turning the figures into text, which lines the table of campaigns shows and in what order, the large
+  donors' names and ties between them, and the notes.
+- For one campaign: that the report, the list and the note on the rest of the earlier period are given
+  its figures, and that the table is left out.
 - For the list: finding each donor's name and rows, the `large` column, the order of the rows, and
   writing them out.
 
