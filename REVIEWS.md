@@ -75,3 +75,77 @@ Each of these was seen. They may be what's wanted, but could mislead a user. Row
    keeps just the last one too.
 8. **Many tied large donors are slow.** With 1.2 million of three million donors tied as the largest, the
    report takes about 6 s, against 0.15 s with `--large 0`.
+
+## 2027-01-08, second review, at c88f19c
+
+No wrong total and no panic was found. There are two more small bugs. The code is the same as above.
+
+### What was tried
+- About 1,200 generated files, against another plain version of the steps, the table of campaigns and
+  the list, with and without `--campaign`. Each went through the AVX-512, AVX2 and development builds,
+  with `STET_CORES` from 1 to 64. All agreed. They aimed at the program's inner limits: quotes, CR LF and
+  cells that look like rows at the 4 MB cuts, amounts around 5,242.88, 254 to 1,500 campaigns, names
+  around 32, 56, 64 and 32,768 bytes, 70,000 columns or blank rows, and files that are nearly in order.
+- Ten million donors with a known answer, and 300,000 campaigns against the plain version.
+- The benchmark's export newest first, with every cell quoted, and with pledges at its end. The report
+  and the list of lapsed donors stayed the same, and so did the memory.
+- Standard streams that are closed, full, non-blocking or partly read, odd options, a file name that
+  isn't UTF-8, and exports with UTF-16, semicolons or bare CRs, which are all refused.
+
+### Bugs
+1. **`--donors` can lose its warnings, and still exit with 0.** Take this file:
+
+   ```
+   date,donor,amount
+   2024-12-01,ann,100
+   2025-06-01,bo,5
+   ```
+
+   Run it with `--as-of 2025-12-31 --donors lapsed 2>/dev/full`, as when a log's disk is full. It should
+   exit with 3: README.md says so "if output was lost", and the ticket for `--donors` sends the notes to
+   standard error "so that its warnings aren't lost". It lists ann as Lapsed and exits with 0, and "The
+   file ends on 2025-06-01. If it's missing later gifts, donors may only seem lapsed" is gone. A report
+   that can't be written does exit with 3.
+
+2. **A donor's message that ends in a line break can make a sound export take more memory than its whole
+   size.** The header and the rows are short, unlike those in the first review. The file is on disk and in
+   date order, so by README.md its memory should go by the two periods, and be about 19 MB. The answers
+   stay right. This makes it, as `python3 make.py FIRST_YEAR break > export.csv`:
+
+   ```python
+   import sys, datetime as t
+   first, end = int(sys.argv[1]), {"break": "\n", "stop": "."}[sys.argv[2]]
+   note = f'"In memory of my mother, who was so well looked after by all of your volunteers last winter{end}"'
+   print("date,donor,amount,note")
+   for d in range(t.date(first, 1, 1).toordinal(), t.date(2026, 1, 1).toordinal()):
+       for i in range(2000): print(f"{t.date.fromordinal(d)},d{d % 30}.{i}@example.org,10,{'' if i % 200 else note}")
+   ```
+
+   | Messages end in | Arguments | File | `--period 2025` | With `--donors lapsed` too |
+   |-|-|-|-|-|
+   | A full stop, for comparison | `2011 stop` | 390 MB | 19 MB | 72 MB |
+   | A line break | `2021 break` | 130 MB | 19 MB | 70 MB |
+   | | `2011 break` | 390 MB | **411 MB** | **467 MB** |
+
+### For the owner to decide
+Each of these was seen, and exits with 0. None breaks a written rule. Rows are `date,donor,amount`.
+
+1. **Refunds can count as gifts.** If the column is called `Transaction type` and not `type`, it's
+   ignored, so a `refund` of `100` adds 100.00 to income. No note says which columns were used.
+2. **One stray date silences the warning that an export is too short.** A file that begins on 2024-11-01
+   warns that it may be missing gifts for 2024. Add `1970-01-01,cy,5`, as some systems write for a missing
+   date, and it doesn't. A file with no row at all in the earlier year can go without a warning too.
+   Likewise, add `2026-03-04,cy,5` to the file in bug 1, and `--as-of 2025-12-31` calls ann Lapsed with no
+   note on where the file ends, and none on the gap.
+3. **A gift with a mistyped year can vanish.** A finished period leaves out `2205-03-01,bo,900`, and no
+   note says that the file has a date in the future.
+4. **Two stray quotes swallow the rows between them.** In a last column of notes, one row has `"For Joe`,
+   and a later one has `Sponsored haircut 12"`. That's valid CSV for one long note. Gifts of 510.00 were
+   left out, and one of their donors was called Lapsed.
+5. **Somebody who gave early is Lapsed, and somebody who never left is Returning.** As of 2025-06-01,
+   a donor who gave 100 on 2024-01-02 and again on 2024-12-30 is Lapsed. One who has given every month
+   since July 2024 is Returning. So a mid-year report overstates both those lost and those won back.
+6. **A donor called `Anonymous` is one person.** Thirty such gifts of 10 became one large New donor, and
+   the headline said that large gifts hide the trend. Only an empty cell is anonymous.
+7. **A reversed refund counts as a second refund.** A `gift` of `100`, a `refund` of `-100` and a `refund`
+   of `100` come to -100.00. Nothing warns that one file's refunds have both signs.
