@@ -1183,3 +1183,57 @@ test "a campaign's printed report and list are those of the plain version" (
     expect listed_for(rows, question, "all", option) == question.donor_list(rows, appeal)
   })
 }
+
+test "gifts marked Anonymous aren't one large donor" with scenarios {
+  file = "date,donor,amount\n2024-01-01,al,20\n2024-01-01,bo,20\n2024-01-01,cy,20\n"
+    + "2025-01-01,al,10\n2025-01-01,bo,10\n"
+    + "2025-12-31,Anonymous,10\n".repeat(30)
+  with_tool(() => {
+    expect_report("--as-of 2025-12-31", file, """
+      Online income rose by 260.00 (+433.3%).
+
+      Earlier: 2024-01-01 to 2024-12-31
+      Current: 2025-01-01 to 2025-12-31
+
+                      Donors   Change   Total
+      Earlier income                    60.00
+        New                0     0.00   60.00
+        Returning          0     0.00   60.00
+        Gave more          0     0.00   60.00
+        Gave less          2   -20.00   40.00    -
+        Lapsed             1   -20.00   20.00  --
+        Anonymous         30  +300.00  320.00  ++++++++++++++++++++++++
+      Current income          +260.00  320.00
+
+      - New means no earlier gift in the file, which begins on 2024-01-01.
+      """)
+  })
+}
+
+test "just the word anonymous is no name, however it's written" with scenarios {
+  file = """
+    date,donor,amount
+    2023-05-01,Anonymous,99
+    2024-01-01,ANONYMOUS,12
+    2024-02-01,Anonymous donor,20
+    2025-01-05, anonymous ,11
+    2025-02-05,\"Anonymous\",14
+    2025-02-06,Anonymous,-14
+    2025-03-01,,9
+    2025-04-01,Anonymous donor,25
+    2025-05-01,Anonymous@example.org,8
+    2025-12-31,anon,7
+    """
+  with_tool(() => {
+    expect_list("--as-of 2025-12-31 --donors all", file, """
+      anonymous@example.org,New,0.00,8.00,8.00,no,8.00,2025-05-01,2025-05-01,8.00,
+      anon,New,0.00,7.00,7.00,no,7.00,2025-12-31,2025-12-31,7.00,
+      Anonymous donor,Gave more,20.00,25.00,5.00,no,45.00,2024-02-01,2025-04-01,25.00,
+      ,Anonymous,0.00,14.00,14.00,no,14.00,2025-02-05,2025-02-05,14.00,
+      ,Anonymous,0.00,-14.00,-14.00,no,-14.00,,,,
+      ,Anonymous,12.00,0.00,-12.00,no,12.00,2024-01-01,2024-01-01,12.00,
+      ,Anonymous,0.00,11.00,11.00,no,11.00,2025-01-05,2025-01-05,11.00,
+      ,Anonymous,0.00,9.00,9.00,no,9.00,2025-03-01,2025-03-01,9.00,
+      """)
+  })
+}
