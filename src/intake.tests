@@ -14,7 +14,16 @@ const cells: List<(Text, List<Text>, List<Text>)> = [
   ("date", ["", "T10:00:00Z", " 10:00"], [" ", "\t"]),
   (
     "donor",
-    ["ann@x.org", "Ann@X.org", "bo", "Bo", "", "Zoë.{"long".repeat(20)}@X.org"],
+    [
+      "ann@x.org",
+      "Ann@X.org",
+      "bo",
+      "Bo",
+      "",
+      "anonymouS",
+      "anonymoux",
+      "Zoë.{"long".repeat(20)}@X.org",
+    ],
     [
       " bo",
       "bo ",
@@ -22,6 +31,7 @@ const cells: List<(Text, List<Text>, List<Text>)> = [
       "\"b\"\"o,\"",
       "\"ANN@x.org\"",
       "\"\"",
+      "\"Anonymous\"",
       "zoë.{"LONG".repeat(20)}@x.org ",
     ],
   ),

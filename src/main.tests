@@ -242,7 +242,7 @@ test "a row that's dated after today changes nothing but the count of rows left 
   input = model.export_of([first] + more)
 
   // Quotes send a row to the plain reader.
-  future = "{each("2027-03-02", "\"2062-01-01\"")},{who.id},,5\n"
+  future = "{each("2027-03-02", "\"2062-01-01\"")},{who.cell},,5\n"
   with_tool(() => {
     reports = [input, input + future].map(text => {
       result = run_command(question.options(), input: text)
@@ -1235,5 +1235,72 @@ test "just the word anonymous is no name, however it's written" with scenarios {
       ,Anonymous,0.00,11.00,11.00,no,11.00,2025-01-05,2025-01-05,11.00,
       ,Anonymous,0.00,9.00,9.00,no,9.00,2025-03-01,2025-03-01,9.00,
       """)
+  })
+}
+
+// Quotes and spaces send a row to the plain reader.
+table Wrapping | before: Str | after: Str {
+  bare         | ""          | ""
+  spaced       | " "         | "\t"
+  quoted       | "\""        | "\""
+  both         | "\" "       | " \""
+}
+
+data Spelling { capitals: [Bool; 9], wrapping: Wrapping }
+
+fn Spelling.cell(self) -> Text {
+  var word = ""
+  for at, letter in "anonymous".bytes {
+    word.push(if @capitals[at] { letter.upper_ascii() } else { letter })
+  }
+
+  "{@wrapping.before}{word}{@wrapping.after}"
+}
+
+// A row with no donor, which may be sound, blank or bad.
+table Unnamed | before: Str   | after: Str {
+  gift        | "2025-12-31," | ",Food,5"
+  old_gift    | "2020-01-01," | ",Food,5"
+  blank       | ","           | ",,"
+  short_blank | " ,"          | ""
+  no_date     | ","           | ",Food,5"
+  short       | "2025-12-31," | ""
+}
+
+test "writing Anonymous in place of an empty donor never changes an answer" (
+  rows: List<Row>,
+  question: Question,
+  spellings: [Spelling; 2],
+) with scenarios {
+  last = each(Unnamed.all)
+  empty = model.export_of(rows) + "{last.before}{last.after}\n"
+  var marked = ""
+  for at, line in empty.lines() {
+    var cells = line.split(',').map(cell => Text(cell))
+    if cells[1].is_empty() { cells[1] = spellings[at % 2].cell() }
+    marked.add(cells.join(",") + "\n")
+  }
+
+  with_tool(() => {
+    for more in ["", "--donors all", "--campaign Food", "--campaign Food --donors all"] {
+      options = "{question.options()} {more}"
+      expect run_command(options, input: marked) == run_command(options, input: empty)
+    }
+  })
+}
+
+test "a donor that's a byte away from anonymous is still a name" with scenarios {
+  word = "anonymous"
+  names = List.filled_by(word.size + 1, at => at).flat_map(at => {
+    (start, rest) = (word[..at], word[min(at + 1, word.size)..])
+    [start + "x" + rest, start + "é" + rest, start + "." + word[at..]]
+  })
+
+  all_names = names + ["anonymou", "nonymous", "anonymou3", "anonymouſ"]
+  wrapping = each(Wrapping.all)
+  rows = all_names.map(name => "2025-01-01,{wrapping.before}{name}{wrapping.after},5\n").join("")
+  with_tool(() => {
+    list = run_command("--donors new", input: "date,donor,amount\n{rows}").stdout
+    expect list.lines()[1..].map(line => Text(line.cut(',').0)).sorted() == all_names.sorted()
   })
 }

@@ -3,12 +3,15 @@
 import time { Date }
 
 // Few donors, campaigns and amounts, so that they often meet.
-pub table Who | id: Str {
-  ann         | "ann"
-  bo          | "bo"
-  cy          | "cy"
-  nobody      | ""
+pub table Who | cell: Str   | id: Str {
+  ann         | "ann"       | "ann"
+  bo          | "bo"        | "bo"
+  cy          | "cy"        | "cy"
+  nobody      | ""          | ""
+  marked      | "Anonymous" | ""
 }
+
+fn Who.is_anonymous(self) -> Bool { self is :nobody | :marked }
 
 pub table Appeal | title: Str {
   food           | "Food"
@@ -79,9 +82,9 @@ pub fn Question.whole_earlier_period(self, rows: [Row]) -> Int {
 
 // Returns each donor's rows.
 pub fn by_donor(rows: [Row]) -> List<List<Row>> {
-  var donors = rows.filter(row => row.who == :nobody).map(row => List.filled(1, row))
+  var donors = rows.filter(row => row.who.is_anonymous()).map(row => List.filled(1, row))
   for who, own in rows.group_by(row => row.who) {
-    if who != :nobody { donors.push(own) }
+    if not who.is_anonymous() { donors.push(own) }
   }
 
   donors
@@ -92,7 +95,7 @@ pub fn Question.category(self, own: [Row]) -> Str {
   then = @earlier(own)
   now = @current(own)
   if then == 0 and now == 0 { return "inactive" }
-  if own[0].who == :nobody { return "anonymous" }
+  if own[0].who.is_anonymous() { return "anonymous" }
   match (then > 0, now > 0) {
     (true, true) if now == then => "unchanged"
     (true, true) => if now > then { "increased" } else { "reduced" }
@@ -109,7 +112,7 @@ pub fn Question.category(self, own: [Row]) -> Str {
 
 pub fn export_of(rows: [Row]) -> Text {
   lines = rows.map(row => {
-    "{row.when.date()},{row.who.id},{row.appeal.title},{amount(row.sum.cents).replace(",", "")}\n"
+    "{row.when.date()},{row.who.cell},{row.appeal.title},{amount(row.sum.cents).replace(",", "")}\n"
   })
 
   "date,donor,campaign,amount\n" + lines.join("")
@@ -220,8 +223,8 @@ pub fn Question.large_gifts(self, all_rows: [Row], most: Int, only: Appeal? = no
   var lines: List<Text> = ["Large gifts Earlier Current Change"]
   for at in chosen {
     own = donors[at]
-    name = if own[0].who == :nobody { "(no name)" } else { own[0].who.id }
-    everything = if own[0].who == :nobody {
+    name = if own[0].who.is_anonymous() { "(no name)" } else { own[0].who.id }
+    everything = if own[0].who.is_anonymous() {
       own
     } else {
       all_rows.filter(row => row.who == own[0].who)

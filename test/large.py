@@ -30,7 +30,8 @@ def write_export():
             campaign = rng.choice(CAMPAIGNS)
             cents = rng.choice([1000, 2500, rng.randrange(1, 50_000)])
             kind = "refund" if rng.random() < 0.03 else "gift"
-            spelling = name.upper() if rng.random() < 0.1 else name
+            cell = name or rng.choice(["", "Anonymous"])
+            spelling = cell.upper() if rng.random() < 0.1 else cell
             out.write(f'{day},{spelling},"{campaign}",{kind},{cents // 100}.{cents % 100:02}\n')
             donors[name or row].append((day, campaign, -cents if kind == "refund" else cents))
     return donors
