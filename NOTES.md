@@ -34,6 +34,7 @@ The owner has settled these:
    there, once each, and their changes add up to that step, to the cent.
 9. With `--campaign`, the two incomes are exactly that campaign's Earlier and Current in the whole
    report.
+10. Writing `Anonymous` in place of an empty donor never changes an answer.
 
 ## Other rules that a user would notice
 - A date counts as it's written. Whatever follows it after a `T` or a space is ignored, with any
@@ -46,7 +47,8 @@ The owner has settled these:
 - The last day of February is compared with the last day of February, leap year or not.
 - Cells are trimmed. Column names, types, currencies and donors that contain `@` ignore the case of
   A to Z. Other donors and campaigns have to match exactly.
-- Blank rows below the header, and amounts of zero, are ignored. Two identical rows are two gifts.
+- Blank rows below the header, and amounts of zero, are ignored. By rule 10, a row that has nothing but
+  the donor `Anonymous` is blank too. Two identical rows are two gifts.
 - A refund of an older gift can outweigh a donor's new gifts. They then count as not having given.
 - A donor's category comes from all their giving, and is the same under every campaign. So a
   campaign's "Gave the same" can show a change, when somebody moved their gift to another.

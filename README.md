@@ -57,11 +57,14 @@ have, since that's what tells a returning donor from a new one.
 | Column | Holds |
 |-|-|
 | `date` | `2025-03-31`, which a time may follow |
-| `donor` | An id or an e-mail address, or nothing for an anonymous gift |
+| `donor` | An id or an e-mail address. For an anonymous gift, nothing or the word `anonymous`, in any case |
 | `amount` | `25`, `25.50` or `-25.50`, with no currency sign or thousands separator |
 | `type` (optional) | `gift`, `donation` or `refund`. Without one, a negative amount is a refund |
 | `campaign` (optional) | Any name |
 | `currency` (optional) | The same in every row |
+
+Only that one word counts as no donor. Any other, such as `anon` or `Anonymous donor`, is a name, so
+all of its gifts are one donor's.
 
 A row that can't be understood stops the run, with its line number. Gifts and refunds together may
 come to at most ten trillion.
@@ -86,7 +89,7 @@ date, which is its *cut-off*.
 | Not overdue yet | The same, but not overdue. It only appears in an unfinished period |
 | Refunded later | Would be in one of those two, but their gifts less refunds come to zero or less over the whole earlier period, including the part after the cut-off. Their figures still stop at the cut-off |
 | Refunds only | Gave in neither, but was refunded more than they gave |
-| Anonymous | Rows with no donor. Each counts as one donor |
+| Anonymous | Rows with no donor, or with just `anonymous`. Each counts as one donor |
 
 A donor is *large* if their total in either period is at least ten times the median donor's. The
 report sets the largest few aside, and says how income moved without them. If there are other large
@@ -208,6 +211,7 @@ some of the donors and their gifts, and then works out the report from those.
 **From a row's cells to the ledgers**
 - A date, an amount and its sign are taken as they're written. There are two readers: the fast vector
   one marks any that it can't read for the plain one, and the plain one refuses any that isn't valid.
+- Both readers take a donor's cell as it's written, or as empty if it's just the word `anonymous`.
 - A row that has been read is filed under its own date. It's only dropped if it's after the period,
   or if it's outside both periods and is anonymous or is filtered out.
 - That filter keeps the rows of every donor that it's given, and a ledger can list all of its donors who

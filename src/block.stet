@@ -48,7 +48,7 @@ pub spec fn Block.has_row(self, window: Window, layout: Layout, at: Int) -> Bool
   row = @first_row + at
   written_day(text_of(window, cell_at(window, layout, row, layout.date))) == @days[at]
     and cents_at(window, layout, row) == @cents[at]
-    and cell_at(window, layout, row, layout.donor) == @donors[at]
+    and columns.as_donor(window, cell_at(window, layout, row, layout.donor)) == @donors[at]
     and hashed(text_of(window, @donors[at])) == @donor_hashes[at]
 }
 
@@ -79,6 +79,7 @@ pub fn Block.read(edit self, window: Window, layout: Layout, currency: Word, fir
   }
 
   find(window, layout, layout.donor, first_row, @count, edit @donors)
+  columns.empty_anonymous(window, @count, edit @donors)
   columns.hash_cells(window, @donors, @count, edit @donor_hashes, edit @days)
 }
 

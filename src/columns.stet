@@ -399,6 +399,59 @@ pub simd fn expect_word(
   }
 }
 
+// A donor's cell that's just the word "anonymous" counts as empty.
+pub spec fn as_donor(window: Window, cell: Cell) -> Cell {
+  opaque
+
+  if spells(text_of(window, cell), "anonymous") { start_of(cell) } else { cell }
+}
+
+// That's a byte longer than a Word, so it takes two that overlap.
+const anonymous_head = Word.of("anonymou") else panic("it's short")
+const anonymous_tail = Word.of("nonymous") else panic("it's short")
+
+inline fn is_anonymous(head: u64, tail: u64, size: u64) -> Bool {
+  anonymous_head.matches(head, size -% 1) & anonymous_tail.matches(tail, size -% 1)
+}
+
+pub simd fn empty_anonymous(window: Window, count: RowCount, edit cells: Column<Cell>) {
+  claim every row in 0..count { cells[row] == as_donor(window, (old cells)[row]) }
+
+  simd512.enable()
+  simd.enable_gathers()
+  text = window.text[..text_room]
+  for group in 0..count.ceil_div(lanes) {
+    invariant every row in 0..block_rows {
+      cells[row]
+        == if row < lanes * group { as_donor(window, (old cells)[row]) } else { (old cells)[row] }
+    }
+
+    at = lanes * group
+    var heads = [u64(0); lanes], tails = [u64(0); lanes]
+    for k in 0..lanes { heads[k] = word_at(text, cells[at + k], 0) }
+    for k in 0..lanes {
+      invariant every lane in 0..k { tails[lane] == word_at(window.text, cells[at + lane], 1) }
+
+      tails[k] = word_at(text, cells[at + k], 1)
+    }
+
+    for k in 0..lanes {
+      invariant every row in 0..block_rows {
+        cells[row]
+          == if row < at + k { as_donor(window, (old cells)[row]) } else { (old cells)[row] }
+      }
+
+      cell = cells[at + k]
+      proof donor_is_as_written(window, cell)
+      cells[at + k] = if is_anonymous(heads[k], tails[k], size_of(cell)) {
+        start_of(cell)
+      } else {
+        cell
+      }
+    }
+  }
+}
+
 // Works out `hashing.hash_of` each cell. A row is odd if its cell may have quotes or spaces around
 // it.
 pub simd fn hash_cells(

@@ -3,7 +3,7 @@ import cores
 import csv
 import time
 import csv/split
-import ./money { Cents, TooMuchMoney, max_cents, parse_cents, signed_cents, written_cents }
+import ./money { Cents, TooMuchMoney, max_cents, parse_cents, signed_cents, spells, written_cents }
 import ./period { Day, day_of, written_day }
 import ./sections { first_row_end }
 
@@ -181,10 +181,19 @@ fn find_column(names: [Text], wanted: Str) -> Size? {
   names.find_where(name => name == wanted)
 }
 
-// Returns false for a blank row, which spreadsheets save as a line of commas.
 fn Layout.has_entry(self, cells: [Text]) -> Bool {
-  if cells.all(cell => cell.is_blank()) { return false }
+  if @is_blank(cells) { return false }
   if cells.size != @cell_count { fail Problem.wrong_cell_count(cells.size, @cell_count) }
+  true
+}
+
+// Spreadsheets save a blank row as a line of commas.
+fn Layout.is_blank(self, cells: [Text]) -> Bool {
+  for column, cell in cells {
+    meant = if column == @donor { read_donor(cell.trim()) } else { cell.trim() }
+    if not meant.is_empty() { return false }
+  }
+
   true
 }
 
@@ -225,7 +234,7 @@ fn Layout.read_row<E>(self, cells: [Text], use: fn(Row) fails E) {
   if cents == 0 { return }
 
   // People type their e-mail address in either case, but the case of an id can matter.
-  donor = cell_at(cells, @donor)
+  donor = read_donor(cell_at(cells, @donor))
   campaign = cell_at(cells, @campaign)
   if donor.has('@') and donor.bytes.any(byte => byte is 'A'..='Z') {
     use(Row { day, donor: donor.lower_ascii(), campaign, cents })
@@ -237,6 +246,12 @@ fn Layout.read_row<E>(self, cells: [Text], use: fn(Row) fails E) {
 // A column that the file doesn't have is blank in every row.
 fn cell_at(cells: [Text], column: Size?) -> Str {
   if column is some(at) { cells[at].trim() } else { "" }
+}
+
+fn read_donor(cell: Str) -> Str {
+  claim result == if spells(cell, "anonymous") { "" } else { cell }
+
+  if cell.equals_no_case_ascii("anonymous") { "" } else { cell }
 }
 
 fn read_day(cell: Str) -> Day {

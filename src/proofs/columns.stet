@@ -194,6 +194,37 @@ proof fn type_is_as_written(window: Window, cell: Cell) {
   matches_only_its_text(donation, "donation", window, cell)
 }
 
+proof fn donor_is_as_written(window: Window, cell: Cell) {
+  spec head = word_at(window.text, cell, 0)
+  spec tail = word_at(window.text, cell, 1)
+  claim as_donor(window, cell)
+    == if is_anonymous(head, tail, size_of(cell)) { start_of(cell) } else { cell }
+
+  loaded_word_has_bytes(window.text, start_of(cell))
+  loaded_word_has_bytes(window.text, Int(start_of(cell)) + 1)
+  matches_just_its_letters(anonymous_head, "anonymou", head)
+  matches_just_its_letters(anonymous_tail, "nonymous", tail)
+  prove is_anonymous(head, tail, size_of(cell)) == spells(text_of(window, cell), "anonymous")
+}
+
+proof fn matches_just_its_letters(wanted: Word, text: [u8], word: u64) {
+  require wanted.is_of(text), text.size == 8
+  claim wanted.matches(word, 8)
+    == every k in 0..8 { byte_of(word, k).lower_ascii() == text[k].lower_ascii() }
+
+  spec masked = (word & wanted.mask) | wanted.case_bits
+  prove every k in 0..8 {
+    (byte_of(masked, k) == byte_of(wanted.lower, k))
+      == (byte_of(word, k).lower_ascii() == text[k].lower_ascii())
+  } by {
+    masks_each_byte(word, wanted.mask, wanted.case_bits, k)
+  }
+
+  if every k in 0..8 { byte_of(masked, k) == byte_of(wanted.lower, k) } {
+    hashing.same_bytes(masked, wanted.lower)
+  }
+}
+
 spec fn day_in(window: Window, cell: Cell) -> u32 {
   day_from(word_at(window.text, cell, 0), word_at(window.text, cell, 8), size_of(cell))
 }
