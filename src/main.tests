@@ -1304,3 +1304,58 @@ test "a donor that's a byte away from anonymous is still a name" with scenarios 
     expect list.lines()[1..].map(line => Text(line.cut(',').0)).sorted() == all_names.sorted()
   })
 }
+
+const refund_of_100 =
+  "2024-01-01,ann,100,gift\n2025-01-01,ann,100,gift\n2025-02-01,ann,100,refund\n"
+
+test "a type column with another name isn't ignored in silence" with scenarios {
+  with_tool(() => {
+    expect_report(
+      "--as-of 2025-12-31",
+      "date,donor,amount,Transaction type\n{refund_of_100}",
+      """
+        Online income rose by 100.00 (+100.0%).
+
+        Earlier: 2024-01-01 to 2024-12-31
+        Current: 2025-01-01 to 2025-12-31
+
+                        Donors   Change   Total
+        Earlier income                   100.00
+          New                0     0.00  100.00
+          Returning          0     0.00  100.00
+          Gave more          1  +100.00  200.00  ++++++++++++++++++++++++
+          Gave less          0     0.00  200.00
+          Lapsed             0     0.00  200.00
+        Current income          +100.00  200.00
+
+        - New means no earlier gift in the file, which begins on 2024-01-01.
+        - The file ends on 2025-02-01. If it's missing later gifts, donors may only seem lapsed.
+        - No column is called just 'type', so only negative amounts count as refunds.
+        """,
+    )
+  })
+}
+
+test "beside a column called type, others with that word need no note" with scenarios {
+  file = "date,donor,amount, Type ,Card type\n" + refund_of_100.replace("\n", ",visa\n")
+  with_tool(() => {
+    expect_report("--as-of 2025-12-31", file, """
+      Online income fell by 100.00 (-100.0%).
+
+      Earlier: 2024-01-01 to 2024-12-31
+      Current: 2025-01-01 to 2025-12-31
+
+                      Donors   Change   Total
+      Earlier income                   100.00
+        New                0     0.00  100.00
+        Returning          0     0.00  100.00
+        Gave more          0     0.00  100.00
+        Gave less          0     0.00  100.00
+        Lapsed             1  -100.00    0.00  ------------------------
+      Current income          -100.00    0.00
+
+      - New means no earlier gift in the file, which begins on 2024-01-01.
+      - The file ends on 2025-02-01. If it's missing later gifts, donors may only seem lapsed.
+      """)
+  })
+}
