@@ -1359,3 +1359,47 @@ test "beside a column called type, others with that word need no note" with scen
       """)
   })
 }
+
+table Heading | cell: Str          | has_the_word: Bool {
+  last        | "Transaction type" | true
+  first       | "TYPE_OF_PAYMENT"  | true
+  inside      | "\"a,\nsubTyPes\"" | true
+  plural      | " types "          | true
+  split       | "ty pe"            | false
+  cut         | "typ"              | false
+  other       | "kind"             | false
+}
+
+// The dates decide which other notes there are.
+test "the last note is on types just if a column that may have them is ignored" (
+  headings: [Heading; 2],
+  has_type: Bool,
+  rows: List<DatedRow>,
+) with scenarios {
+  options = "--as-of 2025-12-31 {each("", "--donors all")}"
+  start = "date,donor,amount,{if has_type { "\" tYPE\"" } else { "note" }}"
+  lines = rows.map(row => "{row.offset.date()},type,{row.amount},,refund,refund\n").join("")
+  is_due = not has_type
+    and headings.any(heading => heading.has_the_word)
+    and rows.any(row => row.amount != 0)
+  note = "- No column is called just 'type', so only negative amounts count as refunds.\n"
+  with_tool(() => {
+    var expected = run_command(options, input: "{start},a,b\n{lines}")
+    expect expected.exit_code == 0
+    if is_due and options.contains("--donors") {
+      expected.stderr.add(note)
+    } else if is_due {
+      expected.stdout.add(note)
+    }
+
+    expect run_command(options, input: "{start},{headings[0].cell},{headings[1].cell}\n{lines}")
+      == expected
+  })
+}
+
+test "the note on types is there even if all of the file is still to come" with scenarios {
+  with_tool(() => {
+    input = "date,donor,amount,Card type\n2062-01-01,ann,5,visa\n"
+    expect run_command("--as-of 2025-12-31", input: input).stdout.ends_with("count as refunds.\n")
+  })
+}
