@@ -49,6 +49,7 @@ The owner has settled these:
   A to Z. Other donors and campaigns have to match exactly.
 - Blank rows below the header, and amounts of zero, are ignored. By rule 10, a row that has nothing but
   the donor `Anonymous` is blank too. Two identical rows are two gifts.
+- The note on a column with `type` in its name is left out if the file has no gifts or refunds.
 - A refund of an older gift can outweigh a donor's new gifts. They then count as not having given.
 - A donor's category comes from all their giving, and is the same under every campaign. So a
   campaign's "Gave the same" can show a change, when somebody moved their gift to another.

@@ -66,11 +66,15 @@ have, since that's what tells a returning donor from a new one.
 Only that one word counts as no donor. Any other, such as `anon` or `Anonymous donor`, is a name, so
 all of its gifts are one donor's.
 
+If no column is called just `type`, but one has that in its name, as `Transaction type` does, the last
+note warns that only negative amounts count as refunds. Rename the column to have it used. One with any
+other name, such as `Kind`, gets no warning, and its refunds count as gifts unless they're negative.
+
 A row that can't be understood stops the run, with its line number. Gifts and refunds together may
 come to at most ten trillion.
 
 Without `--as-of`, the file's last date before today is taken on trust, so one that's mistyped can
-finish the period. The last note warns of that if the file's latest date before it is over 30 days
+finish the period. A note warns of that if the file's latest date before it is over 30 days
 earlier, and is before the last date on the `Current:` line. Two stray dates close together go
 unnoticed.
 

@@ -1,5 +1,6 @@
 // Says what a comparison leaves out, and where the file may not go far enough.
 import time { Date }
+import ./books { Books }
 import ./bridge { Bridge }
 import ./category { Category }
 import ./coverage { Coverage, before_all }
@@ -10,12 +11,26 @@ import ./period { Comparison, date_of }
 const max_gap_days = 30
 
 pub fn list(
+  books: Books,
+  comparison: Comparison,
+  bridge: Bridge,
+  is_as_of_given: Bool,
+) -> List<Text> {
+  if books.coverage.is_empty() { return ["The file has no gifts or refunds."] }
+  var notes = on_dates(books.coverage, comparison, bridge, is_as_of_given)
+  if books.may_miss_types {
+    notes.push("No column is called just 'type', so only negative amounts count as refunds.")
+  }
+
+  notes
+}
+
+fn on_dates(
   coverage: Coverage,
   comparison: Comparison,
   bridge: Bridge,
   is_as_of_given: Bool,
 ) -> List<Text> {
-  if coverage.is_empty() { return ["The file has no gifts or refunds."] }
   var notes = List<Text>()
   if not comparison.is_finished {
     rest = amount_text(bridge.campaign?.earlier_rest else coverage.earlier_rest)

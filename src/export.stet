@@ -138,6 +138,7 @@ pub data Layout {
   kind: Size?,
   campaign: Size?,
   currency: Size?,
+  may_miss_types: Bool,          // No column is called "type", but one has that in its name.
   first_currency: Text? = none,  // There's none if the file has no rows.
 }
 
@@ -153,6 +154,7 @@ fn Layout.read(edit rows: csv.Reader) -> Layout {
     kind: find_column(names, "type"),
     campaign: find_column(names, "campaign"),
     currency: find_column(names, "currency"),
+    may_miss_types: not names.has("type") and names.any(name => name.contains("type")),
   }
 
   while rows.next() {

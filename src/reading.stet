@@ -87,7 +87,12 @@ fn Export.try_to_read(self, calendar: Calendar, today: Day) -> Books? {
   var unlocked = List<Ledger>()
   for locked in take ledgers { unlocked.push(take locked.ledger) }
   unlocked.parallel_each((_, edit ledger) => ledger.close())
-  Books { ledgers: unlocked, campaigns: campaigns.numbers.keys(), coverage }
+  Books {
+    ledgers: unlocked,
+    campaigns: campaigns.numbers.keys(),
+    coverage,
+    may_miss_types: @plan.layout.may_miss_types,
+  }
 }
 
 // Reads the sections that have the two periods, and then the rest. If some of those turn out to

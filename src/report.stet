@@ -31,7 +31,7 @@ pub fn text(
 }
 
 pub fn notes(books: Books, comparison: Comparison, bridge: Bridge, is_as_of_given: Bool) -> Text {
-  sentences = caveats.list(books.coverage, comparison, bridge, is_as_of_given)
+  sentences = caveats.list(books, comparison, bridge, is_as_of_given)
   sentences.map(note => "- {note}\n").join("")
 }
 
