@@ -1403,3 +1403,72 @@ test "the note on types is there even if all of the file is still to come" with 
     expect run_command("--as-of 2025-12-31", input: input).stdout.ends_with("count as refunds.\n")
   })
 }
+
+test "a campaign's report says why a fall can be under Gave more" with scenarios {
+  file = "date,donor,amount,campaign\n2024-01-01,ann,500,Food\n2025-01-01,ann,600,Roof\n"
+  with_tool(() => {
+    expect_report("--campaign Food --as-of 2025-12-31", file, """
+      Online income fell by 500.00 (-100.0%).
+
+      Campaign: Food
+      Earlier: 2024-01-01 to 2024-12-31
+      Current: 2025-01-01 to 2025-12-31
+
+                      Donors   Change   Total
+      Earlier income                   500.00
+        New                0     0.00  500.00
+        Returning          0     0.00  500.00
+        Gave more          1  -500.00    0.00  ------------------------
+        Gave less          0     0.00    0.00
+        Lapsed             0     0.00    0.00
+      Current income          -500.00    0.00
+
+      - A donor's step goes by all their giving, and the amounts by this campaign alone.
+      - New means no earlier gift in the file, which begins on 2024-01-01.
+      - The file ends on 2025-01-01. If it's missing later gifts, donors may only seem lapsed.
+      """)
+  })
+}
+
+test "the notes on the campaign and on types go around the others, in the report and the list"
+    with scenarios {
+  file = """
+    date,donor,amount,campaign,PAYMENT_TYPE
+    2024-01-01,ann,40,Food,card
+    2024-02-01,Anonymous,30,Food,cash
+    2024-09-01,bo,25,Food,card
+    2025-01-10,ann,45,Roof,card
+    2025-03-01,anonymous,20,Food,cash
+    2025-06-15,cy,35,Food,card
+    """
+  with_tool(() => {
+    expect_report("--campaign Food", file, """
+      Online income fell by 15.00 (-21.4%).
+
+      Campaign: Food
+      Earlier: 2024-01-01 to 2024-06-15
+      Current: 2025-01-01 to 2025-06-15 (unfinished)
+
+                      Donors  Change   Total
+      Earlier income                   70.00
+        New                1  +35.00  105.00         +++++++++++++++++
+        Returning          0    0.00  105.00
+        Gave more          1  -40.00   65.00       -------------------
+        Gave less          0    0.00   65.00
+        Lapsed             0    0.00   65.00
+        Anonymous          2  -10.00   55.00  -----
+      Current income          -15.00   55.00
+
+      - A donor's step goes by all their giving, and the amounts by this campaign alone.
+      - Both years stop at the same date. The rest of the earlier period brought in 25.00.
+      - New means no earlier gift in the file, which begins on 2024-01-01.
+      - The file has nothing between 2025-03-01 and 2025-06-15. If the later date is a mistake, give --as-of.
+      - No column is called just 'type', so only negative amounts count as refunds.
+      """)
+    expect_list("--campaign Food --donors anonymous,gave-more", file, """
+      ann,Gave more,40.00,0.00,-40.00,no,85.00,2024-01-01,2025-01-10,45.00,Roof
+      ,Anonymous,30.00,0.00,-30.00,no,30.00,2024-02-01,2024-02-01,30.00,Food
+      ,Anonymous,0.00,20.00,20.00,no,20.00,2025-03-01,2025-03-01,20.00,Food
+      """)
+  })
+}
