@@ -1472,3 +1472,19 @@ test "the notes on the campaign and on types go around the others, in the report
       """)
   })
 }
+
+test "the first note says what steps go by in any campaign's report or list, and in no other" (
+  rows: List<Row>,
+  question: Question,
+) with scenarios {
+  note = "A donor's step goes by all their giving, and the amounts by this campaign alone."
+  with_tool(() => {
+    expect not paragraphs_for(rows, question).flatten().has(note)
+    for appeal in model.Appeal.all.filter(appeal => question.lists(rows, appeal)) {
+      option = "--campaign '{appeal.title}'"
+      expect paragraphs_for(rows, question, option).last()?.first() == note
+      list = run_command("{question.options()} {option} --donors new", input: model.export_of(rows))
+      expect list.stderr.lines().first_where(line => line.starts_with("- ")) == "- {note}"
+    }
+  })
+}
