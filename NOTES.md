@@ -1,11 +1,7 @@
 # Notes
 
 ## Open questions about the spec
-- **With `--campaign`, should a donor's step still come from all their giving?** The ticket narrows the
-  amounts, and doesn't name rule 3, so it does. The steps then match the campaign's lines in the whole
-  report, but somebody who left it for another campaign isn't Lapsed, and a first gift to it isn't New.
-- **Should `--donors` have a word for "Nothing in either"?** A campaign's report needs that step to add
-  up, when a donor's money in it is offset in other campaigns. For now only `all` lists those donors.
+None.
 
 The owner has settled these:
 - **A refund counts on the day that it was paid,** so that both totals match the bank. It isn't moved
@@ -19,6 +15,8 @@ The owner has settled these:
 - **Each anonymous row is a donor.** So a large anonymous gift and its refund are two large donors.
 - **The list's time and memory** with 20 million donors on it are acceptable.
 - **The list keeps control characters** in names.
+- **With `--campaign`, a donor's step comes from all their giving.** Rule 4 is about all their giving too.
+- **`--donors` has no word for "Nothing in either".** Only `all` lists those donors.
 
 ## Rules that must always hold
 1. The steps add up to the change in income, to the cent.

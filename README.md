@@ -128,6 +128,7 @@ Earlier income                   1,000.00
   Lapsed             2  -700.00    175.50  -------------------
 Current income          -824.50    175.50
 
+- A donor's step goes by all their giving, and the amounts by this campaign alone.
 - Both years stop at the same date. The rest of the earlier period brought in 400.00.
 - New means no earlier gift in the file, which begins on 2022-11-28.
 ```

@@ -17,7 +17,12 @@ pub fn list(
   is_as_of_given: Bool,
 ) -> List<Text> {
   if books.coverage.is_empty() { return ["The file has no gifts or refunds."] }
-  var notes = on_dates(books.coverage, comparison, bridge, is_as_of_given)
+  var notes = List<Text>()
+  if bridge.campaign is not none {
+    notes.push("A donor's step goes by all their giving, and the amounts by this campaign alone.")
+  }
+
+  notes.append(on_dates(books.coverage, comparison, bridge, is_as_of_given))
   if books.may_miss_types {
     notes.push("No column is called just 'type', so only negative amounts count as refunds.")
   }

@@ -917,6 +917,7 @@ test "a campaign has a report of its own" with scenarios {
         Anonymous             1   +7.00  119.50  ++
       Current income              +4.50  119.50
 
+      - A donor's step goes by all their giving, and the amounts by this campaign alone.
       - Both years stop at the same date. The rest of the earlier period brought in 70.00.
       - Not overdue yet: last year's gift hasn't been repeated, but is under 30 days late.
       - New means no earlier gift in the file, which begins on 2022-11-30.
@@ -943,6 +944,7 @@ test "a campaign's report takes a pipe, and counts every campaign's rows after t
       Anonymous          1   +9.00  104.00  +++
     Current income          -41.00  104.00
 
+    - A donor's step goes by all their giving, and the amounts by this campaign alone.
     - Both years stop at the same date. The rest of the earlier period brought in 45.00.
     - This leaves out 1 row dated after 2025-06-15.
     - New means no earlier gift in the file, which begins on 2022-11-30.
@@ -973,6 +975,7 @@ test "an empty name means the rows with no campaign" with scenarios {
         Lapsed             0    0.00  11.00
       Current income           +3.00  11.00
 
+      - A donor's step goes by all their giving, and the amounts by this campaign alone.
       - New means no earlier gift in the file, which begins on 2022-11-30.
       """)
   })
@@ -1018,6 +1021,7 @@ test "a campaign's large donors go by its own median" with scenarios {
         di              0.00   120.00  +120.00  New
       Everyone else    30.00    15.00   -15.00
 
+      - A donor's step goes by all their giving, and the amounts by this campaign alone.
       - New means no earlier gift in the file, which begins on 2024-01-01.
       - The file ends on 2025-03-09. If it's missing later gifts, donors may only seem lapsed.
       """)
@@ -1101,6 +1105,7 @@ test "a campaign's donors keep the steps of all their giving, and only its steps
         Nothing in either       1  +40.00  60.00  +++++++++++++++++++
       Current income               +10.00  60.00
 
+      - A donor's step goes by all their giving, and the amounts by this campaign alone.
       - Both years stop at the same date. The rest of the earlier period brought in 6.00.
       - New means no earlier gift in the file, which begins on 2023-01-01.
       """)

@@ -29,4 +29,4 @@ grep -E '^(Earlier:|Current:|- )' "$sample/report.txt" | diff - err
 
 # README.md's example of one campaign.
 cat "$sample/gifts.csv" | "$PROGRAM" --campaign 'Winter shelter' > out
-grep -B 2 -A 14 '^Campaign: ' "$sample/../README.md" | diff - out
+grep -B 2 -A 15 '^Campaign: ' "$sample/../README.md" | diff - out
