@@ -1,5 +1,6 @@
 // These tests run the real main on a simulated machine, where today is 2027-03-01.
 import time { Date }
+import unix { Stderr }
 import server/scenarios { CommandResult, run_command, start_command, write_file }
 import ./model { Question, Row }
 
@@ -1492,4 +1493,30 @@ test "the first note says what steps go by in any campaign's report or list, and
       expect list.stderr.lines().first_where(line => line.starts_with("- ")) == "- {note}"
     }
   })
+}
+
+data BrokenStderr { reason: system.FsError }
+
+BrokenStderr is Stderr {
+  fn write(self, _bytes: [u8]) -> Stderr.write { :failed(@reason) }
+}
+
+// Lists the lapsed donors of a file that ends early, when standard error can't be written.
+fn expect_without_stderr(reason: system.FsError, expected: CommandResult) {
+  input = "date,donor,amount\n2024-12-01,ann,100\n2025-06-01,bo,5\n"
+  scenarios.run(() => with Stderr = BrokenStderr { reason } { main() }, autostart: false, () => {
+    expect run_command("--as-of 2025-12-31 --donors lapsed", input: input) == expected
+  })
+}
+
+// A scene's log is apart from its Stderr, so the message still shows.
+test "there's no list if its warnings can't be written" with scenarios {
+  expect_without_stderr(
+    :full,
+    refusal(3, "the output is incomplete: \"standard error\": the disk is full"),
+  )
+}
+
+test "a closed pipe for the list's notes ends the tool quietly with 141" with scenarios {
+  expect_without_stderr(:closed, CommandResult { exit_code: 141 })
 }

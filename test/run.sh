@@ -27,6 +27,14 @@ cat "$sample/gifts.csv" | "$PROGRAM" --donors lapsed,not-overdue-yet > out 2> er
 grep -A 3 '^donor,step,' "$sample/../README.md" | diff - out
 grep -E '^(Earlier:|Current:|- )' "$sample/report.txt" | diff - err
 
+# There's no list without its notes.
+if [ -c /dev/full ]; then
+  code=0
+  "$PROGRAM" "$sample/gifts.csv" --donors lapsed > out 2> /dev/full || code=$?
+  test "$code" = 3
+  test ! -s out
+fi
+
 # README.md's example of one campaign.
 cat "$sample/gifts.csv" | "$PROGRAM" --campaign 'Winter shelter' > out
 grep -B 2 -A 15 '^Campaign: ' "$sample/../README.md" | diff - out
