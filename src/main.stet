@@ -4,6 +4,7 @@ import cores
 import io
 import system
 import time { Date }
+import unix { Stderr }
 import zone
 import ./books { Books }
 import ./bridge { Bridge }
@@ -43,7 +44,7 @@ Options is cli.Cli {
   donors as "--donors STEPS"
 }
 
-data Failure { exit_code: u8, message: Text }
+data Failure { exit_code: u8, message: Text } where exit_code != 0
 
 const bad_data: u8 = 1
 const bad_usage: u8 = 2
@@ -157,6 +158,20 @@ fn print_report(options: Options) {
 }
 
 fn print_donors(options: Options, steps: [Category]) {
+  // Nothing of the list is written until its dates and all of its notes have been.
+  claim before io.with_stdout(_) {
+    any report.scope(_, _) returned dates {
+      any report.notes(_, _, _, _) returned sentences {
+        any Stderr.write(bytes) returned answer {
+          answer == :done and bytes == (dates + sentences).bytes
+        }
+      }
+    }
+  }
+
+  claim if succeeds { io.with_stdout called }
+  claim never uses Stdout except [io.with_stdout]
+
   (file, books, comparison) = read_books(options)
   built = build_bridge(books, options.campaign)
   found = with_export(() => lifetimes.find(file, books, built, comparison, steps))
@@ -174,6 +189,13 @@ fn incomplete(error: io.Error) -> Failure {
 }
 
 fn main() -> u8 {
+  // An exit code of 0 means that nothing was lost from standard error, and that a list went well.
+  claim if result == 0 {
+    every Stderr.write(_) returned answer { answer == :done }
+  }
+
+  claim if result == 0 { print_donors never failed }
+
   options = cli.read<Options>("bridge") catch e { return cli.report(e) }
   run(options) catch failure {
     return io.report(failure.exit_code, "bridge: {system.unquoted_line(failure.message)}")
