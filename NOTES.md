@@ -33,6 +33,7 @@ The owner has settled these:
 9. With `--campaign`, the two incomes are exactly that campaign's Earlier and Current in the whole
    report.
 10. Writing `Anonymous` in place of an empty donor never changes an answer.
+11. If a list's exit code is 0, its dates and all its notes were written too.
 
 ## Other rules that a user would notice
 - A date counts as it's written. Whatever follows it after a `T` or a space is ignored, with any
@@ -64,7 +65,8 @@ The owner has settled these:
 - A change from a total of zero or less has no percentage. If income has one and a "Without" line
   doesn't, or the reverse, large gifts that don't hide the trend count as distorting it.
 - The words of `--donors` have to match exactly, in case and spaces too. `all` has to stand alone.
-- With `--donors`, the dates and notes are written before the list, so a closed pipe can't lose them.
+- With `--donors`, a standard error that's closed, as by `2>&-`, is one that can't be written. To do
+  without the notes, send them to /dev/null.
 - A tie between a donor's latest gifts goes by the campaign's own name, before any `'` or quotes are
   added, so no campaign comes first. A tie between the list's rows goes by all that's printed,
   including the line feed.

@@ -160,7 +160,8 @@ ines@example.org,Not overdue yet,120.00,0.00,-120.00,no,120.00,2024-06-08,2024-0
 
 `--donors` takes `all`, or some of `new`, `returning`, `gave-more`, `gave-the-same`, `gave-less`,
 `lapsed`, `not-overdue-yet`, `refunded-later`, `refunds-only` and `anonymous`, joined by commas. The
-report's `Earlier:` and `Current:` lines and its notes go to standard error.
+report's `Earlier:` and `Current:` lines and its notes go to standard error first. If they can't be
+written, there's no list, and the exit code is 3, or 141 for a closed pipe.
 
 | Column | Holds |
 |-|-|
@@ -248,6 +249,8 @@ last case, they can be gone from its report once the period is over.
 - Of the rows that are found for a donor, in any order, the lifetime is the sum, and the first and last
   gift are real gifts, chosen as above.
 - The cell that's made of a name never begins with `=`, `+`, `-` or `@`, even inside its quotes.
+- Nothing of the list is written until its dates and all its notes have been, and the exit code isn't 0
+  if they weren't. Which code it is then is only tested.
 
 **Where the proofs stop.** Each stage from a row's cells to the ledgers is proved by itself, and no
 claim goes from the file's bytes to the report. These are only tested:

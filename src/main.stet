@@ -49,6 +49,7 @@ data Failure { exit_code: u8, message: Text } where exit_code != 0
 const bad_data: u8 = 1
 const bad_usage: u8 = 2
 const lost_output: u8 = 3
+const closed_pipe: u8 = 141  // This is also what a closed standard output ends the program with.
 
 fn with_export<T>(work: fn() -> T fails io.Error | export.BadLine | TooMuchMoney) -> T {
   work() catch e {
@@ -180,8 +181,15 @@ fn print_donors(options: Options, steps: [Category]) {
 
   // The notes go first, so that they aren't lost if the list's reader stops early.
   notes = report.notes(books, comparison, built, is_as_of_given: options.as_of is not none)
-  io.print_error((report.scope(comparison, built) + notes).trim_suffix("\n"))
+  write_stderr(report.scope(comparison, built) + notes)
   io.with_stdout(add => list.write(add)) catch e { fail incomplete(e) }
+}
+
+// Unlike `io.print_error`, this fails if the text is lost.
+fn write_stderr(text: Str) {
+  :failed(reason) = Stderr.write(text) else return
+  failure = incomplete(io.Error { path: "standard error", reason })
+  fail if reason == :closed { Failure { ..failure, exit_code: closed_pipe } } else { failure }
 }
 
 fn incomplete(error: io.Error) -> Failure {
@@ -198,6 +206,7 @@ fn main() -> u8 {
 
   options = cli.read<Options>("bridge") catch e { return cli.report(e) }
   run(options) catch failure {
+    if failure.exit_code == closed_pipe { return closed_pipe }
     return io.report(failure.exit_code, "bridge: {system.unquoted_line(failure.message)}")
   }
 
