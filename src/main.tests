@@ -1520,3 +1520,36 @@ test "there's no list if its warnings can't be written" with scenarios {
 test "a closed pipe for the list's notes ends the tool quietly with 141" with scenarios {
   expect_without_stderr(:closed, CommandResult { exit_code: 141 })
 }
+
+test "a message may end in a line break, and a row inside one doesn't count" with scenarios {
+  file = """
+    date,donor,amount,note
+    2024-01-01,ann,50,\"In memory of my mother
+    \"
+    2024-03-01,bo,30,\"
+    \"
+    2025-01-01,ann,60,\"For Jo
+    2025-02-01,bo,500,
+    \"
+    2025-12-31,cy,20,
+    """
+  with_tool(() => {
+    expect_report("--as-of 2025-12-31", file, """
+      Online income didn't change.
+
+      Earlier: 2024-01-01 to 2024-12-31
+      Current: 2025-01-01 to 2025-12-31
+
+                      Donors  Change   Total
+      Earlier income                   80.00
+        New                1  +20.00  100.00  ++++++++++++++++
+        Returning          0    0.00  100.00
+        Gave more          1  +10.00  110.00                  ++++++++
+        Gave less          0    0.00  110.00
+        Lapsed             1  -30.00   80.00  ------------------------
+      Current income            0.00   80.00
+
+      - New means no earlier gift in the file, which begins on 2024-01-01.
+      """)
+  })
+}

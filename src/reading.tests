@@ -225,3 +225,20 @@ test "the rest of the earlier period is kept, even in a section of its own" {
   rest = totals_in(read).filter(total => total.when == :earlier_rest)
   expect rest.map(total => "{total.donor} {total.cents}").sorted() == ["ann -500", "bo 80000"]
 }
+
+fn read_from_disk(text: Str, section_bytes: SectionBytes) -> (Export, Books) {
+  io.save("gifts.csv", text)
+  var file = Export.of(source.open("gifts.csv"), section_bytes)
+  read = file.read(Calendar.of(whole_2025()), today)
+  (file, read)
+}
+
+test "a cut inside a message that ends in a line break doesn't bring the file into memory"
+    with Fs, Disk, FileInfo, FileControl = FakeDisk.new() {
+  message = "In memory of my mother, who was so well looked after last winter{each(".", "\n")}"
+  rows =
+    "2025-01-01,ann@example.org,10,\"{message}\"\n" + "2025-01-01,bo@example.org,10,\n".repeat(199)
+  (file, read) = read_from_disk("date,donor,amount,note\n{rows.repeat(3)}", rows.size + 50)
+  expect read.coverage.turnover == 600_000
+  expect file.source is :file(_, _)
+}
