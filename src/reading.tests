@@ -242,3 +242,44 @@ test "a cut inside a message that ends in a line break doesn't bring the file in
   expect read.coverage.turnover == 600_000
   expect file.source is :file(_, _)
 }
+
+// Parts of a quoted message. Seen by themselves, most could as well be outside one.
+table Phrase   | text: Str            | times: Size {
+  line_break   | "\n"                 | 1
+  crlf         | "\r\n"               | 1
+  comma        | ","                  | 1
+  quote        | "\"\""               | 1
+  words        | "for Zoë "           | 20
+  like_rows    | "2025-01-01,bo,9,\n" | 30
+  past_glimpse | "2025-01-01,bo,9,\n" | 300
+}
+
+data Stretch { message: List<Phrase>, plain_rows: u8 }
+
+fn Stretch.quoted_row(self) -> Text {
+  message = @message.first_items(4).map(phrase => phrase.text.repeat(phrase.times)).join("")
+  "2024-01-01,cy,2,\"{message}\"\n"
+}
+
+test "a sound export on disk is read a section at a time, whatever its messages are" (
+  stretches: [Stretch; 5],
+  size: u8,
+) with Fs, Disk, FileInfo, FileControl = FakeDisk.new() {
+  plain_row = "2025-01-01,ann@example.org,1,\n"
+  rows = stretches.map(stretch => stretch.quoted_row() + plain_row.repeat(stretch.plain_rows))
+  section_bytes = 500 + 10 * Int(size)
+  (file, read) = read_from_disk("date,donor,amount,note\n{plain_row}{rows.join("")}", section_bytes)
+  expect file.source is :file(_, _)
+  longest = stretches.map(stretch => stretch.quoted_row().size).max() else panic("there are five")
+  expect file.sections()
+    .all(section => section.end - section.start <= section_bytes + longest + glimpse_bytes)
+
+  // Both readings find each row once, and none inside a message.
+  turnover = 1100 + 100 * stretches.sum(stretch => Int(stretch.plain_rows))
+  var found = 0
+  for section in file.sections() {
+    file.reread(section, row => { found += row.cents })
+  }
+
+  expect read.coverage.turnover == turnover and found == turnover
+}
