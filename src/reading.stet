@@ -1,8 +1,8 @@
 // Reads an export on all cores, a section at a time, so that it never has to be in memory whole.
 //
-// This assumes that the export is sound, and that the guesses about it are right. If it meets
-// anything else, the plain reader goes through the whole file, and says what's wrong with it or
-// else where its rows really end.
+// This assumes that the export is sound, and that the guesses about where its rows end are right.
+// If it meets anything else, it counts the file's quotes in place of guessing. If that doesn't
+// help, the plain reader goes through the whole file in memory, and says what's wrong with it.
 import cores
 import io
 import csv/split
@@ -70,8 +70,18 @@ pub fn Export.sample_days(self) -> List<Day> { @plan.samples.flatten() }
 
 pub fn Export.read(edit self, calendar: Calendar, today: Day) -> Books {
   if @try_to_read(calendar, today) is some(books) { return books }
+  if @correct_cuts() and @try_to_read(calendar, today) is some(books) { return books }
   @plan = Plan.exact(edit @source, @section_bytes)
   @try_to_read(calendar, today) else panic("the export has been checked")
+}
+
+// Returns false if they were right already.
+fn Export.correct_cuts(edit self) -> Bool {
+  first = @plan.sections.first() else return false
+  counted = sections.by_counting(@source, first.start + 1, @section_bytes)
+  if counted == @plan.sections { return false }
+  @plan = Plan.of(@source, @plan.layout, counted)
+  true
 }
 
 fn Export.try_to_read(self, calendar: Calendar, today: Day) -> Books? {

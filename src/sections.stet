@@ -16,16 +16,45 @@ pub const glimpse_bytes = 4096
 // A cut may fall inside a quoted cell, if that's very long. The section before it then ends with an
 // open quote. So if every section can be read, every cut was right.
 pub fn guess(source: Source, header_end: Size, section_bytes: SectionBytes) -> List<Section> {
-  offsets = List.filled_by(
-    (source.size() - header_end) / section_bytes,
-    count => header_end + (count + 1) * section_bytes,
-  )
-
-  ends = cores.map(offsets, offset => {
+  ends = cores.map(cut_offsets(source, header_end, section_bytes), offset => {
     likely_row_end(source.bytes_at(offset, glimpse_bytes)).map(end => offset + end)
   })
 
   between(header_end, ends.filter_map(end => end), source.size())
+}
+
+// How much of the file a core holds at once while it counts quotes.
+const piece_bytes = 1 << 16
+
+// Cuts the rows as `guess` does, but counts all the quotes before each cut. So it reads the whole
+// file, and is never wrong about a sound one.
+pub fn by_counting(source: Source, header_end: Size, section_bytes: SectionBytes) -> List<Section> {
+  offsets = cut_offsets(source, header_end, section_bytes)
+  counts = cores.map(offsets, offset => quotes_in(source, offset - section_bytes, offset))
+  var ends = List<Size>(), quotes = 0
+  for at, offset in offsets {
+    quotes += counts[at]
+    ahead = source.bytes_at(offset, piece_bytes)
+    if first_row_end(ahead, quotes % 2 == 1) is some(end) { ends.push(offset + end) }
+  }
+
+  between(header_end, ends, source.size())
+}
+
+fn cut_offsets(source: Source, header_end: Size, section_bytes: SectionBytes) -> List<Size> {
+  List.filled_by(
+    (source.size() - header_end) / section_bytes,
+    count => header_end + (count + 1) * section_bytes,
+  )
+}
+
+simd fn quotes_in(source: Source, start: Size, end: Size) -> Int {
+  var quotes = 0
+  for at in start..end by piece_bytes {
+    quotes += source.bytes_at(at, min(end - at, piece_bytes)).count(byte => byte == '"')
+  }
+
+  quotes
 }
 
 // `row_ends` are where to cut. Each is just after a line break.
