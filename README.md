@@ -255,6 +255,7 @@ last case, they can be gone from its report once the period is over.
 **Where the proofs stop.** Each stage from a row's cells to the ledgers is proved by itself, and no
 claim goes from the file's bytes to the report. These are only tested:
 - Dividing the file into sections, rows and cells, finding the columns, and trimming and unquoting.
+- That a quoted cell's line breaks never bring a sound file into memory, past its first row.
 - The code that drives the stages on all cores: that every row goes through them once, that the
   plain reader passes on what it read and gets each row that's marked for it, that a bad row stops the
   run, and that the filter is given everyone who still seems new once both periods have been read.
@@ -302,7 +303,8 @@ That includes the earlier period after its cut-off.
 
 Some input is slower. A pipe, or a file with a bad row, is held in memory whole. Rows with quotes or
 spaces around their date, donor, amount, type or currency take about three times as long, and so do
-those near a blank line. Without `--as-of`, a file that's out of order may be read twice.
+those near a blank line. Without `--as-of`, a file that's out of order may be read twice. One whose
+quoted cells run over several kilobytes and many lines may be read three times, in the same memory.
 Ids that differ only in case share a hash, so 130,000 spellings of one id take 20 s. Names are never
 shortened, so one very long campaign name widens every line of its table.
 

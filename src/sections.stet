@@ -73,17 +73,18 @@ pub fn likely_row_end(glimpse: [u8]) -> Size? { first_row_end(glimpse, seems_quo
 
 // Says whether some bytes from the middle of a file start inside quotes. A quote that has text
 // before it can only close a cell, and one with text after it can only open one. A doubled quote
-// counts as doing both. With no such quote to go by, it guesses that they don't.
+// counts as doing both. With no such quote to go by, it guesses that most bytes aren't quoted.
 fn seems_quoted(bytes: [u8]) -> Bool {
-  var has_flipped = false
+  var has_flipped = false, flipped_bytes = 0
   for at, byte in bytes {
+    flipped_bytes += Int(has_flipped)
     if byte != '"' { continue }
     if is_text(bytes.get(at - 1)) { return not has_flipped }
     if is_text(bytes.get(at + 1)) { return has_flipped }
     has_flipped = not has_flipped
   }
 
-  false
+  2 * flipped_bytes > bytes.size
 }
 
 fn is_text(byte: u8?) -> Bool { byte is some(known) and known is not ',' | '"' | '\r' | '\n' }
@@ -102,6 +103,12 @@ pub fn first_row_end(bytes: [u8], starts_quoted: Bool = false) -> Size? {
 test "the first telling quote says whether a glimpse starts inside a cell" {
   expect seems_quoted(each("a\nb\",c\n", "\n\"\"b\",", "\n\",\"b\"", "\n\",\"\",a\n\"b"))
   expect not seems_quoted(each("", "a\nb", "a,\"b\n\"", ",\"\",\"b", ",\"\nb\"\n"))
+}
+
+test "with no telling quote, the shorter side of a glimpse seems to be in a cell" {
+  rows = "2025-01-01,ann,5,\n".repeat(2)
+  expect seems_quoted("winter\n\"\n{rows}")
+  expect not seems_quoted("{rows}2025-01-01,bo,5,\"\nFor")
 }
 
 test "cuts that repeat or come too early make no section" {
