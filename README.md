@@ -187,6 +187,31 @@ A donor or campaign that begins with `=`, `+`, `-`, `@` or `'` gets a `'` before
 spreadsheet won't run it. Apart from CSV's quotes, nothing else in a name is changed. Unlike the
 report, the list keeps any control characters, so send it to a file and not to a terminal.
 
+## Limits
+
+None of these gets a warning.
+
+**In the file**
+- Rows that are pasted twice count twice, and a file that's cut inside its last cell can read 250.00 as 25.
+- Two stray quotes can make one cell of all the rows between them, which are then left out.
+- A `refund` is money paid back whatever its sign, so one that reverses another counts as a second.
+- Invisible characters count in names, so a no-break space makes another donor or campaign.
+- One stray date, such as 1970-01-01, silences the warning that the file begins or ends too soon. A
+  finished period leaves out a gift whose year is mistyped as one in the future.
+
+**In the steps and the list**
+- Somebody who made January's gift early, in December, can be Lapsed. Partway through a year, somebody
+  who began after last year's cut-off is Returning, even if they've given every month since.
+- `last_gift` misses a gift made today, unless `--as-of` is today.
+- If the file is overwritten during `--donors`, the last five columns may come from its new rows.
+- A repeated option keeps only its last value, so write `--donors new,lapsed`.
+
+**In memory and time**
+- If the header and the first row come to more than 4 KB, the whole file is held in memory.
+- With rows of over about 500 bytes, memory grows with the history too. Fifteen years of 540-byte rows
+  (1.4 GB) take about 150 MB, or 340 MB for a list.
+- Many tied large donors are slow. A million of them take about 6 s, which `--large 0` avoids.
+
 ## What's proved
 
 These hold in any run that finishes. The program first files the rows in *ledgers*, each of which holds
@@ -217,7 +242,8 @@ some of the donors and their gifts, and then works out the report from those.
 **From a row's cells to the ledgers**
 - A date, an amount and its sign are taken as they're written. There are two readers: the fast vector
   one marks any that it can't read for the plain one, and the plain one refuses any that isn't valid.
-- Both readers take a donor's cell as it's written, or as empty if it's just the word `anonymous`.
+- Both readers empty a donor's cell just if it's the word `anonymous`. That the whole answer is then the
+  same as for an empty cell is only tested.
 - A row that has been read is filed under its own date. It's only dropped if it's after the period,
   or if it's outside both periods and is anonymous or is filtered out.
 - That filter keeps the rows of every donor that it's given, and a ledger can list all of its donors who
@@ -292,7 +318,8 @@ On four cores, with the file in the system's cache:
 
 About a quarter of that is the system copying the file, and up to a quarter is looking up donors.
 For a file in date order, memory goes by the donors and gifts of the two periods, and not by its size.
-That includes the earlier period after its cut-off.
+That includes the earlier period after its cut-off. A very long header or long rows
+[take more](#limits).
 
 - All cores read the file, a section at a time (src/reading.stet). The sections with the two periods
   come first. Older rows are all checked, but only looked up if their donor may still seem new.

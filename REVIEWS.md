@@ -1,5 +1,9 @@
 # Reviews
 
+Each review describes the program as it was then. The second one's two bugs have since been fixed, as
+have its points 1 and 6 and the first one's point 2. The owner asks for no change on the rest, which
+README.md gives as limits.
+
 ## 2027-01-08, at 99d566e
 
 No wrong total and no panic was found. There are two small bugs, both about memory.
