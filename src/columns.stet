@@ -429,11 +429,7 @@ pub simd fn empty_anonymous(window: Window, count: RowCount, edit cells: Column<
     at = lanes * group
     var heads = [u64(0); lanes], tails = [u64(0); lanes]
     for k in 0..lanes { heads[k] = word_at(text, cells[at + k], 0) }
-    for k in 0..lanes {
-      invariant every lane in 0..k { tails[lane] == word_at(window.text, cells[at + lane], 1) }
-
-      tails[k] = word_at(text, cells[at + k], 1)
-    }
+    for k in 0..lanes { tails[k] = word_at(text, cells[at + k], 1) }
 
     for k in 0..lanes {
       invariant every row in 0..block_rows {

@@ -104,7 +104,7 @@ proof fn ignores_case(word: u64) {
   }
 }
 
-pub proof fn same_bytes(a: u64, b: u64) {
+proof fn same_bytes(a: u64, b: u64) {
   require every k in 0..8 { byte_of(a, k) == byte_of(b, k) }
   claim a == b
 }

@@ -216,12 +216,6 @@ proof fn matches_just_its_letters(wanted: Word, text: [u8], word: u64) {
   prove every k in 0..8 {
     (byte_of(masked, k) == byte_of(wanted.lower, k))
       == (byte_of(word, k).lower_ascii() == text[k].lower_ascii())
-  } by {
-    masks_each_byte(word, wanted.mask, wanted.case_bits, k)
-  }
-
-  if every k in 0..8 { byte_of(masked, k) == byte_of(wanted.lower, k) } {
-    hashing.same_bytes(masked, wanted.lower)
   }
 }
 
