@@ -1,69 +1,60 @@
 # Notes
 
-## Open questions about the spec
-None.
-
-The owner has settled these:
-- **A refund counts on the day that it was paid,** so that both totals match the bank. It isn't moved
-  back to its gift.
-- **Refunds count against overdue gifts.** The file doesn't say which gift a refund cancels, so every
-  refund in the earlier period, up to the cut-off, does. If it was really for a recent gift, the donor
-  shows as "Not overdue yet" until that one is overdue too.
-- **The grace is 30 days,** unless `--grace` says otherwise.
-- **Comparisons are year on year only,** since giving is seasonal.
-- **The thresholds for large gifts** are those in README.md. Gifts are judged by donor, after refunds.
-- **Each anonymous row is a donor.** So a large anonymous gift and its refund are two large donors.
-- **The list's time and memory** with 20 million donors on it are acceptable.
-- **The list keeps control characters** in names.
-- **With `--campaign`, a donor's step comes from all their giving.** Rule 4 is about all their giving too.
-- **`--donors` has no word for "Nothing in either".** Only `all` lists those donors.
-
 ## Rules that must always hold
 1. The steps add up to the change in income, to the cent.
 2. Each step is what a plain, one-donor-at-a-time sum would give.
-3. Each donor is in exactly one category in a comparison, whichever campaigns they gave to.
+3. Each donor is in exactly one category in a comparison. It comes from all their giving, and is the
+   same under every campaign.
 4. Nobody is called lapsed merely because the current period is unfinished. Whoever is Lapsed in an
-   unfinished period would still be Lapsed at its end, if they had no more rows.
-5. The campaigns add up to the whole bridge, step by step.
+   unfinished period would still be Lapsed at its end, if they had no more rows. This is about all of
+   a donor's giving, even with `--campaign`.
+5. The campaigns add up to the whole bridge, step by step. With `--campaign`, the two incomes are
+   exactly that campaign's Earlier and Current in the whole report.
 6. A row that can't be understood stops the report. It's never skipped or guessed at.
 7. Unless `--large` is 0, the report says "hide" just when the donors who aren't large moved in
    another direction than income.
 8. For each step that `--donors` chooses, the list has exactly the donors whom the report counts
    there, once each, and their changes add up to that step, to the cent.
-9. With `--campaign`, the two incomes are exactly that campaign's Earlier and Current in the whole
-   report.
-10. Writing `Anonymous` in place of an empty donor never changes an answer.
-11. If a list's exit code is 0, its dates and all its notes were written too.
+9. Writing `Anonymous` in place of an empty donor never changes an answer.
+10. If a list's exit code is 0, its dates and all its notes were written too.
 
 ## Other rules that a user would notice
+**Dates**
 - A date counts as it's written. Whatever follows it after a `T` or a space is ignored, with any
   time zone. "Today" is the machine's local date, and `--as-of` can't be later than that.
 - A past as-of day is taken to be complete. For an export made partway through one, pass the day
   before as `--as-of`. If it's today, its rows count, but it can't finish the period or make a gift
   overdue.
-- Rows dated today or later play no part in the warning of a gap, and a file with just one earlier
-  date gets none.
 - The last day of February is compared with the last day of February, leap year or not.
+
+**The file**
 - Cells are trimmed. Column names, types, currencies and donors that contain `@` ignore the case of
   A to Z. Other donors and campaigns have to match exactly.
-- Blank rows below the header, and amounts of zero, are ignored. By rule 10, a row that has nothing but
-  the donor `Anonymous` is blank too. Two identical rows are two gifts.
+- Blank rows below the header, and amounts of zero, are ignored. A row that has nothing but the donor
+  `Anonymous` is blank too.
+
+**The report's notes**
+- Rows dated today or later play no part in the warning of a gap, and a file with just one earlier
+  date gets none.
 - The note on a column with `type` in its name is left out if the file has no gifts or refunds.
-- A refund of an older gift can outweigh a donor's new gifts. They then count as not having given.
-- A donor's category comes from all their giving, and is the same under every campaign. So a
-  campaign's "Gave the same" can show a change, when somebody moved their gift to another.
+- With `--campaign`, the note on the rest of the earlier period has all of the campaign's rows there,
+  even from donors who aren't counted.
+
+**Campaigns**
 - Campaigns are listed from the largest fall to the largest rise. Those with no money in either
   period are left out, and so is the whole table if no row has a campaign.
 - `--campaign` takes a name as the file has it, once its cell is trimmed, and not as the table shows
-  it. It's refused just if the table wouldn't list it. So an empty one is refused if no row has a
-  campaign, and so is one whose gifts and refunds cancel out within every step. Bad data is reported
-  first. The name is always the next argument, even if that starts with a dash.
-- With `--campaign`, the note on the rest of the earlier period has all of the campaign's rows there,
-  even from donors who aren't counted. The other notes on dates go by the whole file.
+  it. The name is always the next argument, even if that starts with a dash.
+- The table doesn't list a campaign whose gifts and refunds cancel out within every step, so
+  `--campaign` refuses it. Bad data is reported before a name is refused.
+
+**Large gifts and percentages**
 - A large refund counts as a large gift does. The median leaves out donors with nothing in either
   period, and ties for the last large place go by name.
 - A change from a total of zero or less has no percentage. If income has one and a "Without" line
   doesn't, or the reverse, large gifts that don't hide the trend count as distorting it.
+
+**The list of donors**
 - The words of `--donors` have to match exactly, in case and spaces too. `all` has to stand alone.
 - With `--donors`, a standard error that's closed, as by `2>&-`, is one that can't be written. To do
   without the notes, send them to /dev/null.
