@@ -215,16 +215,25 @@ test "the printed steps and campaigns are those of the plain version" (
 
 type Few = Int where 0 <= it <= 3
 
-// A crowd of small anonymous gifts brings the median down, so that several donors can be large.
+// Adds a crowd of small anonymous gifts. They bring the median down, so that several donors can be
+// large.
+fn with_crowd(
+  rows: [Row],
+  question: Question,
+  crowd: Few,
+  appeal: model.Appeal = :general,
+) -> List<Row> {
+  start = model.When { year: 2025, month: question.first_month, day: :first }
+  rows + List.filled(2 * crowd, Row { who: :nobody, appeal, sum: :small, when: start })
+}
+
 test "the printed large gifts are those of the plain version" (
   gifts: List<Row>,
   question: Question,
   crowd: Few,
   most: Few,
 ) with scenarios {
-  start = model.When { year: 2025, month: question.first_month, day: :first }
-  rows =
-    gifts + List.filled(2 * crowd, Row { who: :nobody, appeal: :general, sum: :small, when: start })
+  rows = with_crowd(gifts, question, crowd)
   with_tool(() => {
     paragraphs = paragraphs_for(rows, question, "--large {most}")
     expected = question.large_gifts(rows, most)
@@ -833,16 +842,13 @@ test "bad data gives no list, and no header" with scenarios {
   })
 }
 
-// As above, the crowd lets some donors be large.
 test "the printed list is that of the plain version" (
   gifts: List<Row>,
   question: Question,
   crowd: Few,
   steps: List<Category>,
 ) with scenarios {
-  start = model.When { year: 2025, month: question.first_month, day: :first }
-  rows =
-    gifts + List.filled(2 * crowd, Row { who: :nobody, appeal: :general, sum: :small, when: start })
+  rows = with_crowd(gifts, question, crowd)
   labels = steps.filter(step => step is not :inactive | :offset).map(step => Text(step.label))
   words = labels.join(",").lower_ascii().replace(" ", "-")
   everyone = question.donor_list(rows)
@@ -1161,7 +1167,6 @@ test "a campaign's anonymous gift isn't taken for another's of the same amount" 
   })
 }
 
-// As above, the crowd lets some donors be large.
 test "a campaign's printed report and list are those of the plain version" (
   gifts: List<Row>,
   question: Question,
@@ -1169,8 +1174,7 @@ test "a campaign's printed report and list are those of the plain version" (
   crowd: Few,
   most: Few,
 ) with scenarios {
-  start = model.When { year: 2025, month: question.first_month, day: :first }
-  rows = gifts + List.filled(2 * crowd, Row { who: :nobody, appeal, sum: :small, when: start })
+  rows = with_crowd(gifts, question, crowd, appeal)
   option = "--campaign '{appeal.title}'"
   with_tool(() => {
     if not question.lists(rows, appeal) {
