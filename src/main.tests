@@ -3,23 +3,14 @@ import time { Date }
 import unix { Stderr }
 import server/scenarios { CommandResult, run_command, start_command, write_file }
 import ./model { Question, Row }
+import ./command/exports { Few, ten_donors_and, up_to_mid_june, with_crowd }
+import ./command/tool { expect_list, expect_report, listed_for, paragraphs_for, printed, refusal }
 
 const sample: [u8] = embed "../sample/gifts.csv"
 const sample_report: [u8] = embed "../sample/report.txt"
 
-fn with_tool(scene: fn()) {
+pub fn with_tool(scene: fn()) {
   scenarios.run(main, autostart: false, files: [("gifts.csv", sample)], scene)
-}
-
-// Returns what's printed for these rows, with single spaces between the columns.
-fn printed(arguments: Str, rows: Str) -> Text {
-  result = run_command(arguments, input: "date,donor,amount\n{rows}")
-  expect result.exit_code == 0 and result.stderr == ""
-  result.stdout.lines().map(line => line.words().list().join(" ")).join("\n")
-}
-
-fn refusal(exit_code: Int, message: Str) -> CommandResult {
-  CommandResult { exit_code, stderr: "bridge: {message}\n" }
 }
 
 test "the sample's report, from a file or standard input" with scenarios {
@@ -190,17 +181,6 @@ test "the last date is found wherever it is in the file" with scenarios {
   })
 }
 
-// Returns the report's paragraphs, with single spaces between the columns, and without the chart.
-fn paragraphs_for(rows: [Row], question: Question, more_options: Str = "") -> List<List<Text>> {
-  result = run_command("{question.options()} {more_options}", input: model.export_of(rows))
-  expect result.exit_code == 0 and result.stderr == ""
-  result.stdout.split_text("\n\n").map(paragraph => {
-    paragraph.lines().map(line => line.words().filter(word => not is_bar(word)).join(" "))
-  })
-}
-
-fn is_bar(word: Str) -> Bool { word.bytes.all(byte => byte is '+' | '-') }
-
 test "the printed steps and campaigns are those of the plain version" (
   rows: List<Row>,
   question: Question,
@@ -211,20 +191,6 @@ test "the printed steps and campaigns are those of the plain version" (
     expect paragraphs.first_where(lines => lines[0].starts_with("By campaign"))
       == question.campaigns_table(rows)
   })
-}
-
-type Few = Int where 0 <= it <= 3
-
-// Adds a crowd of small anonymous gifts. They bring the median down, so that several donors can be
-// large.
-fn with_crowd(
-  rows: [Row],
-  question: Question,
-  crowd: Few,
-  appeal: model.Appeal = :general,
-) -> List<Row> {
-  start = model.When { year: 2025, month: question.first_month, day: :first }
-  rows + List.filled(2 * crowd, Row { who: :nobody, appeal, sum: :small, when: start })
 }
 
 test "the printed large gifts are those of the plain version" (
@@ -272,24 +238,6 @@ test "a bad row far into a file stops the report, whatever its date" with scenar
     expect run_command("gifts.csv --as-of 2025-06-15")
       == refusal(1, "line 302: '1.000' isn't an amount like 1250.00, of at most ten trillion")
   })
-}
-
-// `report` lacks only its last line break.
-fn expect_report(options: Str, file: Str, report: Str) {
-  write_file("gifts.csv", file)
-  expect run_command("gifts.csv {options}") == CommandResult { stdout: "{report}\n" }
-}
-
-// An export in which ten ordinary donors give 100 in 2024 and `usual` in 2025, beside these others.
-fn ten_donors_and(usual: Int, others: [(Str, Int, Int)]) -> Text {
-  var file = "date,donor,amount\n"
-  for n in 1..=10 { file.add("2024-01-01,d{n},100\n2025-12-31,d{n},{usual}\n") }
-  for (name, earlier, current) in others {
-    if earlier != 0 { file.add("2024-01-01,{name},{earlier}\n") }
-    if current != 0 { file.add("2025-12-31,{name},{current}\n") }
-  }
-
-  file
 }
 
 test "large donors who replace others don't hide a rise that everyone shares" with scenarios {
@@ -515,9 +463,6 @@ test "a large gift that was refunded later has its label, and its place among th
   })
 }
 
-const up_to_mid_june =
-  "date,donor,amount\n2024-01-01,ann,50\n2024-12-20,bo,200\n2025-06-15,ann,60\n"
-
 test "one stray date doesn't finish the year in silence" with scenarios {
   with_tool(() => {
     expect_report(
@@ -662,23 +607,6 @@ test "the notes end with a warning just if the date that was chosen comes after 
 
     expect printed(options, input) == trusting + warning
   })
-}
-
-const list_header = "donor,step,earlier,current,change,large,lifetime,first_gift,last_gift,last_amount,last_campaign\n"
-
-// Tries a file and a pipe, and expects the report's own dates and notes on standard error. `rows`
-// lacks the header and its last line break.
-fn expect_list(options: Str, file: Str, rows: Str) {
-  report = run_command(options.cut_text("--donors").0, input: file).stdout
-  paragraphs = report.split_text("\n\n").map(paragraph => Text(paragraph))
-  expected = CommandResult {
-    stdout: if rows.is_empty() { list_header } else { "{list_header}{rows}\n" },
-    stderr: "{paragraphs[1]}\n{paragraphs[paragraphs.size - 1]}",
-  }
-
-  write_file("gifts.csv", file)
-  expect run_command("gifts.csv {options}") == expected
-  expect run_command(options, input: file) == expected
 }
 
 const every_step = """
@@ -858,15 +786,6 @@ test "the printed list is that of the plain version" (
     expect listed_for(rows, question, words)
       == everyone.filter(line => labels.any(label => line.contains(",{label},")))
   })
-}
-
-fn listed_for(rows: [Row], question: Question, steps: Str, more_options: Str = "") -> List<Text> {
-  result = run_command(
-    "{question.options()} {more_options} --donors {steps}",
-    input: model.export_of(rows),
-  )
-  expect result.exit_code == 0 and result.stdout.starts_with(list_header)
-  result.stdout.lines()[1..].map(line => Text(line))
 }
 
 test "a listed donor is large from just ten times the median of all the steps" with scenarios {
