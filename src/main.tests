@@ -21,6 +21,37 @@ test "the sample's report, from a file or standard input" with scenarios {
   })
 }
 
+test "a spreadsheet's export may have a byte-order mark, blank rows, times and any case"
+    with scenarios {
+  input = "\u{feff}Amount,Donor,Date,Currency,Type\r\n"
+    + "60,Ann@Example.org,2024-01-01 09:00,gbp,Donation\r\n"
+    + ",,,,\r\n"
+    + ",Anonymous,,,\r\n"
+    + "\r\n"
+    + "\" 90.5 \",ann@example.org,2025-12-31T23:30:00-08:00,GBP,\r\n"
+    + "0.50,ANN@example.org,2025-12-31,Gbp,REFUND\r\n"
+  report = """
+    Online income rose by 30.00 (+50.0%).
+
+    Earlier: 2024-01-01 to 2024-12-31
+    Current: 2025-01-01 to 2025-12-31
+
+                    Donors  Change  Total
+    Earlier income                  60.00
+      New                0    0.00  60.00
+      Returning          0    0.00  60.00
+      Gave more          1  +30.00  90.00  ++++++++++++++++++++++++
+      Gave less          0    0.00  90.00
+      Lapsed             0    0.00  90.00
+    Current income          +30.00  90.00
+
+    - New means no earlier gift in the file, which begins on 2024-01-01.
+    """
+  with_tool(() => {
+    expect run_command("--as-of 2025-12-31", input: input) == CommandResult { stdout: "{report}\n" }
+  })
+}
+
 test "a message may end in a line break, and a row inside one doesn't count" with scenarios {
   file = """
     date,donor,amount,note
@@ -70,6 +101,19 @@ test "each refusal has a message and an exit code" with scenarios {
       == refusal(1, "the gifts and refunds come to more than ten trillion")
     expect run_command("", input: "date,donor,amount\n1/2/25,ann,5\n")
       == refusal(1, "line 2: '1/2/25' isn't a date like 2025-03-31")
+  })
+}
+
+test "another currency is refused, even in a row from before both periods" with scenarios {
+  file = """
+    date,donor,amount,currency
+    2024-01-01,ann,50,GBP
+    2025-01-01,ann,50,GBP
+    2019-01-01,bo,5,EUR
+    """
+  with_tool(() => {
+    expect run_command("--as-of 2025-12-31", input: file)
+      == refusal(1, "line 4: the currency is 'EUR', but earlier rows have 'GBP'")
   })
 }
 

@@ -287,6 +287,47 @@ test "a campaign's list has everyone whom its report counts, under the same step
   })
 }
 
+test "a gift that's refunded under another campaign is Nothing in either, in the table and the list"
+    with scenarios {
+  file = """
+    date,donor,amount,campaign
+    2024-01-01,ann,50,Food
+    2025-03-01,bo,40,Food
+    2025-03-02,bo,-40,Roof
+    2025-12-31,ann,70,Food
+    """
+  with_tool(() => {
+    expect_report("--as-of 2025-12-31", file, """
+      Online income rose by 20.00 (+40.0%).
+
+      Earlier: 2024-01-01 to 2024-12-31
+      Current: 2025-01-01 to 2025-12-31
+
+                      Donors  Change  Total
+      Earlier income                  50.00
+        New                0    0.00  50.00
+        Returning          0    0.00  50.00
+        Gave more          1  +20.00  70.00  ++++++++++++++++++++++++
+        Gave less          0    0.00  70.00
+        Lapsed             0    0.00  70.00
+      Current income          +20.00  70.00
+
+      By campaign          Earlier  Current  Change
+      Roof                    0.00   -40.00  -40.00
+        Nothing in either     0.00   -40.00  -40.00
+      Food                   50.00   110.00  +60.00
+        Gave more            50.00    70.00  +20.00
+        Nothing in either     0.00    40.00  +40.00
+
+      - New means no earlier gift in the file, which begins on 2024-01-01.
+      """)
+    expect_list("--campaign Food --as-of 2025-12-31 --donors all", file, """
+      ann,Gave more,50.00,70.00,20.00,no,120.00,2024-01-01,2025-12-31,70.00,Food
+      bo,Nothing in either,0.00,40.00,40.00,no,0.00,2025-03-01,2025-03-01,40.00,Food
+      """)
+  })
+}
+
 test "a campaign's anonymous gift isn't taken for another's of the same amount" with scenarios {
   file = """
     date,donor,amount,campaign

@@ -2,7 +2,7 @@
 import server/scenarios { run_command }
 import ../main { with_tool }
 import ../model { Question, Row }
-import ./tool { printed }
+import ./tool { expect_report, printed }
 
 test "an old export doesn't finish the period, and nor does a date that's still to come"
     with scenarios {
@@ -32,6 +32,72 @@ test "a period isn't finished while its last day is still going on" with scenari
     expect that_day.contains("Lapsed 0 0.00 60.00\n")
     expect that_day.contains("Current: 2027-02-01 to 2027-02-28 (unfinished)\n")
     expect printed("TZ=UTC {options}", rows).contains("Lapsed 1 -50.00 10.00")
+  })
+}
+
+test "a short February is compared with all of a long one" with scenarios {
+  file = """
+    date,donor,amount
+    2024-02-01,ann,10
+    2024-02-29,bo,30
+    2024-03-01,cy,20
+    2025-02-28,ann,10
+    2025-02-28,cy,15
+    """
+  with_tool(() => {
+    expect_report("--period 2025-02 --as-of 2025-02-28", file, """
+      Online income fell by 15.00 (-37.5%).
+
+      Earlier: 2024-02-01 to 2024-02-29
+      Current: 2025-02-01 to 2025-02-28
+
+                       Donors  Change  Total
+      Earlier income                   40.00
+        New                 0    0.00  40.00
+        Returning           1  +15.00  55.00              ++++++++++++
+        Gave more           0    0.00  55.00
+        Gave the same       1    0.00  55.00
+        Gave less           0    0.00  55.00
+        Lapsed              1  -30.00  25.00  ------------------------
+      Current income           -15.00  25.00
+
+      - New means no earlier gift in the file, which begins on 2024-02-01.
+      """)
+  })
+}
+
+test "an unfinished period may cross the new year, with its own grace" with scenarios {
+  file = """
+    date,donor,amount
+    2023-03-31,di,5
+    2023-04-01,cy,30
+    2024-01-08,ann,40
+    2024-01-09,bo,20
+    2024-01-16,ed,70
+    2024-04-01,cy,60
+    2025-01-15,di,30
+    """
+  with_tool(() => {
+    expect_report("--period 2024-04..2025-03 --as-of 2025-01-15 --grace 7", file, """
+      Online income didn't change.
+
+      Earlier: 2023-04-01 to 2024-01-15
+      Current: 2024-04-01 to 2025-01-15 (unfinished)
+
+                         Donors  Change   Total
+      Earlier income                      90.00
+        New                   0    0.00   90.00
+        Returning             1  +30.00  120.00  ++++++++++++
+        Gave more             1  +30.00  150.00              ++++++++++++
+        Gave less             0    0.00  150.00
+        Lapsed                1  -40.00  110.00          ----------------
+        Not overdue yet       1  -20.00   90.00  --------
+      Current income               0.00   90.00
+
+      - Both years stop at the same date. The rest of the earlier period brought in 70.00.
+      - Not overdue yet: last year's gift hasn't been repeated, but is under 7 days late.
+      - New means no earlier gift in the file, which begins on 2023-03-31.
+      """)
   })
 }
 

@@ -176,6 +176,51 @@ test "large gifts don't change the picture if both lines agree with income" with
   })
 }
 
+test "the donor who hides a fall is set aside in place of a larger one who's steady"
+    with scenarios {
+  file = """
+    date,donor,amount
+    2024-01-01,al,10
+    2025-12-31,al,5
+    2024-01-01,bo,10
+    2025-12-31,bo,5
+    2024-01-01,cy,10
+    2025-12-31,cy,5
+    2024-01-01,oak,970
+    2025-12-31,oak,970
+    2024-01-01,elm,0
+    2025-12-31,elm,100
+    """
+  with_tool(() => {
+    expect_report("--large 1 --as-of 2025-12-31", file, """
+      Online income rose by 85.00 (+8.5%).
+      Large gifts hide the broader trend.
+      Without 1 large donor, income fell by 15.00 (-1.5%).
+      Without all 2 large donors, income fell by 15.00 (-50.0%).
+
+      Earlier: 2024-01-01 to 2024-12-31
+      Current: 2025-01-01 to 2025-12-31
+
+                       Donors   Change     Total
+      Earlier income                    1,000.00
+        New                 1  +100.00  1,100.00  ++++++++++++++++++++++++
+        Returning           0     0.00  1,100.00
+        Gave more           0     0.00  1,100.00
+        Gave the same       1     0.00  1,100.00
+        Gave less           3   -15.00  1,085.00                      ----
+        Lapsed              0     0.00  1,085.00
+      Current income            +85.00  1,085.00
+
+      Large gifts         Earlier  Current   Change
+        elm                  0.00   100.00  +100.00  New
+      Other large donors   970.00   970.00     0.00
+      Everyone else         30.00    15.00   -15.00
+
+      - New means no earlier gift in the file, which begins on 2024-01-01.
+      """)
+  })
+}
+
 test "the large donors are counted with separators, even if they're steady" with scenarios {
   var rows = ""
   for n in 0..2001 {

@@ -281,6 +281,32 @@ test "the last note is on types just if a column that may have them is ignored" 
   })
 }
 
+test "a file with no gifts or refunds has no note on types" with scenarios {
+  file = """
+    date,donor,amount,Card type
+    2025-01-01,ann,0,visa
+    """
+  with_tool(() => {
+    expect_report("--as-of 2025-12-31", file, """
+      Online income didn't change.
+
+      Earlier: 2024-01-01 to 2024-12-31
+      Current: 2025-01-01 to 2025-12-31
+
+                      Donors  Change  Total
+      Earlier income                   0.00
+        New                0    0.00   0.00
+        Returning          0    0.00   0.00
+        Gave more          0    0.00   0.00
+        Gave less          0    0.00   0.00
+        Lapsed             0    0.00   0.00
+      Current income            0.00   0.00
+
+      - The file has no gifts or refunds.
+      """)
+  })
+}
+
 test "the note on types is there even if all of the file is still to come" with scenarios {
   with_tool(() => {
     input = "date,donor,amount,Card type\n2062-01-01,ann,5,visa\n"
