@@ -1,12 +1,10 @@
 // Compares the whole of reading with a plain version, on generated exports.
 import sim
-import ./books { Books }
 import ./calendar { When }
 import ./category { History }
 import ./export { BadLine }
-import ./helpers { compare_2025, today, totals_in }
+import ./helpers { in_memory, mid_june, plain_rows, read_export, today, totals_in }
 import ./period { date_of }
-import ./reading { Export }
 import ./money { Cents }
 
 // Each column's usual cells, and then its odd ones.
@@ -85,16 +83,8 @@ fn describe(donor: Str, history: History, when: When, campaign: Str) -> Text {
   "{donor} {history.name} {when.name} {campaign}"
 }
 
-fn plain_rows(text: [u8]) -> List<(Day, Text, Text, Cents)> {
-  var rows = List<(Day, Text, Text, Cents)>()
-  export.check(text).each_row(concat(["\n", text[export.header_end(text)..]]), row => {
-    rows.push((row.day, row.donor, row.campaign, row.cents))
-  })
-
-  rows
-}
-
-fn read_plainly(text: [u8], calendar: Calendar) -> Seen {
+fn read_plainly(text: [u8]) -> Seen {
+  calendar = Calendar.of(mid_june())
   rows = plain_rows(text)
   veterans = Set.of(rows.filter(row => row.0 < calendar.current.first).map(row => row.1))
   var entries = List<Text>(), totals = Map<Text, Int>(), coverage = Coverage {}
@@ -123,9 +113,8 @@ fn read_plainly(text: [u8], calendar: Calendar) -> Seen {
   Seen { entries: entries.sorted(), coverage, has_campaigns: rows.any(row => row.2 != "") }
 }
 
-fn read_quickly(text: [u8], calendar: Calendar, section_bytes: Size) -> Seen {
-  var file = Export.of(:memory(copy text), section_bytes)
-  read: Books = file.read(calendar, today)
+fn read_quickly(text: [u8], section_bytes: Size) -> Seen {
+  (_, read) = read_export(in_memory(text), mid_june(), section_bytes)
   entries = totals_in(read).map(total => {
     "{describe(total.donor, total.history, total.when, total.campaign)} {total.cents}"
   })
@@ -142,9 +131,8 @@ fn read_quickly(text: [u8], calendar: Calendar, section_bytes: Size) -> Seen {
 }
 
 fn compare_readers(text: [u8], section_bytes: Size) {
-  calendar = Calendar.of(compare_2025(date_of(2025_06_15)))
-  expected = read_plainly(text, calendar) catch BadLine(bad) {
-    _ = read_quickly(text, calendar, section_bytes) catch BadLine(same) {
+  expected = read_plainly(text) catch BadLine(bad) {
+    _ = read_quickly(text, section_bytes) catch BadLine(same) {
       expect same == bad
       return
     }
@@ -153,13 +141,13 @@ fn compare_readers(text: [u8], section_bytes: Size) {
     return
   }
 
-  expect read_quickly(text, calendar, section_bytes) == expected
-  expect reread(text, calendar, section_bytes).sorted() == plain_rows(text).sorted()
+  expect read_quickly(text, section_bytes) == expected
+  expect reread(text, section_bytes).sorted() == plain_rows(text).sorted()
 }
 
-fn reread(text: [u8], calendar: Calendar, section_bytes: Size) -> List<(Day, Text, Text, Cents)> {
-  var file = Export.of(:memory(copy text), section_bytes), rows = List<(Day, Text, Text, Cents)>()
-  _ = file.read(calendar, today)
+fn reread(text: [u8], section_bytes: Size) -> List<(Day, Text, Text, Cents)> {
+  (file, _) = read_export(in_memory(text), mid_june(), section_bytes)
+  var rows = List<(Day, Text, Text, Cents)>()
   for section in file.sections() {
     file.reread(section, row => {
       written = row.donor.utf8_lossy()

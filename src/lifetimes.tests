@@ -1,18 +1,13 @@
 import io
 import system { FakeDisk }
-import ./calendar { Calendar }
-import ./helpers { compare_2025, today }
+import ./helpers { in_memory, mid_june, on_disk, read_export }
 import ./members { steps_named }
-import ./period { date_of }
 import ./sections { SectionBytes, glimpse_bytes }
-import ./source
-
-fn mid_june() -> Comparison { compare_2025(date_of(2025_06_15)) }
 
 // Each lifetime that isn't empty, as "donor cents first last amount campaign", sorted.
 fn found_in(rows: Str, steps: Str = "all", section_bytes: SectionBytes = 100) -> List<Text> {
-  var file = Export.of(:memory(concat(["date,donor,amount,campaign\n", rows])), section_bytes)
-  read = file.read(Calendar.of(mid_june()), today)
+  text = "date,donor,amount,campaign\n{rows}"
+  (file, read) = read_export(in_memory(text), mid_june(), section_bytes)
   var lines = List<Text>()
   for ledger, lifetimes in find(file, read, bridge.build(read), mid_june(), steps_named(steps)) {
     for donor, lifetime in lifetimes {
@@ -80,9 +75,7 @@ test "a campaign that looks like rows for longer than a glimpse isn't cut" {
 test "a file that's rewritten between the two readings is refused"
     with Fs, Disk, FileInfo, FileControl = FakeDisk.new() {
   text = "date,donor,amount\n2025-01-01,ann,5\n2025-01-02,,7\n2025-01-03,,7\n"
-  io.save("gifts.csv", text)
-  var file = Export.of(source.open("gifts.csv"))
-  read = file.read(Calendar.of(mid_june()), today)
+  (file, read) = read_export(on_disk(text), mid_june())
   (before, after) = each(("ann,5", "ann,x"), ("ann", "bob"), (",7", ",8"), ("3,,7", "3,,8"))
   io.open_to_write("gifts.csv").write_at(0, text.replace(before, after))
   expect find(file, read, bridge.build(read), mid_june(), steps_named("all")) fails io.Error {

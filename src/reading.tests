@@ -1,11 +1,12 @@
 import system { FakeDisk }
 import ./export { BadLine }
-import ./helpers { compare_2025, today, totals_in, whole_2025 }
+import ./helpers {
+  in_memory, mid_june, on_disk, plain_rows, read_export, today, totals_in, whole_2025,
+}
 import ./money { TooMuchMoney }
 
 fn read_text(text: [u8], section_bytes: SectionBytes = 1000) -> Books {
-  var file = Export.of(:memory(copy text), section_bytes)
-  file.read(Calendar.of(whole_2025()), today)
+  read_export(in_memory(text), whole_2025(), section_bytes).1
 }
 
 // Each total as "when donor campaign cents", sorted, since the cores add rows in any order.
@@ -13,16 +14,6 @@ fn entries_of(text: Str, section_bytes: SectionBytes = 1000) -> List<Text> {
   totals_in(read_text(text, section_bytes))
     .map(total => "{total.when.name} {total.donor} {total.campaign} {total.cents}")
     .sorted()
-}
-
-// Each row as "day donor campaign cents", by the plain reader.
-fn rows_of(text: Str) -> List<Text> {
-  var rows = List<Text>()
-  export.check(text).each_row(text.bytes[export.header_end(text) - 1..], row => {
-    rows.push("{row.day} {row.donor} {row.campaign} {row.cents}")
-  })
-
-  rows
 }
 
 fn complaint(text: [u8]) -> Text {
@@ -35,7 +26,8 @@ test "columns are found by name, in any order and case, among others" {
     + "12.5,\"two\r\nlines\",\"Food, \"\"now\"\"\", ann ,2025-03-01T23:30:00-08:00,\r\n"
     + "\r\n,,,,,\r\n"
     + "-3,,,,2025-03-02 10:00,"
-  expect rows_of(text) == ["20250301 ann Food, \"now\" 1250", "20250302   -300"]
+  expect plain_rows(text)
+    == [(2025_03_01, "ann", "Food, \"now\"", 1250), (2025_03_02, "", "", -300)]
   expect entries_of(text) == ["current   -300", "current ann Food, \"now\" 1250"]
 }
 
@@ -210,8 +202,7 @@ test "there may be more campaigns than a packed gift or the cache of spellings c
 test "a file that's cut short while it's open is refused"
     with Fs, Disk, FileInfo, FileControl = FakeDisk.new() {
   start = "date,donor,amount\n2025-01-01,ann,5\n"
-  io.save("gifts.csv", start + "2025-01-02,bo,7\n")
-  var file = Export.of(source.open("gifts.csv"))
+  var file = Export.of(on_disk(start + "2025-01-02,bo,7\n"))
   io.open_to_write("gifts.csv").resize(start.size)
   expect file.read(Calendar.of(whole_2025()), today) fails io.Error { reason: :busy, .. }
 }
@@ -220,17 +211,9 @@ test "the rest of the earlier period is kept, even in a section of its own" {
   filler = "2024-09-01,bo,1\n".repeat(400)
   refund = each("2024-12-31,ann,-5\n", "2024-12-31, ann,-5\n")
   text = "date,donor,amount\n2024-05-01,ann,5\n{filler}{refund}{filler}2025-03-03,cy,7\n"
-  var file = Export.of(:memory(copy text.bytes), 3000)
-  read = file.read(Calendar.of(compare_2025(period.date_of(2025_06_15))), today)
+  (_, read) = read_export(in_memory(text), mid_june(), 3000)
   rest = totals_in(read).filter(total => total.when == :earlier_rest)
   expect rest.map(total => "{total.donor} {total.cents}").sorted() == ["ann -500", "bo 80000"]
-}
-
-fn read_from_disk(text: Str, section_bytes: SectionBytes) -> (Export, Books) {
-  io.save("gifts.csv", text)
-  var file = Export.of(source.open("gifts.csv"), section_bytes)
-  read = file.read(Calendar.of(whole_2025()), today)
-  (file, read)
 }
 
 test "a cut inside a message that ends in a line break doesn't bring the file into memory"
@@ -238,7 +221,8 @@ test "a cut inside a message that ends in a line break doesn't bring the file in
   message = "In memory of my mother, who was so well looked after last winter{each(".", "\n")}"
   rows =
     "2025-01-01,ann@example.org,10,\"{message}\"\n" + "2025-01-01,bo@example.org,10,\n".repeat(199)
-  (file, read) = read_from_disk("date,donor,amount,note\n{rows.repeat(3)}", rows.size + 50)
+  text = "date,donor,amount,note\n{rows.repeat(3)}"
+  (file, read) = read_export(on_disk(text), whole_2025(), rows.size + 50)
   expect read.coverage.turnover == 600_000
   expect file.source is :file(_, _)
 }
@@ -268,7 +252,8 @@ test "a sound export on disk is read a section at a time, whatever its messages 
   plain_row = "2025-01-01,ann@example.org,1,\n"
   rows = stretches.map(stretch => stretch.quoted_row() + plain_row.repeat(stretch.plain_rows))
   section_bytes = 500 + 10 * Int(size)
-  (file, read) = read_from_disk("date,donor,amount,note\n{plain_row}{rows.join("")}", section_bytes)
+  text = "date,donor,amount,note\n{plain_row}{rows.join("")}"
+  (file, read) = read_export(on_disk(text), whole_2025(), section_bytes)
   expect file.source is :file(_, _)
   longest = stretches.map(stretch => stretch.quoted_row().size).max() else panic("there are five")
   expect file.sections()
