@@ -85,7 +85,7 @@ table Sum | cents: Int {
 type Usual = Int where 0 <= it <= 200
 type Few = Int where 1 <= it <= 3
 
-test "if any few large donors hide which way the ordinary ones moved, the verdict says so" (
+test "the verdict is hide just if the ordinary donors moved in another direction than income" (
   usual: Usual,
   sums: [(Sum, Sum); 5],
   max_donors: Few,
@@ -94,17 +94,8 @@ test "if any few large donors hide which way the ordinary ones moved, the verdic
   others = List.filled_by(5, at => (names[at], sums[at].0.cents, sums[at].1.cents))
   ordinary = 20 * (usual - 100)
   whole = ordinary + others.sum(other => other.2 - other.1)
-  if whole.sign() == ordinary.sign() { return }
-
-  // For each way to set some donors aside, how many that is, and the change without them.
-  var choices: List<(Int, Int)> = [(0, whole)]
-  for (_, earlier, current) in others {
-    choices += choices.map(((count, change)) => (count + 1, change - (current - earlier)))
-  }
-
-  if choices.any(((count, change)) => count <= max_donors and change.sign() == ordinary.sign()) {
-    expect large_among(usual, others, max_donors)?.2 == :hide
-  }
+  says_hide = large_among(usual, others, max_donors)?.2 == :hide
+  expect says_hide == (whole.sign() != ordinary.sign())
 }
 
 test "five points is the least that distorts" {
