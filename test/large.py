@@ -10,7 +10,14 @@ from datetime import date, timedelta
 ROWS = 500_000
 START, AS_OF = date(2025, 1, 1), date(2025, 8, 20)
 EARLIER_START, EARLIER_END, OVERDUE_THROUGH = date(2024, 1, 1), date(2024, 8, 20), date(2024, 7, 21)
+EARLIER_YEAR_END = date(2024, 12, 31)
 CAMPAIGNS = ["Food bank", "Roof, phase 2", "Winter shelter"]
+STEPS = ["New", "Returning", "Gave more", "Gave the same", "Gave less", "Lapsed", "Not overdue yet",
+         "Refunded later", "Refunds only", "Anonymous"]
+CAMPAIGN_STEPS = STEPS + ["Nothing in either"]
+
+# The step comes from all of a donor's gifts, even in one campaign's report.
+Donor = collections.namedtuple("Donor", "name step gifts")
 
 
 def money(cents, plus=""):
@@ -41,8 +48,12 @@ def total(gifts, first, last):
     return sum(cents for day, _, cents in gifts if first <= day <= last)
 
 
+def totals(gifts):
+    return total(gifts, EARLIER_START, EARLIER_END), total(gifts, START, AS_OF)
+
+
 def category(name, gifts):
-    earlier, current = total(gifts, EARLIER_START, EARLIER_END), total(gifts, START, AS_OF)
+    earlier, current = totals(gifts)
     if earlier == current == 0:
         return "Nothing in either"
     if not isinstance(name, str):
@@ -52,7 +63,7 @@ def category(name, gifts):
     if current > 0:
         return "Returning" if any(day < START for day, _, _ in gifts) else "New"
     if earlier > 0:
-        if total(gifts, EARLIER_START, date(2024, 12, 31)) <= 0:
+        if total(gifts, EARLIER_START, EARLIER_YEAR_END) <= 0:
             return "Refunded later"
         recent = sum(cents for day, _, cents in gifts if OVERDUE_THROUGH < day <= EARLIER_END and cents > 0)
         return "Lapsed" if earlier > recent else "Not overdue yet"
@@ -60,7 +71,7 @@ def category(name, gifts):
 
 
 def amounts_line(label, gifts):
-    earlier, current = total(gifts, EARLIER_START, EARLIER_END), total(gifts, START, AS_OF)
+    earlier, current = totals(gifts)
     return f"{label} {money(earlier)} {money(current)} {money(current - earlier, '+')}"
 
 
@@ -68,16 +79,11 @@ def without_padding(printed):
     return "\n".join(" ".join(line.rstrip("+- ").split()) for line in printed.split("\n"))
 
 
-def expect_lines(report, lines):
+def expect_lines(printed, lines):
     """The lines have to be in the report, one after another. The chart's bars are left out."""
+    report = without_padding(printed)
     expected = "\n" + "\n".join(lines) + "\n"
     assert expected in report, f"expected:{expected}in:\n{report}"
-
-
-donors = write_export()
-members = collections.defaultdict(list)
-for name, gifts in donors.items():
-    members[category(name, gifts)].append(gifts)
 
 
 def run(file, *options):
@@ -85,45 +91,6 @@ def run(file, *options):
     command = [os.environ["PROGRAM"], file, "--as-of", str(AS_OF), *options]
     return [subprocess.run(command + more, check=True, capture_output=True, text=True).stdout
             for more in [[], ["--donors", "all"]]]
-
-
-def run_on(header, rows, line_end="\n"):
-    with open("other.csv", "w", newline=line_end) as out:
-        out.writelines([header] + rows)
-    return run("other.csv")
-
-
-# A file in date order is read another way, with its older rows last. Some strays upset that.
-output = run("gifts.csv")
-with open("gifts.csv") as export:
-    header, *rows = export
-in_order = sorted(rows)
-assert run_on(header, in_order) == output
-assert run_on(header, in_order[::-1], "\r\n") == output
-assert run_on(header, in_order[:50_000] + in_order[-ROWS // 4:-ROWS // 5] + in_order[50_000:-ROWS // 4]
-              + in_order[-ROWS // 5:]) == output
-
-printed, donor_list = output
-report = without_padding(printed)
-
-STEPS = ["New", "Returning", "Gave more", "Gave the same", "Gave less", "Lapsed", "Not overdue yet",
-         "Refunded later", "Refunds only", "Anonymous"]
-CAMPAIGN_STEPS = STEPS + ["Nothing in either"]
-gifts_in = {step: [gift for gifts in members[step] for gift in gifts] for step in members}
-everything = [gift for gifts in gifts_in.values() for gift in gifts]
-earlier, current = total(everything, EARLIER_START, EARLIER_END), total(everything, START, AS_OF)
-
-lines, running = [f"Earlier income {money(earlier)}"], earlier
-for step in STEPS:
-    change = total(gifts_in[step], START, AS_OF) - total(gifts_in[step], EARLIER_START, EARLIER_END)
-    running += change
-    lines.append(f"{step} {len(members[step]):,} {money(change, '+')} {money(running)}")
-expect_lines(report, lines + [f"Current income {money(current - earlier, '+')} {money(current)}"])
-
-for campaign in CAMPAIGNS:
-    parts = [(campaign, everything)] + [(step, gifts_in[step]) for step in STEPS]
-    expect_lines(report, [amounts_line(label, [gift for gift in gifts if gift[1] == campaign])
-                          for label, gifts in parts])
 
 
 def plain(cents):
@@ -141,36 +108,82 @@ def history(gifts):
     return f"{lifetime},{min(given)[0]},{day},{plain(cents)},{cell}"
 
 
-def donor_rows(counted):
-    """`counted` has those of each donor's gifts that count in the amounts."""
-    totals = {name: (total(gifts, EARLIER_START, EARLIER_END), total(gifts, START, AS_OF))
-              for name, gifts in counted.items()}
-    weights = {name: max(map(abs, both)) for name, both in totals.items() if any(both)}
-    median = statistics.median_low(weights.values())
-    for name, weight in weights.items():
-        step, (then, now) = category(name, donors[name]), totals[name]
-        cells = [name if isinstance(name, str) else "", step, plain(then), plain(now), plain(now - then),
-                 "yes" if weight >= 10 * median else "no", history(donors[name])]
-        yield CAMPAIGN_STEPS.index(step), -abs(now - then), -now, ",".join(cells)
+def given_to(campaign, gifts):
+    """With None for the campaign, all the gifts count."""
+    return [gift for gift in gifts if campaign in (None, gift[1])]
 
 
-assert donor_list.splitlines()[1:] == [row[-1] for row in sorted(donor_rows(donors))]
+def counted_donors(donors, campaign):
+    """Returns (donor, earlier, current) for each donor who has a total that isn't zero."""
+    everyone = [(donor, *totals(given_to(campaign, donor.gifts))) for donor in donors]
+    return [(donor, then, now) for donor, then, now in everyone if then or now]
 
-# One campaign's report and list. Its donors keep the steps of all their giving.
-campaign = CAMPAIGNS[1]
-counted = {name: [gift for gift in gifts if gift[1] == campaign] for name, gifts in donors.items()}
-printed, donor_list = run("gifts.csv", "--campaign", campaign)
-assert run("other.csv", "--campaign", campaign) == [printed, donor_list]
-expected = sorted(donor_rows(counted))
-assert donor_list.splitlines()[1:] == [row[-1] for row in expected]
 
-own = {step: [gift for gift in gifts if gift[1] == campaign] for step, gifts in gifts_in.items()}
-running = sum(total(gifts, EARLIER_START, EARLIER_END) for gifts in own.values())
-lines = [f"Earlier income {money(running)}"]
-for at, step in enumerate(CAMPAIGN_STEPS):
-    change = total(own[step], START, AS_OF) - total(own[step], EARLIER_START, EARLIER_END)
-    running += change
-    lines.append(f"{step} {sum(row[0] == at for row in expected):,} {money(change, '+')} {money(running)}")
-expect_lines(without_padding(printed), lines)
-rest = sum(total(gifts, EARLIER_END + timedelta(1), date(2024, 12, 31)) for gifts in own.values())
-assert f"The rest of the earlier period brought in {money(rest)}.\n" in printed
+def step_lines(counted, steps):
+    earlier, current = sum(then for _, then, _ in counted), sum(now for _, _, now in counted)
+    lines, running = [f"Earlier income {money(earlier)}"], earlier
+    for step in steps:
+        changes = [now - then for donor, then, now in counted if donor.step == step]
+        running += sum(changes)
+        lines.append(f"{step} {len(changes):,} {money(sum(changes), '+')} {money(running)}")
+    return lines + [f"Current income {money(current - earlier, '+')} {money(current)}"]
+
+
+def list_rows(counted):
+    median = statistics.median_low(max(abs(then), abs(now)) for _, then, now in counted)
+    rows = []
+    for donor, then, now in counted:
+        large = "yes" if max(abs(then), abs(now)) >= 10 * median else "no"
+        cells = [donor.name, donor.step, plain(then), plain(now), plain(now - then), large, history(donor.gifts)]
+        rows.append((CAMPAIGN_STEPS.index(donor.step), -abs(now - then), -now, ",".join(cells)))
+    return [row[-1] for row in sorted(rows)]
+
+
+def check_report_and_list(output, donors, campaign=None):
+    printed, donor_list = output
+    counted = counted_donors(donors, campaign)
+    expect_lines(printed, step_lines(counted, STEPS if campaign is None else CAMPAIGN_STEPS))
+    rest = sum(total(given_to(campaign, donor.gifts), EARLIER_END + timedelta(1), EARLIER_YEAR_END)
+               for donor in donors)
+    assert f"The rest of the earlier period brought in {money(rest)}.\n" in printed
+    assert donor_list.splitlines()[1:] == list_rows(counted)
+
+
+def check_campaigns_table(printed, donors):
+    everything = [gift for donor in donors for gift in donor.gifts]
+    by_step = [(step, [gift for donor in donors if donor.step == step for gift in donor.gifts]) for step in STEPS]
+    for campaign in CAMPAIGNS:
+        expect_lines(printed, [amounts_line(label, given_to(campaign, gifts))
+                               for label, gifts in [(campaign, everything)] + by_step])
+
+
+def write_other_orders():
+    """A file in date order is read another way, with its older rows last. Some strays upset that."""
+    with open("gifts.csv") as export:
+        header, *rows = export
+    rows.sort()
+    strays = rows[:50_000] + rows[-ROWS // 4:-ROWS // 5] + rows[50_000:-ROWS // 4] + rows[-ROWS // 5:]
+    for file, lines, line_end in [("in_order.csv", rows, "\n"), ("reversed.csv", rows[::-1], "\r\n"),
+                                  ("strays.csv", strays, "\n")]:
+        with open(file, "w", newline=line_end) as out:
+            out.writelines([header] + lines)
+
+
+def main():
+    donors = [Donor(name if isinstance(name, str) else "", category(name, gifts), gifts)
+              for name, gifts in write_export().items()]
+    write_other_orders()
+
+    whole = run("gifts.csv")
+    check_report_and_list(whole, donors)
+    check_campaigns_table(whole[0], donors)
+    for file in ["in_order.csv", "reversed.csv", "strays.csv"]:
+        assert run(file) == whole, file
+
+    campaign = CAMPAIGNS[1]
+    one = run("gifts.csv", "--campaign", campaign)
+    check_report_and_list(one, donors, campaign)
+    assert run("strays.csv", "--campaign", campaign) == one
+
+
+main()
