@@ -14,8 +14,8 @@ pub spec fn payment_of(written: [u8], hash: u32, entry: Entry) -> Payment {
   Payment { name, hash, cents: entry.cents, when: entry.when, campaign: entry.campaign }
 }
 
-// Its donor's name is in the batch. If the gift is odd, which a real one never is, then the rest of
-// it is a position in the batch's `large`.
+// Its donor's name is in the batch. A real Gift has its lowest bit clear. If `gift` has that set,
+// its other bits are a position in the batch's `large`.
 pub data Pending { hash: u32, gift: Gift, name_start: u32, name_size: u32 }
 
 pub type Batch {

@@ -151,8 +151,9 @@ pub simd fn Block.meets(self, calendar: Calendar) -> Bool {
   found != Int(When.before)
 }
 
-// What `gifts` has for a row that isn't a small gift from a donor with a short name.
-pub const unusual: Gift = 1
+// What `gifts` has for a row that isn't a small gift from a donor with a short name. That's
+// one of 1 to 63 bytes, which `Batch.add_small` copies as a single vector.
+pub const unpacked: Gift = 1
 
 // A row's gift has its own amount and campaign, and is filed under its own date.
 pub spec fn Block.is_packed(self, calendar: Calendar, at: Int) -> Bool {
@@ -161,7 +162,7 @@ pub spec fn Block.is_packed(self, calendar: Calendar, at: Int) -> Bool {
   day = Day.of(@days[at]) else return false
   when = calendar.when(day, @cents[at]) else return false
   has_short_name = 0 < columns.size_of(@donors[at]) < 64
-  @gifts[at] == unusual
+  @gifts[at] == unpacked
     or (has_short_name and is_gift_of(@gifts[at], @cents[at], when, @campaign_numbers[at]))
 }
 
@@ -172,9 +173,13 @@ pub simd fn Block.pack_gifts(edit self, calendar: Calendar) {
   simd512.enable()
   for at in 0..@count {
     (day, cents, campaign) = (i32.wrap(@days[at]), @cents[at], @campaign_numbers[at])
-    is_usual = is_small(cents, campaign) & ((@donors[at] >> 16) -% 1 < 63)
+
+    // This is `0 < size < 64` in one comparison, since a size of 0 wraps around. It takes the size
+    // without `size_of`, so that every lane stays 32 bits wide.
+    has_short_name = (@donors[at] >> 16) -% 1 < 63
+    can_pack = is_small(cents, campaign) & has_short_name
     gift = pack(cents, calendar.when_number(day, cents < 0), campaign)
-    @gifts[at] = if is_usual { gift } else { unusual }
+    @gifts[at] = if can_pack { gift } else { unpacked }
     @cents[at] = if day > i32(calendar.current.last) { 0 } else { cents }
   }
 }

@@ -5,7 +5,7 @@
 import time
 import cpu/simd
 import cpu/simd512
-import ./hashing { first_bytes, hashed, mixes_in, moves_bytes, state_after }
+import ./hashing { shift_to_top, hashed, mixes_in, moves_bytes, state_after }
 import ./marks { marks_room, text_room }
 import ./money { signed_cents, spells, unsigned_cents, written_cents }
 import ./period { written_day }
@@ -251,7 +251,7 @@ inline fn cents_from(word: u64, size: u64) -> Int {
 
 // Each form of an amount with no sign becomes eight digits, of which the last two are the cents.
 inline fn eight_digits(word: u64, length: u64) -> u64 {
-  without_point(first_bytes(word ^ zeros, length), length)
+  without_point(shift_to_top(word ^ zeros, length), length)
 }
 
 inline fn without_point(written: u64, length: u64) -> u64 {
@@ -495,7 +495,7 @@ pub simd fn hash_cells(
         }
 
         proof hashes_next_word(window, cells[at + k], done, states[k], left[k], next[k])
-        word = first_bytes(words[k], u64.wrap(min(left[k], 8)))
+        word = shift_to_top(words[k], u64.wrap(min(left[k], 8)))
         states[k] = if left[k] > 0 { hashing.mix(states[k], word) } else { states[k] }
         lasts[k] = if left[k] > 0 { word } else { lasts[k] }
         left[k] -%= 8

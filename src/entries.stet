@@ -111,7 +111,7 @@ pub inline fn Entries.at(self, at: Int) -> Entry {
   @pages[at / page_entries].at(at % page_entries)
 }
 
-// The same as `list`, for proofs, which can't count on code having the memory to make a list.
+// All the entries, for proofs, which can't count on code having the memory to make a list.
 pub spec fn Entries.items(self) -> [Entry] {
   opaque
 
@@ -121,6 +121,8 @@ pub spec fn Entries.items(self) -> [Entry] {
   range_list(0, @count()).map(at => @at(at))
 }
 
+// Only tests call this. The program reads the entries in place with `at`, which takes no more
+// memory.
 pub fn Entries.list(self) -> List<Entry> {
   claim never panics
   claim result.size == @count()

@@ -23,14 +23,14 @@ pub fn hash_of(name: [u8]) -> u32 {
 
     bytes = name[8 * count..].first_items(8)
     proof mixes_in(name, count, bytes.load_le64_padded())
-    state = mix(state, first_bytes(bytes.load_le64_padded(), u64(bytes.size)))
+    state = mix(state, shift_to_top(bytes.load_le64_padded(), u64(bytes.size)))
   }
 
   finish(state)
 }
 
 // Moves the first `size` bytes of a word to its top, and drops the rest. It takes from 1 to 8.
-pub inline fn first_bytes(word: u64, size: u64) -> u64 { word <<% Int(((8 -% size) <<% 3) & 63) }
+pub inline fn shift_to_top(word: u64, size: u64) -> u64 { word <<% Int(((8 -% size) <<% 3) & 63) }
 
 // The hash that both readers have to give a name, or its donor would be split in two.
 pub spec fn hashed(name: [u8]) -> u32 {
@@ -73,9 +73,9 @@ pub proof fn mixes_in(name: [u8], count: Int, word: u64) {
     8 * count + k >= name.size or byte_of(word, k) == name[8 * count + k]
   }
 
-  claim mix(state_after(name, count), first_bytes(word, u64(size))) == state_after(name, count + 1)
+  claim mix(state_after(name, count), shift_to_top(word, u64(size))) == state_after(name, count + 1)
 
-  moved = first_bytes(word, u64(size))
+  moved = shift_to_top(word, u64(size))
   moves_bytes(word, u64(size))
   ignores_case(moved)
   same_bytes(moved | 0x2020_2020_2020_2020, word_from(name, 8 * count))
@@ -112,7 +112,7 @@ proof fn same_bytes(a: u64, b: u64) {
 pub proof fn moves_bytes(word: u64, size: u64) {
   require 1 <= size <= 8
   claim every k in 0..8 {
-    byte_of(first_bytes(word, size), k)
+    byte_of(shift_to_top(word, size), k)
       == if k + size >= 8 { byte_of(word, k + size - 8) } else { 0 }
   }
 }

@@ -4,7 +4,7 @@ import masks
 import cpu/simd512
 import ./accounts { Account }
 import ./batch { Batch, Payment, payment_of }
-import ./block { Block, unusual }
+import ./block { Block, unpacked }
 import ./books { ledger_count, ledger_for }
 import ./calendar { Calendar }
 import ./columns { Word, block_rows, size_of, start_of, text_of }
@@ -261,7 +261,7 @@ inline fn Intake.add_block_row(edit self, window: Window, block: Block, at: Int)
 
   (hash, gift) = (block.donor_hashes[at], block.gifts[at])
   (start, size) = (Int(start_of(block.donors[at])), Int(size_of(block.donors[at])))
-  if gift != unusual {
+  if gift != unpacked {
     @batches[ledger_for(hash)].add_small(window.text[start..start + 64], size, hash, gift)
   } else {
     when = @calendar.when_so_far(block.days[at], block.cents[at])
@@ -306,8 +306,11 @@ fn Intake.add(edit self, donor: [u8], hash: u32, entry: Entry) {
   @batches[@anonymous_count % ledger_count].add(donor, hash, entry)
 }
 
+// Sends every row that's still waiting, however few its batch has.
+pub fn Intake.flush(edit self) { @send(least_rows: 1) }
+
 // Sends each batch that has at least this many rows.
-pub fn Intake.send(edit self, least_rows: Size) {
+fn Intake.send(edit self, least_rows: Size) {
   // No row is lost, or sent twice.
   claim every account: Account {
     @waiting(account) + sent(Ledgers.append.calls, account) == (old self).waiting(account)

@@ -166,7 +166,7 @@ fn Export.read_pass(
         done.push((at, intake.take_coverage()))
       }
 
-      intake.send(1)
+      intake.flush()
       done
     })
   }

@@ -18,13 +18,14 @@ pub type Spellings {
 
 pub fn Spellings.new() -> Spellings { Spellings {} }
 
-const first_bytes = List.filled_by(9, size => List.filled(size, u8(0xff)).load_le64_padded())
+// For each size from 0 to 8, the mask that keeps that many of a word's first bytes.
+const prefix_masks = List.filled_by(9, size => List.filled(size, u8(0xff)).load_le64_padded())
 
 // This only reads a cell's ends, since cells that share a slot are still found in the map.
 inline fn slot_for(text: [u8], size: Size) -> Int {
   require text.size == 64, size <= slot_bytes
 
-  mask = first_bytes[min(size, 8)]
+  mask = prefix_masks[min(size, 8)]
   (head, tail) = (text.load_le64(0) & mask, text.load_le64(max(size - 8, 0)) & mask)
   Int(((head +% tail.rotate_left(29) +% u64(size)) *% 0x9e37_79b9_7f4a_7c15) >> (64 - slot_bits))
 }

@@ -96,7 +96,7 @@ proof fn lines_up(word: u64, length: u64) {
 
   claim is_lined_up(digits, word, length)
 
-  written = first_bytes(word ^ zeros, length)
+  written = shift_to_top(word ^ zeros, length)
   moves_bytes(word ^ zeros, length)
   prove every k in 0..8 {
     (byte_of(word ^ zeros, k) == point) == (byte_of(word, k) == '.')
@@ -345,7 +345,7 @@ proof fn hashes_next_word(
 ) {
   require words >= 0, has_hashed(window, cell, words, state, left, next)
   claim if left > 0 and is_in_window(cell) {
-    hashing.mix(state, first_bytes(word_at(window.text, next, 0), u64.wrap(min(left, 8))))
+    hashing.mix(state, shift_to_top(word_at(window.text, next, 0), u64.wrap(min(left, 8))))
       == state_after(text_of(window, cell), words + 1)
   }
 
