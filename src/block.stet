@@ -5,7 +5,7 @@ import ./calendar { Calendar, When }
 import ./columns { Cell, Column, RowCount, ShortCents, Word, block_rows, odd, text_of }
 import ./coverage { Coverage, after_all }
 import ./entries { Gift, is_gift_of, is_small, pack }
-import ./export { Layout }
+import ./plain_reader { Layout }
 import ./hashing { hashed }
 import ./money { signed_cents, written_cents }
 import ./period { Day, written_day }

@@ -4,7 +4,7 @@ import time { Date }
 import ./books { Books }
 import ./calendar { Calendar, When }
 import ./category { History }
-import ./export
+import ./plain_reader
 import ./money { Cents, plain_amount_text }
 import ./period { Comparison, Day, Grace, Period, date_of }
 import ./reading { Export }
@@ -47,7 +47,7 @@ pub fn read_export(
 // Each row's day, donor, campaign and amount, by the plain reader.
 pub fn plain_rows(text: [u8]) -> List<(Day, Text, Text, Cents)> {
   var rows = List<(Day, Text, Text, Cents)>()
-  export.check(text).each_row(concat(["\n", text[export.header_end(text)..]]), row => {
+  plain_reader.check(text).each_row(concat(["\n", text[plain_reader.header_end(text)..]]), row => {
     rows.push((row.day, row.donor, row.campaign, row.cents))
   })
 

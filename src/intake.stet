@@ -10,7 +10,7 @@ import ./calendar { Calendar }
 import ./columns { Word, block_rows, size_of, start_of, text_of }
 import ./coverage { Coverage }
 import ./entries { Entry }
-import ./export { Layout, Row }
+import ./plain_reader { Layout, Row }
 import ./filter { Filter }
 import ./hashing { hash_of, hashed }
 import ./ledger { Ledger }
@@ -284,7 +284,7 @@ simd fn Intake.number_campaigns(edit self, window: Window, edit block: Block) {
 
 fn Intake.campaign_spelled(edit self, cell: [u8]) -> u32 {
   @spellings.learn(cell, () => {
-    name = export.cell_text(cell)
+    name = plain_reader.cell_text(cell)
     if not name.is_empty() { @has_campaigns = true }
     Campaigns.number(name)
   })

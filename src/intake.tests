@@ -2,7 +2,7 @@
 import sim
 import ./calendar { When }
 import ./category { History }
-import ./export { BadLine }
+import ./plain_reader { BadLine }
 import ./helpers { in_memory, mid_june, plain_rows, read_export, today, totals_in }
 import ./period { date_of }
 import ./money { Cents }
@@ -162,7 +162,7 @@ fn reread(text: [u8], section_bytes: Size) -> List<(Day, Text, Text, Cents)> {
 
 test "a sound export is read as the plain reader would" (rows: u8, rarity: u8, section_bytes: u8) {
   text = any_export(Int(rows) + Sim.below(2) * block_rows, 2 + Int(rarity))
-  expect export.check(text) succeeds
+  expect plain_reader.check(text) succeeds
   compare_readers(text, 300 + 100 * Int(section_bytes))
 }
 

@@ -10,7 +10,7 @@ import ./books { Books }
 import ./bridge { Bridge }
 import ./calendar { Calendar }
 import ./category { Category }
-import ./export
+import ./plain_reader
 import ./large_gifts
 import ./lifetimes
 import ./listing { Listing }
@@ -51,11 +51,11 @@ const bad_usage: u8 = 2
 const lost_output: u8 = 3
 const closed_pipe: u8 = 141  // This is also what a closed standard output ends the program with.
 
-fn with_export<T>(work: fn() -> T fails io.Error | export.BadLine | TooMuchMoney) -> T {
+fn with_export<T>(work: fn() -> T fails io.Error | plain_reader.BadLine | TooMuchMoney) -> T {
   work() catch e {
     fail match e {
       io.Error(error) => Failure { exit_code: bad_usage, message: "{error}" }
-      export.BadLine(bad) => Failure {
+      plain_reader.BadLine(bad) => Failure {
         exit_code: bad_data,
         message: "line {bad.line}: {bad.problem.message()}",
       }

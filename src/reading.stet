@@ -10,7 +10,7 @@ import ./block { Block }
 import ./books { Books, ledger_count }
 import ./calendar { Calendar }
 import ./coverage { Coverage }
-import ./export { Layout, Misread }
+import ./plain_reader { Layout, Misread }
 import ./filter { Filter }
 import ./intake { CampaignNumbers, Campaigns, Intake, Ledgers, LockedLedger, NotHistory, Pass }
 import ./ledger { Ledger }
@@ -30,7 +30,7 @@ type Plan { layout: Layout, sections: List<Section>, samples: List<List<Day>> }
 pub fn Export.of(take source: Source, section_bytes: SectionBytes = 1 << 22) -> Export {
   head = source.bytes_at(0, glimpse_bytes)
   plan = if Layout.guess(head, is_whole_file: head.size == source.size()) is some(layout) {
-    Plan.of(source, layout, sections.guess(source, export.header_end(head), section_bytes))
+    Plan.of(source, layout, sections.guess(source, plain_reader.header_end(head), section_bytes))
   } else {
     Plan.exact(edit source, section_bytes)
   }
@@ -50,9 +50,9 @@ fn Plan.of(source: Source, take layout: Layout, take parts: List<Section>) -> Pl
 fn Plan.exact(edit source: Source, section_bytes: SectionBytes) -> Plan {
   source.load()
   :memory(bytes) = source else panic("it has been loaded")
-  layout = export.check(bytes)
+  layout = plain_reader.check(bytes)
   row_ends = split.split_offsets(bytes, section_bytes)
-  Plan.of(source, layout, sections.between(export.header_end(bytes), row_ends, bytes.size))
+  Plan.of(source, layout, sections.between(plain_reader.header_end(bytes), row_ends, bytes.size))
 }
 
 // Goes by the dates at both ends of a section, which is right if the file is in order either way.

@@ -1,5 +1,5 @@
 import system { FakeDisk }
-import ./export { BadLine }
+import ./plain_reader { BadLine }
 import ./helpers {
   in_memory, mid_june, on_disk, plain_rows, read_export, today, totals_in, whole_2025,
 }
@@ -128,7 +128,7 @@ test "the first bad line doesn't depend on how the check is shared out" (
   rows = lines.map(line => line.text).join("")
   text = "\u{feff}\ndonor,date,amount,currency,campaign\n"
     + "{Line.gift.text}{rows}{flaws.0.text}{rows}{flaws.1?.text else ""}"
-  _ = export.check(text, 1 + Int(chunk_bytes)) catch BadLine(bad) {
+  _ = plain_reader.check(text, 1 + Int(chunk_bytes)) catch BadLine(bad) {
     expect "{bad.line}: {bad.problem.message()}" == complaint(text)
     return
   }
@@ -188,7 +188,7 @@ test "a currency that's too long for vector code is compared in full" {
 
 test "both readers accept just ten trillion, and not a cent more" {
   text = "date,donor,amount\n2025-01-01,a,9999999999999.99\n2025-01-01,a,0.01\n"
-  expect export.check(text) succeeds
+  expect plain_reader.check(text) succeeds
   expect entries_of(text) == ["current a  1000000000000000"]
   expect read_text(text + "2020-01-01,b,-0.01\n") fails TooMuchMoney {}
 }

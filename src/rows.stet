@@ -1,7 +1,7 @@
 // Passes on an export's rows one at a time, from the vector reader where it can read them.
 import ./block { Block }
 import ./columns { Cell, Word, block_rows, size_of, start_of }
-import ./export { Layout }
+import ./plain_reader { Layout }
 import ./hashing { hash_of }
 import ./money { Cents }
 import ./period { Day }
@@ -49,7 +49,7 @@ pub fn each_in(window: Window, layout: Layout, edit block: Block, use: fn(Hashed
       if is_bare(row.campaign) {
         use(row)
       } else {
-        use(HashedRow { ..row, campaign: export.cell_text(row.campaign) })
+        use(HashedRow { ..row, campaign: plain_reader.cell_text(row.campaign) })
       }
     }
   }

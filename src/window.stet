@@ -1,5 +1,5 @@
 // Holds a stretch of the export, and the marks where its cells end.
-import ./export { Misread }
+import ./plain_reader { Misread }
 import ./marks { Counts, TextBytes, find_marks, marks_room, padding, text_room }
 import ./source { Source }
 
