@@ -7,7 +7,7 @@ import ./category { History }
 import ./plain_reader
 import ./money { Cents, plain_amount_text }
 import ./period { Comparison, Day, Grace, Period, date_of }
-import ./reading { Export }
+import ./export { Export }
 import ./sections { SectionBytes }
 import ./source { Source }
 

@@ -10,7 +10,7 @@ import ./category { Category }
 import ./lifetime { Lifetime }
 import ./money { Cents }
 import ./period { Comparison, day_of }
-import ./reading { Export }
+import ./export { Export }
 import ./register { Register, RowBatch }
 import ./rows { HashedRow }
 import ./sections { Section }

@@ -17,7 +17,7 @@ import ./listing { Listing }
 import ./members { steps_named }
 import ./money { TooMuchMoney }
 import ./period { Comparison, Day, Grace, Period, date_of, day_of }
-import ./reading { Export }
+import ./export { Export }
 import ./report
 import ./source
 
