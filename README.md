@@ -321,10 +321,10 @@ For a file in date order, memory goes by the donors and gifts of the two periods
 That includes the earlier period after its cut-off. A very long header or long rows
 [take more](#limits).
 
-- All cores read the file, a section at a time (src/reading.stet). The sections with the two periods
+- All cores read the file, a section at a time (src/export.stet). The sections with the two periods
   come first. Older rows are all checked, but only looked up if their donor may still seem new.
 - Vector code finds the cells (src/marks.stet) and reads them a column at a time
-  (src/columns.stet). It leaves any unusual row to the plain reader (src/export.stet), which alone
+  (src/columns.stet). It leaves any unusual row to the plain reader (src/plain_reader.stet), which alone
   says what's wrong with a bad file.
 - The masked sums make a pass for each category, and take about 3 ms for a million donors.
 
@@ -336,7 +336,7 @@ Ids that differ only in case share a hash, so 130,000 spellings of one id take 2
 shortened, so one very long campaign name widens every line of its table.
 
 `--donors` reads the file once more, and only keeps a summary for each donor on the list
-(src/lifetimes.stet). So for a file on disk in date order, memory still goes by the two periods, and
+(src/second_reading.stet). So for a file on disk in date order, memory still goes by the two periods, and
 not by the history. These times are from a slower machine, where the first report above takes 0.53 s:
 
 | List | Rows | Time | Memory |

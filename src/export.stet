@@ -16,7 +16,7 @@ import ./intake { CampaignNumbers, Campaigns, Intake, Ledgers, LockedLedger, Not
 import ./ledger { Ledger }
 import ./marks { max_text_bytes }
 import ./period { Day, Span }
-import ./rows { HashedRow }
+import ./row_by_row { HashedRow }
 import ./sections { Section, SectionBytes, glimpse_bytes }
 import ./source { Source }
 import ./window { Window }
@@ -217,10 +217,10 @@ pub fn Export.reread(self, section: Section, use: fn(HashedRow)) {
   var window = Window(), block = Block {}
   {
     rest = @each_window(section, edit window, loaded => {
-      rows.each_in(loaded, @plan.layout, edit block, use)
+      row_by_row.each_in(loaded, @plan.layout, edit block, use)
     })
 
-    if rest is some(bytes) { rows.each_plainly(bytes, @plan.layout, use) }
+    if rest is some(bytes) { row_by_row.each_plainly(bytes, @plan.layout, use) }
   } catch Misread(_) {
     fail @changed()
   }

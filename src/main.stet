@@ -12,7 +12,7 @@ import ./calendar { Calendar }
 import ./category { Category }
 import ./plain_reader
 import ./large_gifts
-import ./lifetimes
+import ./second_reading
 import ./listing { Listing }
 import ./members { steps_named }
 import ./money { TooMuchMoney }
@@ -175,7 +175,7 @@ fn print_donors(options: Options, steps: [Category]) {
 
   (file, books, comparison) = read_books(options)
   built = build_bridge(books, options.campaign)
-  found = with_export(() => lifetimes.find(file, books, built, comparison, steps))
+  found = with_export(() => second_reading.find_lifetimes(file, books, built, comparison, steps))
   drop(file)
   list = Listing.of(books, built, steps, found)
 

@@ -11,25 +11,25 @@ import ./lifetime { Lifetime }
 import ./money { Cents }
 import ./period { Comparison, day_of }
 import ./export { Export }
-import ./register { Register, RowBatch }
-import ./rows { HashedRow }
+import ./lifetime_table { LifetimeTable, RowBatch }
+import ./row_by_row { HashedRow }
 import ./sections { Section }
 
 // Returns a list for each ledger, with an item for each donor. It's empty for those in other steps.
-pub fn find(
+pub fn find_lifetimes(
   file: Export,
   books: Books,
   bridge: Bridge,
   comparison: Comparison,
   steps: [Category],
 ) -> List<List<Lifetime>> {
-  var registers = parallel.filled_by(ledger_count, ledger => {
+  var tables = parallel.filled_by(ledger_count, ledger => {
     names = books.ledgers[ledger].donor_names()
     categories = bridge.donors[ledger].categories
-    LockedRegister { register: Register.of(names, donor => steps.has(categories[donor])) }
+    LockedTable { lifetimes: LifetimeTable.of(names, donor => steps.has(categories[donor])) }
   })
 
-  var anonymous = with Registers = edit registers {
+  var anonymous = with Tables = edit tables {
     cores.fold(
       file.sections(),
       :any_order,
@@ -42,7 +42,7 @@ pub fn find(
   }
 
   var lifetimes = List<List<Lifetime>>()
-  for locked in take registers { lifetimes.push((take locked.register).into_lifetimes()) }
+  for locked in take tables { lifetimes.push((take locked.lifetimes).into_lifetimes()) }
   for ledger, donors in bridge.donors {
     for donor, category in donors.categories {
       if not steps.has(category) { continue }
@@ -64,18 +64,18 @@ pub fn find(
 // bridge, so each takes any of the rows that have theirs.
 type Totals = (Cents, Cents)
 
-// There's a register for each ledger, with its own lock.
-port Registers {
+// There's a table for each ledger, with its own lock.
+port Tables {
   add(ledger: Int, batch: RowBatch)
 }
 
-locked type LockedRegister { register: Register }
+locked type LockedTable { lifetimes: LifetimeTable }
 
-LockedRegister is Registers {
-  fn add(edit self, _ledger: Int, batch: RowBatch) { @register.add(batch) }
+LockedTable is Tables {
+  fn add(edit self, _ledger: Int, batch: RowBatch) { @lifetimes.add(batch) }
 }
 
-// Sends the named rows to the registers, and returns the anonymous ones that are wanted.
+// Sends the named rows to the tables, and returns the anonymous ones that are wanted.
 fn read_section(
   file: Export,
   section: Section,
@@ -96,7 +96,7 @@ fn read_section(
     }
   })
 
-  for ledger, batch in batches { Registers.add(ledger, batch) }
+  for ledger, batch in batches { Tables.add(ledger, batch) }
   anonymous
 }
 

@@ -5,7 +5,7 @@ import ./money { Cents }
 import ./names { Numbering }
 import ./period { Day }
 import ./records { slack }
-import ./rows { HashedRow }
+import ./row_by_row { HashedRow }
 
 // A row's donor and then its campaign are in the batch's text, from `start` to `end`.
 data HeldRow { hash: u32, day: Day, cents: Cents, start: Size, name_size: Size, end: Size }
@@ -28,10 +28,10 @@ pub inline fn RowBatch.add(edit self, row: HashedRow) {
   @rows.push(HeldRow { hash: row.hash, day: row.day, cents: row.cents, start, name_size, end })
 }
 
-pub type Register { wanted: Numbering, lifetimes: List<Lifetime> }
+pub type LifetimeTable { wanted: Numbering, lifetimes: List<Lifetime> }
 
 // `names` has an item for each of the ledger's donors.
-pub fn Register.of(names: [Str], is_wanted: fn(Int) -> Bool) -> Register {
+pub fn LifetimeTable.of(names: [Str], is_wanted: fn(Int) -> Bool) -> LifetimeTable {
   var wanted = Numbering(), text = List<u8>()
   for donor, name in names {
     if name.is_empty() or not is_wanted(donor) { continue }
@@ -43,14 +43,14 @@ pub fn Register.of(names: [Str], is_wanted: fn(Int) -> Bool) -> Register {
     _ = wanted.add(name, hash, u32(donor))
   }
 
-  Register { wanted, lifetimes: List.filled(names.size, Lifetime()) }
+  LifetimeTable { wanted, lifetimes: List.filled(names.size, Lifetime()) }
 }
 
 // A lookup waits for memory three times, so each of its stages is done for this many rows at once.
 const run_size = 32
 
 // Rows of other donors are ignored.
-pub simd fn Register.add(edit self, batch: RowBatch) {
+pub simd fn LifetimeTable.add(edit self, batch: RowBatch) {
   for run in batch.rows.chunks(run_size) {
     for row in run { @wanted.prefetch_bucket(row.hash) }
     for row in run { _ = @wanted.prefetch_record(row.hash, row.name_size) }
@@ -70,4 +70,4 @@ pub simd fn Register.add(edit self, batch: RowBatch) {
   }
 }
 
-pub fn Register.into_lifetimes(take self) -> List<Lifetime> { take @lifetimes }
+pub fn LifetimeTable.into_lifetimes(take self) -> List<Lifetime> { take @lifetimes }
