@@ -5,7 +5,6 @@
 // help, the plain reader goes through the whole file in memory, and says what's wrong with it.
 import cores
 import io
-import csv/split
 import ./block { Block }
 import ./books { Books, ledger_count }
 import ./calendar { Calendar }
@@ -51,8 +50,7 @@ fn Plan.exact(edit source: Source, section_bytes: SectionBytes) -> Plan {
   source.load()
   :memory(bytes) = source else panic("it has been loaded")
   layout = plain_reader.check(bytes)
-  row_ends = split.split_offsets(bytes, section_bytes)
-  Plan.of(source, layout, sections.between(plain_reader.header_end(bytes), row_ends, bytes.size))
+  Plan.of(source, layout, plain_reader.sections_of(bytes, section_bytes))
 }
 
 // Goes by the dates at both ends of a section, which is right if the file is in order either way.

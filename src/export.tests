@@ -123,12 +123,12 @@ test "the entries, or the first bad line, don't depend on where the sections are
 test "the first bad line doesn't depend on how the check is shared out" (
   lines: List<Line>,
   flaws: (Flaw, Flaw?),
-  chunk_bytes: u8,
+  section_bytes: u8,
 ) {
   rows = lines.map(line => line.text).join("")
   text = "\u{feff}\ndonor,date,amount,currency,campaign\n"
     + "{Line.gift.text}{rows}{flaws.0.text}{rows}{flaws.1?.text else ""}"
-  _ = plain_reader.check(text, 1 + Int(chunk_bytes)) catch BadLine(bad) {
+  _ = plain_reader.check(text, 1 + Int(section_bytes)) catch BadLine(bad) {
     expect "{bad.line}: {bad.problem.message()}" == complaint(text)
     return
   }

@@ -5,7 +5,7 @@ import time
 import csv/split
 import ./money { Cents, TooMuchMoney, max_cents, parse_cents, signed_cents, spells, written_cents }
 import ./period { Day, day_of, written_day }
-import ./sections { first_row_end }
+import ./sections { Section, SectionBytes, first_row_end }
 
 // A gift, or a refund if `cents` is negative. An empty `donor` is anonymous.
 pub data Row { day: Day, donor: Str, campaign: Str, cents: Cents }
@@ -42,16 +42,16 @@ pub fn Problem.message(self) -> Text {
 }
 
 // Reads every row, on all cores, and fails if the export can't be reported on. If several lines are
-// bad, it reports the first, whatever `chunk_bytes` is.
-pub fn check(bytes: [u8], chunk_bytes: ChunkBytes = 1 << 19) -> Layout {
+// bad, it reports the first, whatever `section_bytes` is.
+pub fn check(bytes: [u8], section_bytes: SectionBytes = 1 << 19) -> Layout {
   text = bytes.utf8() else fail BadLine { line: first_line_not_utf8(bytes), problem: :not_utf8 }
   layout =
-    with_rows(text, Chunk { start: 0, end: text.size }, (edit rows) => Layout.read(edit rows))
+    with_rows(text, Section { start: 0, end: text.size }, (edit rows) => Layout.read(edit rows))
   _ = cores.fold(
-    chunks_of(text, chunk_bytes),
+    sections_of(text, section_bytes),
     :in_order,
     i128(0),
-    chunk => turnover_in(text, chunk, layout),
+    section => turnover_in(text, section, layout),
     (edit turnover, take more) => {
       turnover += more
       if turnover > max_cents { fail TooMuchMoney {} }
@@ -60,11 +60,6 @@ pub fn check(bytes: [u8], chunk_bytes: ChunkBytes = 1 << 19) -> Layout {
 
   layout
 }
-
-type ChunkBytes = Size where it > 0
-
-// Some whole rows of the text. The chunk that starts at 0 has the header.
-type Chunk { start: Size, end: Size }
 
 const line_breaks = ascii_set("\r\n")
 
@@ -78,24 +73,13 @@ pub fn header_end(bytes: [u8]) -> Size {
   start + (first_row_end(bytes[start..]) else (bytes.size - start))
 }
 
-fn chunks_of(text: Str, chunk_bytes: ChunkBytes) -> List<Chunk> {
-  first_row = header_start(text)
-  var chunks = List<Chunk>(), start: Size = 0
-  for end in split.split_offsets(text, chunk_bytes) {
-    if end <= first_row { continue }
-    chunks.push(Chunk { start, end })
-
-    // Starting on the line break keeps a reader from taking the next bytes for a byte-order mark.
-    start = end - 1
-  }
-
-  chunks.push(Chunk { start, end: text.size })
-  chunks
+// Cuts the rows after the header about every `section_bytes`, in a file that's all in memory.
+pub fn sections_of(bytes: [u8], section_bytes: SectionBytes) -> List<Section> {
+  sections.between(header_end(bytes), split.split_offsets(bytes, section_bytes), bytes.size)
 }
 
-fn turnover_in(text: Str, chunk: Chunk, layout: Layout) -> i128 {
-  with_rows(text, chunk, (edit rows) => {
-    if chunk.start == 0 { _ = rows.next() }
+fn turnover_in(text: Str, section: Section, layout: Layout) -> i128 {
+  with_rows(text, section, (edit rows) => {
     var turnover: i128 = 0
     while rows.next() {
       layout.read_row(rows.row, row => { turnover += row.cents.abs() })
@@ -105,15 +89,15 @@ fn turnover_in(text: Str, chunk: Chunk, layout: Layout) -> i128 {
   })
 }
 
-// Gives `use` a reader of the chunk, and if that fails, works out the line in the whole text.
+// Gives `use` a reader of the section, and if that fails, works out the line in the whole text.
 fn with_rows<T>(
   text: Str,
-  chunk: Chunk,
+  section: Section,
   use: fn(edit csv.Reader) -> T fails csv.ParseError | Problem,
 ) -> T {
-  var rows = csv.reader(text[chunk.start..chunk.end], ',')
+  var rows = csv.reader(text[section.start..section.end], ',')
   use(edit rows) catch e {
-    lines_before = text.bytes[..chunk.start].count(byte => byte == '\n')
+    lines_before = text.bytes[..section.start].count(byte => byte == '\n')
     fail match e {
       csv.ParseError(error) => BadLine {
         line: lines_before + error.line,
