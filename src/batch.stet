@@ -1,6 +1,7 @@
 // Collects rows on their way into one ledger.
 import masks
 import ./calendar { When }
+import ./donor_name { copy_folded }
 import ./entries { Entry, Gift, entry_of, gift_of, is_gift_of, is_small }
 import ./hashing { hashed }
 import ./records { terminator }
@@ -63,12 +64,7 @@ pub fn Batch.add(edit self, name: [u8], hash: u32, entry: Entry) {
   claim @payments == old @payments + [payment]
 
   make_room(edit @names, @used + name.size)
-  edit kept = @names[@used..@used + name.size]
-  kept.copy_from(name)
-  if name.has('@') {
-    for edit byte in kept { byte = byte.lower_ascii() }
-  }
-
+  copy_folded(name, edit @names[@used..@used + name.size])
   proof hashing.case_is_ignored(name)
   gift = if is_small(entry.cents, entry.campaign) {
     gift_of(entry.cents, entry.when, entry.campaign)
@@ -93,6 +89,7 @@ pub inline fn Batch.add_small(edit self, text: [u8], size: Size, hash: u32, gift
   @push(size, hash, gift, proof_only(payment))
 }
 
+// The vector version of `copy_folded`, for a short name.
 inline fn copy_name(text: [u8], size: Size, edit kept: [u8]) {
   require size < 64, text.size == 64, kept.size == 64
   claim every k in 0..size {

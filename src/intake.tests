@@ -83,9 +83,14 @@ fn describe(donor: Str, history: History, when: When, campaign: Str) -> Text {
   "{donor} {history.name} {when.name} {campaign}"
 }
 
+fn folded(donor: Str) -> Text {
+  if donor.has('@') { donor.lower_ascii() } else { donor }
+}
+
 fn read_plainly(text: [u8]) -> Seen {
   calendar = Calendar.of(mid_june())
-  rows = plain_rows(text)
+  rows =
+    plain_rows(text).map(((day, donor, campaign, cents)) => (day, folded(donor), campaign, cents))
   veterans = Set.of(rows.filter(row => row.0 < calendar.current.first).map(row => row.1))
   var entries = List<Text>(), totals = Map<Text, Int>(), coverage = Coverage {}
   for (day, donor, campaign, cents) in rows {
@@ -150,9 +155,8 @@ fn reread(text: [u8], section_bytes: Size) -> List<(Day, Text, Text, Cents)> {
   var rows = List<(Day, Text, Text, Cents)>()
   for section in file.sections() {
     file.reread(section, row => {
-      written = row.donor.utf8_lossy()
-      donor = if written.has('@') { written.lower_ascii() } else { written }
-      expect row.hash == hash_of(donor)
+      donor = row.donor.utf8_lossy()
+      expect row.hash == hash_of(folded(donor))
       rows.push((row.day, donor, row.campaign.utf8_lossy(), row.cents))
     })
   }

@@ -1,4 +1,5 @@
 // Keeps the lifetime giving of some of one ledger's donors, and looks them up a batch at a time.
+import ./donor_name { copy_folded }
 import ./hashing { hash_of }
 import ./lifetime { Lifetime }
 import ./money { Cents }
@@ -18,12 +19,7 @@ pub inline fn RowBatch.add(edit self, row: HashedRow) {
   (start, name_size) = (@rows.last()?.end else 0, row.donor.size)
   end = start + name_size + row.campaign.size
   if end + slack > @text.size { @text.grow_to(2 * end + slack, 0) }
-  edit name = @text[start..start + name_size]
-  name.copy_from(row.donor)
-  if row.donor.has('@') {
-    for edit byte in name { byte = byte.lower_ascii() }
-  }
-
+  copy_folded(row.donor, edit @text[start..start + name_size])
   @text[start + name_size..end].copy_from(row.campaign)
   @rows.push(HeldRow { hash: row.hash, day: row.day, cents: row.cents, start, name_size, end })
 }

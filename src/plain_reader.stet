@@ -7,7 +7,8 @@ import ./money { Cents, TooMuchMoney, max_cents, parse_cents, signed_cents, spel
 import ./period { Day, day_of, written_day }
 import ./sections { Section, SectionBytes, first_row_end }
 
-// A gift, or a refund if `cents` is negative. An empty `donor` is anonymous.
+// A gift, or a refund if `cents` is negative. An empty `donor` is anonymous, and an e-mail address
+// may still have capitals.
 pub data Row { day: Day, donor: Str, campaign: Str, cents: Cents }
 
 pub data BadLine { line: Int, problem: Problem }
@@ -218,15 +219,12 @@ fn Layout.read_row<E>(self, cells: [Text], use: fn(Row) fails E) {
   expected = @first_currency else ""
   if not currency.equals_no_case_ascii(expected) { fail Problem.other_currency(currency, expected) }
   if cents == 0 { return }
-
-  // People type their e-mail address in either case, but the case of an id can matter.
-  donor = read_donor(cell_at(cells, @donor))
-  campaign = cell_at(cells, @campaign)
-  if donor.has('@') and donor.bytes.any(byte => byte is 'A'..='Z') {
-    use(Row { day, donor: donor.lower_ascii(), campaign, cents })
-  } else {
-    use(Row { day, donor, campaign, cents })
-  }
+  use(Row {
+    day,
+    donor: read_donor(cell_at(cells, @donor)),
+    campaign: cell_at(cells, @campaign),
+    cents,
+  })
 }
 
 // A column that the file doesn't have is blank in every row.
