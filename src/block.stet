@@ -106,15 +106,14 @@ fn find(
   }
 }
 
-// Passes on each run of odd rows, from the line break before it, and leaves them out of the block.
-pub fn Block.take_odd_rows<E>(edit self, window: Window, layout: Layout, use: fn([u8]) fails E) {
-  claim if succeeds {
-    every at in 0..@count {
-      @cents[at] == if @days[at] == odd { 0 } else { (old @cents)[at] }
-    }
+// Returns each run of odd rows, from the line break before it, and leaves them out of the block.
+pub fn Block.take_odd_rows(edit self, window: Window, layout: Layout) -> List<[u8]> {
+  from window
+  claim every at in 0..@count {
+    @cents[at] == if @days[at] == odd { 0 } else { (old @cents)[at] }
   }
 
-  var end: Size = 0
+  var runs = List<[u8]>(), end: Size = 0
   while find_odd(@days[end..@count]) is some(skipped) {
     invariant every at in 0..@count {
       @cents[at] == if at < end and @days[at] == odd { 0 } else { (old @cents)[at] }
@@ -125,8 +124,10 @@ pub fn Block.take_odd_rows<E>(edit self, window: Window, layout: Layout, use: fn
     @cents[start..end].fill(0)
     from = window.mark((@first_row + start) * layout.cell_count)
     to = window.mark((@first_row + end) * layout.cell_count)
-    use(window.text[from..Int(to) + 1])
+    runs.push(window.text[from..Int(to) + 1])
   }
+
+  runs
 }
 
 simd fn find_odd(days: [u32]) -> Int? {

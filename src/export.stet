@@ -5,7 +5,6 @@
 // help, the plain reader goes through the whole file in memory, and says what's wrong with it.
 import cores
 import io
-import ./block { Block }
 import ./books { Books, ledger_count }
 import ./calendar { Calendar }
 import ./coverage { Coverage }
@@ -13,12 +12,11 @@ import ./plain_reader { Layout, Misread }
 import ./filter { Filter }
 import ./intake { CampaignNumbers, Campaigns, Intake, Ledgers, LockedLedger, NotHistory, Pass }
 import ./ledger { Ledger }
-import ./marks { max_text_bytes }
 import ./period { Day, Span }
 import ./row_by_row { HashedRow }
+import ./scanner { Scanner }
 import ./sections { Section, SectionBytes, glimpse_bytes }
 import ./source { Source }
-import ./window { Window }
 
 pub type Export { source: Source, section_bytes: SectionBytes, plan: Plan }
 
@@ -154,9 +152,9 @@ fn Export.read_pass(
   by_core = with Turns = Counter { end: parts.size } {
     cores.map(List.filled(min(cores.count(), parts.size), 0), _ => {
       var intake = Intake(@plan.layout, pass, calendar, today), done = List<(Size, Coverage)>()
-      var window = Window(), block = Block {}
+      var scanner = Scanner(@source, @plan.layout)
       while Turns.next() is some(at) {
-        @read_section(parts[at], edit intake, edit window, edit block) catch NotHistory(_) {
+        intake.add_section(parts[at], edit scanner) catch NotHistory(_) {
           _ = intake.take_coverage()
           continue
         }
@@ -174,54 +172,12 @@ fn Export.read_pass(
   coverages
 }
 
-fn Export.read_section(
-  self,
-  section: Section,
-  edit intake: Intake,
-  edit window: Window,
-  edit block: Block,
-) {
-  rest = @each_window(section, edit window, loaded => intake.add_window(loaded, edit block))
-  if rest is some(bytes) { intake.add_plainly(bytes) }
-}
-
-// Returns any rows at the section's end that have to be left to the plain reader.
-fn Export.each_window<E>(
-  self,
-  section: Section,
-  edit window: Window,
-  use: fn(Window) fails E | Misread,
-) -> List<u8>? {
-  var start = section.start
-  while start + 1 < section.end {
-    window.load(@source, start, min(section.end - start, max_text_bytes))
-    if window.row_count() == 0 {
-      // The next row is longer than a window, or it's the last one and has no line break.
-      return @source.bytes_at(start, section.end - start)
-    }
-
-    use(window)
-    start += window.rows_end()
-  }
-
-  none
-}
-
 // These are only sure to be cut between rows once `read` has succeeded.
 pub fn Export.sections(self) -> [Section] { @plan.sections }
 
 // Goes through a section again, for what the books don't keep.
 pub fn Export.reread(self, section: Section, use: fn(HashedRow)) {
-  var window = Window(), block = Block {}
-  {
-    rest = @each_window(section, edit window, loaded => {
-      row_by_row.each_in(loaded, @plan.layout, edit block, use)
-    })
-
-    if rest is some(bytes) { row_by_row.each_plainly(bytes, @plan.layout, use) }
-  } catch Misread(_) {
-    fail @changed()
-  }
+  row_by_row.each_in(@source, @plan.layout, section, use) catch Misread(_) { fail @changed() }
 }
 
 // The failure for when a second reading doesn't match the first.

@@ -7,7 +7,7 @@ import ./batch { Batch, Payment, payment_of }
 import ./block { Block, unpacked }
 import ./books { ledger_count, ledger_for }
 import ./calendar { Calendar }
-import ./columns { Word, block_rows, size_of, start_of, text_of }
+import ./columns { block_rows, size_of, start_of, text_of }
 import ./coverage { Coverage }
 import ./entries { Entry }
 import ./plain_reader { Layout, Row }
@@ -15,6 +15,8 @@ import ./filter { Filter }
 import ./hashing { hash_of, hashed }
 import ./ledger { Ledger }
 import ./period { Day, Span }
+import ./scanner { Scanner }
+import ./sections { Section }
 import ./spellings { Spellings }
 import ./window { Window }
 
@@ -65,7 +67,6 @@ pub data NotHistory {}
 pub type Intake {
   layout: read Layout,
   pass: read Pass,
-  currency: Word?,  // There's none if vector code can't check it.
   calendar: Calendar,
   today: Day,
   coverage: Coverage = Coverage {},
@@ -98,22 +99,20 @@ spec fn Intake.has_added(self, before: Intake, payments: [Payment]) -> Bool {
 }
 
 pub fn Intake.new(layout: Layout, pass: Pass, calendar: Calendar, today: Day) -> Intake {
-  Intake { layout, pass, currency: Word.of(layout.first_currency else ""), calendar, today }
+  Intake { layout, pass, calendar, today }
 }
 
-// Adds a window's whole rows. `block` is just room to work in.
-pub fn Intake.add_window(edit self, window: Window, edit block: Block) {
-  layout = @layout
-  (some(currency), true) = (@currency, window.is_regular(layout.cell_count))
-    else return @add_plainly(window.text[..window.rows_end() + 1])
+pub fn Intake.add_section(edit self, section: Section, edit scanner: Scanner) {
+  proved require scanner.layout == @layout
 
-  for first_row in 0..window.row_count() by block_rows {
-    block.read(window, layout, currency, first_row)
-    block.take_odd_rows(window, layout, rows => @add_plainly(rows))
-    @add_usual_rows(window, edit block)
-  }
+  scanner.scan(section, (rows, edit block) => {
+    match rows {
+      :in_block(window) => @add_usual_rows(window, edit block)
+      :plain(bytes) => @add_plainly(bytes)
+    }
 
-  @send(batch_rows)
+    @send(batch_rows)
+  })
 }
 
 // Sets the amount to 0 in each row that isn't needed, and adds the rest.
@@ -159,10 +158,9 @@ spec fn Intake.needs(self, day: Int, hash: u32) -> Bool {
 }
 
 // Adds whole rows, from a line break on.
-pub fn Intake.add_plainly(edit self, rows: [u8]) {
+fn Intake.add_plainly(edit self, rows: [u8]) {
   layout = @layout
   layout.each_row(rows, row => @add_plain_row(row, @campaign_called(row.campaign)))
-  @send(batch_rows)
 }
 
 fn Intake.add_plain_row(edit self, row: Row, campaign: u32) {

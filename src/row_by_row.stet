@@ -1,18 +1,30 @@
 // Passes on an export's rows one at a time, from the vector reader where it can read them.
 import ./block { Block }
-import ./columns { Cell, Word, block_rows, size_of, start_of }
+import ./columns { Cell, size_of, start_of }
 import ./plain_reader { Layout }
 import ./hashing { hash_of }
 import ./money { Cents }
 import ./period { Day }
+import ./scanner { Scanner }
+import ./sections { Section }
+import ./source { Source }
 import ./window { Window }
 
 // `hash` is that of the donor, who is anonymous if empty. An e-mail address may still have
 // capitals.
 pub data HashedRow { day: Day, cents: Cents, donor: [u8], hash: u32, campaign: [u8] }
 
+// Reads a section's rows, in any order.
+pub fn each_in(source: Source, layout: Layout, section: Section, use: fn(HashedRow)) {
+  var scanner = Scanner(source, layout)
+  scanner.scan(section, (rows, edit block) => match rows {
+    :in_block(window) => each_in_block(window, layout, edit block, use)
+    :plain(bytes) => each_plainly(bytes, layout, use)
+  })
+}
+
 // Reads whole rows, from a line break on.
-pub fn each_plainly(bytes: [u8], layout: Layout, use: fn(HashedRow)) {
+fn each_plainly(bytes: [u8], layout: Layout, use: fn(HashedRow)) {
   layout.each_row(bytes, row => {
     hash = hash_of(row.donor)
     use(HashedRow {
@@ -25,32 +37,22 @@ pub fn each_plainly(bytes: [u8], layout: Layout, use: fn(HashedRow)) {
   })
 }
 
-// Reads a window's whole rows, in any order. `block` is just room to work in.
-pub fn each_in(window: Window, layout: Layout, edit block: Block, use: fn(HashedRow)) {
-  (some(currency), true) = (
-    Word.of(layout.first_currency else ""),
-    window.is_regular(layout.cell_count),
-  ) else return each_plainly(window.text[..window.rows_end() + 1], layout, use)
+fn each_in_block(window: Window, layout: Layout, edit block: Block, use: fn(HashedRow)) {
+  block.find_campaigns(window, layout)
+  for at in 0..block.count {
+    if block.cents[at] == 0 { continue }
+    row = HashedRow {
+      day: block.days[at],
+      cents: block.cents[at],
+      donor: written(window, block.donors[at]),
+      hash: block.donor_hashes[at],
+      campaign: written(window, block.campaigns[at]),
+    }
 
-  for first_row in 0..window.row_count() by block_rows {
-    block.read(window, layout, currency, first_row)
-    block.take_odd_rows(window, layout, rows => each_plainly(rows, layout, use))
-    block.find_campaigns(window, layout)
-    for at in 0..block.count {
-      if block.cents[at] == 0 { continue }
-      row = HashedRow {
-        day: block.days[at],
-        cents: block.cents[at],
-        donor: written(window, block.donors[at]),
-        hash: block.donor_hashes[at],
-        campaign: written(window, block.campaigns[at]),
-      }
-
-      if is_bare(row.campaign) {
-        use(row)
-      } else {
-        use(HashedRow { ..row, campaign: plain_reader.cell_text(row.campaign) })
-      }
+    if is_bare(row.campaign) {
+      use(row)
+    } else {
+      use(HashedRow { ..row, campaign: plain_reader.cell_text(row.campaign) })
     }
   }
 }
