@@ -19,6 +19,7 @@ fn comparison_for(question: Question) -> Comparison {
 test "the bridge matches the plain version" (rows: List<Row>, question: Question) {
   bridge = build(books_of(rows, question))
   expect bridge.earlier == question.earlier(rows) and bridge.current == question.current(rows)
+  expect bridge.earlier_rest() == question.whole_earlier_period(rows) - bridge.earlier
   for category in Category.all {
     members = model.by_donor(rows).filter(own => question.category(own) == category.name)
     step = bridge.steps[Int(category)]
@@ -34,14 +35,14 @@ test "the bridge matches the plain version" (rows: List<Row>, question: Question
 
 test "each campaign matches the plain version" (rows: List<Row>, question: Question) {
   books = books_of(rows, question)
-  bridge = build(books)
+  :all_giving(by_campaign) = build(books).subject else panic("it's the whole bridge")
   for campaign, title in books.campaigns {
     for category in Category.all {
       counted_rows = model.by_donor(rows)
         .filter(own => question.category(own) == category.name)
         .flat_map(own => own.filter(row => row.appeal.title == title))
-      expect bridge.by_campaign.earlier[campaign][Int(category)] == question.earlier(counted_rows)
-      expect bridge.by_campaign.current[campaign][Int(category)] == question.current(counted_rows)
+      expect by_campaign.earlier[campaign][Int(category)] == question.earlier(counted_rows)
+      expect by_campaign.current[campaign][Int(category)] == question.current(counted_rows)
     }
   }
 }
@@ -54,7 +55,7 @@ test "one campaign's bridge matches the plain version" (rows: List<Row>, questio
   own_rows = model.given_to(appeal, rows)
   expect bridge.earlier == question.earlier(own_rows)
     and bridge.current == question.current(own_rows)
-  expect bridge.campaign?.earlier_rest == question.whole_earlier_period(own_rows) - bridge.earlier
+  expect bridge.earlier_rest() == question.whole_earlier_period(own_rows) - bridge.earlier
   for category in Category.all.filter(category => category != :inactive) {
     overall = if category == :offset { "inactive" } else { category.name }
     members = model.by_donor(rows)

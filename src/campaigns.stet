@@ -4,7 +4,7 @@ import parallel
 import ./category { Category }
 import ./donors { Donors }
 import ./entries { Entry }
-import ./ledger { Ledger, Side, in_campaign, income }
+import ./ledger { Ledger, Side }
 import ./steps { category_count }
 
 // One campaign's gifts less refunds, for each category of donor.
@@ -16,32 +16,13 @@ pub data Breakdown { earlier: List<Shares>, current: List<Shares> }
 
 // Returns the categories that have money in a campaign. The report only lists it if there are some.
 pub fn Breakdown.categories_in(self, campaign: Int) -> List<Category> {
+  claim (not result.is_empty()) == any category: Category {
+    @earlier[campaign][Int(category)] != 0 or @current[campaign][Int(category)] != 0
+  }
+
   Category.all.filter(category => {
     @earlier[campaign][Int(category)] != 0 or @current[campaign][Int(category)] != 0
   })
-}
-
-// What a campaign brought in during the rest of the earlier period, less refunds.
-pub fn earlier_rest_of(ledgers: [Ledger], campaign: Int) -> Int {
-  claim result
-    == ledgers.sum(ledger => income(in_campaign(ledger.entries.items(), campaign), :earlier_rest))
-
-  parallel.map(ledgers, ledger => earlier_rest_in(ledger, campaign)).sum()
-}
-
-fn earlier_rest_in(ledger: Ledger, campaign: Int) -> Int {
-  spec entries = ledger.entries.items()
-  claim result == income(in_campaign(entries, campaign), :earlier_rest)
-
-  var cents = 0
-  for at in 0..ledger.entries.count() {
-    invariant cents == income(in_campaign(entries[..at], campaign), :earlier_rest)
-
-    entry = ledger.entries.at(at)
-    if entry.campaign == campaign and entry.when == :earlier_rest { cents += entry.cents }
-  }
-
-  cents
 }
 
 // A group of ledgers gets a Breakdown of its own if it has this many entries for each campaign.

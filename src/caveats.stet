@@ -18,7 +18,7 @@ pub fn list(
 ) -> List<Text> {
   if books.coverage.is_empty() { return ["The file has no gifts or refunds."] }
   var notes = List<Text>()
-  if bridge.campaign is not none {
+  if bridge.subject is :campaign(_) {
     notes.push("A donor's step goes by all their giving, and the amounts by this campaign alone.")
   }
 
@@ -38,7 +38,7 @@ fn on_dates(
 ) -> List<Text> {
   var notes = List<Text>()
   if not comparison.is_finished {
-    rest = amount_text(bridge.campaign?.earlier_rest else coverage.earlier_rest)
+    rest = amount_text(bridge.earlier_rest())
     notes.push(
       "Both years stop at the same date. The rest of the earlier period brought in {rest}."
     )

@@ -5,8 +5,12 @@ import ./money { Cents }
 import ./steps { plain_sum }
 
 // Columns for vector code, with an item for each of the ledger's donors.
-pub data Donors { categories: List<Category>, earlier: List<Cents>, current: List<Cents> }
-  where earlier.size == categories.size, current.size == categories.size
+pub data Donors {
+  categories: List<Category>,
+  earlier: List<Cents>,
+  current: List<Cents>,
+  earlier_rest: Int = 0,  // What they all gave in the rest of the earlier period, less refunds.
+} where earlier.size == categories.size, current.size == categories.size
 
 // A category's step, worked out one donor at a time.
 pub spec fn Donors.count_in(self, wanted: Category) -> Int {
@@ -27,6 +31,7 @@ pub fn tally(ledger: Ledger) -> Donors {
   claim result.categories.size == ledger.donor_count()
   claim result.earlier.sum() == income(entries, :earlier)
   claim result.current.sum() == income(entries, :current)
+  claim result.earlier_rest == income(entries, :earlier_rest)
   claim every donor in 0..ledger.donor_count() {
     result.earlier[donor] == income_from(entries, donor, :earlier)
       and result.current[donor] == income_from(entries, donor, :current)
@@ -66,6 +71,7 @@ pub fn tally(ledger: Ledger) -> Donors {
   for at in 0..ledger.entries.count() {
     invariant earlier.sum() == income(entries[..at], :earlier)
     invariant current.sum() == income(entries[..at], :current)
+    invariant earlier_rest.sum() == income(entries[..at], :earlier_rest)
     invariant every donor in 0..count {
       earlier[donor] == income_from(entries[..at], donor, :earlier)
         and current[donor] == income_from(entries[..at], donor, :current)
@@ -81,7 +87,7 @@ pub fn tally(ledger: Ledger) -> Donors {
   }
 
   categories = categorize(earlier, current, overdue, earlier_rest, ledger.history)
-  Donors { categories, earlier, current }
+  Donors { categories, earlier, current, earlier_rest: earlier_rest.sum() }
 }
 
 simd fn categorize(
@@ -106,6 +112,7 @@ simd fn categorize(
 pub fn tally_campaign(ledger: Ledger, overall: [Category], campaign: Int) -> Donors {
   spec entries = ledger.entries.items()
   require not ledger.is_open(), overall.size == ledger.donor_count()
+  claim result.earlier_rest == income(in_campaign(entries, campaign), :earlier_rest)
   claim result.categories.size == ledger.donor_count()
   claim every donor in 0..ledger.donor_count() {
     result.earlier[donor] == income_from(in_campaign(entries, campaign), donor, :earlier)
@@ -118,7 +125,9 @@ pub fn tally_campaign(ledger: Ledger, overall: [Category], campaign: Int) -> Don
 
   count = ledger.donor_count()
   var earlier = List.filled(count, Cents(0)), current = List.filled(count, Cents(0))
+  var earlier_rest = 0
   for at in 0..ledger.entries.count() {
+    invariant earlier_rest == income(in_campaign(entries[..at], campaign), :earlier_rest)
     invariant every donor in 0..count {
       earlier[donor] == income_from(in_campaign(entries[..at], campaign), donor, :earlier)
         and current[donor] == income_from(in_campaign(entries[..at], campaign), donor, :current)
@@ -128,11 +137,12 @@ pub fn tally_campaign(ledger: Ledger, overall: [Category], campaign: Int) -> Don
     if entry.campaign != campaign { continue }
     if entry.when == :current { current[entry.donor] += entry.cents }
     if entry.when.is_earlier() { earlier[entry.donor] += entry.cents }
+    if entry.when == :earlier_rest { earlier_rest += entry.cents }
   }
 
   categories = List.filled_by(
     count,
     donor => category_in_campaign(overall[donor], earlier[donor], current[donor]),
   )
-  Donors { categories, earlier, current }
+  Donors { categories, earlier, current, earlier_rest }
 }

@@ -21,8 +21,8 @@ pub fn text(
     scope(comparison, bridge),
     steps_table(bridge),
   ]
-  if books.has_campaigns() and bridge.campaign is none {
-    sections.push(campaigns_table(books.campaigns, bridge.by_campaign))
+  if books.has_campaigns() and bridge.subject is :all_giving(by_campaign) {
+    sections.push(campaigns_table(books.campaigns, by_campaign))
   }
 
   if large is some(gifts) { sections.push(large_gifts_table(gifts)) }
@@ -69,10 +69,10 @@ fn without(who: Str, rest: Trend) -> Text {
 pub fn scope(comparison: Comparison, bridge: Bridge) -> Text {
   state = if comparison.is_finished { "" } else { " (unfinished)" }
   dates = "Earlier: {comparison.earlier}\nCurrent: {comparison.current}{state}\n"
-  campaign = bridge.campaign else return dates
+  :campaign(name) = bridge.subject else return dates
 
   // A table makes the name safe to print, in the same way as in the table of campaigns.
-  unicode.format_table([["Campaign: {campaign_label(campaign.name)}"]], []) + dates
+  unicode.format_table([["Campaign: {campaign_label(name)}"]], []) + dates
 }
 
 fn campaign_label(name: Str) -> Str {

@@ -102,7 +102,7 @@ fn read_section(
 
 // Returns none for a row that's in neither of the bridge's totals.
 fn totals_of(row: HashedRow, bridge: Bridge, comparison: Comparison) -> Totals? {
-  if bridge.campaign is some(campaign) and row.campaign != campaign.name.bytes { return none }
+  if bridge.subject is :campaign(name) and row.campaign != name.bytes { return none }
   if comparison.earlier.has(row.day) { return (row.cents, 0) }
   if comparison.current.has(row.day) { (0, row.cents) } else { none }
 }

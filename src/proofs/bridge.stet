@@ -1,4 +1,4 @@
-// Why the ledgers' parts add up to a bridge, for all the giving or for one campaign.
+// Why the ledgers' tallies add up to a bridge, for all the giving or for one campaign.
 part of bridge
 
 // A donor is only in another category than `overall` says if they have no money, or are offset.
@@ -52,56 +52,68 @@ proof fn same_lines(
   if size > 0 { same_lines(overall, categories, cents, wanted, size - 1) }
 }
 
-proof fn step_is_share(
-  step: Step,
-  category: Category,
-  parts: [Part],
-  ledgers: [Ledger],
-  overall: [Donors],
-  breakdown: Breakdown,
+// What `tally_campaign` says of its result.
+spec fn is_campaign_tally(
+  donors: Donors,
+  ledger: Ledger,
+  overall: [Category],
   campaign: Int,
-) {
-  require parts.size == ledgers.size == overall.size, 0 <= campaign < breakdown.earlier.size
-  require every at, part in parts {
-    part.is_share_of(ledgers[at], overall[at].categories, campaign)
-  }
-
-  require breakdown.has_shares(ledgers, overall, 0, ledgers.size)
-  require step.earlier == parts.sum(part => part.steps[Int(category)].earlier)
-  require step.current == parts.sum(part => part.steps[Int(category)].current)
-  claim is_share(step, category, breakdown.earlier[campaign], breakdown.current[campaign])
-
-  shares_add_up(category, parts, ledgers, overall, campaign, parts.size)
+) -> Bool {
+  entries = in_campaign(ledger.entries.items(), campaign)
+  keeps_categories(overall, donors.categories, donors.earlier)
+    and keeps_categories(overall, donors.categories, donors.current)
+    and (every donor, total in donors.earlier { total == income_from(entries, donor, :earlier) })
+    and (every donor, total in donors.current { total == income_from(entries, donor, :current) })
+    and donors.earlier_rest == income(entries, :earlier_rest)
 }
 
+// In the first `size` ledgers, each step of a campaign has what the donors in that line of the
+// whole report gave to it.
 proof fn shares_add_up(
-  category: Category,
-  parts: [Part],
   ledgers: [Ledger],
   overall: [Donors],
   campaign: Int,
+  tallies: [Donors],
   size: Int,
 ) {
-  require 0 <= size <= parts.size, parts.size == ledgers.size == overall.size
-  require every at, part in parts {
-    part.is_share_of(ledgers[at], overall[at].categories, campaign)
+  require 0 <= size <= tallies.size, tallies.size == ledgers.size == overall.size
+  require every at, donors in tallies {
+    is_campaign_tally(donors, ledgers[at], overall[at].categories, campaign)
   }
 
   decreases size
-  claim parts[..size].sum(part => part.steps[Int(category)].earlier) == line_for(category, own => {
-    range_list(0, size).sum(
-      at => share_of(ledgers[at].entries.items(), overall[at].categories, campaign, own, :earlier)
-    )
-  })
+  claim every category: Category {
+    tallies[..size].sum(donors => donors.earlier_in(category)) == line_for(category, own => {
+      range_list(0, size).sum(
+        at => share_of(ledgers[at].entries.items(), overall[at].categories, campaign, own, :earlier)
+      )
+    })
+  }
 
-  claim parts[..size].sum(part => part.steps[Int(category)].current) == line_for(category, own => {
-    range_list(0, size).sum(
-      at => share_of(ledgers[at].entries.items(), overall[at].categories, campaign, own, :current)
-    )
-  })
+  claim every category: Category {
+    tallies[..size].sum(donors => donors.current_in(category)) == line_for(category, own => {
+      range_list(0, size).sum(
+        at => share_of(ledgers[at].entries.items(), overall[at].categories, campaign, own, :current)
+      )
+    })
+  }
 
-  if size > 0 {
-    shares_add_up(category, parts, ledgers, overall, campaign, size - 1)
+  claim tallies[..size].sum(donors => donors.earlier_rest) == ledgers[..size].sum(
+    ledger => income(in_campaign(ledger.entries.items(), campaign), :earlier_rest)
+  )
+
+  if size == 0 { return }
+  shares_add_up(ledgers, overall, campaign, tallies, size - 1)
+  (entries, whole, last) =
+    (ledgers[size - 1].entries.items(), overall[size - 1].categories, tallies[size - 1])
+  prove every category: Category {
+    last.earlier_in(category)
+        == line_for(category, own => share_of(entries, whole, campaign, own, :earlier))
+      and last.current_in(category)
+        == line_for(category, own => share_of(entries, whole, campaign, own, :current))
+  } by {
+    sum_is_share(entries, :earlier, campaign, whole, last.categories, last.earlier, category)
+    sum_is_share(entries, :current, campaign, whole, last.categories, last.current, category)
   }
 }
 
@@ -111,48 +123,27 @@ proof fn lines_add_up(steps: Steps, earlier: Shares, current: Shares) {
   claim steps.sum(step => step.current) == current.sum()
 }
 
-proof fn totals_match(parts: [Part], tallies: [Donors]) {
+proof fn totals_match(parts: [Steps], tallies: [Donors]) {
   require parts.size == tallies.size
-  require every at, part in parts { part.adds_up() and part.donors == tallies[at] }
-  claim parts.sum(part => part.steps.sum(step => step.earlier))
+  require every at, part in parts { are_steps_of(part, tallies[at]) }
+  claim parts.sum(part => part.sum(step => step.earlier))
     == tallies.sum(donors => donors.earlier.sum())
-  claim parts.sum(part => part.steps.sum(step => step.current))
+  claim parts.sum(part => part.sum(step => step.current))
     == tallies.sum(donors => donors.current.sum())
+  claim parts.sum(part => part.sum(step => step.donors))
+    == tallies.sum(donors => donors.categories.size)
 }
 
-proof fn totals_add_up(parts: [Part], ledgers: [Ledger]) {
-  require parts.size == ledgers.size, every at, part in parts { part.is_of(ledgers[at]) }
-  claim parts.sum(part => part.steps.sum(step => step.earlier))
-    == ledgers.sum(ledger => income(ledger.entries.items(), :earlier))
-  claim parts.sum(part => part.steps.sum(step => step.current))
-    == ledgers.sum(ledger => income(ledger.entries.items(), :current))
-  claim parts.sum(part => part.steps.sum(step => step.donors))
-    == ledgers.sum(ledger => ledger.donor_count())
-
-  same_terms(
-    parts,
-    ledgers,
-    part => part.steps.sum(step => step.earlier),
-    ledger => income(ledger.entries.items(), :earlier),
-  )
-  same_terms(
-    parts,
-    ledgers,
-    part => part.steps.sum(step => step.current),
-    ledger => income(ledger.entries.items(), :current),
-  )
-}
-
-proof fn step_matches(step: Step, category: Category, parts: [Part], tallies: [Donors]) {
+proof fn step_matches(step: Step, category: Category, parts: [Steps], tallies: [Donors]) {
   require parts.size == tallies.size
-  require every at, part in parts { part.adds_up() and part.donors == tallies[at] }
-  require step.donors == parts.sum(part => part.steps[Int(category)].donors)
-  require step.earlier == parts.sum(part => part.steps[Int(category)].earlier)
-  require step.current == parts.sum(part => part.steps[Int(category)].current)
+  require every at, part in parts { are_steps_of(part, tallies[at]) }
+  require step.donors == parts.sum(part => part[Int(category)].donors)
+  require step.earlier == parts.sum(part => part[Int(category)].earlier)
+  require step.current == parts.sum(part => part[Int(category)].current)
   claim is_plain_step(step, category, tallies)
 
   prove every at, part in parts {
-    own = part.steps[Int(category)]
+    own = part[Int(category)]
     own.donors == tallies[at].count_in(category)
       and own.earlier == tallies[at].earlier_in(category)
       and own.current == tallies[at].current_in(category)
@@ -162,45 +153,66 @@ proof fn step_matches(step: Step, category: Category, parts: [Part], tallies: [D
   same_terms(
     parts,
     tallies,
-    part => part.steps[Int(category)].donors,
+    part => part[Int(category)].donors,
     donors => donors.count_in(category),
   )
   same_terms(
     parts,
     tallies,
-    part => part.steps[Int(category)].earlier,
+    part => part[Int(category)].earlier,
     donors => donors.earlier_in(category),
   )
   same_terms(
     parts,
     tallies,
-    part => part.steps[Int(category)].current,
+    part => part[Int(category)].current,
     donors => donors.current_in(category),
   )
 }
 
-proof fn step_adds_up(
-  step: Step,
-  category: Category,
-  parts: [Part],
-  ledgers: [Ledger],
-  tallies: [Donors],
-) {
-  require parts.size == ledgers.size == tallies.size
-  require every at, part in parts { part.is_of(ledgers[at]) and part.donors == tallies[at] }
-  require step.earlier == parts.sum(part => part.steps[Int(category)].earlier)
-  require step.current == parts.sum(part => part.steps[Int(category)].current)
-  claim is_step(step, category, ledgers, tallies)
+// What `tally` says of its totals.
+spec fn is_tally(donors: Donors, ledger: Ledger) -> Bool {
+  entries = ledger.entries.items()
+  donors.categories.size == ledger.donor_count()
+    and (every donor, total in donors.earlier { total == income_from(entries, donor, :earlier) })
+    and (every donor, total in donors.current { total == income_from(entries, donor, :current) })
+    and donors.earlier.sum() == income(entries, :earlier)
+    and donors.current.sum() == income(entries, :current)
+    and donors.earlier_rest == income(entries, :earlier_rest)
+}
 
-  positions = range_list(0, ledgers.size)
-  prove every at, part in parts {
-    is_ledger_step(part.steps[Int(category)], category, ledgers[at], tallies[at])
+// In the first `size` ledgers, the donors' totals come to the same as the entries, in each category
+// too.
+proof fn tallies_add_up(ledgers: [Ledger], tallies: [Donors], size: Int) {
+  require 0 <= size <= tallies.size, tallies.size == ledgers.size
+  require every at, donors in tallies { is_tally(donors, ledgers[at]) }
+  decreases size
+  claim tallies[..size].sum(donors => donors.categories.size)
+    == ledgers[..size].sum(ledger => ledger.donor_count())
+  claim tallies[..size].sum(donors => donors.earlier.sum())
+    == ledgers[..size].sum(ledger => income(ledger.entries.items(), :earlier))
+  claim tallies[..size].sum(donors => donors.current.sum())
+    == ledgers[..size].sum(ledger => income(ledger.entries.items(), :current))
+  claim tallies[..size].sum(donors => donors.earlier_rest)
+    == ledgers[..size].sum(ledger => income(ledger.entries.items(), :earlier_rest))
+  claim every category: Category {
+    tallies[..size].sum(donors => donors.earlier_in(category))
+        == range_list(0, size).sum(at => given(ledgers[at], tallies[at], category, :earlier))
+      and tallies[..size].sum(donors => donors.current_in(category))
+        == range_list(0, size).sum(at => given(ledgers[at], tallies[at], category, :current))
   }
 
-  prove parts.map(part => part.steps[Int(category)].earlier)
-    == positions.map(at => given(ledgers[at], tallies[at], category, :earlier))
-  prove parts.map(part => part.steps[Int(category)].current)
-    == positions.map(at => given(ledgers[at], tallies[at], category, :current))
+  if size == 0 { return }
+  tallies_add_up(ledgers, tallies, size - 1)
+  (ledger, last) = (ledgers[size - 1], tallies[size - 1])
+  (entries, count) = (ledger.entries.items(), last.categories.size)
+  prove every category: Category {
+    last.earlier_in(category) == given(ledger, last, category, :earlier)
+      and last.current_in(category) == given(ledger, last, category, :current)
+  } by {
+    sum_by_donor(entries, :earlier, last.categories, last.earlier, category, count)
+    sum_by_donor(entries, :current, last.categories, last.current, category, count)
+  }
 }
 
 proof fn sum_of_nothing(categories: [Category], cents: [Cents], wanted: Category, size: Int) {
