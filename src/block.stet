@@ -218,10 +218,9 @@ pub simd fn Block.coverage(self, calendar: Calendar, today: Day) -> Coverage {
 
   simd512.enable()
   (never_first, never_last) = (i32(after_all), i32(coverage.before_all))
-  rest = calendar.earlier_rest
   var first = never_first, last = never_last
   var last_so_far = never_last, last_before_today = never_last
-  var turnover = 0, earlier_rest = 0, rows_after: i32 = 0
+  var turnover = 0, rows_after: i32 = 0
   for at in 0..@count {
     (day, cents) = (i32.wrap(@days[at]), @cents[at])
     counted_day = if cents != 0 { day } else { never_last }
@@ -231,7 +230,6 @@ pub simd fn Block.coverage(self, calendar: Calendar, today: Day) -> Coverage {
     last_before_today =
       max(last_before_today, if day < i32(today) { counted_day } else { never_last })
     turnover += Int(cents).abs()
-    earlier_rest += Int(if (i32(rest.first) <= day) & (day <= i32(rest.last)) { cents } else { 0 })
     rows_after += if counted_day > i32(calendar.current.last) { 1 } else { 0 }
   }
 
@@ -242,14 +240,5 @@ pub simd fn Block.coverage(self, calendar: Calendar, today: Day) -> Coverage {
       max(previous, if (@cents[at] != 0) & (day < last_before_today) { day } else { never_last })
   }
 
-  Coverage {
-    first,
-    last,
-    last_so_far,
-    last_before_today,
-    previous,
-    turnover,
-    earlier_rest,
-    rows_after,
-  }
+  Coverage { first, last, last_so_far, last_before_today, previous, turnover, rows_after }
 }

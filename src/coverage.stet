@@ -14,7 +14,6 @@ pub data Coverage {
   last_before_today: Day = before_all,
   previous: Day = before_all,  // The latest date before that one.
   turnover: Cents = 0,  // Gifts plus refunds. No total of any of the rows can be further from 0.
-  earlier_rest: Cents = 0,
   rows_after: Size = 0,  // How many rows come after the current span.
 } where previous < last_before_today or previous == last_before_today == before_all
 
@@ -25,7 +24,6 @@ pub fn Coverage.of_row(day: Day, cents: Cents, calendar: Calendar, today: Day) -
     last_so_far: if day <= today { day } else { before_all },
     last_before_today: if day < today { day } else { before_all },
     turnover: cents.abs(),
-    earlier_rest: if calendar.earlier_rest.has(day) { cents } else { 0 },
     rows_after: Int(day > calendar.current.last),
   }
 }
@@ -46,7 +44,6 @@ pub fn Coverage.add(edit self, more: Coverage) {
   latest = max(@last_before_today, more.last_before_today)
   (@last_before_today, @previous) =
     (latest, max(@last_other_than(latest), more.last_other_than(latest)))
-  @earlier_rest += more.earlier_rest
   @rows_after += more.rows_after
 }
 
