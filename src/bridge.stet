@@ -158,7 +158,7 @@ fn Bridge.of(take donors: List<Donors>, take subject: Subject) -> Bridge {
   }
 }
 
-// The whole report has one line for those who have nothing on the whole, which is `offset` here.
+// The whole bridge has the shares of those who are `canceled_elsewhere` under `inactive`.
 spec fn is_share(step: Step, category: Category, earlier: Shares, current: Shares) -> Bool {
   step.earlier == line_for(category, own => earlier[Int(own)])
     and step.current == line_for(category, own => current[Int(own)])
@@ -167,7 +167,7 @@ spec fn is_share(step: Step, category: Category, earlier: Shares, current: Share
 spec fn line_for(category: Category, share: fn(Category) -> Int) -> Int {
   match category {
     :inactive => 0
-    :offset => share(:offset) + share(:inactive)
+    :canceled_elsewhere => share(:canceled_elsewhere) + share(:inactive)
     else => share(category)
   }
 }

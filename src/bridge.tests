@@ -57,7 +57,7 @@ test "one campaign's bridge matches the plain version" (rows: List<Row>, questio
     and bridge.current == question.current(own_rows)
   expect bridge.earlier_rest() == question.whole_earlier_period(own_rows) - bridge.earlier
   for category in Category.all.filter(category => category != :inactive) {
-    overall = if category == :offset { "inactive" } else { category.name }
+    overall = if category == :canceled_elsewhere { "inactive" } else { category.name }
     members = model.by_donor(rows)
       .filter(own => question.category(own) == overall)
       .map(own => model.given_to(appeal, own))
@@ -76,5 +76,5 @@ test "a gift that's refunded under another campaign has a step in both" {
   gifts.add(2025_03_02, "ann", "", -500)
   (name, cents) = each(("Food", 500), ("", -500))
   bridge = build_for_campaign(gifts.books(helpers.whole_2025()), name) else panic("it's listed")
-  expect bridge.steps[Int(Category.offset)] == Step { donors: 1, current: cents }
+  expect bridge.steps[Int(Category.canceled_elsewhere)] == Step { donors: 1, current: cents }
 }

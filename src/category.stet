@@ -1,20 +1,27 @@
 // Decides what kind of donor somebody is in one comparison.
 import ./money { Cents }
 
-// In the order of the bridge's steps.
-pub table Category | label: Str {
-  new              | "New"
-  returning        | "Returning"
-  increased        | "Gave more"
-  unchanged        | "Gave the same"
-  reduced          | "Gave less"
-  lapsed           | "Lapsed"
-  not_overdue      | "Not overdue yet"
-  refunded_later   | "Refunded later"
-  refunds_only     | "Refunds only"
-  anonymous        | "Anonymous"
-  offset           | "Nothing in either"  // Inactive on the whole, but not in the chosen campaign.
-  inactive         | "Nothing in either"
+// In the order of the bridge's steps. The `inactive` have a total of zero in both spans, and aren't
+// counted. Those who are `canceled_elsewhere` have money in one campaign, but their gifts and
+// refunds in others cancel it out. So that category only appears within a campaign.
+pub table Category   | label: Str {
+  new                | "New"
+  returning          | "Returning"
+  increased          | "Gave more"
+  unchanged          | "Gave the same"
+  reduced            | "Gave less"
+  lapsed             | "Lapsed"
+  not_overdue        | "Not overdue yet"
+  refunded_later     | "Refunded later"
+  refunds_only       | "Refunds only"
+  anonymous          | "Anonymous"
+  canceled_elsewhere | "Nothing in either"
+  inactive           | "(never shown)"
+}
+
+// The category that a campaign shows its money from such a donor under.
+pub fn Category.within_campaign(self) -> Category {
+  if self == :inactive { :canceled_elsewhere } else { self }
 }
 
 // What was known of a donor when the current period began.
@@ -72,14 +79,14 @@ pub inline fn category_of(
 
 // Where a report on one campaign counts a donor, given their two totals for that campaign.
 pub fn category_in_campaign(overall: Category, earlier: Cents, current: Cents) -> Category {
-  // Just those with money in the campaign are counted, each under the label that they have overall.
+  // Just those with money in the campaign are counted. They keep the category that they have
+  // overall, unless that has no step, since the campaign's steps have to add up.
   claim (result == :inactive) == (earlier == 0 and current == 0)
-  claim result == :inactive or result.label == overall.label
+  claim result == :inactive
+    or result == overall
+    or (overall == :inactive and result == :canceled_elsewhere)
 
-  if earlier == 0 and current == 0 { return :inactive }
-
-  // A gift to one campaign may be refunded under another, and the campaign's steps have to add up.
-  if overall == :inactive { :offset } else { overall }
+  if earlier == 0 and current == 0 { :inactive } else { overall.within_campaign() }
 }
 
 // Whoever has lapsed so far still has once the period is over, if they have no more rows. All of

@@ -1,6 +1,6 @@
 test "a step's word is its label, and all is every step that a report can have" {
-  expect steps_named("all").has(:offset)  // It has no word of its own.
-  steps = steps_named("all").filter(step => step != :offset)
+  expect steps_named("all").has(:canceled_elsewhere)  // It has no word of its own.
+  steps = steps_named("all").filter(step => step != :canceled_elsewhere)
   expect steps.size == 10 and not steps.has(:inactive)
   words = steps.map(step => step.label.lower_ascii().replace(" ", "-"))
   expect steps_named(words.join(",")) == steps

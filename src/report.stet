@@ -126,7 +126,8 @@ fn campaigns_table(names: [Text], breakdown: Breakdown) -> Text {
 
     rows.push(amounts_row(campaign_label(names[campaign]), earlier.sum(), current.sum()))
     for category in shown {
-      rows.push(amounts_row("  {category.label}", earlier[Int(category)], current[Int(category)]))
+      label = category.within_campaign().label
+      rows.push(amounts_row("  {label}", earlier[Int(category)], current[Int(category)]))
     }
   }
 

@@ -52,8 +52,8 @@ spec fn Line.is_from(self, bridge: Bridge) -> Bool {
 fn is_shown(category: Category, step: Step) -> Bool {
   match category {
     :new | :returning | :increased | :reduced | :lapsed => true
-    :unchanged | :not_overdue | :refunded_later | :refunds_only | :anonymous | :offset =>
-      step.donors > 0
+    :unchanged | :not_overdue | :refunded_later | :refunds_only | :anonymous
+      | :canceled_elsewhere => step.donors > 0
     :inactive => false
   }
 }

@@ -175,7 +175,8 @@ test "the printed list is that of the plain version" (
   steps: List<Category>,
 ) with scenarios {
   rows = with_crowd(gifts, question, crowd)
-  labels = steps.filter(step => step is not :inactive | :offset).map(step => Text(step.label))
+  labels =
+    steps.filter(step => step is not :inactive | :canceled_elsewhere).map(step => Text(step.label))
   words = labels.join(",").lower_ascii().replace(" ", "-")
   everyone = question.donor_list(rows)
   with_tool(() => {

@@ -1,13 +1,15 @@
 // Why the ledgers' tallies add up to a bridge, for all the giving or for one campaign.
 part of bridge
 
-// A donor is only in another category than `overall` says if they have no money, or are offset.
+// A donor is only in another category than `overall` says if they have no money, or are inactive
+// there.
 spec fn keeps_categories(overall: [Category], categories: [Category], cents: [Cents]) -> Bool {
   overall.size == categories.size == cents.size and every donor, category in categories {
     if category == :inactive {
       cents[donor] == 0
     } else {
-      category == if overall[donor] == :inactive { Category.offset } else { overall[donor] }
+      category
+        == if overall[donor] == :inactive { Category.canceled_elsewhere } else { overall[donor] }
     }
   }
 }
