@@ -1,7 +1,6 @@
 // Says what a comparison leaves out, and where the file may not go far enough.
 import time { Date }
-import ./books { Books }
-import ./bridge { Bridge }
+import ./analysis { Analysis }
 import ./category { Category }
 import ./coverage { Coverage, before_all }
 import ./money { amount_text }
@@ -10,19 +9,15 @@ import ./period { Comparison, date_of }
 // A last date that's more days than this after all the others may have been mistyped.
 const max_gap_days = 30
 
-pub fn list(
-  books: Books,
-  comparison: Comparison,
-  bridge: Bridge,
-  is_as_of_given: Bool,
-) -> List<Text> {
+pub fn list(analysis: Analysis) -> List<Text> {
+  Analysis { books, bridge, .. } = analysis
   if books.coverage.is_empty() { return ["The file has no gifts or refunds."] }
   var notes = List<Text>()
   if bridge.subject is :campaign(_) {
     notes.push("A donor's step goes by all their giving, and the amounts by this campaign alone.")
   }
 
-  notes.append(on_dates(books.coverage, comparison, bridge, is_as_of_given))
+  notes.append(on_dates(analysis))
   if books.may_miss_types {
     notes.push("No column is called just 'type', so only negative amounts count as refunds.")
   }
@@ -30,12 +25,9 @@ pub fn list(
   notes
 }
 
-fn on_dates(
-  coverage: Coverage,
-  comparison: Comparison,
-  bridge: Bridge,
-  is_as_of_given: Bool,
-) -> List<Text> {
+fn on_dates(analysis: Analysis) -> List<Text> {
+  Analysis { books, comparison, bridge, is_as_of_given } = analysis
+  coverage = books.coverage
   var notes = List<Text>()
   if not comparison.is_finished {
     rest = amount_text(bridge.earlier_rest())

@@ -6,6 +6,7 @@ import system
 import time { Date }
 import unix { Stderr }
 import zone
+import ./analysis { Analysis }
 import ./books { Books }
 import ./bridge { Bridge }
 import ./calendar { Calendar }
@@ -129,6 +130,11 @@ fn likely_last_day(sample: [Day], today: Date) -> Day? {
   sample.filter(day => day < day_of(today)).max()
 }
 
+fn analyze(take books: Books, comparison: Comparison, options: Options) -> Analysis {
+  built = build_bridge(books, options.campaign)
+  Analysis { books, comparison, bridge: built, is_as_of_given: options.as_of is not none }
+}
+
 fn build_bridge(books: Books, campaign: cli.AnyText?) -> Bridge {
   name = campaign?.text() else return bridge.build(books)
   bridge.build_for_campaign(books, name) else fail Failure {
@@ -152,17 +158,17 @@ fn run(options: Options) {
 fn print_report(options: Options) {
   (file, books, comparison) = read_books(options)
   drop(file)  // It may hold all that came through a pipe.
-  built = build_bridge(books, options.campaign)
-  large = large_gifts.find(books.ledgers, built, options.large)
-  output = report.text(books, comparison, built, large, is_as_of_given: options.as_of is not none)
+  analysis = analyze(books, comparison, options)
+  large = large_gifts.find(analysis.books.ledgers, analysis.bridge, options.large)
+  output = report.text(analysis, large)
   io.with_stdout(add => add(output)) catch e { fail incomplete(e) }
 }
 
 fn print_donors(options: Options, steps: [Category]) {
   // Nothing of the list is written until its dates and all of its notes have been.
   claim before io.with_stdout(_) {
-    any report.scope(_, _) returned dates {
-      any report.notes(_, _, _, _) returned sentences {
+    any report.scope(_) returned dates {
+      any report.notes(_) returned sentences {
         any Stderr.write(bytes) returned answer {
           answer == :done and bytes == (dates + sentences).bytes
         }
@@ -174,14 +180,13 @@ fn print_donors(options: Options, steps: [Category]) {
   claim never uses Stdout except [io.with_stdout]
 
   (file, books, comparison) = read_books(options)
-  built = build_bridge(books, options.campaign)
-  found = with_export(() => second_reading.find_lifetimes(file, books, built, comparison, steps))
+  analysis = analyze(books, comparison, options)
+  found = with_export(() => second_reading.find_lifetimes(file, analysis, steps))
   drop(file)
-  list = Listing.of(books, built, steps, found)
+  list = Listing.of(analysis.books, analysis.bridge, steps, found)
 
   // The notes go first, so that they aren't lost if the list's reader stops early.
-  notes = report.notes(books, comparison, built, is_as_of_given: options.as_of is not none)
-  write_stderr(report.scope(comparison, built) + notes)
+  write_stderr(report.scope(analysis) + report.notes(analysis))
   io.with_stdout(add => list.write(add)) catch e { fail incomplete(e) }
 }
 

@@ -1,38 +1,27 @@
 // Writes the bridge out for people to read.
 import unicode
-import ./books { Books }
+import ./analysis { Analysis }
 import ./bridge { Bridge }
 import ./campaigns { Breakdown }
 import ./caveats
 import ./large_gifts { LargeGifts, Trend }
 import ./money { amount_text, change_text, percent_text }
-import ./period { Comparison }
 import ./waterfall
 
-pub fn text(
-  books: Books,
-  comparison: Comparison,
-  bridge: Bridge,
-  large: LargeGifts?,
-  is_as_of_given: Bool,
-) -> Text {
-  var sections: List<Text> = [
-    headline(bridge, large),
-    scope(comparison, bridge),
-    steps_table(bridge),
-  ]
+pub fn text(analysis: Analysis, large: LargeGifts?) -> Text {
+  Analysis { books, bridge, .. } = analysis
+  var sections: List<Text> = [headline(bridge, large), scope(analysis), steps_table(bridge)]
   if books.has_campaigns() and bridge.subject is :all_giving(by_campaign) {
     sections.push(campaigns_table(books.campaigns, by_campaign))
   }
 
   if large is some(gifts) { sections.push(large_gifts_table(gifts)) }
-  sections.push(notes(books, comparison, bridge, is_as_of_given))
+  sections.push(notes(analysis))
   sections.join("\n")
 }
 
-pub fn notes(books: Books, comparison: Comparison, bridge: Bridge, is_as_of_given: Bool) -> Text {
-  sentences = caveats.list(books, comparison, bridge, is_as_of_given)
-  sentences.map(note => "- {note}\n").join("")
+pub fn notes(analysis: Analysis) -> Text {
+  caveats.list(analysis).map(note => "- {note}\n").join("")
 }
 
 fn headline(bridge: Bridge, large: LargeGifts?) -> Text {
@@ -66,7 +55,8 @@ fn without(who: Str, rest: Trend) -> Text {
 }
 
 // The lines that say which campaign and dates the figures are for.
-pub fn scope(comparison: Comparison, bridge: Bridge) -> Text {
+pub fn scope(analysis: Analysis) -> Text {
+  Analysis { comparison, bridge, .. } = analysis
   state = if comparison.is_finished { "" } else { " (unfinished)" }
   dates = "Earlier: {comparison.earlier}\nCurrent: {comparison.current}{state}\n"
   :campaign(name) = bridge.subject else return dates

@@ -4,25 +4,20 @@
 // nothing has to be kept here for anyone else, however long the history is.
 import cores
 import parallel
-import ./books { Books, ledger_count, ledger_for }
-import ./bridge { Bridge }
+import ./analysis { Analysis }
+import ./books { ledger_count, ledger_for }
 import ./category { Category }
 import ./lifetime { Lifetime }
 import ./money { Cents }
-import ./period { Comparison, day_of }
+import ./period { day_of }
 import ./export { Export }
 import ./lifetime_table { LifetimeTable, RowBatch }
 import ./row_by_row { HashedRow }
 import ./sections { Section }
 
 // Returns a list for each ledger, with an item for each donor. It's empty for those in other steps.
-pub fn find_lifetimes(
-  file: Export,
-  books: Books,
-  bridge: Bridge,
-  comparison: Comparison,
-  steps: [Category],
-) -> List<List<Lifetime>> {
+pub fn find_lifetimes(file: Export, analysis: Analysis, steps: [Category]) -> List<List<Lifetime>> {
+  Analysis { books, bridge, .. } = analysis
   var tables = parallel.filled_by(ledger_count, ledger => {
     names = books.ledgers[ledger].donor_names()
     categories = bridge.donors[ledger].categories
@@ -34,7 +29,7 @@ pub fn find_lifetimes(
       file.sections(),
       :any_order,
       Map<Totals, List<Lifetime>>(),
-      section => read_section(file, section, bridge, comparison, steps.has(:anonymous)),
+      section => read_section(file, section, analysis, steps.has(:anonymous)),
       (edit by_totals, take rows) => {
         for (totals, lifetime) in take rows { by_totals.get_or_insert(totals, []).push(lifetime) }
       },
@@ -79,17 +74,16 @@ LockedTable is Tables {
 fn read_section(
   file: Export,
   section: Section,
-  bridge: Bridge,
-  comparison: Comparison,
+  analysis: Analysis,
   wants_anonymous: Bool,
 ) -> List<(Totals, Lifetime)> {
-  as_of = day_of(comparison.as_of)
+  as_of = day_of(analysis.comparison.as_of)
   var batches = [RowBatch(); ledger_count], anonymous = List<(Totals, Lifetime)>()
   file.reread(section, row => {
     if row.day > as_of { return }
     if not row.donor.is_empty() {
       batches[ledger_for(row.hash)].add(row)
-    } else if wants_anonymous and totals_of(row, bridge, comparison) is some(totals) {
+    } else if wants_anonymous and totals_of(row, analysis) is some(totals) {
       var lifetime = Lifetime()
       lifetime.add(row.day, row.cents, row.campaign)
       anonymous.push((totals, lifetime))
@@ -101,7 +95,8 @@ fn read_section(
 }
 
 // Returns none for a row that's in neither of the bridge's totals.
-fn totals_of(row: HashedRow, bridge: Bridge, comparison: Comparison) -> Totals? {
+fn totals_of(row: HashedRow, analysis: Analysis) -> Totals? {
+  Analysis { comparison, bridge, .. } = analysis
   if bridge.subject is :campaign(name) and row.campaign != name.bytes { return none }
   if comparison.earlier.has(row.day) { return (row.cents, 0) }
   if comparison.current.has(row.day) { (0, row.cents) } else { none }

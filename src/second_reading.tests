@@ -1,21 +1,21 @@
 import io
 import system { FakeDisk }
+import ./books { Books }
+import ./bridge
 import ./helpers { in_memory, mid_june, on_disk, read_export }
 import ./members { steps_named }
 import ./sections { SectionBytes, glimpse_bytes }
+
+fn analysis_of(books: Books) -> Analysis {
+  Analysis { books, comparison: mid_june(), bridge: bridge.build(books), is_as_of_given: true }
+}
 
 // Each lifetime that isn't empty, as "donor cents first last amount campaign", sorted.
 fn found_in(rows: Str, steps: Str = "all", section_bytes: SectionBytes = 100) -> List<Text> {
   text = "date,donor,amount,campaign\n{rows}"
   (file, read) = read_export(in_memory(text), mid_june(), section_bytes)
   var lines = List<Text>()
-  for ledger, lifetimes in find_lifetimes(
-    file,
-    read,
-    bridge.build(read),
-    mid_june(),
-    steps_named(steps),
-  ) {
+  for ledger, lifetimes in find_lifetimes(file, analysis_of(read), steps_named(steps)) {
     for donor, lifetime in lifetimes {
       if lifetime.is_empty() { continue }
       gifts = lifetime.giving.map(giving => {
@@ -84,11 +84,8 @@ test "a file that's rewritten between the two readings is refused"
   (file, read) = read_export(on_disk(text), mid_june())
   (before, after) = each(("ann,5", "ann,x"), ("ann", "bob"), (",7", ",8"), ("3,,7", "3,,8"))
   io.open_to_write("gifts.csv").write_at(0, text.replace(before, after))
-  expect find_lifetimes(
-    file,
-    read,
-    bridge.build(read),
-    mid_june(),
-    steps_named("all"),
-  ) fails io.Error { reason: :changed, .. }
+  expect find_lifetimes(file, analysis_of(read), steps_named("all")) fails io.Error {
+    reason: :changed,
+    ..,
+  }
 }
