@@ -7,12 +7,9 @@ import ./donors { Donors }
 import ./ledger { Ledger }
 import ./money { max_cents }
 import ./weights {
-  count_from, current_below, donors_between, earlier_below, median_weight, split_at, weight,
-  weights_of,
+  count_from, current_below, donors_between, earlier_below, large_limit, median_weight, split_at,
+  weight, weights_of,
 }
-
-// A large donor gave at least this many times as much as the median donor.
-pub const large_multiple = 10
 
 // Two changes that are this many percentage points apart tell different stories.
 const distorting_points = 5
@@ -120,7 +117,7 @@ pub fn find(ledgers: [Ledger], bridge: Bridge, max_donors: Size) -> LargeGifts? 
   }
 
   if max_donors == 0 { return none }
-  least = large_multiple * try median_weight(bridge.donors)
+  least = try large_limit(bridge.donors)
   var few = set_aside(ledgers, bridge, Ranking { least, measure: :size }, max_donors)
   if few.donors.is_empty() {
     proof nobody_is_large(bridge.donors, least)

@@ -4,12 +4,11 @@ import ./books { Books }
 import ./bridge { Bridge }
 import ./category { Category }
 import ./donors { Donors }
-import ./large_gifts { large_multiple }
 import ./lifetime { Lifetime }
 import ./members { Member, members_of }
 import ./money { plain_amount_text }
 import ./period { date_of }
-import ./weights { median_weight, weight }
+import ./weights { is_large, large_limit }
 
 const header = "donor,step,earlier,current,change,large,lifetime,first_gift,last_gift,last_amount,last_campaign\n"
 
@@ -46,10 +45,10 @@ pub fn Listing.of(
         == bridge.steps[Int(step)].current - bridge.steps[Int(step)].earlier
   }
 
-  median = median_weight(bridge.donors)
+  limit = large_limit(bridge.donors)
   sheets = parallel.filled_by(bridge.donors.size, ledger => {
     names = books.ledgers[ledger].donor_names()
-    sheet_of(ledger, bridge.donors[ledger], steps, names, lifetimes[ledger], median)
+    sheet_of(ledger, bridge.donors[ledger], steps, names, lifetimes[ledger], limit)
   })
 
   drop(lifetimes)
@@ -90,10 +89,6 @@ pub fn Listing.write<E>(self, add: fn([u8]) fails E) {
   for line in @lines { add(@texts[line.ledger].bytes[line.start..line.end]) }
 }
 
-fn is_large(own: Int, median: Int?) -> Bool {
-  median is some(usual) and own >= large_multiple * usual
-}
-
 // One ledger's rows.
 data Sheet { lines: List<Line>, text: Text }
 
@@ -119,14 +114,15 @@ fn sheet_of(
   steps: [Category],
   names: [Str],
   lifetimes: [Lifetime],
-  median: Int?,
+  limit: Int?,
 ) -> Sheet {
   claim result.is_of(ledger, donors, steps)
 
   chosen = members_of(donors, steps)
   var draft = "", lines = List<Line>()
   for member in chosen {
-    (start, large) = (draft.size, is_large(weight(donors, member.donor), median))
+    start = draft.size
+    large = limit is some(least) and is_large(donors, member.donor, least)
     add_row(edit draft, names[member.donor], member, large, lifetimes[member.donor])
     lines.push(Line { ledger, member, start, end: draft.size })
   }

@@ -1,4 +1,4 @@
-// Says how large each donor is, finds the median, and adds up the donors who aren't large.
+// Says how large each donor is, decides from the median who counts as large, and adds up the rest.
 import parallel
 import sorted/numbers
 import ./donors { Donors }
@@ -85,10 +85,19 @@ pub proof fn all_are_below(tallies: [Donors], limit: Int) {
   }
 }
 
+// A large donor gave at least this many times as much as the median donor.
+const large_multiple = 10
+
+// Returns the least weight that makes a donor large, or none if nobody has any.
+pub fn large_limit(tallies: [Donors]) -> Int? { large_multiple * try median_weight(tallies) }
+
+pub inline fn is_large(donors: Donors, donor: Int, limit: Int) -> Bool {
+  weight(donors, donor) >= limit
+}
+
 // How many donors are large, and what all the others gave.
 pub data Split { large_count: Int = 0, earlier: Int = 0, current: Int = 0 }
 
-// A donor is large if their weight is at least `limit`.
 pub fn split_at(tallies: [Donors], limit: Int) -> Split {
   claim result.large_count == count_from(tallies, limit)
   claim result.earlier == earlier_below(tallies, limit)
@@ -109,7 +118,7 @@ fn split_ledger(donors: Donors, limit: Int) -> Split {
 
   var split = Split {}
   for donor in 0..donors.categories.size {
-    if weight(donors, donor) >= limit {
+    if is_large(donors, donor, limit) {
       split.large_count += 1
     } else {
       split.earlier += donors.earlier[donor]
