@@ -235,6 +235,7 @@ fn steps_of(donors: Donors) -> Steps {
       donors.earlier_in(category) == 0 and donors.current_in(category) == 0
     }
   } by {
+    // Each earlier total in such a category is 0, so their sum is.
     sum_of_nothing(donors.categories, donors.earlier, category, donors.categories.size)
 
     // The same goes for the current totals.
