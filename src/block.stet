@@ -5,10 +5,10 @@ import ./calendar { Calendar, When }
 import ./columns { Cell, Column, RowCount, ShortCents, Word, block_rows, odd, text_of }
 import ./coverage { Coverage, after_all }
 import ./entries { Gift, is_gift_of, is_small, pack }
-import ./plain_reader { Layout }
 import ./hashing { hashed }
 import ./money { signed_cents, written_cents }
 import ./period { Day, written_day }
+import ./plain_reader { Layout }
 import ./window { Window }
 
 // A row whose `cents` is 0 doesn't count. That includes the odd ones.

@@ -1,5 +1,5 @@
-import ./model { Question, Row }
 import ./helpers { Gifts, today }
+import ./model { Question, Row }
 import ./period { Comparison, Period, compare, date_of, day_of }
 
 fn books_of(rows: [Row], question: Question) -> Books {

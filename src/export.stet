@@ -8,11 +8,11 @@ import io
 import ./books { Books, ledger_count }
 import ./calendar { Calendar }
 import ./coverage { Coverage }
-import ./plain_reader { Layout, Misread }
 import ./filter { Filter }
 import ./intake { CampaignNumbers, Campaigns, Intake, Ledgers, LockedLedger, NotHistory, Pass }
 import ./ledger { Ledger }
 import ./period { Day, Span }
+import ./plain_reader { Layout, Misread }
 import ./row_by_row { HashedRow }
 import ./scanner { Scanner }
 import ./sections { Section, SectionBytes, glimpse_bytes }

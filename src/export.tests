@@ -1,10 +1,10 @@
 import system { FakeDisk }
-import ./plain_reader { BadLine }
 import ./helpers {
   in_memory, mid_june, on_disk, plain_rows, read_export, today, totals_in, whole_2025,
 }
 import ./marks { max_text_bytes }
 import ./money { TooMuchMoney }
+import ./plain_reader { BadLine }
 
 fn read_text(text: [u8], section_bytes: SectionBytes = 1000) -> Books {
   read_export(in_memory(text), whole_2025(), section_bytes).1

@@ -4,10 +4,10 @@ import time { Date }
 import ./books { Books }
 import ./calendar { Calendar, When }
 import ./category { History }
-import ./plain_reader
+import ./export { Export }
 import ./money { Cents, plain_amount_text }
 import ./period { Comparison, Day, Grace, Period, date_of }
-import ./export { Export }
+import ./plain_reader
 import ./sections { SectionBytes }
 import ./source { Source }
 

@@ -10,11 +10,11 @@ import ./calendar { Calendar }
 import ./columns { block_rows, size_of, start_of, text_of }
 import ./coverage { Coverage }
 import ./entries { Entry }
-import ./plain_reader { Layout, Row }
 import ./filter { Filter }
 import ./hashing { hash_of, hashed }
 import ./ledger { Ledger }
 import ./period { Day, Span }
+import ./plain_reader { Layout, Row }
 import ./scanner { Scanner }
 import ./sections { Section }
 import ./spellings { Spellings }

@@ -2,10 +2,10 @@
 import sim
 import ./calendar { When }
 import ./category { History }
-import ./plain_reader { BadLine }
 import ./helpers { in_memory, mid_june, plain_rows, read_export, today, totals_in }
-import ./period { date_of }
 import ./money { Cents }
+import ./period { date_of }
+import ./plain_reader { BadLine }
 
 // Each column's usual cells, and then its odd ones.
 const cells: List<(Text, List<Text>, List<Text>)> = [

@@ -11,15 +11,15 @@ import ./books { Books }
 import ./bridge { Bridge }
 import ./calendar { Calendar }
 import ./category { Category }
-import ./plain_reader
+import ./export { Export }
 import ./large_gifts
-import ./second_reading
 import ./listing { Listing }
 import ./members { steps_named }
 import ./money { TooMuchMoney }
 import ./period { Comparison, Day, Grace, Period, date_of, day_of }
-import ./export { Export }
+import ./plain_reader
 import ./report
+import ./second_reading
 import ./source
 
 // Explains the change in donation income since the same dates a year earlier.

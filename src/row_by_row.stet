@@ -1,10 +1,10 @@
 // Passes on an export's rows one at a time, from the vector reader where it can read them.
 import ./block { Block }
 import ./columns { Cell, size_of, start_of }
-import ./plain_reader { Layout }
 import ./hashing { hash_of }
 import ./money { Cents }
 import ./period { Day }
+import ./plain_reader { Layout }
 import ./scanner { Scanner }
 import ./sections { Section }
 import ./source { Source }

@@ -7,11 +7,11 @@ import parallel
 import ./analysis { Analysis }
 import ./books { ledger_count, ledger_for }
 import ./category { Category }
+import ./export { Export }
 import ./lifetime { Lifetime }
+import ./lifetime_table { LifetimeTable, RowBatch }
 import ./money { Cents }
 import ./period { day_of }
-import ./export { Export }
-import ./lifetime_table { LifetimeTable, RowBatch }
 import ./row_by_row { HashedRow }
 import ./sections { Section }
 

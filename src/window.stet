@@ -1,6 +1,6 @@
 // Holds a stretch of the export, and the marks where its cells end.
-import ./plain_reader { Misread }
 import ./marks { Counts, TextBytes, find_marks, marks_room, padding, text_room }
+import ./plain_reader { Misread }
 import ./source { Source }
 
 pub type Window {
