@@ -19,19 +19,8 @@
 10. If a list's exit code is 0, its dates and all its notes were written too.
 
 ## Other rules that a user would notice
-**Dates**
-- A date counts as it's written. Whatever follows it after a `T` or a space is ignored, with any
-  time zone. "Today" is the machine's local date, and `--as-of` can't be later than that.
-- A past as-of day is taken to be complete. For an export made partway through one, pass the day
-  before as `--as-of`. If it's today, its rows count, but it can't finish the period or make a gift
-  overdue.
-- The last day of February is compared with the last day of February, leap year or not.
-
 **The file**
-- Cells are trimmed. Column names, types, currencies and donors that contain `@` ignore the case of
-  A to Z. Other donors and campaigns have to match exactly.
-- Blank rows below the header, and amounts of zero, are ignored. A row that has nothing but the donor
-  `Anonymous` is blank too.
+- A row that has nothing but the donor `Anonymous` is a blank row.
 
 **The report's notes**
 - Rows dated today or later play no part in the warning of a gap, and a file with just one earlier

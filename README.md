@@ -1,7 +1,11 @@
 # Donation Income Bridge
 
-Explains why a charity's online income changed. It reads gifts and refunds, compares a period with
-the same dates a year earlier, and divides the change among kinds of donor, exactly to the cent.
+This command explains why a charity's online income changed. It reads the gifts and refunds that a
+donation page exports, and compares a period with the same dates a year earlier. It then prints a
+*bridge*, which leads from the earlier income to the current one by a step for each kind of donor, such
+as new or lapsed. The steps add up to the change, exactly to the cent.
+
+To build it and report on the sample, run these two commands in this folder:
 
     stet build -o tmp/bridge
     tmp/bridge sample/gifts.csv
@@ -25,11 +29,31 @@ Earlier income                        1,960.00
   Not overdue yet       1    -120.00  3,465.50                -
   Anonymous             2     +15.00  3,480.50                +
 Current income             +1,520.50  3,480.50
+
+By campaign         Earlier   Current     Change
+Winter shelter     1,000.00    175.50    -824.50
+  Returning            0.00     75.50     +75.50
+  Gave less          300.00    100.00    -200.00
+  Lapsed             700.00      0.00    -700.00
+Food bank            960.00  3,305.00  +2,345.00
+  New                  0.00  2,540.00  +2,540.00
+  Gave more          200.00    260.00     +60.00
+  Gave the same      120.00    120.00       0.00
+  Gave less          500.00    350.00    -150.00
+  Not overdue yet    120.00      0.00    -120.00
+  Anonymous           20.00     35.00     +15.00
+
+Large gifts     Earlier   Current     Change
+  oak-trust        0.00  2,500.00  +2,500.00  New
+Everyone else  1,960.00    980.50    -979.50
+
+- Both years stop at the same date. The rest of the earlier period brought in 400.00.
+- Not overdue yet: last year's gift hasn't been repeated, but is under 30 days late.
+- New means no earlier gift in the file, which begins on 2022-11-28.
 ```
 
-The same steps follow for each campaign, and then the large gifts and some notes.
-[sample/report.txt](sample/report.txt) is the whole report. It names the largest donors, so mind
-who sees it.
+For your own figures, give it [a CSV file](#the-file) with each gift's date, donor and amount. The
+report names the largest donors, so mind who sees it.
 
 ## Options
 
@@ -63,8 +87,12 @@ have, since that's what tells a returning donor from a new one.
 | `campaign` (optional) | Any name |
 | `currency` (optional) | The same in every row |
 
-Only that one word counts as no donor. Any other, such as `anon` or `Anonymous donor`, is a name, so
-all of its gifts are one donor's.
+Cells are trimmed. Column names, types, currencies and donors that contain `@` ignore the case of A to
+Z, while other donors and campaigns have to match exactly. Blank rows below the header, and amounts of
+zero, are ignored.
+
+Only the word `anonymous` counts as no donor. Any other, such as `anon` or `Anonymous donor`, is a
+name, so all of its gifts are one donor's.
 
 If no column is called just `type`, but one has that in its name, as `Transaction type` does, the last
 note warns that only negative amounts count as refunds. Rename the column to have it used. One with any
@@ -73,16 +101,27 @@ other name, such as `Kind`, gets no warning, and its refunds count as gifts unle
 A row that can't be understood stops the run, with its line number. Gifts and refunds together may
 come to at most ten trillion.
 
+## The dates
+
+A period is only ever compared with the year before, since giving is seasonal. If it's unfinished, the
+earlier one stops at the same date, which is its *cut-off*. The last day of February is compared with
+the last day of February, leap year or not.
+
+A date counts as it's written, so a time or a time zone after a `T` or a space is ignored. A refund
+counts on the day that it was paid, and not on its gift's, so that both totals match the bank.
+
+`--as-of` can't be later than today, which is the machine's local date. A past day is taken to be
+complete, so for an export that was made partway through one, give the day before. If you give today,
+its rows count, but it can't finish the period or make a gift overdue.
+
 Without `--as-of`, the file's last date before today is taken on trust, so one that's mistyped can
 finish the period. A note warns of that if the file's latest date before it is over 30 days
-earlier, and is before the last date on the `Current:` line. Two stray dates close together go
-unnoticed.
+earlier, and is before the last date on the `Current:` line.
 
 ## The steps
 
-A donor's total is their gifts less their refunds, each on the day that it was paid. Here, "gave"
-means that the total is above zero. If the period is unfinished, the earlier one stops at the same
-date, which is its *cut-off*.
+A donor's total for a period is their gifts less their refunds in it. Here, "gave" means that the total
+is above zero, so the refund of an older gift can outweigh a new one.
 
 | Step | Who is in it |
 |-|-|
@@ -94,11 +133,15 @@ date, which is its *cut-off*.
 | Refunded later | Would be in one of those two, but their gifts less refunds come to zero or less over the whole earlier period, including the part after the cut-off. Their figures still stop at the cut-off |
 | Refunds only | Gave in neither, but was refunded more than they gave |
 | Anonymous | Rows with no donor, or with just `anonymous`. Each counts as one donor |
+| Nothing in either | Has a total of zero in both periods. It only appears [within a campaign](#campaigns) |
+
+## Large gifts
 
 A donor is *large* if their total in either period is at least ten times the median donor's. The
 report sets the largest few aside, and says how income moved without them. If there are other large
 donors, they share a row, and another line says how it moved without them all. "Everyone else" has
-only the donors who aren't large.
+only the donors who aren't large. Since each anonymous row is a donor, a large anonymous gift and its
+refund are two large donors.
 
 Large gifts *hide* the trend if everyone else moved in another direction than income did. Otherwise
 they *distort* it if either "Without" line differs from income in its direction, or by five percentage
@@ -108,7 +151,24 @@ The largest may be steady, or cancel out. So if the trend is hidden, but income 
 without them, the report looks for the fewest large donors without whom that changes. If `--large`
 allows that many, they're set aside instead.
 
-## One campaign
+## Campaigns
+
+If the file names any campaigns, the report has a table that divides each step among them. Both there
+and in a report on one campaign, **a donor's step comes from all their giving,** and only the amounts
+are the campaign's. That has three effects:
+
+- Somebody who moved their gift to another campaign is neither Lapsed nor New. So a campaign's "Gave
+  the same" can show a change, and its "Gave more" can show a fall.
+- A campaign can show someone as Lapsed whose gift to it isn't overdue yet, or was refunded later,
+  because a gift to another is overdue. If it was refunded, they can be gone from the campaign's report
+  once the period is over.
+- If a gift to one campaign was refunded under another, its donor may have nothing on the whole in
+  either period. The whole bridge then has no step for them. Both campaigns show them under *Nothing in
+  either*, so that their own steps add up.
+
+### One campaign
+
+`--campaign` gives a campaign a report of its own.
 
     tmp/bridge sample/gifts.csv --campaign 'Winter shelter'
 
@@ -140,12 +200,9 @@ Only the campaign's gifts and refunds count in the amounts, and a donor whose to
 both periods isn't counted. Large donors and the median go by those totals too. The dates, and the
 notes on them, are still the whole file's.
 
-**A donor's step still comes from all their giving,** as in the table of campaigns. So somebody who
-moved their gift to another campaign isn't Lapsed, and "Gave the same" can show a change. If a gift to
-one campaign was refunded under another, its donor may have nothing on the whole in either period.
-They're then in one more step, *Nothing in either*, so that the campaign's steps add up.
-
 ## The list of donors
+
+`--donors` lists the people behind some steps as CSV, in place of the report.
 
     tmp/bridge sample/gifts.csv --donors lapsed,not-overdue-yet > tmp/donors.csv
 

@@ -22,6 +22,10 @@ code=0
 test "$code" = 2
 grep -q 'no such file or folder' err
 
+# README.md's first example.
+"$PROGRAM" "$sample/gifts.csv" > out
+awk '/^```/ { fences++; next } fences == 1' "$sample/../README.md" | diff - out
+
 # README.md's example of the list.
 cat "$sample/gifts.csv" | "$PROGRAM" --donors lapsed,not-overdue-yet > out 2> err
 grep -A 3 '^donor,step,' "$sample/../README.md" | diff - out
