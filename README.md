@@ -246,15 +246,19 @@ report, the list keeps any control characters, so send it to a file and not to a
 
 ## Limits
 
-None of these gets a warning.
+None of these gets a warning. The limits on [time and memory](#time-and-memory) are in the next section.
 
 **In the file**
+- A failed or pending payment counts as a gift, since no column for its status is read.
 - Rows that are pasted twice count twice, and a file that's cut inside its last cell can read 250.00 as 25.
 - Two stray quotes can make one cell of all the rows between them, which are then left out.
 - A `refund` is money paid back whatever its sign, so one that reverses another counts as a second.
-- Invisible characters count in names, so a no-break space makes another donor or campaign.
-- One stray date, such as 1970-01-01, silences the warning that the file begins or ends too soon. A
-  finished period leaves out a gift whose year is mistyped as one in the future.
+- Invisible characters count in names, so a no-break space makes another donor or campaign. The table
+  of campaigns leaves some of them out, so `--campaign` can refuse a name that it seems to show.
+- One stray date, such as 1970-01-01, silences the warning that the file begins or ends too soon, even
+  if the earlier period has no rows at all.
+- Two stray dates that are close together can finish the period, without the note that one would get.
+- A finished period leaves out a gift whose year is mistyped as one in the future.
 
 **In the steps and the list**
 - Somebody who made January's gift early, in December, can be Lapsed. Partway through a year, somebody
@@ -263,11 +267,46 @@ None of these gets a warning.
 - If the file is overwritten during `--donors`, the last five columns may come from its new rows.
 - A repeated option keeps only its last value, so write `--donors new,lapsed`.
 
-**In memory and time**
-- If the header and the first row come to more than 4 KB, the whole file is held in memory.
+## Time and memory
+
+This command makes five years of gifts in date order, with 20.7 million rows (1.85 GB) from two million
+donors:
+
+    python3 bench/make_export.py > tmp/export.csv
+
+These runs on it were all timed on one machine, with four cores and AVX-512, and with the file in the
+system's cache:
+
+| Options | Output | Time | Memory |
+|-|-|-|-|
+| `--period 2025` | The report | 0.38 s | 123 MB |
+| `--as-of 2025-06-30` | The report | 0.32 s | 105 MB |
+| `--period 2025 --campaign General` | One campaign's report | 0.38 s | 136 MB |
+| `--period 2025 --donors lapsed` | A list of 310,000 donors | 1.2 s | 264 MB |
+| `--period 2025 --donors all` | A list of 1.3 million donors | 1.7 s | 490 MB |
+
+For a file on disk in date order, memory goes by the donors and gifts of the two periods, and not by
+the length of the history. That includes the earlier period after its cut-off. It holds for `--donors`
+too, which reads the file once more, and only keeps a summary for each donor on the list.
+
+Some input costs more. The figures below come from several machines, so take them as rough.
+
+**More memory**
+- The whole file is held in memory if it comes through a pipe, if it has a bad row, or if its header and
+  first row come to more than 4 KB.
 - With rows of over about 500 bytes, memory grows with the history too. Fifteen years of 540-byte rows
   (1.4 GB) take about 150 MB, or 340 MB for a list.
-- Many tied large donors are slow. A million of them take about 6 s, which `--large 0` avoids.
+- The list is sorted in memory. If each of 20 million rows is a donor on it, that takes 5.6 GB and 16 s.
+- Names are never shortened, so one very long campaign name widens every line of its table.
+
+**More time**
+- A report takes about a third longer with AVX2 than with AVX-512.
+- Rows with quotes or spaces around their date, donor, amount, type or currency take about three times
+  as long, and so do those near a blank line.
+- Without `--as-of`, a file that's out of order may be read twice. One whose quoted cells run over
+  several kilobytes and many lines may be read three times, in the same memory.
+- Ids that differ only in case share a hash, so 130,000 spellings of one id take 20 s.
+- A million tied large donors take about 6 s, which `--large 0` avoids.
 
 ## What's proved
 
@@ -361,48 +400,23 @@ that aren't proved safe are checked as the program runs. So is the limit of ten 
 hasn't the byte that ends a stored one, that a ledger is closed once, before it's added up, and that the
 largest donors are only passed over for some who hide the trend.
 
-## Speed
+## Finding your way in the code
 
-    python3 bench/make_export.py > tmp/export.csv
+| Job | Where it starts, in src/ |
+|-|-|
+| The command and its options | main.stet |
+| Reading the file on all cores, a section at a time | export.stet and sections.stet |
+| Choosing a reader for each row | scanner.stet |
+| The vector reader, which finds the cells and reads them a column at a time | marks.stet, columns.stet and block.stet |
+| The plain reader, which takes the odd rows and alone says what's wrong with a bad file | plain_reader.stet |
+| Filing each gift under its donor, in one of several *ledgers* | intake.stet and ledger.stet |
+| Putting each donor in a step, and adding the steps up with masked sums | category.stet, steps.stet and bridge.stet |
+| Writing the report and its notes | report.stet and caveats.stet |
+| Reading the file again for the list, and writing that | second_reading.stet and listing.stet |
 
-That makes five years of gifts, in date order: 20.7 million rows (1.85 GB) from two million donors.
-On four cores, with the file in the system's cache:
+The sections with the two periods are read first. Older rows are all checked, but only looked up if
+their donor may still seem new. About a quarter of a report's time is the system copying the file, and
+up to a quarter is looking up donors.
 
-| Report | With AVX-512 | With AVX2 | Memory |
-|-|-|-|-|
-| `--period 2025` | 0.24 s | 0.31 s | 124 MB |
-| `--as-of 2025-06-30` | 0.21 s | 0.28 s | 105 MB |
-
-About a quarter of that is the system copying the file, and up to a quarter is looking up donors.
-For a file in date order, memory goes by the donors and gifts of the two periods, and not by its size.
-That includes the earlier period after its cut-off. A very long header or long rows
-[take more](#limits).
-
-- All cores read the file, a section at a time (src/export.stet). The sections with the two periods
-  come first. Older rows are all checked, but only looked up if their donor may still seem new.
-- Vector code finds the cells (src/marks.stet) and reads them a column at a time
-  (src/columns.stet). It leaves any unusual row to the plain reader (src/plain_reader.stet), which alone
-  says what's wrong with a bad file.
-- The masked sums make a pass for each category, and take about 3 ms for a million donors.
-
-Some input is slower. A pipe, or a file with a bad row, is held in memory whole. Rows with quotes or
-spaces around their date, donor, amount, type or currency take about three times as long, and so do
-those near a blank line. Without `--as-of`, a file that's out of order may be read twice. One whose
-quoted cells run over several kilobytes and many lines may be read three times, in the same memory.
-Ids that differ only in case share a hash, so 130,000 spellings of one id take 20 s. Names are never
-shortened, so one very long campaign name widens every line of its table.
-
-`--donors` reads the file once more, and only keeps a summary for each donor on the list
-(src/second_reading.stet). So for a file on disk in date order, memory still goes by the two periods, and
-not by the history. These times are from a slower machine, where the first report above takes 0.53 s:
-
-| List | Rows | Time | Memory |
-|-|-|-|-|
-| `--period 2025 --donors lapsed` | 310,074 | 1.8 s | 262 MB |
-| `--period 2025 --donors all` | 1,284,115 | 2.8 s | 491 MB |
-
-The list is sorted in memory, so a very long one costs more. If each of 20 million rows is a donor on
-it, that takes 16 s and 5.6 GB.
-
-`--campaign` works out the whole bridge first, and then goes through the ledgers for the campaign's
-part. For the benchmark's largest campaign, that adds about 0.05 s and 13 MB to the report.
+A module's tests are beside it. Those of the whole command are in src/main.tests and, by subject, in
+src/command/. The plain version that they're compared with is src/model.tests.
