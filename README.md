@@ -308,97 +308,99 @@ Some input costs more. The figures below come from several machines, so take the
 - Ids that differ only in case share a hash, so 130,000 spellings of one id take 20 s.
 - A million tied large donors take about 6 s, which `--large 0` avoids.
 
-## What's proved
+## What's proved and what's only tested
 
-These hold in any run that finishes. The program first files the rows in *ledgers*, each of which holds
-some of the donors and their gifts, and then works out the report from those.
+A proof covers every input, in any run that finishes, while a test covers the cases that it tries.
+`stet prove` checks the proofs, and `stet test --scripts` runs the tests.
 
-**From the ledgers to the report's figures**
-- The two totals are the gifts less the refunds of all the ledgers.
-- Each step is what a plain sum over its own donors gives.
-- The steps that are chosen for printing add up to the change, to the cent, and their running totals
-  lead from one income to the other. A step that's left out has no money.
-- Each donor is counted in one category, by the table above, or has nothing in either period.
-- The two periods cover the same dates a year apart.
-- Whoever is called lapsed made a gift that's overdue. Every refund in the earlier period, up to the
-  cut-off, counts against such gifts.
+These promises are proved of the gifts and refunds that the program has read:
+
+1. **The steps add up to the change in income, to the cent.** Each income is the gifts less the refunds,
+   and each step is what a plain sum over its own donors gives. The running totals lead from one income
+   to the other, and a step that's left out has no money.
+2. **Each donor is counted in just one step,** by [the table of steps](#the-steps), unless they have
+   nothing in either period.
+3. **Nobody is called lapsed merely because the period is unfinished.** The two periods cover the same
+   dates a year apart. Whoever is Lapsed made a gift that's overdue, and has totals that would still be
+   a lapse at the period's end, if they had no more rows. This is about all of a donor's giving, and
+   [not their gifts to one campaign](#campaigns).
+4. **The campaigns add up to the whole, step by step.** Each one's share of a step is the sum of its own
+   gifts and refunds. A report on one campaign has the same incomes and amounts as its lines in the whole
+   report.
+5. **A trend that large gifts hide is never missed, or made up.** Unless `--large` is 0, the verdict is
+   *hide* just if the donors who aren't large moved in another direction than income.
+6. **The list has just the donors whom the report counts** in the chosen steps, once each, with their own
+   step and totals. A step's rows add up to its change, to the cent.
+
+### Where the proofs stop
+
+No proof goes all the way from the file's bytes to the printed page. The promises begin once the rows
+have been filed under their donors, and end with the figures, before those are turned into text. Some
+stages of reading are proved too, as the next section says, but each by itself. These jobs are only
+tested:
+
+| Part | What's only tested |
+|-|-|
+| The options | Reading them, choosing the as-of date, and warning of a gap before it |
+| The file's text | Dividing it into sections, rows and cells, finding the columns, and trimming and unquoting. That a quoted cell's line breaks never bring a sound file into memory, past its first row |
+| A row | Matching it to its campaign by name, checking its currency, and making each anonymous row a donor of its own. That the word `anonymous` gives the same whole answer as an empty cell |
+| Joining the stages of reading, on all cores | That every row goes through them once, that the plain reader gets each row that's left to it and passes on what it read, and that a bad row stops the run. That older rows are kept for everyone who still seems new once both periods have been read |
+| Lapsing | That promise 3 holds between two runs on one file, one during a period and one after it |
+| Large gifts | That the fewest who hide the trend are found, when they aren't the largest. Their names and the ties between them. The row for the other large donors, and when it and the second "Without" line are shown |
+| The report | Turning the figures into text, which lines the table of campaigns shows and in what order, and the notes |
+| One campaign | That its report, its list and the note on the rest of the earlier period are given its figures, and that the table of campaigns is left out |
+| The list | Finding each donor's name and rows, the `large` column, the order of the rows, and writing them out. Which exit code it has if its notes are lost |
+
+The tests compare the printed steps, campaigns, large gifts and list with a plain version's on generated
+gifts, the vector reader with the plain one on generated files, and the built program with another on
+500,000 rows. One campaign's report and list are compared with both plain versions too.
+
+A few rules are checked on every run instead, and stop it if they fail. They are the limit of ten
+trillion, that the largest donors are only passed over for some who hide the trend, that a name hasn't
+the byte that ends a stored one, and that the filing is closed just once, before anything is added up.
+So is each index and sum that isn't proved safe.
+
+### What else is proved
+
+**Overdue gifts**
 - While the period is unfinished, a gift is overdue just if its anniversary has come in that period, and
   the days of grace have passed. No gift is overdue until the day of its anniversary is over.
-- A donor who has lapsed so far has totals that would still be a lapse at the period's end, if they had
-  no more rows. Separately, the rows that those totals count are the ones that the finished period
-  would. That two runs on one file agree in this is only tested.
-- Each campaign's share of a step is the sum of its own gifts, and the shares add up to the step.
+- Every refund in the earlier period, up to the cut-off, counts against the overdue gifts.
+- The rows behind the totals in promise 3 are the ones that the finished period would count.
+
+**Large gifts**
 - The donors who are set aside have at least ten times the median, and each is there once. They're
   the largest, as many as `--large` allows, or else up to that many who rose most or who fell most.
   Income without them is the whole less theirs.
-- Every large donor is counted, and everyone else is the plain sum over those who aren't large. Unless
-  `--large` is 0, the verdict is *hide* just if that moved in another direction than income, and
-  *distort* just as it's defined above.
-
-**From a row's cells to the ledgers**
-- A date, an amount and its sign are taken as they're written. There are two readers: the fast vector
-  one marks any that it can't read for the plain one, and the plain one refuses any that isn't valid.
-- Both readers empty a donor's cell just if it's the word `anonymous`. That the whole answer is then the
-  same as for an empty cell is only tested.
-- A row that has been read is filed under its own date. It's only dropped if it's after the period,
-  or if it's outside both periods and is anonymous or is filtered out.
-- That filter keeps the rows of every donor that it's given, and a ledger can list all of its donors who
-  still seem new.
-- Both readers send a name to the same ledger, in whichever case an e-mail address is written, and a
-  ledger has just one donor for each name.
-- At each stage on its way into a ledger, an amount is counted once, and keeps its donor, period and
-  campaign.
-- A donor is returning, and not new, just if their ledger was given a row of theirs from before the
-  period.
+- Every large donor is counted, and "Everyone else" is the plain sum over the rest. The verdict is
+  *distort* just as it's [defined above](#large-gifts).
 
 **One campaign**
 - A campaign has a report just if one of its lines in the whole report has money. The rows with no
   campaign only have one if some other row names a campaign.
-- Its two incomes, and each step's amounts, are those of its lines in the whole report. The steps add up
-  to its change, and its rest of the earlier period is the sum of its own gifts less refunds there.
 - A donor is counted just if one of their totals for it isn't zero, with those totals, and in the step
   that all their giving puts them in.
-- What's proved of the printed steps, the large donors and the list holds for these totals too.
+- Its rest of the earlier period, like the whole report's, is its own gifts less refunds there.
+- What's proved of the steps' sums, the large donors and the list holds for its totals too.
 
-The rules on lapsing are proved of all of a donor's giving, and not of their gifts to one campaign. So a
-campaign can show someone as Lapsed whose gift to it isn't overdue yet, or was refunded later. In that
-last case, they can be gone from its report once the period is over.
-
-**The list of donors**
-- Each donor whom the report counts in a chosen step is picked for just one row, with their own step
-  and totals, and nobody else is. Once they're sorted, a step's rows are as many as the report counts,
-  and their changes add up to that step, to the cent.
+**The list**
 - Of the rows that are found for a donor, in any order, the lifetime is the sum, and the first and last
-  gift are real gifts, chosen as above.
+  gift are real gifts, [chosen as above](#the-list-of-donors).
 - The cell that's made of a name never begins with `=`, `+`, `-` or `@`, even inside its quotes.
 - Nothing of the list is written until its dates and all its notes have been, and the exit code isn't 0
-  if they weren't. Which code it is then is only tested.
+  if they weren't.
 
-**Where the proofs stop.** Each stage from a row's cells to the ledgers is proved by itself, and no
-claim goes from the file's bytes to the report. These are only tested:
-- Dividing the file into sections, rows and cells, finding the columns, and trimming and unquoting.
-- That a quoted cell's line breaks never bring a sound file into memory, past its first row.
-- The code that drives the stages on all cores: that every row goes through them once, that the
-  plain reader passes on what it read and gets each row that's marked for it, that a bad row stops the
-  run, and that the filter is given everyone who still seems new once both periods have been read.
-- Matching each row to its campaign by name, checking the currency, and making each anonymous row a
-  donor of its own.
-- That the fewest large donors who hide the trend are found, when they aren't the largest.
-- Reading the options, choosing the as-of date, and warning of a gap before it.
-- The row for the other large donors, and when it and the fourth line are shown.
-- Turning the figures into text, which lines the table of campaigns shows and in what order, the large
-  donors' names and ties between them, and the notes.
-- For one campaign: that the report, the list and the note on the rest of the earlier period are given
-  its figures, and that the table is left out.
-- For the list: finding each donor's name and rows, the `large` column, the order of the rows, and
-  writing them out.
-
-The tests compare the printed steps, campaigns, large gifts and list with a plain version's on generated
-gifts, the vector reader with the plain one on generated files, and the built program with another on
-500,000 rows. One campaign's report and list are compared with both plain versions too. Indexes and sums
-that aren't proved safe are checked as the program runs. So is the limit of ten trillion, that a name
-hasn't the byte that ends a stored one, that a ledger is closed once, before it's added up, and that the
-largest donors are only passed over for some who hide the trend.
+**The stages of reading**
+- A date, an amount and its sign are taken as they're written. There are two readers. The fast vector
+  one marks any that it can't read for the plain one, and the plain one refuses any that isn't valid.
+- Both readers empty a donor's cell just if it's the word `anonymous`.
+- A row that has been read is filed under its own date. It's only dropped if it's after the period, or
+  if it's outside both periods and isn't from one of the donors whose history is being looked for. The
+  list of donors who still seem new, which that search is meant to be given, misses nobody.
+- Each name is filed as just one donor, whichever reader reads it, and in whichever case an e-mail
+  address is written.
+- At each stage of filing, an amount is counted once, and keeps its donor, period and campaign.
+- A donor is Returning, and not New, just if a row of theirs from before the period was filed.
 
 ## Finding your way in the code
 
